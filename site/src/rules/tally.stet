@@ -1,0 +1,54 @@
+// Counts of successes and failures, and how well a split tells them apart.
+import ./question { Row }
+
+pub data Tally { successes: Size = 0, failures: Size = 0 }
+
+// A row with no outcome counts as neither.
+pub fn Tally.of(rows: [Row]) -> Tally {
+  Tally {
+    successes: rows.count(row => row.outcome == true),
+    failures: rows.count(row => row.outcome == false),
+  }
+}
+
+pub fn Tally.total(self) -> Int { @successes + @failures }
+
+pub fn Tally.plus(self, other: Tally) -> Tally {
+  Tally { successes: @successes + other.successes, failures: @failures + other.failures }
+}
+
+// The share that are successes, which is 0 if there are no rows.
+pub fn Tally.share(self) -> F64 { F64(@successes) / F64(max(@total(), 1)) }
+
+pub fn Tally.is_pure(self) -> Bool { @successes == 0 or @failures == 0 }
+
+// Nine rows in ten have the same outcome.
+pub fn Tally.is_nearly_pure(self) -> Bool { min(@successes, @failures) * 10 <= @total() }
+
+// How mixed the rows are. This is their number times their Gini impurity, halved.
+pub fn Tally.mixing(self) -> F64 { F64(@failures) * @share() }
+
+pub data Split { yes: Tally, no: Tally }
+
+pub fn Split.leaves_at_least(self, smallest: Int) -> Bool {
+  @yes.total() >= smallest and @no.total() >= smallest
+}
+
+// The mixing left on the two sides is `top() / bottom()`. Keeping it as a fraction makes ties
+// exact.
+fn Split.top(self) -> Int {
+  @yes.successes * @yes.failures * @no.total() + @no.successes * @no.failures * @yes.total()
+}
+
+fn Split.bottom(self) -> Int { @yes.total() * @no.total() }
+
+pub fn Split.is_cleaner_than(self, other: Split) -> Bool {
+  @top() * other.bottom() < other.top() * @bottom()
+}
+
+// The share of the mixing that the split removes, from 0 to 1.
+pub fn Split.gain(self) -> F64 {
+  whole = @yes.plus(@no)
+  if whole.is_pure() { return 0.0 }
+  max(1.0 - (@yes.mixing() + @no.mixing()) / whole.mixing(), 0.0)
+}

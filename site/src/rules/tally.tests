@@ -1,0 +1,23 @@
+fn split(yes: (Size, Size), no: (Size, Size)) -> Split {
+  Split {
+    yes: Tally { successes: yes.0, failures: yes.1 },
+    no: Tally { successes: no.0, failures: no.1 },
+  }
+}
+
+test "a perfect split removes all the mixing, and an even one removes none" {
+  expect split((4, 0), (0, 6)).gain() == 1.0
+  expect split((2, 3), (4, 6)).gain().is_near(0.0, 1e-12)
+  expect split((3, 1), (1, 3)).gain() == 0.25
+}
+
+test "one pure side beats two middling ones that get as many rows wrong" {
+  expect split((2, 0), (2, 4)).is_cleaner_than(split((3, 1), (1, 3)))
+  expect not split((3, 1), (1, 3)).is_cleaner_than(split((1, 3), (3, 1)))
+}
+
+test "nine in ten is nearly pure, whichever outcome it is" {
+  expect Tally { successes: 9, failures: 1 }.is_nearly_pure()
+  expect Tally { successes: 1, failures: 9 }.is_nearly_pure()
+  expect not Tally { successes: 8, failures: 1 }.is_nearly_pure()
+}
