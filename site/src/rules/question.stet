@@ -23,6 +23,76 @@ pub fn Test.passes(self, code: Code) -> Bool {
   }
 }
 
+// Whether the test names only codes below `width`.
+pub fn Test.fits(self, width: Size) -> Bool {
+  match self {
+    :at_most(code) | :exactly(code) => code < width
+    else => true
+  }
+}
+
+// What a column holds, and how many different values it has. That decides what it can be asked.
+pub type Values = ignored | ordered(count: Size) | named(count: Size)
+
+pub fn Values.count(self) -> Size {
+  match self {
+    :ignored => 0
+    :ordered(count) | :named(count) => count
+  }
+}
+
+pub spec fn Values.allows(self, test: Test) -> Bool {
+  match (self, test) {
+    (:ordered(_) | :named(_), :answered) => true
+    (:ordered(count), :at_most(code)) => code < count
+    (:named(count), :among(group)) => count <= most_grouped and group < 1 << count
+    (:named(count), :exactly(code)) => count > most_grouped and code < count
+    else => false
+  }
+}
+
+// The simplest tests come first, since a tie goes to the earlier one.
+pub fn Values.tests(self) -> List<Test> {
+  claim every test in result { @allows(test) }
+  claim every test: Test {
+    if @allows(test) { result.has(test) }
+  }
+
+  if self == :ignored { return [] }
+  is_grouped = self is :named(count) and count <= most_grouped
+  var tests: List<Test> = [:answered]
+  for number in 0..if is_grouped { 1 << @count() } else { @count() } {
+    invariant tests.has(:answered) and every test in tests { @allows(test) }
+    invariant every earlier in 0..number { tests.has(@test_numbered(earlier)) }
+
+    tests.push(@test_numbered(number))
+  }
+
+  prove every test: Test {
+    if @allows(test) { tests.has(test) }
+  } by {
+    match test {
+      :answered => {}
+      :among(group) => prove if @allows(test) { test == @test_numbered(group) }
+      :at_most(code) | :exactly(code) => prove if @allows(test) { test == @test_numbered(code) }
+    }
+  }
+
+  if is_grouped {
+    tests.sort_by(test => if test is :among(group) { group.count_ones() } else { 0 })
+  }
+
+  tests
+}
+
+fn Values.test_numbered(self, number: Size) -> Test {
+  match self {
+    :named(count) if count <= most_grouped => :among(u16.wrap(number))
+    :named(_) => :exactly(number)
+    else => :at_most(number)
+  }
+}
+
 pub data Question { column: Int, test: Test, blanks_say_yes: Bool }
 
 pub fn Question.says_yes(self, row: Row) -> Bool {

@@ -17,6 +17,10 @@ pub fn Tally.plus(self, other: Tally) -> Tally {
   Tally { successes: @successes + other.successes, failures: @failures + other.failures }
 }
 
+pub fn Tally.minus(self, other: Tally) -> Tally {
+  Tally { successes: @successes - other.successes, failures: @failures - other.failures }
+}
+
 // The share that are successes, which is 0 if there are no rows.
 pub fn Tally.share(self) -> F64 { F64(@successes) / F64(max(@total(), 1)) }
 
@@ -37,13 +41,62 @@ pub fn Split.leaves_at_least(self, smallest: Int) -> Bool {
 // The mixing left on the two sides is `top() / bottom()`. Keeping it as a fraction makes ties
 // exact.
 fn Split.top(self) -> Int {
+  claim result == impurity(self)
+
   @yes.successes * @yes.failures * @no.total() + @no.successes * @no.failures * @yes.total()
 }
 
-fn Split.bottom(self) -> Int { @yes.total() * @no.total() }
+fn Split.bottom(self) -> Int {
+  claim result == weight(self)
+
+  @yes.total() * @no.total()
+}
 
 pub fn Split.is_cleaner_than(self, other: Split) -> Bool {
+  claim result == is_cleaner(self, other)
+
   @top() * other.bottom() < other.top() * @bottom()
+}
+
+// The same comparison for proofs, whose numbers can't overflow.
+pub spec fn is_cleaner(a: Split, b: Split) -> Bool {
+  opaque
+  impurity(a) * weight(b) < impurity(b) * weight(a)
+}
+
+spec fn impurity(split: Split) -> Int {
+  split.yes.successes * split.yes.failures * size(split.no)
+    + split.no.successes * split.no.failures * size(split.yes)
+}
+
+spec fn weight(split: Split) -> Int { size(split.yes) * size(split.no) }
+
+spec fn size(tally: Tally) -> Int { tally.successes + tally.failures }
+
+// What doesn't beat the old best can't beat a better one.
+pub proof fn stays_beaten(other: Split, earlier: Split, better: Split) {
+  require other.leaves_at_least(1), earlier.leaves_at_least(1), better.leaves_at_least(1)
+  require is_cleaner(better, earlier), not is_cleaner(other, earlier)
+  claim not is_cleaner(other, better)
+
+  fractions_chain(
+    impurity(better),
+    weight(better),
+    impurity(earlier),
+    weight(earlier),
+    impurity(other),
+    weight(other),
+  )
+}
+
+// If a/b < c/d <= e/f, then a/b <= e/f.
+proof fn fractions_chain(a: Int, b: Int, c: Int, d: Int, e: Int, f: Int) {
+  require b > 0, d > 0, f > 0, a * d < c * b, c * f <= e * d
+  claim a * f <= e * b
+
+  scaling_keeps_order(a * d, c * b, f)
+  scaling_keeps_order(c * f, e * d, b)
+  scaling_keeps_order(a * f, e * b, d)
 }
 
 // The share of the mixing that the split removes, from 0 to 1.

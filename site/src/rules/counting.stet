@@ -1,0 +1,98 @@
+// Counts the rows that pass each of many tests, without going through the rows for each one.
+import ./question { Row, Test, most_grouped }
+
+// Whether a row has this outcome, and an answer that passes the test.
+pub fn passes(row: Row, outcome: Bool, column: Int, test: Test) -> Bool {
+  row.outcome == outcome and row.answer(column) is some(code) and test.passes(code)
+}
+
+// How many of the rows that pass the test have a code below the limit.
+spec fn count_below(rows: [Row], outcome: Bool, column: Int, test: Test, limit: Int) -> Int {
+  rows.count(
+    row => passes(row, outcome, column, test) and row.answer(column) is some(code) and code < limit
+  )
+}
+
+proof fn raising_the_limit(rows: [Row], outcome: Bool, column: Int, test: Test, code: Size) {
+  claim count_below(rows, outcome, column, test, code + 1)
+    == count_below(rows, outcome, column, test, code)
+      + if test.passes(code) {
+        rows.count(row => passes(row, outcome, column, :exactly(code)))
+      } else {
+        0
+      }
+}
+
+// `width` is how many codes the tests can name.
+pub fn count_passing(
+  rows: [Row],
+  outcome: Bool,
+  column: Int,
+  tests: [Test],
+  width: Size,
+) -> List<Size> {
+  proved require every test in tests { test.fits(width) }
+  claim result.size == tests.size
+  claim every i, test in tests {
+    result[i] == rows.count(row => passes(row, outcome, column, test))
+  }
+
+  bins = count_each(rows, outcome, column, max(width, most_grouped))
+  var below: List<Size> = [0]
+  for code in 0..width {
+    invariant below.size == code + 1
+    invariant every limit in 0..=code {
+      below[limit] == count_below(rows, outcome, column, :answered, limit)
+    }
+
+    proof raising_the_limit(rows, outcome, column, :answered, code)
+    below.push(below[code] + bins[code])
+  }
+
+  var counts = List<Size>()
+  for at, test in tests {
+    invariant counts.size == at
+    invariant every i in 0..at {
+      counts[i] == rows.count(row => passes(row, outcome, column, tests[i]))
+    }
+
+    var count: Size = 0
+    match test {
+      :answered => count = rows.count(row => passes(row, outcome, column, test))
+      :at_most(code) => count = below[code + 1]
+      :exactly(code) => count = bins[code]
+      :among(_) => for code in 0..most_grouped {
+        invariant count == count_below(rows, outcome, column, test, code)
+
+        proof raising_the_limit(rows, outcome, column, test, code)
+        if test.passes(code) { count += bins[code] }
+      }
+    }
+
+    prove count == rows.count(row => passes(row, outcome, column, test))
+    counts.push(count)
+  }
+
+  counts
+}
+
+fn count_each(rows: [Row], outcome: Bool, column: Int, width: Size) -> List<Size> {
+  claim result.size == width
+  claim every code in 0..width {
+    result[code] == rows.count(row => passes(row, outcome, column, :exactly(code)))
+  }
+
+  var bins: List<Size> = List.filled(width, 0)
+  for at, row in rows {
+    invariant bins.size == width
+    invariant every code in 0..width {
+      bins[code] == rows[..at].count(row => passes(row, outcome, column, :exactly(code)))
+    }
+
+    if row.outcome == outcome and row.answer(column) is some(code) and code < width {
+      bins[code] += 1
+    }
+  }
+
+  bins
+}

@@ -1,0 +1,205 @@
+// Finds the question that best separates successes from failures.
+import ./counting { count_passing, passes }
+import ./question { Question, Row, Test, Values }
+import ./tally { Split, Tally, is_cleaner, stays_beaten }
+
+// A question, and how it divides the rows.
+pub data Cut { question: Question, split: Split }
+
+// How a question divides the rows, worked out the slow and obvious way.
+pub spec fn split_by(rows: [Row], question: Question) -> Split {
+  opaque
+  Split {
+    yes: Tally {
+      successes: rows.count(row => row.outcome == true and question.says_yes(row)),
+      failures: rows.count(row => row.outcome == false and question.says_yes(row)),
+    },
+    no: Tally {
+      successes: rows.count(row => row.outcome == true and not question.says_yes(row)),
+      failures: rows.count(row => row.outcome == false and not question.says_yes(row)),
+    },
+  }
+}
+
+// The fewest rows that a piece may have.
+pub type Smallest = Int where it >= 1
+
+pub spec fn can_ask(question: Question, columns: [Values]) -> Bool {
+  0 <= question.column < columns.size and columns[question.column].allows(question.test)
+}
+
+// Whether the question can be asked, and leaves both pieces large enough.
+pub spec fn is_fair(
+  question: Question,
+  rows: [Row],
+  columns: [Values],
+  smallest: Smallest,
+) -> Bool {
+  can_ask(question, columns) and split_by(rows, question).leaves_at_least(smallest)
+}
+
+// Whether the question is fair, and no fair question separates the rows better.
+pub spec fn is_best(
+  question: Question,
+  rows: [Row],
+  columns: [Values],
+  smallest: Smallest,
+) -> Bool {
+  is_fair(question, rows, columns, smallest) and every other: Question {
+    if is_fair(other, rows, columns, smallest) {
+      not is_cleaner(split_by(rows, other), split_by(rows, question))
+    }
+  }
+}
+
+// A tie goes to the earlier column.
+pub fn best_cut(rows: [Row], columns: [Values], smallest: Smallest) -> Cut? {
+  claim if result is some(cut) { is_best(cut.question, rows, columns, smallest) }
+  claim if result is some(cut) { cut.split == split_by(rows, cut.question) }
+  claim if result is none {
+    every other: Question { not is_fair(other, rows, columns, smallest) }
+  }
+
+  var cuts = List<Cut>()
+  for column, values in columns {
+    invariant every cut in cuts {
+      can_ask(cut.question, columns) and cut.split == split_by(rows, cut.question)
+    }
+
+    invariant every question: Question {
+      if question.column < column and can_ask(question, columns) {
+        cuts.has(exact_cut(rows, question))
+      }
+    }
+
+    cuts.append(all_cuts(rows, column, values))
+  }
+
+  cleanest(cuts, smallest)
+}
+
+// The best that one column can do.
+pub fn best_cut_in(column: Int, rows: [Row], columns: [Values], smallest: Smallest) -> Cut? {
+  require 0 <= column < columns.size
+  claim if result is some(cut) {
+    cut.question.column == column and is_fair(cut.question, rows, columns, smallest)
+  }
+
+  cleanest(all_cuts(rows, column, columns[column]), smallest)
+}
+
+// The first of the cleanest cuts that leave both pieces large enough.
+fn cleanest(cuts: [Cut], smallest: Smallest) -> Cut? {
+  claim if result is some(best) { cuts.has(best) and best.split.leaves_at_least(smallest) }
+  claim every cut in cuts {
+    if cut.split.leaves_at_least(smallest) {
+      result is some(best) and not is_cleaner(cut.split, best.split)
+    }
+  }
+
+  var found: Cut? = none
+  for at, cut in cuts {
+    invariant if found is some(best) { cuts.has(best) and best.split.leaves_at_least(smallest) }
+    invariant every other in cuts[..at] {
+      if other.split.leaves_at_least(smallest) {
+        found is some(best) and not is_cleaner(other.split, best.split)
+      }
+    }
+
+    if not cut.split.leaves_at_least(smallest) { continue }
+    if found is some(best) {
+      if not cut.split.is_cleaner_than(best.split) { continue }
+      prove every other in cuts[..at] {
+        if other.split.leaves_at_least(smallest) { not is_cleaner(other.split, cut.split) }
+      } by {
+        if other.split.leaves_at_least(smallest) {
+          stays_beaten(other.split, best.split, cut.split)
+        }
+      }
+    }
+
+    found = cut
+  }
+
+  found
+}
+
+spec fn exact_cut(rows: [Row], question: Question) -> Cut {
+  Cut { question, split: split_by(rows, question) }
+}
+
+// Every question about one column, with how it divides the rows.
+fn all_cuts(rows: [Row], column: Int, values: Values) -> List<Cut> {
+  claim every cut in result {
+    cut.question.column == column
+      and values.allows(cut.question.test)
+      and cut.split == split_by(rows, cut.question)
+  }
+
+  claim every question: Question {
+    if question.column == column and values.allows(question.test) {
+      result.has(exact_cut(rows, question))
+    }
+  }
+
+  tests = values.tests()
+  successes = count_passing(rows, true, column, tests, values.count())
+  failures = count_passing(rows, false, column, tests, values.count())
+  blanks = blank_tally(rows, column)
+  whole = Tally.of(rows)
+
+  var cuts = List<Cut>()
+  for at, test in tests {
+    invariant every cut in cuts {
+      cut.question.column == column
+        and values.allows(cut.question.test)
+        and cut.split == split_by(rows, cut.question)
+    }
+
+    invariant every earlier in tests[..at] {
+      cuts.has(exact_cut(rows, Question { column, test: earlier, blanks_say_yes: false }))
+        and cuts.has(exact_cut(rows, Question { column, test: earlier, blanks_say_yes: true }))
+    }
+
+    passing = Tally { successes: successes[at], failures: failures[at] }
+    apart = cut_of(Question { column, test, blanks_say_yes: false }, passing, whole)
+    joined = cut_of(Question { column, test, blanks_say_yes: true }, passing.plus(blanks), whole)
+    prove apart == exact_cut(rows, apart.question) by {
+      adding_up(rows, apart.question, true)
+      adding_up(rows, apart.question, false)
+    }
+
+    prove joined == exact_cut(rows, joined.question) by {
+      adding_up(rows, joined.question, true)
+      adding_up(rows, joined.question, false)
+    }
+
+    // The first wins a tie, so where it makes no difference, blanks follow the larger side.
+    is_larger = passing.total() * 2 > whole.total() - blanks.total()
+    cuts.push(if is_larger { joined } else { apart })
+    cuts.push(if is_larger { apart } else { joined })
+  }
+
+  cuts
+}
+
+fn cut_of(question: Question, yes: Tally, whole: Tally) -> Cut {
+  Cut { question, split: Split { yes, no: whole.minus(yes) } }
+}
+
+fn blank_tally(rows: [Row], column: Int) -> Tally {
+  Tally {
+    successes: rows.count(row => row.outcome == true and row.answer(column) is none),
+    failures: rows.count(row => row.outcome == false and row.answer(column) is none),
+  }
+}
+
+// The yes side is the rows that pass, and perhaps the blanks. The no side is the rest.
+proof fn adding_up(rows: [Row], question: Question, outcome: Bool) {
+  spec yes = rows.count(row => row.outcome == outcome and question.says_yes(row))
+  spec no = rows.count(row => row.outcome == outcome and not question.says_yes(row))
+  spec blanks = rows.count(row => row.outcome == outcome and row.answer(question.column) is none)
+  spec passing = rows.count(row => passes(row, outcome, question.column, question.test))
+  claim yes == passing + if question.blanks_say_yes { blanks } else { 0 }
+  claim yes + no == rows.count(row => row.outcome == outcome)
+}
