@@ -1,0 +1,145 @@
+// The slab, and the pieces that it has been cracked into.
+import json { Json }
+import ./question { Question, Row, Values }
+import ./search { Cut, Smallest, best_cut, best_cut_in, is_best, is_fair }
+import ./tally { Tally }
+
+// A piece's place spells the way to it from the slab, with L for left and R for right.
+pub type Place = Text
+
+// A blow to a piece. Without a column, the slate chooses the question.
+pub data Strike { place: Place, column: Int? = none }
+pub Strike is Json
+
+// Rows that say yes go left. `left` is that piece's position, and the right one comes next.
+pub data Crack { question: Question, is_automatic: Bool, left: Size }
+
+pub data Turn { question: Question, says_yes: Bool }
+
+pub data Piece { key place: Place, route: List<Turn>, crack: Crack? = none }
+
+// A fragment is a piece that hasn't been cracked.
+pub fn Piece.is_fragment(self) -> Bool { @crack is none }
+
+pub fn Piece.holds(self, row: Row) -> Bool { follows(row, @route) }
+
+fn follows(row: Row, route: [Turn]) -> Bool {
+  route.all(turn => turn.question.says_yes(row) == turn.says_yes)
+}
+
+pub fn Piece.tally(self, rows: [Row]) -> Tally {
+  Tally {
+    successes: rows.count(row => row.outcome == true and @holds(row)),
+    failures: rows.count(row => row.outcome == false and @holds(row)),
+  }
+}
+
+fn rows_along(route: [Turn], rows: [Row]) -> List<Row> { rows.filter(row => follows(row, route)) }
+
+// A slate is only ever given the rows that may shape it.
+pub type Slate {
+  pub readonly rows: List<Row>,
+  pub readonly columns: List<Values>,
+  pub readonly smallest: Smallest,
+  pub readonly pieces: List<Piece>,
+}
+  // Every row lies in exactly one fragment, even a row that the slate has never seen.
+  claim every row: Row {
+    @pieces.count(piece => piece.is_fragment() and piece.holds(row)) == 1
+  }
+  // Every crack leaves both pieces large enough, and an automatic one asks the best such question.
+  claim every piece in @pieces { is_well_cracked(piece, @rows, @columns, @smallest) }
+  // A crack leads to the two pieces that answer its question.
+  claim every piece in @pieces { leads_on(piece, @pieces) }
+
+spec fn is_well_cracked(piece: Piece, rows: [Row], columns: [Values], smallest: Smallest) -> Bool {
+  crack = piece.crack else return true
+  inside = rows_along(piece.route, rows)
+  is_fair(crack.question, inside, columns, smallest)
+    and if crack.is_automatic { is_best(crack.question, inside, columns, smallest) }
+}
+
+spec fn leads_on(piece: Piece, pieces: [Piece]) -> Bool {
+  Crack { question, left, .. } = piece.crack else return true
+  left + 1 < pieces.size
+    and pieces[left].route == piece.route + [Turn { question, says_yes: true }]
+    and pieces[left + 1].route == piece.route + [Turn { question, says_yes: false }]
+}
+
+pub fn Slate.new(take rows: List<Row>, take columns: List<Values>, smallest: Smallest) -> Slate {
+  Slate { rows, columns, smallest, pieces: [Piece { place: "", route: [] }] }
+}
+
+pub fn Slate.find(self, place: Str) -> Int? { @pieces.find_where(piece => piece.place == place) }
+
+pub fn Slate.rows_in(self, piece: Piece) -> List<Row> { rows_along(piece.route, @rows) }
+
+// The position of the fragment that a row comes to rest in.
+pub fn Slate.landing(self, row: Row) -> Int {
+  claim 0 <= result < @pieces.size and @pieces[result].is_fragment() and @pieces[result].holds(row)
+  claim never panics
+
+  @pieces.find_where(piece => piece.is_fragment() and piece.holds(row))
+    else panic("every row lies in a fragment")
+}
+
+pub type Refusal = no_such_piece | already_cracked | pure | too_small
+
+// The cut that a strike on this piece would make.
+pub fn Slate.cut_for(self, piece: Piece, column: Int?) -> Cut {
+  spec inside = rows_along(piece.route, @rows)
+  claim if succeeds { is_fair(result.question, inside, @columns, @smallest) }
+  claim if succeeds and column is none { is_best(result.question, inside, @columns, @smallest) }
+
+  // A tap is only refused if the piece is pure, or no question leaves both sides large enough.
+  claim if fails and column is none {
+    Tally.of(inside).is_pure()
+      or every other: Question { not is_fair(other, inside, @columns, @smallest) }
+  }
+
+  rows = @rows_in(piece)
+  if Tally.of(rows).is_pure() { fail Refusal.pure }
+  cut = match column {
+    none => best_cut(rows, @columns, @smallest)
+    some(chosen) if 0 <= chosen < @columns.size => best_cut_in(chosen, rows, @columns, @smallest)
+    else => none
+  }
+
+  cut else fail Refusal.too_small
+}
+
+pub fn Slate.strike(edit self, strike: Strike) {
+  claim if fails { identical(self, old self) } else { @pieces.size == (old @pieces).size + 2 }
+
+  at = @find(strike.place) else fail Refusal.no_such_piece
+  piece = copy @pieces[at]
+  if not piece.is_fragment() { fail Refusal.already_cracked }
+  question = @cut_for(piece, strike.column).question
+
+  left = piece.side(question, true)
+  right = piece.side(question, false)
+  @pieces[at].crack = Crack { question, is_automatic: strike.column is none, left: @pieces.size }
+  @pieces.push(left)
+  @pieces.push(right)
+}
+
+fn Piece.side(self, question: Question, says_yes: Bool) -> Piece {
+  claim result.is_fragment() and result.route == @route + [Turn { question, says_yes }]
+  claim every row: Row {
+    result.holds(row) == (@holds(row) and question.says_yes(row) == says_yes)
+  }
+
+  var route = @route
+  route.push(Turn { question, says_yes })
+  Piece { place: @place + if says_yes { "L" } else { "R" }, route }
+}
+
+// A strike that's refused is skipped, as happens once the rows or the settings have changed.
+pub fn Slate.after(take self, strikes: [Strike]) -> Slate {
+  var slate = self
+  for strike in strikes {
+    _ = slate.strike(strike) catch _ { continue }
+  }
+
+  slate
+}

@@ -1,0 +1,47 @@
+import ./question { Code }
+
+// Column 0 is a depth from 0 to 3, and column 1 is one of two rocks. Only deep shale succeeds.
+fn quarry(smallest: Smallest) -> Slate {
+  var rows = List<Row>()
+  for depth in 0..4 {
+    for rock in [0, 0, 1] {
+      answers: List<Code?> = [Code(depth), Code(rock)]
+      rows.push(Row { index: rows.size, answers, outcome: depth == 3 and rock == 0 })
+    }
+  }
+
+  Slate(rows, [:ordered(4), :named(2)], smallest)
+}
+
+fn tallies(slate: Slate) -> List<Text> {
+  slate.pieces.filter(piece => piece.is_fragment()).map(piece => {
+    tally = piece.tally(slate.rows)
+    "{piece.place} {tally.successes}/{tally.total()}"
+  })
+}
+
+test "two strikes expose the deep shale" {
+  slate = quarry(1).after([Strike { place: "" }, Strike { place: "R" }])
+  expect tallies(slate) == ["L 0/9", "RL 2/2", "RR 0/1"]
+}
+
+test "a strike can name its column" {
+  slate = quarry(1).after([Strike { place: "", column: 1 }])
+  expect tallies(slate) == ["L 2/8", "R 0/4"]
+  expect slate.pieces[0].crack?.is_automatic == false
+}
+
+test "a strike says why it's refused" {
+  var slate = quarry(2).after([Strike { place: "" }])
+  expect slate.strike(Strike { place: "" }) fails Refusal.already_cracked
+  expect slate.strike(Strike { place: "L" }) fails Refusal.pure
+  expect slate.strike(Strike { place: "R" }) fails Refusal.too_small
+  expect slate.strike(Strike { place: "RL" }) fails Refusal.no_such_piece
+}
+
+test "a row of blanks lands on the side that each crack names" {
+  slate = quarry(1).after([Strike { place: "" }, Strike { place: "R" }])
+  expect slate.pieces[0].crack?.question.blanks_say_yes == true
+  blank = Row { index: 0, answers: [none, none], outcome: none }
+  expect slate.pieces[slate.landing(blank)].place == "L"
+}
