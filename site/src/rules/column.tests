@@ -1,0 +1,36 @@
+fn column(cells: Str) -> Column {
+  Column("Test", cells.split('|').list().map(cell => Text(cell)))
+}
+
+test "amounts are put in order of size, and not of spelling" {
+  expect column("10|9|-1.5|9.0||1e2").labels == ["-1.5", "9", "10", "1e2"]
+  expect column("$1,200|$950|$1,000.50").labels == ["$950", "$1,000.50", "$1,200"]
+  expect column("1,5|1,25|1,125").labels == ["1,125", "1,25", "1,5"]
+  expect column("2026-10-01|2025-12-31").labels == ["2025-12-31", "2026-10-01"]
+  expect column("10:05|9:30").labels == ["9:30", "10:05"]
+}
+
+test "an amount that's new falls on the proper side of each one that's known" {
+  tide = column("1|2|4")
+  expect ["0", "1", "1.5", "2", "3", "4", "9"].map(cell => tide.code(cell) else 99)
+    == [0, 0, 1, 1, 2, 2, 3]
+  expect tide.code("NA") is none and tide.code("forgot") is none
+}
+
+test "one stray word in ten leaves a column as numbers, but two don't" {
+  expect column("1|2|3|4|5|6|7|8|9|forgot").values() == :ordered(9)
+  expect column("1|2|3|4|5|6|7|8|lots|few").values() == :named(10)
+}
+
+test "names ignore capitals, and a new one is neither blank nor a known name" {
+  rock = column("Shale|chalk|shale|?")
+  expect rock.labels == ["chalk", "Shale"]
+  expect rock.code("SHALE") == 1 and rock.code("basalt") == 2 and rock.code("") is none
+}
+
+test "a column of blanks has no values" { expect column("||").values() == :named(0) }
+
+test "each label has its own position as its code" (cells: List<Text>) {
+  made = Column("Test", cells)
+  for code, label in made.labels { expect made.code(label) == code }
+}

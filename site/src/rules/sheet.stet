@@ -1,0 +1,68 @@
+// A table of text, as it's read from a file or pasted from a spreadsheet.
+import csv
+import unicode
+
+pub const fewest_rows = 8
+
+// The comparison of two splits multiplies five counts, which fits an Int up to here.
+pub const most_rows = 10_000
+pub const most_columns = 60
+
+// Every row has a cell for each name.
+pub data Sheet { names: List<Text>, rows: List<List<Text>> }
+
+pub data Unusable { reason: Text }
+
+pub fn parse(text: Str) -> Sheet {
+  lines = read_lines(text)
+  header = lines.first() else fail Unusable { reason: "There's nothing in that table." }
+  if not 2 <= header.size <= most_columns {
+    fail Unusable {
+      reason: "A table needs 2 to {most_columns} columns, and this has {header.size}.",
+    }
+  }
+
+  count = lines.size - 1
+  if not fewest_rows <= count <= most_rows {
+    range = "{fewest_rows} to {most_rows.with_commas()}"
+    fail Unusable {
+      reason: "A table needs {range} rows under its headings, and this has {count.with_commas()}.",
+    }
+  }
+
+  Sheet {
+    names: List.filled_by(header.size, i => if header[i].is_empty() {
+      "Column {i + 1}"
+    } else {
+      header[i]
+    }),
+    rows: List.filled_by(count, i => fitted(lines[i + 1], header.size, i + 1)),
+  }
+}
+
+fn read_lines(text: Str) -> List<List<Text>> {
+  separator = csv.guess_separator(text)
+  repaired = csv.repair(text, separator, csv.Leniency { quotes: :allow_bare })
+  lines = csv.rows(repaired, separator) catch problem {
+    fail Unusable { reason: "That isn't a table that I can read ({problem})." }
+  }
+
+  lines
+    .map(line => line.map(cell => Text(unicode.trim(cell))))
+    .filter(line => line.any(cell => not cell.is_empty()))
+}
+
+// A short row is filled with blanks. A long one probably has its cells under the wrong headings.
+fn fitted(cells: [Text], width: Size, number: Int) -> List<Text> {
+  if cells.size > width and cells[width..].any(cell => not cell.is_empty()) {
+    fail Unusable { reason: "Row {number} has more cells than there are headings." }
+  }
+
+  List.filled_by(width, i => cells.get(i) else "")
+}
+
+// What a cell is compared by, or none if it's blank.
+pub fn spelling(cell: Str) -> Text? {
+  lower = unicode.lower(cell)
+  if lower is "" | "?" | "-" | "na" | "n/a" | "nan" | "null" { none } else { lower }
+}

@@ -1,0 +1,35 @@
+test "commas, semicolons and tabs all separate cells" {
+  separator = each(",", ";", "\t")
+  sheet = parse("Rock{separator}Found\n" + " shale {separator}yes\n".repeat(8))
+  expect sheet.names == ["Rock", "Found"]
+  expect sheet.rows.size == 8 and sheet.rows[7] == ["shale", "yes"]
+}
+
+test "short rows are filled, empty ones are dropped, and a missing heading is made up" {
+  sheet = parse(",Found,Note\n" + "1,yes\n,,\n".repeat(8))
+  expect sheet.names == ["Column 1", "Found", "Note"]
+  expect sheet.rows == List.filled(8, ["1", "yes", ""].map(cell => Text(cell)))
+}
+
+fn complaint(text: Str) -> Text {
+  _ = parse(text) catch problem { return problem.reason }
+  "none"
+}
+
+test "a table that can't be used is refused with the reason" {
+  expect complaint(" \n") == "There's nothing in that table."
+  expect complaint("a\n1\n") == "A table needs 2 to 60 columns, and this has 1."
+  expect complaint("a,b\n1,2\n")
+    == "A table needs 8 to 10,000 rows under its headings, and this has 1."
+  expect complaint("a,b\n" + "1,2\n".repeat(10_001)).ends_with("this has 10,001.")
+  expect complaint("a,b\n" + "1,2\n".repeat(8) + "1,2,3\n")
+    == "Row 9 has more cells than there are headings."
+  expect complaint("a,b\n\"1,2\n").starts_with("That isn't a table that I can read")
+}
+
+test "no text makes the reader panic" (text: Text) { _ = complaint(text) }
+
+test "capitals don't matter, and the usual marks for a gap are blank" {
+  expect spelling("Shale") == spelling("SHALE") and spelling("None") == "none"
+  expect spelling(each("", "?", "-", "NA", "n/a", "NULL")) is none
+}
