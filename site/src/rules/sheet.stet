@@ -8,8 +8,8 @@ pub const fewest_rows = 8
 pub const most_rows = 10_000
 pub const most_columns = 60
 
-// Every row has a cell for each name.
 pub data Sheet { names: List<Text>, rows: List<List<Text>> }
+  where rows.all(cells => cells.size == names.size)
 
 pub data Unusable { reason: Text }
 
@@ -64,5 +64,5 @@ fn fitted(cells: [Text], width: Size, number: Int) -> List<Text> {
 // What a cell is compared by, or none if it's blank.
 pub fn spelling(cell: Str) -> Text? {
   lower = unicode.lower(cell)
-  if lower is "" | "?" | "-" | "na" | "n/a" | "nan" | "null" { none } else { lower }
+  if lower is "" | "?" | "-" | "na" | "n/a" | "nan" | "null" | "unknown" { none } else { lower }
 }

@@ -1,0 +1,33 @@
+const usual = Setup { outcome: 1, success: "yes", smallest: 1 }
+
+// Depths run from 0 to 39, and those from 20 up succeed.
+fn depths() -> Sheet {
+  rows = List.filled_by(40, i => ["{i}", if i >= 20 { "yes" } else { "no" }].list())
+  Sheet { names: ["Depth", "Found"], rows }
+}
+
+test "each row is in the slab or held back, and never both" {
+  var table = depths()
+  table.rows[0][1] = ""
+  table.rows[1][1] = ""
+  dig = Dig(table, usual)
+  expect (dig.slab.rows + dig.held_back).map(row => row.index).sorted()
+    == List.filled_by(40, i => i)
+  expect dig.slab.rows.all(row => row.outcome is not none and not usual.holds_back(row.index))
+  expect dig.held_back.count(row => row.outcome is none) == 2
+}
+
+test "words in the held-back rows don't turn a column of numbers into names" {
+  var table = depths()
+  for index, edit cells in table.rows {
+    if usual.holds_back(index) { cells = ["deep", "yes"] }
+  }
+
+  expect Dig(table, usual).slab.columns[0] == :ordered(30)
+}
+
+test "the outcome and the ignored columns are never asked about" {
+  dig = Dig(depths(), Setup { ..usual, ignored: [0] })
+  expect dig.slab.columns == [:ignored, :ignored]
+  expect dig.slab.after([Strike { place: "" }]).pieces.size == 1
+}
