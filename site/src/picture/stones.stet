@@ -1,0 +1,107 @@
+// Gives each piece its shape and its flecks. All of them are placed where they were in the whole
+// slab, so the fragments would fit back together.
+import math { pi }
+import ../rules/slate { Piece, Slate }
+import ../rules/tally { Tally }
+import ./geometry { Point, Polygon, noise }
+
+// A fleck is a row. `from` is where it was before its piece broke off.
+pub data Fleck { row: Int, is_success: Bool, at: Point, from: Point }
+
+// `core` is the shape with straight edges, and `outline` has them roughened.
+pub data Stone {
+  core: Polygon,
+  outline: List<Point>,
+  middle: Point,
+  size: Point,
+  flecks: List<Fleck>,
+  tally: Tally,
+  seam: List<Point> = [],
+}
+
+const slab_corners = [
+  (-330.0, -196.0), (-60.0, -218.0), (250.0, -204.0), (362.0, -140.0), (388.0, 40.0),
+  (338.0, 192.0), (40.0, 216.0), (-286.0, 200.0), (-376.0, 118.0), (-388.0, -90.0),
+]
+
+// The room between neighboring flecks.
+fn spacing(slate: Slate) -> F64 { (270_000.0 / F64(max(slate.rows.size, 1))).sqrt() }
+
+pub fn fleck_radius(slate: Slate) -> F64 { min(spacing(slate) * 0.3, 15.0) }
+
+// There's a stone for each piece, in the same order.
+pub fn carve(slate: Slate) -> List<Stone> {
+  slab = Polygon { corners: slab_corners.map(((x, y)) => Point { x, y }) }
+  flecks = slate.rows.map(row => Fleck {
+    row: row.index,
+    is_success: row.outcome == true,
+    at: Point {},
+    from: Point {},
+  })
+
+  var stones = List.filled(slate.pieces.size, shaped(slab, [], slate, none))
+  stones[0] = shaped(slab, flecks, slate, none)
+
+  // A piece always comes after the one that it broke from.
+  for at, piece in slate.pieces {
+    crack = piece.crack else continue
+    goes_left = Set.of(slate.rows_in(slate.pieces[crack.left]).map(row => row.index))
+    left = stones[at].flecks.filter(fleck => goes_left.has(fleck.row))
+    right = stones[at].flecks.filter(fleck => not goes_left.has(fleck.row))
+
+    // Area follows the number of rows, except that no piece is made too thin to tap.
+    share = (F64(left.size) / F64(left.size + right.size)).clamp(0.1, 0.9)
+    direction = across(stones[at], piece)
+    halves = stones[at].core.cut(direction, share)
+    stones[at].seam = roughened(halves.seam.0, halves.seam.1, halves.near) + [halves.seam.1]
+    stones[crack.left] = shaped(halves.near, left, slate, direction)
+    stones[crack.left + 1] = shaped(halves.far, right, slate, direction)
+  }
+
+  stones
+}
+
+// A stone breaks across its longer side, at a slant.
+fn across(stone: Stone, piece: Piece) -> Point {
+  slant = 0.26 * noise(stone.middle.x + stone.middle.y + F64(piece.route.size) + 1.0)
+  Point.at_angle(if stone.size.x >= 0.8 * stone.size.y { slant } else { pi / 2.0 + slant })
+}
+
+fn shaped(core: Polygon, take flecks: List<Fleck>, slate: Slate, direction: Point?) -> Stone {
+  var sites = core.scatter(flecks.size, fleck_radius(slate) + 6.0)
+
+  // Flecks keep their order along the crack, so they only have to cross it.
+  if direction is some(way) {
+    flecks.sort_with((a, b) => way.cross(a.at) < way.cross(b.at))
+    sites.sort_with((a, b) => way.cross(a) < way.cross(b))
+  }
+
+  for i, edit fleck in flecks {
+    wobble = Point { x: noise(F64(fleck.row) + 0.3), y: noise(F64(fleck.row) + 0.7) }
+    fleck = Fleck { ..fleck, from: fleck.at, at: sites[i] + wobble * (fleck_radius(slate) * 0.3) }
+  }
+
+  (middle, size) = core.box()
+  successes = flecks.count(fleck => fleck.is_success)
+  outline = core.edges().flat_map(((from, to)) => roughened(from, to, core))
+  Stone {
+    core,
+    outline,
+    middle,
+    size,
+    tally: Tally { successes, failures: flecks.size - successes },
+    flecks,
+  }
+}
+
+// The points of a jagged edge, without its last. They go by position, so both sides of a crack
+// agree.
+fn roughened(from: Point, to: Point, core: Polygon) -> List<Point> {
+  steps = ((to - from).length() / 17.0).to_int_clamped(1, 100)
+  depth = min(4.5, core.area().abs().sqrt() * 0.06)
+  List.filled_by(steps, step => {
+    point = from.toward(to, F64(step) / F64(steps))
+    seed = point.x.round() + 0.37 * point.y.round()
+    point + Point { x: noise(seed), y: noise(seed + 0.5) } * depth
+  })
+}

@@ -1,0 +1,35 @@
+import ../rules/dig { Dig }
+import ../rules/setup { Setup }
+import ../rules/sheet
+import ../rules/slate { Strike }
+import ../samples { Sample }
+
+// The fossil slab, with every piece struck down to this depth.
+pub fn shattered(depth: Int) -> Slate {
+  table = sheet.parse(Sample.fossils.text())
+  var slate = Dig(table, Setup { outcome: 6, success: "yes", smallest: 1 }).slab
+  for _ in 0..depth {
+    slate = slate.after(slate.pieces.map(piece => Strike { place: piece.place }))
+  }
+
+  slate
+}
+
+test "each row is one fleck, in the stone of its own fragment" {
+  slate = shattered(each(0, 2, 12))
+  stones = carve(slate)
+  for row in slate.rows {
+    stone = stones[slate.landing(row)]
+    fleck = stone.flecks.first_where(it => it.row == row.index) else panic("the row has no fleck")
+    expect fleck.is_success == (row.outcome == true) and stone.core.holds(fleck.at, margin: -4.0)
+  }
+
+  for at, piece in slate.pieces { expect stones[at].tally == piece.tally(slate.rows) }
+}
+
+test "a crack shares out the stone's area by its rows" {
+  stones = carve(shattered(1))
+  for side in stones[1..] {
+    expect (side.core.area() / stones[0].core.area()).is_near(F64(side.flecks.size) / 300.0, 1e-6)
+  }
+}
