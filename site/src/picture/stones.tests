@@ -1,19 +1,4 @@
-import ../rules/dig { Dig }
-import ../rules/setup { Setup }
-import ../rules/sheet
-import ../rules/slate { Strike }
-import ../samples { Sample }
-
-// The fossil slab, with every piece struck down to this depth.
-pub fn shattered(depth: Int) -> Slate {
-  table = sheet.parse(Sample.fossils.text())
-  var slate = Dig(table, Setup { outcome: 6, success: "yes", smallest: 1 }).slab
-  for _ in 0..depth {
-    slate = slate.after(slate.pieces.map(piece => Strike { place: piece.place }))
-  }
-
-  slate
-}
+import ./shattered { shattered }
 
 test "each row is one fleck, in the stone of its own fragment" {
   slate = shattered(each(0, 2, 12))

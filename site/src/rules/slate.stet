@@ -16,6 +16,8 @@ pub data Crack { question: Question, is_automatic: Bool, left: Size }
 
 pub data Turn { question: Question, says_yes: Bool }
 
+pub fn Turn.takes_blanks(self) -> Bool { @question.blanks_say_yes == @says_yes }
+
 pub data Piece { key place: Place, route: List<Turn>, crack: Crack? = none }
 
 // A fragment is a piece that hasn't been cracked.

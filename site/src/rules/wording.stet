@@ -1,0 +1,77 @@
+// Says in words which rows a piece holds.
+import ./column { Column }
+import ./dig { Dig }
+import ./question { Code }
+import ./slate { Piece, Turn }
+import ./tally { Tally }
+
+// The answers in one column that lead to a piece, such as "over 1.4, up to 2.0". It leaves out
+// blanks, and is none if only they lead there.
+pub fn answers(dig: Dig, piece: Piece, column: Int) -> Text? {
+  turns = piece.route.filter(turn => turn.question.column == column)
+  known = dig.columns[column]
+
+  // The last code stands for the values that the slab doesn't have.
+  codes = List
+    .filled_by(known.labels.size + 1, code => Code(code))
+    .filter(code => turns.all(turn => turn.question.test.passes(code) == turn.says_yes))
+  if codes.is_empty() { return none }
+  if codes.size > known.labels.size { return "anything" }
+  if known.kind != :names { return range_of(known, codes) }
+
+  has_new_names = dig.held_back.any(row => row.answer(column) == known.labels.size)
+  names_of(known, codes, has_new_names)
+}
+
+fn range_of(column: Column, codes: [Code]) -> Text {
+  var parts = List<Text>()
+  if codes[0] > 0 {
+    word = if column.kind is :dates | :times { "after" } else { "over" }
+    parts.push("{word} {column.labels[codes[0] - 1]}")
+  }
+
+  if column.labels.get(codes[codes.size - 1]) is some(limit) { parts.push("up to {limit}") }
+  parts.join(", ")
+}
+
+fn names_of(column: Column, codes: [Code], has_new_names: Bool) -> Text {
+  names = codes.filter_map(code => column.labels.get(code))
+  takes_new_names = codes.has(column.labels.size)
+  if not takes_new_names or (1 <= names.size <= 3 and not has_new_names) { return either(names) }
+  "not {either(column.labels.filter(label => not names.has(label)))}"
+}
+
+fn either(names: [Text]) -> Text {
+  last = names.size - 1
+  if last == 0 { names[0] } else { "{names[..last].join(", ")} or {names[last]}" }
+}
+
+// What a piece's rows have in common in one column, such as "Rock: shale or blank".
+pub fn condition(dig: Dig, piece: Piece, column: Int) -> Text {
+  name = dig.columns[column].name
+  said = answers(dig, piece, column) else return "{name}: blank"
+  takes_blanks = piece.route.all(turn => turn.question.column != column or turn.takes_blanks())
+  has_blanks = dig.slab.rows.any(row => row.answer(column) is none)
+    or dig.held_back.any(row => row.answer(column) is none)
+  "{name}: {said}" + if takes_blanks and has_blanks { " (or blank)" } else { "" }
+}
+
+// There's one condition for each column that was asked about on the way to the piece.
+pub fn conditions(dig: Dig, piece: Piece) -> List<Text> {
+  var said = List<Text>()
+  for column in Set.of(piece.route.map(turn => turn.question.column)) {
+    said.push(condition(dig, piece, column))
+  }
+
+  said
+}
+
+// It's only 0% or 100% if that's exact.
+pub fn percent(tally: Tally) -> Text {
+  rounded = (tally.successes * 200 + tally.total()) / max(tally.total() * 2, 1)
+  "{if tally.is_pure() { rounded } else { rounded.clamp(1, 99) }}%"
+}
+
+pub fn out_of(tally: Tally) -> Text {
+  "{tally.successes.with_commas()} of {tally.total().with_commas()}"
+}
