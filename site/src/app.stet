@@ -1,3 +1,8 @@
+import ./views/stage { Stage }
+
 view Page() {
-  <main class="flow"><h1>"Splitting the Slate"</h1></main>
+  <main class="light">
+    <header><h1>"Splitting the Slate"</h1></header>
+    <div class="stage"><Stage/></div>
+  </main>
 }

@@ -64,11 +64,11 @@ pub fn carve(slate: Slate) -> List<Stone> {
 // A stone breaks across its longer side, at a slant.
 fn across(stone: Stone, piece: Piece) -> Point {
   slant = 0.26 * noise(stone.middle.x + stone.middle.y + F64(piece.route.size) + 1.0)
-  Point.at_angle(if stone.size.x >= 0.8 * stone.size.y { slant } else { pi / 2.0 + slant })
+  Point.at_angle(if stone.size.x >= 1.05 * stone.size.y { slant } else { pi / 2.0 + slant })
 }
 
 fn shaped(core: Polygon, take flecks: List<Fleck>, slate: Slate, direction: Point?) -> Stone {
-  var sites = core.scatter(flecks.size, fleck_radius(slate) + 6.0)
+  var sites = core.scatter(flecks.size, fleck_radius(slate) + 9.0)
 
   // Flecks keep their order along the crack, so they only have to cross it.
   if direction is some(way) {
@@ -102,6 +102,11 @@ fn roughened(from: Point, to: Point, core: Polygon) -> List<Point> {
   List.filled_by(steps, step => {
     point = from.toward(to, F64(step) / F64(steps))
     seed = point.x.round() + 0.37 * point.y.round()
-    point + Point { x: noise(seed), y: noise(seed + 0.5) } * depth
+    meander = Point {
+      x: (point.y / 23.0).sin() + (point.y / 41.0).sin(),
+      y: (point.x / 29.0).sin(),
+    }
+
+    point + (Point { x: noise(seed), y: noise(seed + 0.5) } + meander * 0.8) * depth
   })
 }

@@ -1,0 +1,116 @@
+// Paints one frame of the display.
+import browser
+import ../rules/wording
+import ./geometry { Point }
+import ./ink { Pen, fill_box, posed, sans, serif, stroke_with, wrap, write }
+import ./layout { junction_size }
+import ./ribbon { ribbon_to }
+import ./rock
+import ./scene { Frame, Part, Scene, Signpost, Stance }
+
+pub fn paint(pen: Pen, scene: Scene, frame: Frame) {
+  pen.line_join = :round
+  pen.text_align = :center
+  posed(pen, frame.camera, () => {
+    for at in 0..scene.parts.size { paint_ribbon(pen, at, scene, frame) }
+    for at in 0..scene.parts.size { paint_part(pen, at, scene, frame) }
+    for at, part in scene.parts { paint_words(pen, part, frame.stances[at]) }
+  })
+}
+
+// A ribbon's width follows its rows, and its gold core is the successes among them.
+fn paint_ribbon(pen: Pen, at: Int, scene: Scene, frame: Frame) {
+  ribbon = ribbon_to(at, scene, frame) else return
+  stone = scene.parts[at].stone
+  width = 3.0 + 20.0 * F64(stone.tally.total()) / F64(scene.parts[0].stone.tally.total())
+  (first, second) = ribbon.handles()
+  pen.global_alpha = frame.stances[at].presence
+  pen.begin_path()
+  pen.move_to(ribbon.from.x, ribbon.from.y)
+  pen.bezier_curve_to(first.x, first.y, second.x, second.y, ribbon.to.x, ribbon.to.y)
+
+  // It goes on behind a fragment, whose top may be uneven.
+  pose = frame.stances[at].pose
+  end = if scene.parts[at].piece.is_fragment() {
+    pose.apply(stone.middle)
+  } else {
+    pose.top_of(stone)
+  }
+
+  pen.line_to(ribbon.to.x, end.y)
+  stroke_with(pen, "#c3c4bd", width)
+  if stone.tally.successes > 0 { stroke_with(pen, "#e8b648", width * stone.tally.share()) }
+  pen.global_alpha = 1.0
+}
+
+fn paint_part(pen: Pen, at: Int, scene: Scene, frame: Frame) {
+  (part, pose) = (scene.parts[at], frame.stances[at].pose)
+  posed(pen, pose, () => {
+    if part.piece.crack is some(crack) {
+      halves = [scene.parts[crack.left].stone, scene.parts[crack.left + 1].stone]
+      rock.paint_imprint(pen, part.stone, halves, pose.scale)
+    } else {
+      rock.paint_stone(pen, part.stone, pose.scale)
+      rock.paint_flecks(pen, part.stone.flecks, scene.fleck_radius, pose.scale)
+    }
+  })
+}
+
+fn paint_words(pen: Pen, part: Part, stance: Stance) {
+  pen.global_alpha = stance.presence
+  if part.signpost is some(signpost) {
+    paint_signpost(pen, signpost, stance.pose.top_of(part.stone), min(stance.lane, 220.0))
+  }
+
+  if part.piece.is_fragment() {
+    paint_caption(pen, part, stance)
+  } else {
+    paint_question(pen, part, stance)
+  }
+
+  pen.global_alpha = 1.0
+}
+
+fn paint_signpost(pen: Pen, signpost: Signpost, top: Point, lane: F64) {
+  font = "500 12.5px {sans}"
+  pen.font = font
+  lines = wrap(pen, signpost.answer, lane - 18.0, 2)
+  var width = 54.0
+  for line in lines { width = max(width, pen.measure_text(line).width + 14.0) }
+  height = 14.0 * F64(lines.size + Int(signpost.takes_blanks)) + 6.0
+
+  corner = Point { x: top.x - width / 2.0, y: top.y - height - 6.0 }
+  fill_box(pen, corner, Point { x: width, y: height }, 4.0, "#fffdf7")
+  stroke_with(pen, "#cfc4aa", 1.0)
+  first = Point { x: top.x, y: corner.y + 14.5 }
+  for i, line in lines { write(pen, line, first.down(14.0 * F64(i)), font, ink.ink) }
+  if signpost.takes_blanks {
+    write(
+      pen,
+      "or blank",
+      first.down(14.0 * F64(lines.size) - 0.5),
+      "italic 12px {serif}",
+      ink.faded_ink,
+    )
+  }
+}
+
+fn paint_question(pen: Pen, part: Part, stance: Stance) {
+  font = "italic 600 16px {serif}"
+  pen.font = font
+  lines = wrap(pen, part.question, min(stance.lane * 0.36, 200.0), 2)
+  beside = Point { x: min(part.stone.size.x * stance.pose.scale, junction_size.x) / 2.0 + 9.0 }
+  first = (stance.pose.apply(part.stone.middle) + beside).down(13.0 - 8.5 * F64(lines.size))
+  pen.text_align = :left
+  for i, line in lines { write(pen, line, first.down(17.0 * F64(i)), font, ink.ink) }
+  pen.text_align = :center
+}
+
+fn paint_caption(pen: Pen, part: Part, stance: Stance) {
+  tally = part.stone.tally
+  below = stance.pose.bottom_of(part.stone)
+  color = if tally.share() > 0.5 { "#8f5f00" } else { "#46525e" }
+  write(pen, wording.percent(tally), below.down(32.0), "600 21px {serif}", color)
+  purity = if tally.is_pure() { " · pure" } else { "" }
+  write(pen, wording.out_of(tally) + purity, below.down(47.0), "12px {sans}", ink.faded_ink)
+}

@@ -1,0 +1,78 @@
+// All that there is to draw of a slate.
+import ../rules/dig { Dig }
+import ../rules/slate { Piece, Slate }
+import ../rules/wording
+import ./geometry { Point }
+import ./layout { Layout, Pose, caption_height }
+import ./stones { Stone, carve, fleck_radius }
+
+// The words on the way into a piece.
+pub data Signpost { answer: Text, takes_blanks: Bool }
+
+// A piece with its stone and its words. `question` is empty for a fragment.
+pub data Part { piece: Piece, stone: Stone, parent: Int?, signpost: Signpost?, question: Text }
+
+// The parts are in the same order as the slate's pieces.
+pub data Scene { parts: List<Part>, fleck_radius: F64 }
+
+pub fn Scene.new(dig: Dig, slate: Slate) -> Scene {
+  var parts = List<Part>()
+  for at, stone in carve(slate) {
+    piece = slate.pieces[at]
+    parts.push(Part {
+      piece,
+      stone,
+      parent: slate.pieces.find_where(
+        it => it.crack is some(crack) and crack.left <= at <= crack.left + 1
+      ),
+      signpost: signpost(dig, piece),
+      question: if piece.crack is some(crack) {
+        "{dig.columns[crack.question.column].name}?"
+      } else {
+        ""
+      },
+    })
+  }
+
+  Scene { parts, fleck_radius: fleck_radius(slate) }
+}
+
+fn signpost(dig: Dig, piece: Piece) -> Signpost? {
+  turn = try piece.route.last()
+  answer = wording.answers(dig, piece, turn.question.column)
+    else return Signpost { answer: "blank", takes_blanks: false }
+  Signpost { answer, takes_blanks: turn.takes_blanks() }
+}
+
+// Where a part is at one moment. `presence` goes from 0 to 1 as its words and its ribbon appear.
+pub data Stance { pose: Pose, lane: F64, presence: F64 = 1.0 }
+
+// The display at one moment, with a stance for each part.
+pub data Frame { stances: List<Stance>, camera: Pose }
+
+pub fn Frame.at_rest(layout: Layout) -> Frame {
+  Frame {
+    stances: layout.berths.map(berth => Stance { pose: berth.pose, lane: berth.lane }),
+    camera: layout.camera,
+  }
+}
+
+// A tap on a fragment's stone cracks it. One on its caption, or on a crack, only shows it.
+pub data Target { at: Int, is_stone: Bool }
+
+pub fn Scene.target_at(self, frame: Frame, on_canvas: Point) -> Target? {
+  point = frame.camera.undo(on_canvas)
+  for at, part in @parts {
+    pose = frame.stances[at].pose
+    if part.stone.core.holds(pose.undo(point), margin: -6.0 / pose.scale) {
+      return Target { at, is_stone: part.piece.is_fragment() }
+    }
+
+    offset = point - pose.bottom_of(part.stone)
+    if part.piece.is_fragment() and offset.x.abs() < 56.0 and 0.0 < offset.y < caption_height {
+      return Target { at, is_stone: false }
+    }
+  }
+
+  none
+}
