@@ -1,6 +1,7 @@
 // Paints one frame of the display.
 import browser
 import ../rules/wording
+import ./fracture
 import ./geometry { Point }
 import ./ink { Pen, fill_box, posed, sans, serif, stroke_with, wrap, write }
 import ./layout { junction_size }
@@ -14,6 +15,7 @@ pub fn paint(pen: Pen, scene: Scene, frame: Frame) {
   posed(pen, frame.camera, () => {
     for at in 0..scene.parts.size { paint_ribbon(pen, at, scene, frame) }
     for at in 0..scene.parts.size { paint_part(pen, at, scene, frame) }
+    for breaking in frame.breaking { fracture.paint(pen, scene, breaking) }
     for at, part in scene.parts { paint_words(pen, part, frame.stances[at]) }
   })
 }
@@ -24,7 +26,7 @@ fn paint_ribbon(pen: Pen, at: Int, scene: Scene, frame: Frame) {
   stone = scene.parts[at].stone
   width = 3.0 + 20.0 * F64(stone.tally.total()) / F64(scene.parts[0].stone.tally.total())
   (first, second) = ribbon.handles()
-  pen.global_alpha = frame.stances[at].presence
+  pen.global_alpha = frame.stances[at].way_in
   pen.begin_path()
   pen.move_to(ribbon.from.x, ribbon.from.y)
   pen.bezier_curve_to(first.x, first.y, second.x, second.y, ribbon.to.x, ribbon.to.y)
@@ -45,9 +47,14 @@ fn paint_ribbon(pen: Pen, at: Int, scene: Scene, frame: Frame) {
 
 fn paint_part(pen: Pen, at: Int, scene: Scene, frame: Frame) {
   (part, pose) = (scene.parts[at], frame.stances[at].pose)
+  if frame.breaking.any(it => it.progress < 1.0 and (at == it.at or part.parent == it.at)) {
+    return
+  }
+
   posed(pen, pose, () => {
     if part.piece.crack is some(crack) {
       halves = [scene.parts[crack.left].stone, scene.parts[crack.left + 1].stone]
+      pen.global_alpha = frame.stances[at].label.cbrt()
       rock.paint_imprint(pen, part.stone, halves, pose.scale)
     } else {
       rock.paint_stone(pen, part.stone, pose.scale)
@@ -57,11 +64,12 @@ fn paint_part(pen: Pen, at: Int, scene: Scene, frame: Frame) {
 }
 
 fn paint_words(pen: Pen, part: Part, stance: Stance) {
-  pen.global_alpha = stance.presence
+  pen.global_alpha = stance.way_in
   if part.signpost is some(signpost) {
     paint_signpost(pen, signpost, stance.pose.top_of(part.stone), min(stance.lane, 220.0))
   }
 
+  pen.global_alpha = stance.label
   if part.piece.is_fragment() {
     paint_caption(pen, part, stance)
   } else {

@@ -44,11 +44,15 @@ fn signpost(dig: Dig, piece: Piece) -> Signpost? {
   Signpost { answer, takes_blanks: turn.takes_blanks() }
 }
 
-// Where a part is at one moment. `presence` goes from 0 to 1 as its words and its ribbon appear.
-pub data Stance { pose: Pose, lane: F64, presence: F64 = 1.0 }
+// Where a part is at one moment. `way_in` is the opacity of its ribbon and its signpost, and
+// `label` is that of its caption or its question.
+pub data Stance { pose: Pose, lane: F64, way_in: F64 = 1.0, label: F64 = 1.0 }
+
+// A part that has just been struck, and where it was. It snaps when `progress` reaches 1.
+pub data Breaking { at: Int, pose: Pose, progress: F64 }
 
 // The display at one moment, with a stance for each part.
-pub data Frame { stances: List<Stance>, camera: Pose }
+pub data Frame { stances: List<Stance>, camera: Pose, breaking: List<Breaking> = [] }
 
 pub fn Frame.at_rest(layout: Layout) -> Frame {
   Frame {

@@ -5,6 +5,7 @@ import ../picture/geometry { Point }
 import ../picture/layout { arrange }
 import ../picture/paint { paint }
 import ../picture/scene { Frame, Scene }
+import ../picture/motion { Snapshot }
 import ../work
 
 var size = Point { x: 900.0, y: 600.0 }
@@ -12,12 +13,42 @@ var size = Point { x: 900.0, y: 600.0 }
 live scene = Scene(work.dig, work.slate)
 live layout = arrange(work.slate.pieces, @scene.parts.map(part => part.stone), @size)
 
+// The display moves on from the last frame that was drawn, even if that was part of another move.
+var last_drawn: Snapshot? = none
+var start: Snapshot? = none
+var elapsed = 0.0
+
+live frame = if @start is some(start) {
+  start.moved(@scene, @layout, @elapsed)
+} else {
+  Frame.at_rest(@layout)
+}
+
+task settle {
+  restart on @scene, @layout
+
+  @start = if Window.matches_media("(prefers-reduced-motion: reduce)") { none } else { @last_drawn }
+  @elapsed = 0.0
+  began = await Window.next_frame()
+  while @start is not none and @elapsed < motion.total_seconds {
+    @elapsed = (await Window.next_frame() - began) / 1000.0
+  }
+
+  @start = none
+}
+
 fn measure(box: page.Rect?) {
-  if box is some(found) { @size = Point { x: found.width, y: found.height } }
+  found = box else return
+  measured = Point { x: found.width, y: found.height }
+  if measured == @size { return }
+  @size = measured
+
+  // A new size is taken up at once.
+  @last_drawn = none
 }
 
 fn tap(event: PointerEvent) {
-  target = @scene.target_at(Frame.at_rest(@layout), Point { x: event.x, y: event.y }) else return
+  target = @scene.target_at(@frame, Point { x: event.x, y: event.y }) else return
   if target.is_stone { work.strike(@scene.parts[target.at].piece.place) }
 }
 
@@ -28,14 +59,15 @@ fn redraw() {
   canvas.height = (@size.y * ratio).round().to_int_clamped(1, 16_000)
   pen = canvas.get_context("2d") else return
   pen.scale(ratio, ratio)
-  paint(pen, @scene, Frame.at_rest(@layout))
+  paint(pen, @scene, @frame)
+  @last_drawn = Snapshot(@scene, @frame)
 }
 
 pub view Stage() {
   task draw {
-    restart on @scene, @layout
+    restart on @scene, @frame, @size
 
-    _ = await Window.next_frame()
+    await next_draw()
     redraw()
   }
 
