@@ -1,13 +1,80 @@
 @import "stet/look";
 
-@palette { color: #9a4a1c; gray: warm; buttons: ink }
+@palette { color: #a8481f; gray: warm; buttons: ink }
 
+/* The canvas has the same colors, in src/picture/ink.stet. */
 :root {
   --font-heading: "Iowan Old Style", "Palatino Linotype", Palatino, Georgia, serif;
+  --font-size: 14px;
   --radius: 6px;
   --paper: #f3ecdd;
+  --sheet: #fcf9f1;
+  --rule: #ddd2ba;
+  --slate: #2c353f;
+  --gold: #f5bd45;
+  --dark-gold: #8f5f00;
+  --gray: #8c9aa6;
 }
 
-main { display: grid; grid-template-rows: auto 1fr; height: 100dvh; background: var(--paper) }
+.page {
+  display: grid;
+  grid-template: auto minmax(0, 1fr) / minmax(0, 1fr);
+  height: 100dvh;
+  background: var(--sheet);
+}
+
+.top-bar {
+  grid-column: 1 / -1;
+  display: flex;
+  flex-wrap: wrap;
+  align-items: center;
+  justify-content: space-between;
+  gap: 0.5rem 1rem;
+  padding: 0.6rem 1.25rem;
+  background: var(--slate);
+  color: var(--paper);
+
+  hgroup { display: flex; align-items: baseline; gap: 1rem }
+  h1 { margin: 0; font-size: 1.5rem; font-weight: 600; color: inherit }
+  p { margin: 0; font: italic 1rem var(--font-heading); color: #c5cdd4 }
+  .row { --gap: 0.4rem; flex-wrap: nowrap }
+  select { width: auto; max-width: 12rem; background-color: var(--sheet); color: var(--foreground) }
+  .ghost { color: inherit }
+  .ghost:hover:enabled { background: rgb(255 255 255 / 0.14) }
+}
+
+main {
+  display: grid;
+  grid-template: auto minmax(0, 1fr) auto / minmax(0, 1fr);
+  background: radial-gradient(ellipse at 50% 40%, #f8f3e7, var(--paper) 55%, #e8dec8);
+}
+
+.guide {
+  display: flex;
+  align-items: baseline;
+  justify-content: space-between;
+  gap: 0.25rem 1.5rem;
+  padding: 0.8rem 1.25rem 0;
+
+  p { margin: 0 }
+  [role=status] { font: italic 1.15rem / 1.3 var(--font-heading) }
+}
+
+.legend {
+  display: flex;
+  gap: 1rem;
+  white-space: nowrap;
+  font-size: 0.85rem;
+  color: var(--muted-foreground);
+
+  span { overflow: hidden; text-overflow: ellipsis; max-width: 16rem }
+}
+
+.fleck { display: inline-block; margin-right: 0.4em; width: 0.85em; height: 0.85em; vertical-align: -0.08em }
+.fleck.success { border-radius: 50%; background: var(--gold); box-shadow: inset 0 0 0 1.5px #b9800f }
+.fleck.failure { background: var(--gray); clip-path: polygon(100% 10%, 75% 80%, 0 90%, 25% 20%) }
+
 .stage { position: relative }
-canvas { position: absolute; inset: 0; width: 100%; height: 100% }
+.stage canvas { position: absolute; inset: 0; width: 100%; height: 100% }
+
+.tools { display: flex; flex-wrap: wrap; justify-content: center; gap: 0.5rem; padding: 0.4rem 1rem 1rem }

@@ -1,8 +1,35 @@
+import widgets/shortcuts
+import widgets/toasts
+import widgets/tooltips
+import ./views/controls { Guide, Tools, TopBar }
 import ./views/stage { Stage }
+import ./work
+
+type Shortcut = undo | redo
+
+const commands = [
+  shortcuts.Command { id: Shortcut.undo, label: "Undo", keys: "mod+z" },
+  shortcuts.Command { id: Shortcut.redo, label: "Redo", keys: "mod+shift+z" },
+]
 
 view Page() {
-  <main class="light">
-    <header><h1>"Splitting the Slate"</h1></header>
-    <div class="stage"><Stage/></div>
-  </main>
+  var listener = shortcuts.Listener()
+
+  <div
+    class="page light"
+    on.keydown={match @listener.press(event, commands) {
+      some(:undo) => work.undo_change()
+      some(:redo) => work.redo_change()
+      none => return
+    }}
+  >
+    <TopBar/>
+    <main>
+      <Guide/>
+      <Stage/>
+      <Tools/>
+    </main>
+    <toasts.ToastList/>
+    <tooltips.Tooltips/>
+  </div>
 }

@@ -74,6 +74,8 @@ pub fn Slate.new(take rows: List<Row>, take columns: List<Values>, smallest: Sma
 
 pub fn Slate.find(self, place: Str) -> Int? { @pieces.find_where(piece => piece.place == place) }
 
+pub fn Slate.fragment_count(self) -> Int { @pieces.count(piece => piece.is_fragment()) }
+
 pub fn Slate.rows_in(self, piece: Piece) -> List<Row> { rows_along(piece.route, @rows) }
 
 // The position of the fragment that a row comes to rest in.
@@ -85,7 +87,10 @@ pub fn Slate.landing(self, row: Row) -> Int {
     else panic("every row lies in a fragment")
 }
 
-pub type Refusal = no_such_piece | already_cracked | pure | too_small
+// With more than this, the display is too fine to read or to tap.
+pub const most_fragments = 64
+
+pub type Refusal = no_such_piece | already_cracked | pure | too_small | crowded
 
 // The cut that a strike on this piece would make.
 pub fn Slate.cut_for(self, piece: Piece, column: Int?) -> Cut {
@@ -116,6 +121,7 @@ pub fn Slate.strike(edit self, strike: Strike) {
   at = @find(strike.place) else fail Refusal.no_such_piece
   piece = copy @pieces[at]
   if not piece.is_fragment() { fail Refusal.already_cracked }
+  if @fragment_count() >= most_fragments { fail Refusal.crowded }
   question = @cut_for(piece, strike.column).question
 
   left = piece.side(question, true)
@@ -144,4 +150,25 @@ pub fn Slate.after(take self, strikes: [Strike]) -> Slate {
   }
 
   slate
+}
+
+// The strikes that would make this slate again.
+pub fn Slate.strikes(self) -> List<Strike> {
+  @pieces.filter_map(piece => {
+    crack = try piece.crack
+    Strike {
+      place: piece.place,
+      column: if crack.is_automatic { none } else { crack.question.column },
+    }
+  })
+}
+
+// The fragments that aren't nearly pure, and that a tap would crack.
+pub fn Slate.mixed_places(self) -> List<Place> {
+  if @fragment_count() >= most_fragments { return [] }
+  @pieces.filter_map(piece => {
+    if not piece.is_fragment() or piece.tally(@rows).is_nearly_pure() { return none }
+    _ = @cut_for(piece, none) catch _ { return none }
+    piece.place
+  })
 }

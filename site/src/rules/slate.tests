@@ -45,3 +45,24 @@ test "a row of blanks lands on the side that each crack names" {
   blank = Row { index: 0, answers: [none, none], outcome: none }
   expect slate.pieces[slate.landing(blank)].place == "L"
 }
+
+test "a slate's strikes make it again" {
+  slate =
+    quarry(1).after([Strike { place: "", column: 1 }, Strike { place: "R" }, Strike { place: "L" }])
+  expect slate.strikes() == [Strike { place: "", column: 1 }, Strike { place: "L" }]
+  expect quarry(1).after(slate.strikes()).pieces == slate.pieces
+}
+
+test "a fragment isn't mixed once it's pure or too small to crack" {
+  expect quarry(1).after([Strike { place: "" }]).mixed_places() == ["R"]
+  expect quarry(2).after([Strike { place: "" }]).mixed_places().is_empty()
+}
+
+test "cracking stops at the most fragments that can be shown" {
+  rows =
+    List.filled_by(200, index => Row { index, answers: [Code(index)], outcome: index % 2 == 0 })
+  var slate = Slate(rows, [:ordered(200)], 1)
+  while slate.mixed_places().first() is some(place) { slate.strike(Strike { place }) }
+  expect slate.fragment_count() == 64
+  expect slate.strike(Strike { place: "R".repeat(63) }) fails Refusal.crowded
+}

@@ -7,6 +7,7 @@ import ../picture/paint { paint }
 import ../picture/scene { Frame, Scene }
 import ../picture/motion { Snapshot }
 import ../work
+import ./hammer
 
 var size = Point { x: 900.0, y: 600.0 }
 
@@ -49,7 +50,7 @@ fn measure(box: page.Rect?) {
 
 fn tap(event: PointerEvent) {
   target = @scene.target_at(@frame, Point { x: event.x, y: event.y }) else return
-  if target.is_stone { work.strike(@scene.parts[target.at].piece.place) }
+  if target.is_stone { hammer.strike(@scene.parts[target.at].piece.place) }
 }
 
 fn redraw() {
@@ -71,11 +72,13 @@ pub view Stage() {
     redraw()
   }
 
-  <canvas
-    id="slate"
-    role="img"
-    aria-label="The slate"
-    on.mount={await page.watch_rect("#slate", box => measure(box))}
-    on.pointerup={tap(event)}
-  ></canvas>
+  <div class="stage">
+    <canvas
+      id="slate"
+      role="img"
+      aria-label="The slate"
+      on.mount={await page.watch_rect("#slate", box => measure(box))}
+      on.pointerup={tap(event)}
+    ></canvas>
+  </div>
 }

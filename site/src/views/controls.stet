@@ -1,0 +1,70 @@
+// The bar at the top of the page, and the words and buttons around the canvas.
+import icons { Icon }
+import ../samples { Sample }
+import ../work
+
+pub view TopBar() {
+  <header class="top-bar">
+    <hgroup>
+      <h1>"Splitting the Slate"</h1>
+      <p>"Crack a table along its most revealing questions."</p>
+    </hgroup>
+    <div class="row">
+      <select aria-label="Table" value={work.sample} on.change={work.use_sample(value)}>
+        for sample in Sample.all { <option value={sample.name}>{sample.title}</option> }
+      </select>
+      <button
+        class="ghost icon"
+        aria-label="Undo"
+        data-tip="Undo"
+        disabled={not work.can_undo}
+        on.click={work.undo_change()}
+      >
+        <Icon name={icons.undo_2}/>
+      </button>
+      <button
+        class="ghost icon"
+        aria-label="Redo"
+        data-tip="Redo"
+        disabled={not work.can_redo}
+        on.click={work.redo_change()}
+      >
+        <Icon name={icons.redo_2}/>
+      </button>
+    </div>
+  </header>
+}
+
+pub view Guide() {
+  live fragments = work.slate.fragment_count()
+  live advice = if @fragments == 1 and work.mixed_places.is_empty() {
+    "Tap the slab to see whether it will crack."
+  } else if @fragments == 1 {
+    "{work.sample.hint} Tap the slab to crack it."
+  } else if work.mixed_places.is_empty() {
+    "{@fragments} fragments, each nearly pure or as small as it can go."
+  } else {
+    "{@fragments} fragments. Tap a mixed one to crack it again."
+  }
+
+  <div class="guide">
+    <p role="status">{@advice}</p>
+    <p class="legend">
+      <span>
+        <i class="fleck success"></i>"{work.sheet.names[work.setup.outcome]}: {work.setup.success}"
+      </span>
+      <span><i class="fleck failure"></i>"the rest"</span>
+    </p>
+  </div>
+}
+
+pub view Tools() {
+  <div class="tools">
+    <button disabled={work.mixed_places.is_empty()} on.click={work.strike_mixed()}>
+      <Icon name={icons.pickaxe}/>"Crack all mixed"
+    </button>
+    <button class="ghost" disabled={work.slate.fragment_count() == 1} on.click={work.mend("")}>
+      <Icon name={icons.rotate_ccw}/>"Mend all"
+    </button>
+  </div>
+}
