@@ -14,11 +14,12 @@
   --gold: #f5bd45;
   --dark-gold: #8f5f00;
   --gray: #8c9aa6;
+  --held: #1f6a6a;
 }
 
 .page {
   display: grid;
-  grid-template: auto minmax(0, 1fr) / minmax(0, 1fr);
+  grid-template: auto minmax(0, 1fr) / minmax(0, 1fr) 370px;
   height: 100dvh;
   background: var(--sheet);
 }
@@ -78,3 +79,5 @@ main {
 .stage canvas { position: absolute; inset: 0; width: 100%; height: 100% }
 
 .tools { display: flex; flex-wrap: wrap; justify-content: center; gap: 0.5rem; padding: 0.4rem 1rem 1rem }
+
+.notebook { overflow-y: auto; border-left: 1px solid var(--rule) }

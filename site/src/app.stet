@@ -2,6 +2,7 @@ import widgets/shortcuts
 import widgets/toasts
 import widgets/tooltips
 import ./views/controls { Guide, Tools, TopBar }
+import ./views/notebook { Notebook }
 import ./views/stage { Stage }
 import ./work
 
@@ -29,6 +30,7 @@ view Page() {
       <Stage/>
       <Tools/>
     </main>
+    <Notebook/>
     <toasts.ToastList/>
     <tooltips.Tooltips/>
   </div>

@@ -1,5 +1,5 @@
 // Helpers for the page tests.
-import test_tabs { BrowserTab, TestColor, css, wait }
+import test_tabs { BrowserTab, TestColor, css, open_tab, wait }
 import ./picture/geometry { Point }
 import ./picture/layout { arrange }
 import ./picture/scene { Frame, Scene }
@@ -8,6 +8,37 @@ import ./rules/setup
 import ./rules/sheet
 import ./rules/slate { Strike }
 import ./samples { Sample }
+
+// A tab that doesn't animate.
+pub fn quiet_tab() -> BrowserTab {
+  tab = open_tab("/")
+  tab.set_reduced_motion(true)
+  tab
+}
+
+pub data Outing { rock: Text, tide: F64?, found: Bool, is_held_back: Bool }
+
+// The fossil table, read without the page's own code, to check its figures against.
+pub fn outings() -> List<Outing> {
+  usual = setup.Setup { outcome: 6, success: "yes", smallest: 12 }
+  lines = Sample.fossils.text().lines().map(line => Text(line))
+  List.filled_by(400, index => {
+    cells = lines[index + 1].split(',').list()
+    Outing {
+      rock: cells[2],
+      tide: cells[3].to_float(),
+      found: cells[6] == "yes",
+      is_held_back: usual.holds_back(index),
+    }
+  })
+}
+
+// The left side of the fossil slab's first crack.
+pub fn is_soft(outing: Outing) -> Bool { outing.rock is "shale" | "limestone" | "" }
+
+pub fn percent_found(some_outings: [Outing]) -> Text {
+  "{(100.0 * F64(some_outings.count(it => it.found)) / F64(some_outings.size)).round().to_fixed(0)}%"
+}
 
 // How the fossil slab should be displayed once these places have been struck.
 pub data Display { scene: Scene, frame: Frame }

@@ -13,7 +13,7 @@ pub Sample is Json
 pub fn Sample.text(self) -> Text {
   match self {
     :fossils =>
-      table_of("Place,Weather,Rock,Tide (m),Hours,Dog came,Found a fossil", 400, 7, outing)
+      table_of("Place,Weather,Rock,Tide (m),Hours,Dog came,Found a fossil", 400, 13, outing)
     :loaves =>
       table_of("Flour,Starter fed (h ago),Kitchen (°C),Proof (h),Lid on,Rose well", 320, 3, loaf)
     :tosses => table_of("Socks,Day,Hand,Height (cm),Coffees,Heads", 280, 2, toss)

@@ -23,9 +23,9 @@ pub data Berth { pose: Pose, lane: F64 }
 pub data Layout { berths: List<Berth>, camera: Pose }
 
 // The room above the slab for the held-back rows, and under a fragment for its caption and tray.
-pub const headroom = 84.0
+pub const headroom = 90.0
 pub const caption_height = 52.0
-pub const tray_height = 44.0
+pub const tray_height = 56.0
 
 const level_height = 118.0
 const narrowest_lane = 126.0

@@ -1,6 +1,7 @@
 // Paints one frame of the display.
 import browser
 import ../rules/wording
+import ./beads
 import ./fracture
 import ./geometry { Point }
 import ./ink { Pen, fill_box, posed, sans, serif, stroke_with, wrap, write }
@@ -9,7 +10,8 @@ import ./ribbon { ribbon_to }
 import ./rock
 import ./scene { Frame, Part, Scene, Signpost, Stance }
 
-pub fn paint(pen: Pen, scene: Scene, frame: Frame) {
+// `poured` is how many seconds ago the held-back rows were poured, if they have been.
+pub fn paint(pen: Pen, scene: Scene, frame: Frame, poured: F64?) {
   pen.line_join = :round
   pen.text_align = :center
   posed(pen, frame.camera, () => {
@@ -17,6 +19,7 @@ pub fn paint(pen: Pen, scene: Scene, frame: Frame) {
     for at in 0..scene.parts.size { paint_part(pen, at, scene, frame) }
     for breaking in frame.breaking { fracture.paint(pen, scene, breaking) }
     for at, part in scene.parts { paint_words(pen, part, frame.stances[at]) }
+    beads.paint(pen, scene, frame, poured)
   })
 }
 

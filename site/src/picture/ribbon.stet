@@ -20,3 +20,11 @@ pub fn Ribbon.handles(self) -> (Point, Point) {
   drop = (@to.y - @from.y) * 0.75
   (@from.down(drop), @to.down(-drop))
 }
+
+pub fn Ribbon.point(self, part: F64) -> Point {
+  (first, second) = @handles()
+  middle = first.toward(second, part)
+  early = @from.toward(first, part).toward(middle, part)
+  late = middle.toward(second.toward(@to, part), part)
+  early.toward(late, part)
+}

@@ -10,10 +10,20 @@ import ./stones { Stone, carve, fleck_radius }
 pub data Signpost { answer: Text, takes_blanks: Bool }
 
 // A piece with its stone and its words. `question` is empty for a fragment.
-pub data Part { piece: Piece, stone: Stone, parent: Int?, signpost: Signpost?, question: Text }
+pub data Part {
+  piece: Piece,
+  stone: Stone,
+  parent: Int?,
+  signpost: Signpost?,
+  question: Text,
+  bead_count: Int = 0,
+}
+
+// A held-back row, the part that it will land in, and its slot in the tray there.
+pub data Bead { outcome: Bool?, fragment: Int, slot: Int = 0 }
 
 // The parts are in the same order as the slate's pieces.
-pub data Scene { parts: List<Part>, fleck_radius: F64 }
+pub data Scene { parts: List<Part>, beads: List<Bead>, fleck_radius: F64 }
 
 pub fn Scene.new(dig: Dig, slate: Slate) -> Scene {
   var parts = List<Part>()
@@ -34,7 +44,17 @@ pub fn Scene.new(dig: Dig, slate: Slate) -> Scene {
     })
   }
 
-  Scene { parts, fleck_radius: fleck_radius(slate) }
+  // A tray has its successes first, so that their share can be seen.
+  var beads = dig.held_back.map(row => Bead { outcome: row.outcome, fragment: slate.landing(row) })
+  for outcome in [some(true), some(false), none] {
+    for edit bead in beads {
+      if bead.outcome != outcome { continue }
+      bead.slot = parts[bead.fragment].bead_count
+      parts[bead.fragment].bead_count += 1
+    }
+  }
+
+  Scene { parts, beads, fleck_radius: fleck_radius(slate) }
 }
 
 fn signpost(dig: Dig, piece: Piece) -> Signpost? {

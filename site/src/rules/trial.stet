@@ -45,8 +45,11 @@ pub fn Trial.verdict(self) -> Verdict {
 
   gap = rich.share() - poor.share()
   promised = @rich.slab.share() - @poor.slab.share()
-  if gap <= 2.0 * standard_error(rich, poor) { return :chance }
-  if gap < promised * 2.0 / 3.0 { :fades } else { :holds }
+  margin = 2.0 * standard_error(rich, poor)
+  if gap <= margin { return :chance }
+
+  // A smaller gap only counts against the pattern if luck in the held-back rows can't explain it.
+  if promised - gap > max(margin, promised / 3.0) { :fades } else { :holds }
 }
 
 // How far apart two shares would typically be if the rows had been dealt between them at random.

@@ -36,6 +36,12 @@ test "the verdict follows how much of the promised gap survives" {
   expect Trial(cracked([5, 5, 5, 5]), rows([9, 0, 0, 9])).verdict() == :no_pattern
 }
 
+test "a shortfall that luck could explain doesn't count against a pattern" {
+  slate = cracked([15, 5, 5, 15])
+  expect Trial(slate, rows([26, 14, 14, 26])).verdict() == :holds
+  expect Trial(slate, rows([260, 140, 140, 260])).verdict() == :fades
+}
+
 test "a rare outcome's pattern can hold, though no fragment is mostly successes" {
   trial = Trial(cracked([30, 70, 1, 99]), rows([15, 35, 1, 49]))
   expect trial.verdict() == :holds and trial.right == trial.right_uncracked

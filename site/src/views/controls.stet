@@ -1,5 +1,6 @@
 // The bar at the top of the page, and the words and buttons around the canvas.
 import icons { Icon }
+import ../pouring
 import ../samples { Sample }
 import ../work
 
@@ -41,8 +42,10 @@ pub view Guide() {
     "Tap the slab to see whether it will crack."
   } else if @fragments == 1 {
     "{work.sample.hint} Tap the slab to crack it."
+  } else if pouring.phase != :held {
+    "The trays catch the held-back rows. Do they match the stones above them?"
   } else if work.mixed_places.is_empty() {
-    "{@fragments} fragments, each nearly pure or as small as it can go."
+    "{@fragments} fragments, each nearly pure or as far as it can go. Now pour."
   } else {
     "{@fragments} fragments. Tap a mixed one to crack it again."
   }
@@ -62,6 +65,10 @@ pub view Tools() {
   <div class="tools">
     <button disabled={work.mixed_places.is_empty()} on.click={work.strike_mixed()}>
       <Icon name={icons.pickaxe}/>"Crack all mixed"
+    </button>
+    <button class="primary" disabled={work.slate.fragment_count() == 1} on.click={pouring.pour()}>
+      <Icon name={icons.funnel}/>
+      if pouring.phase == :held { "Pour the held-back rows" } else { "Pour again" }
     </button>
     <button class="ghost" disabled={work.slate.fragment_count() == 1} on.click={work.mend("")}>
       <Icon name={icons.rotate_ccw}/>"Mend all"

@@ -6,6 +6,8 @@ import ../picture/layout { arrange }
 import ../picture/paint { paint }
 import ../picture/scene { Frame, Scene }
 import ../picture/motion { Snapshot }
+import ../picture/trickle
+import ../pouring
 import ../work
 import ./hammer
 
@@ -28,7 +30,7 @@ live frame = if @start is some(start) {
 task settle {
   restart on @scene, @layout
 
-  @start = if Window.matches_media("(prefers-reduced-motion: reduce)") { none } else { @last_drawn }
+  @start = if prefers_stillness() { none } else { @last_drawn }
   @elapsed = 0.0
   began = await Window.next_frame()
   while @start is not none and @elapsed < motion.total_seconds {
@@ -37,6 +39,29 @@ task settle {
 
   @start = none
 }
+
+var fall_seconds = 0.0
+
+live poured: F64? = match pouring.phase {
+  :held => none
+  :falling => @fall_seconds
+  :landed => F64.infinity()
+}
+
+task fall {
+  run while pouring.phase == :falling
+  restart on pouring.pours
+
+  @fall_seconds = 0.0
+  began = await Window.next_frame()
+  while not prefers_stillness() and @fall_seconds < trickle.total_seconds(@scene) {
+    @fall_seconds = (await Window.next_frame() - began) / 1000.0
+  }
+
+  pouring.finish()
+}
+
+fn prefers_stillness() -> Bool { Window.matches_media("(prefers-reduced-motion: reduce)") }
 
 fn measure(box: page.Rect?) {
   found = box else return
@@ -60,13 +85,13 @@ fn redraw() {
   canvas.height = (@size.y * ratio).round().to_int_clamped(1, 16_000)
   pen = canvas.get_context("2d") else return
   pen.scale(ratio, ratio)
-  paint(pen, @scene, @frame)
+  paint(pen, @scene, @frame, @poured)
   @last_drawn = Snapshot(@scene, @frame)
 }
 
 pub view Stage() {
   task draw {
-    restart on @scene, @frame, @size
+    restart on @scene, @frame, @size, @poured
 
     await next_draw()
     redraw()

@@ -1,0 +1,49 @@
+// What the held-back rows showed.
+import ../rules/trial { Bed, Trial, Verdict }
+import ../rules/wording { out_of, percent }
+
+table headline(verdict: Verdict) -> Str {
+  :holds      => "The pattern holds"
+  :fades      => "The pattern holds, but it's weaker"
+  :chance     => "This could be chance"
+  :too_few    => "Too few rows to tell"
+  :no_pattern => "There's no pattern to test"
+}
+
+table explanation(verdict: Verdict) -> Str {
+  :holds      => "Rows that the slate never saw sorted themselves much as the slab's did."
+  :fades      => "The gap is real, but the slab made it look larger. Small pieces often do."
+  :chance     => "The held-back rows in rich fragments didn't clearly do better than the others."
+  :too_few    => "At least five held-back rows have to land in rich fragments, and five in poor ones."
+  :no_pattern => "No fragment is richer than the whole slab."
+}
+
+pub view VerdictCard(trial: Trial) {
+  live verdict = trial.verdict()
+
+  <section class="verdict" data-verdict={@verdict.name} aria-label="Verdict">
+    <h2>{headline(@verdict)}</h2>
+    <p>{explanation(@verdict)}</p>
+    if @verdict != :no_pattern {
+      <dl>
+        <Comparison title="Rich fragments" bed={trial.rich}/>
+        <Comparison title="Poor fragments" bed={trial.poor}/>
+      </dl>
+      <p class="score">
+        "Going by the majority in each fragment gets {trial.right} of {trial.judged()} right. "
+        "The uncracked slab gets {trial.right_uncracked}."
+      </p>
+    }
+  </section>
+}
+
+view Comparison(title: Str, bed: Bed) {
+  <div>
+    <dt>{title}</dt>
+    <dd class="figure">
+      if bed.held_back.total() == 0 { "–" } else { {percent(bed.held_back)} }
+    </dd>
+    <dd>"{out_of(bed.held_back)} held back"</dd>
+    <dd class="muted">"{percent(bed.slab)} in the slab"</dd>
+  </div>
+}
