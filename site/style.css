@@ -15,7 +15,10 @@
   --dark-gold: #8f5f00;
   --gray: #8c9aa6;
   --held: #1f6a6a;
+  --rust: #b4481f;
 }
+
+h2 { font-family: var(--font-heading) }
 
 .page {
   display: grid;
@@ -75,9 +78,14 @@ main {
 .fleck.success { border-radius: 50%; background: var(--gold); box-shadow: inset 0 0 0 1.5px #b9800f }
 .fleck.failure { background: var(--gray); clip-path: polygon(100% 10%, 75% 80%, 0 90%, 25% 20%) }
 
+.tools button:not(.primary, .ghost) { background: var(--sheet); box-shadow: inset 0 0 0 1px #b9ab8c }
 .stage { position: relative }
 .stage canvas { position: absolute; inset: 0; width: 100%; height: 100% }
 
 .tools { display: flex; flex-wrap: wrap; justify-content: center; gap: 0.5rem; padding: 0.4rem 1rem 1rem }
 
 .notebook { overflow-y: auto; border-left: 1px solid var(--rule) }
+.notebook [role=tablist] { position: sticky; top: 0; z-index: 1; padding-inline: 1.25rem; background: var(--sheet) }
+.notebook [role=tabpanel] { display: grid; gap: 0.8rem; padding: 1rem 1.25rem 1.5rem }
+.notebook [role=tabpanel] :is(h2, p) { margin: 0 }
+.notebook [role=tabpanel] h2 { font-size: 1.4rem }

@@ -56,11 +56,12 @@ pub fn use_sample(sample: Sample) {
   if sample != @sample { change(plan => plan = Plan { sample }) }
 }
 
-// Cracks a fragment, or says why it can't be cracked.
+// Cracks a piece, in place of any crack that it has, or says why it can't be cracked.
 pub fn strike(blow: Strike) -> Refusal? {
-  var trial = copy @slate
-  trial.strike(blow) catch refusal { return refusal }
-  change(plan => plan.strikes = trial.strikes())
+  is_cracked = @slate.strikes().any(made => made.place == blow.place)
+  var cracked = if is_cracked { @dig.slab.after(strikes_outside(blow.place)) } else { copy @slate }
+  cracked.strike(blow) catch refusal { return refusal }
+  change(plan => plan.strikes = cracked.strikes())
   none
 }
 
@@ -71,6 +72,10 @@ pub fn strike_mixed() {
 
 // Puts a piece back together, along with all that broke from it.
 pub fn mend(place: Str) {
-  kept = @slate.strikes().filter(blow => not blow.place.starts_with(place))
+  kept = strikes_outside(place)
   change(plan => plan.strikes = kept)
+}
+
+fn strikes_outside(place: Str) -> List<Strike> {
+  @slate.strikes().filter(blow => not blow.place.starts_with(place))
 }

@@ -1,6 +1,6 @@
 // Paints one frame of the display.
 import browser
-import ../rules/wording
+import ../rules/wording { Signpost }
 import ./beads
 import ./fracture
 import ./geometry { Point }
@@ -8,7 +8,7 @@ import ./ink { Pen, fill_box, posed, sans, serif, stroke_with, wrap, write }
 import ./layout { junction_size }
 import ./ribbon { ribbon_to }
 import ./rock
-import ./scene { Frame, Part, Scene, Signpost, Stance }
+import ./scene { Frame, Part, Scene, Stance }
 
 // `poured` is how many seconds ago the held-back rows were poured, if they have been.
 pub fn paint(pen: Pen, scene: Scene, frame: Frame, poured: F64?) {

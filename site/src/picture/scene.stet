@@ -1,13 +1,10 @@
 // All that there is to draw of a slate.
 import ../rules/dig { Dig }
 import ../rules/slate { Piece, Slate }
-import ../rules/wording
+import ../rules/wording { Signpost }
 import ./geometry { Point }
 import ./layout { Layout, Pose, caption_height }
 import ./stones { Stone, carve, fleck_radius }
-
-// The words on the way into a piece.
-pub data Signpost { answer: Text, takes_blanks: Bool }
 
 // A piece with its stone and its words. `question` is empty for a fragment.
 pub data Part {
@@ -35,7 +32,7 @@ pub fn Scene.new(dig: Dig, slate: Slate) -> Scene {
       parent: slate.pieces.find_where(
         it => it.crack is some(crack) and crack.left <= at <= crack.left + 1
       ),
-      signpost: signpost(dig, piece),
+      signpost: wording.signpost(dig, piece),
       question: if piece.crack is some(crack) {
         "{dig.columns[crack.question.column].name}?"
       } else {
@@ -55,13 +52,6 @@ pub fn Scene.new(dig: Dig, slate: Slate) -> Scene {
   }
 
   Scene { parts, beads, fleck_radius: fleck_radius(slate) }
-}
-
-fn signpost(dig: Dig, piece: Piece) -> Signpost? {
-  turn = try piece.route.last()
-  answer = wording.answers(dig, piece, turn.question.column)
-    else return Signpost { answer: "blank", takes_blanks: false }
-  Signpost { answer, takes_blanks: turn.takes_blanks() }
 }
 
 // Where a part is at one moment. `way_in` is the opacity of its ribbon and its signpost, and

@@ -131,7 +131,7 @@ pub fn Slate.strike(edit self, strike: Strike) {
   @pieces.push(right)
 }
 
-fn Piece.side(self, question: Question, says_yes: Bool) -> Piece {
+pub fn Piece.side(self, question: Question, says_yes: Bool) -> Piece {
   claim result.is_fragment() and result.route == @route + [Turn { question, says_yes }]
   claim every row: Row {
     result.holds(row) == (@holds(row) and question.says_yes(row) == says_yes)
@@ -171,4 +171,24 @@ pub fn Slate.mixed_places(self) -> List<Place> {
     _ = @cut_for(piece, none) catch _ { return none }
     piece.place
   })
+}
+
+pub fn Slate.richest_first(self) -> List<Piece> {
+  var fragments =
+    @pieces.filter(piece => piece.is_fragment()).map(piece => (piece.tally(@rows).share(), piece))
+  fragments.sort_with((a, b) => a.0 > b.0)
+  fragments.map(fragment => fragment.1)
+}
+
+// Each column's best cut of a piece. The first is the one that a tap makes.
+pub fn Slate.cuts_by_column(self, piece: Piece) -> List<Cut> {
+  rows = @rows_in(piece)
+  if Tally.of(rows).is_pure() { return [] }
+  var cuts = List<Cut>()
+  for column in 0..@columns.size {
+    if best_cut_in(column, rows, @columns, @smallest) is some(cut) { cuts.push(cut) }
+  }
+
+  cuts.sort_with((a, b) => a.split.is_cleaner_than(b.split))
+  cuts
 }

@@ -66,3 +66,14 @@ test "cracking stops at the most fragments that can be shown" {
   expect slate.fragment_count() == 64
   expect slate.strike(Strike { place: "R".repeat(63) }) fails Refusal.crowded
 }
+
+type Answer = Int where 0 <= it <= 2
+
+test "the first of the columns' cuts is the one that a tap makes" (
+  cells: List<(Answer, Answer, Bool)>,
+) {
+  rows = cells.map(((a, b, outcome)) => Row { index: 0, answers: [Code(a), Code(b)], outcome })
+  slate = Slate(rows, [:ordered(3), :named(3)], 1)
+  expect slate.cuts_by_column(slate.pieces[0]).first()?.question
+    == slate.after([Strike { place: "" }]).pieces[0].crack?.question
+}

@@ -7,7 +7,7 @@ import ./tally { Tally }
 
 // The answers in one column that lead to a piece, such as "over 1.4, up to 2.0". It leaves out
 // blanks, and is none if only they lead there.
-pub fn answers(dig: Dig, piece: Piece, column: Int) -> Text? {
+fn answers(dig: Dig, piece: Piece, column: Int) -> Text? {
   turns = piece.route.filter(turn => turn.question.column == column)
   known = dig.columns[column]
 
@@ -46,8 +46,18 @@ fn either(names: [Text]) -> Text {
   if last == 0 { names[0] } else { "{names[..last].join(", ")} or {names[last]}" }
 }
 
+// The words on the way into a piece.
+pub data Signpost { answer: Text, takes_blanks: Bool }
+
+pub fn signpost(dig: Dig, piece: Piece) -> Signpost? {
+  turn = try piece.route.last()
+  answer = answers(dig, piece, turn.question.column)
+    else return Signpost { answer: "blank", takes_blanks: false }
+  Signpost { answer, takes_blanks: turn.takes_blanks() }
+}
+
 // What a piece's rows have in common in one column, such as "Rock: shale or blank".
-pub fn condition(dig: Dig, piece: Piece, column: Int) -> Text {
+fn condition(dig: Dig, piece: Piece, column: Int) -> Text {
   name = dig.columns[column].name
   said = answers(dig, piece, column) else return "{name}: blank"
   takes_blanks = piece.route.all(turn => turn.question.column != column or turn.takes_blanks())

@@ -3,8 +3,8 @@ import widgets/toasts
 import ../rules/slate { Refusal, Strike, most_fragments }
 import ../work
 
-pub fn strike(place: Str) {
-  if work.strike(Strike { place }) is some(refusal) { toasts.show(explain(refusal)) }
+pub fn strike(blow: Strike) {
+  if work.strike(blow) is some(refusal) { toasts.show(explain(refusal)) }
 }
 
 pub fn explain(refusal: Refusal) -> Text {

@@ -1,5 +1,9 @@
 // The panel beside the canvas.
+import widgets/tabs
 import ../pouring
+import ../selection { Section }
+import ./inspector { Inspector }
+import ./layers { Layers }
 import ./verdict { VerdictCard }
 
 pub view Notebook() {
@@ -7,5 +11,20 @@ pub view Notebook() {
     <div aria-live="polite">
       if pouring.result is some(trial) { <VerdictCard trial={trial}/> }
     </div>
+    <tabs.Tabs
+      id="notebook"
+      aria-label="Notebook"
+      items={Section.all}
+      selected={selection.section}
+      on.select={selection.open(value)}
+    >
+      view label(section) { {section.title} }
+    </tabs.Tabs>
+    <tabs.Panel id="notebook">
+      match selection.section {
+        :layers => <Layers/>
+        :piece => <Inspector piece={selection.piece}/>
+      }
+    </tabs.Panel>
   </aside>
 }

@@ -8,6 +8,8 @@ import ../picture/scene { Frame, Scene }
 import ../picture/motion { Snapshot }
 import ../picture/trickle
 import ../pouring
+import ../rules/slate { Strike }
+import ../selection
 import ../work
 import ./hammer
 
@@ -75,7 +77,10 @@ fn measure(box: page.Rect?) {
 
 fn tap(event: PointerEvent) {
   target = @scene.target_at(@frame, Point { x: event.x, y: event.y }) else return
-  if target.is_stone { hammer.strike(@scene.parts[target.at].piece.place) }
+  place = copy @scene.parts[target.at].piece.place
+  if not target.is_stone { return selection.inspect(place) }
+  selection.choose(place)
+  hammer.strike(Strike { place })
 }
 
 fn redraw() {

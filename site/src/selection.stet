@@ -1,0 +1,31 @@
+// Which piece the person is looking at, and which page of the notebook is open.
+import ./work
+
+pub table Section | title: Str {
+  layers          | "Layers"
+  piece           | "Piece"
+}
+
+pub var section = Section.layers
+var place = ""
+
+// The piece under the pointer, on the canvas or in the notebook.
+pub var pointed_at: Text? = none
+
+// If the chosen piece has been mended away, this is the one that it's now part of.
+pub live piece = work.slate.pieces.last_where(it => @place.starts_with(it.place))
+  else panic("every place starts at the slab")
+
+pub fn open(section: Section) {
+  @section = section
+  @pointed_at = none
+}
+
+pub fn choose(place: Str) { @place = place }
+
+pub fn inspect(place: Str) {
+  choose(place)
+  open(:piece)
+}
+
+pub fn point_at(place: Str?) { @pointed_at = place }
