@@ -79,9 +79,10 @@ pub data Halves { near: Polygon, far: Polygon, seam: (Point, Point) }
 pub fn Polygon.cut(self, direction: Point, share: F64) -> Halves {
   (least, most) = @reach(direction)
   var low = least, high = most
+  wanted = @area() * share
   for _ in 0..30 {
     middle = (low + high) / 2.0
-    if @clipped(direction, middle).area() < @area() * share { low = middle } else { high = middle }
+    if @clipped(direction, middle).area() < wanted { low = middle } else { high = middle }
   }
 
   near = @clipped(direction, low)

@@ -51,7 +51,7 @@ pub fn carve(slate: Slate) -> List<Stone> {
 
     // Area follows the number of rows, except that no piece is made too thin to tap.
     share = (F64(left.size) / F64(left.size + right.size)).clamp(0.1, 0.9)
-    direction = across(stones[at], piece)
+    direction = across(stones[at], share)
     halves = stones[at].core.cut(direction, share)
     stones[at].seam = roughened(halves.seam.0, halves.seam.1, halves.near) + [halves.seam.1]
     stones[crack.left] = shaped(halves.near, left, slate, direction)
@@ -61,10 +61,24 @@ pub fn carve(slate: Slate) -> List<Stone> {
   stones
 }
 
-// A stone breaks across its longer side, at a slant.
-fn across(stone: Stone, piece: Piece) -> Point {
-  slant = 0.26 * noise(stone.middle.x + stone.middle.y + F64(piece.route.size) + 1.0)
-  Point.at_angle(if stone.size.x >= 1.05 * stone.size.y { slant } else { pi / 2.0 + slant })
+// A stone breaks in whichever of a few directions leaves the chunkiest pieces.
+fn across(stone: Stone, share: F64) -> Point {
+  slant = 0.12 * noise(stone.middle.x + stone.middle.y + 1.0)
+  directions = [-0.7, -0.2, 0.2, 0.7, pi / 2.0 - 0.2, pi / 2.0 + 0.2].map(
+    angle => Point.at_angle(angle + slant)
+  )
+  chunkiest = directions.min_by(direction => {
+    halves = stone.core.cut(direction, share)
+    (lankiness(halves.near) + lankiness(halves.far)).ordered_bits()
+  })
+
+  chunkiest else panic("there are directions")
+}
+
+// Height counts for more than width, since the display is short of it.
+fn lankiness(core: Polygon) -> F64 {
+  (_, size) = core.box()
+  (core.perimeter() + size.y).powi(2) / core.area()
 }
 
 fn shaped(core: Polygon, take flecks: List<Fleck>, slate: Slate, direction: Point?) -> Stone {
