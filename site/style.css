@@ -79,9 +79,6 @@ main {
 .fleck.failure { background: var(--gray); clip-path: polygon(100% 10%, 75% 80%, 0 90%, 25% 20%) }
 
 .tools button:not(.primary, .ghost) { background: var(--sheet); box-shadow: inset 0 0 0 1px #b9ab8c }
-.stage { position: relative }
-.stage canvas { position: absolute; inset: 0; width: 100%; height: 100% }
-
 .tools { display: flex; flex-wrap: wrap; justify-content: center; gap: 0.5rem; padding: 0.4rem 1rem 1rem }
 
 .notebook { overflow-y: auto; border-left: 1px solid var(--rule) }

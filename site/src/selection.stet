@@ -9,12 +9,18 @@ pub table Section | title: Str {
 pub var section = Section.layers
 var place = ""
 
-// The piece under the pointer, on the canvas or in the notebook.
+// The layer that the pointer is on.
 pub var pointed_at: Text? = none
 
 // If the chosen piece has been mended away, this is the one that it's now part of.
 pub live piece = work.slate.pieces.last_where(it => @place.starts_with(it.place))
   else panic("every place starts at the slab")
+
+// The piece that the canvas picks out.
+pub live highlighted: Text? = match @section {
+  :layers => @pointed_at
+  :piece => @piece.place
+}
 
 pub fn open(section: Section) {
   @section = section

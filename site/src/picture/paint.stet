@@ -10,21 +10,24 @@ import ./ribbon { ribbon_to }
 import ./rock
 import ./scene { Frame, Part, Scene, Stance }
 
-// `poured` is how many seconds ago the held-back rows were poured, if they have been.
-pub fn paint(pen: Pen, scene: Scene, frame: Frame, poured: F64?) {
+// `lit` is a part to pick out, along with the way to it, and `row` is a fleck to ring. `poured` is
+// how many seconds ago the held-back rows were poured.
+pub data Marks { lit: Int?, row: Int?, poured: F64? }
+
+pub fn paint(pen: Pen, scene: Scene, frame: Frame, marks: Marks) {
   pen.line_join = :round
   pen.text_align = :center
   posed(pen, frame.camera, () => {
-    for at in 0..scene.parts.size { paint_ribbon(pen, at, scene, frame) }
-    for at in 0..scene.parts.size { paint_part(pen, at, scene, frame) }
+    for at in 0..scene.parts.size { paint_ribbon(pen, at, scene, frame, marks) }
+    for at in 0..scene.parts.size { paint_part(pen, at, scene, frame, marks) }
     for breaking in frame.breaking { fracture.paint(pen, scene, breaking) }
     for at, part in scene.parts { paint_words(pen, part, frame.stances[at]) }
-    beads.paint(pen, scene, frame, poured)
+    beads.paint(pen, scene, frame, marks.poured)
   })
 }
 
 // A ribbon's width follows its rows, and its gold core is the successes among them.
-fn paint_ribbon(pen: Pen, at: Int, scene: Scene, frame: Frame) {
+fn paint_ribbon(pen: Pen, at: Int, scene: Scene, frame: Frame, marks: Marks) {
   ribbon = ribbon_to(at, scene, frame) else return
   stone = scene.parts[at].stone
   width = 3.0 + 20.0 * F64(stone.tally.total()) / F64(scene.parts[0].stone.tally.total())
@@ -43,18 +46,27 @@ fn paint_ribbon(pen: Pen, at: Int, scene: Scene, frame: Frame) {
   }
 
   pen.line_to(ribbon.to.x, end.y)
+  if marks.lit is some(lit)
+      and scene.parts[lit].piece.place.starts_with(scene.parts[at].piece.place) {
+    stroke_with(pen, ink.accent, width + 3.5)
+  }
+
   stroke_with(pen, "#c3c4bd", width)
   if stone.tally.successes > 0 { stroke_with(pen, "#e8b648", width * stone.tally.share()) }
   pen.global_alpha = 1.0
 }
 
-fn paint_part(pen: Pen, at: Int, scene: Scene, frame: Frame) {
+fn paint_part(pen: Pen, at: Int, scene: Scene, frame: Frame, marks: Marks) {
   (part, pose) = (scene.parts[at], frame.stances[at].pose)
   if frame.breaking.any(it => it.progress < 1.0 and (at == it.at or part.parent == it.at)) {
     return
   }
 
   posed(pen, pose, () => {
+    if marks.lit == at and frame.breaking.is_empty() {
+      rock.paint_halo(pen, part.stone, pose.scale)
+    }
+
     if part.piece.crack is some(crack) {
       halves = [scene.parts[crack.left].stone, scene.parts[crack.left + 1].stone]
       pen.global_alpha = frame.stances[at].label.cbrt()
@@ -62,6 +74,9 @@ fn paint_part(pen: Pen, at: Int, scene: Scene, frame: Frame) {
     } else {
       rock.paint_stone(pen, part.stone, pose.scale)
       rock.paint_flecks(pen, part.stone.flecks, scene.fleck_radius, pose.scale)
+      if part.stone.flecks.first_where(it => it.row == marks.row) is some(fleck) {
+        rock.paint_ring(pen, fleck, scene.fleck_radius, pose.scale)
+      }
     }
   })
 }

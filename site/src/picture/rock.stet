@@ -125,3 +125,16 @@ pub fn paint_imprint(pen: Pen, whole: Stone, halves: [Stone], scale: F64) {
     })
   }
 }
+
+pub fn paint_halo(pen: Pen, stone: Stone, scale: F64) {
+  trace_line(pen, stone.outline)
+  pen.close_path()
+  stroke_with(pen, ink.accent, 13.0 / scale)
+  stroke_with(pen, ink.paper, 9.0 / scale)
+}
+
+pub fn paint_ring(pen: Pen, fleck: Fleck, radius: F64, scale: F64) {
+  pen.begin_path()
+  add_disc(pen, fleck.at, radius + 3.0 / scale)
+  stroke_with(pen, "white", 1.5 / scale)
+}

@@ -72,14 +72,19 @@ pub fn Frame.at_rest(layout: Layout) -> Frame {
 }
 
 // A tap on a fragment's stone cracks it. One on its caption, or on a crack, only shows it.
-pub data Target { at: Int, is_stone: Bool }
+// `row` is that of the fleck that's there, if there is one.
+pub data Target { at: Int, is_stone: Bool, row: Int? = none }
 
 pub fn Scene.target_at(self, frame: Frame, on_canvas: Point) -> Target? {
   point = frame.camera.undo(on_canvas)
   for at, part in @parts {
     pose = frame.stances[at].pose
     if part.stone.core.holds(pose.undo(point), margin: -6.0 / pose.scale) {
-      return Target { at, is_stone: part.piece.is_fragment() }
+      if not part.piece.is_fragment() { return Target { at, is_stone: false } }
+      fleck = part.stone.flecks.first_where(
+        it => (it.at - pose.undo(point)).length() < @fleck_radius * 1.2
+      )
+      return Target { at, is_stone: true, row: fleck?.row }
     }
 
     offset = point - pose.bottom_of(part.stone)

@@ -1,102 +1,69 @@
 // The canvas, and what a pointer does on it.
 import browser
 import page
+import extra/gestures { Motion }
+import extra/zoomable/buttons
+import ../display
 import ../picture/geometry { Point }
-import ../picture/layout { arrange }
-import ../picture/paint { paint }
-import ../picture/scene { Frame, Scene }
-import ../picture/motion { Snapshot }
-import ../picture/trickle
-import ../pouring
+import ../picture/paint { Marks, paint }
 import ../rules/slate { Strike }
 import ../selection
 import ../work
 import ./hammer
 
-var size = Point { x: 900.0, y: 600.0 }
+var pointers = gestures.Pointers.new()
 
-live scene = Scene(work.dig, work.slate)
-live layout = arrange(work.slate.pieces, @scene.parts.map(part => part.stone), @size)
+// Where a mouse is resting on the canvas.
+var mouse: Point? = none
 
-// The display moves on from the last frame that was drawn, even if that was part of another move.
-var last_drawn: Snapshot? = none
-var start: Snapshot? = none
-var elapsed = 0.0
+live target = @mouse.map(point => display.scene.target_at(display.frame, point)) else none
+live row_pointed_at = @target?.row
 
-live frame = if @start is some(start) {
-  start.moved(@scene, @layout, @elapsed)
-} else {
-  Frame.at_rest(@layout)
+live marks = Marks {
+  lit: @target?.at else selection.highlighted.map(place => work.slate.find(place)) else none,
+  row: @row_pointed_at,
+  poured: display.poured,
 }
 
-task settle {
-  restart on @scene, @layout
-
-  @start = if prefers_stillness() { none } else { @last_drawn }
-  @elapsed = 0.0
-  began = await Window.next_frame()
-  while @start is not none and @elapsed < motion.total_seconds {
-    @elapsed = (await Window.next_frame() - began) / 1000.0
-  }
-
-  @start = none
+fn move(event: PointerEvent) {
+  if @pointers.move(event) is some(gesture) { display.follow(gesture) }
+  @mouse = if event.touch { none } else { Point { x: event.x, y: event.y } }
 }
 
-var fall_seconds = 0.0
-
-live poured: F64? = match pouring.phase {
-  :held => none
-  :falling => @fall_seconds
-  :landed => F64.infinity()
-}
-
-task fall {
-  run while pouring.phase == :falling
-  restart on pouring.pours
-
-  @fall_seconds = 0.0
-  began = await Window.next_frame()
-  while not prefers_stillness() and @fall_seconds < trickle.total_seconds(@scene) {
-    @fall_seconds = (await Window.next_frame() - began) / 1000.0
-  }
-
-  pouring.finish()
-}
-
-fn prefers_stillness() -> Bool { Window.matches_media("(prefers-reduced-motion: reduce)") }
-
-fn measure(box: page.Rect?) {
-  found = box else return
-  measured = Point { x: found.width, y: found.height }
-  if measured == @size { return }
-  @size = measured
-
-  // A new size is taken up at once.
-  @last_drawn = none
-}
-
-fn tap(event: PointerEvent) {
-  target = @scene.target_at(@frame, Point { x: event.x, y: event.y }) else return
-  place = copy @scene.parts[target.at].piece.place
-  if not target.is_stone { return selection.inspect(place) }
+fn lift(event: PointerEvent) {
+  if not @pointers.lift(event) or event.button != 0 { return }
+  tapped = display.scene.target_at(display.frame, Point { x: event.x, y: event.y }) else return
+  place = copy display.scene.parts[tapped.at].piece.place
+  if not tapped.is_stone { return selection.inspect(place) }
   selection.choose(place)
   hammer.strike(Strike { place })
+}
+
+// A plain wheel is left to scroll the page, until there's something here for it to move.
+fn turn_wheel(event: PointerEvent) {
+  if not (display.is_zoomed or event.ctrl or event.meta) { return }
+  event.prevent_default()
+  display.follow(gestures.wheel(event))
 }
 
 fn redraw() {
   canvas = document.element("canvas#slate")
   ratio = window.device_pixel_ratio
-  canvas.width = (@size.x * ratio).round().to_int_clamped(1, 16_000)
-  canvas.height = (@size.y * ratio).round().to_int_clamped(1, 16_000)
+  canvas.width = (display.size.x * ratio).round().to_int_clamped(1, 16_000)
+  canvas.height = (display.size.y * ratio).round().to_int_clamped(1, 16_000)
   pen = canvas.get_context("2d") else return
   pen.scale(ratio, ratio)
-  paint(pen, @scene, @frame, @poured)
-  @last_drawn = Snapshot(@scene, @frame)
+  paint(pen, display.scene, display.frame, @marks)
+  display.note_drawn()
+}
+
+fn measure(box: page.Rect?) {
+  if box is some(found) { display.resize(Point { x: found.width, y: found.height }) }
 }
 
 pub view Stage() {
   task draw {
-    restart on @scene, @frame, @size, @poured
+    restart on display.scene, display.frame, display.size, @marks
 
     await next_draw()
     redraw()
@@ -105,10 +72,45 @@ pub view Stage() {
   <div class="stage">
     <canvas
       id="slate"
+      class.zoomed={display.is_zoomed}
+      class.pointing={@target is not none}
       role="img"
-      aria-label="The slate"
+      aria-label="The slate, in {work.slate.fragment_count().with_noun("piece", "pieces")}. The notebook lists them."
       on.mount={await page.watch_rect("#slate", box => measure(box))}
-      on.pointerup={tap(event)}
+      on.pointerdown={@pointers.press(event)}
+      on.pointermove={move(event)}
+      on.pointerup={lift(event)}
+      on.pointercancel={@pointers.cancel(event)}
+      on.pointerleave={@mouse = none}
+      on.wheel={turn_wheel(event)}
     ></canvas>
+    if @row_pointed_at is some(index) { <RowCard index={index}/> }
+    <buttons.Buttons
+      can_zoom_in={display.can_zoom_in}
+      can_zoom_out={display.is_zoomed}
+      on.zoom={display.follow(Motion {
+        x: display.size.x / 2.0,
+        y: display.size.y / 2.0,
+        scale: value,
+      })}
+    />
+  </div>
+}
+
+view RowCard(index: Int) {
+  cells = work.sheet.rows.get(index) else return
+
+  <div class="row-card">
+    <b>"Row {index + 1}"</b>
+    <dl>
+      for column, name in work.sheet.names key column {
+        if column < 9 or column == work.setup.outcome {
+          <dt>{name}</dt>
+          <dd>
+            if cells[column].is_empty() { <i>"blank"</i> } else { {cells[column]} }
+          </dd>
+        }
+      }
+    </dl>
   </div>
 }

@@ -1,0 +1,63 @@
+import test_tabs { BrowserTab, css, wait }
+import ../driving { display, is_gold, quiet_tab, tap_at }
+import ../picture/geometry { Point }
+import ../samples { Sample }
+
+with test_tabs
+
+fn is_whole(tab: BrowserTab) -> Bool { tab.is_disabled("Mend all") }
+
+test "pointing at a fleck shows its row" {
+  tab = quiet_tab()
+  shown = display(tab, [])
+  fleck = shown.scene.parts[0].stone.flecks[40]
+  point = shown.on_canvas(0, fleck.at)
+  tab.point_at(css("canvas"), point.x, point.y)
+  expect tab.texts(css(".row-card b")) == ["Row {fleck.row + 1}"]
+  expect tab.texts(css(".row-card dd")).join(",").replace("blank", "")
+    == Sample.fossils.text().lines()[fleck.row + 1]
+  tab.hover("Layers")
+  expect tab.count(css(".row-card")) == 0
+}
+
+test "a drag, a right click, a canceled touch or a tap beside the slab doesn't crack it" {
+  tab = quiet_tab()
+  middle = display(tab, []).middle_of("")
+  tab.point_at(css("canvas"), middle.x, middle.y)
+  tab.pointer_down()
+  tab.point_at(css("canvas"), middle.x + 60.0, middle.y)
+  tab.pointer_up()
+  tab.right_click(css("canvas"))
+  tab.finger_down(css("canvas"), middle.x, middle.y)
+  tab.cancel_touch()
+  tap_at(tab, Point { x: 5.0, y: 5.0 })
+  expect is_whole(tab)
+
+  tab.finger_down(css("canvas"), middle.x, middle.y)
+  tab.finger_up()
+  expect not is_whole(tab)
+}
+
+test "a tap on a crack opens it in the notebook, and leaves it as it is" {
+  tab = quiet_tab()
+  tab.click("Crack all mixed")
+  tap_at(tab, display(tab, [""]).middle_of(""))
+  expect tab.is_visible("The whole slab") and tab.has_text(css(".guide"), "2 fragments")
+}
+
+test "after zooming in, flecks and taps are where they appear to be" {
+  tab = quiet_tab()
+  tab.click("Crack all mixed")
+  tab.click("Zoom in")
+  wait(100ms)
+  box = tab.bounding_box(css("canvas"))
+  middle = Point { x: box.width, y: box.height } / 2.0
+  shown = display(tab, [""])
+  fleck = shown.scene.parts[1].stone.flecks.first_where(
+    it => it.is_success and (shown.on_canvas(1, it.at) - middle).length() < 120.0
+  ) else panic("there's a gold fleck near the middle")
+  point = middle + (shown.on_canvas(1, fleck.at) - middle) * 2.0
+  expect is_gold(tab.color_at(css("canvas"), point.x, point.y))
+  tap_at(tab, point)
+  expect tab.has_text(css(".layers"), "Tide (m)")
+}
