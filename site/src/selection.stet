@@ -4,6 +4,7 @@ import ./work
 pub table Section | title: Str {
   layers          | "Layers"
   piece           | "Piece"
+  setup | "Setup"
 }
 
 pub var section = Section.layers
@@ -20,6 +21,7 @@ pub live piece = work.slate.pieces.last_where(it => @place.starts_with(it.place)
 pub live highlighted: Text? = match @section {
   :layers => @pointed_at
   :piece => @piece.place
+  :setup => none
 }
 
 pub fn open(section: Section) {

@@ -56,6 +56,16 @@ pub fn use_sample(sample: Sample) {
   if sample != @sample { change(plan => plan = Plan { sample }) }
 }
 
+// The strikes are kept, even any that no longer crack their piece, so going back restores those.
+pub fn adjust(setup: Setup) { change(plan => plan.setup = setup) }
+
+// The cracks that were made for one outcome say nothing about another.
+pub fn look_for(outcome: Size) {
+  success = copy setups.outcomes_in(@sheet, outcome).first() else return
+  chosen = Setup { ..@setup, outcome, success }
+  change(plan => (plan.setup, plan.strikes) = (chosen, []))
+}
+
 // Cracks a piece, in place of any crack that it has, or says why it can't be cracked.
 pub fn strike(blow: Strike) -> Refusal? {
   is_cracked = @slate.strikes().any(made => made.place == blow.place)

@@ -4,6 +4,7 @@ import ../pouring
 import ../selection { Section }
 import ./inspector { Inspector }
 import ./layers { Layers }
+import ./settings { Settings }
 import ./verdict { VerdictCard }
 
 pub view Notebook() {
@@ -24,6 +25,7 @@ pub view Notebook() {
       match selection.section {
         :layers => <Layers/>
         :piece => <Inspector piece={selection.piece}/>
+        :setup => <Settings/>
       }
     </tabs.Panel>
   </aside>

@@ -1,0 +1,113 @@
+// The choices that make the slab. When one changes, the same pieces are cracked afresh.
+import icons { Icon }
+import ../rules/column { Column }
+import ../rules/search { Smallest }
+import ../rules/setup { Setup, Spacing, outcomes_in }
+import ../work
+
+pub view Settings() {
+  <div class="stack">
+    <Outcome/>
+    <label>
+      "Smallest piece"
+      <input
+        type="number"
+        min="1"
+        aria-label="Smallest piece"
+        value={work.setup.smallest}
+        on.change={set_smallest(value)}
+      />
+      <small>"No crack leaves fewer rows than this on either side."</small>
+    </label>
+    <HoldingBack/>
+    <Columns/>
+  </div>
+}
+
+fn set_smallest(smallest: Smallest) { work.adjust(Setup { ..work.setup, smallest }) }
+
+view Outcome() {
+  live candidates = List
+    .filled_by(work.sheet.names.size, column => column)
+    .filter(column => not outcomes_in(work.sheet, column).is_empty())
+
+  <div class="pair">
+    <label>
+      "Outcome"
+      <select value={work.setup.outcome} on.change={work.look_for(value)}>
+        for column in @candidates {
+          <option value="{column}">{work.sheet.names[column]}</option>
+        }
+      </select>
+    </label>
+    <label>
+      "Success is"
+      <select
+        value={work.setup.success}
+        on.change={work.adjust(Setup { ..work.setup, success: value })}
+      >
+        for success in outcomes_in(work.sheet, work.setup.outcome) {
+          <option value={success}>{success}</option>
+        }
+      </select>
+    </label>
+  </div>
+}
+
+const spacings: List<Spacing> = [2, 3, 4, 5, 10]
+
+view HoldingBack() {
+  live undecided = work.dig.held_back.count(row => row.outcome is none)
+
+  <div class="pair">
+    <label>
+      "Hold back"
+      <select
+        value={work.setup.spacing}
+        on.change={work.adjust(Setup { ..work.setup, spacing: value })}
+      >
+        for spacing in spacings { <option value="{spacing}">"1 row in {spacing}"</option> }
+      </select>
+    </label>
+    <button on.click={work.adjust(Setup { ..work.setup, seed: work.setup.seed +% 1 })}>
+      <Icon name={icons.shuffle}/>"Draw again"
+    </button>
+  </div>
+  <small class="muted">
+    "A real pattern cracks much the same way whichever rows are drawn."
+    if @undecided > 0 {
+      " The sieve also has the {@undecided.with_noun("row", "rows")} with no outcome. They're poured, but not scored."
+    }
+  </small>
+}
+
+view Columns() {
+  fn set_asked(column: Int, is_asked: Bool) {
+    var ignored = work.setup.ignored.filter(other => other != column)
+    if not is_asked { ignored.push(column) }
+    work.adjust(Setup { ..work.setup, ignored })
+  }
+
+  <fieldset>
+    <legend>"Columns to ask about"</legend>
+    for at, column in work.dig.columns key at {
+      if at != work.setup.outcome {
+        <label class="column">
+          <input
+            type="checkbox"
+            aria-label={column.name}
+            checked={not work.setup.ignored.has(at)}
+            on.change={set_asked(at, checked)}
+          />
+          <span>{column.name}</span>
+          <span class="muted">{contents(column)}</span>
+        </label>
+      }
+    }
+  </fieldset>
+}
+
+fn contents(column: Column) -> Text {
+  if column.kind == :names { return column.labels.size.with_noun("name", "names") }
+  "{column.labels[0]} to {column.labels[column.labels.size - 1]}"
+}
