@@ -2,6 +2,7 @@ import widgets/shortcuts
 import widgets/toasts
 import widgets/tooltips
 import ./views/controls { Guide, Tools, TopBar }
+import ./views/importer { Importer }
 import ./views/notebook { Notebook }
 import ./views/stage { Stage }
 import ./work
@@ -25,12 +26,13 @@ view Page() {
     }}
   >
     <TopBar/>
-    <main>
+    <main on.drop={for file in event.files.first_items(1) { importer.read_file(file) }}>
       <Guide/>
       <Stage/>
       <Tools/>
     </main>
     <Notebook/>
+    <Importer/>
     <toasts.ToastList/>
     <tooltips.Tooltips/>
   </div>

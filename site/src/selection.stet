@@ -4,7 +4,7 @@ import ./work
 pub table Section | title: Str {
   layers          | "Layers"
   piece           | "Piece"
-  setup | "Setup"
+  setup           | "Setup"
 }
 
 pub var section = Section.layers

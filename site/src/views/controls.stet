@@ -1,8 +1,10 @@
 // The bar at the top of the page, and the words and buttons around the canvas.
 import icons { Icon }
+import ../plan
 import ../pouring
 import ../samples { Sample }
 import ../work
+import ./importer
 
 pub view TopBar() {
   <header class="top-bar">
@@ -11,9 +13,13 @@ pub view TopBar() {
       <p>"Crack a table along its most revealing questions."</p>
     </hgroup>
     <div class="row">
-      <select aria-label="Table" value={work.sample} on.change={work.use_sample(value)}>
+      <select aria-label="Table" value={work.table_id} on.change={work.switch_to(value)}>
         for sample in Sample.all { <option value={sample.name}>{sample.title}</option> }
+        if work.own is some(own) { <option value={plan.own_id}>{own.name}</option> }
       </select>
+      <button class="ghost" aria-label="Your own table" on.click={importer.open()}>
+        <Icon name={icons.table}/><span class="wide-only">"Your own table"</span>
+      </button>
       <button
         class="ghost icon"
         aria-label="Undo"
@@ -41,7 +47,7 @@ pub view Guide() {
   live advice = if @fragments == 1 and work.mixed_places.is_empty() {
     "Tap the slab to see whether it will crack."
   } else if @fragments == 1 {
-    "{work.sample.hint} Tap the slab to crack it."
+    "{work.sample?.hint else "What decides it?"} Tap the slab to crack it."
   } else if pouring.phase != :held {
     "The trays catch the held-back rows. Do they match the stones above them?"
   } else if work.mixed_places.is_empty() {

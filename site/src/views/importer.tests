@@ -1,0 +1,74 @@
+import test_tabs { BrowserTab, becomes_true, css, role }
+import ../driving { quiet_tab }
+
+with test_tabs
+
+const paste_field = "Or paste from a spreadsheet"
+
+// One row of each four is held back, which leaves 6 that caught the train and 9 that didn't.
+const trains =
+  "Left\tCaught\n" + "7:50\tyes\n".repeat(8) + "8:05\tno\n".repeat(8) + "\tno\n".repeat(4)
+
+fn paste_table(tab: BrowserTab, text: Str) {
+  tab.click("Your own table")
+  tab.type(paste_field, text)
+  tab.click("Make the slab")
+}
+
+test "a pasted table cracks, and is still there after a sample and a reload" {
+  tab = quiet_tab()
+  paste_table(tab, trains)
+  tab.click("Crack all mixed")
+  tab.type("Table", "Lucky socks")
+  tab.reload()
+  tab.type("Table", "My table")
+  expect tab.texts(css(".condition")) == ["Left: up to 7:50", "Left: after 7:50 (or blank)"]
+  expect tab.texts(css(".share small")) == ["6 of 6", "0 of 9"]
+}
+
+test "rows that are added keep the cracks, but new headings start over" {
+  tab = quiet_tab()
+  paste_table(tab, trains)
+  tab.click("Crack all mixed")
+  paste_table(tab, trains + "7:40\tyes\n".repeat(4))
+  expect tab.texts(css(".share small")) == ["9 of 9", "0 of 9"]
+  paste_table(tab, trains.replace("Left", "Woke"))
+  expect tab.is_disabled("Mend all")
+  tab.click("Undo")
+  expect tab.texts(css(".share small")) == ["9 of 9", "0 of 9"]
+}
+
+test "a table that won't do is explained, and what was typed isn't lost" {
+  tab = quiet_tab()
+  paste_table(tab, "a,b\n1,yes\n")
+  expect tab.has_text(role(:alert), "this has 1.")
+  tab.press("escape")
+  expect tab.is_visible("Found a fossil: yes") and tab.is_disabled("Undo")
+  tab.click("Your own table")
+  expect tab.value(paste_field) == "a,b\n1,yes\n"
+}
+
+test "a dropped file is read, even in Latin-1, and one that isn't text is refused" {
+  tab = quiet_tab()
+  tab.add_file("cafes.csv", "text/csv", concat([
+    "Town;Caf",
+    [0xe9],
+    "\n",
+    "a;yes\nb;no\n".repeat(5),
+  ]))
+  tab.add_file("book.xlsx", "application/zip", [80, 75, 3, 4, 0, 0])
+  tab.drop_files(css("main"), ["cafes.csv"])
+  expect becomes_true(2s, () => tab.is_visible("Café: yes"))
+  tab.drop_files(css("main"), ["book.xlsx"])
+  expect becomes_true(
+    2s,
+    () => tab.is_visible("That isn't plain text. Save it as CSV, and try again."),
+  )
+}
+
+test "a saved table that can't be read gives way to a sample" {
+  tab = quiet_tab()
+  tab.store(:local, "slate", `{"table":"own","own":{"name":"Broken","text":"a"}}`)
+  tab.reload()
+  expect tab.is_visible("Found a fossil: yes")
+}
