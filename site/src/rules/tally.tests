@@ -21,3 +21,8 @@ test "nine in ten is nearly pure, whichever outcome it is" {
   expect Tally { successes: 1, failures: 9 }.is_nearly_pure()
   expect not Tally { successes: 8, failures: 1 }.is_nearly_pure()
 }
+
+test "the most mixed split of the largest table can be compared" {
+  even = split((2500, 2500), (2500, 2500))
+  expect split((2501, 2499), (2499, 2501)).is_cleaner_than(even) and not even.is_cleaner_than(even)
+}

@@ -1,0 +1,37 @@
+import random
+import test_tabs { becomes_true, css, open_tab, wait }
+
+with test_tabs
+
+// Eight columns of fine amounts, one of twelve names, one of a thousand, and an outcome.
+fn largest_table() -> Text {
+  var rng = random.new(5), text = "a,b,c,d,e,f,g,h,month,owner,won\n"
+  for _ in 0..10_000 {
+    amounts = List.filled_by(8, _ => rng.below(100_000))
+    month = rng.below(12)
+    won = rng.chance(if (amounts[2] > 40_000) == (month < 9) { 0.8 } else { 0.2 })
+    text.add("{amounts.map(amount => "{amount}").join(",")},m{month},o{rng.below(1000)},{won}\n")
+  }
+
+  text
+}
+
+test "the largest table can be cracked and poured" {
+  set_time_limit(180s)
+  tab = open_tab("/")
+  tab.set_frame_rate(2)
+  tab.add_file("large.csv", "text/csv", largest_table().bytes)
+  tab.drop_files(css("main"), ["large.csv"])
+  expect becomes_true(5s, () => tab.is_visible("won: yes"))
+  for _ in 0..4 {
+    tab.click("Crack all mixed")
+    expect tab.is_enabled("Mend all")
+  }
+
+  tab.click("Pour the held-back rows")
+  wait(7s)
+  expect tab.is_visible("The pattern holds")
+  expect tab.texts(css(".share small"))
+      .sum(text => (text.cut_last(' ').1 else "").replace(",", "").to_int() else 0)
+    == 7500
+}
