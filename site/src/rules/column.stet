@@ -65,9 +65,11 @@ pub fn Column.values(self) -> Values {
 pub fn Column.code(self, cell: Str) -> Code? {
   word = try spelling(cell)
   if @kind == :names { return @codes.get(word) else @labels.size }
-  value = try amount(cell, @kind)
+  value = try @amount_of(cell)
   Code(@amounts.partition_point(known => known < value))
 }
+
+pub fn Column.amount_of(self, cell: Str) -> F64? { amount(cell, @kind) }
 
 fn amount(cell: Str, kind: Kind) -> F64? {
   match kind {

@@ -7,6 +7,7 @@ import ../rules/wording { conditions, out_of, percent }
 import ../selection
 import ../work
 import ./hammer
+import ./rows { RowsDialog }
 
 pub view Inspector(piece: Piece) {
   live tally = piece.tally(work.slate.rows)
@@ -34,7 +35,11 @@ pub view Inspector(piece: Piece) {
 }
 
 view Actions(piece: Piece) {
+  var shows_rows = false
+
+  if @shows_rows { <RowsDialog piece={piece} on.close={@shows_rows = false}/> }
   <div class="row">
+    <button class="small" on.click={@shows_rows = true}><Icon name={icons.table}/>"Show the rows"</button>
     if not piece.route.is_empty() {
       <button
         class="small"

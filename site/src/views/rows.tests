@@ -1,0 +1,40 @@
+import test_tabs { becomes_true, css }
+import ../driving { is_soft, outings, quiet_tab }
+
+with test_tabs
+
+test "a fragment lists its own rows, and its held-back ones once they're poured" {
+  tab = quiet_tab()
+  tab.click("Crack all mixed")
+  tab.click(css(".layers li:first-child button"))
+  tab.click("Show the rows")
+  all = outings()
+  numbers = List
+    .filled_by(400, i => i)
+    .filter(i => is_soft(all[i]) and not all[i].is_held_back)
+    .map(i => "{i + 1}")
+  expect tab.is_visible("{numbers.size} rows in this piece")
+  expect tab.texts(css("tbody td:first-child")) == numbers[..25]
+
+  tab.click("Close")
+  tab.click("Pour the held-back rows")
+  expect becomes_true(1s, () => tab.is_visible("The pattern holds"))
+  tab.click("Show the rows")
+  expect tab.is_visible("{all.count(is_soft)} rows in this piece")
+}
+
+test "amounts are sorted by size, and shown as they were written" {
+  tab = quiet_tab()
+  tab.click("Your own table")
+  tab.type(
+    "Or paste from a spreadsheet",
+    "Price,Sold\n" + "$10.50,no\n".repeat(4) + "$9,yes\n".repeat(4),
+  )
+  tab.click("Make the slab")
+  tab.click("Piece")
+  tab.click("Show the rows")
+  tab.click(css("th button", text: "Price"))
+  expect tab.texts(css("tbody td:nth-child(2)")) == ["$9", "$9", "$9", "$10.50", "$10.50", "$10.50"]
+  tab.type(css("dialog input[type=search]"), "YES")
+  expect becomes_true(1s, () => tab.texts(css("tbody td:nth-child(2)")) == ["$9", "$9", "$9"])
+}
