@@ -1,9 +1,11 @@
 // Which piece the person is looking at, and which page of the notebook is open.
+import ./forecast
 import ./work
 
 pub table Section | title: Str {
   layers          | "Layers"
   piece           | "Piece"
+  forecast | "Forecast"
   setup           | "Setup"
 }
 
@@ -21,6 +23,7 @@ pub live piece = work.slate.pieces.last_where(it => @place.starts_with(it.place)
 pub live highlighted: Text? = match @section {
   :layers => @pointed_at
   :piece => @piece.place
+  :forecast => forecast.fragment.place
   :setup => none
 }
 

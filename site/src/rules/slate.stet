@@ -173,6 +173,16 @@ pub fn Slate.mixed_places(self) -> List<Place> {
   })
 }
 
+// The columns that some crack asks about, in the order that they were first asked.
+pub fn Slate.asked_columns(self) -> List<Int> {
+  var asked = List<Int>()
+  for piece in @pieces {
+    if piece.crack?.question.column is some(column) and not asked.has(column) { asked.push(column) }
+  }
+
+  asked
+}
+
 pub fn Slate.richest_first(self) -> List<Piece> {
   var fragments =
     @pieces.filter(piece => piece.is_fragment()).map(piece => (piece.tally(@rows).share(), piece))

@@ -85,3 +85,9 @@ pub fn percent(tally: Tally) -> Text {
 pub fn out_of(tally: Tally) -> Text {
   "{tally.successes.with_commas()} of {tally.total().with_commas()}"
 }
+
+// What a column holds, such as "5 names" or "0.2 to 4.2".
+pub fn contents(column: Column) -> Text {
+  if column.kind == :names { return column.labels.size.with_noun("name", "names") }
+  "{column.labels[0]} to {column.labels[column.labels.size - 1]}"
+}

@@ -4,6 +4,7 @@ import ../pouring
 import ../selection { Section }
 import ./inspector { Inspector }
 import ./layers { Layers }
+import ./outlook { Outlook }
 import ./settings { Settings }
 import ./verdict { VerdictCard }
 
@@ -25,6 +26,7 @@ pub view Notebook() {
       match selection.section {
         :layers => <Layers/>
         :piece => <Inspector piece={selection.piece}/>
+        :forecast => <Outlook/>
         :setup => <Settings/>
       }
     </tabs.Panel>

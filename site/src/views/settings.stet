@@ -1,8 +1,8 @@
 // The choices that make the slab. When one changes, the same pieces are cracked afresh.
 import icons { Icon }
-import ../rules/column { Column }
 import ../rules/search { Smallest }
 import ../rules/setup { Setup, Spacing, outcomes_in }
+import ../rules/wording { contents }
 import ../work
 
 pub view Settings() {
@@ -105,9 +105,4 @@ view Columns() {
       }
     }
   </fieldset>
-}
-
-fn contents(column: Column) -> Text {
-  if column.kind == :names { return column.labels.size.with_noun("name", "names") }
-  "{column.labels[0]} to {column.labels[column.labels.size - 1]}"
 }
