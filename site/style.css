@@ -86,3 +86,15 @@ main {
 .notebook [role=tabpanel] { display: grid; gap: 0.8rem; padding: 1rem 1.25rem 1.5rem }
 .notebook [role=tabpanel] :is(h2, p) { margin: 0 }
 .notebook [role=tabpanel] h2 { font-size: 1.4rem }
+
+/* On a narrow screen, the notebook goes under the canvas, and the page scrolls. */
+@media (width < 860px) {
+  .page { grid-template: auto max(26rem, 100svh - 9rem) auto / minmax(0, 1fr); height: auto; min-height: 100dvh }
+  .top-bar { padding-inline: 0.8rem }
+  .top-bar p { display: none }
+  .top-bar h1 { font-size: 1.3rem }
+  .guide { flex-direction: column; padding-inline: 0.8rem }
+  .guide [role=status] { min-height: 2.6em; font-size: 1.05rem }
+  .tools { gap: 0.3rem; padding-inline: 0.5rem }
+  .notebook { overflow: visible; border-left: 0; border-top: 1px solid var(--rule) }
+}

@@ -1,5 +1,5 @@
 import test_tabs { BrowserTab, css, open_tab, wait }
-import ./driving { crack, display, is_gold, tap_at }
+import ./driving { crack, display, is_gold, quiet_tab, tap_at }
 import ./samples { Sample }
 
 with test_tabs
@@ -75,4 +75,16 @@ test "a quick second tap doesn't crack a piece that hasn't broken off yet" {
   wait(100ms)
   tap_at(tab, point)
   expect advice(tab).starts_with("2 fragments")
+}
+
+test "the page fits a phone, with its buttons on the first screen" {
+  tab = quiet_tab()
+  tab.resize(360, 700)
+  for _ in 0..3 { tab.click("Crack all mixed") }
+  tools = tab.bounding_box(css(".tools"))
+  expect tools.y + tools.height <= 700.0
+  for section in ["Layers", "Piece", "Forecast", "Setup"] {
+    tab.click(section)
+    expect not tab.overflows_horizontally(css("html"))
+  }
 }

@@ -19,7 +19,10 @@ pub fn set_answer(column: Int, text: Str) { @answers[key_of(column)] = text }
 
 live row = Row {
   index: work.sheet.rows.size,
-  answers: List.filled_by(work.dig.columns.size, at => work.dig.columns[at].code(answer(at).trim())),
+  answers: List.filled_by(
+    work.dig.columns.size,
+    at => work.dig.columns[at].code(answer(at).trim()),
+  ),
   outcome: none,
 }
 

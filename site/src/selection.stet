@@ -5,7 +5,7 @@ import ./work
 pub table Section | title: Str {
   layers          | "Layers"
   piece           | "Piece"
-  forecast | "Forecast"
+  forecast        | "Forecast"
   setup           | "Setup"
 }
 

@@ -78,7 +78,7 @@ pub fn wrap(pen: Pen, text: Str, width: F64, most_lines: Int) -> List<Text> {
   lines.map(line => shortened(pen, line, width))
 }
 
-fn fits(pen: Pen, text: Str, width: F64) -> Bool { pen.measure_text(text).width <= width }
+pub fn fits(pen: Pen, text: Str, width: F64) -> Bool { pen.measure_text(text).width <= width }
 
 fn shortened(pen: Pen, text: Str, width: F64) -> Text {
   if fits(pen, text, width) { return text }

@@ -16,8 +16,9 @@ pub fn Pose.toward(self, other: Pose, part: F64) -> Pose {
 pub fn Pose.top_of(self, stone: Stone) -> Point { @apply(stone.middle.down(-stone.size.y / 2.0)) }
 pub fn Pose.bottom_of(self, stone: Stone) -> Point { @apply(stone.middle.down(stone.size.y / 2.0)) }
 
-// Each piece has a lane that holds it and all that broke from it. `lane` is its width.
-pub data Berth { pose: Pose, lane: F64 }
+// Each piece has a lane that holds it and all that broke from it. `lane` is its width, and `reach`
+// is how far it goes to the right of the piece's middle.
+pub data Berth { pose: Pose, lane: F64, reach: F64 }
 
 // There's a berth for each piece, in the same order. The slab's top is at y = 0.
 pub data Layout { berths: List<Berth>, camera: Pose }
@@ -48,7 +49,7 @@ pub fn arrange(pieces: [Piece], stones: [Stone], canvas: Point) -> Layout {
 }
 
 fn arrange_at(scale: F64, pieces: [Piece], stones: [Stone], canvas: Point) -> Layout {
-  var berths = List.filled(pieces.size, Berth { pose: Pose {}, lane: 0.0 })
+  var berths = List.filled(pieces.size, Berth { pose: Pose {}, lane: 0.0, reach: 0.0 })
   _ = place(0, 0.0, scale, pieces, stones, edit berths)
 
   var bottom = 0.0
@@ -74,7 +75,12 @@ fn place(
   crack = pieces[at].crack else {
     grown = max(scale, 34.0 / max(stone.size.x, stone.size.y))
     lane = max(stone.size.x * grown + gutter, narrowest_lane)
-    berths[at] = Berth { pose: hung(stone, Point { x: left + lane / 2.0, y: top }, grown), lane }
+    berths[at] = Berth {
+      pose: hung(stone, Point { x: left + lane / 2.0, y: top }, grown),
+      lane,
+      reach: lane / 2.0,
+    }
+
     return left + lane / 2.0
   }
 
@@ -83,7 +89,12 @@ fn place(
   x = (first + second) / 2.0
   shrunk = min(junction_size.x / stone.size.x, junction_size.y / stone.size.y)
   lane = berths[crack.left].lane + berths[crack.left + 1].lane
-  berths[at] = Berth { pose: hung(stone, Point { x, y: top }, shrunk), lane }
+  berths[at] = Berth {
+    pose: hung(stone, Point { x, y: top }, shrunk),
+    lane,
+    reach: left + lane - x,
+  }
+
   x
 }
 

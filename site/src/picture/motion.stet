@@ -36,7 +36,7 @@ pub fn Snapshot.moved(self, scene: Scene, layout: Layout, seconds: F64) -> Frame
   for at, berth in layout.berths {
     stances.push(Stance {
       pose: starts[at].pose.toward(berth.pose, progress),
-      lane: berth.lane,
+      reach: berth.reach,
       way_in: blend(starts[at].way_in, 1.0, progress.powi(3)),
       label: blend(starts[at].label, 1.0, progress.powi(3)),
     })
@@ -66,7 +66,7 @@ fn Snapshot.starts(self, scene: Scene, layout: Layout) -> List<Stance> {
   var starts = List<Stance>()
   for at, part in scene.parts {
     var start = @pieces.get(part.piece.place)?.stance
-      else Stance { pose: layout.berths[at].pose, lane: 0.0 }
+      else Stance { pose: layout.berths[at].pose, reach: 0.0 }
     if part.parent is some(parent) and not @is_unchanged(scene.parts[parent]) {
       start = Stance { ..starts[parent], way_in: 0.0, label: 0.0 }
     }

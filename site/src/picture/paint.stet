@@ -84,7 +84,7 @@ fn paint_part(pen: Pen, at: Int, scene: Scene, frame: Frame, marks: Marks) {
 fn paint_words(pen: Pen, part: Part, stance: Stance) {
   pen.global_alpha = stance.way_in
   if part.signpost is some(signpost) {
-    paint_signpost(pen, signpost, stance.pose.top_of(part.stone), min(stance.lane, 220.0))
+    paint_signpost(pen, signpost, stance.pose.top_of(part.stone), min(stance.reach * 2.0, 236.0))
   }
 
   pen.global_alpha = stance.label
@@ -122,10 +122,12 @@ fn paint_signpost(pen: Pen, signpost: Signpost, top: Point, lane: F64) {
 }
 
 fn paint_question(pen: Pen, part: Part, stance: Stance) {
-  font = "italic 600 16px {serif}"
-  pen.font = font
-  lines = wrap(pen, part.question, min(stance.lane * 0.36, 200.0), 2)
   beside = Point { x: min(part.stone.size.x * stance.pose.scale, junction_size.x) / 2.0 + 9.0 }
+  room = min(stance.reach - beside.x + 4.0, 220.0)
+  pen.font = "italic 600 16px {serif}"
+  font = "italic 600 {if ink.fits(pen, part.question, room) { 16 } else { 14 }}px {serif}"
+  pen.font = font
+  lines = wrap(pen, part.question, room, 2)
   first = (stance.pose.apply(part.stone.middle) + beside).down(13.0 - 8.5 * F64(lines.size))
   pen.text_align = :left
   for i, line in lines { write(pen, line, first.down(17.0 * F64(i)), font, ink.ink) }

@@ -56,7 +56,7 @@ pub fn Scene.new(dig: Dig, slate: Slate) -> Scene {
 
 // Where a part is at one moment. `way_in` is the opacity of its ribbon and its signpost, and
 // `label` is that of its caption or its question.
-pub data Stance { pose: Pose, lane: F64, way_in: F64 = 1.0, label: F64 = 1.0 }
+pub data Stance { pose: Pose, reach: F64, way_in: F64 = 1.0, label: F64 = 1.0 }
 
 // A part that has just been struck, and where it was. It snaps when `progress` reaches 1.
 pub data Breaking { at: Int, pose: Pose, progress: F64 }
@@ -66,7 +66,7 @@ pub data Frame { stances: List<Stance>, camera: Pose, breaking: List<Breaking> =
 
 pub fn Frame.at_rest(layout: Layout) -> Frame {
   Frame {
-    stances: layout.berths.map(berth => Stance { pose: berth.pose, lane: berth.lane }),
+    stances: layout.berths.map(berth => Stance { pose: berth.pose, reach: berth.reach }),
     camera: layout.camera,
   }
 }

@@ -5,6 +5,7 @@ import ../pouring
 import ../samples { Sample }
 import ../work
 import ./importer
+import ./verdict { headline }
 
 pub view TopBar() {
   <header class="top-bar">
@@ -45,11 +46,13 @@ pub view TopBar() {
 pub view Guide() {
   live fragments = work.slate.fragment_count()
   live advice = if @fragments == 1 and work.mixed_places.is_empty() {
-    "Tap the slab to see whether it will crack."
+    "This slab won't crack as it's set up. Tap it to see why."
   } else if @fragments == 1 {
     "{work.sample?.hint else "What decides it?"} Tap the slab to crack it."
-  } else if pouring.phase != :held {
-    "The trays catch the held-back rows. Do they match the stones above them?"
+  } else if pouring.result is some(trial) {
+    "{headline(trial.verdict())}. Compare each tray with the stone above it."
+  } else if pouring.phase == :falling {
+    "Each held-back row follows its own answers down the cracks…"
   } else if work.mixed_places.is_empty() {
     "{@fragments} fragments, each nearly pure or as far as it can go. Now pour."
   } else {

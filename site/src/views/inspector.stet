@@ -37,9 +37,13 @@ pub view Inspector(piece: Piece) {
 view Actions(piece: Piece) {
   var shows_rows = false
 
-  if @shows_rows { <RowsDialog piece={piece} on.close={@shows_rows = false}/> }
+  if @shows_rows {
+    <RowsDialog piece={piece} on.close={@shows_rows = false}/>
+  }
   <div class="row">
-    <button class="small" on.click={@shows_rows = true}><Icon name={icons.table}/>"Show the rows"</button>
+    <button class="small" on.click={@shows_rows = true}>
+      <Icon name={icons.table}/>"Show the rows"
+    </button>
     if not piece.route.is_empty() {
       <button
         class="small"

@@ -10,9 +10,7 @@ import ./verdict { VerdictCard }
 
 pub view Notebook() {
   <aside class="notebook" aria-label="Notebook">
-    <div aria-live="polite">
-      if pouring.result is some(trial) { <VerdictCard trial={trial}/> }
-    </div>
+    if pouring.result is some(trial) { <VerdictCard trial={trial}/> }
     <tabs.Tabs
       id="notebook"
       aria-label="Notebook"

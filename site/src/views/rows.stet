@@ -79,7 +79,7 @@ pub view RowsDialog(piece: Piece, on.close) {
           {work.sheet.rows[line.index][at]}
         } else {
           "{line.index + 1}"
-          if line.is_held_back { " " <span class="badge">"held back"</span> }
+          if line.is_held_back { <small>" held back"</small> }
         }
       }
     </DataTable>

@@ -2,7 +2,7 @@
 import ../rules/trial { Bed, Trial, Verdict }
 import ../rules/wording { out_of, percent }
 
-table headline(verdict: Verdict) -> Str {
+pub table headline(verdict: Verdict) -> Str {
   :holds      => "The pattern holds"
   :fades      => "The pattern holds, but it's weaker"
   :chance     => "This could be chance"
