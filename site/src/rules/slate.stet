@@ -167,7 +167,7 @@ pub fn Slate.strikes(self) -> List<Strike> {
 pub fn Slate.mixed_places(self) -> List<Place> {
   if @fragment_count() >= most_fragments { return [] }
   @pieces.filter_map(piece => {
-    if not piece.is_fragment() or piece.tally(@rows).is_nearly_pure() { return none }
+    if not piece.is_fragment() or piece.tally(@rows).is_nearly_pure(Tally.of(@rows)) { return none }
     _ = @cut_for(piece, none) catch _ { return none }
     piece.place
   })

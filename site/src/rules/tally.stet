@@ -26,8 +26,13 @@ pub fn Tally.share(self) -> F64 { F64(@successes) / F64(max(@total(), 1)) }
 
 pub fn Tally.is_pure(self) -> Bool { @successes == 0 or @failures == 0 }
 
-// Nine rows in ten have the same outcome.
-pub fn Tally.is_nearly_pure(self) -> Bool { min(@successes, @failures) * 10 <= @total() }
+// Nine rows in ten have the same outcome. Where one outcome is rare, that's true of the whole slab
+// already, so the piece also has to be three times as pure as that.
+pub fn Tally.is_nearly_pure(self, slab: Tally) -> Bool {
+  @minority() * 10 <= @total() and @minority() * slab.total() * 3 <= slab.minority() * @total()
+}
+
+fn Tally.minority(self) -> Int { min(@successes, @failures) }
 
 // How mixed the rows are. This is their number times their Gini impurity, halved.
 pub fn Tally.mixing(self) -> F64 { F64(@failures) * @share() }

@@ -17,12 +17,19 @@ test "one pure side beats two middling ones that get as many rows wrong" {
 }
 
 test "nine in ten is nearly pure, whichever outcome it is" {
-  expect Tally { successes: 9, failures: 1 }.is_nearly_pure()
-  expect Tally { successes: 1, failures: 9 }.is_nearly_pure()
-  expect not Tally { successes: 8, failures: 1 }.is_nearly_pure()
+  slab = Tally { successes: 40, failures: 60 }
+  expect Tally { successes: 9, failures: 1 }.is_nearly_pure(slab)
+  expect Tally { successes: 1, failures: 9 }.is_nearly_pure(slab)
+  expect not Tally { successes: 8, failures: 1 }.is_nearly_pure(slab)
 }
 
 test "the most mixed split of the largest table can be compared" {
   even = split((2500, 2500), (2500, 2500))
   expect split((2501, 2499), (2499, 2501)).is_cleaner_than(even) and not even.is_cleaner_than(even)
+}
+
+test "a slab whose successes are rare isn't nearly pure from the start" {
+  slab = Tally { successes: 6, failures: 94 }
+  expect not slab.is_nearly_pure(slab)
+  expect Tally { successes: 1, failures: 49 }.is_nearly_pure(slab)
 }
