@@ -88,3 +88,10 @@ test "the page fits a phone, with its buttons on the first screen" {
     expect not tab.overflows_horizontally(css("html"))
   }
 }
+
+test "random clicking and typing never breaks the page" {
+  set_time_limit(240s)
+  tab = quiet_tab()
+  tab.click("Crack all mixed")
+  tab.run_random_steps(150)
+}

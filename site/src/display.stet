@@ -40,7 +40,6 @@ pub fn note_drawn() { @last_drawn = Snapshot(@scene, @fitted) }
 task settle {
   restart on @scene, @layout
 
-  if @scene.parts.size == 1 { zoom_out() }
   @start = if prefers_stillness() { none } else { @last_drawn }
   @elapsed = 0.0
   began = await Window.next_frame()
@@ -98,3 +97,10 @@ pub fn follow(gesture: Motion) {
 }
 
 fn zoom_out() { @zoom = Placement {} }
+
+// A new slab is shown whole.
+task refit {
+  restart on work.table_id, work.slate.fragment_count() == 1
+
+  zoom_out()
+}

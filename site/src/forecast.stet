@@ -17,7 +17,7 @@ pub fn answer(column: Int) -> Text {
 
 pub fn set_answer(column: Int, text: Str) { @answers[key_of(column)] = text }
 
-live row = Row {
+pub live row = Row {
   index: work.sheet.rows.size,
   answers: List.filled_by(
     work.dig.columns.size,

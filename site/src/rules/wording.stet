@@ -1,7 +1,7 @@
 // Says in words which rows a piece holds.
 import ./column { Column }
 import ./dig { Dig }
-import ./question { Code }
+import ./question { Code, Row }
 import ./slate { Piece, Turn }
 import ./tally { Tally }
 
@@ -56,21 +56,23 @@ pub fn signpost(dig: Dig, piece: Piece) -> Signpost? {
   Signpost { answer, takes_blanks: turn.takes_blanks() }
 }
 
-// What a piece's rows have in common in one column, such as "Rock: shale or blank".
-fn condition(dig: Dig, piece: Piece, column: Int) -> Text {
+// What a piece's rows have in common in one column, such as "Rock: shale (or blank)". Blanks are
+// only mentioned if the column has some.
+fn condition(dig: Dig, piece: Piece, column: Int, new_row: Row?) -> Text {
   name = dig.columns[column].name
   said = answers(dig, piece, column) else return "{name}: blank"
   takes_blanks = piece.route.all(turn => turn.question.column != column or turn.takes_blanks())
   has_blanks = dig.slab.rows.any(row => row.answer(column) is none)
     or dig.held_back.any(row => row.answer(column) is none)
+    or (new_row is some(row) and row.answer(column) is none)
   "{name}: {said}" + if takes_blanks and has_blanks { " (or blank)" } else { "" }
 }
 
 // There's one condition for each column that was asked about on the way to the piece.
-pub fn conditions(dig: Dig, piece: Piece) -> List<Text> {
+pub fn conditions(dig: Dig, piece: Piece, new_row: Row? = none) -> List<Text> {
   var said = List<Text>()
   for column in Set.of(piece.route.map(turn => turn.question.column)) {
-    said.push(condition(dig, piece, column))
+    said.push(condition(dig, piece, column, new_row))
   }
 
   said

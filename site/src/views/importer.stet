@@ -28,6 +28,17 @@ fn adopt(table: OwnTable) {
   @draft = none
 }
 
+// An edit keeps the table's name, but a table with other headings isn't that file any more.
+fn adopt_text() {
+  name = if work.own is some(own) and own.text.lines().first() == @text.lines().first() {
+    own.name
+  } else {
+    "My table"
+  }
+
+  adopt(OwnTable { name, text: @text })
+}
+
 fn complain(reason: Str) {
   @is_open = true
   @problem = reason
@@ -60,7 +71,7 @@ pub view Importer() {
   if not @is_open { return }
   <dialog.Dialog class="importer" aria-label="Your own table" on.close={@is_open = false}>
     <uploads.DropZone on.files={for file in value.first_items(1) { read_file(file) }}>
-      <form on.submit={adopt(OwnTable { name: work.own?.name else "My table", text: @text })}>
+      <form on.submit={adopt_text()}>
         <h2>"Your own table"</h2>
         <p>
           "It needs a row of headings, and a column that says yes or no. Blanks are fine. "

@@ -1,5 +1,6 @@
 import test_tabs { BrowserTab, becomes_true, css, role }
 import ../driving { quiet_tab }
+import ../rules/setup { Setup }
 
 with test_tabs
 
@@ -59,6 +60,9 @@ test "a dropped file is read, even in Latin-1, and one that isn't text is refuse
   tab.add_file("book.xlsx", "application/zip", [80, 75, 3, 4, 0, 0])
   tab.drop_files(css("main"), ["cafes.csv"])
   expect becomes_true(2s, () => tab.is_visible("Café: yes"))
+  expect tab.texts(css("option[value=own]")) == ["cafes.csv"]
+  paste_table(tab, trains)
+  expect tab.texts(css("option[value=own]")) == ["My table"]
   tab.drop_files(css("main"), ["book.xlsx"])
   expect becomes_true(
     2s,
@@ -71,4 +75,19 @@ test "a saved table that can't be read gives way to a sample" {
   tab.store(:local, "slate", `{"table":"own","own":{"name":"Broken","text":"a"}}`)
   tab.reload()
   expect tab.is_visible("Found a fossil: yes")
+}
+
+test "a table whose slab ends up with no rows, or with one outcome, still shows" {
+  tab = quiet_tab()
+  usual = Setup { outcome: 1, success: "yes", smallest: 2 }
+  in_slab = each("", "no")
+  lines = List.filled_by(
+    8,
+    i => "{i},{if usual.holds_back(i) { if i < 4 { "yes" } else { "no" } } else { in_slab }}\n",
+  )
+  paste_table(tab, "Depth,Found\n" + lines.join(""))
+  tab.click(css("canvas"))
+  expect tab.is_visible("That piece is pure, so there's nothing left to separate.")
+  for section in ["Piece", "Forecast", "Setup"] { tab.click(section) }
+  expect tab.is_disabled("Crack all mixed")
 }

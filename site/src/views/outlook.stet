@@ -22,7 +22,9 @@ pub view Outlook() {
     <output>
       <b class.rich={@tally.share() > 0.5}>{percent(@tally)}</b>
       <span class="record">"{out_of(@tally)} rows like it were successes."</span>
-      <span class="muted">{conditions(work.dig, forecast.fragment).join(" · ")}</span>
+      <span class="muted">
+        {conditions(work.dig, forecast.fragment, new_row: forecast.row).join(" · ")}
+      </span>
     </output>
   }
 }

@@ -34,3 +34,11 @@ test "an answer that can't be read follows the blanks, and says so" {
   tab.type("Table", "Lucky socks")
   expect tab.has_text(css(".notebook"), "Crack the slab first.")
 }
+
+test "a blank is explained even in a column that had none" {
+  tab = quiet_tab()
+  for _ in 0..2 { tab.click("Crack all mixed") }
+  tab.click("Forecast")
+  tab.type("Rock", "chalk")
+  expect reasons(tab).ends_with("Place: Black Scar, Gull Cove or Mill Bay (or blank)")
+}

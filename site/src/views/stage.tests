@@ -61,3 +61,13 @@ test "after zooming in, flecks and taps are where they appear to be" {
   tap_at(tab, point)
   expect tab.has_text(css(".layers"), "Tide (m)")
 }
+
+test "the zoom lasts through a crack, but not into another table" {
+  tab = quiet_tab()
+  tab.click("Crack all mixed")
+  tab.click("Zoom in")
+  tab.click("Crack all mixed")
+  expect tab.is_enabled("Zoom out")
+  tab.type("Table", "Lucky socks")
+  expect tab.is_disabled("Zoom out")
+}
