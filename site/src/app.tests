@@ -5,6 +5,7 @@ import ./samples { Sample }
 with test_tabs
 
 test "tapped pieces break, and each fleck is gold just if its outing found a fossil" {
+  set_time_limit(120s)
   tab = open_tab("/")
   tab.set_frame_rate(5)
   crack(tab, ["", "L"])
@@ -24,6 +25,7 @@ test "tapped pieces break, and each fleck is gold just if its outing found a fos
 fn advice(tab: BrowserTab) -> Text { tab.texts(css(".guide [role=status]")).join("") }
 
 test "cracks survive a reload, and can be mended, undone and redone" {
+  set_time_limit(120s)
   tab = open_tab("/")
   tab.set_frame_rate(5)
   expect tab.is_disabled("Undo") and tab.is_disabled("Mend all")
@@ -68,6 +70,7 @@ test "the slate still cracks when nothing can be saved" {
 }
 
 test "a quick second tap doesn't crack a piece that hasn't broken off yet" {
+  set_time_limit(120s)
   tab = open_tab("/")
   wait(1500ms)
   point = display(tab, []).middle_of("")

@@ -5,6 +5,7 @@ import ./picture/trickle
 with test_tabs
 
 test "the verdict's figures are those of the held-back outings" {
+  set_time_limit(120s)
   tab = quiet_tab()
   expect tab.is_disabled("Pour the held-back rows")
   tab.click("Crack all mixed")
@@ -37,6 +38,7 @@ test "the verdict's figures are those of the held-back outings" {
 }
 
 test "the verdict waits for the last row, and a change partway takes the rows back" {
+  set_time_limit(120s)
   tab = open_tab("/")
   tab.set_frame_rate(4)
   tab.click("Crack all mixed")

@@ -118,6 +118,15 @@ pub fn Slate.cut_for(self, piece: Piece, column: Int?) -> Cut {
 pub fn Slate.strike(edit self, strike: Strike) {
   claim if fails { identical(self, old self) } else { @pieces.size == (old @pieces).size + 2 }
 
+  // A strike that names no column makes an automatic crack, in the piece that was struck.
+  claim if succeeds {
+    any piece in @pieces {
+      piece.place == strike.place and piece.crack?.is_automatic == (strike.column is none)
+    }
+  }
+
+  claim @rows == old @rows and @columns == old @columns and @smallest == old @smallest
+
   at = @find(strike.place) else fail Refusal.no_such_piece
   piece = copy @pieces[at]
   if not piece.is_fragment() { fail Refusal.already_cracked }
@@ -129,6 +138,8 @@ pub fn Slate.strike(edit self, strike: Strike) {
   @pieces[at].crack = Crack { question, is_automatic: strike.column is none, left: @pieces.size }
   @pieces.push(left)
   @pieces.push(right)
+  prove @pieces[at].place == strike.place
+    and @pieces[at].crack?.is_automatic == (strike.column is none)
 }
 
 pub fn Piece.side(self, question: Question, says_yes: Bool) -> Piece {

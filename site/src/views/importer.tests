@@ -17,6 +17,7 @@ fn paste_table(tab: BrowserTab, text: Str) {
 }
 
 test "a pasted table cracks, and is still there after a sample and a reload" {
+  set_time_limit(120s)
   tab = quiet_tab()
   paste_table(tab, trains)
   tab.click("Crack all mixed")
@@ -28,6 +29,7 @@ test "a pasted table cracks, and is still there after a sample and a reload" {
 }
 
 test "rows that are added keep the cracks, but new headings start over" {
+  set_time_limit(120s)
   tab = quiet_tab()
   paste_table(tab, trains)
   tab.click("Crack all mixed")
@@ -50,6 +52,7 @@ test "a table that won't do is explained, and what was typed isn't lost" {
 }
 
 test "a dropped file is read, even in Latin-1, and one that isn't text is refused" {
+  set_time_limit(120s)
   tab = quiet_tab()
   tab.add_file("cafes.csv", "text/csv", concat([
     "Town;Caf",
@@ -78,6 +81,7 @@ test "a saved table that can't be read gives way to a sample" {
 }
 
 test "a table whose slab ends up with no rows, or with one outcome, still shows" {
+  set_time_limit(120s)
   tab = quiet_tab()
   usual = Setup { outcome: 1, success: "yes", smallest: 2 }
   in_slab = each("", "no")

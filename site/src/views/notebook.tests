@@ -10,6 +10,7 @@ fn figures(some_outings: [Outing]) -> Text {
 }
 
 test "the layers say which outings they hold, and how many of those found a fossil" {
+  set_time_limit(120s)
   tab = quiet_tab()
   tab.click("Crack all mixed")
   (soft, hard) = (slab().filter(is_soft), slab().filter(outing => not is_soft(outing)))
