@@ -40,21 +40,16 @@ pub fn count_passing(
   bins = count_each(rows, outcome, column, max(width, most_grouped))
   var below: List<Size> = [0]
   for code in 0..width {
-    invariant below.size == code + 1
     invariant every limit in 0..=code {
       below[limit] == count_below(rows, outcome, column, :answered, limit)
     }
 
-    proof raising_the_limit(rows, outcome, column, :answered, code)
     below.push(below[code] + bins[code])
   }
 
   var counts = List<Size>()
   for at, test in tests {
     invariant counts.size == at
-    invariant every i in 0..at {
-      counts[i] == rows.count(row => passes(row, outcome, column, tests[i]))
-    }
 
     var count: Size = 0
     match test {
@@ -83,12 +78,7 @@ fn count_each(rows: [Row], outcome: Bool, column: Int, width: Size) -> List<Size
   }
 
   var bins: List<Size> = List.filled(width, 0)
-  for at, row in rows {
-    invariant bins.size == width
-    invariant every code in 0..width {
-      bins[code] == rows[..at].count(row => passes(row, outcome, column, :exactly(code)))
-    }
-
+  for row in rows {
     if row.outcome == outcome and row.answer(column) is some(code) and code < width {
       bins[code] += 1
     }

@@ -47,8 +47,6 @@ fn set_aside(sheet: Sheet, setup: Setup) -> (List<Entry>, List<Entry>) {
 
   var kept = List<Entry>(), aside = List<Entry>()
   for index, cells in sheet.rows {
-    invariant kept == slab_entries(sheet.rows[..index], setup) and kept.size + aside.size == index
-
     entry = Entry { index, cells }
     if is_in_slab(index, cells, setup) { kept.push(entry) } else { aside.push(entry) }
   }

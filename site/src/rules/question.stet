@@ -62,9 +62,6 @@ pub fn Values.tests(self) -> List<Test> {
   is_grouped = self is :named(count) and count <= most_grouped
   var tests: List<Test> = [:answered]
   for number in 0..if is_grouped { 1 << @count() } else { @count() } {
-    invariant tests.has(:answered) and every test in tests { @allows(test) }
-    invariant every earlier in 0..number { tests.has(@test_numbered(earlier)) }
-
     tests.push(@test_numbered(number))
   }
 

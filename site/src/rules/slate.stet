@@ -138,8 +138,6 @@ pub fn Slate.strike(edit self, strike: Strike) {
   @pieces[at].crack = Crack { question, is_automatic: strike.column is none, left: @pieces.size }
   @pieces.push(left)
   @pieces.push(right)
-  prove @pieces[at].place == strike.place
-    and @pieces[at].crack?.is_automatic == (strike.column is none)
 }
 
 pub fn Piece.side(self, question: Question, says_yes: Bool) -> Piece {

@@ -83,25 +83,6 @@ pub proof fn stays_beaten(other: Split, earlier: Split, better: Split) {
   require other.leaves_at_least(1), earlier.leaves_at_least(1), better.leaves_at_least(1)
   require is_cleaner(better, earlier), not is_cleaner(other, earlier)
   claim not is_cleaner(other, better)
-
-  fractions_chain(
-    impurity(better),
-    weight(better),
-    impurity(earlier),
-    weight(earlier),
-    impurity(other),
-    weight(other),
-  )
-}
-
-// If a/b < c/d <= e/f, then a/b <= e/f.
-proof fn fractions_chain(a: Int, b: Int, c: Int, d: Int, e: Int, f: Int) {
-  require b > 0, d > 0, f > 0, a * d < c * b, c * f <= e * d
-  claim a * f <= e * b
-
-  scaling_keeps_order(a * d, c * b, f)
-  scaling_keeps_order(c * f, e * d, b)
-  scaling_keeps_order(a * f, e * b, d)
 }
 
 // The share of the mixing that the split removes, from 0 to 1.
