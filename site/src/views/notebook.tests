@@ -74,6 +74,10 @@ test "a piece can be cracked along a question of one's own choosing" {
   high = slab().filter(outing => not is_low(outing, limit, blanks_are_low))
   expect tab.texts(css(".question[aria-pressed=true] .outcome"))[1]
     == "{percent_found(high)} of {high.size}"
+
+  low = slab().filter(outing => is_low(outing, limit, blanks_are_low))
+  cleared = 100.0 * (1.0 - (mixing(low) + mixing(high)) / mixing(slab()))
+  expect tab.texts(css(".question[aria-pressed=true] .gain")) == ["clears {cleared.to_fixed(0)}%"]
 }
 
 test "choosing a crack's own question again keeps what's under it, and another replaces that" {

@@ -71,3 +71,18 @@ test "the zoom lasts through a crack, but not into another table" {
   tab.type("Table", "Lucky socks")
   expect tab.is_disabled("Zoom out")
 }
+
+test "the side that blanks go to has the extra line that says so" {
+  tab = quiet_tab()
+  tab.click("Crack all mixed")
+  shown = display(tab, [""])
+
+  // Only a signpost of two lines reaches this far above its stone.
+  is_tall = [1, 2].map(at => {
+    top = shown.frame.stances[at].pose.top_of(shown.scene.parts[at].stone)
+    point = shown.frame.camera.apply(top.down(-38.0))
+    tab.color_at(css("canvas"), point.x, point.y).b > 240
+  })
+
+  expect is_tall == [true, false]
+}
