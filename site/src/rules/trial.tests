@@ -46,3 +46,7 @@ test "a rare outcome's pattern can hold, though no fragment is mostly successes"
   trial = Trial(cracked([30, 70, 1, 99]), rows([15, 35, 1, 49]))
   expect trial.verdict() == :holds and trial.right == trial.right_uncracked
 }
+
+test "a fragment's call comes from the slab, even when the held-back rows go the other way" {
+  expect Trial(cracked([18, 2, 2, 18]), rows([1, 9, 7, 3])).right == 4
+}

@@ -85,4 +85,9 @@ test "the side that blanks go to has the extra line that says so" {
   })
 
   expect is_tall == [true, false]
+
+  top = shown.frame.stances[1].pose.top_of(shown.scene.parts[1].stone)
+  second_line =
+    List.filled_by(30, i => shown.frame.camera.apply(top + Point { x: F64(i - 15), y: -15.0 }))
+  expect second_line.any(point => tab.color_at(css("canvas"), point.x, point.y).b < 200)
 }
