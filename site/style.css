@@ -76,6 +76,7 @@ main {
 
 .fleck { display: inline-block; margin-right: 0.4em; width: 0.85em; height: 0.85em; vertical-align: -0.08em }
 .fleck.success { border-radius: 50%; background: var(--gold); box-shadow: inset 0 0 0 1.5px #b9800f }
+.fleck.unknown { border-radius: 50%; background: white; box-shadow: inset 0 0 0 1px #6b6353 }
 .fleck.failure { background: var(--gray); clip-path: polygon(100% 10%, 75% 80%, 0 90%, 25% 20%) }
 
 .tools button:not(.primary, .ghost) { background: var(--sheet); box-shadow: inset 0 0 0 1px #b9ab8c }

@@ -34,7 +34,7 @@ pub fn Scene.new(dig: Dig, slate: Slate) -> Scene {
       ),
       signpost: wording.signpost(dig, piece),
       question: if piece.crack is some(crack) {
-        "{dig.columns[crack.question.column].name}?"
+        wording.as_question(dig.columns[crack.question.column])
       } else {
         ""
       },

@@ -93,3 +93,6 @@ pub fn contents(column: Column) -> Text {
   if column.kind == :names { return column.labels.size.with_noun("name", "names") }
   "{column.labels[0]} to {column.labels[column.labels.size - 1]}"
 }
+
+// A heading that's a question already doesn't get a second mark.
+pub fn as_question(column: Column) -> Text { "{column.name.strip_suffix("?") else column.name}?" }

@@ -50,3 +50,7 @@ test "a percentage is rounded, but never to all or nothing" {
   expect percent(Tally { successes: 1, failures: 999 }) == "1%"
   expect percent(Tally { successes: 4 }) == "100%" and percent(Tally {}) == "0%"
 }
+
+test "a heading is asked with one question mark" {
+  expect as_question(Column(each("Storm", "Storm?"), [])) == "Storm?"
+}

@@ -66,6 +66,9 @@ pub view Guide() {
         <i class="fleck success"></i>"{work.sheet.names[work.setup.outcome]}: {work.setup.success}"
       </span>
       <span><i class="fleck failure"></i>"the rest"</span>
+      if work.dig.held_back.any(row => row.outcome is none) {
+        <span><i class="fleck unknown"></i>"blank"</span>
+      }
     </p>
   </div>
 }

@@ -80,7 +80,7 @@ view Questions(piece: Piece, tally: Tally) {
 }
 
 view Choice(piece: Piece, cut: Cut, is_best: Bool) {
-  live name = work.dig.columns[cut.question.column].name
+  live column = work.dig.columns[cut.question.column]
   live is_used = piece.crack?.question == cut.question
   live gain = cut.split.gain() * 100.0
 
@@ -94,12 +94,12 @@ view Choice(piece: Piece, cut: Cut, is_best: Bool) {
 
   <button
     class="plain question"
-    aria-label="Crack by {@name}"
+    aria-label="Crack by {@column.name}"
     aria-pressed={@is_used}
     on.click={choose()}
   >
     <span class="name">
-      "{@name}?" if is_best { <span class="badge">"best"</span> }
+      {wording.as_question(@column)} if is_best { <span class="badge">"best"</span> }
     </span>
     <span class="gain">"clears {@gain.to_fixed(0)}%"</span>
     <span class="meter"><span style.width="{@gain}%"></span></span>

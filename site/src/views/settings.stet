@@ -76,7 +76,7 @@ view HoldingBack() {
   <small class="muted">
     "A real pattern cracks much the same way whichever rows are drawn."
     if @undecided > 0 {
-      " The sieve also has the {@undecided.with_noun("row", "rows")} with no outcome. They're poured, but not scored."
+      " The sieve also has {@undecided.with_noun("row", "rows")} with no outcome, to be poured but not scored."
     }
   </small>
 }
