@@ -41,7 +41,7 @@ All the rest is only tested: reading tables, the wording, the verdict, the layou
 - Ties go to the earlier column and the simpler question. If a piece has no blanks, they're sent to its larger side. Every crack labels a side for them, even where an earlier crack has already taken them away.
 - A piece is nearly pure when its rarer outcome is at most a tenth of it, and at most a third of what the slab's rarer outcome is of the slab. **Crack all mixed** leaves such a piece alone, but a tap still cracks it.
 - When the setup or the rows change, the same places in the tree are cracked afresh, so an automatic crack is always the best for the present rows.
-- A fragment is rich if it has more than the slab's share of successes. The pattern holds if held-back rows succeed more often in rich fragments than in poor ones, by over two standard errors. It's weaker if that gap falls short of the slab's by over a third, and by over two standard errors.
+- A fragment is rich if it has more than the slab's share of successes. The pattern holds if held-back rows succeed more often in rich fragments than in poor ones, by over two standard errors. It's weaker if that gap falls short of the slab's by over a third, and by over two standard errors. With under five held-back rows on either side, there's no verdict.
 - A table can have 8 to 10,000 rows and up to 60 columns, and a slate up to 64 fragments. With 10,000 rows of 11 columns, the first few rounds of cracks took about half a second each. A browser saves only about 5 MB, and the page says so if a table doesn't fit.
 
 ## The code

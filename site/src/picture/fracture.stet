@@ -29,7 +29,7 @@ fn paint_strained(pen: Pen, scene: Scene, breaking: Breaking) {
     fleck => Fleck { ..fleck, at: fleck.from.toward(fleck.at, crossed) }
   )
   rock.paint_stone(pen, part.stone, breaking.pose.scale)
-  rock.paint_flecks(pen, flecks, scene.fleck_radius, breaking.pose.scale)
+  rock.paint_flecks(pen, flecks, part.stone.fleck_radius, breaking.pose.scale)
 
   seam = part.stone.seam
   run = (F64(seam.size + 1) * breaking.progress.sqrt()).to_int_clamped(0, seam.size)

@@ -73,9 +73,9 @@ fn paint_part(pen: Pen, at: Int, scene: Scene, frame: Frame, marks: Marks) {
       rock.paint_imprint(pen, part.stone, halves, pose.scale)
     } else {
       rock.paint_stone(pen, part.stone, pose.scale)
-      rock.paint_flecks(pen, part.stone.flecks, scene.fleck_radius, pose.scale)
+      rock.paint_flecks(pen, part.stone.flecks, part.stone.fleck_radius, pose.scale)
       if part.stone.flecks.first_where(it => it.row == marks.row) is some(fleck) {
-        rock.paint_ring(pen, fleck, scene.fleck_radius, pose.scale)
+        rock.paint_ring(pen, fleck, part.stone.fleck_radius, pose.scale)
       }
     }
   })

@@ -4,7 +4,7 @@ import ../rules/slate { Piece, Slate }
 import ../rules/wording { Signpost }
 import ./geometry { Point }
 import ./layout { Layout, Pose, caption_height }
-import ./stones { Stone, carve, fleck_radius }
+import ./stones { Stone, carve }
 
 // A piece with its stone and its words. `question` is empty for a fragment.
 pub data Part {
@@ -20,7 +20,7 @@ pub data Part {
 pub data Bead { outcome: Bool?, fragment: Int, slot: Int = 0 }
 
 // The parts are in the same order as the slate's pieces.
-pub data Scene { parts: List<Part>, beads: List<Bead>, fleck_radius: F64 }
+pub data Scene { parts: List<Part>, beads: List<Bead> }
 
 pub fn Scene.new(dig: Dig, slate: Slate) -> Scene {
   var parts = List<Part>()
@@ -51,7 +51,7 @@ pub fn Scene.new(dig: Dig, slate: Slate) -> Scene {
     }
   }
 
-  Scene { parts, beads, fleck_radius: fleck_radius(slate) }
+  Scene { parts, beads }
 }
 
 // Where a part is at one moment. `way_in` is the opacity of its ribbon and its signpost, and
@@ -82,7 +82,7 @@ pub fn Scene.target_at(self, frame: Frame, on_canvas: Point) -> Target? {
     if part.stone.core.holds(pose.undo(point), margin: -6.0 / pose.scale) {
       if not part.piece.is_fragment() { return Target { at, is_stone: false } }
       fleck = part.stone.flecks.first_where(
-        it => (it.at - pose.undo(point)).length() < @fleck_radius * 1.2
+        it => (it.at - pose.undo(point)).length() < part.stone.fleck_radius * 1.2
       )
       return Target { at, is_stone: true, row: fleck?.row }
     }

@@ -15,6 +15,7 @@ pub data Stone {
   middle: Point,
   size: Point,
   flecks: List<Fleck>,
+  fleck_radius: F64,
   tally: Tally,
   seam: List<Point> = [],
 }
@@ -24,10 +25,11 @@ const slab_corners = [
   (338.0, 192.0), (40.0, 216.0), (-286.0, 200.0), (-376.0, 118.0), (-388.0, -90.0),
 ]
 
-// The room between neighboring flecks.
-fn spacing(slate: Slate) -> F64 { (270_000.0 / F64(max(slate.rows.size, 1))).sqrt() }
-
-pub fn fleck_radius(slate: Slate) -> F64 { min(spacing(slate) * 0.3, 15.0) }
+// Flecks are the same size throughout a slab, except in a stone that would be too crowded for them.
+fn radius_for(core: Polygon, count: Int, slate: Slate) -> F64 {
+  room = min(core.area() / F64(max(count, 1)), 270_000.0 / F64(max(slate.rows.size, 1)))
+  min(room.sqrt() * 0.3, 15.0)
+}
 
 // There's a stone for each piece, in the same order.
 pub fn carve(slate: Slate) -> List<Stone> {
@@ -82,7 +84,8 @@ fn lankiness(core: Polygon) -> F64 {
 }
 
 fn shaped(core: Polygon, take flecks: List<Fleck>, slate: Slate, direction: Point?) -> Stone {
-  var sites = core.scatter(flecks.size, fleck_radius(slate) + 9.0)
+  fleck_radius = radius_for(core, flecks.size, slate)
+  var sites = core.scatter(flecks.size, fleck_radius + 9.0)
 
   // Flecks keep their order along the crack, so they only have to cross it.
   if direction is some(way) {
@@ -92,7 +95,7 @@ fn shaped(core: Polygon, take flecks: List<Fleck>, slate: Slate, direction: Poin
 
   for i, edit fleck in flecks {
     wobble = Point { x: noise(F64(fleck.row) + 0.3), y: noise(F64(fleck.row) + 0.7) }
-    fleck = Fleck { ..fleck, from: fleck.at, at: sites[i] + wobble * (fleck_radius(slate) * 0.3) }
+    fleck = Fleck { ..fleck, from: fleck.at, at: sites[i] + wobble * (fleck_radius * 0.3) }
   }
 
   (middle, size) = core.box()
@@ -105,6 +108,7 @@ fn shaped(core: Polygon, take flecks: List<Fleck>, slate: Slate, direction: Poin
     size,
     tally: Tally { successes, failures: flecks.size - successes },
     flecks,
+    fleck_radius,
   }
 }
 
