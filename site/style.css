@@ -83,6 +83,7 @@ main {
 .tools { display: flex; flex-wrap: wrap; justify-content: center; gap: 0.5rem; padding: 0.4rem 1rem 1rem }
 
 .notebook { overflow-y: auto; border-left: 1px solid var(--rule) }
+.notebook .unsaved { margin: 0.75rem 1.25rem }
 .notebook [role=tablist] { position: sticky; top: 0; z-index: 1; padding-inline: 1.25rem; background: var(--sheet) }
 .notebook [role=tabpanel] { display: grid; gap: 0.8rem; padding: 1rem 1.25rem 1.5rem }
 .notebook [role=tabpanel] :is(h2, p) { margin: 0 }

@@ -64,8 +64,11 @@ test "two tabs share one slate, and neither can undo the other's work" {
 
 test "the slate still cracks when nothing can be saved" {
   tab = open_tab("/")
+  warning = "This browser can't save your work, so a reload will lose it."
+  expect not tab.is_visible(warning)
   tab.set_storage_full(true)
   tab.click("Crack all mixed")
+  expect tab.is_visible(warning)
   expect advice(tab).starts_with("2 fragments")
 }
 

@@ -8,7 +8,7 @@ import ./rules/slate { Refusal, Strike }
 import ./samples { Sample }
 
 var history = undo.History<Plan>.new(max_steps: 200)
-live saved = storage.slot("slate", Plan {}, on.outside_change: @history.clear())
+live saved = storage.slot("slate", Plan {}, shows_notice: false, on.outside_change: @history.clear())
 
 // Each stage has a live value of its own, so that a strike doesn't read the table again.
 pub live own = @saved.value.own
@@ -37,6 +37,7 @@ pub live dig = Dig(@sheet, @setup)
 pub live slate = @dig.slab.after(@strikes)
 pub live mixed_places = @slate.mixed_places()
 
+pub live is_unsaved = @saved.has_failed
 pub live can_undo = @history.can_undo()
 pub live can_redo = @history.can_redo()
 
