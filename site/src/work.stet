@@ -8,7 +8,9 @@ import ./rules/slate { Refusal, Strike }
 import ./samples { Sample }
 
 var history = undo.History<Plan>.new(max_steps: 200)
-live saved = storage.slot("slate", Plan {}, shows_notice: false, on.outside_change: @history.clear())
+
+live saved =
+  storage.slot("slate", Plan {}, shows_notice: false, on.outside_change: @history.clear())
 
 // Each stage has a live value of its own, so that a strike doesn't read the table again.
 pub live own = @saved.value.own

@@ -12,7 +12,11 @@ import ./verdict { VerdictCard }
 pub view Notebook() {
   <aside class="notebook" aria-label="Notebook">
     // The usual notice would cover the buttons under the canvas, after every crack.
-    if work.is_unsaved { <p class="alert warning unsaved" role="alert">"This browser can't save your work, so a reload will lose it."</p> }
+    if work.is_unsaved {
+      <p class="alert warning unsaved" role="alert">
+        "This browser can't save your work, so a reload will lose it."
+      </p>
+    }
     if pouring.result is some(trial) { <VerdictCard trial={trial}/> }
     <tabs.Tabs
       id="notebook"
