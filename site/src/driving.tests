@@ -16,6 +16,15 @@ pub fn quiet_tab() -> BrowserTab {
   tab
 }
 
+pub const paste_field = "Or paste from a spreadsheet"
+
+pub fn paste_table(tab: BrowserTab, text: Str) {
+  tab.click("Your own table")
+  tab.type(paste_field, "")
+  tab.paste(paste_field, text)
+  tab.click("Make the slab")
+}
+
 pub data Outing { rock: Text, tide: F64?, found: Bool, is_held_back: Bool }
 
 // The fossil table, read without the page's own code, to check its figures against.

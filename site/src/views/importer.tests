@@ -1,20 +1,12 @@
-import test_tabs { BrowserTab, becomes_true, css, role }
-import ../driving { quiet_tab }
+import test_tabs { becomes_true, css, role }
+import ../driving { paste_field, paste_table, quiet_tab }
 import ../rules/setup { Setup }
 
 with test_tabs
 
-const paste_field = "Or paste from a spreadsheet"
-
 // One row of each four is held back, which leaves 6 that caught the train and 9 that didn't.
 const trains =
   "Left\tCaught\n" + "7:50\tyes\n".repeat(8) + "8:05\tno\n".repeat(8) + "\tno\n".repeat(4)
-
-fn paste_table(tab: BrowserTab, text: Str) {
-  tab.click("Your own table")
-  tab.type(paste_field, text)
-  tab.click("Make the slab")
-}
 
 test "a pasted table cracks, and is still there after a sample and a reload" {
   set_time_limit(120s)

@@ -1,0 +1,148 @@
+// Which outcome and success the page looks for in a table of one's own.
+import json
+import test_tabs { BrowserTab, css, wait }
+import ./driving { paste_table, quiet_tab }
+
+with test_tabs
+
+// Rows 3, 6, 10, 14, 18, 24, 28, 29, 35, 40 and 41 are held back.
+fn log_of(count: Int, found: fn(Int) -> Text) -> Text {
+  var text = "Tide,Rain,Found\n"
+  for tide in 1..=count { text.add("{tide},{yes_if(tide % 3 == 0)},{found(tide)}\n") }
+  text
+}
+
+fn yes_if(is_so: Bool) -> Text {
+  if is_so { "yes" } else { "no" }
+}
+
+fn plain_log() -> Text { log_of(40, tide => yes_if(tide > 20)) }
+
+fn log_with_maybes_added() -> Text {
+  log_of(44, tide => if tide > 40 { "maybe" } else { yes_if(tide > 20) })
+}
+
+fn log_with_words_held_back() -> Text {
+  log_of(40, tide => match tide {
+    3 => "maybe"
+    6 => "scraps"
+    10 => "shell"
+    14 => "bone"
+    18 => "tooth"
+    else => yes_if(tide > 20)
+  })
+}
+
+fn cracked(log: Str) -> BrowserTab {
+  tab = quiet_tab()
+  paste_table(tab, log)
+  tab.click("Crack all mixed")
+  tab
+}
+
+// Opens what the page saved for a cracked table before it kept the suggested outcome.
+fn saved_earlier(log: Str, setup: Str = "null") -> BrowserTab {
+  tab = quiet_tab()
+  own = `{"name":"My table","text":` + json.encode(Text(log)) + "}"
+  progress = `{"own":{"setup":` + setup + `,"strikes":[{"place":"","column":null}]}}`
+  tab.store(:local, "slate", `{"table":"own","own":` + own + `,"progress":` + progress + "}")
+  tab.reload()
+  tab
+}
+
+fn legend(tab: BrowserTab) -> Text { tab.texts(css(".legend span"))[0] }
+
+fn poured_layers(tab: BrowserTab) -> List<Text> {
+  tab.click("Layers")
+  tab.click("Pour the held-back rows")
+  wait(1s)
+  tab.texts(css(".layer :is(.share small, .condition, .held)"))
+}
+
+const cracked_at_twenty: List<Text> = [
+  "15 of 15",
+  "Tide: over 20",
+  "Held back: 100%, 5 of 5",
+  "0 of 15",
+  "Tide: up to 20",
+  "Held back: 0%, 0 of 5",
+]
+
+// The outcome and the success that Setup shows.
+fn choice(tab: BrowserTab) -> (Text, Text) {
+  tab.click("Setup")
+  (tab.value("Outcome"), tab.value("Success is"))
+}
+
+// The outcomes that Setup offers, and then the successes.
+fn offers(tab: BrowserTab) -> List<Text> {
+  tab.click("Setup")
+  tab.texts(css(".pair:first-child option"))
+}
+
+test "a chosen outcome is kept whatever the held-back rows say" {
+  set_time_limit(120s)
+  tab = quiet_tab()
+  paste_table(tab, plain_log())
+  tab.click("Setup")
+  tab.type("Outcome", "Rain")
+  tab.type("Outcome", "Found")
+  tab.click("Crack all mixed")
+  paste_table(tab, log_with_words_held_back())
+  expect legend(tab) == "Found: yes"
+  expect poured_layers(tab) == cracked_at_twenty
+  expect choice(tab) == ("2", "yes")
+}
+
+test "a suggested outcome outlasts added rows and a reload, even in work that was saved earlier" {
+  set_time_limit(120s)
+  tab = if each(false, true) { saved_earlier(plain_log()) } else { cracked(plain_log()) }
+  paste_table(tab, log_with_maybes_added())
+  tab.reload()
+  expect legend(tab) == "Found: yes"
+  expect poured_layers(tab) == [
+    "15 of 18",
+    "Tide: over 20",
+    "Held back: 83%, 5 of 6",
+    "0 of 15",
+    "Tide: up to 20",
+    "Held back: 0%, 0 of 5",
+  ]
+}
+
+test "a slab with no success left stays whole, and Setup still shows its outcome" {
+  set_time_limit(120s)
+  tab = cracked(plain_log())
+  paste_table(tab, log_of(40, _ => "no"))
+  expect legend(tab) == "Found: yes" and tab.is_disabled("Mend all")
+  tab.click("Piece")
+  expect tab.has_text(css("#piece hgroup"), " 0 of 30")
+  expect choice(tab) == ("2", "yes")
+  expect offers(tab) == ["Rain", "Found", "yes", "no"]
+  tab.click("Undo")
+  expect poured_layers(tab) == cracked_at_twenty
+}
+
+test "an outcome that gains many answers outlasts a new draw, and any can be the success" {
+  set_time_limit(120s)
+  tab = cracked(plain_log())
+  tab.click("Setup")
+  paste_table(tab, log_of(40, tide => "find {tide % 8}"))
+  tab.click("Draw again")
+  expect legend(tab) == "Found: yes" and choice(tab) == ("2", "yes")
+  expect offers(tab)[2..] == ["yes"].map(it => Text(it)) + List.filled_by(8, i => "find {i}")
+  tab.type("Success is", "find 7")
+  expect legend(tab) == "Found: find 7" and choice(tab) == ("2", "find 7")
+}
+
+test "the smallest piece follows the table's size until something is changed in Setup" {
+  set_time_limit(120s)
+  tab = cracked(plain_log())
+  tab.click("Setup")
+  expect tab.value("Smallest piece") == "2"
+  paste_table(tab, log_of(128, tide => yes_if(tide > 20)))
+  expect tab.value("Smallest piece") == "4"
+  tab.click("Draw again")
+  paste_table(tab, log_of(256, tide => yes_if(tide > 20)))
+  expect tab.value("Smallest piece") == "4"
+}
