@@ -24,11 +24,26 @@ pub Plan is Json
 
 // A new version of the same table keeps its progress, so that rows can be added as they're logged.
 pub fn Plan.adopt(edit self, take own: OwnTable) {
+  // While a table keeps its headings, it's never refused for what its rows say, and no change to
+  // them alters its outcome or its success.
+  claim if own_study(old self) is some(before) and sheets.parse(own.text) returns sheet {
+    if sheet.names == before.names { succeeds and own_study(self) == before }
+  }
+
   names = usable_sheet(own.text).names
   old_names = @own.map(old => readable_sheet(old.text)?.names) else none
   if old_names != names { @progress[own_id] = Progress {} }
   @own = own
   @table = own_id
+}
+
+// The headings of the person's own table, and what the page looks for in it.
+spec data Study { names: List<Text>, outcome: Size, success: Text }
+
+spec fn own_study(plan: Plan) -> Study? {
+  sheet = try readable_sheet((try plan.own).text)
+  setup = setup_for(sheet, (plan.progress.get(own_id) else Progress {}).setup)
+  Study { names: sheet.names, outcome: setup.outcome, success: setup.success }
 }
 
 // Fails with the reason if the text isn't a table with an outcome.
