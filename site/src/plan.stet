@@ -1,12 +1,20 @@
 // The choices that are saved. The slate is worked out from these, so it always fits them.
 import json { Json }
-import ./rules/setup as setups { Setup }
+import ./rules/setup as setups { Goal, Setup }
 import ./rules/sheet as sheets { Sheet }
 import ./rules/slate { Strike }
 
-// How far the work on one table has got. Without a setup, the suggested one is used.
-pub data Progress { setup: Setup? = none, strikes: List<Strike> = [] }
+// How far the work on one table has got. It has no setup until the person changes something, and
+// until then it has the usual one for its goal. A sample has no goal, and nor has a table that an
+// earlier version saved, so theirs is suggested.
+pub data Progress { setup: Setup? = none, goal: Goal? = none, strikes: List<Strike> = [] }
 pub Progress is Json
+
+pub fn Progress.setup_for(self, sheet: Sheet) -> Setup? {
+  if @setup is some(setup) and setup.outcome < sheet.names.size { return setup }
+  if @goal is some(goal) and goal.outcome < sheet.names.size { return Setup.usual(sheet, goal) }
+  setups.suggest(sheet) catch _ { return none }
+}
 
 pub data OwnTable { name: Text, text: Text }
 pub OwnTable is Json
@@ -22,42 +30,37 @@ pub data Plan {
 
 pub Plan is Json
 
+pub fn Plan.progress_of(self, table: Str) -> Progress { @progress.get(table) else Progress {} }
+
 // A new version of the same table keeps its progress, so that rows can be added as they're logged.
+// Fails with the reason if the text isn't a table, or is a new one with no outcome.
 pub fn Plan.adopt(edit self, take own: OwnTable) {
   // While a table keeps its headings, it's never refused for what its rows say, and no change to
   // them alters its outcome or its success.
-  claim if own_study(old self) is some(before) and sheets.parse(own.text) returns sheet {
-    if sheet.names == before.names { succeeds and own_study(self) == before }
+  claim if (old self).study() is some(before) and sheets.parse(own.text) returns sheet {
+    if sheet.names == before.names { succeeds and @study() == before }
   }
 
-  names = usable_sheet(own.text).names
-  old_names = @own.map(old => readable_sheet(old.text)?.names) else none
-  if old_names != names { @progress[own_id] = Progress {} }
+  sheet = sheets.parse(own.text)
+  @progress[own_id] = if @study() is some(study) and study.names == sheet.names {
+    Progress { ..@progress_of(own_id), goal: study.goal }
+  } else {
+    Progress { goal: setups.suggest(sheet).goal() }
+  }
+
   @own = own
   @table = own_id
 }
 
 // The headings of the person's own table, and what the page looks for in it.
-spec data Study { names: List<Text>, outcome: Size, success: Text }
+data Study { names: List<Text>, goal: Goal }
 
-spec fn own_study(plan: Plan) -> Study? {
-  sheet = try readable_sheet((try plan.own).text)
-  setup = setup_for(sheet, (plan.progress.get(own_id) else Progress {}).setup)
-  Study { names: sheet.names, outcome: setup.outcome, success: setup.success }
-}
-
-// Fails with the reason if the text isn't a table with an outcome.
-fn usable_sheet(text: Str) -> Sheet {
-  sheet = sheets.parse(text)
-  _ = setups.suggest(sheet)
-  sheet
+fn Plan.study(self) -> Study? {
+  sheet = try readable_sheet((try @own).text)
+  setup = try @progress_of(own_id).setup_for(sheet)
+  Study { names: sheet.names, goal: setup.goal() }
 }
 
 pub fn readable_sheet(text: Str) -> Sheet? {
-  usable_sheet(text) catch _ { return none }
-}
-
-pub fn setup_for(sheet: Sheet, chosen: Setup?) -> Setup {
-  if chosen is some(setup) and setup.suits(sheet) { return setup }
-  setups.suggest(sheet) catch _ { panic("a table is only used if it has an outcome") }
+  sheets.parse(text) catch _ { return none }
 }

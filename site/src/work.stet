@@ -12,20 +12,23 @@ var history = undo.History<Plan>.new(max_steps: 200)
 live saved =
   storage.slot("slate", Plan {}, shows_notice: false, on.outside_change: @history.clear())
 
-// Each stage has a live value of its own, so that a strike doesn't read the table again.
+// Each stage has a live value of its own, and the early ones leave out the strikes, so that a
+// strike doesn't read the table again.
 pub live own = @saved.value.own
 live own_sheet = @own.map(table => plans.readable_sheet(table.text)) else none
+live own_unstruck = Progress { ..@saved.value.progress_of(plans.own_id), strikes: [] }
+live own_setup = @own_sheet.map(sheet => @own_unstruck.setup_for(sheet)) else none
 
 // It's none for the person's own table. If that can't be read any more, a sample stands in.
-pub live sample: Sample? = if @saved.value.table == plans.own_id and @own_sheet is not none {
+pub live sample: Sample? = if @saved.value.table == plans.own_id and @own_setup is not none {
   none
 } else {
   Sample.from_name(@saved.value.table) else Sample.fossils
 }
 
 pub live table_id: Text = @sample?.name else plans.own_id
-live progress = @saved.value.progress.get(@table_id) else Progress {}
-live chosen_setup = @progress.setup
+live progress = @saved.value.progress_of(@table_id)
+live unstruck = Progress { ..@progress, strikes: [] }
 live strikes = @progress.strikes
 
 pub live sheet = (if @sample is some(sample) {
@@ -34,7 +37,7 @@ pub live sheet = (if @sample is some(sample) {
   @own_sheet
 }) else panic("every sample can be read")
 
-pub live setup = plans.setup_for(@sheet, @chosen_setup)
+pub live setup = @unstruck.setup_for(@sheet) else panic("a table is only used if it has an outcome")
 pub live dig = Dig(@sheet, @setup)
 pub live slate = @dig.slab.after(@strikes)
 pub live mixed_places = @slate.mixed_places()

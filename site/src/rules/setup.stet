@@ -19,6 +19,17 @@ pub data Setup {
 
 pub Setup is Json
 
+// The part of a setup that says what to look for.
+pub data Goal { outcome: Size, success: Text }
+pub Goal is Json
+
+pub fn Setup.goal(self) -> Goal { Goal { outcome: @outcome, success: @success } }
+
+// How a table is set up until the person changes something.
+pub fn Setup.usual(sheet: Sheet, goal: Goal) -> Setup {
+  Setup { outcome: goal.outcome, success: goal.success, smallest: max(sheet.rows.size / 32, 2) }
+}
+
 // One row is drawn from each run of rows. The draw goes by position alone, so what a row says
 // can't change it, and nor can rows that are added later.
 pub fn Setup.holds_back(self, index: Size) -> Bool {
@@ -42,18 +53,21 @@ fn meaning(cell: Str) -> Text? {
 
 const most_outcomes = 6
 
-// A column's values, with the likeliest success first. It's empty if the column can't be an
-// outcome.
-pub fn outcomes_in(sheet: Sheet, column: Int) -> List<Text> {
-  var values = List<Text>()
+// A column's values, with the likeliest success first. It's empty if there are more than `most`.
+fn values_in(sheet: Sheet, column: Int, most: Int) -> List<Text> {
+  var values = Set<Text>()
   for cells in sheet.rows {
-    value = meaning(cells[column]) else continue
-    if not values.has(value) { values.push(value) }
-    if values.size > most_outcomes { return [] }
+    values.add(meaning(cells[column]) else continue)
+    if values.size > most { return [] }
   }
 
-  if values.size < 2 { return [] }
-  values.sorted_by(value => (not sounds_good(value), value[..]))
+  values.keys().sorted_by(value => (not sounds_good(value), value[..]))
+}
+
+// It's empty if the column can't be an outcome.
+pub fn outcomes_in(sheet: Sheet, column: Int) -> List<Text> {
+  values = values_in(sheet, column, most_outcomes)
+  if values.size < 2 { [] } else { values }
 }
 
 fn sounds_good(value: Str) -> Bool { value is "yes" | "1" | "success" | "win" | "won" | "pass" }
@@ -66,14 +80,26 @@ pub fn suggest(sheet: Sheet) -> Setup {
     success = values.first() else continue
     fit = 1 + Int(values.size == 2) + 2 * Int(sounds_good(success) and values.size <= 3)
     if fit < best_fit { continue }
-    best = Setup { outcome: column, success, smallest: max(sheet.rows.size / 32, 2) }
+    best = Setup.usual(sheet, Goal { outcome: column, success })
     best_fit = fit
   }
 
   best else fail Unusable { reason: "None of those columns has a yes-or-no answer to look for." }
 }
 
-// Whether a setup that was made for another table, or saved earlier, can be used with this one.
-pub fn Setup.suits(self, sheet: Sheet) -> Bool {
-  @outcome < sheet.names.size and outcomes_in(sheet, @outcome).has(@success)
+// The columns and the values to choose from. The present choice is always among them, even if the
+// rows no longer support it.
+pub data Choices { outcomes: List<Int>, successes: List<Text> }
+
+pub fn Setup.choices(self, sheet: Sheet) -> Choices {
+  require @outcome < sheet.names.size
+  claim result.outcomes.has(@outcome) and result.successes.has(@success)
+
+  var successes = values_in(sheet, @outcome, sheet.rows.size)
+  if not successes.has(@success) { successes.insert(0, @success) }
+  columns = List.filled_by(sheet.names.size, column => column)
+  prove columns[@outcome] == @outcome
+  outcomes =
+    columns.filter(column => column == @outcome or not outcomes_in(sheet, column).is_empty())
+  Choices { outcomes, successes }
 }

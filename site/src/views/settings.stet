@@ -1,7 +1,7 @@
 // The choices that make the slab. When one changes, the same pieces are cracked afresh.
 import icons { Icon }
 import ../rules/search { Smallest }
-import ../rules/setup { Setup, Spacing, outcomes_in }
+import ../rules/setup { Setup, Spacing }
 import ../rules/wording { contents }
 import ../work
 
@@ -27,15 +27,13 @@ pub view Settings() {
 fn set_smallest(smallest: Smallest) { work.adjust(Setup { ..work.setup, smallest }) }
 
 view Outcome() {
-  live candidates = List
-    .filled_by(work.sheet.names.size, column => column)
-    .filter(column => not outcomes_in(work.sheet, column).is_empty())
+  live choices = work.setup.choices(work.sheet)
 
   <div class="pair">
     <label>
       "Outcome"
       <select value={work.setup.outcome} on.change={work.look_for(value)}>
-        for column in @candidates {
+        for column in @choices.outcomes {
           <option value="{column}">{work.sheet.names[column]}</option>
         }
       </select>
@@ -46,7 +44,7 @@ view Outcome() {
         value={work.setup.success}
         on.change={work.adjust(Setup { ..work.setup, success: value })}
       >
-        for success in outcomes_in(work.sheet, work.setup.outcome) {
+        for success in @choices.successes {
           <option value={success}>{success}</option>
         }
       </select>
