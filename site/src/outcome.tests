@@ -1,6 +1,6 @@
 // Which outcome and success the page looks for in a table of one's own.
 import json
-import test_tabs { BrowserTab, css, wait }
+import test_tabs { BrowserTab, css, role, wait }
 import ./driving { paste_table, quiet_tab }
 
 with test_tabs
@@ -20,6 +20,15 @@ fn plain_log() -> Text { log_of(40, tide => yes_if(tide > 20)) }
 
 fn log_with_maybes_added() -> Text {
   log_of(44, tide => if tide > 40 { "maybe" } else { yes_if(tide > 20) })
+}
+
+fn log_with_maybe_held_back() -> Text {
+  log_of(40, tide => if tide == 3 { "maybe" } else { yes_if(tide > 20) })
+}
+
+// Its one find is held back, and it has no other column that could be an outcome.
+fn log_with_find_held_back() -> Text {
+  "Found,Tide\n" + List.filled_by(40, i => "{yes_if(i + 1 == 3)},{i + 1}\n").join("")
 }
 
 fn log_with_words_held_back() -> Text {
@@ -78,6 +87,60 @@ fn choice(tab: BrowserTab) -> (Text, Text) {
 fn offers(tab: BrowserTab) -> List<Text> {
   tab.click("Setup")
   tab.texts(css(".pair:first-child option"))
+}
+
+test "words in the held-back rows don't change which outcome is suggested" {
+  set_time_limit(120s)
+  tab = cracked(each(log_with_maybe_held_back(), log_with_words_held_back()))
+  expect legend(tab) == "Found: yes"
+  expect poured_layers(tab) == cracked_at_twenty
+  expect offers(tab) == ["Rain", "Found", "yes", "no"]
+}
+
+test "nor do they change the success of an outcome that's chosen" {
+  set_time_limit(120s)
+  tab = cracked(log_of(40, tide => if tide == 3 {
+    "bone"
+  } else if tide > 20 {
+    "fern"
+  } else {
+    "mud"
+  }))
+
+  tab.click("Setup")
+  tab.type("Outcome", "Found")
+  expect legend(tab) == "Found: fern"
+}
+
+test "a new table is refused if only its held-back rows offer an outcome" {
+  tab = quiet_tab()
+  paste_table(
+    tab,
+    each(
+      log_with_find_held_back(),
+      "Tide,Found\n" + List.filled_by(40, i => "{i + 1},{yes_if(i + 1 == 3)}\n").join(""),
+    ),
+  )
+  expect tab.texts(role(:alert)) == ["The rows which aren't held back have no yes-or-no column."]
+  tab.press("escape")
+  expect legend(tab) == "Found a fossil: yes" and tab.is_disabled("Undo")
+}
+
+test "such a table still opens if it was saved earlier, and keeps its outcome as rows are added" {
+  set_time_limit(120s)
+  tab = saved_earlier(log_with_find_held_back())
+  expect legend(tab) == "Found: yes" and tab.is_disabled("Mend all")
+  paste_table(tab, log_with_find_held_back() + "yes,50\n".repeat(4))
+  expect legend(tab) == "Found: yes"
+  expect tab.texts(css(".share small")) == ["3 of 3", "0 of 30"]
+}
+
+test "work that was saved earlier opens with the outcome that was chosen, or else a fair one" {
+  set_time_limit(120s)
+  setup = each(`{"outcome":2,"success":"yes","smallest":2}`, "null")
+  tab = saved_earlier(log_with_words_held_back(), setup: setup)
+  expect legend(tab) == "Found: yes"
+  expect poured_layers(tab) == cracked_at_twenty
 }
 
 test "a chosen outcome is kept whatever the held-back rows say" {
