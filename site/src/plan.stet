@@ -52,6 +52,26 @@ pub fn Plan.adopt(edit self, take own: OwnTable) {
   @table = own_id
 }
 
+// Whatever its held-back rows say, a table is taken or refused alike, and gets the same setup and
+// the same strikes.
+pub proof fn held_back_rows_never_sway_a_table(plan: Plan, a: OwnTable, b: OwnTable) {
+  claim if taken(plan, a) is some((sheet, setup, strikes))
+      and readable_sheet(b.text) is some(other) {
+    if setups.differ_only_in_held_back_rows(sheet, other, setup) {
+      taken(plan, b) == some((other, setup, strikes))
+    }
+  }
+}
+
+// What the slate is made from once a table has been given, or none if it's refused.
+fn taken(plan: Plan, own: OwnTable) -> (Sheet, Setup, List<Strike>)? {
+  var next = plan
+  next.adopt(own) catch _ { return none }
+  sheet = try readable_sheet((try next.own).text)
+  progress = next.progress_of(own_id)
+  (sheet, try progress.setup_for(sheet), progress.strikes)
+}
+
 // The headings of the person's own table, and what the page looks for in it.
 data Study { names: List<Text>, goal: Goal }
 

@@ -3,7 +3,7 @@ import storage
 import extra/undo
 import ./plan as plans { OwnTable, Plan, Progress }
 import ./rules/dig { Dig }
-import ./rules/setup as setups { Setup }
+import ./rules/setup { Setup }
 import ./rules/slate { Refusal, Strike }
 import ./samples { Sample }
 
@@ -83,8 +83,7 @@ pub fn adjust(setup: Setup) { advance(Progress { ..@progress, setup }) }
 
 // The cracks that were made for one outcome say nothing about another.
 pub fn look_for(outcome: Size) {
-  success = copy setups.outcomes_in(@sheet, outcome).first() else return
-  advance(Progress { setup: Setup { ..@setup, outcome, success } })
+  if @setup.looking_for(@sheet, outcome) is some(changed) { advance(Progress { setup: changed }) }
 }
 
 // Cracks a piece, in place of any crack that it has, or says why it can't be cracked.

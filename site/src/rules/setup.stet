@@ -65,7 +65,7 @@ fn values_in(sheet: Sheet, column: Int, most: Int) -> List<Text> {
 }
 
 // It's empty if the column can't be an outcome.
-pub fn outcomes_in(sheet: Sheet, column: Int) -> List<Text> {
+fn outcomes_in(sheet: Sheet, column: Int) -> List<Text> {
   values = values_in(sheet, column, most_outcomes)
   if values.size < 2 { [] } else { values }
 }
@@ -102,4 +102,23 @@ pub fn Setup.choices(self, sheet: Sheet) -> Choices {
   outcomes =
     columns.filter(column => column == @outcome or not outcomes_in(sheet, column).is_empty())
   Choices { outcomes, successes }
+}
+
+// The same setup for another outcome, with that column's likeliest success.
+pub fn Setup.looking_for(self, sheet: Sheet, outcome: Size) -> Setup? {
+  Setup { ..self, outcome, success: try outcomes_in(sheet, outcome).first() }
+}
+
+pub spec fn differ_only_in_held_back_rows(a: Sheet, b: Sheet, setup: Setup) -> Bool {
+  a.names == b.names
+    and a.rows.size == b.rows.size
+    and every index in 0..a.rows.size { setup.holds_back(index) or a.rows[index] == b.rows[index] }
+}
+
+// Whatever the held-back rows say, the same choices are offered, and each leads to the same setup.
+pub proof fn held_back_rows_never_sway_a_choice(a: Sheet, b: Sheet, setup: Setup, outcome: Size) {
+  require differ_only_in_held_back_rows(a, b, setup)
+  require setup.outcome < a.names.size, outcome < a.names.size
+  claim setup.choices(a) == setup.choices(b)
+  claim setup.looking_for(a, outcome) == setup.looking_for(b, outcome)
 }
