@@ -30,7 +30,7 @@ Your work is saved in the browser, and Undo takes back any change since the page
 | more than 12 names | whether it's one particular name |
 | any of those | whether it's blank. Every other question is tried with the blanks on each side |
 
-**Held-back rows never influence where the slate breaks.** It's proved that if two tables differ only in their held-back rows, the same setup and the same taps give the same cracks. That covers deciding which columns are numbers and which values to ask about. It's only tested that the draw holds back the share that you chose. Reading the file, and suggesting which column is the outcome, come before the draw and look at the whole table. And nothing stops you from peeking at a pour before your next tap.
+**Held-back rows never influence where the slate breaks.** It's proved that if two tables differ only in their held-back rows, the same setup and the same taps give the same cracks. That covers deciding which columns are numbers and which values to ask about. It's also proved that two such tables are taken or refused alike, that they get the same outcome, success and setup, and that Setup has the same choices for both. It's only tested that the draw holds back the share that you chose. These proofs start from tables that have been read: until the page has guessed from the first 20 lines what separates the cells, there are no rows to hold back. And nothing stops you from peeking at a pour before your next tap.
 
 **While your table keeps its headings, only you change its outcome and its success.** It's proved that a table with the same headings as the last is never refused for want of an outcome, and keeps the outcome and the success that it had, whether they were suggested or chosen. It's also proved that both are among Setup's choices. That Setup shows them, and that they outlast a new draw and a reload, is only tested.
 
@@ -39,7 +39,8 @@ All the rest is only tested: reading tables, the wording, the verdict, the layou
 ## What the brief left open
 
 - One row is drawn at random from each run of four, or of the number that you choose, so adding rows doesn't change which earlier ones are held back. A row with no outcome waits with them, and is poured but not scored.
-- A column can be chosen as the outcome if it has two to six different answers. After that it can have any number, and Setup offers each as the success. Any other answer that isn't blank is a failure. If no row of the slab is a success, it stays whole.
+- A column can become the outcome if the rows that aren't held back give it two to six different answers, and a new table with no such column is refused. The suggestion goes by the first draw, and Setup's choices by the present one. Once a column is the outcome it can have any number of answers, and Setup offers each as the success. Any other answer that isn't blank is a failure. If no row of the slab is a success, it stays whole.
+- Earlier versions didn't save a suggested outcome, so a table that they saved gets today's suggestion. If only its held-back rows offer an outcome, it still opens, with that one and a whole slab.
 - The smallest piece is a 32nd of the rows, and at least 2. It follows the table's size until you change something in Setup.
 - A cell is blank if it's empty, or says ?, -, NA, N/A, NaN, null or unknown. A column is numbers if nine in ten of its answers are, and a word among them counts as blank. Capitals don't matter.
 - Ties go to the earlier column and the simpler question. If a piece has no blanks, they're sent to its larger side. Every crack labels a side for them, even where an earlier crack has already taken them away.

@@ -13,7 +13,7 @@ pub Progress is Json
 pub fn Progress.setup_for(self, sheet: Sheet) -> Setup? {
   if @setup is some(setup) and setup.outcome < sheet.names.size { return setup }
   if @goal is some(goal) and goal.outcome < sheet.names.size { return Setup.usual(sheet, goal) }
-  setups.suggest(sheet) catch _ { return none }
+  setups.recall(sheet)
 }
 
 pub data OwnTable { name: Text, text: Text }

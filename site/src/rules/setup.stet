@@ -37,6 +37,13 @@ pub fn Setup.holds_back(self, index: Size) -> Bool {
   draw.below(@spacing) == index % @spacing
 }
 
+// The table with its held-back rows left blank, which is all that a choice of outcome may go by.
+fn Setup.masked(self, sheet: Sheet) -> Sheet {
+  blank = List.filled(sheet.names.size, Text(""))
+  rows = List.filled_by(sheet.rows.size, i => if @holds_back(i) { blank } else { sheet.rows[i] })
+  Sheet { names: sheet.names, rows }
+}
+
 pub fn Setup.outcome_of(self, cells: [Text]) -> Bool? {
   try meaning(try cells.get(@outcome)) == @success
 }
@@ -73,18 +80,33 @@ fn outcomes_in(sheet: Sheet, column: Int) -> List<Text> {
 fn sounds_good(value: Str) -> Bool { value is "yes" | "1" | "success" | "win" | "won" | "pass" }
 
 // The outcome is the last column that looks most like a yes or a no.
-pub fn suggest(sheet: Sheet) -> Setup {
-  var best: Setup? = none, best_fit = 0
+fn likeliest_goal(sheet: Sheet) -> Goal? {
+  var best: Goal? = none, best_fit = 0
   for column in 0..sheet.names.size {
     values = outcomes_in(sheet, column)
     success = values.first() else continue
     fit = 1 + Int(values.size == 2) + 2 * Int(sounds_good(success) and values.size <= 3)
     if fit < best_fit { continue }
-    best = Setup.usual(sheet, Goal { outcome: column, success })
+    best = Goal { outcome: column, success }
     best_fit = fit
   }
 
-  best else fail Unusable { reason: "None of those columns has a yes-or-no answer to look for." }
+  best
+}
+
+pub fn suggest(sheet: Sheet) -> Setup {
+  // The usual draw is the same for any goal.
+  seen = Setup.usual(sheet, Goal { outcome: 0, success: "" }).masked(sheet)
+  goal = likeliest_goal(seen)
+    else fail Unusable { reason: "The rows which aren't held back have no yes-or-no column." }
+  Setup.usual(sheet, goal)
+}
+
+// For a table that's already here, but whose goal wasn't saved. An earlier version took tables
+// whose only outcome was in their held-back rows. They open with that one, and their slabs are
+// pure.
+pub fn recall(sheet: Sheet) -> Setup? {
+  suggest(sheet) catch _ { return Setup.usual(sheet, try likeliest_goal(sheet)) }
 }
 
 // The columns and the values to choose from. The present choice is always among them, even if the
@@ -95,18 +117,19 @@ pub fn Setup.choices(self, sheet: Sheet) -> Choices {
   require @outcome < sheet.names.size
   claim result.outcomes.has(@outcome) and result.successes.has(@success)
 
-  var successes = values_in(sheet, @outcome, sheet.rows.size)
+  seen = @masked(sheet)
+  var successes = values_in(seen, @outcome, seen.rows.size)
   if not successes.has(@success) { successes.insert(0, @success) }
   columns = List.filled_by(sheet.names.size, column => column)
   prove columns[@outcome] == @outcome
   outcomes =
-    columns.filter(column => column == @outcome or not outcomes_in(sheet, column).is_empty())
+    columns.filter(column => column == @outcome or not outcomes_in(seen, column).is_empty())
   Choices { outcomes, successes }
 }
 
 // The same setup for another outcome, with that column's likeliest success.
 pub fn Setup.looking_for(self, sheet: Sheet, outcome: Size) -> Setup? {
-  Setup { ..self, outcome, success: try outcomes_in(sheet, outcome).first() }
+  Setup { ..self, outcome, success: try outcomes_in(@masked(sheet), outcome).first() }
 }
 
 pub spec fn differ_only_in_held_back_rows(a: Sheet, b: Sheet, setup: Setup) -> Bool {

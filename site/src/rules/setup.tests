@@ -15,7 +15,25 @@ test "a yes-or-no column is preferred to one that only has two values" {
     == [some(true), some(false), some(true), none]
 }
 
+fn counting_to(last: Int) -> Sheet {
+  sheet.parse("a,b\n" + List.filled_by(last, i => "{i + 1},x\n").join(""))
+}
+
 test "a table with nothing like an outcome is refused" {
-  table = sheet.parse("a,b\n1,x\n2,x\n3,x\n4,x\n5,x\n6,x\n7,x\n8,x\n")
-  expect suggest(table) fails Unusable { .. }
+  // Rows 3 and 6 are held back, so these have seven answers to go by, and then six.
+  expect suggest(counting_to(9)) fails Unusable { .. }
+  expect suggest(counting_to(8)).goal() == Goal { outcome: 0, success: "1" }
+}
+
+test "Setup's choices go by the present draw" (seed: u32, spacing: Spacing) {
+  setup = Setup { outcome: 0, success: "yes", smallest: 1, spacing, seed }
+  var text = "Found,Side,Note\n"
+  for index in 0..40 {
+    usual = if index < 20 { "yes,left,x" } else { "no,right,x" }
+    text.add(if setup.holds_back(index) { "a{index},a{index},y\n" } else { "{usual}\n" })
+  }
+
+  table = sheet.parse(text)
+  expect setup.choices(table) == Choices { outcomes: [0, 1], successes: ["yes", "no"] }
+  expect setup.looking_for(table, 1) == Setup { ..setup, outcome: 1, success: "left" }
 }

@@ -81,6 +81,7 @@ test "a table whose slab ends up with no rows, or with one outcome, still shows"
     8,
     i => "{i},{if usual.holds_back(i) { if i < 4 { "yes" } else { "no" } } else { in_slab }}\n",
   )
+  paste_table(tab, "Depth,Found\n" + "1,yes\n2,no\n".repeat(4))
   paste_table(tab, "Depth,Found\n" + lines.join(""))
   tab.click(css("canvas"))
   expect tab.is_visible("That piece is pure, so there's nothing left to separate.")
