@@ -11,6 +11,8 @@ pub data Progress { setup: Setup? = none, goal: Goal? = none, strikes: List<Stri
 pub Progress is Json
 
 pub fn Progress.setup_for(self, sheet: Sheet) -> Setup? {
+  claim if result is some(found) { found.outcome < sheet.names.size }
+
   if @setup is some(setup) and setup.outcome < sheet.names.size { return setup }
   if @goal is some(goal) and goal.outcome < sheet.names.size { return Setup.usual(sheet, goal) }
   setups.recall(sheet)
@@ -37,13 +39,19 @@ pub fn Plan.progress_of(self, table: Str) -> Progress { @progress.get(table) els
 pub fn Plan.adopt(edit self, take own: OwnTable) {
   // While a table keeps its headings, it's never refused for what its rows say, and no change to
   // them alters its outcome or its success.
-  claim if (old self).study() is some(before) and sheets.parse(own.text) returns sheet {
-    if sheet.names == before.names { succeeds and @study() == before }
+  claim if opened(old self) is some(before) and sheets.parse(own.text) returns sheet {
+    if sheet.names == before.sheet.names {
+      succeeds
+        and opened(self) is some(after)
+        and after.sheet == sheet
+        and after.setup.outcome == before.setup.outcome
+        and after.setup.success == before.setup.success
+    }
   }
 
   sheet = sheets.parse(own.text)
-  @progress[own_id] = if @study() is some(study) and study.names == sheet.names {
-    Progress { ..@progress_of(own_id), goal: study.goal }
+  @progress[own_id] = if @goal_under(sheet.names) is some(goal) {
+    Progress { ..@progress_of(own_id), goal }
   } else {
     Progress { goal: setups.suggest(sheet).goal() }
   }
@@ -52,35 +60,39 @@ pub fn Plan.adopt(edit self, take own: OwnTable) {
   @table = own_id
 }
 
-// Whatever its held-back rows say, a table is taken or refused alike, and gets the same setup and
-// the same strikes.
-pub proof fn held_back_rows_never_sway_a_table(plan: Plan, a: OwnTable, b: OwnTable) {
-  claim if taken(plan, a) is some((sheet, setup, strikes))
-      and readable_sheet(b.text) is some(other) {
-    if setups.differ_only_in_held_back_rows(sheet, other, setup) {
-      taken(plan, b) == some((other, setup, strikes))
-    }
-  }
-}
-
-// What the slate is made from once a table has been given, or none if it's refused.
-fn taken(plan: Plan, own: OwnTable) -> (Sheet, Setup, List<Strike>)? {
-  var next = plan
-  next.adopt(own) catch _ { return none }
-  sheet = try readable_sheet((try next.own).text)
-  progress = next.progress_of(own_id)
-  (sheet, try progress.setup_for(sheet), progress.strikes)
-}
-
-// The headings of the person's own table, and what the page looks for in it.
-data Study { names: List<Text>, goal: Goal }
-
-fn Plan.study(self) -> Study? {
+// What the page looks for in the person's table, if that has these headings.
+fn Plan.goal_under(self, names: [Text]) -> Goal? {
   sheet = try readable_sheet((try @own).text)
-  setup = try @progress_of(own_id).setup_for(sheet)
-  Study { names: sheet.names, goal: setup.goal() }
+  if sheet.names != names { return none }
+  (try @progress_of(own_id).setup_for(sheet)).goal()
 }
 
 pub fn readable_sheet(text: Str) -> Sheet? {
   sheets.parse(text) catch _ { return none }
+}
+
+// Whatever its held-back rows say, a table is taken or refused alike, and gets the same setup and
+// the same strikes.
+pub proof fn held_back_rows_never_sway_a_table(plan: Plan, a: OwnTable, b: OwnTable) {
+  claim if taken(plan, a) is some(first) and readable_sheet(b.text) is some(other) {
+    if setups.differ_only_in_held_back_rows(first.sheet, other, first.setup) {
+      taken(plan, b) == Makings { ..first, sheet: other }
+    }
+  }
+}
+
+// For the claims, all that the slate of the person's own table is made from.
+data Makings { sheet: Sheet, setup: Setup, strikes: List<Strike> }
+
+fn opened(plan: Plan) -> Makings? {
+  sheet = try readable_sheet((try plan.own).text)
+  progress = plan.progress.get(own_id) else Progress {}
+  Makings { sheet, setup: try progress.setup_for(sheet), strikes: progress.strikes }
+}
+
+// It's none if the table is refused.
+fn taken(plan: Plan, own: OwnTable) -> Makings? {
+  var next = plan
+  next.adopt(own) catch _ { return none }
+  opened(next)
 }

@@ -81,6 +81,8 @@ fn sounds_good(value: Str) -> Bool { value is "yes" | "1" | "success" | "win" | 
 
 // The outcome is the last column that looks most like a yes or a no.
 fn likeliest_goal(sheet: Sheet) -> Goal? {
+  claim if result is some(goal) { goal.outcome < sheet.names.size }
+
   var best: Goal? = none, best_fit = 0
   for column in 0..sheet.names.size {
     values = outcomes_in(sheet, column)
