@@ -1,6 +1,7 @@
-import test_tabs { BrowserTab, css, wait }
+import test_tabs { BoundingBox, BrowserTab, css, wait }
 import ../driving { display, is_gold, quiet_tab, tap_at }
 import ../picture/geometry { Point }
+import ../picture/trickle
 import ../samples { Sample }
 
 with test_tabs
@@ -90,4 +91,41 @@ test "the side that blanks go to has the extra line that says so" {
   second_line =
     List.filled_by(30, i => shown.frame.camera.apply(top + Point { x: F64(i - 15), y: -15.0 }))
   expect second_line.any(point => tab.color_at(css("canvas"), point.x, point.y).b < 200)
+}
+
+fn overlap(a: BoundingBox, b: BoundingBox) -> Bool {
+  a.x < b.x + b.width and b.x < a.x + a.width and a.y < b.y + b.height and b.y < a.y + a.height
+}
+
+const zoom_buttons = ["Zoom in", "Zoom out", "Show all"]
+
+test "the last tray and its figures are clear of the zoom buttons" {
+  set_time_limit(120s)
+  tab = quiet_tab()
+  (width, height) = each((1360, 820), (390, 800))
+  tab.resize(width, height)
+  for _ in 0..2 { tab.click("Crack all mixed") }
+  tab.click("Pour the held-back rows")
+  wait(1s)
+  expect tab.texts(css(".held")).last() == "Held back: 4%, 1 of 27"
+
+  shown = display(tab, ["", "L", "R"])
+  tray = trickle.tray_under(6, shown.scene, shown.frame)
+  camera = shown.frame.camera
+  first_bead = camera.apply(tray.slot(0))
+  expect tray.count == 27 and is_gold(tab.color_at(css("canvas"), first_bead.x, first_bead.y))
+
+  // This takes in the tray's rim, and the line of figures under it.
+  corner = camera.apply(tray.corner - Point { x: 4.0, y: 4.0 })
+  size = (tray.size + Point { x: 8.0, y: 26.0 }) * camera.scale
+  canvas = tab.bounding_box(css("canvas"))
+  box = BoundingBox {
+    x: canvas.x + corner.x,
+    y: canvas.y + corner.y,
+    width: size.x,
+    height: size.y,
+  }
+
+  expect box.y + box.height <= canvas.y + canvas.height
+  for button in zoom_buttons { expect not overlap(tab.bounding_box(button), box) }
 }
