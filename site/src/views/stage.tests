@@ -129,3 +129,21 @@ test "the last tray and its figures are clear of the zoom buttons" {
   expect box.y + box.height <= canvas.y + canvas.height
   for button in zoom_buttons { expect not overlap(tab.bounding_box(button), box) }
 }
+
+// A slate may be painted on any part of the canvas, so this holds for slates of every shape.
+test "in a window of any size, no button covers the canvas or another button" {
+  set_time_limit(240s)
+  tab = quiet_tab()
+  tab.click("Crack all mixed")
+  buttons = zoom_buttons[..] + ["Crack all mixed", "Pour the held-back rows", "Mend all"]
+  for width in [320, 390, 600, 859, 860, 1000, 1360, 2560] {
+    for height in [400, 820, 1400] {
+      tab.resize(width, height)
+      boxes = [tab.bounding_box(css("canvas"))] + buttons.map(button => tab.bounding_box(button))
+      for i, box in boxes {
+        expect box.height > 0.0 and 0.0 <= box.x and box.x + box.width <= F64(width)
+        expect not boxes[..i].any(other => overlap(box, other))
+      }
+    }
+  }
+}
