@@ -79,8 +79,9 @@ main {
 .fleck.unknown { border-radius: 50%; background: white; box-shadow: inset 0 0 0 1px #6b6353 }
 .fleck.failure { background: var(--gray); clip-path: polygon(100% 10%, 75% 80%, 0 90%, 25% 20%) }
 
-.tools button:not(.primary, .ghost) { background: var(--sheet); box-shadow: inset 0 0 0 1px #b9ab8c }
+.tools > button:not(.primary, .ghost) { background: var(--sheet); box-shadow: inset 0 0 0 1px #b9ab8c }
 .tools { display: flex; flex-wrap: wrap; justify-content: center; gap: 0.5rem; padding: 0.4rem 1rem 1rem }
+.tools .zoomable-buttons { position: static }
 
 .notebook { overflow-y: auto; border-left: 1px solid var(--rule) }
 .notebook .unsaved { margin: 0.75rem 1.25rem }

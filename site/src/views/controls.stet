@@ -5,6 +5,7 @@ import ../pouring
 import ../samples { Sample }
 import ../work
 import ./importer
+import ./stage { ZoomButtons }
 import ./verdict { headline }
 
 pub view TopBar() {
@@ -85,5 +86,6 @@ pub view Tools() {
     <button class="ghost" disabled={work.slate.fragment_count() == 1} on.click={work.mend("")}>
       <Icon name={icons.rotate_ccw}/>"Mend all"
     </button>
+    <ZoomButtons/>
   </div>
 }

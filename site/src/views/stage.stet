@@ -85,16 +85,20 @@ pub view Stage() {
       on.wheel={turn_wheel(event)}
     ></canvas>
     if @row_pointed_at is some(index) { <RowCard index={index}/> }
-    <buttons.Buttons
-      can_zoom_in={display.can_zoom_in}
-      can_zoom_out={display.is_zoomed}
-      on.zoom={display.follow(Motion {
-        x: display.size.x / 2.0,
-        y: display.size.y / 2.0,
-        scale: value,
-      })}
-    />
   </div>
+}
+
+// These go beside the canvas, since any part of it may have something to read.
+pub view ZoomButtons() {
+  <buttons.Buttons
+    can_zoom_in={display.can_zoom_in}
+    can_zoom_out={display.is_zoomed}
+    on.zoom={display.follow(Motion {
+      x: display.size.x / 2.0,
+      y: display.size.y / 2.0,
+      scale: value,
+    })}
+  />
 }
 
 view RowCard(index: Int) {

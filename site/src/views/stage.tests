@@ -135,6 +135,7 @@ test "in a window of any size, no button covers the canvas or another button" {
   set_time_limit(240s)
   tab = quiet_tab()
   tab.click("Crack all mixed")
+  tab.hover(css("h1"))
   buttons = zoom_buttons[..] + ["Crack all mixed", "Pour the held-back rows", "Mend all"]
   for width in [320, 390, 600, 859, 860, 1000, 1360, 2560] {
     for height in [400, 820, 1400] {
