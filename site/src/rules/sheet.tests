@@ -38,3 +38,34 @@ test "a held-back row that leaves off its outcome doesn't change what separates 
   sheet = parse("Tide;Found\n1,5;yes\n2,5;no\n3,5\n" + "4,5;no\n".repeat(30))
   expect sheet.names == ["Tide", "Found"] and sheet.rows[2] == ["3,5", ""]
 }
+
+type Mark = comma | semicolon | tab | bar
+
+table text_of(mark: Mark) -> Str {
+  :comma     => ","
+  :semicolon => ";"
+  :tab       => "\t"
+  :bar       => "|"
+}
+
+test "headings with one kind of separator are read alike, whatever is in the rows" (
+  separator: Mark,
+  stray: Mark,
+  are_short: List<Bool>,
+) {
+  if stray == separator { return }
+  var text = "Tide{text_of(separator)}Found\n"
+  for row in 0..20 {
+    text.add("a{text_of(stray)}b")
+    text.add(if are_short.get(row) == true { "\n" } else { "{text_of(separator)}yes\n" })
+  }
+
+  sheet = parse(text)
+  expect sheet.names == ["Tide", "Found"]
+  expect sheet.rows.all(cells => cells[0] == "a{text_of(stray)}b")
+}
+
+test "the rows settle what separates the cells if the headings leave it in doubt" {
+  headings = each("Place, bay, cove", "\"Place, bay\ncove\"")
+  expect parse("{headings};Found\n" + "a;yes\n".repeat(8)).rows[0] == ["a", "yes"]
+}
