@@ -68,4 +68,5 @@ test "headings with one kind of separator are read alike, whatever is in the row
 test "the rows settle what separates the cells if the headings leave it in doubt" {
   headings = each("Place, bay, cove", "\"Place, bay\ncove\"")
   expect parse("{headings};Found\n" + "a;yes\n".repeat(8)).rows[0] == ["a", "yes"]
+  expect parse("\n\tPlace, bay\n" + "a\tyes\n".repeat(8)).names == ["Column 1", "Place, bay"]
 }
