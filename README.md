@@ -30,11 +30,13 @@ Your work is saved in the browser, and Undo takes back any change since the page
 | more than 12 names | whether it's one particular name |
 | any of those | whether it's blank. Every other question is tried with the blanks on each side |
 
-**Held-back rows never influence where the slate breaks.** It's proved that if two tables differ only in their held-back rows, the same setup and the same taps give the same cracks. That covers deciding which columns are numbers and which values to ask about. It's also proved that two such tables are taken or refused alike, that they get the same outcome, success and setup, and that Setup has the same choices for both. It's only tested that the draw holds back the share that you chose. These proofs start from tables that have been read. The headings say what separates the cells, which is only tested. If their line leaves that in doubt, as `Tide, m;Found` does, the first 20 rows settle it before any can be held back. And nothing stops you from peeking at a pour before your next tap.
+**Held-back rows never influence where the slate breaks.** It's proved that if two tables differ only in their held-back rows, the same setup and the same taps give the same cracks. That covers deciding which columns are numbers and which values to ask about. It's also proved that two such tables are taken or refused alike, that they get the same outcome, success and setup, and that Setup has the same choices for both. It's only tested that a table with an outcome is taken, that the suggestion is sensible, and that the draw holds back the share that you chose.
+
+Those proofs start from tables that have been read. The headings say what separates the cells, which is only tested. If their line leaves that in doubt, as `Tide, m;Found` does, the first 20 rows settle it before any can be held back. And nothing stops you from peeking at a pour before your next tap.
 
 **While your table keeps its headings, only you change its outcome and its success.** It's proved that a table with the same headings as the last is never refused for want of an outcome, and keeps the outcome and the success that it had, whether they were suggested or chosen. It's also proved that both are among Setup's choices. That Setup shows them, and that they outlast a new draw and a reload, is only tested.
 
-All the rest is only tested: reading tables, the wording, the verdict, the layout and the controls. Page tests read back the notebook's figures and some of the canvas's pixels, but not the words that are painted on it. The proofs are about calls that return.
+All the rest is only tested: reading tables, the wording, the verdict, the layout, the controls, and that no button lies over the canvas. Page tests read back the notebook's figures and some of the canvas's pixels, but not the words that are painted on it. The proofs are about calls that return.
 
 ## What the brief left open
 
