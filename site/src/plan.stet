@@ -79,6 +79,10 @@ pub proof fn held_back_rows_never_sway_a_table(plan: Plan, a: OwnTable, b: OwnTa
       taken(plan, b) == Makings { ..first, sheet: other }
     }
   }
+
+  if readable_sheet(a.text) is some(first) and readable_sheet(b.text) is some(second) {
+    setups.held_back_rows_never_sway_a_suggestion(first, second)
+  }
 }
 
 // For the claims, all that the slate of the person's own table is made from.

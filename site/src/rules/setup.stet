@@ -147,3 +147,9 @@ pub proof fn held_back_rows_never_sway_a_choice(a: Sheet, b: Sheet, setup: Setup
   claim setup.choices(a) == setup.choices(b)
   claim setup.looking_for(a, outcome) == setup.looking_for(b, outcome)
 }
+
+pub proof fn held_back_rows_never_sway_a_suggestion(a: Sheet, b: Sheet) {
+  claim if suggest(a) returns setup and differ_only_in_held_back_rows(a, b, setup) {
+    suggest(b) returns other and other == setup
+  }
+}
