@@ -1,7 +1,7 @@
 // Finds the question that best separates successes from failures.
 import ./counting { count_passing, passes }
 import ./question { Question, Row, Test, Values }
-import ./tally { Split, Tally, is_cleaner, stays_beaten }
+import ./tally { Split, Tally, is_cleaner, stays_beaten, stays_behind }
 
 // A question, and how it divides the rows.
 pub data Cut { question: Question, split: Split }
@@ -52,6 +52,20 @@ pub spec fn is_best(
   }
 }
 
+// Whether the question is fair, and no fair question about its column separates the rows better.
+pub spec fn is_best_in_its_column(
+  question: Question,
+  rows: [Row],
+  columns: [Values],
+  smallest: Smallest,
+) -> Bool {
+  is_fair(question, rows, columns, smallest) and every other: Question {
+    if other.column == question.column and is_fair(other, rows, columns, smallest) {
+      not is_cleaner(split_by(rows, other), split_by(rows, question))
+    }
+  }
+}
+
 // A tie goes to the earlier column.
 pub fn best_cut(rows: [Row], columns: [Values], smallest: Smallest) -> Cut? {
   claim if result is some(cut) { is_best(cut.question, rows, columns, smallest) }
@@ -82,10 +96,84 @@ pub fn best_cut(rows: [Row], columns: [Values], smallest: Smallest) -> Cut? {
 pub fn best_cut_in(column: Int, rows: [Row], columns: [Values], smallest: Smallest) -> Cut? {
   require 0 <= column < columns.size
   claim if result is some(cut) {
-    cut.question.column == column and is_fair(cut.question, rows, columns, smallest)
+    cut.question.column == column and is_best_in_its_column(cut.question, rows, columns, smallest)
+  }
+
+  claim if result is some(cut) { cut.split == split_by(rows, cut.question) }
+  claim if result is none {
+    every other: Question {
+      other.column != column or not is_fair(other, rows, columns, smallest)
+    }
   }
 
   cleanest(all_cuts(rows, column, columns[column]), smallest)
+}
+
+// The best that each column can do, from the cleanest down. A tie goes to the earlier column.
+pub fn ranked_cuts(rows: [Row], columns: [Values], smallest: Smallest) -> List<Cut> {
+  claim every cut in result {
+    is_best_in_its_column(cut.question, rows, columns, smallest)
+      and cut.split == split_by(rows, cut.question)
+  }
+
+  claim if result.first() is some(cut) { is_best(cut.question, rows, columns, smallest) }
+
+  // A column is only left out if it has no fair question.
+  claim every question: Question {
+    if is_fair(question, rows, columns, smallest) {
+      any cut in result { cut.question.column == question.column }
+    }
+  }
+
+  var cuts = List<Cut>()
+  for column in 0..columns.size {
+    invariant every cut in cuts {
+      is_best_in_its_column(cut.question, rows, columns, smallest)
+        and cut.split == split_by(rows, cut.question)
+    }
+
+    invariant every question: Question {
+      if question.column < column and is_fair(question, rows, columns, smallest) {
+        any cut in cuts { cut.question.column == question.column }
+      }
+    }
+
+    invariant every cut in cuts { not is_cleaner(cut.split, cuts[0].split) }
+
+    cut = best_cut_in(column, rows, columns, smallest) else continue
+    rank(edit cuts, cut)
+  }
+
+  prove every question: Question {
+    if is_fair(question, rows, columns, smallest) {
+      not is_cleaner(split_by(rows, question), cuts[0].split)
+    }
+  } by {
+    if cuts.first_where(cut => cut.question.column == question.column) is some(cut) {
+      stays_behind(split_by(rows, question), cut.split, cuts[0].split)
+    }
+  }
+
+  cuts
+}
+
+// Puts a cut in front of the first one that it's cleaner than.
+fn rank(edit cuts: List<Cut>, cut: Cut) {
+  proved require cut.split.leaves_at_least(1),
+    every other in cuts { other.split.leaves_at_least(1) }
+  proved require every other in cuts { not is_cleaner(other.split, cuts[0].split) }
+  claim every other: Cut { cuts.has(other) == (other == cut or (old cuts).has(other)) }
+  claim every other in cuts { not is_cleaner(other.split, cuts[0].split) }
+
+  prove every other in cuts {
+    if is_cleaner(cut.split, cuts[0].split) { not is_cleaner(other.split, cut.split) }
+  } by {
+    stays_beaten(other.split, cuts[0].split, cut.split)
+  }
+
+  var at = 0
+  while at < cuts.size and not cut.split.is_cleaner_than(cuts[at].split) { at += 1 }
+  cuts.insert(at, cut)
 }
 
 // The first of the cleanest cuts that leave both pieces large enough.

@@ -1,7 +1,10 @@
 // The slab, and the pieces that it has been cracked into.
 import json { Json }
 import ./question { Question, Row, Values }
-import ./search { Cut, Smallest, best_cut, best_cut_in, is_best, is_fair }
+import ./search {
+  Cut, Smallest, best_cut, best_cut_in, is_best, is_best_in_its_column, is_fair, ranked_cuts,
+  split_by,
+}
 import ./tally { Tally }
 
 // A piece's place spells the way to it from the slab, with L for left and R for right.
@@ -50,6 +53,7 @@ pub type Slate {
     @pieces.count(piece => piece.is_fragment() and piece.holds(row)) == 1
   }
   // Every crack leaves both pieces large enough, and an automatic one asks the best such question.
+  // Any other asks the best one about the column that was chosen.
   claim every piece in @pieces { is_well_cracked(piece, @rows, @columns, @smallest) }
   // A crack leads to the two pieces that answer its question.
   claim every piece in @pieces { leads_on(piece, @pieces) }
@@ -57,7 +61,7 @@ pub type Slate {
 spec fn is_well_cracked(piece: Piece, rows: [Row], columns: [Values], smallest: Smallest) -> Bool {
   crack = piece.crack else return true
   inside = rows_along(piece.route, rows)
-  is_fair(crack.question, inside, columns, smallest)
+  is_best_in_its_column(crack.question, inside, columns, smallest)
     and if crack.is_automatic { is_best(crack.question, inside, columns, smallest) }
 }
 
@@ -95,7 +99,11 @@ pub type Refusal = no_such_piece | already_cracked | pure | too_small | crowded
 // The cut that a strike on this piece would make.
 pub fn Slate.cut_for(self, piece: Piece, column: Int?) -> Cut {
   spec inside = rows_along(piece.route, @rows)
-  claim if succeeds { is_fair(result.question, inside, @columns, @smallest) }
+  claim if succeeds {
+    is_best_in_its_column(result.question, inside, @columns, @smallest)
+  }
+
+  claim if succeeds and column is some(chosen) { result.question.column == chosen }
   claim if succeeds and column is none { is_best(result.question, inside, @columns, @smallest) }
 
   // A tap is only refused if the piece is pure, or no question leaves both sides large enough.
@@ -201,13 +209,22 @@ pub fn Slate.richest_first(self) -> List<Piece> {
 
 // Each column's best cut of a piece. The first is the one that a tap makes.
 pub fn Slate.cuts_by_column(self, piece: Piece) -> List<Cut> {
-  rows = @rows_in(piece)
-  if Tally.of(rows).is_pure() { return [] }
-  var cuts = List<Cut>()
-  for column in 0..@columns.size {
-    if best_cut_in(column, rows, @columns, @smallest) is some(cut) { cuts.push(cut) }
+  spec inside = rows_along(piece.route, @rows)
+  claim every cut in result {
+    is_best_in_its_column(cut.question, inside, @columns, @smallest)
+      and cut.split == split_by(inside, cut.question)
   }
 
-  cuts.sort_with((a, b) => a.split.is_cleaner_than(b.split))
-  cuts
+  // Unless the piece is pure, a column is only left out if it has no fair question.
+  claim every question: Question {
+    if is_fair(question, inside, @columns, @smallest) and not Tally.of(inside).is_pure() {
+      any cut in result { cut.question.column == question.column }
+    }
+  }
+
+  claim if result.first() is some(cut) { is_best(cut.question, inside, @columns, @smallest) }
+
+  rows = @rows_in(piece)
+  if Tally.of(rows).is_pure() { return [] }
+  ranked_cuts(rows, @columns, @smallest)
 }

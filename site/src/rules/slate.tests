@@ -77,3 +77,16 @@ test "the first of the columns' cuts is the one that a tap makes" (
   expect slate.cuts_by_column(slate.pieces[0]).first()?.question
     == slate.after([Strike { place: "" }]).pieces[0].crack?.question
 }
+
+test "the columns' cuts run from the cleanest down, and a tie goes to the earlier column" {
+  // The first four rows succeed. Columns 1 and 3 are perfect, 4 is close, and 0 tells nothing.
+  table = ["01010101", "00001111", "00001111", "11110000", "00011111"]
+  rows = List.filled_by(8, index => Row {
+    index,
+    answers: table.map(column => some(Code(column[index] - '0'))).list(),
+    outcome: index < 4,
+  })
+
+  slate = Slate(rows, [:ordered(2), :named(2), :ignored, :ordered(2), :named(2)], 1)
+  expect slate.cuts_by_column(slate.pieces[0]).map(cut => cut.question.column) == [1, 3, 4, 0]
+}

@@ -85,6 +85,13 @@ pub proof fn stays_beaten(other: Split, earlier: Split, better: Split) {
   claim not is_cleaner(other, better)
 }
 
+// Nor can it beat one that's just as good.
+pub proof fn stays_behind(last: Split, middle: Split, first: Split) {
+  require last.leaves_at_least(1), middle.leaves_at_least(1), first.leaves_at_least(1)
+  require not is_cleaner(last, middle), not is_cleaner(middle, first)
+  claim not is_cleaner(last, first)
+}
+
 // The share of the mixing that the split removes, from 0 to 1.
 pub fn Split.gain(self) -> F64 {
   whole = @yes.plus(@no)
