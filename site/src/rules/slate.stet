@@ -55,8 +55,12 @@ pub type Slate {
   // Every crack leaves both pieces large enough, and an automatic one asks the best such question.
   // Any other asks the best one about the column that was chosen.
   claim every piece in @pieces { is_well_cracked(piece, @rows, @columns, @smallest) }
-  // A crack leads to the two pieces that answer its question.
+  // A crack leads to the two pieces that answer its question, with yes on the left.
   claim every piece in @pieces { leads_on(piece, @pieces) }
+  // No two pieces share a place, and there's none below a fragment.
+  claim every i, piece in @pieces {
+    every j, other in @pieces { i == j or is_apart(other, piece) }
+  }
 
 spec fn is_well_cracked(piece: Piece, rows: [Row], columns: [Values], smallest: Smallest) -> Bool {
   crack = piece.crack else return true
@@ -70,9 +74,18 @@ spec fn leads_on(piece: Piece, pieces: [Piece]) -> Bool {
   left + 1 < pieces.size
     and pieces[left].route == piece.route + [Turn { question, says_yes: true }]
     and pieces[left + 1].route == piece.route + [Turn { question, says_yes: false }]
+    and pieces[left].place.bytes == piece.place.bytes + ['L']
+    and pieces[left + 1].place.bytes == piece.place.bytes + ['R']
+}
+
+spec fn is_apart(other: Piece, piece: Piece) -> Bool {
+  other.place != piece.place and if piece.is_fragment() { not other.place.starts_with(piece.place) }
 }
 
 pub fn Slate.new(take rows: List<Row>, take columns: List<Values>, smallest: Smallest) -> Slate {
+  claim result.rows == old rows and result.columns == old columns and result.smallest == smallest
+  claim result.pieces == [Piece { place: "", route: [] }]
+
   Slate { rows, columns, smallest, pieces: [Piece { place: "", route: [] }] }
 }
 
@@ -96,6 +109,47 @@ pub const most_fragments = 64
 
 pub type Refusal = no_such_piece | already_cracked | pure | too_small | crowded
 
+// Whether a piece is pure, or no question leaves both sides large enough. If a column has been
+// chosen, only the questions about that one count.
+spec fn resists(
+  piece: Piece,
+  column: Int?,
+  rows: [Row],
+  columns: [Values],
+  smallest: Smallest,
+) -> Bool {
+  opaque
+  inside = rows_along(piece.route, rows)
+  inside.all(row => row.outcome != true)
+    or inside.all(row => row.outcome != false)
+    or every question: Question {
+      if column is none or column == question.column {
+        not is_fair(question, inside, columns, smallest)
+      }
+    }
+}
+
+// Whether the piece has the crack that a strike asks for. One that names no column asks for an
+// automatic crack.
+spec fn is_cracked_by(piece: Piece, strike: Strike) -> Bool {
+  crack = piece.crack else return false
+  piece.place == strike.place and match strike.column {
+    none => crack.is_automatic
+    some(column) => not crack.is_automatic and crack.question.column == column
+  }
+}
+
+// Whether a piece is still there, with any crack that it had.
+spec fn outlasts(piece: Piece, later: Piece) -> Bool {
+  later.place == piece.place
+    and later.route == piece.route
+    and (piece.is_fragment() or later.crack == piece.crack)
+}
+
+spec fn is_side_of(piece: Piece, place: Str) -> Bool {
+  piece.place.bytes == place.bytes + ['L'] or piece.place.bytes == place.bytes + ['R']
+}
+
 // The cut that a strike on this piece would make.
 pub fn Slate.cut_for(self, piece: Piece, column: Int?) -> Cut {
   spec inside = rows_along(piece.route, @rows)
@@ -105,12 +159,7 @@ pub fn Slate.cut_for(self, piece: Piece, column: Int?) -> Cut {
 
   claim if succeeds and column is some(chosen) { result.question.column == chosen }
   claim if succeeds and column is none { is_best(result.question, inside, @columns, @smallest) }
-
-  // A tap is only refused if the piece is pure, or no question leaves both sides large enough.
-  claim if fails and column is none {
-    Tally.of(inside).is_pure()
-      or every other: Question { not is_fair(other, inside, @columns, @smallest) }
-  }
+  claim fails == resists(piece, column, @rows, @columns, @smallest)
 
   rows = @rows_in(piece)
   if Tally.of(rows).is_pure() { fail Refusal.pure }
@@ -126,11 +175,36 @@ pub fn Slate.cut_for(self, piece: Piece, column: Int?) -> Cut {
 pub fn Slate.strike(edit self, strike: Strike) {
   claim if fails { identical(self, old self) } else { @pieces.size == (old @pieces).size + 2 }
 
-  // A strike that names no column makes an automatic crack, in the piece that was struck.
+  // It cracks the fragment that was struck, as it was asked to, and leaves the other pieces alone.
   claim if succeeds {
-    any piece in @pieces {
-      piece.place == strike.place and piece.crack?.is_automatic == (strike.column is none)
+    any piece in old @pieces { piece.place == strike.place }
+  }
+
+  claim if succeeds {
+    every at, piece in old @pieces {
+      outlasts(piece, @pieces[at])
+        and if piece.place == strike.place {
+          piece.is_fragment() and is_cracked_by(@pieces[at], strike)
+        } else {
+          @pieces[at] == piece
+        }
     }
+  }
+
+  claim every at in (old @pieces).size..@pieces.size {
+    @pieces[at].is_fragment() and is_side_of(@pieces[at], strike.place)
+  }
+
+  // A fragment is only left whole if it resists, or there's no room for another.
+  claim every piece in @pieces {
+    if fails and piece.place == strike.place and piece.is_fragment() {
+      resists(piece, strike.column, @rows, @columns, @smallest)
+        or @fragment_count() >= most_fragments
+    }
+  }
+
+  claim if succeeds {
+    @fragment_count() == old @fragment_count() + 1 and @fragment_count() <= most_fragments
   }
 
   claim @rows == old @rows and @columns == old @columns and @smallest == old @smallest
@@ -161,16 +235,63 @@ pub fn Piece.side(self, question: Question, says_yes: Bool) -> Piece {
 
 // A strike that's refused is skipped, as happens once the rows or the settings have changed.
 pub fn Slate.after(take self, strikes: [Strike]) -> Slate {
+  claim result.rows == @rows and result.columns == @columns and result.smallest == @smallest
+
+  // It keeps the pieces and the cracks that it had, and each new crack is one that was struck.
+  claim grew_from(@pieces, result.pieces, strikes)
+
+  // Each piece that was struck has cracked, unless it resists, there's no room, or it only broke
+  // off at a later strike.
+  claim every i in 0..strikes.size {
+    every piece in result.pieces { is_answered(i, strikes, piece, result) }
+  }
+
+  spec start = self
   var slate = self
-  for strike in strikes {
+  for done, strike in strikes {
+    invariant slate.rows == start.rows
+      and slate.columns == start.columns
+      and slate.smallest == start.smallest
+    invariant grew_from(start.pieces, slate.pieces, strikes)
+    invariant every i in 0..done {
+      every piece in slate.pieces { is_answered(i, strikes, piece, slate) }
+    }
+
     _ = slate.strike(strike) catch _ { continue }
   }
 
   slate
 }
 
+spec fn grew_from(before: [Piece], after: [Piece], strikes: [Strike]) -> Bool {
+  before.size <= after.size
+    and (every at, piece in before { outlasts(piece, after[at]) })
+    and every piece in after {
+      piece.is_fragment()
+        or before.has(piece)
+        or any strike in strikes { is_cracked_by(piece, strike) }
+    }
+}
+
+spec fn is_answered(i: Int, strikes: [Strike], piece: Piece, slate: Slate) -> Bool {
+  strike = strikes.get(i) else return true
+  if piece.place == strike.place and piece.is_fragment() {
+    resists(piece, strike.column, slate.rows, slate.columns, slate.smallest)
+      or slate.fragment_count() >= most_fragments
+      or any later in i + 1..strikes.size { is_side_of(piece, strikes[later].place) }
+  }
+}
+
 // The strikes that would make this slate again.
 pub fn Slate.strikes(self) -> List<Strike> {
+  claim every strike in result {
+    any piece in @pieces { is_cracked_by(piece, strike) }
+  }
+
+  claim every piece in @pieces {
+    piece.is_fragment() or any strike in result { is_cracked_by(piece, strike) }
+  }
+
   @pieces.filter_map(piece => {
     crack = try piece.crack
     Strike {
@@ -227,4 +348,22 @@ pub fn Slate.cuts_by_column(self, piece: Piece) -> List<Cut> {
   rows = @rows_in(piece)
   if Tally.of(rows).is_pure() { return [] }
   ranked_cuts(rows, @columns, @smallest)
+}
+
+// However it was cracked, neither side of a crack has fewer rows than the smallest piece. This
+// counts them as the notebook does, and not as the search does.
+pub proof fn no_side_is_too_small(slate: Slate, piece: Piece, crack: Crack, side: Size) {
+  require slate.pieces.has(piece), piece.crack == crack, crack.left <= side <= crack.left + 1
+  claim side < slate.pieces.size and slate.pieces[side].tally(slate.rows).total() >= slate.smallest
+
+  spec split = split_by(rows_along(piece.route, slate.rows), crack.question)
+  prove leads_on(piece, slate.pieces)
+  prove split.leaves_at_least(slate.smallest)
+  prove every row: Row {
+    slate.pieces[side].holds(row)
+      == (piece.holds(row) and crack.question.says_yes(row) == (side == crack.left))
+  }
+
+  prove slate.pieces[side].tally(slate.rows)
+    == if side == crack.left { split.yes } else { split.no }
 }

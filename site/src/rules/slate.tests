@@ -1,3 +1,4 @@
+import random
 import ./question { Code }
 
 // Column 0 is a depth from 0 to 3, and column 1 is one of two rocks. Only deep shale succeeds.
@@ -89,4 +90,34 @@ test "the columns' cuts run from the cleanest down, and a tie goes to the earlie
 
   slate = Slate(rows, [:ordered(2), :named(2), :ignored, :ordered(2), :named(2)], 1)
   expect slate.cuts_by_column(slate.pieces[0]).map(cut => cut.question.column) == [1, 3, 4, 0]
+}
+
+type Side = left | right
+type Way = List<Side> where it.size <= 3
+data Blow { way: Way, column: Answer? }
+
+fn cracks(slate: Slate) -> List<(Text, Question?, Bool?)> {
+  slate.pieces
+    .sorted_by(piece => piece.place[..])
+    .map(piece => (piece.place, piece.crack?.question, piece.crack?.is_automatic))
+}
+
+// The page saves a slate's strikes after each tap, and shows the slate that they make.
+test "any slate's strikes make the same cracks again" (seed: u32, blows: List<Blow>) {
+  var rng = random.new(seed)
+  rows = List.filled_by(40, index => Row {
+    index,
+    answers: List.filled_by(3, _ => if rng.chance(0.1) { none } else { some(Code(rng.below(4))) }),
+    outcome: rng.chance(0.5),
+  })
+
+  slab = Slate(rows, [:ordered(4), :named(4), :ordered(4)], 2)
+  strikes = blows.map(blow => Strike {
+    place: blow.way.map(side => if side == :left { "L" } else { "R" }).join(""),
+    column: blow.column.map(column => Int(column)),
+  })
+
+  // Most strikes only find their piece once others have been made.
+  slate = slab.after(strikes + [Strike { place: "" }] + strikes + strikes)
+  expect cracks(slab.after(slate.strikes())) == cracks(slate)
 }
