@@ -1,6 +1,6 @@
 // Works out what a column holds, and turns its cells into codes.
 import time
-import ./question { Code, Values }
+import ./question { Code, Test, Values }
 import ./sheet { spelling }
 
 pub type Kind = numbers | comma_numbers | dates | times | names
@@ -13,35 +13,89 @@ pub type Column {
   amounts: List<F64> = [],
   codes: Map<Text, Code> = Map(),
 }
+  // The amounts are those of the labels, and each is larger than the ones before it.
+  claim @kind == :names or are_in_order(@amounts, @labels, @kind)
+  // Each name has the position of its label as its code.
+  claim @kind != :names or are_numbered(@codes, @labels)
+
+spec fn are_in_order(amounts: [F64], labels: [Text], kind: Kind) -> Bool {
+  amounts.size == labels.size and every later in 0..amounts.size {
+    amount(labels[later], kind) == amounts[later]
+      and every earlier in 0..later { amounts[earlier] < amounts[later] }
+  }
+}
+
+spec fn are_numbered(codes: Map<Text, Code>, labels: [Text]) -> Bool {
+  (every code, label in labels { spelling(label) is some(word) and codes.get(word) == code })
+    and every word, code in codes { code < labels.size and spelling(labels[code]) == word }
+}
 
 pub fn Column.new(name: Str, cells: [Text]) -> Column {
+  claim result.name == name
+
+  // Each answer has a label, so that it can be asked about, and each label is one of the answers.
+  claim every cell in cells { result.is_blank(cell) or result.has_label_for(cell) }
+  claim every label in result.labels { cells.has(label) }
+
   filled = cells.filter(cell => spelling(cell) is not none)
   kind = kind_of(filled)
   if kind == :names { return named(name, filled) }
 
-  var found = filled.filter_map(cell => (try amount(cell, kind), cell))
+  measured(name, kind, filled)
+}
+
+fn measured(name: Str, kind: Kind, cells: [Text]) -> Column {
+  proved require kind != :names
+  claim result.name == name and result.kind == kind
+  claim every cell in cells { amount(cell, kind) is none or result.has_label_for(cell) }
+  claim every label in result.labels { cells.has(label) }
+
+  var found = cells.filter_map(cell => (try amount(cell, kind), cell))
   found.sort_with((a, b) => a.0 < b.0)
-  var column = Column { name, kind, labels: [] }
-  for (value, label) in found {
-    if column.amounts.last() == value { continue }
-    column.amounts.push(value)
-    column.labels.push(label)
+  prove every pair in found { cells.has(pair.1) and amount(pair.1, kind) == pair.0 }
+  prove every later in 0..found.size {
+    every earlier in 0..later { found[earlier].0 <= found[later].0 }
   }
 
-  column
+  var amounts = List<F64>(), labels = List<Text>()
+  for done, (value, label) in found {
+    invariant are_in_order(amounts, labels, kind)
+    invariant every known in labels { cells.has(known) }
+    invariant every known in amounts {
+      every pair in found[done..] { known <= pair.0 }
+    }
+
+    invariant every pair in found[..done] {
+      any known in amounts { known == pair.0 }
+    }
+
+    if amounts.last() == value { continue }
+    amounts.push(value)
+    labels.push(label)
+  }
+
+  Column { name, kind, labels, amounts }
 }
 
 fn named(name: Str, cells: [Text]) -> Column {
-  var column = Column { name, kind: :names, labels: [] }
-  for (word, label) in cells
-      .filter_map(cell => (try spelling(cell), cell))
-      .sorted_by(pair => pair.0[..]) {
-    if column.codes.has(word) { continue }
-    column.codes[word] = column.labels.size
-    column.labels.push(label)
+  claim result.name == name and result.kind == :names
+  claim every cell in cells { spelling(cell) is none or result.has_label_for(cell) }
+  claim every label in result.labels { cells.has(label) }
+
+  found = cells.filter_map(cell => (try spelling(cell), cell)).sorted_by(pair => pair.0[..])
+  prove every pair in found { cells.has(pair.1) and spelling(pair.1) == pair.0 }
+  var codes = Map<Text, Code>(), labels = List<Text>()
+  for done, (word, label) in found {
+    invariant are_numbered(codes, labels)
+    invariant every known in labels { cells.has(known) }
+    invariant every pair in found[..done] { codes.has(pair.0) }
+
+    if codes.has(word) { continue }
+    codes[word] = labels.size
+    labels.push(label)
   }
 
-  column
+  Column { name, kind: :names, labels, codes }
 }
 
 // A few stray words, such as "forgot", don't stop a column from being numbers.
@@ -57,21 +111,64 @@ fn kind_of(cells: [Text]) -> Kind {
 }
 
 pub fn Column.values(self) -> Values {
+  claim result.count() == @labels.size and result != :ignored
+  claim (result is :named(_)) == (@kind == :names)
+
   if @kind == :names { :named(@labels.size) } else { :ordered(@labels.size) }
 }
 
 // A new amount gets the code of the next one up, so it's on the right side of every limit. A new
 // name gets a code of its own, and a word among numbers is blank.
 pub fn Column.code(self, cell: Str) -> Code? {
+  claim (result is none) == @is_blank(cell)
+
+  // A code is within a limit just if the cell's amount is at most that of the limit's label.
+  claim if result is some(code) and @amount_of(cell) is some(value) {
+    every limit, label in @labels {
+      @amount_of(label) is some(most) and Test.at_most(limit).passes(code) == (value <= most)
+    }
+  }
+
+  // A name has a label's code just if it's spelled as that label is.
+  claim if result is some(code) and @kind == :names {
+    every at, label in @labels { (code == at) == (spelling(cell) == spelling(label)) }
+  }
+
   word = try spelling(cell)
   if @kind == :names { return @codes.get(word) else @labels.size }
   value = try @amount_of(cell)
   Code(@amounts.partition_point(known => known < value))
 }
 
+pub spec fn Column.is_blank(self, cell: Str) -> Bool {
+  spelling(cell) is none or (@kind != :names and @amount_of(cell) is none)
+}
+
+pub spec fn Column.has_label_for(self, cell: Str) -> Bool {
+  any label in @labels {
+    if @kind == :names {
+      spelling(label) == spelling(cell)
+    } else {
+      @amount_of(label) == @amount_of(cell)
+    }
+  }
+}
+
+// Among the cells that a column was made from, codes compare just as amounts do.
+pub proof fn codes_keep_the_order_of_amounts(column: Column, a: Str, b: Str) {
+  require column.has_label_for(a), column.has_label_for(b)
+  claim if column.amount_of(a) is some(first) and column.amount_of(b) is some(second) {
+    if column.code(a) is some(first_code) and column.code(b) is some(second_code) {
+      (first_code < second_code) == (first < second)
+    }
+  }
+}
+
 pub fn Column.amount_of(self, cell: Str) -> F64? { amount(cell, @kind) }
 
 fn amount(cell: Str, kind: Kind) -> F64? {
+  claim if result is some(value) { not value.is_nan() }
+
   match kind {
     :numbers => number(cell, thousands: ",", point: ".")
     :comma_numbers => number(cell, thousands: ".", point: ",")

@@ -34,3 +34,33 @@ test "each label has its own position as its code" (cells: List<Text>) {
   made = Column("Test", cells)
   for code, label in made.labels { expect made.code(label) == code }
 }
+
+type Style = plain | dollars | decimal_comma | date | time_of_day
+
+// The larger the number, the larger the amount.
+fn written(number: u16, style: Style) -> Text {
+  count = Int(number)
+  cents = count * 37
+  match style {
+    :plain => "{count - 300}"
+    :dollars => "${(cents / 100).with_commas()}.{(cents % 100).zero_pad(2)}"
+    :decimal_comma => "{(cents / 100).with_commas().replace(",", ".")},{(cents % 100).zero_pad(2)}"
+    :date =>
+      "{1990 + count / 336}-{(count / 28 % 12 + 1).zero_pad(2)}-{(count % 28 + 1).zero_pad(2)}"
+    :time_of_day => "{count / 60}:{(count % 60).zero_pad(2)}"
+  }
+}
+
+// The proofs take an amount as it's read, so this tests the reading.
+test "however amounts are written, their codes keep their order" (
+  style: Style,
+  numbers: List<u16>,
+) {
+  made = Column("Test", numbers.map(number => written(number, style)))
+  for number in numbers {
+    smaller = Set.of(numbers.filter(other => other < number))
+    expect made.code(written(number, style)) == smaller.size
+  }
+}
+
+test "zero is one amount, whatever its sign" { expect column("0|-0|1|-0.0").labels == ["0", "1"] }
