@@ -14,10 +14,61 @@ data Entry { index: Int, cells: List<Text> }
 pub fn Dig.new(sheet: Sheet, setup: Setup) -> Dig {
   // No row is lost, and none is counted twice.
   claim result.slab.rows.size + result.held_back.size == sheet.rows.size
+  claim every index in 0..sheet.rows.size {
+    if setup.holds_back(index) or setup.outcome_of(sheet.rows[index]) is none {
+      any row in result.held_back { row.index == index }
+    } else {
+      any row in result.slab.rows { row.index == index }
+    }
+  }
+
+  // Each row has the answers and the outcome that the table gives it.
+  claim result.columns.size == sheet.names.size
+  claim every row in result.slab.rows { is_true_to(row, sheet, result.columns, setup) }
+  claim every row in result.held_back { is_true_to(row, sheet, result.columns, setup) }
+
+  // The slab starts whole, with the smallest piece that was chosen, and without any held-back row.
+  claim result.slab.pieces.size == 1 and result.slab.smallest == setup.smallest
+  claim every row in result.slab.rows {
+    row.index >= 0 and not setup.holds_back(row.index) and row.outcome is not none
+  }
+
+  // It can be asked about every column but the outcome and the unticked ones, and about every
+  // answer that its rows give there.
+  claim result.slab.columns.size == sheet.names.size
+  claim every at, values in result.slab.columns {
+    values == if is_off_limits(at, setup) { Values.ignored } else { result.columns[at].values() }
+  }
+
+  claim every row in result.slab.rows {
+    every at, column in result.columns {
+      column.is_blank(sheet.rows[row.index][at]) or column.has_label_for(sheet.rows[row.index][at])
+    }
+  }
 
   (kept, aside) = set_aside(sheet, setup)
   (columns, slab) = quarry(sheet.names, kept, setup)
   Dig { columns, slab, held_back: rows_of(aside, columns, setup) }
+}
+
+spec fn is_true_to(row: Row, sheet: Sheet, columns: [Column], setup: Setup) -> Bool {
+  cells = sheet.rows.get(row.index) else return false
+  row.outcome == setup.outcome_of(cells)
+    and cells.size == columns.size
+    and every at, column in columns { row.answer(at) == column.code(cells[at]) }
+}
+
+spec fn is_off_limits(column: Int, setup: Setup) -> Bool {
+  column == setup.outcome or any unticked in setup.ignored { unticked == column }
+}
+
+// Whatever is struck, no crack asks about the outcome or an unticked column, even if it's named.
+pub proof fn no_crack_is_off_limits(sheet: Sheet, setup: Setup, strikes: [Strike]) {
+  claim if Dig(sheet, setup) returns dig and dig.slab.after(strikes) returns slate {
+    every piece in slate.pieces {
+      if piece.crack is some(crack) { not is_off_limits(crack.question.column, setup) }
+    }
+  }
 }
 
 // Whatever the held-back rows say, the same strikes break the slate in the same places.
@@ -44,14 +95,33 @@ fn is_in_slab(index: Size, cells: [Text], setup: Setup) -> Bool {
 fn set_aside(sheet: Sheet, setup: Setup) -> (List<Entry>, List<Entry>) {
   claim result.0 == slab_entries(sheet.rows, setup)
   claim result.0.size + result.1.size == sheet.rows.size
+  claim are_dealt(result.0, true, sheet.rows, setup)
+    and are_dealt(result.1, false, sheet.rows, setup)
 
   var kept = List<Entry>(), aside = List<Entry>()
   for index, cells in sheet.rows {
+    invariant are_dealt(kept, true, sheet.rows[..index], setup)
+    invariant are_dealt(aside, false, sheet.rows[..index], setup)
+
     entry = Entry { index, cells }
     if is_in_slab(index, cells, setup) { kept.push(entry) } else { aside.push(entry) }
   }
 
   (kept, aside)
+}
+
+// Whether the entries are just those rows that belong in the slab, or just those that don't.
+spec fn are_dealt(entries: [Entry], to_slab: Bool, rows: [List<Text>], setup: Setup) -> Bool {
+  (every entry in entries {
+    0 <= entry.index < rows.size
+      and rows[entry.index] == entry.cells
+      and is_in_slab(entry.index, entry.cells, setup) == to_slab
+  })
+    and every index, cells in rows {
+      if is_in_slab(index, cells, setup) == to_slab {
+        any entry in entries { entry.index == index }
+      }
+    }
 }
 
 spec fn slab_entries(rows: [List<Text>], setup: Setup) -> [Entry] {
@@ -70,7 +140,12 @@ proof fn same_entries(a: [List<Text>], b: [List<Text>], setup: Setup) {
 }
 
 fn quarry(names: [Text], kept: [Entry], setup: Setup) -> (List<Column>, Slate) {
-  claim result.1.rows.size == kept.size
+  claim result.0.size == names.size and are_coded(result.1.rows, kept, result.0, setup)
+  claim every entry in kept {
+    every at, column in result.0 {
+      entry.cells.get(at) is some(cell) and (column.is_blank(cell) or column.has_label_for(cell))
+    }
+  }
 
   columns = List.filled_by(names.size, at => Column(names[at], kept.map(entry => entry.cells[at])))
   slab = Slate(rows_of(kept, columns, setup), askable(columns, setup), setup.smallest)
@@ -84,9 +159,21 @@ fn askable(columns: [Column], setup: Setup) -> List<Values> {
 }
 
 fn rows_of(found: [Entry], columns: [Column], setup: Setup) -> List<Row> {
+  claim are_coded(result, found, columns, setup)
+
   found.map(entry => Row {
     index: entry.index,
     answers: List.filled_by(columns.size, at => columns[at].code(entry.cells[at])),
     outcome: setup.outcome_of(entry.cells),
   })
+}
+
+spec fn are_coded(rows: [Row], entries: [Entry], columns: [Column], setup: Setup) -> Bool {
+  rows.size == entries.size and every i, entry in entries {
+    rows[i].index == entry.index
+      and rows[i].outcome == setup.outcome_of(entry.cells)
+      and every at, column in columns {
+        entry.cells.get(at) is some(cell) and rows[i].answer(at) == column.code(cell)
+      }
+  }
 }
