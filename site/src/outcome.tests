@@ -209,3 +209,25 @@ test "the smallest piece follows the table's size until something is changed in 
   paste_table(tab, log_of(256, tide => yes_if(tide > 20)))
   expect tab.value("Smallest piece") == "4"
 }
+
+test "a new version of a table keeps its draw, its unticked columns and a crack that was chosen" {
+  set_time_limit(120s)
+  tab = quiet_tab()
+  log = "Hour,Tide,Rain,Found\n"
+    + List.filled_by(40, i => "{i},{i},{yes_if(i % 3 == 0)},{yes_if(i >= 20)}\n").join("")
+  paste_table(tab, log)
+  tab.click("Setup")
+  tab.click("Hour")
+  tab.type("Hold back", "1 row in 2")
+  tab.click("Draw again")
+  tab.click("Piece")
+  tab.click("Crack by Rain")
+  before = poured_layers(tab)
+  expect before.has("Rain: yes")
+
+  // Only the unticked column differs, so the same draw gives the same figures.
+  paste_table(tab, log.replace("\n1", "\n71"))
+  expect poured_layers(tab) == before
+  tab.click("Setup")
+  expect not tab.is_checked("Hour") and tab.is_checked("Tide") and tab.value("Hold back") == "2"
+}

@@ -37,17 +37,47 @@ pub fn Plan.progress_of(self, table: Str) -> Progress { @progress.get(table) els
 // A new version of the same table keeps its progress, so that rows can be added as they're logged.
 // Fails with the reason if the text isn't a table, or is a new one with no outcome.
 pub fn Plan.adopt(edit self, take own: OwnTable) {
-  // While a table keeps its headings, it's never refused for what its rows say, and no change to
-  // them alters its outcome or its success.
+  // While a table keeps its headings, it's never refused for what its rows say, and it keeps its
+  // strikes and all of its setup. Only a smallest piece that's still the usual one follows its
+  // size.
   claim if opened(old self) is some(before) and sheets.parse(own.text) returns sheet {
     if sheet.names == before.sheet.names {
       succeeds
         and opened(self) is some(after)
         and after.sheet == sheet
-        and after.setup.outcome == before.setup.outcome
-        and after.setup.success == before.setup.success
+        and after.strikes == before.strikes
+        and after.setup == Setup { ..before.setup, smallest: after.setup.smallest }
+        and after.setup.smallest
+          == if is_adjusted(old self, sheet) {
+            before.setup.smallest
+          } else {
+            max(sheet.rows.size / 32, 2)
+          }
     }
   }
+
+  // It doesn't count as a change in Setup, or undo one, so the same holds for the version after it.
+  claim if opened(old self) is some(before) and sheets.parse(own.text) returns sheet {
+    if sheet.names == before.sheet.names {
+      is_adjusted(self, sheet) == is_adjusted(old self, sheet)
+    }
+  }
+
+  // Any other table starts whole, with the suggested setup.
+  claim if succeeds and sheets.parse(own.text) returns sheet {
+    if opened(old self)?.sheet.names != sheet.names {
+      opened(self) is some(after)
+        and after.sheet == sheet
+        and after.strikes.is_empty()
+        and setups.suggest(sheet) returns setup
+        and after.setup == setup
+    }
+  }
+
+  // The page turns to a table that's taken, and a refusal changes nothing. Neither touches the
+  // samples.
+  claim if fails { identical(self, old self) } else { @table == own_id and @own == old own }
+  claim every id: Text { id == own_id or @progress.get(id) == (old @progress).get(id) }
 
   sheet = sheets.parse(own.text)
   @progress[own_id] = if @goal_under(sheet.names) is some(goal) {
@@ -92,6 +122,11 @@ fn opened(plan: Plan) -> Makings? {
   sheet = try readable_sheet((try plan.own).text)
   progress = plan.progress.get(own_id) else Progress {}
   Makings { sheet, setup: try progress.setup_for(sheet), strikes: progress.strikes }
+}
+
+// Whether the person has changed something in Setup for their own table.
+spec fn is_adjusted(plan: Plan, sheet: Sheet) -> Bool {
+  plan.progress.get(own_id)?.setup is some(setup) and setup.outcome < sheet.names.size
 }
 
 // It's none if the table is refused.
