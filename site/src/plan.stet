@@ -13,6 +13,9 @@ pub Progress is Json
 pub fn Progress.setup_for(self, sheet: Sheet) -> Setup? {
   claim if result is some(found) { found.outcome < sheet.names.size }
 
+  // A setup that was chosen is used as it is, unless it's for a table with more columns.
+  claim if @setup is some(chosen) and chosen.outcome < sheet.names.size { result == chosen }
+
   if @setup is some(setup) and setup.outcome < sheet.names.size { return setup }
   if @goal is some(goal) and goal.outcome < sheet.names.size { return Setup.usual(sheet, goal) }
   setups.recall(sheet)
@@ -115,10 +118,11 @@ pub proof fn held_back_rows_never_sway_a_table(plan: Plan, a: OwnTable, b: OwnTa
   }
 }
 
-// For the claims, all that the slate of the person's own table is made from.
-data Makings { sheet: Sheet, setup: Setup, strikes: List<Strike> }
+// For the claims, all that the slate of the person's own table is made from. The page gets there by
+// the steps in opening.stet, which are proved to agree with this.
+pub data Makings { sheet: Sheet, setup: Setup, strikes: List<Strike> }
 
-fn opened(plan: Plan) -> Makings? {
+pub fn opened(plan: Plan) -> Makings? {
   sheet = try readable_sheet((try plan.own).text)
   progress = plan.progress.get(own_id) else Progress {}
   Makings { sheet, setup: try progress.setup_for(sheet), strikes: progress.strikes }

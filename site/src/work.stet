@@ -1,43 +1,32 @@
 // What the person is working on, and the changes that they can make to it.
 import storage
 import extra/undo
-import ./plan as plans { OwnTable, Plan, Progress }
+import ./opening as openings { Opening }
+import ./plan { OwnTable, Plan, Progress }
 import ./rules/dig { Dig }
 import ./rules/setup { Setup }
 import ./rules/slate { Refusal, Strike }
-import ./samples { Sample }
 
 var history = undo.History<Plan>.new(max_steps: 200)
 
 live saved =
   storage.slot("slate", Plan {}, shows_notice: false, on.outside_change: @history.clear())
 
-// Each stage has a live value of its own, and the early ones leave out the strikes, so that a
-// strike doesn't read the table again.
+// Each step has a live value of its own, so it's only taken again if what it reads has changed. A
+// lemma in opening.stet is about these calls, so change them together.
 pub live own = @saved.value.own
-live own_sheet = @own.map(table => plans.readable_sheet(table.text)) else none
-live own_unstruck = Progress { ..@saved.value.progress_of(plans.own_id), strikes: [] }
-live own_setup = @own_sheet.map(sheet => @own_unstruck.setup_for(sheet)) else none
+live own_sheet = openings.read_own(@own)
+live unstruck = openings.without_strikes(@saved.value)
+live opening = Opening(@unstruck, @own_sheet)
+live strikes = @opening.strikes_in(@saved.value)
 
-// It's none for the person's own table. If that can't be read any more, a sample stands in.
-pub live sample: Sample? = if @saved.value.table == plans.own_id and @own_setup is not none {
-  none
-} else {
-  Sample.from_name(@saved.value.table) else Sample.fossils
-}
-
-pub live table_id: Text = @sample?.name else plans.own_id
+// It's none for the person's own table.
+pub live sample = @opening.sample
+pub live table_id = @opening.table_id()
+pub live sheet = @opening.sheet
+pub live setup = @opening.setup
 live progress = @saved.value.progress_of(@table_id)
-live unstruck = Progress { ..@progress, strikes: [] }
-live strikes = @progress.strikes
 
-pub live sheet = (if @sample is some(sample) {
-  plans.readable_sheet(sample.text())
-} else {
-  @own_sheet
-}) else panic("every sample can be read")
-
-pub live setup = @unstruck.setup_for(@sheet) else panic("a table is only used if it has an outcome")
 pub live dig = Dig(@sheet, @setup)
 pub live slate = @dig.slab.after(@strikes)
 pub live mixed_places = @slate.mixed_places()

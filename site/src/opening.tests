@@ -1,0 +1,105 @@
+import json
+import test_tabs { BrowserTab, css, wait }
+import ./driving { quiet_tab }
+import ./plan { Progress }
+import ./rules/dig { Dig }
+import ./rules/setup { Goal }
+import ./rules/sheet
+import ./rules/wording
+
+with test_tabs
+
+// The loaves stand in for a table of one's own, so any mix-up with the fossils' work still cracks.
+const loaves = OwnTable { name: "Loaves", text: Sample.loaves.text() }
+
+const fossil_work = Progress {
+  setup: Setup { outcome: 6, success: "no", smallest: 30, ignored: [2], spacing: 3, seed: 5 },
+  strikes: [Strike { place: "" }, Strike { place: "R", column: 4 }],
+}
+
+const chosen = Setup { outcome: 5, success: "no", smallest: 13, ignored: [1], spacing: 2, seed: 9 }
+const lid = Goal { outcome: 4, success: "no" }
+
+const blows: List<Strike> = [
+  Strike { place: "", column: 3 },
+  Strike { place: "L" },
+  Strike { place: "R" },
+]
+
+fn plan_of(table: Str, own: OwnTable?, progress: Progress) -> Plan {
+  var plan = Plan { table, own }
+  plan.progress["fossils"] = fossil_work
+  plan.progress[own_id] = progress
+  plan
+}
+
+// The page hears this as another tab's write, so each of its steps has to notice what has changed.
+fn show(tab: BrowserTab, plan: Plan) {
+  tab.store(:local, "slate", json.encode(plan))
+  wait(100ms)
+}
+
+fn saved(tab: BrowserTab) -> Plan {
+  json.decode<Plan>(tab.stored(:local, "slate") else panic("the work is saved"))
+}
+
+fn expect_layers_of(makings: Makings, tab: BrowserTab) {
+  dig = Dig(makings.sheet, makings.setup)
+  slate = dig.slab.after(makings.strikes)
+  expect slate.fragment_count() > 2
+  expect tab.texts(css(".legend span"))[0]
+    == "{makings.sheet.names[makings.setup.outcome]}: {makings.setup.success}"
+  expect tab.texts(css(".layer :is(.share small, .condition)"))
+    == slate.richest_first().flat_map(piece => {
+      [wording.out_of(piece.tally(slate.rows))].list() + wording.conditions(dig, piece)
+    })
+}
+
+test "the page shows the slate of one's own table that the claims are about" {
+  set_time_limit(120s)
+  tab = quiet_tab()
+  shorter = OwnTable { ..loaves, text: loaves.text.lines()[..200].join("\n") }
+  for own in [loaves, shorter] {
+    for progress in [
+      Progress { strikes: blows },
+      Progress { goal: lid, strikes: blows },
+      Progress { setup: chosen, goal: lid, strikes: blows },
+      Progress { setup: chosen, goal: lid, strikes: [Strike { place: "" }, Strike { place: "R" }] },
+      Progress { setup: Setup { ..chosen, outcome: 6 }, goal: lid, strikes: blows },
+    ] {
+      plan = plan_of(own_id, own, progress)
+      show(tab, plan)
+      expect_layers_of(opened(plan) else panic("the table opens"), tab)
+    }
+  }
+}
+
+test "a sample has its own setup and strikes, even as a stand-in, and a tap changes only those" {
+  set_time_limit(120s)
+  tab = quiet_tab()
+  fossils = sheet.parse(Sample.fossils.text())
+  setup = fossil_work.setup else panic("it has a setup")
+  broken = OwnTable { name: "Broken", text: "a" }
+  for (table, own) in [("fossils", loaves), ("gone", loaves), ("own", broken)] {
+    var plan = plan_of(table, own, Progress { setup: chosen, strikes: blows })
+    show(tab, plan)
+    expect_layers_of(Makings { sheet: fossils, setup, strikes: fossil_work.strikes }, tab)
+
+    tab.click("Mend all")
+    tab.click("Crack all mixed")
+    plan.progress["fossils"] = Progress { setup, strikes: [Strike { place: "" }] }
+    expect saved(tab) == plan
+  }
+}
+
+test "cracking and mending one's own table changes nothing but its strikes" {
+  set_time_limit(120s)
+  tab = quiet_tab()
+  progress = Progress { setup: each(none, some(chosen)), goal: lid, strikes: blows }
+  show(tab, plan_of(own_id, loaves, progress))
+  tab.click("Mend all")
+  tab.click("Piece")
+  tab.click("Crack by Flour")
+  by_flour = Progress { ..progress, strikes: [Strike { place: "", column: 0 }] }
+  expect saved(tab) == plan_of(own_id, loaves, by_flour)
+}
