@@ -1,11 +1,14 @@
 import widgets/shortcuts
 import widgets/toasts
 import widgets/tooltips
+import ./picture/onlooker { Nobody, Onlooker }
 import ./views/controls { Guide, Tools, TopBar }
 import ./views/importer { Importer }
 import ./views/notebook { Notebook }
 import ./views/stage { Stage }
 import ./work
+
+with Onlooker = Nobody {}
 
 type Shortcut = undo | redo
 

@@ -54,8 +54,11 @@ pub data Display { scene: Scene, frame: Frame }
 
 pub fn display(tab: BrowserTab, struck: [Str]) -> Display {
   table = sheet.parse(Sample.fossils.text())
-  dig = Dig(table, setup.suggest(table))
-  slate = dig.slab.after(struck.map(place => Strike { place }))
+  display_of(tab, Dig(table, setup.suggest(table)), struck.map(place => Strike { place }))
+}
+
+pub fn display_of(tab: BrowserTab, dig: Dig, strikes: [Strike]) -> Display {
+  slate = dig.slab.after(strikes)
   scene = Scene(dig, slate)
   box = tab.bounding_box(css("canvas"))
   layout = arrange(slate.pieces, scene.parts.map(part => part.stone), Point {

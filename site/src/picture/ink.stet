@@ -3,6 +3,7 @@ import browser
 import math { tau }
 import ./geometry { Point }
 import ./layout { Pose }
+import ./onlooker { Onlooker, Words }
 
 pub type Pen = CanvasRenderingContext2D
 
@@ -61,6 +62,11 @@ pub fn write(pen: Pen, text: Str, at: Point, font: Str, color: Str) {
   pen.font = font
   pen.fill_style = color
   pen.fill_text(text, at.x, at.y)
+
+  // The pen is only ever shifted and scaled.
+  pose = pen.get_transform()
+  on_canvas = Point { x: pose.e + pose.a * at.x, y: pose.f + pose.d * at.y }
+  Onlooker.sees(Words { text, at: on_canvas, opacity: pen.global_alpha })
 }
 
 // Breaks text into lines in the pen's font. What doesn't fit is replaced by an ellipsis.

@@ -5,6 +5,7 @@ import extra/gestures { Motion }
 import extra/zoomable/buttons
 import ../display
 import ../picture/geometry { Point }
+import ../picture/onlooker { Onlooker }
 import ../picture/paint { Marks, paint }
 import ../rules/slate { Strike }
 import ../selection
@@ -51,6 +52,7 @@ fn redraw() {
   ratio = window.device_pixel_ratio
   canvas.width = (display.size.x * ratio).round().to_int_clamped(1, 16_000)
   canvas.height = (display.size.y * ratio).round().to_int_clamped(1, 16_000)
+  Onlooker.sees_wiped()
   pen = canvas.get_context("2d") else return
   pen.scale(ratio, ratio)
   paint(pen, display.scene, display.frame, @marks)
