@@ -1,0 +1,117 @@
+// The proofs are about codes. These go from a table's text to the words that a person reads, and
+// check those against its cells.
+import ./by_hand { headings, leads, made_up_log, text_of }
+import ./rules/dig { Dig }
+import ./rules/setup { Setup, Spacing }
+import ./rules/sheet
+import ./rules/slate { Piece, Slate, Strike }
+import ./rules/wording
+
+type Count = Int where 8 <= it <= 120
+type Few = Int where 1 <= it <= 5
+type Asked = Int where 0 <= it <= 3
+
+data Trench { seed: u16, count: Count, spacing: Spacing, smallest: Few, unticked: Asked? }
+
+fn Trench.log(self) -> List<List<Text>> { made_up_log(@seed, @count) }
+
+fn Trench.setup(self) -> Setup {
+  var ignored = List<Int>()
+  if @unticked is some(column) { ignored.push(column) }
+  Setup { outcome: 4, success: "yes", smallest: @smallest, ignored, spacing: @spacing, seed: @seed }
+}
+
+// Every piece is struck, four times over.
+fn Trench.worked(self) -> (Dig, Slate) {
+  dig = Dig(sheet.parse(text_of(@log())), @setup())
+  var slate = copy dig.slab
+  for _ in 0..4 {
+    slate = slate.after(slate.pieces.map(piece => Strike { place: piece.place }))
+  }
+
+  (dig, slate)
+}
+
+fn is_described_by(conditions: [Text], cells: [Text]) -> Bool {
+  conditions.all(condition => {
+    (heading, said) = condition.cut_text(": ")
+    column = headings.find(heading) else panic("a condition names a column")
+    leads((said else "").replace("(or blank)", "or blank"), cells[column])
+  })
+}
+
+test "each row fits the words for its own fragment, and for no other" (trench: Trench) {
+  (log, (dig, slate)) = (trench.log(), trench.worked())
+  for piece in slate.pieces.filter(it => it.is_fragment()) {
+    conditions = wording.conditions(dig, piece)
+    for row in slate.rows + dig.held_back {
+      expect is_described_by(conditions, log[row.index]) == piece.holds(row)
+    }
+  }
+}
+
+// The questions that README.md lists, each as the signpost of its yes side.
+fn signposts_for(column: Int, slab: [List<Text>]) -> List<Text> {
+  answers = Set.of(slab.map(cells => cells[column]).filter(cell => cell != "")).keys()
+  var signposts: List<Text> = ["anything"]
+  if headings[column] == "Tide" {
+    signposts.append(List.filled_by(64, step => "up to {F64(step) / 4.0 - 4.5}"))
+  } else if answers.size > 12 {
+    signposts.append(answers)
+  } else {
+    var groups: List<Text> = ["nothing"]
+    for name in answers { groups.append(groups.map(group => "{group}, {name}")) }
+    signposts.append(groups)
+  }
+
+  signposts + signposts.map(signpost => "{signpost} or blank")
+}
+
+// Gini impurity as a textbook gives it, weighted by the number of rows.
+fn gini(finds: Int, count: Int) -> F64 {
+  p = F64(finds) / F64(count)
+  F64(count) * (1.0 - p * p - (1.0 - p) * (1.0 - p))
+}
+
+// It's none if either side is too small.
+fn impurity_left(rows: [List<Text>], column: Int, signpost: Str, smallest: Int) -> F64? {
+  finds = rows.count(cells => cells[4] == "yes")
+  yes = rows.filter(cells => leads(signpost, cells[column]))
+  yes_finds = yes.count(cells => cells[4] == "yes")
+  if min(yes.size, rows.size - yes.size) < smallest { return none }
+  gini(yes_finds, yes.size) + gini(finds - yes_finds, rows.size - yes.size)
+}
+
+fn left_signpost(piece: Piece, dig: Dig) -> Text {
+  crack = piece.crack else panic("it's cracked")
+  signpost = wording.signpost(dig, piece.side(crack.question, true)) else panic("it has a route")
+  signpost.answer + if signpost.takes_blanks { " or blank" } else { "" }
+}
+
+test "no question about the cells is cleaner than the one on a crack's signpost" (trench: Trench) {
+  set_time_limit(240s)
+  (log, setup, (dig, slate)) = (trench.log(), trench.setup(), trench.worked())
+  in_slab =
+    List.filled_by(log.size, i => i).filter(i => not setup.holds_back(i) and log[i][4] != "")
+  slab = in_slab.map(i => log[i])
+
+  // The deepest pieces haven't been struck.
+  for piece in slate.pieces.filter(it => it.route.size < 4) {
+    conditions = wording.conditions(dig, piece)
+    rows = slab.filter(cells => is_described_by(conditions, cells))
+    var least = F64.infinity()
+    for column in 0..4 {
+      if column == trench.unticked { continue }
+      for signpost in signposts_for(column, slab) {
+        least = min(least, impurity_left(rows, column, signpost, trench.smallest) else continue)
+      }
+    }
+
+    if piece.crack?.question.column is some(column) {
+      left = impurity_left(rows, column, left_signpost(piece, dig), trench.smallest)
+      expect column != trench.unticked and (left else -1.0).is_near(least, 1e-9)
+    } else {
+      expect least == F64.infinity() or rows.all(cells => cells[4] == rows[0][4])
+    }
+  }
+}
