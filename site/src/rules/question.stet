@@ -94,6 +94,7 @@ pub data Question { column: Int, test: Test, blanks_say_yes: Bool }
 
 pub fn Question.says_yes(self, row: Row) -> Bool {
   claim if row.answer(@column) is none { result == @blanks_say_yes }
+  claim if row.answer(@column) is some(code) { result == @test.passes(code) }
 
   code = row.answer(@column) else return @blanks_say_yes
   @test.passes(code)

@@ -322,6 +322,10 @@ pub fn Slate.asked_columns(self) -> List<Int> {
 }
 
 pub fn Slate.richest_first(self) -> List<Piece> {
+  // The layers are the fragments, so every row lies in exactly one of them too.
+  claim every piece in result { @pieces.has(piece) and piece.is_fragment() }
+  claim every row: Row { result.count(piece => piece.holds(row)) == 1 }
+
   var fragments =
     @pieces.filter(piece => piece.is_fragment()).map(piece => (piece.tally(@rows).share(), piece))
   fragments.sort_with((a, b) => a.0 > b.0)

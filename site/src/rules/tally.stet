@@ -40,6 +40,9 @@ pub fn Tally.mixing(self) -> F64 { F64(@failures) * @share() }
 pub data Split { yes: Tally, no: Tally }
 
 pub fn Split.leaves_at_least(self, smallest: Int) -> Bool {
+  // The search and its claims both go by this, so a slip here would suit them both.
+  claim result == (min(size(@yes), size(@no)) >= smallest)
+
   @yes.total() >= smallest and @no.total() >= smallest
 }
 
