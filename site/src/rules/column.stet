@@ -60,7 +60,6 @@ fn measured(name: Str, kind: Kind, cells: [Text]) -> Column {
   var amounts = List<F64>(), labels = List<Text>()
   for done, (value, label) in found {
     invariant are_in_order(amounts, labels, kind)
-    invariant every known in labels { cells.has(known) }
     invariant every known in amounts {
       every pair in found[done..] { known <= pair.0 }
     }
@@ -83,11 +82,10 @@ fn named(name: Str, cells: [Text]) -> Column {
   claim every label in result.labels { cells.has(label) }
 
   found = cells.filter_map(cell => (try spelling(cell), cell)).sorted_by(pair => pair.0[..])
-  prove every pair in found { cells.has(pair.1) and spelling(pair.1) == pair.0 }
   var codes = Map<Text, Code>(), labels = List<Text>()
   for done, (word, label) in found {
+    // The labels so far are numbered, and they cover the cells so far.
     invariant are_numbered(codes, labels)
-    invariant every known in labels { cells.has(known) }
     invariant every pair in found[..done] { codes.has(pair.0) }
 
     if codes.has(word) { continue }

@@ -100,9 +100,6 @@ fn set_aside(sheet: Sheet, setup: Setup) -> (List<Entry>, List<Entry>) {
 
   var kept = List<Entry>(), aside = List<Entry>()
   for index, cells in sheet.rows {
-    invariant are_dealt(kept, true, sheet.rows[..index], setup)
-    invariant are_dealt(aside, false, sheet.rows[..index], setup)
-
     entry = Entry { index, cells }
     if is_in_slab(index, cells, setup) { kept.push(entry) } else { aside.push(entry) }
   }

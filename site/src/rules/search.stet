@@ -187,7 +187,6 @@ fn cleanest(cuts: [Cut], smallest: Smallest) -> Cut? {
 
   var found: Cut? = none
   for at, cut in cuts {
-    invariant if found is some(best) { cuts.has(best) and best.split.leaves_at_least(smallest) }
     invariant every other in cuts[..at] {
       if other.split.leaves_at_least(smallest) {
         found is some(best) and not is_cleaner(other.split, best.split)

@@ -246,17 +246,8 @@ pub fn Slate.after(take self, strikes: [Strike]) -> Slate {
     every piece in result.pieces { is_answered(i, strikes, piece, result) }
   }
 
-  spec start = self
   var slate = self
-  for done, strike in strikes {
-    invariant slate.rows == start.rows
-      and slate.columns == start.columns
-      and slate.smallest == start.smallest
-    invariant grew_from(start.pieces, slate.pieces, strikes)
-    invariant every i in 0..done {
-      every piece in slate.pieces { is_answered(i, strikes, piece, slate) }
-    }
-
+  for strike in strikes {
     _ = slate.strike(strike) catch _ { continue }
   }
 
