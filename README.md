@@ -19,9 +19,9 @@ Your work is saved in the browser, and Undo takes back any change since the page
 
 ## The rules that it keeps
 
-**Every row lies in exactly one fragment, and missing answers follow a labeled side.** It's proved that any row at all, seen before or not, belongs to exactly one fragment, and that a blank takes the side that its crack names. That the page draws each row in its own fragment, and puts "or blank" on that side, is only tested.
+**Every row lies in exactly one fragment, and missing answers follow a labeled side.** It's proved that each row of a table goes once to the slab or the sieve, with its own answers and outcome. It's also proved that any row at all, seen before or not, belongs to exactly one fragment and one layer, and that a blank takes the side that its crack names. That the page draws each row in its own fragment, and puts "or blank" on that side, is only tested. Those tests read the words on the canvas, follow each row by them, and check each caption and tray against their own count.
 
-**Each automatic split is the best single-column question that leaves both pieces large enough.** It's proved that every crack leaves at least the smallest piece on both sides, and that none of the questions below is cleaner than an automatic crack's. It's also proved that the search only comes back empty if the piece is pure, or if no question leaves both sides large enough. "Cleaner" means less Gini impurity, compared exactly. That the formula agrees with the textbook's is only tested, and so is turning cells into the codes that the questions are about.
+**Each automatic split is the best single-column question that leaves both pieces large enough.** It's proved that every crack leaves at least the smallest piece on both sides, and that none of the questions below is cleaner than an automatic crack's. The same goes for the first question in Piece. The others there, and any crack made by one, are proved to be the best for their column, and a mixed piece only leaves out a column that has no question to offer. "Cleaner" means less Gini impurity, compared exactly. That the formula agrees with the textbook's is only tested, and so are the order of the rest of that list and the breaking of ties.
 
 | A column of | can be asked |
 |-|-|
@@ -30,13 +30,19 @@ Your work is saved in the browser, and Undo takes back any change since the page
 | more than 12 names | whether it's one particular name |
 | any of those | whether it's blank. Every other question is tried with the blanks on each side |
 
+The questions are asked of codes that stand for the cells. It's proved that the outcome and the unticked columns are never asked about, and that every other column is open to the search, with every answer that the slab gives in it. It's also proved that codes keep the order of their amounts, that a new amount falls on the proper side of each limit, and that each name in the slab has a code to itself. Reading the cells is only tested: which are blank, which are successes, what kind a column is, and what amount a cell stands for. So is which names a group has.
+
+**The slate has the cracks that you struck, and no others.** Your strikes are saved, and the slate is made again from them. It's proved that this keeps the slab's rows and smallest piece, and that each crack was struck, by the column that was named if there was one. It's also proved that a struck piece only stays whole if it's pure, no question leaves both sides large enough, there are 64 fragments, or it only broke off at a later strike. Which strikes a tap, a mend or **Crack all mixed** saves is only tested, and so is that they make the same cracks again.
+
 **Held-back rows never influence where the slate breaks.** It's proved that if two tables differ only in their held-back rows, the same setup and the same taps give the same cracks. That covers deciding which columns are numbers and which values to ask about. It's also proved that two such tables are taken or refused alike, that they get the same outcome, success and setup, and that Setup has the same choices for both. It's only tested that a table with an outcome is taken, that the suggestion is sensible, and that the draw holds back the share that you chose.
 
 Those proofs start from tables that have been read. The headings say what separates the cells, which is only tested. If their line leaves that in doubt, as `Tide, m;Found` does, the first 20 rows settle it before any can be held back. And nothing stops you from peeking at a pour before your next tap.
 
-**While your table keeps its headings, only you change its outcome and its success.** It's proved that a table with the same headings as the last is never refused for want of an outcome, and keeps the outcome and the success that it had, whether they were suggested or chosen. It's also proved that both are among Setup's choices. That Setup shows them, and that they outlast a new draw and a reload, is only tested.
+**While your table keeps its headings, only you change its outcome and its success.** It's proved that a table with the same headings as the last is never refused for want of an outcome, and keeps the outcome and the success that it had, whether they were suggested or chosen. It keeps its strikes and the rest of its setup too, except that the smallest piece follows its size until Setup is touched. A table with other headings starts whole, a refusal changes nothing, and neither touches your work on the samples. It's also proved that the outcome and the success are among Setup's choices. That Setup shows them, and that they outlast a new draw and a reload, is only tested.
 
-All the rest is only tested: reading tables, the wording, the verdict, the layout, the controls, and that no button lies over the canvas. Page tests read back the notebook's figures and some of the canvas's pixels, but not the words that are painted on it. The proofs are about calls that return.
+The steps by which the page opens your saved work are proved to give the table, the setup and the strikes that those proofs are about. That the page takes those steps, in a few lines of work.stet, is only tested.
+
+All the rest is only tested: reading tables, the wording, the verdict, the layout, the controls, and that no button lies over the canvas. Page tests read back the notebook's figures, the canvas's words and some of its pixels. They don't read words that are on the move, zoomed in on, or cut short to fit. The proofs are about calls that return.
 
 ## What the brief left open
 
@@ -53,7 +59,7 @@ All the rest is only tested: reading tables, the wording, the verdict, the layou
 
 ## The code
 
-In site/src, rules/ has the rules and their proofs, and picture/ has the shapes, the layout and the painting. The files beside them hold the page's state, and views/ has the markup.
+In site/src, rules/ has the rules and their proofs, and picture/ has the shapes, the layout and the painting. The files beside them hold the page's state, and views/ has the markup. Paint words with `ink.write`, which is how the tests see them.
 
 It uses Stet's look, icons, tabs, dialogs, toasts, tooltips, shortcuts, uploads, data table, undo, gestures and zoom buttons. It leaves out these parts:
 
