@@ -21,7 +21,7 @@ Your work is saved in the browser, and Undo takes back any change since the page
 
 **Every row lies in exactly one fragment, and missing answers follow a labeled side.** It's proved that each row of a table goes once to the slab or the sieve, with its own answers and outcome. It's also proved that any row at all, seen before or not, belongs to exactly one fragment and one layer, and that a blank takes the side that its crack names. That the page draws each row in its own fragment, and puts "or blank" on that side, is only tested. Those tests read the words on the canvas, follow each row by them, and check each caption and tray against their own count.
 
-**Each automatic split is the best single-column question that leaves both pieces large enough.** It's proved that every crack leaves at least the smallest piece on both sides, and that none of the questions below is cleaner than an automatic crack's. The same goes for the first question in Piece. The others there, and any crack made by one, are proved to be the best for their column, and a mixed piece only leaves out a column that has no question to offer. "Cleaner" means less Gini impurity, compared exactly. That the formula agrees with the textbook's is only tested, and so are the order of the rest of that list and the breaking of ties.
+**Each automatic split is the best single-column question that leaves both pieces large enough.** It's proved that every crack leaves at least the smallest piece on both sides, and that none of the questions below is cleaner than an automatic crack's. The same goes for the first question in Piece. The others there, and any crack made by one, are proved to be the best for their column, and unless the piece is pure, a column is only left out if it has no question to offer. "Cleaner" means less Gini impurity, compared exactly. That the formula agrees with the textbook's is only tested, and so are the order of the rest of that list and the breaking of ties.
 
 | A column of | can be asked |
 |-|-|

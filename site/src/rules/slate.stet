@@ -264,11 +264,12 @@ spec fn grew_from(before: [Piece], after: [Piece], strikes: [Strike]) -> Bool {
     }
 }
 
+// The limit on fragments is README.md's, and isn't taken from the code that this judges.
 spec fn is_answered(i: Int, strikes: [Strike], piece: Piece, slate: Slate) -> Bool {
   strike = strikes.get(i) else return true
   if piece.place == strike.place and piece.is_fragment() {
     resists(piece, strike.column, slate.rows, slate.columns, slate.smallest)
-      or slate.fragment_count() >= most_fragments
+      or slate.pieces.count(other => other.crack is none) >= 64
       or any later in i + 1..strikes.size { is_side_of(piece, strikes[later].place) }
   }
 }
