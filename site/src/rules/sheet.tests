@@ -39,6 +39,12 @@ test "a held-back row that leaves off its outcome doesn't change what separates 
   expect sheet.names == ["Tide", "Found"] and sheet.rows[2] == ["3,5", ""]
 }
 
+test "nor does a held-back row settle it under a heading with a comma, or in an old Mac's file" {
+  (heading, end) = each(("Tide, m", "\n"), ("Tide", "\r"))
+  text = "{heading};Found\n1,5;yes\n2,5;no\n3,5\n" + "4,5;no\n".repeat(30)
+  expect parse(text.replace("\n", end)).names == [heading, "Found"]
+}
+
 type Mark = comma | semicolon | tab | bar
 
 table text_of(mark: Mark) -> Str {
