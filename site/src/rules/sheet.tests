@@ -76,3 +76,43 @@ test "the rows settle what separates the cells if the headings leave it in doubt
   expect parse("{headings};Found\n" + "a;yes\n".repeat(8)).rows[0] == ["a", "yes"]
   expect parse("\n\tPlace, bay\n" + "a\tyes\n".repeat(8)).names == ["Column 1", "Place, bay"]
 }
+
+table Heading | text: Str {
+  plain       | "Rock"
+  unit        | "Tide, m"
+  list        | "Place, bay, cove"
+  clause      | "Wind; gusts"
+  choice      | "Left | right"
+  bracketed   | "Size (l,w,h)"
+  inches      | "Size in \""
+}
+
+table Ending | text: Str {
+  unix       | "\n"
+  windows    | "\r\n"
+  old_mac    | "\r"
+}
+
+// As a spreadsheet writes it.
+fn line_of(cells: [Text], separator: Str) -> Text {
+  cells.map(cell => if cell.contains(separator) { "\"{cell}\"" } else { cell }).join(separator)
+}
+
+test "a table is read as it was written, whatever marks are in its headings and its rows" (
+  separator: Mark,
+  heading: Heading,
+  ending: Ending,
+  stray: Mark,
+  are_short: List<Bool>,
+) {
+  names: List<Text> = [heading.text, "Found"]
+  var text = line_of(names, text_of(separator)), rows = List<List<Text>>()
+  for row in 0..20 {
+    is_short = are_short.get(row) == true
+    cells: List<Text> = ["a{text_of(stray)}b", if is_short { "" } else { "yes" }]
+    text.add(ending.text + line_of(cells[..if is_short { 1 } else { 2 }], text_of(separator)))
+    rows.push(cells)
+  }
+
+  expect parse(text) == Sheet { names, rows }
+}
