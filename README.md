@@ -36,7 +36,7 @@ The questions are asked of codes that stand for the cells. It's proved that the 
 
 **Held-back rows never influence where the slate breaks.** It's proved that if two tables differ only in their held-back rows, the same setup and the same taps give the same cracks. That covers deciding which columns are numbers and which values to ask about. It's also proved that two such tables are taken or refused alike, that they get the same outcome, success and setup, and that Setup has the same choices for both. It's only tested that a table with an outcome is taken, that the suggestion is sensible, and that the draw holds back the share that you chose.
 
-Those proofs start from tables that have been read. The headings say what separates the cells, which is only tested. If their line leaves that in doubt, as `Tide, m;Found` does, the first 20 rows settle it before any can be held back. And nothing stops you from peeking at a pour before your next tap.
+Those proofs start from tables that have been read. The headings alone say what separates the cells, which is only tested. And nothing stops you from peeking at a pour before your next tap.
 
 **While your table keeps its headings, only you change its outcome and its success.** It's proved that a table with the same headings as the last is never refused for want of an outcome, and keeps the outcome and the success that it had, whether they were suggested or chosen. It keeps its strikes and the rest of its setup too, except that the smallest piece follows its size until Setup is touched. A table with other headings starts whole, a refusal changes nothing, and neither touches your work on the samples. It's also proved that the outcome and the success are among Setup's choices. That Setup shows them, and that they outlast a new draw and a reload, is only tested.
 
@@ -50,6 +50,7 @@ All the rest is only tested: reading tables, the wording, the verdict, the layou
 - A column can become the outcome if the rows that aren't held back give it two to six different answers, and a new table with no such column is refused. The suggestion goes by the first draw, and Setup's choices by the present one. Once a column is the outcome it can have any number of answers, and Setup offers each as the success. Any other answer that isn't blank is a failure. If no row of the slab is a success, it stays whole.
 - Earlier versions didn't save a suggested outcome, so a table that they saved gets today's suggestion. If only its held-back rows offer an outcome, it still opens, with that one and a whole slab.
 - The smallest piece is a 32nd of the rows, and at least 2. It follows the table's size until you change something in Setup.
+- Cells are separated by tabs if the headings are, and otherwise by whichever of `;`, `,` and `|` the headings have most of, with a tie going to the first. Marks in quotes don't count, and those in brackets or before a space only count in a tie. If that guesses wrong, put the heading in quotes.
 - A cell is blank if it's empty, or says ?, -, NA, N/A, NaN, null or unknown. A column is numbers if nine in ten of its answers are, and a word among them counts as blank. Capitals don't matter.
 - Ties go to the earlier column and the simpler question. If a piece has no blanks, they're sent to its larger side. Every crack labels a side for them, even where an earlier crack has already taken them away.
 - A piece is nearly pure when its rarer outcome is at most a tenth of it, and at most a third of what the slab's rarer outcome is of the slab. **Crack all mixed** leaves such a piece alone, but a tap still cracks it.

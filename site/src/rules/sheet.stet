@@ -1,6 +1,7 @@
 // A table of text, as it's read from a file or pasted from a spreadsheet.
 import csv
 import unicode
+import ./separator as separators { separator_in }
 
 pub const fewest_rows = 8
 
@@ -50,17 +51,6 @@ fn read_lines(text: Str) -> List<List<Text>> {
   lines
     .map(line => line.map(cell => Text(unicode.trim(cell))))
     .filter(line => line.any(cell => not cell.is_empty()))
-}
-
-const separators: List<csv.Separator> = [',', ';', '\t', '|']
-
-// Any row may be held back, so the rows only have a say if the first line leaves it in doubt, by
-// having several kinds of separator or by ending inside a quoted heading.
-fn separator_in(text: Str) -> csv.Separator {
-  headings = text.lines().first_where(line => not line.is_blank()) else ""
-  is_whole = headings.bytes.count(byte => byte == '"') % 2 == 0
-  used = separators.filter(separator => headings.has(separator))
-  if is_whole and used.size == 1 { used[0] } else { csv.guess_separator(text) }
 }
 
 // A short row is filled with blanks. A long one probably has its cells under the wrong headings.

@@ -71,7 +71,7 @@ test "headings with one kind of separator are read alike, whatever is in the row
   expect sheet.rows.all(cells => cells[0] == "a{text_of(stray)}b")
 }
 
-test "the rows settle what separates the cells if the headings leave it in doubt" {
+test "a mark in a heading isn't taken for what separates the cells" {
   headings = each("Place, bay, cove", "\"Place, bay\ncove\"")
   expect parse("{headings};Found\n" + "a;yes\n".repeat(8)).rows[0] == ["a", "yes"]
   expect parse("\n\tPlace, bay\n" + "a\tyes\n".repeat(8)).names == ["Column 1", "Place, bay"]

@@ -1,0 +1,52 @@
+// Works out what separates a table's cells. Any row may be held back, so only the headings have a
+// say.
+import csv
+
+// A tie goes to the earlier one.
+const marks: List<csv.Separator> = ['\t', ';', ',', '|']
+
+fn is_mark(byte: u8) -> Bool { marks.any(mark => mark == byte) }
+
+pub fn separator_in(text: Str) -> csv.Separator {
+  line = unquoted_headings(text)
+  likeliest = marks.min_by(mark => {
+    count = partings(line, mark)
+    (not (mark == '\t' and count > 0), -count, -line.count(byte => byte == mark))
+  })
+
+  likeliest else panic("there are marks")
+}
+
+// The first line that has anything on it, without its quoted headings, which may hold any mark or a
+// line break.
+fn unquoted_headings(text: Str) -> List<u8> {
+  var line = List<u8>(), is_quoted = false
+  for byte in (text.strip_prefix("\u{feff}") else text).bytes {
+    if byte == '"' and (is_quoted or line.is_empty() or is_mark(line[line.size - 1])) {
+      is_quoted = not is_quoted
+    } else if is_quoted {
+      continue
+    } else if byte is not '\n' | '\r' {
+      line.push(byte)
+    } else if line.trim().is_empty() {
+      line.clear()
+    } else {
+      break
+    }
+  }
+
+  line
+}
+
+// How often a mark seems to part two headings. It doesn't in "Tide, m" or "Size (l,w)", or where it
+// only pads the line.
+fn partings(line: [u8], mark: u8) -> Int {
+  var count = 0, is_bracketed = false
+  for at, byte in line {
+    if byte is '(' | ')' { is_bracketed = byte == '(' }
+    is_padding = at == line.size - 1 or (at > 0 and is_mark(line[at - 1]))
+    if byte == mark and not is_bracketed and not is_padding and line[at + 1] != ' ' { count += 1 }
+  }
+
+  count
+}

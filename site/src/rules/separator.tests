@@ -1,0 +1,13 @@
+test separator_in {
+  "Tide,m;Found"               => ';'
+  "Place,Wind;gusts,Found"     => ','
+  "Tide,Found y|n"             => ','
+  "Place, Tide, Found (y|n)"   => ','
+  "Lat,long,height\tFound"     => '\t'
+  "Place,\t\tTide,\t\tFound"   => ','
+  "Tide,Found\t"               => ','
+  "\u{feff}\"a;b;c\",Found"    => ','
+  `"a "";b;"" c",Found`        => ','
+  `"Place";"Rock";Tide,m`      => ';'
+  "\r\n \r\nTide|Found\n1,2,3" => '|'
+}
