@@ -1,5 +1,6 @@
 // The proofs are about codes. These go from a table's text to the words that a person reads, and
 // check those against its cells.
+import random
 import ./by_hand { headings, leads, made_up_log, text_of }
 import ./rules/dig { Dig }
 import ./rules/setup { Setup, Spacing }
@@ -114,4 +115,21 @@ test "no question about the cells is cleaner than the one on a crack's signpost"
       expect least == F64.infinity() or rows.all(cells => cells[4] == rows[0][4])
     }
   }
+}
+
+test "whichever cells of the held-back rows are cleared, the slab is the same" (trench: Trench) {
+  var rng = random.new(trench.seed), log = trench.log()
+  for index, edit cells in log {
+    if not trench.setup().holds_back(index) { continue }
+    chance = if rng.chance(0.5) { 1.0 } else { 0.5 }
+    for edit cell in cells {
+      if rng.chance(chance) { cell = "" }
+    }
+  }
+
+  // One more row keeps the shortest log from being refused if its last is cleared.
+  last = "\n1,ash,b1,wet,yes"
+  whole = Dig(sheet.parse(text_of(trench.log()) + last), trench.setup())
+  cleared = Dig(sheet.parse(text_of(log) + last), trench.setup())
+  expect cleared.columns == whole.columns and cleared.slab == whole.slab
 }
