@@ -235,7 +235,8 @@ test "a new version of a table keeps its draw, its unticked columns and a crack 
 test "clearing a held-back row's cells doesn't change which other rows are held back" {
   set_time_limit(120s)
   log = log_of(40, tide => yes_if(tide > 19))
-  tab = cracked(each(copy log, log.replace("\n3,yes,no\n", "\n,,\n")))
+  (third_row, blanks) = each(("3,yes,no", ""), (",,", " (or blank)"))
+  tab = cracked(log.replace("\n3,yes,no\n", "\n{third_row}\n"))
   expect tab.texts(css(".layer :is(.share small, .condition)"))
-    == ["16 of 16", "Tide: over 19", "0 of 14", "Tide: up to 19"]
+    == ["16 of 16", "Tide: over 19{blanks}", "0 of 14", "Tide: up to 19"]
 }

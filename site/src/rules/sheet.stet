@@ -48,14 +48,22 @@ fn read_lines(text: Str) -> List<List<Text>> {
     fail Unusable { reason: "That isn't a table that I can read ({problem})." }
   }
 
-  lines
-    .map(line => line.map(cell => Text(unicode.trim(cell))))
-    .filter(line => line.any(cell => not cell.is_empty()))
+  without_margins(lines.map(line => line.map(cell => Text(unicode.trim(cell)))))
 }
+
+// A row of empty cells keeps its place among the others, since the draw goes by position. A blank
+// line isn't a row.
+fn without_margins(lines: [List<Text>]) -> List<List<Text>> {
+  first = lines.find_where(has_something) else return []
+  last = lines.find_last_where(has_something) else panic("there's a first")
+  lines[first..=last].filter(line => line.size > 1 or has_something(line))
+}
+
+fn has_something(cells: [Text]) -> Bool { cells.any(cell => not cell.is_empty()) }
 
 // A short row is filled with blanks. A long one probably has its cells under the wrong headings.
 fn fitted(cells: [Text], width: Size, number: Int) -> List<Text> {
-  if cells.size > width and cells[width..].any(cell => not cell.is_empty()) {
+  if cells.size > width and has_something(cells[width..]) {
     fail Unusable { reason: "Row {number} has more cells than there are headings." }
   }
 

@@ -5,10 +5,16 @@ test "commas, semicolons and tabs all separate cells" {
   expect sheet.rows.size == 8 and sheet.rows[7] == ["shale", "yes"]
 }
 
-test "short rows are filled, empty ones are dropped, and a missing heading is made up" {
-  sheet = parse(",Found,Note\n" + "1,yes\n,,\n".repeat(8))
+test "short rows are filled, blank lines are dropped, and a missing heading is made up" {
+  sheet = parse(",Found,Note\n" + "1,yes\n \n\n".repeat(8))
   expect sheet.names == ["Column 1", "Found", "Note"]
   expect sheet.rows == List.filled(8, ["1", "yes", ""].map(cell => Text(cell)))
+}
+
+test "a row of empty cells is kept, unless it's above or below the table" {
+  sheet = parse(",\nTide,Found\n" + "1,yes\n,\n".repeat(8))
+  expect sheet.names == ["Tide", "Found"]
+  expect sheet.rows.map(cells => cells.join(",")).join(" ") == "1,yes , ".repeat(7) + "1,yes"
 }
 
 fn complaint(text: Str) -> Text {
