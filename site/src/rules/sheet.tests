@@ -122,3 +122,9 @@ test "a table is read as it was written, whatever marks are in its headings and 
 
   expect parse(text) == Sheet { names, rows }
 }
+
+test "ditto marks in two held-back rows don't swallow the rows between them" {
+  sheet =
+    parse("Bay\tFound\n" + "Gull\tyes\nMill\tno\n\"\tyes\n".repeat(2) + "Scar\tno\n".repeat(8))
+  expect sheet.rows.size == 14 and sheet.rows[3] == ["Gull", "yes"]
+}
