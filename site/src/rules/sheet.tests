@@ -128,3 +128,31 @@ test "ditto marks in two held-back rows don't swallow the rows between them" {
     parse("Bay\tFound\n" + "Gull\tyes\nMill\tno\n\"\tyes\n".repeat(2) + "Scar\tno\n".repeat(8))
   expect sheet.rows.size == 14 and sheet.rows[3] == ["Gull", "yes"]
 }
+
+// Stray quotes, and a note of several lines that a spreadsheet has quoted.
+table Note  | text: Str {
+  ditto     | "\""
+  unclosed  | "\"big one"
+  inches    | "about 5\""
+  paragraph | "\"wet, cold; windy\nthen sun, fog, rain\n\nhome\""
+}
+
+type Position = Int where 0 <= it <= 2
+
+test "whatever quotes its notes have, a table that's taken has each of its rows once" (
+  separator: Mark,
+  ending: Ending,
+  column: Position,
+  notes: [Note?; 4],
+) {
+  var text = ["A", "B", "C", "Row"].join(text_of(separator))
+  for row in 0..24 {
+    var cells: List<Text> = ["a", "b", "c", "{row}"]
+    if row % 2 == 0 and notes.get(row / 2) is some(some(note)) { cells[column] = note.text }
+    text.add(ending.text + cells.join(text_of(separator)))
+  }
+
+  if notes.all(note => note is none | some(:inches | :paragraph)) { expect parse(text) succeeds }
+  sheet = parse(text) catch _ { return }
+  expect sheet.rows.map(cells => cells[3]) == List.filled_by(24, row => "{row}")
+}
