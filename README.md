@@ -51,6 +51,7 @@ All the rest is only tested: reading tables, the wording, the verdict, the layou
 - Earlier versions didn't save a suggested outcome, so a table that they saved gets today's suggestion. If only its held-back rows offer an outcome, it still opens, with that one and a whole slab.
 - The smallest piece is a 32nd of the rows, and at least 2. It follows the table's size until you change something in Setup.
 - Cells are separated by tabs if the headings are, and otherwise by whichever of `;`, `,` and `|` the headings have most of, with a tie going to the first. Marks in quotes don't count, and those in brackets or before a space only count in a tie. If that guesses wrong, put the heading in quotes.
+- A cell in quotes can have several lines. But if two of its row's lines each have a cell for every heading, with no space after a separator, its quotes are taken for strays, such as ditto marks. They're dropped, and each line is a row.
 - A cell is blank if it's empty, or says ?, -, NA, N/A, NaN, null or unknown. A column is numbers if nine in ten of its answers are, and a word among them counts as blank. Capitals don't matter.
 - Ties go to the earlier column and the simpler question. If a piece has no blanks, they're sent to its larger side. Every crack labels a side for them, even where an earlier crack has already taken them away.
 - A piece is nearly pure when its rarer outcome is at most a tenth of it, and at most a third of what the slab's rarer outcome is of the slab. **Crack all mixed** leaves such a piece alone, but a tap still cracks it.

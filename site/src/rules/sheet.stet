@@ -48,7 +48,20 @@ fn read_lines(text: Str) -> List<List<Text>> {
     fail Unusable { reason: "That isn't a table that I can read ({problem})." }
   }
 
-  without_margins(lines.map(line => line.map(cell => Text(unicode.trim(cell)))))
+  rows = lines.flat_map(line => pulled_apart(line, separator))
+  without_margins(rows.map(cells => cells.map(cell => Text(unicode.trim(cell)))))
+}
+
+// A stray quote, such as a ditto mark, runs on to the next one, and makes one cell of the rows
+// between. A real cell of several lines leaves at most one of them with a cell for each heading.
+fn pulled_apart(cells: [Text], separator: csv.Separator) -> List<List<Text>> {
+  if not cells.any(cell => cell.has('\n') or cell.has('\r')) { return [cells] }
+  written = cells.join("{Char(separator)}").replace("\r", "\n")
+  rows = written.lines().map(line => line.split(separator).list().map(cell => Text(cell)))
+
+  // A comma in a sentence has a space after it.
+  whole = rows.count(row => row.size == cells.size and not row.any(cell => cell.starts_with(" ")))
+  if whole > 1 { rows } else { [cells] }
 }
 
 // A row of empty cells keeps its place among the others, since the draw goes by position. A blank
