@@ -240,3 +240,15 @@ test "clearing a held-back row's cells doesn't change which other rows are held 
   expect tab.texts(css(".layer :is(.share small, .condition)"))
     == ["16 of 16", "Tide: over 19{blanks}", "0 of 14", "Tide: up to 19"]
 }
+
+test "rows that are added to the sieve don't move a crack" {
+  set_time_limit(120s)
+  log = log_of(127, tide => yes_if(tide > 4))
+  tab = cracked(log)
+  figures = tab.texts(css(".layer :is(.share small, .condition)"))
+  expect figures == ["93 of 93", "Tide: over 4", "0 of 3", "Tide: up to 4"]
+
+  // Row 128 is held back, and so is any row with no outcome.
+  paste_table(tab, log + each(Text("128,no,yes\n"), "128,no,\n".repeat(200)))
+  expect tab.texts(css(".layer :is(.share small, .condition)")) == figures
+}
