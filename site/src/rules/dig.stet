@@ -1,7 +1,7 @@
 // Sets some rows aside, and makes a slab of the rest.
 import ./column { Column }
 import ./question { Row, Values }
-import ./setup { Setup }
+import ./setup { Setup, have_the_same_slab }
 import ./sheet { Sheet }
 import ./slate { Slate, Strike }
 
@@ -71,24 +71,16 @@ pub proof fn no_crack_is_off_limits(sheet: Sheet, setup: Setup, strikes: [Strike
   }
 }
 
-// Whatever the held-back rows say, the same strikes break the slate in the same places.
+// However many rows are in the sieve, and whatever they say, the same strikes break the slate in
+// the same places.
 pub fn held_back_rows_never_matter(a: Sheet, b: Sheet, setup: Setup, strikes: [Strike]) -> Bool {
-  proved require a.names == b.names and a.rows.size == b.rows.size
-  proved require every index in 0..a.rows.size {
-    setup.holds_back(index) or a.rows[index] == b.rows[index]
-  }
-
+  proved require a.names == b.names and have_the_same_slab(a.rows, b.rows, setup)
   claim result
 
   proof same_entries(a.rows, b.rows, setup)
   (first, second) = (Dig(a, setup), Dig(b, setup))
   first.columns.map(column => column.labels) == second.columns.map(column => column.labels)
     and first.slab.after(strikes).pieces == second.slab.after(strikes).pieces
-}
-
-// A row with no outcome has nothing to teach, so it waits with the held-back ones.
-fn is_in_slab(index: Size, cells: [Text], setup: Setup) -> Bool {
-  not setup.holds_back(index) and setup.outcome_of(cells) is not none
 }
 
 // The rows that make the slab, and then the others.
@@ -101,7 +93,7 @@ fn set_aside(sheet: Sheet, setup: Setup) -> (List<Entry>, List<Entry>) {
   var kept = List<Entry>(), aside = List<Entry>()
   for index, cells in sheet.rows {
     entry = Entry { index, cells }
-    if is_in_slab(index, cells, setup) { kept.push(entry) } else { aside.push(entry) }
+    if setup.puts_in_slab(index, cells) { kept.push(entry) } else { aside.push(entry) }
   }
 
   (kept, aside)
@@ -112,10 +104,10 @@ spec fn are_dealt(entries: [Entry], to_slab: Bool, rows: [List<Text>], setup: Se
   (every entry in entries {
     0 <= entry.index < rows.size
       and rows[entry.index] == entry.cells
-      and is_in_slab(entry.index, entry.cells, setup) == to_slab
+      and setup.puts_in_slab(entry.index, entry.cells) == to_slab
   })
     and every index, cells in rows {
-      if is_in_slab(index, cells, setup) == to_slab {
+      if setup.puts_in_slab(index, cells) == to_slab {
         any entry in entries { entry.index == index }
       }
     }
@@ -125,15 +117,18 @@ spec fn slab_entries(rows: [List<Text>], setup: Setup) -> [Entry] {
   cells = rows.last() else return []
   index = rows.size - 1
   slab_entries(rows[..index], setup)
-    + if is_in_slab(index, cells, setup) { [Entry { index, cells }] } else { [] }
+    + if setup.puts_in_slab(index, cells) { [Entry { index, cells }] } else { [] }
 }
 
 proof fn same_entries(a: [List<Text>], b: [List<Text>], setup: Setup) {
-  require a.size == b.size,
-    every index in 0..a.size { setup.holds_back(index) or a[index] == b[index] }
+  require have_the_same_slab(a, b, setup)
   claim slab_entries(a, setup) == slab_entries(b, setup)
+  decreases a.size + b.size
 
-  if a.size > 0 { same_entries(a[..a.size - 1], b[..b.size - 1], setup) }
+  last = max(a.size, b.size) - 1
+  if last >= 0 {
+    same_entries(a[..min(a.size, last)], b[..min(b.size, last)], setup)
+  }
 }
 
 fn quarry(names: [Text], kept: [Entry], setup: Setup) -> (List<Column>, Slate) {

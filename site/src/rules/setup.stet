@@ -48,6 +48,11 @@ pub fn Setup.outcome_of(self, cells: [Text]) -> Bool? {
   try meaning(try cells.get(@outcome)) == @success
 }
 
+// A row with no outcome has nothing to teach, so it waits with the held-back ones.
+pub fn Setup.puts_in_slab(self, index: Size, cells: [Text]) -> Bool {
+  not @holds_back(index) and @outcome_of(cells) is not none
+}
+
 // The usual ways to write yes count as one value, and so do those for no.
 fn meaning(cell: Str) -> Text? {
   word = try spelling(cell)
@@ -152,4 +157,23 @@ pub proof fn held_back_rows_never_sway_a_suggestion(a: Sheet, b: Sheet) {
   claim if suggest(a) returns setup and differ_only_in_held_back_rows(a, b, setup) {
     suggest(b) returns other and other == setup
   }
+}
+
+// The tables may differ in size, and in every row that's held back or has no outcome.
+pub spec fn have_the_same_slab(a: [List<Text>], b: [List<Text>], setup: Setup) -> Bool {
+  is_slab_within(a, b, setup) and is_slab_within(b, a, setup)
+}
+
+spec fn is_slab_within(rows: [List<Text>], others: [List<Text>], setup: Setup) -> Bool {
+  every index: Size {
+    if index < rows.size and setup.puts_in_slab(index, rows[index]) {
+      index < others.size and others[index] == rows[index]
+    }
+  }
+}
+
+// However many rows are in the sieve, and whatever they say, the usual setup is the same.
+pub proof fn the_sieve_never_sways_the_usual_setup(a: Sheet, b: Sheet, goal: Goal) {
+  require have_the_same_slab(a.rows, b.rows, Setup.usual(a, goal))
+  claim Setup.usual(a, goal) == Setup.usual(b, goal)
 }
