@@ -34,11 +34,11 @@ The questions are asked of codes that stand for the cells. It's proved that the 
 
 **The slate has the cracks that you struck, and no others.** Your strikes are saved, and the slate is made again from them. It's proved that this keeps the slab's rows and smallest piece, and that each crack was struck, by the column that was named if there was one. It's also proved that a struck piece only stays whole if it's pure, no question leaves both sides large enough, there are 64 fragments, or it only broke off at a later strike. Which strikes a tap, a mend or **Crack all mixed** saves is only tested, and so is that they make the same cracks again.
 
-**Held-back rows never influence where the slate breaks.** It's proved that if two tables differ only in their held-back rows, the same setup and the same taps give the same cracks. That covers deciding which columns are numbers and which values to ask about. It's also proved that two such tables are taken or refused alike, that they get the same outcome, success and setup, and that Setup has the same choices for both. It's only tested that a table with an outcome is taken, that the suggestion is sensible, and that the draw holds back the share that you chose.
+**Held-back rows never influence where the slate breaks.** It's proved that if two tables differ only in the sieve, by what its rows say or by more of them at the end, the same setup and the same taps give the same cracks, and the usual smallest piece is the same. That covers deciding which columns are numbers and which values to ask about. It's also proved that two tables of one size which differ only in the rows that are drawn are taken or refused alike, that they get the same outcome, success and setup, and that Setup has the same choices for both. It's only tested that a table with an outcome is taken, that the suggestion is sensible, and that the draw holds back the share that you chose.
 
 Those proofs start from tables that have been read. The headings alone say what separates the cells, which is only tested. And nothing stops you from peeking at a pour before your next tap.
 
-**While your table keeps its headings, only you change its outcome and its success.** It's proved that a table with the same headings as the last is never refused for want of an outcome, and keeps the outcome and the success that it had, whether they were suggested or chosen. It keeps its strikes and the rest of its setup too, except that the smallest piece follows its size until Setup is touched. A table with other headings starts whole, a refusal changes nothing, and neither touches your work on the samples. It's also proved that the outcome and the success are among Setup's choices. That Setup shows them, and that they outlast a new draw and a reload, is only tested.
+**While your table keeps its headings, only you change its outcome and its success.** It's proved that a table with the same headings as the last is never refused for want of an outcome, and keeps the outcome and the success that it had, whether they were suggested or chosen. It keeps its strikes and the rest of its setup too, except that the smallest piece follows its slab's size until Setup is touched. A table with other headings starts whole, a refusal changes nothing, and neither touches your work on the samples. It's also proved that the outcome and the success are among Setup's choices. That Setup shows them, and that they outlast a new draw and a reload, is only tested.
 
 The steps by which the page opens your saved work are proved to give the table, the setup and the strikes that those proofs are about. That the page takes those steps, in a few lines of work.stet, is only tested.
 
@@ -49,7 +49,7 @@ All the rest is only tested: reading tables, the wording, the verdict, the layou
 - One row is drawn at random from each run of four, or of the number that you choose, so adding rows doesn't change which earlier ones are held back. A row with no outcome waits with them, even if all its cells are empty, and is poured but not scored.
 - A column can become the outcome if the rows that aren't held back give it two to six different answers, and a new table with no such column is refused. The suggestion goes by the first draw, and Setup's choices by the present one. Once a column is the outcome it can have any number of answers, and Setup offers each as the success. Any other answer that isn't blank is a failure. If no row of the slab is a success, it stays whole.
 - Earlier versions didn't save a suggested outcome, so a table that they saved gets today's suggestion. If only its held-back rows offer an outcome, it still opens, with that one and a whole slab.
-- The smallest piece is a 32nd of the rows, and at least 2. It follows the table's size until you change something in Setup.
+- The smallest piece is a 24th of the slab's rows, and at least 2. It follows the slab's size until you change something in Setup, and then stays as it is, even in a new draw.
 - Cells are separated by tabs if the headings are, and otherwise by whichever of `;`, `,` and `|` the headings have most of, with a tie going to the first. Marks in quotes don't count, and those in brackets or before a space only count in a tie. If that guesses wrong, put the heading in quotes.
 - A cell in quotes can have several lines. But if two of its row's lines each have a cell for every heading, with no space after a separator, its quotes are taken for strays, such as ditto marks. They're dropped, and each line is a row.
 - A cell is blank if it's empty, or says ?, -, NA, N/A, NaN, null or unknown. A column is numbers if nine in ten of its answers are, and a word among them counts as blank. Capitals don't matter.

@@ -198,7 +198,7 @@ test "an outcome that gains many answers outlasts a new draw, and any can be the
   expect legend(tab) == "Found: find 7" and choice(tab) == ("2", "find 7")
 }
 
-test "the smallest piece follows the table's size until something is changed in Setup" {
+test "the smallest piece follows the slab's size until something is changed in Setup" {
   set_time_limit(120s)
   tab = cracked(plain_log())
   tab.click("Setup")
@@ -246,7 +246,9 @@ test "rows that are added to the sieve don't move a crack" {
   log = log_of(127, tide => yes_if(tide > 4))
   tab = cracked(log)
   figures = tab.texts(css(".layer :is(.share small, .condition)"))
-  expect figures == ["93 of 93", "Tide: over 4", "0 of 3", "Tide: up to 4"]
+
+  // The slab has 96 rows, so its smallest piece is 4.
+  expect figures == ["92 of 92", "Tide: over 5", "1 of 4", "Tide: up to 5"]
 
   // Row 128 is held back, and so is any row with no outcome.
   paste_table(tab, log + each(Text("128,no,yes\n"), "128,no,\n".repeat(200)))

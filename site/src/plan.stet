@@ -41,8 +41,8 @@ pub fn Plan.progress_of(self, table: Str) -> Progress { @progress.get(table) els
 // Fails with the reason if the text isn't a table, or is a new one with no outcome.
 pub fn Plan.adopt(edit self, take own: OwnTable) {
   // While a table keeps its headings, it's never refused for what its rows say, and it keeps its
-  // strikes and all of its setup. Only a smallest piece that's still the usual one follows its
-  // size.
+  // strikes and all of its setup. Only a smallest piece that's still the usual one follows the
+  // slab's size.
   claim if opened(old self) is some(before) and sheets.parse(own.text) returns sheet {
     if sheet.names == before.sheet.names {
       succeeds
@@ -54,7 +54,7 @@ pub fn Plan.adopt(edit self, take own: OwnTable) {
           == if is_adjusted(old self, sheet) {
             before.setup.smallest
           } else {
-            max(sheet.rows.size / 32, 2)
+            max(setups.first_slab_size(sheet.rows, before.setup.goal()) / 24, 2)
           }
     }
   }
@@ -115,6 +115,9 @@ pub proof fn held_back_rows_never_sway_a_table(plan: Plan, a: OwnTable, b: OwnTa
 
   if readable_sheet(a.text) is some(first) and readable_sheet(b.text) is some(second) {
     setups.held_back_rows_never_sway_a_suggestion(first, second)
+    if taken(plan, a) is some(makings) {
+      setups.held_back_rows_never_sway_the_usual_setup(first, second, makings.setup.goal())
+    }
   }
 }
 

@@ -27,7 +27,26 @@ pub fn Setup.goal(self) -> Goal { Goal { outcome: @outcome, success: @success } 
 
 // How a table is set up until the person changes something.
 pub fn Setup.usual(sheet: Sheet, goal: Goal) -> Setup {
-  Setup { outcome: goal.outcome, success: goal.success, smallest: max(sheet.rows.size / 32, 2) }
+  claim result == Setup { outcome: goal.outcome, success: goal.success, smallest: result.smallest }
+  claim result.smallest == max(first_slab_size(sheet.rows, goal) / 24, 2)
+
+  setup = first_draw(goal)
+  var count = 0
+  for index, cells in sheet.rows {
+    if setup.puts_in_slab(index, cells) { count += 1 }
+  }
+
+  Setup { ..setup, smallest: max(count / 24, 2) }
+}
+
+fn first_draw(goal: Goal) -> Setup {
+  Setup { outcome: goal.outcome, success: goal.success, smallest: 2 }
+}
+
+pub spec fn first_slab_size(rows: [List<Text>], goal: Goal) -> Int {
+  cells = rows.last() else return 0
+  index = rows.size - 1
+  first_slab_size(rows[..index], goal) + Int(first_draw(goal).puts_in_slab(index, cells))
 }
 
 // One row is drawn from each run of rows. The draw goes by position alone, so what a row says
@@ -102,8 +121,8 @@ fn likeliest_goal(sheet: Sheet) -> Goal? {
 }
 
 pub fn suggest(sheet: Sheet) -> Setup {
-  // The usual draw is the same for any goal.
-  seen = Setup.usual(sheet, Goal { outcome: 0, success: "" }).masked(sheet)
+  // The first draw holds back the same rows for any goal.
+  seen = first_draw(Goal { outcome: 0, success: "" }).masked(sheet)
   goal = likeliest_goal(seen)
     else fail Unusable { reason: "The rows which aren't held back have no yes-or-no column." }
   Setup.usual(sheet, goal)
@@ -157,6 +176,20 @@ pub proof fn held_back_rows_never_sway_a_suggestion(a: Sheet, b: Sheet) {
   claim if suggest(a) returns setup and differ_only_in_held_back_rows(a, b, setup) {
     suggest(b) returns other and other == setup
   }
+
+  if suggest(a) returns setup {
+    held_back_rows_never_sway_the_usual_setup(a, b, setup.goal())
+  }
+}
+
+pub proof fn held_back_rows_never_sway_the_usual_setup(a: Sheet, b: Sheet, goal: Goal) {
+  claim if differ_only_in_held_back_rows(a, b, Setup.usual(a, goal)) {
+    Setup.usual(a, goal) == Setup.usual(b, goal)
+  }
+
+  if differ_only_in_held_back_rows(a, b, Setup.usual(a, goal)) {
+    the_sieve_never_sways_the_usual_setup(a, b, goal)
+  }
 }
 
 // The tables may differ in size, and in every row that's held back or has no outcome.
@@ -166,8 +199,8 @@ pub spec fn have_the_same_slab(a: [List<Text>], b: [List<Text>], setup: Setup) -
 
 spec fn is_slab_within(rows: [List<Text>], others: [List<Text>], setup: Setup) -> Bool {
   every index: Size {
-    if index < rows.size and setup.puts_in_slab(index, rows[index]) {
-      index < others.size and others[index] == rows[index]
+    if index < rows.size and (index >= others.size or others[index] != rows[index]) {
+      not setup.puts_in_slab(index, rows[index])
     }
   }
 }
@@ -176,4 +209,17 @@ spec fn is_slab_within(rows: [List<Text>], others: [List<Text>], setup: Setup) -
 pub proof fn the_sieve_never_sways_the_usual_setup(a: Sheet, b: Sheet, goal: Goal) {
   require have_the_same_slab(a.rows, b.rows, Setup.usual(a, goal))
   claim Setup.usual(a, goal) == Setup.usual(b, goal)
+
+  same_size(a.rows, b.rows, goal)
+}
+
+proof fn same_size(a: [List<Text>], b: [List<Text>], goal: Goal) {
+  require have_the_same_slab(a, b, first_draw(goal))
+  claim first_slab_size(a, goal) == first_slab_size(b, goal)
+  decreases a.size + b.size
+
+  last = max(a.size, b.size) - 1
+  if last >= 0 {
+    same_size(a[..min(a.size, last)], b[..min(b.size, last)], goal)
+  }
 }
