@@ -88,3 +88,14 @@ test "a table whose slab ends up with no rows, or with one outcome, still shows"
   for section in ["Piece", "Forecast", "Setup"] { tab.click(section) }
   expect tab.is_disabled("Crack all mixed")
 }
+
+test "euros and curly quotes are read from a file that Excel saved on Windows" {
+  tab = quiet_tab()
+  var bytes = concat(["Price,It", [0x92], "s sold\n"])
+  for price in 1..=40 { bytes.append(concat([[0x80], "{price},{price <= 20}\n"])) }
+  tab.add_file("sales.csv", "text/csv", bytes)
+  tab.drop_files(css("main"), ["sales.csv"])
+  expect becomes_true(2s, () => tab.is_visible("It’s sold: yes"))
+  tab.click("Crack all mixed")
+  expect tab.texts(css(".condition")) == ["Price: up to €20", "Price: over €20"]
+}
