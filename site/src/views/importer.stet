@@ -1,5 +1,6 @@
 // Takes a table of the person's own, from a file or as text.
 import browser
+import charset
 import icons { Icon }
 import uploads
 import widgets/dialog
@@ -59,12 +60,10 @@ pub action read_file(file: File) {
   adopt(OwnTable { name: Files.name(file), text: decoded(bytes) })
 }
 
-// Spreadsheets still save Latin-1, which has one byte for each character.
+// Spreadsheets still save Windows-1252, which is Latin-1 with a few more signs.
 fn decoded(bytes: [u8]) -> Text {
   if bytes.utf8() is some(text) { return text }
-  var latin = ""
-  for byte in bytes { latin.push_char(Char(byte)) }
-  latin
+  charset.table_for(:windows_1252).decode_lossy(bytes)
 }
 
 pub view Importer() {
