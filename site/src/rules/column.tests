@@ -64,3 +64,7 @@ test "however amounts are written, their codes keep their order" (
 }
 
 test "zero is one amount, whatever its sign" { expect column("0|-0|1|-0.0").labels == ["0", "1"] }
+
+test "0,125 is an eighth, and not a hundred and twenty-five" {
+  expect column("1|0,250|2|0,125").labels == ["0,125", "0,250", "1", "2"]
+}
