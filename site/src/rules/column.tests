@@ -68,3 +68,22 @@ test "zero is one amount, whatever its sign" { expect column("0|-0|1|-0.0").labe
 test "0,125 is an eighth, and not a hundred and twenty-five" {
   expect column("1|0,250|2|0,125").labels == ["0,125", "0,250", "1", "2"]
 }
+
+type Places = Int where 1 <= it <= 4
+
+// No number with a thousands mark starts with 0, or has four digits before that mark.
+test "one amount that can't be thousands shows a column's decimal mark" (
+  places: Places,
+  numbers: List<i16>,
+) {
+  (point, one) = (each(".", ","), 10.pow(places))
+  units = numbers.map(number => Int(number)) + [each(1, -1, 1000 * one + 1)]
+  cells = units.map(number => {
+    (sign, whole, part) =
+      (if number < 0 { "-" } else { "" }, number.abs() / one, number.abs() % one)
+    "{sign}{whole}" + if part == 0 { "" } else { "{point}{part.zero_pad(places)}" }
+  })
+
+  made = Column("Test", cells)
+  for at, cell in cells { expect made.amount_of(cell) == F64(units[at]) / F64(one) }
+}
