@@ -187,8 +187,14 @@ fn number(cell: Str, thousands: Str, point: Str) -> F64? {
   for sign in ["$", "£", "€", "%"] { bare = bare.replace(sign, "") }
   (whole, fraction) = bare.trim().cut_text(point)
   groups = whole.split_text(thousands).list()
-  if groups.size > 1 and groups[1..].any(group => group.size != 3) { return none }
+  if groups.size > 1 and not are_thousands(groups) { return none }
   digits = whole.replace(thousands, "") + if fraction is some(rest) { ".{rest}" } else { "" }
   value = try digits.to_float()
   if value.is_finite() { value } else { none }
+}
+
+// Those of 1,250 are, but not those of 0,250 or 1000,250.
+fn are_thousands(groups: [Str]) -> Bool {
+  first = groups[0].to_int() else return false
+  first != 0 and -999 <= first <= 999 and groups[1..].all(group => group.size == 3)
 }
