@@ -37,3 +37,9 @@ test "Setup's choices go by the present draw" (seed: u32, spacing: Spacing) {
   expect setup.choices(table) == Choices { outcomes: [0, 1], successes: ["yes", "no"] }
   expect setup.looking_for(table, 1) == Setup { ..setup, outcome: 1, success: "left" }
 }
+
+test "a count of people isn't taken for the outcome, and nor is no taken for a success" {
+  counted = sheet.parse("Found,People\n" + "yes,1\nno,2\nno,1\n".repeat(4))
+  expect suggest(counted).goal() == Goal { outcome: 0, success: "yes" }
+  expect suggest(sheet.parse("Bay,Found\n" + "a,some\nb,no\nc,no\n".repeat(4))).success == "some"
+}
