@@ -43,3 +43,31 @@ test "a count of people isn't taken for the outcome, and nor is no taken for a s
   expect suggest(counted).goal() == Goal { outcome: 0, success: "yes" }
   expect suggest(sheet.parse("Bay,Found\n" + "a,some\nb,no\nc,no\n".repeat(4))).success == "some"
 }
+
+table Answers | success: Str | failure: Str {
+  words       | "yes"        | "no"
+  bits        | "1"          | "0"
+  results     | "won"        | "lost"
+  finds       | "some"       | "no"
+  fossils     | "trilobite"  | "none"
+}
+
+table Bystander | first: Str | second: Str {
+  count         | "1"        | "2"
+  side          | "left"     | "right"
+  year          | "2025"     | "2026"
+}
+
+type Bystanders = List<Bystander> where it.size <= 4
+
+test "among columns of two answers, the one that says yes or no is suggested, wherever it is" (
+  before: Bystanders,
+  answers: Answers,
+  after: Bystanders,
+) {
+  good = before.map(it => it.first) + [answers.success] + after.map(it => it.first)
+  bad = before.map(it => it.second) + [answers.failure] + after.map(it => it.second)
+  headings = List.filled_by(good.size, at => "c{at}").join(",")
+  table = sheet.parse(headings + "\n{good.join(",")}\n{bad.join(",")}".repeat(4))
+  expect suggest(table).goal() == Goal { outcome: before.size, success: answers.success }
+}
