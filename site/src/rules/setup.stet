@@ -92,7 +92,7 @@ fn values_in(sheet: Sheet, column: Int, most: Int) -> List<Text> {
     if values.size > most { return [] }
   }
 
-  values.keys().sorted_by(value => (not sounds_good(value), value[..]))
+  values.keys().sorted_by(value => (not sounds_good(value), sounds_bad(value), value[..]))
 }
 
 // It's empty if the column can't be an outcome.
@@ -103,6 +103,22 @@ fn outcomes_in(sheet: Sheet, column: Int) -> List<Text> {
 
 fn sounds_good(value: Str) -> Bool { value is "yes" | "1" | "success" | "win" | "won" | "pass" }
 
+fn sounds_bad(value: Str) -> Bool {
+  value is "no" | "0" | "none" | "nothing" | "failure" | "fail" | "failed" | "loss" | "lost"
+}
+
+// How much a column's values look like a yes and a no, from 1 up. A 1 with no 0 is a count.
+fn fit_of(values: [Text]) -> Int {
+  has_yes = values.any(value => sounds_good(value) and (value != "1" or values.has("0")))
+  match values.size {
+    2 if has_yes => 5
+    3 if has_yes => 4
+    2 if values.any(value => sounds_bad(value)) => 3
+    2 => 2
+    else => 1
+  }
+}
+
 // The outcome is the last column that looks most like a yes or a no.
 fn likeliest_goal(sheet: Sheet) -> Goal? {
   claim if result is some(goal) { goal.outcome < sheet.names.size }
@@ -111,7 +127,7 @@ fn likeliest_goal(sheet: Sheet) -> Goal? {
   for column in 0..sheet.names.size {
     values = outcomes_in(sheet, column)
     success = values.first() else continue
-    fit = 1 + Int(values.size == 2) + 2 * Int(sounds_good(success) and values.size <= 3)
+    fit = fit_of(values)
     if fit < best_fit { continue }
     best = Goal { outcome: column, success }
     best_fit = fit

@@ -68,6 +68,6 @@ test "among columns of two answers, the one that says yes or no is suggested, wh
   good = before.map(it => it.first) + [answers.success] + after.map(it => it.first)
   bad = before.map(it => it.second) + [answers.failure] + after.map(it => it.second)
   headings = List.filled_by(good.size, at => "c{at}").join(",")
-  table = sheet.parse(headings + "\n{good.join(",")}\n{bad.join(",")}".repeat(4))
+  table = sheet.parse("{headings},Note" + "\n{good.join(",")}\n{bad.join(",")}".repeat(4))
   expect suggest(table).goal() == Goal { outcome: before.size, success: answers.success }
 }
