@@ -38,3 +38,14 @@ test "amounts are sorted by size, and shown as they were written" {
   tab.type(css("dialog input[type=search]"), "YES")
   expect becomes_true(1s, () => tab.texts(css("tbody td:nth-child(2)")) == ["$9", "$9", "$9"])
 }
+
+test "sorted rows outlast another tab's change to a table with fewer columns" {
+  set_time_limit(120s)
+  (first, second) = (quiet_tab(), quiet_tab())
+  first.click("Piece")
+  first.click("Show the rows")
+  first.click(css("th button", text: "Found a fossil"))
+  second.type("Table", "Lucky socks")
+  expect becomes_true(1s, () => first.is_visible("210 rows in this piece"))
+  expect first.texts(css("tbody td:first-child"))[..3] == ["1", "2", "4"]
+}
