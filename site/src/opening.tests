@@ -103,3 +103,25 @@ test "cracking and mending one's own table changes nothing but its strikes" {
   by_flour = Progress { ..progress, strikes: [Strike { place: "", column: 0 }] }
   expect saved(tab) == plan_of(own_id, loaves, by_flour)
 }
+
+// Whatever was chosen in one table may not be there in the next.
+test "any part of the notebook can be in use when another tab brings a smaller table" {
+  set_time_limit(240s)
+  tab = quiet_tab()
+  for _ in 0..3 { tab.click("Crack all mixed") }
+  tab.click("Pour the held-back rows")
+  tab.click(css(".layers li:first-child button"))
+  part = each("Layers", "Piece", "Forecast", "Setup", "Show the rows")
+  tab.click(part)
+  match part {
+    "Layers" => tab.hover(css(".layers li:first-child button"))
+    "Forecast" => tab.type("Hours", "3")
+    "Show the rows" => tab.click(css("th button", text: each("Place", "Rock", "Hours")))
+    else => {}
+  }
+
+  small = OwnTable { name: "Small", text: "Bay,Won\n" + "a,yes\nb,no\n".repeat(4) }
+  show(tab, plan_of(own_id, small, Progress {}))
+  expect tab.texts(css(".legend span"))[0] == "Won: yes"
+  expect tab.count(css("tbody tr")) == if part == "Show the rows" { 6 } else { 0 }
+}
