@@ -38,7 +38,7 @@ view Actions(piece: Piece) {
   var shows_rows = false
 
   if @shows_rows {
-    <RowsDialog piece={piece} on.close={@shows_rows = false}/>
+    <RowsDialog key={work.sheet.names} piece={piece} on.close={@shows_rows = false}/>
   }
   <div class="row">
     <button class="small" on.click={@shows_rows = true}>
