@@ -99,3 +99,30 @@ test "euros and curly quotes are read from a file that Excel saved on Windows" {
   tab.click("Crack all mixed")
   expect tab.texts(css(".condition")) == ["Price: up to €20", "Price: over €20"]
 }
+
+const replace_question = "Replace your table?"
+
+test "a dropped file only replaces a typed table if the person agrees" {
+  set_time_limit(120s)
+  tab = quiet_tab()
+  paste_table(tab, trains)
+  tab.add_file("bays.csv", "text/csv", ("Bay,Found\n" + "a,yes\nb,no\n".repeat(5)).bytes)
+  for (answer, legend) in [("Keep mine", "Caught: yes"), ("Replace", "Found: yes")] {
+    tab.drop_files(css("main"), ["bays.csv"])
+    expect becomes_true(2s, () => tab.is_visible(replace_question))
+    tab.click(answer)
+    expect tab.is_visible(legend)
+  }
+}
+
+test "the browser asks before a reload loses typed rows, and only then" {
+  set_time_limit(120s)
+  tab = quiet_tab()
+  paste_table(tab, trains)
+  tab.reload()
+  expect tab.browser_messages().is_empty()
+  paste_table(tab, "a,b\n1,yes\n")
+  tab.click("Close")
+  tab.reload()
+  expect tab.browser_messages() == ["Leave site?"]
+}
