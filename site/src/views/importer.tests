@@ -1,4 +1,4 @@
-import test_tabs { becomes_true, css, role }
+import test_tabs { becomes_true, css, role, wait }
 import ../driving { paste_field, paste_table, quiet_tab }
 import ../rules/setup { Setup }
 
@@ -125,4 +125,43 @@ test "the browser asks before a reload loses typed rows, and only then" {
   tab.click("Close")
   tab.reload()
   expect tab.browser_messages() == ["Leave site?"]
+}
+
+type Intruder = other_file | older_file | fuller_file | older_draft
+
+test "however a table arrives, it asks first just if a typed row would be lost" {
+  set_time_limit(240s)
+  (intruder, is_used) = (each(Intruder.all), each(true, false))
+  (tab, other_tab) = (quiet_tab(), quiet_tab())
+  paste_table(tab, trains)
+  other_tab.click("Your own table")
+  other_tab.type(paste_field, trains + "8:30\tno\n")
+
+  typed = trains + "7:41\tyes\n"
+  tab.click("Your own table")
+  tab.type(paste_field, typed)
+  tab.click(if is_used { "Make the slab" } else { "Close" })
+
+  if intruder == :older_draft {
+    other_tab.click("Make the slab")
+  } else {
+    written = match intruder {
+      :other_file => "Bay,Found\n" + "a,yes\nb,no\n".repeat(5)
+      :fuller_file => (typed + "7:42\tyes\n").replace("\n", "\r\n")
+      else => trains
+    }
+
+    tab.add_file("new.csv", "text/csv", written.bytes)
+    tab.drop_files(css("main"), ["new.csv"])
+  }
+
+  // Each tab has its own draft, which the other can't harm.
+  wait(1s)
+  asker = if intruder == :older_draft { other_tab } else { tab }
+  is_at_risk = intruder != :fuller_file and (is_used or intruder != :older_draft)
+  expect asker.is_visible(replace_question) == is_at_risk
+  if is_at_risk { asker.click("Keep mine") }
+  wait(1s)
+  tab.click("Your own table")
+  expect tab.value(paste_field).starts_with(typed)
 }
