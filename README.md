@@ -13,9 +13,9 @@ It's written in Stet, whose pages are experimental. It has only been tried in Ch
 - **Tap a fragment** to crack it, or press **Crack all mixed**. Point at a fleck to read its row. Pinch, or use the buttons under the canvas, to zoom.
 - **Pour the held-back rows.** They fall through the cracks into a tray under each fragment, and the page gives a verdict.
 - **Layers** lists the fragments from richest to poorest. **Piece** shows each column's best question, and lets you crack by another, mend a crack or read the rows. Tap a crack or a caption to open it there. **Forecast** follows a new row down the cracks. **Setup** has the outcome, the smallest piece, the held-back share and the columns to ask about.
-- **Your own table** takes a CSV file, or cells pasted from a spreadsheet. It stays in the browser, and keeps its cracks if you add rows. The three samples are made up, and one of them is pure chance.
+- **Your own table** takes a CSV file, or cells pasted from a spreadsheet. It stays in the browser, and keeps its cracks if you add rows. There's room for one, so the page asks before a file or an older draft takes away any of your rows. The three samples are made up, and one of them is pure chance.
 
-Your work is saved in the browser, and Undo takes back any change since the page was opened.
+Your work is saved in the browser, and Undo takes back any change since the page was opened. Rows that you've typed are only saved once you make the slab, and until then the browser asks before you leave, though a phone may not.
 
 ## The rules that it keeps
 

@@ -1,3 +1,4 @@
+import widgets/dialog
 import widgets/shortcuts
 import widgets/toasts
 import widgets/tooltips
@@ -36,6 +37,7 @@ view Page() {
     </main>
     <Notebook/>
     <Importer/>
+    <dialog.ConfirmDialog/>
     <toasts.ToastList/>
     <tooltips.Tooltips/>
   </div>

@@ -2,6 +2,7 @@
 import browser
 import charset
 import icons { Icon }
+import router
 import uploads
 import widgets/dialog
 import ../plan { OwnTable }
@@ -13,20 +14,56 @@ const most_megabytes = 10
 var is_open = false
 var problem = ""
 
-// What has been typed but not used. It outlasts the dialog, so that a stray click can't lose it.
-var draft: Text? = none
+// `base` is the table as it was when the typing began. Undo or another tab may have changed it
+// since.
+data Draft { text: Text, base: Text }
 
-live text = @draft else work.own?.text else ""
+// What has been typed but not used. It outlasts the dialog, so that a stray click can't lose it.
+var draft: Draft? = none
+
+live saved_text = work.own?.text else ""
+live text = @draft?.text else @saved_text
+
+task guard_draft {
+  run while @draft is some(draft) and not draft.text.is_blank() and draft.text != draft.base
+
+  await router.ask_before_leaving("Leave without the rows that you typed?")
+}
 
 pub fn open() {
   @is_open = true
   @problem = ""
 }
 
-fn adopt(table: OwnTable) {
+// The page may have the only copy of some rows, so it asks before it loses any that the person
+// didn't delete.
+action adopt(table: OwnTable, lines_lost: Int) {
+  restart if running
+
+  if lines_lost > 0 {
+    is_agreed = await dialog.confirm(
+      "Replace your table?",
+      detail: "You would lose {lines_lost.with_noun("line", "lines")} that the new one doesn't have.",
+      accept: "Replace",
+      decline: "Keep mine",
+      is_destructive: true,
+    )
+    if not is_agreed { return }
+  }
+
   work.adopt(table) catch Unusable(unusable) { return complain(unusable.reason) }
   @is_open = false
   @draft = none
+}
+
+// How many of the lines in `before` are in none of `after`.
+fn lines_missing(before: [Str], after: [Str]) -> Int {
+  kept = lines_in(after)
+  lines_in(before).keys().count(line => not line.is_blank() and not kept.has(line))
+}
+
+fn lines_in(texts: [Str]) -> Set<Text> {
+  Set.of(texts.join("\n").replace("\r", "\n").lines().map(line => Text(line)))
 }
 
 // An edit keeps the table's name, but a table with other headings isn't that file any more.
@@ -37,7 +74,8 @@ fn adopt_text() {
     "My table"
   }
 
-  adopt(OwnTable { name, text: @text })
+  unseen = lines_missing([@saved_text], [@draft?.base else @saved_text, @text])
+  adopt(OwnTable { name, text: @text }, unseen)
 }
 
 fn complain(reason: Str) {
@@ -57,7 +95,8 @@ pub action read_file(file: File) {
     return complain("That isn't plain text. Save it as CSV, and try again.")
   }
 
-  adopt(OwnTable { name: Files.name(file), text: decoded(bytes) })
+  table = OwnTable { name: Files.name(file), text: decoded(bytes) }
+  adopt(table, lines_missing([@saved_text, @text], [table.text]))
 }
 
 // Spreadsheets still save Windows-1252, which is Latin-1 with a few more signs.
@@ -92,11 +131,16 @@ pub view Importer() {
             spellcheck="false"
             placeholder="Place,Weather,Tide,Found\nGull Cove,storm,0.8,yes\nMill Bay,sun,,no\n…"
             value={@text}
-            on.input={@draft = value}
+            on.input={@draft = Draft { text: value, base: @draft?.base else @saved_text }}
           ></textarea>
         </label>
         if not @problem.is_empty() { <p class="alert danger" role="alert">{@problem}</p> }
         <footer>
+          if @draft is some(draft) and draft.base != @saved_text {
+            <button type="button" on.click={@draft = none}>
+              "Discard this, and show the saved table"
+            </button>
+          }
           <button type="button" on.click={@is_open = false}>"Close"</button>
           <button class="primary" disabled={@text.is_blank()}>"Make the slab"</button>
         </footer>

@@ -133,6 +133,8 @@ test "however a table arrives, it asks first just if a typed row would be lost" 
   set_time_limit(240s)
   (intruder, is_used) = (each(Intruder.all), each(true, false))
   (tab, other_tab) = (quiet_tab(), quiet_tab())
+  tab.set_frame_rate(2)
+  other_tab.set_frame_rate(2)
   paste_table(tab, trains)
   other_tab.click("Your own table")
   other_tab.type(paste_field, trains + "8:30\tno\n")
@@ -156,12 +158,23 @@ test "however a table arrives, it asks first just if a typed row would be lost" 
   }
 
   // Each tab has its own draft, which the other can't harm.
-  wait(1s)
+  wait(100ms)
   asker = if intruder == :older_draft { other_tab } else { tab }
   is_at_risk = intruder != :fuller_file and (is_used or intruder != :older_draft)
   expect asker.is_visible(replace_question) == is_at_risk
   if is_at_risk { asker.click("Keep mine") }
-  wait(1s)
+  wait(100ms)
   tab.click("Your own table")
   expect tab.value(paste_field).starts_with(typed)
+}
+
+test "a draft can be given up for a table that has changed under it" {
+  set_time_limit(120s)
+  (tab, discard) = (quiet_tab(), "Discard this, and show the saved table")
+  paste_table(tab, "a,b\n")
+  expect not tab.is_visible(discard)
+  paste_table(quiet_tab(), trains)
+  expect becomes_true(1s, () => tab.is_visible(discard))
+  tab.click(discard)
+  expect tab.value(paste_field) == trains
 }
