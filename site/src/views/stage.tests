@@ -148,3 +148,23 @@ test "in a window of any size, no button covers the canvas or another button" {
     }
   }
 }
+
+test "the arrow keys move a zoomed display as a drag does" {
+  set_time_limit(120s)
+  tab = quiet_tab()
+  box = tab.bounding_box(css("canvas"))
+  middle = Point { x: box.width, y: box.height } / 2.0
+  shown = display(tab, [])
+  fleck = shown.scene.parts[0].stone.flecks.first_where(
+    it => (shown.on_canvas(0, it.at) - middle).length() < 60.0
+  ) else panic("there's a fleck near the middle")
+
+  tab.click("Zoom in")
+  tab.focus("Crack all mixed")
+  tab.press("shift+tab")
+  for key in ["right", "right", "up"] { tab.press(key) }
+  moved = Point { x: -0.2 * box.width, y: 0.1 * box.height }
+  point = middle + (shown.on_canvas(0, fleck.at) - middle) * 2.0 + moved
+  tab.point_at(css("canvas"), point.x, point.y)
+  expect tab.texts(css(".row-card b")) == ["Row {fleck.row + 1}"]
+}
