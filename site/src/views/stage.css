@@ -1,6 +1,7 @@
 .stage { position: relative }
 canvas { position: absolute; inset: 0; width: 100%; height: 100%; touch-action: pan-y; -webkit-tap-highlight-color: transparent }
 canvas.zoomed { touch-action: none; cursor: grab }
+canvas:focus-visible { outline-offset: -3px }
 canvas.pointing { cursor: pointer }
 
 .row-card {

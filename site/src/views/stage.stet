@@ -47,6 +47,14 @@ fn turn_wheel(event: PointerEvent) {
   display.follow(gestures.wheel(event))
 }
 
+// The arrows are left to scroll the page in the same way.
+fn press_key(event: KeyEvent) {
+  gesture = gestures.key(event, display.size.x, display.size.y) else return
+  if not display.is_zoomed and gesture.scale == 1.0 { return }
+  event.prevent_default()
+  display.follow(gesture)
+}
+
 fn redraw() {
   canvas = document.element("canvas#slate")
   ratio = window.device_pixel_ratio
@@ -77,6 +85,7 @@ pub view Stage() {
       class.zoomed={display.is_zoomed}
       class.pointing={@target is not none}
       role="img"
+      tabindex="0"
       aria-label="The slate, in {work.slate.fragment_count().with_noun("piece", "pieces")}. The notebook lists them."
       on.mount={await page.watch_rect("#slate", box => measure(box))}
       on.pointerdown={@pointers.press(event)}
@@ -85,6 +94,7 @@ pub view Stage() {
       on.pointercancel={@pointers.cancel(event)}
       on.pointerleave={@mouse = none}
       on.wheel={turn_wheel(event)}
+      on.keydown={press_key(event)}
     ></canvas>
     if @row_pointed_at is some(index) { <RowCard index={index}/> }
   </div>
