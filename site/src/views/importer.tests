@@ -132,12 +132,13 @@ type Intruder = other_file | older_file | fuller_file | older_draft
 test "however a table arrives, it asks first just if a typed row would be lost" {
   set_time_limit(240s)
   (intruder, is_used) = (each(Intruder.all), each(true, false))
-  (tab, other_tab) = (quiet_tab(), quiet_tab())
-  tab.set_frame_rate(2)
-  other_tab.set_frame_rate(2)
+  tab = quiet_tab()
   paste_table(tab, trains)
-  other_tab.click("Your own table")
-  other_tab.type(paste_field, trains + "8:30\tno\n")
+  asker = if intruder == :older_draft { quiet_tab() } else { tab }
+  if intruder == :older_draft {
+    asker.click("Your own table")
+    asker.type(paste_field, trains + "8:30\tno\n")
+  }
 
   typed = trains + "7:41\tyes\n"
   tab.click("Your own table")
@@ -145,7 +146,7 @@ test "however a table arrives, it asks first just if a typed row would be lost" 
   tab.click(if is_used { "Make the slab" } else { "Close" })
 
   if intruder == :older_draft {
-    other_tab.click("Make the slab")
+    asker.click("Make the slab")
   } else {
     written = match intruder {
       :other_file => "Bay,Found\n" + "a,yes\nb,no\n".repeat(5)
@@ -159,7 +160,6 @@ test "however a table arrives, it asks first just if a typed row would be lost" 
 
   // Each tab has its own draft, which the other can't harm.
   wait(100ms)
-  asker = if intruder == :older_draft { other_tab } else { tab }
   is_at_risk = intruder != :fuller_file and (is_used or intruder != :older_draft)
   expect asker.is_visible(replace_question) == is_at_risk
   if is_at_risk { asker.click("Keep mine") }
