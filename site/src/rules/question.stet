@@ -41,12 +41,13 @@ pub fn Values.count(self) -> Size {
   }
 }
 
+// The limit on names is README.md's, and isn't taken from the code that this judges.
 pub spec fn Values.allows(self, test: Test) -> Bool {
   match (self, test) {
     (:ordered(_) | :named(_), :answered) => true
     (:ordered(count), :at_most(code)) => code < count
-    (:named(count), :among(group)) => count <= most_grouped and group < 1 << count
-    (:named(count), :exactly(code)) => count > most_grouped and code < count
+    (:named(count), :among(group)) => count <= 12 and group < 1 << count
+    (:named(count), :exactly(code)) => count > 12 and code < count
     else => false
   }
 }
