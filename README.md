@@ -8,6 +8,13 @@ A web page that cracks a table along its most revealing questions. Each row is a
 
 It's written in Stet, whose pages are experimental. It has only been tried in Chromium.
 
+## Questions for the owner
+
+1. **Should a column of more than 12 names be asked about groups of them?** Today it's only asked about one name at a time, so its crack isn't always the best that the brief could mean. If the finds all come from six of 12 places, one tap exposes them, but with 13 places it chips off just one. With 41 places of ten outings each, the page says that no question leaves both sides large enough. Allowing any group would fix that, but then a column of notes or ids would win every crack by listing the successes.
+2. **Should a row stay held back when it moves?** The draw goes by position. So deleting a row, even a held-back one, or adding one above the others, draws the later rows afresh, and the cracks may move. A log that's kept newest first gets a new draw each time. The alternative needs a column that identifies each row.
+3. **Should a pour be final?** Today you can pour, change the cracks or the draw, and pour again until the verdict pleases you, which lets the held-back rows sway the slate through you. The page could mark such a verdict as a second look.
+4. **Should Setup let you say what a column holds?** Today `31/05/2026` and `7:50:00` are names, `−0.2` with a typeset minus is a word, and `1.200` is less than 950 unless another cell shows that the point marks thousands.
+
 ## Using it
 
 - **Tap a fragment** to crack it, or press **Crack all mixed**. Point at a fleck to read its row. Pinch, or use the buttons under the canvas, to zoom. Then drag to look around, or tab to the canvas and use the arrows.
@@ -36,7 +43,7 @@ The questions are asked of codes that stand for the cells. It's proved that the 
 
 **Held-back rows never influence where the slate breaks.** It's proved that if two tables differ only in the sieve, by what its rows say or by more of them at the end, the same setup and the same taps give the same cracks, and the usual smallest piece is the same. That covers deciding which columns are numbers and which values to ask about. It's also proved that two tables of one size which differ only in the rows that are drawn are taken or refused alike, that they get the same outcome, success and setup, and that Setup has the same choices for both. It's only tested that a table with an outcome is taken, that the suggestion is sensible, and that the draw holds back the share that you chose.
 
-Those proofs start from tables that have been read. The headings alone say what separates the cells, which is only tested. And nothing stops you from peeking at a pour before your next tap.
+Those proofs start from tables that have been read. It's only tested that a held-back row can't change how the others are read, by its marks, its quotes or its empty cells. One with too many cells, or a quote that's never closed, gets the table refused. A new table's suggested outcome goes by every row that the first draw leaves, including any that turn out to have no outcome.
 
 **While your table keeps its headings, only you change its outcome and its success.** It's proved that a table with the same headings as the last is never refused for want of an outcome, and keeps the outcome and the success that it had, whether they were suggested or chosen. It keeps its strikes and the rest of its setup too, except that the smallest piece follows its slab's size until Setup is touched. A table with other headings starts whole, a refusal changes nothing, and neither touches your work on the samples. It's also proved that the outcome and the success are among Setup's choices. That Setup shows them, and that they outlast a new draw and a reload, is only tested.
 
@@ -57,7 +64,7 @@ All the rest is only tested: reading tables, the wording, the verdict, the layou
 - A piece is nearly pure when its rarer outcome is at most a tenth of it, and at most a third of what the slab's rarer outcome is of the slab. **Crack all mixed** leaves such a piece alone, but a tap still cracks it.
 - When the setup or the rows change, the same places in the tree are cracked afresh, so an automatic crack is always the best for the present rows.
 - A fragment is rich if it has more than the slab's share of successes. The pattern holds if held-back rows succeed more often in rich fragments than in poor ones, by over two standard errors. It's weaker if that gap falls short of the slab's by over a third, and by over two standard errors. With under five held-back rows on either side, there's no verdict.
-- A table can have 8 to 10,000 rows and up to 60 columns, and a slate up to 64 fragments. With 10,000 rows of 11 columns, the first few rounds of cracks took about half a second each. A browser saves only about 5 MB, and the page says so if a table doesn't fit.
+- A table can have 8 to 10,000 rows and up to 60 columns, and a slate up to 64 fragments. With 10,000 rows of 11 columns, the first few rounds of cracks took about half a second each, and with 60 columns about three seconds, during which the page doesn't respond. A browser saves only about 5 MB, and the page says so if a table doesn't fit.
 
 ## The code
 
