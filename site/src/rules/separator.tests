@@ -10,4 +10,5 @@ test separator_in {
   `"a "";b;"" c",Found`        => ','
   `"Place";"Rock";Tide,m`      => ';'
   "\r\n \r\nTide|Found\n1,2,3" => '|'
+  "\"Tide\"\t\"Found\"\n1,5"   => '\t'
 }

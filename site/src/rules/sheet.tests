@@ -112,7 +112,8 @@ test "a table is read as it was written, whatever marks are in its headings and 
   are_short: List<Bool>,
 ) {
   names: List<Text> = [heading.text, "Found"]
-  var text = line_of(names, text_of(separator)), rows = List<List<Text>>()
+  all_quoted = names.map(name => "\"{name.replace("\"", "\"\"")}\"").join(text_of(separator))
+  var text = each(line_of(names, text_of(separator)), all_quoted), rows = List<List<Text>>()
   for row in 0..20 {
     is_short = are_short.get(row) == true
     cells: List<Text> = ["a{text_of(stray)}b", if is_short { "" } else { "yes" }]
