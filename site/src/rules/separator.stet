@@ -20,15 +20,16 @@ pub fn separator_in(text: Str) -> csv.Separator {
 // The first line that has anything on it, without its quoted headings, which may hold any mark or a
 // line break.
 fn unquoted_headings(text: Str) -> List<u8> {
-  var line = List<u8>(), is_quoted = false
+  var line = List<u8>(), is_quoted = false, has_quotes = false
   for byte in (text.strip_prefix("\u{feff}") else text).bytes {
     if byte == '"' and (is_quoted or line.is_empty() or is_mark(line[line.size - 1])) {
       is_quoted = not is_quoted
+      has_quotes = true
     } else if is_quoted {
       continue
     } else if byte is not '\n' | '\r' {
       line.push(byte)
-    } else if line.trim().is_empty() {
+    } else if line.trim().is_empty() and not has_quotes {
       line.clear()
     } else {
       break
