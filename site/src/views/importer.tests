@@ -140,7 +140,8 @@ test "however a table arrives, it asks first just if a typed row would be lost" 
     asker.type(paste_field, trains + "8:30\tno\n")
   }
 
-  typed = trains + "7:41\tyes\n"
+  // It says the same as some earlier rows, but is a row of its own.
+  typed = trains + "7:50\tyes\n"
   tab.click("Your own table")
   tab.type(paste_field, typed)
   tab.click(if is_used { "Make the slab" } else { "Close" })
