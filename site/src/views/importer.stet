@@ -56,14 +56,25 @@ action adopt(table: OwnTable, lines_lost: Int) {
   @draft = none
 }
 
-// How many of the lines in `before` are in none of `after`.
+// Each list has versions of one table. A line that's repeated counts each time.
 fn lines_missing(before: [Str], after: [Str]) -> Int {
-  kept = lines_in(after)
-  lines_in(before).keys().count(line => not line.is_blank() and not kept.has(line))
+  kept = line_counts(after)
+  line_counts(before).map((line, count) => max(count - (kept.get(line) else 0), 0)).sum()
 }
 
-fn lines_in(texts: [Str]) -> Set<Text> {
-  Set.of(texts.join("\n").replace("\r", "\n").lines().map(line => Text(line)))
+// The most times that any of the versions has each line.
+fn line_counts(versions: [Str]) -> Map<Text, Int> {
+  var most = Map<Text, Int>()
+  for version in versions {
+    var counts = Map<Text, Int>()
+    for line in version.replace("\r", "\n").lines() {
+      if not line.is_blank() { counts.get_or_insert(line, 0) += 1 }
+    }
+
+    for line, count in counts { most[line] = max(most.get(line) else 0, count) }
+  }
+
+  most
 }
 
 // An edit keeps the table's name, but a table with other headings isn't that file any more.
