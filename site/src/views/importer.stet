@@ -1,6 +1,5 @@
 // Takes a table of the person's own, from a file or as text.
 import browser
-import charset
 import icons { Icon }
 import router
 import uploads
@@ -113,7 +112,7 @@ pub action read_file(file: File) {
 // Spreadsheets still save Windows-1252, which is Latin-1 with a few more signs.
 fn decoded(bytes: [u8]) -> Text {
   if bytes.utf8() is some(text) { return text }
-  charset.table_for(:windows_1252).decode_lossy(bytes)
+  TextDecoder("windows-1252").decode(bytes)
 }
 
 pub view Importer() {
