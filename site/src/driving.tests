@@ -1,5 +1,5 @@
 // Helpers for the page tests.
-import test_tabs { BrowserTab, TestColor, css, open_tab, wait }
+import test_tabs { BrowserTab, TestColor, becomes_true, css, open_tab, wait }
 import ./picture/geometry { Point }
 import ./picture/layout { arrange }
 import ./picture/scene { Frame, Scene }
@@ -23,6 +23,35 @@ pub fn paste_table(tab: BrowserTab, text: Str) {
   tab.type(paste_field, "")
   tab.paste(paste_field, text)
   tab.click("Make the slab")
+}
+
+// A table of one column, and then Found.
+pub fn log_of(heading: Str, count: Size, cell: fn(Int) -> Text, found: fn(Int) -> Bool) -> Text {
+  lines = List.filled_by(count, i => "{cell(i)},{if found(i) { "yes" } else { "no" }}")
+  "{heading},Found\n" + lines.join("\n")
+}
+
+// It starts at P01, and starts again after the last of the places.
+pub fn place_at(index: Int, places: Int) -> Text { "P{(index % places + 1).zero_pad(2)}" }
+
+// The finds are at the even places.
+pub fn log_of_places(places: Int, count: Size) -> Text {
+  log_of("Place", count, i => place_at(i, places), i => i % places % 2 == 1)
+}
+
+// Cracks once and pours. It gives the words of each layer, from the richest down.
+pub fn poured_layers(tab: BrowserTab) -> List<Text> {
+  tab.click("Layers")
+  tab.click("Crack all mixed")
+  tab.click("Pour the held-back rows")
+  expect becomes_true(7s, () => tab.count(css(".verdict")) == 1)
+  tab.texts(css(".layer :is(.share small, .condition, .held)"))
+}
+
+// What Setup says beside each column.
+pub fn column_notes(tab: BrowserTab) -> List<Text> {
+  tab.click("Setup")
+  tab.texts(css(".column .muted"))
 }
 
 pub data Outing { rock: Text, tide: F64?, found: Bool, is_held_back: Bool }
