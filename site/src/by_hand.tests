@@ -5,12 +5,12 @@ pub const headings: List<Text> = ["Tide", "Rock", "Bay", "Rain", "Found"]
 
 // Tide is a number, Rock has a few names and Bay has many. Any cell may be blank, and a rare rock
 // may only be in the held-back rows.
-pub fn made_up_log(seed: Int, count: Size) -> List<List<Text>> {
+pub fn made_up_log(seed: Int, count: Size, bays: Int = 16) -> List<List<Text>> {
   var rng = random.new(seed)
   List.filled_by(count, index => {
     tide = rng.below(30) - 8
     rock = if rng.chance(0.03) { "jet" } else { ["ash", "mud", "ore", "tar"][rng.below(4)] }
-    bay = rng.below(16)
+    bay = rng.below(bays)
     is_wet = rng.chance(0.4)
     is_good = [tide < 5, rock is "ash" | "tar", bay == 3, is_wet][(seed + index / 40).floor_mod(4)]
     found = if rng.chance(if is_good { 0.9 } else { 0.2 }) { "yes" } else { "no" }

@@ -9,12 +9,24 @@ import ./rules/slate { Piece, Slate, Strike }
 import ./rules/wording
 
 type Count = Int where 8 <= it <= 120
+type Bays = Int where 13 <= it <= 62
 type Few = Int where 1 <= it <= 5
 type Asked = Int where 0 <= it <= 3
 
-data Trench { seed: u16, count: Count, spacing: Spacing, smallest: Few, unticked: Asked? }
+data Trench {
+  seed: u16,
+  count: Count,
+  spacing: Spacing,
+  smallest: Few,
+  unticked: Asked?,
+  bays: Bays?,
+}
 
-fn Trench.log(self) -> List<List<Text>> { made_up_log(@seed, @count) }
+// Seven more rows for each bay leave the slab with about five answers a name, give or take.
+fn Trench.log(self) -> List<List<Text>> {
+  bays = @bays else return made_up_log(@seed, @count)
+  made_up_log(@seed, @count + 7 * bays, bays: bays)
+}
 
 fn Trench.setup(self) -> Setup {
   var ignored = List<Int>()
@@ -51,21 +63,35 @@ test "each row fits the words for its own fragment, and for no other" (trench: T
   }
 }
 
-// The questions that README.md lists, each as the signpost of its yes side.
-fn signposts_for(column: Int, slab: [List<Text>]) -> List<Text> {
-  answers = Set.of(slab.map(cells => cells[column]).filter(cell => cell != "")).keys()
-  var signposts: List<Text> = ["anything"]
+// The finds and the rows on one side of a question.
+fn side_of(rows: [List<Text>], column: Int, signpost: Str) -> (Int, Int) {
+  side = rows.filter(cells => leads(signpost, cells[column]))
+  (side.count(cells => cells[4] == "yes"), side.size)
+}
+
+// The yes side of each question that README.md lists.
+fn sides_for(column: Int, rows: [List<Text>], slab: [List<Text>]) -> List<(Int, Int)> {
+  answers = slab.map(cells => cells[column]).filter(cell => cell != "")
+  names = Set.of(answers).keys()
+  var sides = Set<(Int, Int)>()
   if headings[column] == "Tide" {
-    signposts.append(List.filled_by(64, step => "up to {F64(step) / 4.0 - 4.5}"))
-  } else if answers.size > 12 {
-    signposts.append(answers)
+    for step in 0..64 {
+      sides.add(side_of(rows, column, "up to {F64(step) / 4.0 - 4.5}"))
+    }
+  } else if names.size > 60 or (names.size > 12 and answers.size < 5 * names.size) {
+    for name in names { sides.add(side_of(rows, column, name)) }
   } else {
-    var groups: List<Text> = ["nothing"]
-    for name in answers { groups.append(groups.map(group => "{group}, {name}")) }
-    signposts.append(groups)
+    // Each name may join any of the groups so far.
+    sides.add((0, 0))
+    for name in names {
+      (finds, count) = side_of(rows, column, name)
+      for group in sides.keys() { sides.add((group.0 + finds, group.1 + count)) }
+    }
   }
 
-  signposts + signposts.map(signpost => "{signpost} or blank")
+  sides.add(side_of(rows, column, "anything"))
+  blanks = side_of(rows, column, "blank")
+  sides.keys() + sides.keys().map(side => (side.0 + blanks.0, side.1 + blanks.1))
 }
 
 // Gini impurity as a textbook gives it, weighted by the number of rows.
@@ -75,12 +101,9 @@ fn gini(finds: Int, count: Int) -> F64 {
 }
 
 // It's none if either side is too small.
-fn impurity_left(rows: [List<Text>], column: Int, signpost: Str, smallest: Int) -> F64? {
-  finds = rows.count(cells => cells[4] == "yes")
-  yes = rows.filter(cells => leads(signpost, cells[column]))
-  yes_finds = yes.count(cells => cells[4] == "yes")
-  if min(yes.size, rows.size - yes.size) < smallest { return none }
-  gini(yes_finds, yes.size) + gini(finds - yes_finds, rows.size - yes.size)
+fn impurity_left(whole: (Int, Int), yes: (Int, Int), smallest: Int) -> F64? {
+  if min(yes.1, whole.1 - yes.1) < smallest { return none }
+  gini(yes.0, yes.1) + gini(whole.0 - yes.0, whole.1 - yes.1)
 }
 
 fn left_signpost(piece: Piece, dig: Dig) -> Text {
@@ -100,16 +123,17 @@ test "no question about the cells is cleaner than the one on a crack's signpost"
   for piece in slate.pieces.filter(it => it.route.size < 4) {
     conditions = wording.conditions(dig, piece)
     rows = slab.filter(cells => is_described_by(conditions, cells))
+    whole = (rows.count(cells => cells[4] == "yes"), rows.size)
     var least = F64.infinity()
     for column in 0..4 {
       if column == trench.unticked { continue }
-      for signpost in signposts_for(column, slab) {
-        least = min(least, impurity_left(rows, column, signpost, trench.smallest) else continue)
+      for side in sides_for(column, rows, slab) {
+        least = min(least, impurity_left(whole, side, trench.smallest) else continue)
       }
     }
 
     if piece.crack?.question.column is some(column) {
-      left = impurity_left(rows, column, left_signpost(piece, dig), trench.smallest)
+      left = impurity_left(whole, side_of(rows, column, left_signpost(piece, dig)), trench.smallest)
       expect column != trench.unticked and (left else -1.0).is_near(least, 1e-9)
     } else {
       expect least == F64.infinity() or rows.all(cells => cells[4] == rows[0][4])

@@ -5,11 +5,13 @@ import ./sheet { spelling }
 
 pub type Kind = numbers | comma_numbers | dates | times | names
 
-// `labels` has each value as it was written, in the order of their codes.
+// `labels` has each value as it was written, in the order of their codes. `answers` is how many
+// cells have a name.
 pub type Column {
   pub readonly name: Text,
   pub readonly kind: Kind,
   pub readonly labels: List<Text>,
+  answers: Size = 0,
   amounts: List<F64> = [],
   codes: Map<Text, Code> = Map(),
 }
@@ -36,6 +38,9 @@ pub fn Column.new(name: Str, cells: [Text]) -> Column {
   // Each answer has a label, so that it can be asked about, and each label is one of the answers.
   claim every cell in cells { result.is_blank(cell) or result.has_label_for(cell) }
   claim every label in result.labels { cells.has(label) }
+  claim if result.values() is :named(_, answers) {
+    answers == cells.count(cell => spelling(cell) is not none)
+  }
 
   filled = cells.filter(cell => spelling(cell) is not none)
   kind = kind_of(filled)
@@ -77,7 +82,7 @@ fn measured(name: Str, kind: Kind, cells: [Text]) -> Column {
 }
 
 fn named(name: Str, cells: [Text]) -> Column {
-  claim result.name == name and result.kind == :names
+  claim result.name == name and result.kind == :names and result.answers == cells.size
   claim every cell in cells { spelling(cell) is none or result.has_label_for(cell) }
   claim every label in result.labels { cells.has(label) }
 
@@ -93,7 +98,7 @@ fn named(name: Str, cells: [Text]) -> Column {
     labels.push(label)
   }
 
-  Column { name, kind: :names, labels, codes }
+  Column { name, kind: :names, labels, answers: cells.size, codes }
 }
 
 // A few stray words, such as "forgot", don't stop a column from being numbers.
@@ -110,9 +115,9 @@ fn kind_of(cells: [Text]) -> Kind {
 
 pub fn Column.values(self) -> Values {
   claim result.count() == @labels.size and result != :ignored
-  claim (result is :named(_)) == (@kind == :names)
+  claim (result is :named(_, _)) == (@kind == :names)
 
-  if @kind == :names { :named(@labels.size) } else { :ordered(@labels.size) }
+  if @kind == :names { :named(@labels.size, @answers) } else { :ordered(@labels.size) }
 }
 
 // A new amount gets the code of the next one up, so it's on the right side of every limit. A new

@@ -19,7 +19,7 @@ test "an amount that's new falls on the proper side of each one that's known" {
 
 test "one stray word in ten leaves a column as numbers, but two don't" {
   expect column("1|2|3|4|5|6|7|8|9|forgot").values() == :ordered(9)
-  expect column("1|2|3|4|5|6|7|8|lots|few").values() == :named(10)
+  expect column("1|2|3|4|5|6|7|8|lots|few").values() == :named(10, 10)
 }
 
 test "names ignore capitals, and a new one is neither blank nor a known name" {
@@ -28,7 +28,7 @@ test "names ignore capitals, and a new one is neither blank nor a known name" {
   expect rock.code("SHALE") == 1 and rock.code("basalt") == 2 and rock.code("") is none
 }
 
-test "a column of blanks has no values" { expect column("||").values() == :named(0) }
+test "a column of blanks has no values" { expect column("||").values() == :named(0, 0) }
 
 test "each label has its own position as its code" (cells: List<Text>) {
   made = Column("Test", cells)

@@ -46,6 +46,13 @@ pub fn Dig.new(sheet: Sheet, setup: Setup) -> Dig {
     }
   }
 
+  // Whether names are grouped goes by the slab's own answers, without its blanks.
+  claim every at, values in result.slab.columns {
+    if values is :named(_, answers) {
+      answers == result.slab.rows.count(row => row.answer(at) is not none)
+    }
+  }
+
   (kept, aside) = set_aside(sheet, setup)
   (columns, slab) = quarry(sheet.names, kept, setup)
   Dig { columns, slab, held_back: rows_of(aside, columns, setup) }
@@ -71,8 +78,8 @@ pub proof fn no_crack_is_off_limits(sheet: Sheet, setup: Setup, strikes: [Strike
   }
 }
 
-// However many rows are in the sieve, and whatever they say, the same strikes break the slate in
-// the same places.
+// However many rows are in the sieve, and whatever they say, the same questions can be asked, and
+// the same strikes break the slate in the same places.
 pub fn held_back_rows_never_matter(a: Sheet, b: Sheet, setup: Setup, strikes: [Strike]) -> Bool {
   proved require a.names == b.names and have_the_same_slab(a.rows, b.rows, setup)
   claim result
@@ -80,6 +87,7 @@ pub fn held_back_rows_never_matter(a: Sheet, b: Sheet, setup: Setup, strikes: [S
   proof same_entries(a.rows, b.rows, setup)
   (first, second) = (Dig(a, setup), Dig(b, setup))
   first.columns.map(column => column.labels) == second.columns.map(column => column.labels)
+    and first.slab.columns == second.slab.columns
     and first.slab.after(strikes).pieces == second.slab.after(strikes).pieces
 }
 

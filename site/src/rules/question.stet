@@ -12,7 +12,7 @@ pub fn Row.answer(self, column: Int) -> Code? { try @answers.get(column) }
 pub const most_grouped = 12
 
 // A group has a bit for each name.
-pub type Test = answered | at_most(Code) | exactly(Code) | among(group: u16)
+pub type Test = answered | at_most(Code) | exactly(Code) | among(group: u64)
 
 pub fn Test.passes(self, code: Code) -> Bool {
   match self {
@@ -31,25 +31,30 @@ pub fn Test.fits(self, width: Size) -> Bool {
   }
 }
 
-// What a column holds, and how many different values it has. That decides what it can be asked.
-pub type Values = ignored | ordered(count: Size) | named(count: Size)
+// What a column holds, and how many different values it has. `answers` is how many of the slab's
+// rows aren't blank there. That decides what it can be asked.
+pub type Values = ignored | ordered(count: Size) | named(count: Size, answers: Size)
 
 pub fn Values.count(self) -> Size {
   match self {
     :ignored => 0
-    :ordered(count) | :named(count) => count
+    :ordered(count) | :named(count, _) => count
   }
 }
 
-// The limit on names is README.md's, and isn't taken from the code that this judges.
 pub spec fn Values.allows(self, test: Test) -> Bool {
   match (self, test) {
-    (:ordered(_) | :named(_), :answered) => true
+    (:ordered(_) | :named(_, _), :answered) => true
     (:ordered(count), :at_most(code)) => code < count
-    (:named(count), :among(group)) => count <= 12 and group < 1 << count
-    (:named(count), :exactly(code)) => count > 12 and code < count
+    (:named(count, answers), :among(group)) => can_group(count, answers) and group < 1 << count
+    (:named(count, answers), :exactly(code)) => not can_group(count, answers) and code < count
     else => false
   }
+}
+
+// These limits are README.md's, and aren't taken from the code that this judges.
+spec fn can_group(count: Size, answers: Size) -> Bool {
+  count <= 12 or (count <= 60 and answers >= 5 * count)
 }
 
 // The simplest tests come first, since a tie goes to the earlier one.
@@ -60,7 +65,7 @@ pub fn Values.tests(self) -> List<Test> {
   }
 
   if self == :ignored { return [] }
-  is_grouped = self is :named(count) and count <= most_grouped
+  is_grouped = self is :named(count, _) and count <= most_grouped
   var tests: List<Test> = [:answered]
   for number in 0..if is_grouped { 1 << @count() } else { @count() } {
     tests.push(@test_numbered(number))
@@ -71,7 +76,7 @@ pub fn Values.tests(self) -> List<Test> {
   } by {
     match test {
       :answered => {}
-      :among(group) => prove if @allows(test) { test == @test_numbered(group) }
+      :among(group) => prove if @allows(test) { test == @test_numbered(Size(group)) }
       :at_most(code) | :exactly(code) => prove if @allows(test) { test == @test_numbered(code) }
     }
   }
@@ -85,8 +90,8 @@ pub fn Values.tests(self) -> List<Test> {
 
 fn Values.test_numbered(self, number: Size) -> Test {
   match self {
-    :named(count) if count <= most_grouped => :among(u16.wrap(number))
-    :named(_) => :exactly(number)
+    :named(count, _) if count <= most_grouped => :among(u64(number))
+    :named(_, _) => :exactly(number)
     else => :at_most(number)
   }
 }

@@ -17,7 +17,7 @@ test "an ordered column is cut where the outcome changes" {
 
 test "names are grouped, and blanks join the side that they resemble" {
   rows = rows_of([(0, true), (1, false), (2, true), (3, false), (4, false), (none, true)])
-  expect best_cut(rows, [:named(5)], 1)?.question
+  expect best_cut(rows, [:named(5, 5)], 1)?.question
     == Question { column: 0, test: :among(0b101), blanks_say_yes: true }
 }
 
@@ -33,9 +33,9 @@ test "a cleaner cut is passed over if it leaves a piece too small" {
   expect best_cut(rows, [:ordered(5)], 3) is none
 }
 
-test "a column of many names is asked about one at a time" {
+test "a column of many rare names is asked about one at a time" {
   rows = rows_of([(20, true), (20, true), (7, true), (3, false), (4, false)])
-  expect best_cut(rows, [:named(30)], 1)?.question.test == :exactly(20)
+  expect best_cut(rows, [:named(30, 149)], 1)?.question.test == :exactly(20)
 }
 
 test "an ignored column, or no rows, gives no cut" {
@@ -47,9 +47,13 @@ type Small = Int where 0 <= it <= 3
 data Outing { depth: Small?, rock: Small?, found: Bool }
 
 // Gini impurity as a textbook gives it, weighted by the number of rows.
+fn gini_of(finds: Int, failures: Int) -> F64 {
+  p = F64(finds) / F64(finds + failures)
+  F64(finds + failures) * (1.0 - p * p - (1.0 - p) * (1.0 - p))
+}
+
 fn gini(outings: [Outing]) -> F64 {
-  p = F64(outings.count(outing => outing.found)) / F64(outings.size)
-  F64(outings.size) * (1.0 - p * p - (1.0 - p) * (1.0 - p))
+  gini_of(outings.count(outing => outing.found), outings.count(outing => not outing.found))
 }
 
 fn impurity_left(outings: [Outing], smallest: Int, says_yes: fn(Outing) -> Bool) -> F64? {
@@ -87,10 +91,50 @@ test "no question leaves less Gini impurity than the one found" (
   }
 
   least = options.filter_map(option => option).sorted_by(left => left.ordered_bits()).first()
-  found = best_cut(outings.map(row_of), [:ordered(4), :named(4)], smallest)
+  found = best_cut(outings.map(row_of), [:ordered(4), :named(4, outings.size)], smallest)
   expect (found is none) == (least is none)
   if found is some(cut) and least is some(expected) {
     left = impurity_left(outings, smallest, outing => cut.question.says_yes(row_of(outing)))
     expect (left else -1.0).is_near(expected, 1e-9)
   }
+}
+
+type Visits = Int where 0 <= it <= 4
+type Least = Int where 1 <= it <= 30
+
+// Each place has its own finds and failures, and the last pair is that of the blanks.
+test "none of the groups of 13 names leaves less Gini impurity than the one found" (
+  visits: [(Visits, Visits); 14],
+  smallest: Least,
+) {
+  var pairs = List<(Code?, Bool)>(), sides: List<(Int, Int)> = [(0, 0)]
+  for at, (finds, failures) in visits {
+    answer = if at < 13 { some(Code(at)) } else { none }
+    pairs.append(List.filled(finds, (answer, true)) + List.filled(failures, (answer, false)))
+    sides.append(sides.map(side => (side.0 + finds, side.1 + failures)))
+  }
+
+  whole = sides[sides.size - 1]
+  var least = F64.infinity()
+  for (finds, failures) in sides {
+    rest = (whole.0 - finds, whole.1 - failures)
+    if min(finds + failures, rest.0 + rest.1) < smallest { continue }
+    least = min(least, gini_of(finds, failures) + gini_of(rest.0, rest.1))
+  }
+
+  rows = rows_of(pairs)
+  cut = best_cut(rows, [:named(13, 65)], smallest) else {
+    expect least == F64.infinity()
+    return
+  }
+
+  (yes, no) = (
+    Tally.of(rows.filter(row => cut.question.says_yes(row))),
+    Tally.of(rows.filter(row => not cut.question.says_yes(row))),
+  )
+  expect min(yes.total(), no.total()) >= smallest
+  expect (gini_of(yes.successes, yes.failures) + gini_of(no.successes, no.failures)).is_near(
+    least,
+    1e-9,
+  )
 }

@@ -11,7 +11,7 @@ fn quarry(smallest: Smallest) -> Slate {
     }
   }
 
-  Slate(rows, [:ordered(4), :named(2)], smallest)
+  Slate(rows, [:ordered(4), :named(2, 12)], smallest)
 }
 
 fn tallies(slate: Slate) -> List<Text> {
@@ -74,7 +74,7 @@ test "the first of the columns' cuts is the one that a tap makes" (
   cells: List<(Answer, Answer, Bool)>,
 ) {
   rows = cells.map(((a, b, outcome)) => Row { index: 0, answers: [Code(a), Code(b)], outcome })
-  slate = Slate(rows, [:ordered(3), :named(3)], 1)
+  slate = Slate(rows, [:ordered(3), :named(3, rows.size)], 1)
   expect slate.cuts_by_column(slate.pieces[0]).first()?.question
     == slate.after([Strike { place: "" }]).pieces[0].crack?.question
 }
@@ -88,7 +88,7 @@ test "the columns' cuts run from the cleanest down, and a tie goes to the earlie
     outcome: index < 4,
   })
 
-  slate = Slate(rows, [:ordered(2), :named(2), :ignored, :ordered(2), :named(2)], 1)
+  slate = Slate(rows, [:ordered(2), :named(2, 8), :ignored, :ordered(2), :named(2, 8)], 1)
   expect slate.cuts_by_column(slate.pieces[0]).map(cut => cut.question.column) == [1, 3, 4, 0]
 }
 
@@ -111,7 +111,7 @@ test "any slate's strikes make the same cracks again" (seed: u32, blows: List<Bl
     outcome: rng.chance(0.5),
   })
 
-  slab = Slate(rows, [:ordered(4), :named(4), :ordered(4)], 2)
+  slab = Slate(rows, [:ordered(4), :named(4, 40), :ordered(4)], 2)
   strikes = blows.map(blow => Strike {
     place: blow.way.map(side => if side == :left { "L" } else { "R" }).join(""),
     column: blow.column.map(column => Int(column)),
