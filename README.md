@@ -10,10 +10,9 @@ It's written in Stet, whose pages are experimental. It has only been tried in Ch
 
 ## Questions for the owner
 
-1. **Should a column of more than 12 names be asked about groups of them?** Today it's only asked about one name at a time, so its crack isn't always the best that the brief could mean. If the finds all come from six of 12 places, one tap exposes them, but with 13 places it chips off just one. With 41 places of ten outings each, the page says that no question leaves both sides large enough. Allowing any group would fix that, but then a column of notes or ids would win every crack by listing the successes.
-2. **Should a row stay held back when it moves?** The draw goes by position. So deleting a row, even a held-back one, or adding one above the others, draws the later rows afresh, and the cracks may move. A log that's kept newest first gets a new draw each time. The alternative needs a column that identifies each row.
-3. **Should a pour be final?** Today you can pour, change the cracks or the draw, and pour again until the verdict pleases you, which lets the held-back rows sway the slate through you. The page could mark such a verdict as a second look.
-4. **Should Setup let you say what a column holds?** Today `31/05/2026` and `7:50:00` are names, `−0.2` with a typeset minus is a word, and `1.200` is less than 950 unless another cell shows that the point marks thousands.
+1. **Should a row stay held back when it moves?** The draw goes by position. So deleting a row, even a held-back one, or adding one above the others, draws the later rows afresh, and the cracks may move. A log that's kept newest first gets a new draw each time. The alternative needs a column that identifies each row.
+2. **Should a pour be final?** Today you can pour, change the cracks or the draw, and pour again until the verdict pleases you, which lets the held-back rows sway the slate through you. The page could mark such a verdict as a second look.
+3. **Should Setup let you say what a column holds?** Today `31/05/2026` and `7:50:00` are names, `−0.2` with a typeset minus is a word, and `1.200` is less than 950 unless another cell shows that the point marks thousands.
 
 ## Using it
 
@@ -34,14 +33,17 @@ Your work is saved in the browser, and Undo takes back any change since the page
 |-|-|
 | numbers, dates (2026-05-31) or times (7:50) | whether it's at most some value |
 | up to 12 names | whether it's in any group of them |
-| more than 12 names | whether it's one particular name |
+| 13 to 60 names, with at least five answers a name on average | whether it's in any group of them |
+| any other names, such as ids | whether it's one particular name. Setup says "one at a time" |
 | any of those | whether it's blank. Every other question is tried with the blanks on each side |
+
+Whether names are grouped is decided once for the whole slab, by its own rows, without their blanks. That's proved too. A name that the slab lacks takes the side that says "not".
 
 The questions are asked of codes that stand for the cells. It's proved that the outcome and the unticked columns are never asked about, and that every other column is open to the search, with every answer that the slab gives in it. It's also proved that codes keep the order of their amounts, that a new amount falls on the proper side of each limit, and that each name in the slab has a code to itself. Reading the cells is only tested: which are blank, which are successes, what kind a column is, and what amount a cell stands for. So is which names a group has.
 
 **The slate has the cracks that you struck, and no others.** Your strikes are saved, and the slate is made again from them. It's proved that this keeps the slab's rows and smallest piece, and that each crack was struck, by the column that was named if there was one. It's also proved that a struck piece only stays whole if it's pure, no question leaves both sides large enough, there are 64 fragments, or it only broke off at a later strike. Which strikes a tap, a mend or **Crack all mixed** saves is only tested, and so is that they make the same cracks again.
 
-**Held-back rows never influence where the slate breaks.** It's proved that if two tables differ only in the sieve, by what its rows say or by more of them at the end, the same setup and the same taps give the same cracks, and the usual smallest piece is the same. That covers deciding which columns are numbers and which values to ask about. It's also proved that two tables of one size which differ only in the rows that are drawn are taken or refused alike, that they get the same outcome, success and setup, and that Setup has the same choices for both. It's only tested that a table with an outcome is taken, that the suggestion is sensible, and that the draw holds back the share that you chose.
+**Held-back rows never influence where the slate breaks.** It's proved that if two tables differ only in the sieve, by what its rows say or by more of them at the end, the same setup and the same taps give the same cracks, and the usual smallest piece is the same. That covers deciding which columns are numbers, which values to ask about, and whether names are grouped. It's also proved that two tables of one size which differ only in the rows that are drawn are taken or refused alike, that they get the same outcome, success and setup, and that Setup has the same choices for both. It's only tested that a table with an outcome is taken, that the suggestion is sensible, and that the draw holds back the share that you chose.
 
 Those proofs start from tables that have been read. It's only tested that a held-back row can't change how the others are read, by its marks, its quotes or its empty cells. One with too many cells, or a quote that's never closed, gets the table refused. A new table's suggested outcome goes by every row that the first draw leaves, including any that turn out to have no outcome.
 

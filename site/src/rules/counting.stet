@@ -1,9 +1,20 @@
 // Counts the rows that pass each of many tests, without going through the rows for each one.
-import ./question { Row, Test, most_grouped }
+import ./question { Row, Test }
+import ./tally { Tally }
+
+// A test, and the rows whose answers pass it.
+pub data Passing { test: Test, tally: Tally }
 
 // Whether a row has this outcome, and an answer that passes the test.
 pub fn passes(row: Row, outcome: Bool, column: Int, test: Test) -> Bool {
   row.outcome == outcome and row.answer(column) is some(code) and test.passes(code)
+}
+
+pub spec fn tally_passing(rows: [Row], column: Int, test: Test) -> Tally {
+  Tally {
+    successes: rows.count(row => passes(row, true, column, test)),
+    failures: rows.count(row => passes(row, false, column, test)),
+  }
 }
 
 // How many of the rows that pass the test have a code below the limit.
@@ -13,7 +24,14 @@ spec fn count_below(rows: [Row], outcome: Bool, column: Int, test: Test, limit: 
   )
 }
 
-proof fn raising_the_limit(rows: [Row], outcome: Bool, column: Int, test: Test, code: Size) {
+pub spec fn tally_below(rows: [Row], column: Int, test: Test, limit: Int) -> Tally {
+  Tally {
+    successes: count_below(rows, true, column, test, limit),
+    failures: count_below(rows, false, column, test, limit),
+  }
+}
+
+pub proof fn raising_the_limit(rows: [Row], outcome: Bool, column: Int, test: Test, code: Size) {
   claim count_below(rows, outcome, column, test, code + 1)
     == count_below(rows, outcome, column, test, code)
       + if test.passes(code) {
@@ -24,7 +42,22 @@ proof fn raising_the_limit(rows: [Row], outcome: Bool, column: Int, test: Test, 
 }
 
 // `width` is how many codes the tests can name.
-pub fn count_passing(
+pub fn tally_each(rows: [Row], column: Int, tests: [Test], width: Size) -> List<Passing> {
+  proved require every test in tests { test.fits(width) }
+  claim result.size == tests.size
+  claim every i, test in tests {
+    result[i] == Passing { test, tally: tally_passing(rows, column, test) }
+  }
+
+  successes = count_passing(rows, true, column, tests, width)
+  failures = count_passing(rows, false, column, tests, width)
+  List.filled_by(tests.size, at => Passing {
+    test: tests[at],
+    tally: Tally { successes: successes[at], failures: failures[at] },
+  })
+}
+
+fn count_passing(
   rows: [Row],
   outcome: Bool,
   column: Int,
@@ -37,7 +70,7 @@ pub fn count_passing(
     result[i] == rows.count(row => passes(row, outcome, column, test))
   }
 
-  bins = count_each(rows, outcome, column, max(width, most_grouped))
+  bins = count_each(rows, outcome, column, width)
   var below: List<Size> = [0]
   for code in 0..width {
     invariant every limit in 0..=code {
@@ -56,7 +89,7 @@ pub fn count_passing(
       :answered => count = rows.count(row => passes(row, outcome, column, test))
       :at_most(code) => count = below[code + 1]
       :exactly(code) => count = bins[code]
-      :among(_) => for code in 0..most_grouped {
+      :among(_) => for code in 0..width {
         invariant count == count_below(rows, outcome, column, test, code)
 
         proof raising_the_limit(rows, outcome, column, test, code)
@@ -71,7 +104,7 @@ pub fn count_passing(
   counts
 }
 
-fn count_each(rows: [Row], outcome: Bool, column: Int, width: Size) -> List<Size> {
+pub fn count_each(rows: [Row], outcome: Bool, column: Int, width: Size) -> List<Size> {
   claim result.size == width
   claim every code in 0..width {
     result[code] == rows.count(row => passes(row, outcome, column, :exactly(code)))

@@ -147,6 +147,12 @@ fn quarry(names: [Text], kept: [Entry], setup: Setup) -> (List<Column>, Slate) {
     }
   }
 
+  claim every at, column in result.0 {
+    if column.values() is :named(_, answers) {
+      answers == result.1.rows.count(row => row.answer(at) is not none)
+    }
+  }
+
   columns = List.filled_by(names.size, at => Column(names[at], kept.map(entry => entry.cells[at])))
   slab = Slate(rows_of(kept, columns, setup), askable(columns, setup), setup.smallest)
   (columns, slab)

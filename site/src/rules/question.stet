@@ -9,7 +9,12 @@ pub data Row { index: Int, answers: List<Code?>, outcome: Bool? }
 pub fn Row.answer(self, column: Int) -> Code? { try @answers.get(column) }
 
 // A column with up to this many names can be asked about any group of them.
-pub const most_grouped = 12
+const few_names = 12
+
+// So can one with up to this many, if it has enough answers. Without those, as in a column of ids,
+// the best group would just list the successes.
+pub const most_grouped = 60
+const answers_a_name = 5
 
 // A group has a bit for each name.
 pub type Test = answered | at_most(Code) | exactly(Code) | among(group: u64)
@@ -23,11 +28,17 @@ pub fn Test.passes(self, code: Code) -> Bool {
   }
 }
 
+// How many names its group has, if it has one.
+pub fn Test.name_count(self) -> Int {
+  if self is :among(group) { group.count_ones() } else { 0 }
+}
+
 // Whether the test names only codes below `width`.
-pub fn Test.fits(self, width: Size) -> Bool {
+pub spec fn Test.fits(self, width: Size) -> Bool {
   match self {
+    :answered => true
     :at_most(code) | :exactly(code) => code < width
-    else => true
+    :among(group) => width <= most_grouped and group < 1 << width
   }
 }
 
@@ -57,15 +68,31 @@ spec fn can_group(count: Size, answers: Size) -> Bool {
   count <= 12 or (count <= 60 and answers >= 5 * count)
 }
 
+pub fn Values.is_one_at_a_time(self) -> Bool {
+  claim result == (self is :named(count, answers) and not can_group(count, answers))
+
+  self is :named(count, answers)
+    and count > few_names
+    and (count > most_grouped or answers < answers_a_name * count)
+}
+
+// Whether it can be asked about more groups than `tests` could list.
+pub fn Values.has_many_groups(self) -> Bool {
+  self is :named(count, _) and count > few_names and not @is_one_at_a_time()
+}
+
 // The simplest tests come first, since a tie goes to the earlier one.
 pub fn Values.tests(self) -> List<Test> {
   claim every test in result { @allows(test) }
   claim every test: Test {
-    if @allows(test) { result.has(test) }
+    if @allows(test) {
+      result.has(test) or (test is :among(_) and @has_many_groups())
+    }
   }
 
   if self == :ignored { return [] }
-  is_grouped = self is :named(count, _) and count <= most_grouped
+  if @has_many_groups() { return [:answered] }
+  is_grouped = self is :named(count, _) and count <= few_names
   var tests: List<Test> = [:answered]
   for number in 0..if is_grouped { 1 << @count() } else { @count() } {
     tests.push(@test_numbered(number))
@@ -81,16 +108,14 @@ pub fn Values.tests(self) -> List<Test> {
     }
   }
 
-  if is_grouped {
-    tests.sort_by(test => if test is :among(group) { group.count_ones() } else { 0 })
-  }
+  if is_grouped { tests.sort_by(test => test.name_count()) }
 
   tests
 }
 
 fn Values.test_numbered(self, number: Size) -> Test {
   match self {
-    :named(count, _) if count <= most_grouped => :among(u64(number))
+    :named(count, _) if count <= few_names => :among(u64(number))
     :named(_, _) => :exactly(number)
     else => :at_most(number)
   }

@@ -1,7 +1,10 @@
 // Finds the question that best separates successes from failures.
-import ./counting { count_passing, passes }
+import ./counting { Passing, passes, tally_each, tally_passing }
+import ./groups { extreme_groups, surround }
 import ./question { Question, Row, Test, Values }
-import ./tally { Split, Tally, is_cleaner, stays_beaten, stays_behind }
+import ./tally {
+  Split, Tally, an_extreme_is_cleanest, are_alike, is_cleaner, stays_beaten, stays_behind,
+}
 
 // A question, and how it divides the rows.
 pub data Cut { question: Question, split: Split }
@@ -74,22 +77,7 @@ pub fn best_cut(rows: [Row], columns: [Values], smallest: Smallest) -> Cut? {
     every other: Question { not is_fair(other, rows, columns, smallest) }
   }
 
-  var cuts = List<Cut>()
-  for column, values in columns {
-    invariant every cut in cuts {
-      can_ask(cut.question, columns) and cut.split == split_by(rows, cut.question)
-    }
-
-    invariant every question: Question {
-      if question.column < column and can_ask(question, columns) {
-        cuts.has(exact_cut(rows, question))
-      }
-    }
-
-    cuts.append(all_cuts(rows, column, values))
-  }
-
-  cleanest(cuts, smallest)
+  ranked_cuts(rows, columns, smallest).first()
 }
 
 // The best that one column can do.
@@ -106,7 +94,62 @@ pub fn best_cut_in(column: Int, rows: [Row], columns: [Values], smallest: Smalle
     }
   }
 
-  cleanest(all_cuts(rows, column, columns[column]), smallest)
+  tests = contenders(rows, column, columns[column])
+  cuts = all_cuts(rows, column, tests)
+  best = cleanest(cuts, smallest)
+  prove every other: Question {
+    if other.column == column and is_fair(other, rows, columns, smallest) {
+      best is some(cut) and not is_cleaner(split_by(rows, other), cut.split)
+    }
+  } by {
+    spec passing = tally_passing(rows, column, other.test)
+    if tests.first_where(it => it.tally.outdoes(passing, true)) is some(richer)
+        and tests.first_where(it => it.tally.outdoes(passing, false)) is some(poorer) {
+      spec first = Question { ..other, test: richer.test }
+      spec second = Question { ..other, test: poorer.test }
+      prove cuts.has(exact_cut(rows, first)) and cuts.has(exact_cut(rows, second))
+      blanks_change_nothing(rows, other, first, true)
+      blanks_change_nothing(rows, other, second, false)
+      an_extreme_is_cleanest(split_by(rows, other), split_by(rows, first), split_by(rows, second))
+      prove split_by(rows, first).leaves_at_least(smallest)
+        and split_by(rows, second).leaves_at_least(smallest)
+      if best is some(cut) {
+        spec rival = if is_cleaner(split_by(rows, other), split_by(rows, first)) {
+          second
+        } else {
+          first
+        }
+
+        stays_behind(split_by(rows, other), split_by(rows, rival), cut.split)
+      }
+    }
+  }
+
+  best
+}
+
+// A test that outdoes another still does once the blanks have joined the same side of each.
+proof fn blanks_change_nothing(rows: [Row], question: Question, rival: Question, outcome: Bool) {
+  require rows.size <= Size.largest(), rival == Question { ..question, test: rival.test }
+  require tally_passing(rows, question.column, rival.test)
+    .outdoes(tally_passing(rows, question.column, question.test), outcome)
+  claim are_alike(split_by(rows, question), split_by(rows, rival))
+  claim split_by(rows, rival).yes.outdoes(split_by(rows, question).yes, outcome)
+
+  sides_add_up(rows, question)
+  sides_add_up(rows, rival)
+}
+
+proof fn sides_add_up(rows: [Row], question: Question) {
+  require rows.size <= Size.largest()
+
+  spec split = split_by(rows, question)
+  spec passing = tally_passing(rows, question.column, question.test)
+  spec blanks = if question.blanks_say_yes { blank_tally(rows, question.column) } else { Tally {} }
+  claim split.yes.is_sum_of(passing, blanks) and Tally.of(rows).is_sum_of(split.yes, split.no)
+
+  adding_up(rows, question, true)
+  adding_up(rows, question, false)
 }
 
 // The best that each column can do, from the cleanest down. A tie goes to the earlier column.
@@ -215,40 +258,62 @@ spec fn exact_cut(rows: [Row], question: Question) -> Cut {
   Cut { question, split: split_by(rows, question) }
 }
 
-// Every question about one column, with how it divides the rows.
-fn all_cuts(rows: [Row], column: Int, values: Values) -> List<Cut> {
-  claim every cut in result {
-    cut.question.column == column
-      and values.allows(cut.question.test)
-      and cut.split == split_by(rows, cut.question)
+// The tests that are worth trying on a column, with the simplest first.
+fn contenders(rows: [Row], column: Int, values: Values) -> List<Passing> {
+  claim every found in result {
+    values.allows(found.test) and found.tally == tally_passing(rows, column, found.test)
   }
 
-  claim every question: Question {
-    if question.column == column and values.allows(question.test) {
-      result.has(exact_cut(rows, question))
+  claim every test: Test {
+    if values.allows(test) { surround(result, tally_passing(rows, column, test)) }
+  }
+
+  listed = tally_each(rows, column, values.tests(), values.count())
+  if not values.has_many_groups() { return listed }
+  groups = extreme_groups(rows, column, values.count())
+  prove surround(listed, tally_passing(rows, column, :answered))
+  prove every test: Test {
+    if values.allows(test) { surround(listed + groups, tally_passing(rows, column, test)) }
+  } by {
+    if test is :among(names) {
+      prove surround(groups, tally_passing(rows, column, :among(names)))
     }
   }
 
-  tests = values.tests()
-  successes = count_passing(rows, true, column, tests, values.count())
-  failures = count_passing(rows, false, column, tests, values.count())
+  listed + groups
+}
+
+// Each test with the blanks on each side, and how it then divides the rows.
+fn all_cuts(rows: [Row], column: Int, tests: [Passing]) -> List<Cut> {
+  proved require every found in tests { found.tally == tally_passing(rows, column, found.test) }
+  claim every cut in result {
+    cut.question.column == column
+      and (any found in tests { found.test == cut.question.test })
+      and cut.split == split_by(rows, cut.question)
+  }
+
+  claim every found in tests {
+    every blanks_say_yes: Bool {
+      result.has(exact_cut(rows, Question { column, test: found.test, blanks_say_yes }))
+    }
+  }
+
   blanks = blank_tally(rows, column)
   whole = Tally.of(rows)
 
   var cuts = List<Cut>()
-  for at, test in tests {
+  for at, Passing { test, tally: passing } in tests {
     invariant every cut in cuts {
       cut.question.column == column
-        and values.allows(cut.question.test)
+        and (any found in tests { found.test == cut.question.test })
         and cut.split == split_by(rows, cut.question)
     }
 
     invariant every earlier in tests[..at] {
-      cuts.has(exact_cut(rows, Question { column, test: earlier, blanks_say_yes: false }))
-        and cuts.has(exact_cut(rows, Question { column, test: earlier, blanks_say_yes: true }))
+      cuts.has(exact_cut(rows, Question { column, test: earlier.test, blanks_say_yes: false }))
+        and cuts.has(exact_cut(rows, Question { column, test: earlier.test, blanks_say_yes: true }))
     }
 
-    passing = Tally { successes: successes[at], failures: failures[at] }
     apart = cut_of(Question { column, test, blanks_say_yes: false }, passing, whole)
     joined = cut_of(Question { column, test, blanks_say_yes: true }, passing.plus(blanks), whole)
     prove apart == exact_cut(rows, apart.question) by {

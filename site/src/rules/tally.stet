@@ -13,8 +13,21 @@ pub fn Tally.of(rows: [Row]) -> Tally {
 
 pub fn Tally.total(self) -> Int { @successes + @failures }
 
+pub fn Tally.count_of(self, outcome: Bool) -> Size {
+  if outcome { @successes } else { @failures }
+}
+
+// Whether it has as many rows as the other, and at least as many of them have this outcome.
+pub spec fn Tally.outdoes(self, other: Tally, outcome: Bool) -> Bool {
+  size(self) == size(other) and @count_of(outcome) >= other.count_of(outcome)
+}
+
 pub fn Tally.plus(self, other: Tally) -> Tally {
   Tally { successes: @successes + other.successes, failures: @failures + other.failures }
+}
+
+pub spec fn Tally.is_sum_of(self, a: Tally, b: Tally) -> Bool {
+  @successes == a.successes + b.successes and @failures == a.failures + b.failures
 }
 
 pub fn Tally.minus(self, other: Tally) -> Tally {
@@ -93,6 +106,53 @@ pub proof fn stays_behind(last: Split, middle: Split, first: Split) {
   require last.leaves_at_least(1), middle.leaves_at_least(1), first.leaves_at_least(1)
   require not is_cleaner(last, middle), not is_cleaner(middle, first)
   claim not is_cleaner(last, first)
+}
+
+// Of three splits of the same rows into the same sizes, the one in the middle isn't the cleanest.
+pub proof fn an_extreme_is_cleanest(middle: Split, richer: Split, poorer: Split) {
+  require are_alike(middle, richer), richer.yes.outdoes(middle.yes, true)
+  require are_alike(middle, poorer), poorer.yes.outdoes(middle.yes, false)
+  claim not is_cleaner(middle, richer) or not is_cleaner(middle, poorer)
+
+  spec successes = middle.yes.successes + middle.no.successes
+  spec yes = size(middle.yes)
+  spec no = size(middle.no)
+  prove every split in [middle, richer, poorer] { weight(split) == yes * no }
+  prove impurity(middle) == arch(middle.yes.successes, successes, yes, no)
+  prove impurity(richer) == arch(richer.yes.successes, successes, yes, no)
+  prove impurity(poorer) == arch(poorer.yes.successes, successes, yes, no)
+  is_lowest_at_an_end(
+    poorer.yes.successes, middle.yes.successes, richer.yes.successes, successes, yes, no,
+  )
+}
+
+// The impurity, if this many of the successes say yes. `yes` and `no` are the sizes of the sides.
+spec fn arch(found: Int, successes: Int, yes: Int, no: Int) -> Int {
+  found * (yes - found) * no + (successes - found) * (no - successes + found) * yes
+}
+
+proof fn is_lowest_at_an_end(low: Int, middle: Int, high: Int, successes: Int, yes: Int, no: Int) {
+  require low <= middle <= high, yes >= 0, no >= 0
+
+  spec height = arch(middle, successes, yes, no)
+  claim arch(low, successes, yes, no) <= height or arch(high, successes, yes, no) <= height
+
+  prove height - arch(low, successes, yes, no)
+    == (middle - low) * (2 * successes * yes - (yes + no) * (middle + low))
+  prove height - arch(high, successes, yes, no)
+    == (high - middle) * ((yes + no) * (middle + high) - 2 * successes * yes)
+  prove (yes + no) * (middle + low) <= (yes + no) * (middle + high)
+  if 2 * successes * yes >= (yes + no) * (middle + low) {
+    prove (middle - low) * (2 * successes * yes - (yes + no) * (middle + low)) >= 0
+  } else {
+    prove (high - middle) * ((yes + no) * (middle + high) - 2 * successes * yes) >= 0
+  }
+}
+
+// Whether two splits have the same successes and failures in all.
+pub spec fn are_alike(a: Split, b: Split) -> Bool {
+  a.yes.successes + a.no.successes == b.yes.successes + b.no.successes
+    and a.yes.failures + a.no.failures == b.yes.failures + b.no.failures
 }
 
 // The share of the mixing that the split removes, from 0 to 1.

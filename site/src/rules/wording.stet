@@ -94,5 +94,10 @@ pub fn contents(column: Column) -> Text {
   "{column.labels[0]} to {column.labels[column.labels.size - 1]}"
 }
 
+// What a column holds, and anything that the page has decided about it.
+pub fn description(column: Column) -> Text {
+  contents(column) + if column.values().is_one_at_a_time() { ", one at a time" } else { "" }
+}
+
 // A heading that's a question already doesn't get a second mark.
 pub fn as_question(column: Column) -> Text { "{column.name.strip_suffix("?") else column.name}?" }

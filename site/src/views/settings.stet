@@ -2,7 +2,7 @@
 import icons { Icon }
 import ../rules/search { Smallest }
 import ../rules/setup { Setup, Spacing }
-import ../rules/wording { contents }
+import ../rules/wording { description }
 import ../work
 
 pub view Settings() {
@@ -98,7 +98,7 @@ view Columns() {
             on.change={set_asked(at, checked)}
           />
           <span>{column.name}</span>
-          <span class="muted">{contents(column)}</span>
+          <span class="muted">{description(column)}</span>
         </label>
       }
     }
