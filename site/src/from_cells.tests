@@ -109,7 +109,7 @@ fn impurity_left(whole: (Int, Int), yes: (Int, Int), smallest: Int) -> F64? {
 fn left_signpost(piece: Piece, dig: Dig) -> Text {
   crack = piece.crack else panic("it's cracked")
   signpost = wording.signpost(dig, piece.side(crack.question, true)) else panic("it has a route")
-  signpost.answer + if signpost.takes_blanks { " or blank" } else { "" }
+  signpost.answer.in_full() + if signpost.takes_blanks { " or blank" } else { "" }
 }
 
 test "no question about the cells is cleaner than the one on a crack's signpost" (trench: Trench) {

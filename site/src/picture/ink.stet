@@ -71,6 +71,16 @@ pub fn write(pen: Pen, text: Str, at: Point, font: Str, color: Str) {
 
 // Breaks text into lines in the pen's font. What doesn't fit is replaced by an ellipsis.
 pub fn wrap(pen: Pen, text: Str, width: F64, most_lines: Int) -> List<Text> {
+  broken(pen, text, width, most_lines).map(line => shortened(pen, line, width))
+}
+
+// Whether `wrap` would keep all of the text.
+pub fn wraps_whole(pen: Pen, text: Str, width: F64, most_lines: Int) -> Bool {
+  broken(pen, text, width, most_lines).all(line => fits(pen, line, width))
+}
+
+// The last line takes all that's left.
+fn broken(pen: Pen, text: Str, width: F64, most_lines: Int) -> List<Text> {
   var lines = List<Text>()
   for word in text.words() {
     if edit lines.last() is some(line)
@@ -81,7 +91,7 @@ pub fn wrap(pen: Pen, text: Str, width: F64, most_lines: Int) -> List<Text> {
     }
   }
 
-  lines.map(line => shortened(pen, line, width))
+  lines
 }
 
 pub fn fits(pen: Pen, text: Str, width: F64) -> Bool { pen.measure_text(text).width <= width }

@@ -1,6 +1,6 @@
 // Paints one frame of the display.
 import browser
-import ../rules/wording { Signpost }
+import ../rules/wording { Answer, Signpost }
 import ./beads
 import ./fracture
 import ./geometry { Point }
@@ -100,7 +100,7 @@ fn paint_words(pen: Pen, part: Part, stance: Stance) {
 fn paint_signpost(pen: Pen, signpost: Signpost, top: Point, lane: F64) {
   font = "500 12.5px {sans}"
   pen.font = font
-  lines = wrap(pen, signpost.answer, lane - 18.0, 2)
+  lines = answer_lines(pen, signpost.answer, lane - 18.0)
   var width = 54.0
   for line in lines { width = max(width, pen.measure_text(line).width + 14.0) }
   height = 14.0 * F64(lines.size + Int(signpost.takes_blanks)) + 6.0
@@ -119,6 +119,17 @@ fn paint_signpost(pen: Pen, signpost: Signpost, top: Point, lane: F64) {
       ink.faded_ink,
     )
   }
+}
+
+// It gives as many names as fit on two lines. One that's alone is cut short, and not counted.
+fn answer_lines(pen: Pen, answer: Answer, width: F64) -> List<Text> {
+  var shown = answer.choices.size
+  if shown > 1 and not ink.wraps_whole(pen, answer.in_full(), width, 2) {
+    shown = 0
+    while ink.wraps_whole(pen, answer.naming(shown + 1), width, 2) { shown += 1 }
+  }
+
+  wrap(pen, answer.naming(shown), width, 2)
 }
 
 fn paint_question(pen: Pen, part: Part, stance: Stance) {

@@ -9,8 +9,9 @@ test "each crack names its column, and labels the side that its blanks really go
     expect part.question == "{dig.columns[crack.question.column].name}?"
 
     sides = [scene.parts[crack.left], scene.parts[crack.left + 1]]
-    labeled =
-      sides.filter(side => side.signpost is some(it) and (it.takes_blanks or it.answer == "blank"))
+    labeled = sides.filter(
+      side => side.signpost is some(it) and (it.takes_blanks or it.answer.in_full() == "blank")
+    )
     expect labeled.size == 1 and sides.all(side => side.parent == at)
     for row in slate.rows + dig.held_back {
       if not part.piece.holds(row) or row.answer(crack.question.column) is not none { continue }

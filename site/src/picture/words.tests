@@ -2,8 +2,8 @@
 import json
 import test_tabs { BrowserTab, becomes_true, css, open_tab, wait }
 import ../by_hand { headings, leads, made_up_log, text_of }
-import ../driving { Display, crack, display, display_of, paste_table, quiet_tab }
-import ../plan { Plan, opened }
+import ../driving { Display, crack, display, display_of, log_of, paste_table, place_at, quiet_tab }
+import ../plan { Makings, Plan, opened }
 import ../rules/dig { Dig }
 import ./geometry { Point }
 import ./onlooker { Onlooker, Words }
@@ -133,6 +133,16 @@ fn figures(rows: [List<Text>]) -> (Text, Text) {
   ("{(100.0 * F64(yes) / F64(max(all, 1))).round().to_fixed(0)}%", "{yes} of {all}")
 }
 
+fn saved_makings(tab: BrowserTab) -> Makings {
+  saved = json.decode<Plan>(tab.stored(:local, "slate") else panic("the work is saved"))
+  opened(saved) else panic("the table opens")
+}
+
+fn read_own_canvas(tab: BrowserTab) -> Map<Text, Reading> {
+  makings = saved_makings(tab)
+  read_canvas(display_of(tab, Dig(makings.sheet, makings.setup), makings.strikes))
+}
+
 test "following the painted words puts each row of a table where the painted figures count it" {
   set_time_limit(240s)
   log = made_up_log(each(0..4), 90)
@@ -144,9 +154,7 @@ test "following the painted words puts each row of a table where the painted fig
 
   pour(tab)
 
-  saved = json.decode<Plan>(tab.stored(:local, "slate") else panic("the work is saved"))
-  makings = opened(saved) else panic("the table opens")
-  readings = read_canvas(display_of(tab, Dig(makings.sheet, makings.setup), makings.strikes))
+  (makings, readings) = (saved_makings(tab), read_own_canvas(tab))
   var slab = List<List<Text>>(), held = List<List<Text>>()
   for index, cells in log {
     if makings.setup.holds_back(index) or cells[4] == "" {
@@ -169,4 +177,31 @@ test "following the painted words puts each row of a table where the painted fig
     (held_share, held_count) = figures(held.filter(cells => fragment_for(cells, readings) == place))
     expect reading.tray == if held_count == "0 of 0" { "–" } else { "{held_share} · {held_count}" }
   }
+}
+
+// Cracks 41 places, of which the even ones have the finds. Each place's name ends in `suffix`.
+fn signposts_of_places(suffix: Str) -> (Text, Text) {
+  tab = quiet_tab()
+  paste_table(tab, log_of("Place", 410, i => place_at(i, 41) + suffix, i => i % 41 % 2 == 1))
+  tab.click("Crack all mixed")
+  pour(tab)
+  readings = read_own_canvas(tab)
+  (readings["L"].signpost, readings["R"].signpost)
+}
+
+test "a signpost counts the places that don't fit, and keeps its not and its or blank" {
+  set_time_limit(120s)
+  suffix = each("", " Cove")
+  (left, right) = signposts_of_places(suffix)
+  evens = List.filled_by(20, i => place_at(2 * i + 1, 41) + suffix)
+
+  // How many fit depends on the font.
+  lists = List.filled_by(19, i => "{evens[..i + 1].join(", ")} or {19 - i} more")
+  expect lists.has(left)
+  expect lists.any(list => right == "not {list} or blank")
+}
+
+test "a signpost with no room for any of its names counts them all" {
+  set_time_limit(120s)
+  expect signposts_of_places("w".repeat(40)) == ("any of 20 names", "not any of 20 names or blank")
 }

@@ -5,9 +5,30 @@ import ./question { Code, Row }
 import ./slate { Piece, Turn }
 import ./tally { Tally }
 
-// The answers in one column that lead to a piece, such as "over 1.4, up to 2.0". It leaves out
-// blanks, and is none if only they lead there.
-fn answers(dig: Dig, piece: Piece, column: Int) -> Text? {
+// A list of names, or one phrase such as "over 1.4, up to 2.0".
+pub data Answer { choices: List<Text>, says_not: Bool = false }
+
+pub fn Answer.in_full(self) -> Text { @naming(@choices.size) }
+
+// It gives this many of the choices, and counts the rest.
+pub fn Answer.naming(self, shown: Size) -> Text {
+  require shown <= @choices.size
+
+  left_out = @choices.size - shown
+  words = if left_out == 0 {
+    either(@choices)
+  } else if shown == 0 {
+    "any of {left_out} names"
+  } else {
+    "{@choices[..shown].join(", ")} or {left_out} more"
+  }
+
+  if @says_not { "not {words}" } else { words }
+}
+
+// The answers in one column that lead to a piece. It leaves out blanks, and is none if only they
+// lead there.
+fn answers(dig: Dig, piece: Piece, column: Int) -> Answer? {
   turns = piece.route.filter(turn => turn.question.column == column)
   known = dig.columns[column]
 
@@ -16,8 +37,8 @@ fn answers(dig: Dig, piece: Piece, column: Int) -> Text? {
     .filled_by(known.labels.size + 1, code => Code(code))
     .filter(code => turns.all(turn => turn.question.test.passes(code) == turn.says_yes))
   if codes.is_empty() { return none }
-  if codes.size > known.labels.size { return "anything" }
-  if known.kind != :names { return range_of(known, codes) }
+  if codes.size > known.labels.size { return Answer { choices: ["anything"] } }
+  if known.kind != :names { return Answer { choices: [range_of(known, codes)] } }
 
   has_new_names = dig.held_back.any(row => row.answer(column) == known.labels.size)
   names_of(known, codes, has_new_names)
@@ -34,11 +55,14 @@ fn range_of(column: Column, codes: [Code]) -> Text {
   parts.join(", ")
 }
 
-fn names_of(column: Column, codes: [Code], has_new_names: Bool) -> Text {
+fn names_of(column: Column, codes: [Code], has_new_names: Bool) -> Answer {
   names = codes.filter_map(code => column.labels.get(code))
   takes_new_names = codes.has(column.labels.size)
-  if not takes_new_names or (1 <= names.size <= 3 and not has_new_names) { return either(names) }
-  "not {either(column.labels.filter(label => not names.has(label)))}"
+  if not takes_new_names or (1 <= names.size <= 3 and not has_new_names) {
+    return Answer { choices: names }
+  }
+
+  Answer { choices: column.labels.filter(label => not names.has(label)), says_not: true }
 }
 
 fn either(names: [Text]) -> Text {
@@ -47,12 +71,12 @@ fn either(names: [Text]) -> Text {
 }
 
 // The words on the way into a piece.
-pub data Signpost { answer: Text, takes_blanks: Bool }
+pub data Signpost { answer: Answer, takes_blanks: Bool }
 
 pub fn signpost(dig: Dig, piece: Piece) -> Signpost? {
   turn = try piece.route.last()
   answer = answers(dig, piece, turn.question.column)
-    else return Signpost { answer: "blank", takes_blanks: false }
+    else return Signpost { answer: Answer { choices: ["blank"] }, takes_blanks: false }
   Signpost { answer, takes_blanks: turn.takes_blanks() }
 }
 
@@ -65,7 +89,7 @@ fn condition(dig: Dig, piece: Piece, column: Int, new_row: Row?) -> Text {
   has_blanks = dig.slab.rows.any(row => row.answer(column) is none)
     or dig.held_back.any(row => row.answer(column) is none)
     or (new_row is some(row) and row.answer(column) is none)
-  "{name}: {said}" + if takes_blanks and has_blanks { " (or blank)" } else { "" }
+  "{name}: {said.in_full()}" + if takes_blanks and has_blanks { " (or blank)" } else { "" }
 }
 
 // There's one condition for each column that was asked about on the way to the piece.

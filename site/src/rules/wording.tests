@@ -44,6 +44,12 @@ test "a side that takes a held-back row's new name isn't labeled with only the o
   expect said(table, [(0, :among(0b11000), false)]) == ["Rock: not shale or slate"]
 }
 
+test "an answer counts the names that it leaves out, and keeps its not" {
+  answer = Answer { choices: ["ash", "mud", "tar"], says_not: true }
+  expect List.filled_by(4, shown => answer.naming(shown))
+    == ["not any of 3 names", "not ash or 2 more", "not ash, mud or 1 more", "not ash, mud or tar"]
+}
+
 test "a percentage is rounded, but never to all or nothing" {
   expect percent(Tally { successes: 2, failures: 1 }) == "67%"
   expect percent(Tally { successes: 999, failures: 1 }) == "99%"

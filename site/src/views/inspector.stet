@@ -112,7 +112,7 @@ view Side(piece: Piece, tally: Tally) {
   signpost = wording.signpost(work.dig, piece) else return
 
   <span class="answer">
-    {signpost.answer} if signpost.takes_blanks { <i>" or blank"</i> }
+    {signpost.answer.in_full()} if signpost.takes_blanks { <i>" or blank"</i> }
   </span>
   <span class="outcome">"{percent(tally)} of {tally.total().with_commas()}"</span>
 }
