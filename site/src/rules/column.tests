@@ -87,3 +87,29 @@ test "one amount that can't be thousands shows a column's decimal mark" (
   made = Column("Test", cells)
   for at, cell in cells { expect made.amount_of(cell) == F64(units[at]) / F64(one) }
 }
+
+table Shape | cell: Str {
+  whole     | "-7"
+  decimal   | "-0.2"
+  comma     | "-1.250,5"
+  thousands | "-1,250.5"
+  price     | "-$3"
+  exponent  | "1e-2"
+  positive  | "4"
+  date      | "2026-05-31"
+  name      | "A-"
+  dash      | "-"
+}
+
+test "a column reads the same, whichever of its minus signs are typeset" (
+  shapes: List<(Shape, Bool)>,
+) {
+  plain = shapes.map(((shape, _)) => Text(shape.cell))
+  typeset =
+    shapes.map(((shape, is_typeset)) => shape.cell.replace("-", if is_typeset { "−" } else { "-" }))
+  (expected, made) = (Column("Test", plain), Column("Test", typeset))
+  expect made.values() == expected.values()
+  for shape in Shape.all {
+    expect made.code(shape.cell.replace("-", "−")) == expected.code(shape.cell)
+  }
+}
