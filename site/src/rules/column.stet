@@ -1,7 +1,7 @@
 // Works out what a column holds, and turns its cells into codes.
 import time
 import ./question { Code, Test, Values }
-import ./sheet { spelling }
+import ./sheet
 
 pub type Kind = numbers | comma_numbers | dates | times | names
 
@@ -169,9 +169,15 @@ pub proof fn codes_keep_the_order_of_amounts(column: Column, a: Str, b: Str) {
 
 pub fn Column.amount_of(self, cell: Str) -> F64? { amount(cell, @kind) }
 
-fn amount(cell: Str, kind: Kind) -> F64? {
+// An outcome doesn't go by this, since a table that was saved may have + and − for its yes and no.
+fn spelling(cell: Str) -> Text? { sheet.spelling(with_plain_minus(cell)) }
+
+fn with_plain_minus(cell: Str) -> Text { cell.replace("−", "-") }
+
+fn amount(written: Str, kind: Kind) -> F64? {
   claim if result is some(value) { not value.is_nan() }
 
+  cell = with_plain_minus(written)
   match kind {
     :numbers => number(cell, thousands: ",", point: ".")
     :comma_numbers => number(cell, thousands: ".", point: ",")

@@ -31,3 +31,13 @@ test "the outcome and the ignored columns are never asked about" {
   expect dig.slab.columns == [:ignored, :ignored]
   expect dig.slab.after([Strike { place: "" }]).pieces.size == 1
 }
+
+test "a typeset minus can still be the outcome's no" {
+  var table = depths()
+  for edit cells in table.rows {
+    cells[1] = if cells[1] == "yes" { "+" } else { "−" }
+  }
+
+  expect Dig(table, Setup { ..usual, success: "−" }).slab.rows.count(row => row.outcome == true)
+    == 15
+}
