@@ -14,3 +14,34 @@ test "a tide with a typeset minus is below zero" {
     "0 of 27", "Tide: over −0.1", "Held back: 0%, 0 of 9",
   ]
 }
+
+// The layers of 40 rows in order, of which the last 20 are finds.
+fn halves(heading: Str, limit: Str) -> List<Text> {
+  [
+    "15 of 15", "{heading}: after {limit}", "Held back: 100%, 5 of 5",
+    "0 of 15", "{heading}: up to {limit}", "Held back: 0%, 0 of 5",
+  ]
+}
+
+// Quarter hours from 7:45.
+fn start_at(index: Int, has_seconds: Bool) -> Text {
+  (hour, minutes) = ((index + 31) / 4, ((index + 31) % 4 * 15).zero_pad(2))
+  if has_seconds { return "{hour}:{minutes}:00" }
+  "{(hour - 1) % 12 + 1}:{minutes} {if hour < 12 { "am" } else { "pm" }}"
+}
+
+test "times crack at a limit, with seconds or with am and pm" {
+  set_time_limit(120s)
+  tab = quiet_tab()
+  has_seconds = each(false, true)
+  paste_table(tab, log_of("Start", 40, i => start_at(i, has_seconds), i => i >= 20))
+  expect poured_layers(tab) == halves("Start", if has_seconds { "12:30:00" } else { "12:30 pm" })
+
+  tab.click("Forecast")
+  for (typed, count) in [
+    ("12:30:01", "15 of 15"), ("12:30PM", "0 of 15"), ("12:40 am", "0 of 15"),
+  ] {
+    tab.type("Start", typed)
+    expect tab.is_visible("{count} rows like it were successes.")
+  }
+}
