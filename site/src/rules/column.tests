@@ -113,3 +113,40 @@ test "a column reads the same, whichever of its minus signs are typeset" (
     expect made.code(shape.cell.replace("-", "−")) == expected.code(shape.cell)
   }
 }
+
+type Hour = Int where 0 <= it <= 23
+type Sixtieth = Int where 0 <= it <= 59
+type Ending = bare | spaced | joined | capitals | narrow_space
+data Time { hour: Hour, minute: Sixtieth, second: Sixtieth?, ending: Ending }
+
+fn Time.written(self) -> Text {
+  rest = ":{@minute.zero_pad(2)}"
+    + if @second is some(second) { ":{second.zero_pad(2)}" } else { "" }
+  face = "{[12, 1, 2, 3, 4, 5, 6, 7, 8, 9, 10, 11][@hour % 12]}{rest}"
+  half = if @hour < 12 { "am" } else { "pm" }
+  match @ending {
+    :bare => "{@hour}{rest}"
+    :spaced => "{face} {half}"
+    :joined => "{face}{half}"
+    :capitals => "{face} {half.upper_ascii()}"
+    :narrow_space => "{face}\u{202f}{half}"
+  }
+}
+
+fn Time.order(self) -> (Int, Int, Int) { (@hour, @minute, @second else 0) }
+
+test "however the times of one column are written, their codes follow the day" (times: List<Time>) {
+  made = Column("Test", times.map(it => it.written()))
+  for one in times {
+    earlier = Set.of(times.map(it => it.order()).filter(other => other < one.order()))
+    expect made.kind == :times and made.code(one.written()) == earlier.size
+  }
+}
+
+test "the day starts at 12 am, and only the hours from 1 to 12 take an am or a pm" {
+  made = column("12:10 pm|1:00 am|0:11|12:10 am|0:09:59|11:59 pm")
+  expect made.labels == ["0:09:59", "12:10 am", "0:11", "1:00 am", "12:10 pm", "11:59 pm"]
+  for cell in ["0:30 am", "13:00 pm", "7 pm", "7:50 m", "7:50:", "7:50:00:00", "7:50 am pm"] {
+    expect made.code(cell) is none
+  }
+}
