@@ -12,7 +12,7 @@ It's written in Stet, whose pages are experimental. It has only been tried in Ch
 
 1. **Should a row stay held back when it moves?** The draw goes by position. So deleting a row, even a held-back one, or adding one above the others, draws the later rows afresh, and the cracks may move. A log that's kept newest first gets a new draw each time. The alternative needs a column that identifies each row.
 2. **Should a pour be final?** Today you can pour, change the cracks or the draw, and pour again until the verdict pleases you, which lets the held-back rows sway the slate through you. The page could mark such a verdict as a second look.
-3. **Should Setup let you say what a column holds?** Today `31/05/2026` and `7:50:00` are names, and `1.200` is less than 950 unless another cell shows that the point marks thousands.
+3. **Should Setup let you say what a column holds?** Today `31/05/2026` is a name, and `1.200` is less than 950 unless another cell shows that the point marks thousands.
 
 ## Using it
 
@@ -31,7 +31,7 @@ Your work is saved in the browser, and Undo takes back any change since the page
 
 | A column of | can be asked |
 |-|-|
-| numbers, dates (2026-05-31) or times (7:50) | whether it's at most some value |
+| numbers, dates (2026-05-31) or times (7:50, 7:50:00, 7:50 pm) | whether it's at most some value |
 | up to 12 names | whether it's in any group of them |
 | 13 to 60 names, with at least five answers a name on average | whether it's in any group of them |
 | any other names, such as ids | whether it's one particular name. Setup says "one at a time" |
@@ -62,6 +62,7 @@ All the rest is only tested: reading tables, the wording, the verdict, the layou
 - Cells are separated by tabs if the headings are, and otherwise by whichever of `;`, `,` and `|` the headings have most of, with a tie going to the first. Marks in quotes don't count, and those in brackets or before a space only count in a tie. If that guesses wrong, put the heading in quotes.
 - A cell in quotes can have several lines. But if two of its row's lines each have a cell for every heading, with no space after a separator, its quotes are taken for strays, such as ditto marks. They're dropped, and each line is a row.
 - A cell is blank if it's empty, or says ?, -, NA, N/A, NaN, null or unknown. A column is numbers if nine in ten of its answers are, and a word among them counts as blank. Capitals don't matter.
+- A time may have seconds, which count. With an hour from 1 to 12 it may end in am or pm, with or without a space, and 12:10 am is just after midnight.
 - A typeset minus (−) is a minus, so on its own it's blank too. Only the outcome keeps it as it's written, so that a table with + and − for its yes and no still works.
 - Ties go to the earlier column and the simpler question. If a piece has no blanks, they're sent to its larger side. Every crack labels a side for them, even where an earlier crack has already taken them away.
 - A signpost that can't fit its names gives the first few and counts the rest, as in "not P02, P04 or 18 more". A name that's alone and too long is cut short. Layers and Piece give every name.

@@ -1,5 +1,6 @@
 // Works out what a column holds, and turns its cells into codes.
 import time
+import unicode
 import ./question { Code, Test, Values }
 import ./sheet
 
@@ -185,12 +186,22 @@ fn amount(written: Str, kind: Kind) -> F64? {
       date = try time.Date.parse(cell)
       F64(date.year * 10_000 + Int(date.month) * 100 + date.day)
     }
-    :times => {
-      (hours, minutes) = cell.cut(':')
-      F64(try hours.parse_digits(10)) * 60.0 + F64(try (try minutes).parse_digits(10))
-    }
+    :times => seconds_since_midnight(cell)
     :names => none
   }
+}
+
+fn seconds_since_midnight(cell: Str) -> F64? {
+  (hours, some(after)) = cell.cut(':') else return none
+  var hour = try hours.parse_digits(10), rest = after.lower_ascii()
+  if (rest.strip_suffix("am") else rest.strip_suffix("pm")) is some(digits) {
+    if not 1 <= hour <= 12 { return none }
+    hour = hour % 12 + if rest.ends_with("pm") { 12 } else { 0 }
+    rest = Text(unicode.trim(digits))
+  }
+
+  (minutes, seconds) = rest.cut(':')
+  (F64(hour) * 60.0 + F64(try minutes.parse_digits(10))) * 60.0 + F64(try (seconds else "0").parse_digits(10))
 }
 
 fn number(cell: Str, thousands: Str, point: Str) -> F64? {
