@@ -1,6 +1,6 @@
 // Amounts, times and dates, in the ways that people write them.
 import test_tabs
-import ./driving { log_of, paste_table, poured_layers, quiet_tab }
+import ./driving { column_notes, log_of, paste_table, poured_layers, quiet_tab }
 
 with test_tabs
 
@@ -44,4 +44,26 @@ test "times crack at a limit, with seconds or with am and pm" {
     tab.type("Start", typed)
     expect tab.is_visible("{count} rows like it were successes.")
   }
+}
+
+// Day by day from the 12th of May.
+fn date_at(index: Int, is_day_first: Bool) -> Text {
+  (day, month) = if index < 20 { (index + 12, 5) } else { (index - 19, 6) }
+  if is_day_first { "{day.zero_pad(2)}/0{month}/2026" } else { "{month}/{day}/2026" }
+}
+
+test "dates with slashes crack at a limit, and Setup and Forecast go by their order" {
+  set_time_limit(120s)
+  tab = quiet_tab()
+  (is_day_first, limit, note, forecast) = each(
+    (true, "31/05/2026", "12/05/2026 to 20/06/2026, day first", "15 of 15"),
+    (false, "5/31/2026", "5/12/2026 to 6/20/2026, month first", "0 of 15"),
+  )
+
+  paste_table(tab, log_of("Date", 40, i => date_at(i, is_day_first), i => i >= 20))
+  expect poured_layers(tab) == halves("Date", limit)
+  expect column_notes(tab) == [note]
+  tab.click("Forecast")
+  tab.type("Date", "1/7/2026")
+  expect tab.is_visible("{forecast} rows like it were successes.")
 }
