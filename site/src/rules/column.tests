@@ -150,3 +150,56 @@ test "the day starts at 12 am, and only the hours from 1 to 12 take an am or a p
     expect made.code(cell) is none
   }
 }
+
+type Day = Int where 1 <= it <= 28
+type Month = Int where 1 <= it <= 12
+type Year = Int where 2025 <= it <= 2027
+type Form = dashes | short | padded
+data Entry { year: Year, month: Month, day: Day, form: Form }
+
+fn Entry.written(self, is_day_first: Bool) -> Text {
+  (first, second) = if is_day_first { (Int(@day), Int(@month)) } else { (Int(@month), Int(@day)) }
+  match @form {
+    :dashes => "{@year}-{@month.zero_pad(2)}-{@day.zero_pad(2)}"
+    :short => "{first}/{second}/{@year}"
+    :padded => "{first.zero_pad(2)}/{second.zero_pad(2)}/{@year}"
+  }
+}
+
+// Dates that were written month first are taken for day first, unless one of them can't be.
+fn Entry.order(self, is_misread: Bool) -> (Int, Int, Int) {
+  if is_misread and @form != :dashes { (@year, @day, @month) } else { (@year, @month, @day) }
+}
+
+test "dates keep their order, and the day comes first unless they show otherwise" (
+  entries: List<Entry>,
+  is_day_first: Bool,
+) {
+  made = Column("Test", entries.map(it => it.written(is_day_first)))
+  is_misread = not is_day_first and entries.all(it => it.form == :dashes or it.day <= 12)
+  orders = entries.map(it => it.order(is_misread))
+  for at, entry in entries {
+    earlier = Set.of(orders.filter(other => other < orders[at]))
+    expect made.kind != :names and made.code(entry.written(is_day_first)) == earlier.size
+  }
+}
+
+test "the order that makes more real dates wins, and a tie goes to the day" {
+  either = "1/2/2026|".repeat(9) + "2/1/2026|".repeat(9)
+  expect column(either + "13/1/2026|1/13/2026").labels == ["2/1/2026", "13/1/2026", "1/2/2026"]
+  expect column(either + "13/1/2026|1/13/2026|1/14/2026").labels
+    == ["1/2/2026", "1/13/2026", "1/14/2026", "2/1/2026"]
+  expect column(either + "2/30/2026").labels == ["2/1/2026", "1/2/2026"]
+  expect column("13/1/2026|1/13/2026").kind == :names
+}
+
+test "a date with slashes is a real one, with a year of four digits" {
+  made = column("2026-05-31")
+  expect made.code("31/5/2026") == 0 and made.code("29/2/2028") == 1
+  for cell in [
+    "29/2/2026", "31/5/26", "031/5/2026", "1/005/2026", "1/5/02026", "2026/05/31", "1/5",
+    "1/5/2026/1", "+1/5/2026",
+  ] {
+    expect made.code(cell) is none
+  }
+}
