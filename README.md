@@ -12,7 +12,6 @@ It's written in Stet, whose pages are experimental. It has only been tried in Ch
 
 1. **Should a row stay held back when it moves?** The draw goes by position. So deleting a row, even a held-back one, or adding one above the others, draws the later rows afresh, and the cracks may move. A log that's kept newest first gets a new draw each time. The alternative needs a column that identifies each row.
 2. **Should a pour be final?** Today you can pour, change the cracks or the draw, and pour again until the verdict pleases you, which lets the held-back rows sway the slate through you. The page could mark such a verdict as a second look.
-3. **Should Setup let you say what a column holds?** Today `31/05/2026` is a name, and `1.200` is less than 950 unless another cell shows that the point marks thousands.
 
 ## Using it
 
@@ -31,7 +30,7 @@ Your work is saved in the browser, and Undo takes back any change since the page
 
 | A column of | can be asked |
 |-|-|
-| numbers, dates (2026-05-31) or times (7:50, 7:50:00, 7:50 pm) | whether it's at most some value |
+| numbers, dates (2026-05-31, 31/05/2026) or times (7:50, 7:50:00, 7:50 pm) | whether it's at most some value |
 | up to 12 names | whether it's in any group of them |
 | 13 to 60 names, with at least five answers a name on average | whether it's in any group of them |
 | any other names, such as ids | whether it's one particular name. Setup says "one at a time" |
@@ -39,11 +38,11 @@ Your work is saved in the browser, and Undo takes back any change since the page
 
 Whether names are grouped is decided once for the whole slab, by its own rows, without their blanks. That's proved too. A name that the slab lacks takes the side that says "not".
 
-The questions are asked of codes that stand for the cells. It's proved that the outcome and the unticked columns are never asked about, and that every other column is open to the search, with every answer that the slab gives in it. It's also proved that codes keep the order of their amounts, that a new amount falls on the proper side of each limit, and that each name in the slab has a code to itself. Reading the cells is only tested: which are blank, which are successes, what kind a column is, and what amount a cell stands for. So is which names a group has.
+The questions are asked of codes that stand for the cells. It's proved that the outcome and the unticked columns are never asked about, and that every other column is open to the search, with every answer that the slab gives in it. It's also proved that codes keep the order of their amounts, that a new amount falls on the proper side of each limit, and that each name in the slab has a code to itself. It's proved that dates are read month first just if more of the slab's are real that way. The rest of reading the cells is only tested: which are blank, which are successes, which are real dates, what kind a column is, and what amount a cell stands for. So is which names a group has.
 
 **The slate has the cracks that you struck, and no others.** Your strikes are saved, and the slate is made again from them. It's proved that this keeps the slab's rows and smallest piece, and that each crack was struck, by the column that was named if there was one. It's also proved that a struck piece only stays whole if it's pure, no question leaves both sides large enough, there are 64 fragments, or it only broke off at a later strike. Which strikes a tap, a mend or **Crack all mixed** saves is only tested, and so is that they make the same cracks again.
 
-**Held-back rows never influence where the slate breaks.** It's proved that if two tables differ only in the sieve, by what its rows say or by more of them at the end, the same setup and the same taps give the same cracks, and the usual smallest piece is the same. That covers deciding which columns are numbers, which values to ask about, and whether names are grouped. It's also proved that two tables of one size which differ only in the rows that are drawn are taken or refused alike, that they get the same outcome, success and setup, and that Setup has the same choices for both. It's only tested that a table with an outcome is taken, that the suggestion is sensible, and that the draw holds back the share that you chose.
+**Held-back rows never influence where the slate breaks.** It's proved that if two tables differ only in the sieve, by what its rows say or by more of them at the end, the same setup and the same taps give the same cracks, and the usual smallest piece is the same. That covers deciding how each column's cells are read, which values to ask about, and whether names are grouped. It's also proved that two tables of one size which differ only in the rows that are drawn are taken or refused alike, that they get the same outcome, success and setup, and that Setup has the same choices for both. It's only tested that a table with an outcome is taken, that the suggestion is sensible, and that the draw holds back the share that you chose.
 
 Those proofs start from tables that have been read. It's only tested that a held-back row can't change how the others are read, by its marks, its quotes or its empty cells. One with too many cells, or a quote that's never closed, gets the table refused. A new table's suggested outcome goes by every row that the first draw leaves, including any that turn out to have no outcome.
 
@@ -62,8 +61,11 @@ All the rest is only tested: reading tables, the wording, the verdict, the layou
 - Cells are separated by tabs if the headings are, and otherwise by whichever of `;`, `,` and `|` the headings have most of, with a tie going to the first. Marks in quotes don't count, and those in brackets or before a space only count in a tie. If that guesses wrong, put the heading in quotes.
 - A cell in quotes can have several lines. But if two of its row's lines each have a cell for every heading, with no space after a separator, its quotes are taken for strays, such as ditto marks. They're dropped, and each line is a row.
 - A cell is blank if it's empty, or says ?, -, NA, N/A, NaN, null or unknown. A column is numbers if nine in ten of its answers are, and a word among them counts as blank. Capitals don't matter.
+- A date may have slashes, with a day and a month of one or two digits, and then a year of four. The day comes first throughout a column, unless more of the slab's answers there are real dates with the month first. Setup says which, if the slab has such a date there. They may be mixed with ones like 2026-05-31.
 - A time may have seconds, which count. With an hour from 1 to 12 it may end in am or pm, with or without a space, and 12:10 am is just after midnight.
 - A typeset minus (−) is a minus, so on its own it's blank too. Only the outcome keeps it as it's written, so that a table with + and − for its yes and no still works.
+- `1.200` is read as 1.2, and so as less than 950, unless other cells show that the column's points mark thousands. Setup has no choice of how a column is read.
+- Held-back rows and Forecast are read as the slab's column is, and a limit is shown as it was written.
 - Ties go to the earlier column and the simpler question. If a piece has no blanks, they're sent to its larger side. Every crack labels a side for them, even where an earlier crack has already taken them away.
 - A signpost that can't fit its names gives the first few and counts the rest, as in "not P02, P04 or 18 more". A name that's alone and too long is cut short. Layers and Piece give every name.
 - A piece is nearly pure when its rarer outcome is at most a tenth of it, and at most a third of what the slab's rarer outcome is of the slab. **Crack all mixed** leaves such a piece alone, but a tap still cracks it.

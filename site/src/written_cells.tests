@@ -55,9 +55,11 @@ fn date_at(index: Int, is_day_first: Bool) -> Text {
 test "dates with slashes crack at a limit, and Setup and Forecast go by their order" {
   set_time_limit(120s)
   tab = quiet_tab()
+
+  // The last day is held back, so Setup's range stops short of it.
   (is_day_first, limit, note, forecast) = each(
-    (true, "31/05/2026", "12/05/2026 to 20/06/2026, day first", "15 of 15"),
-    (false, "5/31/2026", "5/12/2026 to 6/20/2026, month first", "0 of 15"),
+    (true, "31/05/2026", "12/05/2026 to 19/06/2026, day first", "15 of 15"),
+    (false, "5/31/2026", "5/12/2026 to 6/19/2026, month first", "0 of 15"),
   )
 
   paste_table(tab, log_of("Date", 40, i => date_at(i, is_day_first), i => i >= 20))

@@ -4,14 +4,16 @@ import unicode
 import ./question { Code, Test, Values }
 import ./sheet
 
-pub type Kind = numbers | comma_numbers | dates | times | names
+// A tie goes to the earlier kind. The two kinds of date only differ where a date has slashes.
+pub type Kind = numbers | comma_numbers | day_first_dates | month_first_dates | times | names
 
 // `labels` has each value as it was written, in the order of their codes. `answers` is how many
-// cells have a name.
+// cells have a name, and `has_slashes` is whether some cell is a date with slashes.
 pub type Column {
   pub readonly name: Text,
   pub readonly kind: Kind,
   pub readonly labels: List<Text>,
+  pub readonly has_slashes: Bool = false,
   answers: Size = 0,
   amounts: List<F64> = [],
   codes: Map<Text, Code> = Map(),
@@ -39,8 +41,15 @@ pub fn Column.new(name: Str, cells: [Text]) -> Column {
   // Each answer has a label, so that it can be asked about, and each label is one of the answers.
   claim every cell in cells { result.is_blank(cell) or result.has_label_for(cell) }
   claim every label in result.labels { cells.has(label) }
-  claim if result.values() is :named(_, answers) {
-    answers == cells.count(cell => spelling(cell) is not none)
+  claim if result.values() is :named(_, count) {
+    count == cells.count(cell => spelling(cell) is not none)
+  }
+
+  // Dates are read month first just if more of them are real that way.
+  spec answers = cells.filter(cell => spelling(cell) is not none)
+  claim if result.kind is :day_first_dates | :month_first_dates {
+    (result.kind == :month_first_dates)
+      == (readable(answers, :month_first_dates) > readable(answers, :day_first_dates))
   }
 
   filled = cells.filter(cell => spelling(cell) is not none)
@@ -48,6 +57,10 @@ pub fn Column.new(name: Str, cells: [Text]) -> Column {
   if kind == :names { return named(name, filled) }
 
   measured(name, kind, filled)
+}
+
+spec fn readable(cells: [Text], kind: Kind) -> Int {
+  cells.count(cell => amount(cell, kind) is not none)
 }
 
 fn measured(name: Str, kind: Kind, cells: [Text]) -> Column {
@@ -79,7 +92,8 @@ fn measured(name: Str, kind: Kind, cells: [Text]) -> Column {
     labels.push(label)
   }
 
-  Column { name, kind, labels, amounts }
+  has_slashes = found.any(pair => pair.1.has('/'))
+  Column { name, kind, labels, has_slashes, amounts }
 }
 
 fn named(name: Str, cells: [Text]) -> Column {
@@ -104,8 +118,21 @@ fn named(name: Str, cells: [Text]) -> Column {
 
 // A few stray words, such as "forgot", don't stop a column from being numbers.
 fn kind_of(cells: [Text]) -> Kind {
+  claim result == :names or every other: Kind {
+    readable(cells, other) <= readable(cells, result)
+      and (Int(other) >= Int(result) or readable(cells, other) < readable(cells, result))
+  }
+
   var best = Kind.names, most = 0
-  for kind in Kind.all {
+  for at, kind in Kind.all {
+    invariant most == readable(cells, best) and (best == :names or Int(best) < at)
+    invariant every other: Kind {
+      if Int(other) < at {
+        readable(cells, other) <= most
+          and (best == :names or Int(other) >= Int(best) or readable(cells, other) < most)
+      }
+    }
+
     count = cells.count(cell => amount(cell, kind) is not none)
     if count > most { (best, most) = (kind, count) }
     if count == cells.size { break }
@@ -182,13 +209,21 @@ fn amount(written: Str, kind: Kind) -> F64? {
   match kind {
     :numbers => number(cell, thousands: ",", point: ".")
     :comma_numbers => number(cell, thousands: ".", point: ",")
-    :dates => {
-      date = try time.Date.parse(cell)
+    :day_first_dates | :month_first_dates => {
+      date =
+        try (time.Date.parse(cell) else slashed_date(cell, is_day_first: kind == :day_first_dates))
       F64(date.year * 10_000 + Int(date.month) * 100 + date.day)
     }
     :times => seconds_since_midnight(cell)
     :names => none
   }
+}
+
+fn slashed_date(cell: Str, is_day_first: Bool) -> time.Date? {
+  [first, second, year] = cell.split('/').list() else return none
+  if first.size > 2 or second.size > 2 or year.size != 4 { return none }
+  (day, month) = if is_day_first { (first, second) } else { (second, first) }
+  time.Date.of(try year.parse_digits(10), try month.parse_digits(10), try day.parse_digits(10))
 }
 
 fn seconds_since_midnight(cell: Str) -> F64? {
@@ -201,7 +236,8 @@ fn seconds_since_midnight(cell: Str) -> F64? {
   }
 
   (minutes, seconds) = rest.cut(':')
-  (F64(hour) * 60.0 + F64(try minutes.parse_digits(10))) * 60.0 + F64(try (seconds else "0").parse_digits(10))
+  (F64(hour) * 60.0 + F64(try minutes.parse_digits(10))) * 60.0
+    + F64(try (seconds else "0").parse_digits(10))
 }
 
 fn number(cell: Str, thousands: Str, point: Str) -> F64? {

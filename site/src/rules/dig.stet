@@ -1,5 +1,5 @@
 // Sets some rows aside, and makes a slab of the rest.
-import ./column { Column }
+import ./column { Column, Kind }
 import ./question { Row, Values }
 import ./setup { Setup, have_the_same_slab }
 import ./sheet { Sheet }
@@ -78,17 +78,22 @@ pub proof fn no_crack_is_off_limits(sheet: Sheet, setup: Setup, strikes: [Strike
   }
 }
 
-// However many rows are in the sieve, and whatever they say, the same questions can be asked, and
-// the same strikes break the slate in the same places.
+// However many rows are in the sieve, and whatever they say, each column is read the same way,
+// the same questions can be asked, and the same strikes break the slate in the same places.
 pub fn held_back_rows_never_matter(a: Sheet, b: Sheet, setup: Setup, strikes: [Strike]) -> Bool {
   proved require a.names == b.names and have_the_same_slab(a.rows, b.rows, setup)
   claim result
 
   proof same_entries(a.rows, b.rows, setup)
   (first, second) = (Dig(a, setup), Dig(b, setup))
-  first.columns.map(column => column.labels) == second.columns.map(column => column.labels)
+  first.columns.map(reading) == second.columns.map(reading)
     and first.slab.columns == second.slab.columns
     and first.slab.after(strikes).pieces == second.slab.after(strikes).pieces
+}
+
+// A column's kind is all that decides what amount a cell stands for.
+fn reading(column: Column) -> (Kind, Bool, List<Text>) {
+  (column.kind, column.has_slashes, column.labels)
 }
 
 // The rows that make the slab, and then the others.

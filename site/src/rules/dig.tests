@@ -26,6 +26,16 @@ test "words in the held-back rows don't turn a column of numbers into names" {
   expect Dig(table, usual).slab.columns[0] == :ordered(30)
 }
 
+test "dates in the held-back rows are read as the slab's are, even if they'd be real month first" {
+  var table = depths()
+  for index, edit cells in table.rows {
+    cells[0] = if usual.holds_back(index) { "5/31/2026" } else { "{index % 12 + 1}/5/2026" }
+  }
+
+  dig = Dig(table, usual)
+  expect dig.columns[0].kind == :day_first_dates and dig.held_back.all(row => row.answer(0) is none)
+}
+
 test "the outcome and the ignored columns are never asked about" {
   dig = Dig(depths(), Setup { ..usual, ignored: [0] })
   expect dig.slab.columns == [:ignored, :ignored]

@@ -47,7 +47,12 @@ fn answers(dig: Dig, piece: Piece, column: Int) -> Answer? {
 fn range_of(column: Column, codes: [Code]) -> Text {
   var parts = List<Text>()
   if codes[0] > 0 {
-    word = if column.kind is :dates | :times { "after" } else { "over" }
+    word = if column.kind is :day_first_dates | :month_first_dates | :times {
+      "after"
+    } else {
+      "over"
+    }
+
     parts.push("{word} {column.labels[codes[0] - 1]}")
   }
 
@@ -120,7 +125,12 @@ pub fn contents(column: Column) -> Text {
 
 // What a column holds, and anything that the page has decided about it.
 pub fn description(column: Column) -> Text {
-  contents(column) + if column.values().is_one_at_a_time() { ", one at a time" } else { "" }
+  contents(column) + match column.kind {
+    :names if column.values().is_one_at_a_time() => ", one at a time"
+    :day_first_dates if column.has_slashes => ", day first"
+    :month_first_dates => ", month first"
+    else => ""
+  }
 }
 
 // A heading that's a question already doesn't get a second mark.

@@ -57,6 +57,12 @@ test "a percentage is rounded, but never to all or nothing" {
   expect percent(Tally { successes: 4 }) == "100%" and percent(Tally {}) == "0%"
 }
 
+test "only a column that has a date with slashes says which comes first" {
+  expect description(Column("Date", ["2026-05-31", "2026-06-01"])) == "2026-05-31 to 2026-06-01"
+  expect description(Column("Date", ["2026-05-31", "31/5/2026", "2026-06-01"]))
+    == "2026-05-31 to 2026-06-01, day first"
+}
+
 test "a heading is asked with one question mark" {
   expect as_question(Column(each("Storm", "Storm?"), [])) == "Storm?"
 }
