@@ -1,6 +1,6 @@
 import json
-import test_tabs { BrowserTab, css, wait }
-import ./driving { quiet_tab }
+import test_tabs { BrowserTab, css, role, wait }
+import ./driving { paste_field, paste_table, quiet_tab }
 import ./plan { Progress }
 import ./rules/dig { Dig }
 import ./rules/setup { Goal }
@@ -124,4 +124,24 @@ test "any part of the notebook can be in use when another tab brings a smaller t
   show(tab, plan_of(own_id, small, Progress {}))
   expect tab.texts(css(".legend span"))[0] == "Won: yes"
   expect tab.count(css("tbody tr")) == if part == "Show the rows" { 6 } else { 0 }
+}
+
+fn notice(reason: Str) -> Text {
+  "Your table couldn't be read, so this is a sample. {reason} Its text is still under Your own table."
+}
+
+test "the page says why a saved table can't be read, until it's mended" {
+  set_time_limit(120s)
+  tab = quiet_tab()
+  text = "Wind;gusts,Found\n" + "1;6;10,no\n2;9;14,yes\n".repeat(20)
+  show(tab, Plan { table: own_id, own: OwnTable { name: "Winds", text } })
+  tab.reload()
+  expect tab.is_visible("Found a fossil: yes")
+  expect tab.texts(role(:alert)) == [notice("Row 1 has more cells than there are headings.")]
+
+  tab.click("Your own table")
+  expect tab.value(paste_field) == text
+  tab.click("Close")
+  paste_table(tab, text.replace("Wind;gusts", `"Wind;gusts"`))
+  expect tab.is_visible("Found: yes") and tab.count(role(:alert)) == 0
 }
