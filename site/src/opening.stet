@@ -6,8 +6,9 @@ import ./rules/sheet { Sheet }
 import ./rules/slate { Strike }
 import ./samples { Sample }
 
-// `sample` is none for the person's own table.
-pub data Opening { sample: Sample?, sheet: Sheet, setup: Setup }
+// `sample` is none for the person's own table. If a sample is standing in for that, `trouble` says
+// why.
+pub data Opening { sample: Sample?, sheet: Sheet, setup: Setup, trouble: Text? = none }
 
 pub fn read_own(own: OwnTable?) -> Sheet? { plans.readable_sheet((try own).text) }
 
@@ -57,5 +58,11 @@ pub proof fn the_page_opens_what_is_claimed(plan: Plan) {
         and plan.progress_of(sample.name).setup_for(opening.sheet) == opening.setup
         and opening.strikes_in(plan) == plan.progress_of(sample.name).strikes
     }
+  }
+
+  // There's a reason to give just if the person asked for their table, and got a sample.
+  claim if Opening(without_strikes(plan), read_own(plan.own)) returns opening {
+    (opening.trouble is not none)
+      == (plan.table == own_id and plan.own is not none and opening.sample is not none)
   }
 }

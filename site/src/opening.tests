@@ -145,3 +145,23 @@ test "the page says why a saved table can't be read, until it's mended" {
   paste_table(tab, text.replace("Wind;gusts", `"Wind;gusts"`))
   expect tab.is_visible("Found: yes") and tab.count(role(:alert)) == 0
 }
+
+test "each way that a saved table can fail has its reason, which shows while that table is chosen" {
+  set_time_limit(120s)
+  tab = quiet_tab()
+  for (text, reason) in [
+    (Text(""), "There's nothing in that table."),
+    (Text("a"), "A table needs 2 to 60 columns, and this has 1."),
+    (Text("a,b\n1,yes"), "A table needs 8 to 10,000 rows under its headings, and this has 1."),
+    ("a,b\n" + "1,yes\n".repeat(8), "It has no yes-or-no column."),
+  ] {
+    show(tab, plan_of("loaves", OwnTable { name: "Broken", text }, Progress {}))
+    expect tab.count(role(:alert)) == 0
+    tab.type("Table", "Broken")
+    expect tab.texts(role(:alert)) == [notice(reason)]
+    tab.click("Mend all")
+    expect tab.texts(role(:alert)) == [notice(reason)]
+    tab.type("Table", "Lucky socks")
+    expect tab.count(role(:alert)) == 0
+  }
+}
