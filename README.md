@@ -20,6 +20,8 @@ It's written in Stet, whose pages are experimental. It has only been tried in Ch
 - **Layers** lists the fragments from richest to poorest. **Piece** shows each column's best question, and lets you crack by another, mend a crack or read the rows. Tap a crack or a caption to open it there. **Forecast** follows a new row down the cracks. **Setup** has the outcome, the smallest piece, the held-back share and the columns to ask about.
 - **Your own table** takes a CSV file, or cells pasted from a spreadsheet. It stays in the browser, and keeps its cracks if you add rows. There's room for one, so the page asks before a file or an older draft takes away any of your rows. The three samples are made up, and one of them is pure chance.
 
+If your saved table can no longer be read, the fossil sample stands in. The page says so and gives the reason, and the text is still under **Your own table**.
+
 Your work is saved in the browser, and Undo takes back any change since the page was opened. Rows that you've typed are only saved once you make the slab, and until then the browser asks before you leave, though a phone may not.
 
 ## The rules that it keeps
@@ -48,7 +50,7 @@ Those proofs start from tables that have been read. It's only tested that a held
 
 **While your table keeps its headings, only you change its outcome and its success.** It's proved that a table with the same headings as the last is never refused for want of an outcome, and keeps the outcome and the success that it had, whether they were suggested or chosen. It keeps its strikes and the rest of its setup too, except that the smallest piece follows its slab's size until Setup is touched. A table with other headings starts whole, a refusal changes nothing, and neither touches your work on the samples. It's also proved that the outcome and the success are among Setup's choices. That Setup shows them, and that they outlast a new draw and a reload, is only tested.
 
-The steps by which the page opens your saved work are proved to give the table, the setup and the strikes that those proofs are about. That the page takes those steps, in a few lines of work.stet, is only tested.
+The steps by which the page opens your saved work are proved to give the table, the setup and the strikes that those proofs are about, and to give a reason whenever a sample stands in for your table. The reason's words are only tested. That the page takes those steps, in a few lines of work.stet, is only tested.
 
 All the rest is only tested: reading tables, the wording, the verdict, the layout, the controls, and that no button lies over the canvas. Page tests read back the notebook's figures, the canvas's words and some of its pixels. They don't read words that are on the move, zoomed in on, or cut short to fit. The proofs are about calls that return.
 

@@ -61,6 +61,8 @@ main {
   padding: 0.8rem 1.25rem 0;
 
   p { margin: 0 }
+  &:has(.alert) { flex-wrap: wrap }
+  .alert { width: 100%; margin-bottom: 0.4rem; overflow-wrap: anywhere }
   [role=status] { font: italic 1.15rem / 1.3 var(--font-heading) }
 }
 

@@ -2,7 +2,7 @@
 // ones leave out the strikes, so that a strike doesn't read the table again.
 import ./plan as plans { Makings, OwnTable, Plan, opened, own_id }
 import ./rules/setup { Setup }
-import ./rules/sheet { Sheet }
+import ./rules/sheet as sheets { Sheet }
 import ./rules/slate { Strike }
 import ./samples { Sample }
 
@@ -13,7 +13,7 @@ pub data Opening { sample: Sample?, sheet: Sheet, setup: Setup, trouble: Text? =
 pub fn read_own(own: OwnTable?) -> Sheet? { plans.readable_sheet((try own).text) }
 
 pub fn without_strikes(take plan: Plan) -> Plan {
-  claim result.table == old plan.table
+  claim result.table == old plan.table and result.own == old plan.own
   claim every id: Text {
     result.progress_of(id) == plans.Progress { ..(old plan).progress_of(id), strikes: [] }
   }
@@ -33,7 +33,14 @@ pub fn Opening.new(plan: Plan, own_sheet: Sheet?) -> Opening {
   sample = Sample.from_name(plan.table) else Sample.fossils
   sheet = plans.readable_sheet(sample.text()) else panic("every sample can be read")
   setup = plan.progress_of(sample.name).setup_for(sheet) else panic("every sample has an outcome")
-  Opening { sample, sheet, setup }
+  trouble = if plan.table == own_id { plan.own.map(own => trouble_with(own.text)) } else { none }
+  Opening { sample, sheet, setup, trouble }
+}
+
+// A table that didn't open either isn't a table, or has no outcome.
+fn trouble_with(text: Str) -> Text {
+  _ = sheets.parse(text) catch unusable { return unusable.reason }
+  "It has no yes-or-no column."
 }
 
 pub fn Opening.table_id(self) -> Text { @sample?.name else own_id }

@@ -22,6 +22,7 @@ live strikes = @opening.strikes_in(@saved.value)
 
 // It's none for the person's own table.
 pub live sample = @opening.sample
+pub live trouble = @opening.trouble
 pub live table_id = @opening.table_id()
 pub live sheet = @opening.sheet
 pub live setup = @opening.setup

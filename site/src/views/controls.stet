@@ -61,6 +61,12 @@ pub view Guide() {
   }
 
   <div class="guide">
+    if work.trouble is some(reason) {
+      <p class="alert warning" role="alert">
+        "Your table couldn't be read, so this is a sample. {reason} "
+        "Its text is still under Your own table."
+      </p>
+    }
     <p role="status">{@advice}</p>
     <p class="legend">
       <span>
