@@ -123,7 +123,9 @@ pub view Importer() {
         <h2>"Your own table"</h2>
         <p>
           "It needs a row of headings, and a column that says yes or no. Blanks are fine. "
-          "It stays in this browser, and you can come back here to add rows."
+          "It stays in this browser, and you can come back here to add rows. "
+          "Add them at the end, since inserting or deleting a row draws the later rows afresh, "
+          "and may change which are held back."
         </p>
         <div class="row">
           <uploads.FileButton

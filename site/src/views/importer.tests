@@ -33,6 +33,15 @@ test "rows that are added keep the cracks, but new headings start over" {
   expect tab.texts(css(".share small")) == ["9 of 9", "0 of 9"]
 }
 
+test "the form says where to add rows, and why" {
+  tab = quiet_tab()
+  tab.click("Your own table")
+  expect tab.has_text(
+    css(".importer"),
+    "Add them at the end, since inserting or deleting a row draws the later rows afresh",
+  )
+}
+
 test "a table that won't do is explained, and what was typed isn't lost" {
   tab = quiet_tab()
   paste_table(tab, "a,b\n1,yes\n")
