@@ -8,11 +8,6 @@ A web page that cracks a table along its most revealing questions. Each row is a
 
 It's written in Stet, whose pages are experimental. It has only been tried in Chromium.
 
-## Questions for the owner
-
-1. **Should a row stay held back when it moves?** The draw goes by position. So deleting a row, even a held-back one, or adding one above the others, draws the later rows afresh, and the cracks may move. A log that's kept newest first gets a new draw each time. The alternative needs a column that identifies each row.
-2. **Should a pour be final?** Today you can pour, change the cracks or the draw, and pour again until the verdict pleases you, which lets the held-back rows sway the slate through you. The page could mark such a verdict as a second look.
-
 ## Using it
 
 - **Tap a fragment** to crack it, or press **Crack all mixed**. Point at a fleck to read its row. Pinch, or use the buttons under the canvas, to zoom. Then drag to look around, or tab to the canvas and use the arrows.
@@ -56,7 +51,7 @@ All the rest is only tested: reading tables, the wording, the verdict, the layou
 
 ## What the brief left open
 
-- One row is drawn at random from each run of four, or of the number that you choose, so adding rows doesn't change which earlier ones are held back. A row with no outcome waits with them, even if all its cells are empty, and is poured but not scored.
+- One row is drawn at random from each run of four, or of the number that you choose, so adding rows doesn't change which earlier ones are held back. The draw goes by position, so inserting or deleting a row draws the later ones afresh, and **Your own table** says to add rows at the end. A row with no outcome waits with them, even if all its cells are empty, and is poured but not scored.
 - A column can become the outcome if the rows that aren't held back give it two to six different answers, and a new table with no such column is refused. The suggestion goes by the first draw, and Setup's choices by the present one. Once a column is the outcome it can have any number of answers, and Setup offers each as the success. Any other answer that isn't blank is a failure. If no row of the slab is a success, it stays whole.
 - Earlier versions didn't save a suggested outcome, so a table that they saved gets today's suggestion. If only its held-back rows offer an outcome, it still opens, with that one and a whole slab.
 - The smallest piece is a 24th of the slab's rows, and at least 2. It follows the slab's size until you change something in Setup, and then stays as it is, even in a new draw.
@@ -73,6 +68,7 @@ All the rest is only tested: reading tables, the wording, the verdict, the layou
 - A piece is nearly pure when its rarer outcome is at most a tenth of it, and at most a third of what the slab's rarer outcome is of the slab. **Crack all mixed** leaves such a piece alone, but a tap still cracks it.
 - When the setup or the rows change, the same places in the tree are cracked afresh, so an automatic crack is always the best for the present rows.
 - A fragment is rich if it has more than the slab's share of successes. The pattern holds if held-back rows succeed more often in rich fragments than in poor ones, by over two standard errors. It's weaker if that gap falls short of the slab's by over a third, and by over two standard errors. With under five held-back rows on either side, there's no verdict.
+- You may pour as often as you like. Every verdict says that changing the cracks or the draw after seeing it makes the next one less trustworthy.
 - A table can have 8 to 10,000 rows and up to 60 columns, and a slate up to 64 fragments. With 10,000 rows of 11 columns, the first few rounds of cracks took about half a second each, and with 60 columns about three seconds, during which the page doesn't respond. A browser saves only about 5 MB, and the page says so if a table doesn't fit.
 
 ## The code

@@ -1,5 +1,7 @@
 import test_tabs { css, open_tab, wait }
-import ./driving { display, is_gold, is_soft, outings, percent_found, quiet_tab }
+import ./driving {
+  display, is_gold, is_soft, log_of, outings, paste_table, percent_found, poured_layers, quiet_tab,
+}
 import ./picture/trickle
 
 with test_tabs
@@ -66,4 +68,21 @@ test "a pattern in coin tosses is called chance" {
   tab.click("Pour the held-back rows")
   wait(1s)
   expect tab.is_visible("This could be chance")
+}
+
+test "a verdict warns against a second look, whether it's good, bad or missing" {
+  set_time_limit(120s)
+  tab = quiet_tab()
+  headline = each("The pattern holds", "This could be chance", "Too few rows to tell")
+  match headline {
+    "This could be chance" => tab.type("Table", "Lucky socks")
+    "Too few rows to tell" => paste_table(tab, log_of("Hours", 12, i => "{i}", i => i > 5))
+    else => {}
+  }
+
+  _ = poured_layers(tab)
+  expect tab.texts(css(".verdict :is(h2, .caution)")) == [
+    headline,
+    "Changing the cracks or the draw after seeing this verdict makes the next one less trustworthy.",
+  ]
 }

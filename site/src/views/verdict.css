@@ -14,4 +14,4 @@ dl { display: grid; grid-template-columns: 1fr 1fr; gap: 1rem; margin: 0.7rem 0 
 dt { font-size: 0.85rem; font-weight: 600; color: inherit }
 dd { margin: 0; font-size: 0.85rem }
 .figure { font: 600 1.7rem / 1.15 var(--font-heading); color: var(--held) }
-.score { font-size: 0.85rem; color: var(--muted-foreground) }
+.score, .caution { font-size: 0.85rem; color: var(--muted-foreground) }

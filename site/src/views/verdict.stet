@@ -34,6 +34,9 @@ pub view VerdictCard(trial: Trial) {
         "The uncracked slab gets {trial.right_uncracked}."
       </p>
     }
+    <p class="caution">
+      "Changing the cracks or the draw after seeing this verdict makes the next one less trustworthy."
+    </p>
   </section>
 }
 
