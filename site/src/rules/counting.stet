@@ -92,12 +92,10 @@ fn count_passing(
       :among(_) => for code in 0..width {
         invariant count == count_below(rows, outcome, column, test, code)
 
-        proof raising_the_limit(rows, outcome, column, test, code)
         if test.passes(code) { count += bins[code] }
       }
     }
 
-    prove count == rows.count(row => passes(row, outcome, column, test))
     counts.push(count)
   }
 

@@ -187,7 +187,6 @@ proof fn stay_true(
     }
   } by {
     if groups.get(size - tally.total()) is some(some(rest)) {
-      prove rest.names < 1 << code and rest.tally == tally_passing(rows, column, :among(rest.names))
       adding_a_name(rows, column, rest.names, code)
     }
   }

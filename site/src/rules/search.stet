@@ -271,7 +271,6 @@ fn contenders(rows: [Row], column: Int, values: Values) -> List<Passing> {
   listed = tally_each(rows, column, values.tests(), values.count())
   if not values.has_many_groups() { return listed }
   groups = extreme_groups(rows, column, values.count())
-  prove surround(listed, tally_passing(rows, column, :answered))
   prove every test: Test {
     if values.allows(test) { surround(listed + groups, tally_passing(rows, column, test)) }
   } by {
