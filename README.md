@@ -33,7 +33,7 @@ Your work is saved in the browser, and Undo takes back any change since the page
 | any other names, such as ids | whether it's one particular name. Setup says "one at a time" |
 | any of those | whether it's blank. Every other question is tried with the blanks on each side |
 
-Whether names are grouped is decided once for the whole slab, by its own rows, without their blanks. That's proved too. A name that the slab lacks takes the side that says "not".
+Whether names are grouped is decided once for the whole slab, by its own rows, without their blanks. That's proved too. A name that the slab lacks takes the side that says "not", which is only tested, as are Setup's words and a signpost's count of the names that it leaves out.
 
 The questions are asked of codes that stand for the cells. It's proved that the outcome and the unticked columns are never asked about, and that every other column is open to the search, with every answer that the slab gives in it. It's also proved that codes keep the order of their amounts, that a new amount falls on the proper side of each limit, and that each name in the slab has a code to itself. It's proved that dates are read month first just if more of the slab's are real that way. The rest of reading the cells is only tested: which are blank, which are successes, which are real dates, what kind a column is, and what amount a cell stands for. So is which names a group has.
 
@@ -63,13 +63,13 @@ All the rest is only tested: reading tables, the wording, the verdict, the layou
 - A typeset minus (−) is a minus, so on its own it's blank too. Only the outcome keeps it as it's written, so that a table with + and − for its yes and no still works.
 - `1.200` is read as 1.2, and so as less than 950, unless other cells show that the column's points mark thousands. Setup has no choice of how a column is read.
 - Held-back rows and Forecast are read as the slab's column is, and a limit is shown as it was written.
-- Ties go to the earlier column and the simpler question. If a piece has no blanks, they're sent to its larger side. Every crack labels a side for them, even where an earlier crack has already taken them away.
-- A signpost that can't fit its names gives the first few and counts the rest, as in "not P02, P04 or 18 more". A name that's alone and too long is cut short. Layers and Piece give every name.
+- Ties go to the earlier column and the simpler question, though among the groups of over 12 names it may not be the very simplest. If a piece has no blanks, they're sent to its larger side. Every crack labels a side for them, even where an earlier crack has already taken them away.
+- A signpost that can't fit its names gives the first few and counts the rest, as in "not P02, P04 or 18 more". A name that's alone, or a pair of limits, is cut short if it's too long. Layers and Piece give them in full.
 - A piece is nearly pure when its rarer outcome is at most a tenth of it, and at most a third of what the slab's rarer outcome is of the slab. **Crack all mixed** leaves such a piece alone, but a tap still cracks it.
 - When the setup or the rows change, the same places in the tree are cracked afresh, so an automatic crack is always the best for the present rows.
 - A fragment is rich if it has more than the slab's share of successes. The pattern holds if held-back rows succeed more often in rich fragments than in poor ones, by over two standard errors. It's weaker if that gap falls short of the slab's by over a third, and by over two standard errors. With under five held-back rows on either side, there's no verdict.
 - You may pour as often as you like. Every verdict says that changing the cracks or the draw after seeing it makes the next one less trustworthy.
-- A table can have 8 to 10,000 rows and up to 60 columns, and a slate up to 64 fragments. With 10,000 rows of 11 columns, the first few rounds of cracks took about half a second each, and with 60 columns about three seconds, during which the page doesn't respond. A browser saves only about 5 MB, and the page says so if a table doesn't fit.
+- A table can have 8 to 10,000 rows and up to 60 columns, and a slate up to 64 fragments. With 10,000 rows of 11 columns, the first few rounds of cracks took about half a second each, and with 60 columns about three seconds, during which the page doesn't respond. One column of 60 names adds a few tenths of a second to a round, or nearly a second with 64 fragments, and a table of 59 such columns takes two to five seconds. A browser saves only about 5 MB, and the page says so if a table doesn't fit.
 
 ## The code
 
