@@ -174,7 +174,7 @@ proof fn stay_true(
   tally: Tally,
   outcome: Bool,
 ) {
-  require rows.size <= Size.largest(), code < most_grouped
+  require rows.size <= Size.max_items(), code < most_grouped
   require is_grown(groups, grown, code, tally, outcome), are_true(groups, rows, column, code)
   require tally == tally_passing(rows, column, :exactly(code))
   claim are_true(grown, rows, column, code + 1)
@@ -193,7 +193,7 @@ proof fn stay_true(
 }
 
 proof fn adding_a_name(rows: [Row], column: Int, names: u64, code: Size) {
-  require rows.size <= Size.largest(), code < most_grouped, names < 1 << code
+  require rows.size <= Size.max_items(), code < most_grouped, names < 1 << code
 
   spec more = names | (u64(1) << code)
   claim more < 1 << (code + 1)

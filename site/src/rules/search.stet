@@ -130,7 +130,7 @@ pub fn best_cut_in(column: Int, rows: [Row], columns: [Values], smallest: Smalle
 
 // A test that outdoes another still does once the blanks have joined the same side of each.
 proof fn blanks_change_nothing(rows: [Row], question: Question, rival: Question, outcome: Bool) {
-  require rows.size <= Size.largest(), rival == Question { ..question, test: rival.test }
+  require rows.size <= Size.max_items(), rival == Question { ..question, test: rival.test }
   require tally_passing(rows, question.column, rival.test)
     .outdoes(tally_passing(rows, question.column, question.test), outcome)
   claim are_alike(split_by(rows, question), split_by(rows, rival))
@@ -141,7 +141,7 @@ proof fn blanks_change_nothing(rows: [Row], question: Question, rival: Question,
 }
 
 proof fn sides_add_up(rows: [Row], question: Question) {
-  require rows.size <= Size.largest()
+  require rows.size <= Size.max_items()
 
   spec split = split_by(rows, question)
   spec passing = tally_passing(rows, question.column, question.test)
