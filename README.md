@@ -51,14 +51,15 @@ All the rest is only tested: reading tables, the wording, the verdict, the layou
 
 ## What the brief left open
 
-- One row is drawn at random from each run of four, or of the number that you choose, so adding rows doesn't change which earlier ones are held back. The draw goes by position, so inserting or deleting a row draws the later ones afresh, and **Your own table** says to add rows at the end. A row with no outcome waits with them, even if all its cells are empty, and is poured but not scored.
+- One row is drawn at random from each run of four, or of the number that you choose, so adding rows doesn't change which earlier ones are held back. A row with no outcome waits with them, even if all its cells are empty, and is poured but not scored.
+- The draw goes by position, so inserting or deleting a row draws the later ones afresh, and **Your own table** says to add rows at the end.
 - A column can become the outcome if the rows that aren't held back give it two to six different answers, and a new table with no such column is refused. The suggestion goes by the first draw, and Setup's choices by the present one. Once a column is the outcome it can have any number of answers, and Setup offers each as the success. Any other answer that isn't blank is a failure. If no row of the slab is a success, it stays whole.
 - Earlier versions didn't save a suggested outcome, so a table that they saved gets today's suggestion. If only its held-back rows offer an outcome, it still opens, with that one and a whole slab.
 - The smallest piece is a 24th of the slab's rows, and at least 2. It follows the slab's size until you change something in Setup, and then stays as it is, even in a new draw.
 - Cells are separated by tabs if the headings are, and otherwise by whichever of `;`, `,` and `|` the headings have most of, with a tie going to the first. Marks in quotes don't count, and those in brackets or before a space only count in a tie. If that guesses wrong, put the heading in quotes.
 - A cell in quotes can have several lines. But if two of its row's lines each have a cell for every heading, with no space after a separator, its quotes are taken for strays, such as ditto marks. They're dropped, and each line is a row.
 - A cell is blank if it's empty, or says ?, -, NA, N/A, NaN, null or unknown. A column is numbers if nine in ten of its answers are, and a word among them counts as blank. Capitals don't matter.
-- A date may have slashes, with a day and a month of one or two digits, and then a year of four. The day comes first throughout a column, unless more of the slab's answers there are real dates with the month first. Setup says which, if the slab has such a date there. They may be mixed with ones like 2026-05-31.
+- A date may have slashes, with a day and a month of one or two digits, and then a year of four. The day comes first throughout a column, unless more of the slab's answers there are real dates with the month first. These dates may be mixed with ones like 2026-05-31, and if the slab has any of them, Setup says "day first" or "month first".
 - A time may have seconds, which count. With an hour from 1 to 12 it may end in am or pm, with or without a space, and 12:10 am is just after midnight.
 - A typeset minus (−) is a minus, so on its own it's blank too. Only the outcome keeps it as it's written, so that a table with + and − for its yes and no still works.
 - `1.200` is read as 1.2, and so as less than 950, unless other cells show that the column's points mark thousands. Setup has no choice of how a column is read.
