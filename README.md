@@ -12,7 +12,7 @@ It's written in Stet, whose pages are experimental. It has only been tried in Ch
 
 - **Tap a fragment** to crack it, or press **Crack all mixed**. Point at a fleck to read its row. Pinch, or use the buttons under the canvas, to zoom. Then drag to look around, or tab to the canvas and use the arrows.
 - **Pour the held-back rows.** They fall through the cracks into a tray under each fragment, and the page gives a verdict.
-- **Layers** lists the fragments from richest to poorest. **Piece** shows each column's best question, and lets you crack by another, mend a crack or read the rows. Tap a crack or a caption to open it there. **Forecast** follows a new row down the cracks. **Setup** has the outcome, the smallest piece, the held-back share and the columns to ask about.
+- **Layers** lists the fragments from richest to poorest. **Piece** shows each column's best question, and lets you crack by another, mend a crack or read the rows. Tap a crack or a caption to open it there. **Forecast** follows a new row down the cracks. **Setup** has the outcome, the smallest piece, the held-back share, the columns to ask about and how each is read.
 - **Your own table** takes a CSV file, or cells pasted from a spreadsheet. It stays in the browser, and keeps its cracks if you add rows. There's room for one, so the page asks before a file or an older draft takes away any of your rows. The three samples are made up, and one of them is pure chance.
 
 If your saved table can no longer be read, the fossil sample stands in. The page says so and gives the reason, and the text is still under **Your own table**.
@@ -27,7 +27,8 @@ Your work is saved in the browser, and Undo takes back any change since the page
 
 | A column of | can be asked |
 |-|-|
-| numbers, dates (2026-05-31, 31/05/2026) or times (7:50, 7:50:00, 7:50 pm) | whether it's at most some value |
+| numbers (1.2, 1.2 m), dates (2026-05-31, 31/05/2026) or times (7:50, 7:50:00, 7:50 pm, 7 pm) | whether it's at most some value |
+| dates | whether its month is in any group of months, and likewise its weekday |
 | up to 12 names | whether it's in any group of them |
 | 13 to 60 names, with at least five answers a name on average | whether it's in any group of them |
 | any other names, such as ids | whether it's one particular name. Setup says "one at a time" |
@@ -60,11 +61,17 @@ All the rest is only tested: reading tables, the wording, the verdict, the layou
 - A cell in quotes can have several lines. But if two of its row's lines each have a cell for every heading, with no space after a separator, its quotes are taken for strays, such as ditto marks. They're dropped, and each line is a row.
 - A cell is blank if it's empty, or says ?, -, NA, N/A, NaN, null or unknown. A column is numbers if nine in ten of its answers are, and a word among them counts as blank. Capitals don't matter.
 - A date may have slashes, with a day and a month of one or two digits, and then a year of four. The day comes first throughout a column, unless more of the slab's answers there are real dates with the month first. These dates may be mixed with ones like 2026-05-31, and if the slab has any of them, Setup says "day first" or "month first".
-- A time may have seconds, which count. With an hour from 1 to 12 it may end in am or pm, with or without a space, and 12:10 am is just after midnight.
+- A time may have seconds, which count. With an hour from 1 to 12 it may end in am or pm, with or without a space, and then needs no minutes. 12:10 am is just after midnight.
 - A typeset minus (−) is a minus, so on its own it's blank too. Only the outcome keeps it as it's written, so that a table with + and − for its yes and no still works.
-- `1.200` is read as 1.2, and so as less than 950, unless other cells show that the column's points mark thousands. Setup has no choice of how a column is read.
+- `1.200` is read as 1.2, and so as less than 950, unless other cells show that the column's points mark thousands.
+- A number may be followed by a unit, with or without a space. That's one word of letters, ° and /, which doesn't begin with / and isn't am or pm. Capitals don't matter, and nor does a final s straight after two letters, so hour and hours are one unit, but m and ms are two.
+- A column has no unit if nine in ten of the slab's numbers there are bare. Otherwise it has the commonest, and a tie goes to the one in the earliest row. Numbers with either decimal mark count toward that. A bare number is read in any column, one with another unit is like a word, and nothing is converted.
+- Setup can read any column but the outcome as **Names**, which takes every answer for a name, or as **Numbers**, however few it has. Its other answers then count as blank, and with no numbers at all it's never asked about. Under any reading, Setup counts the slab's answers that were taken as blank, and quotes the first.
+- A column that's read as dates also offers its month and its weekday, unless it's the outcome. They're asked like names, listed from Jan to Dec and from Mon to Sun, and blank wherever the date is. They don't count toward the 60 columns, and Forecast works them out from the date.
+- The date, its month and its weekday each have their own tick. The month starts ticked and the weekday unticked, but in work that an earlier version saved with the date unticked, the month starts unticked too.
+- A crack that you chose by month or weekday is skipped while that's unticked or isn't on offer, and comes back with it unless you've cracked or mended since. Choosing the first question in Piece makes an automatic crack, as a tap does.
 - Held-back rows and Forecast are read as the slab's column is, and a limit is shown as it was written.
-- Ties go to the earlier column and the simpler question, though among the groups of over 12 names it may not be the very simplest. If a piece has no blanks, they're sent to its larger side. Every crack labels a side for them, even where an earlier crack has already taken them away.
+- Ties go to the earlier column and the simpler question, though among the groups of over 12 names it may not be the very simplest. A date comes before its month, then its weekday, and then the next column. If a piece has no blanks, they're sent to its larger side. Every crack labels a side for them, even where an earlier crack has already taken them away.
 - A signpost that can't fit its names gives the first few and counts the rest, as in "not P02, P04 or 18 more". A name that's alone, or a pair of limits, is cut short if it's too long. Layers and Piece give them in full.
 - A piece is nearly pure when its rarer outcome is at most a tenth of it, and at most a third of what the slab's rarer outcome is of the slab. **Crack all mixed** leaves such a piece alone, but a tap still cracks it.
 - When the setup or the rows change, the same places in the tree are cracked afresh, so an automatic crack is always the best for the present rows.
