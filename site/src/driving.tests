@@ -39,6 +39,18 @@ pub fn log_of_places(places: Int, count: Size) -> Text {
   log_of("Place", count, i => place_at(i, places), i => i % places % 2 == 1)
 }
 
+// Hours from 7 am to 4 pm, over and over, with the finds from 1 pm on.
+pub fn log_of_starts() -> Text {
+  hours = ["7 am", "8 am", "9 am", "10 am", "11 am", "12 pm", "1 pm", "2 pm", "3 pm", "4 pm"]
+  log_of("Start", 40, i => hours[i % 10], i => i % 10 >= 6)
+}
+
+// The figures and the conditions of each layer, from the richest down.
+pub fn layers(tab: BrowserTab) -> List<Text> {
+  tab.click("Layers")
+  tab.texts(css(".layer :is(.share small, .condition)"))
+}
+
 // Cracks once and pours. It gives the words of each layer, from the richest down.
 pub fn poured_layers(tab: BrowserTab) -> List<Text> {
   tab.click("Layers")

@@ -1,6 +1,8 @@
 // Amounts, times and dates, in the ways that people write them.
 import test_tabs
-import ./driving { column_notes, log_of, paste_table, poured_layers, quiet_tab }
+import ./driving {
+  column_notes, layers, log_of, log_of_starts, paste_table, poured_layers, quiet_tab,
+}
 
 with test_tabs
 
@@ -44,6 +46,14 @@ test "times crack at a limit, with seconds or with am and pm" {
     tab.type("Start", typed)
     expect tab.is_visible("{count} rows like it were successes.")
   }
+}
+
+test "whole hours with am and pm are times" {
+  set_time_limit(120s)
+  tab = quiet_tab()
+  paste_table(tab, log_of_starts())
+  tab.click("Crack all mixed")
+  expect layers(tab) == ["11 of 11", "Start: after 12 pm", "0 of 19", "Start: up to 12 pm"]
 }
 
 // Day by day from the 12th of May.

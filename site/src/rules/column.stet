@@ -227,15 +227,18 @@ fn slashed_date(cell: Str, is_day_first: Bool) -> time.Date? {
 }
 
 fn seconds_since_midnight(cell: Str) -> F64? {
-  (hours, some(after)) = cell.cut(':') else return none
-  var hour = try hours.parse_digits(10), rest = after.lower_ascii()
-  if (rest.strip_suffix("am") else rest.strip_suffix("pm")) is some(digits) {
+  lower = cell.lower_ascii()
+  face = lower.strip_suffix("am") else lower.strip_suffix("pm")
+  (hours, rest) = (if face is some(digits) { unicode.trim(digits) } else { cell }).cut(':')
+  var hour = try hours.parse_digits(10)
+  if face is not none {
     if not 1 <= hour <= 12 { return none }
-    hour = hour % 12 + if rest.ends_with("pm") { 12 } else { 0 }
-    rest = Text(unicode.trim(digits))
+    hour = hour % 12 + if lower.ends_with("pm") { 12 } else { 0 }
+  } else if rest is none {
+    return none
   }
 
-  (minutes, seconds) = rest.cut(':')
+  (minutes, seconds) = (rest else "0").cut(':')
   (F64(hour) * 60.0 + F64(try minutes.parse_digits(10))) * 60.0
     + F64(try (seconds else "0").parse_digits(10))
 }

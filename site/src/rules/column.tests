@@ -146,7 +146,15 @@ test "however the times of one column are written, their codes follow the day" (
 test "the day starts at 12 am, and only the hours from 1 to 12 take an am or a pm" {
   made = column("12:10 pm|1:00 am|0:11|12:10 am|0:09:59|11:59 pm")
   expect made.labels == ["0:09:59", "12:10 am", "0:11", "1:00 am", "12:10 pm", "11:59 pm"]
-  for cell in ["0:30 am", "13:00 pm", "7 pm", "7:50 m", "7:50:", "7:50:00:00", "7:50 am pm"] {
+  for cell in ["0:30 am", "13:00 pm", "7:50 m", "7:50:", "7:50:00:00", "7:50 am pm"] {
+    expect made.code(cell) is none
+  }
+}
+
+test "an hour needs no minutes if it has an am or a pm" {
+  made = column("7 pm|12PM|6:59 pm|19:00|12 am|7:01 pm|1\u{202f}am")
+  expect made.labels == ["12 am", "1\u{202f}am", "12PM", "6:59 pm", "7 pm", "7:01 pm"]
+  for cell in ["7", "0 am", "13 pm", "7.30 pm", "7: pm", "pm", "-7 pm"] {
     expect made.code(cell) is none
   }
 }
