@@ -39,6 +39,16 @@ pub fn log_of_places(places: Int, count: Size) -> Text {
   log_of("Place", count, i => place_at(i, places), i => i % places % 2 == 1)
 }
 
+// The positions of the rows that the first draw holds back, out of the first 40.
+pub const first_held_back: List<Int> = [2, 5, 9, 13, 17, 23, 27, 28, 34, 39]
+
+// Tenths from 0.1 m to 4.0 m, with the finds in the first 20. Some rows have other cells.
+pub fn log_of_tides(others: [(Int, Str)]) -> Text {
+  var tides = List.filled_by(40, i => "{(i + 1) / 10}.{(i + 1) % 10} m")
+  for (index, cell) in others { tides[index] = cell }
+  log_of("Tide", 40, i => tides[i], i => i < 20)
+}
+
 // Hours from 7 am to 4 pm, over and over, with the finds from 1 pm on.
 pub fn log_of_starts() -> Text {
   hours = ["7 am", "8 am", "9 am", "10 am", "11 am", "12 pm", "1 pm", "2 pm", "3 pm", "4 pm"]

@@ -3,29 +3,32 @@ import time
 import unicode
 import ./question { Code, Test, Values }
 import ./sheet
+import ./units { Unit }
 
 // A tie goes to the earlier kind. The two kinds of date only differ where a date has slashes.
 pub type Kind = numbers | comma_numbers | day_first_dates | month_first_dates | times | names
 
 // `labels` has each value as it was written, in the order of their codes. `answers` is how many
-// cells have a name, and `has_slashes` is whether some cell is a date with slashes.
+// cells have a name, and `has_slashes` is whether some cell is a date with slashes. A number is
+// only read if it's bare or has the column's `unit`.
 pub type Column {
   pub readonly name: Text,
   pub readonly kind: Kind,
   pub readonly labels: List<Text>,
+  pub readonly unit: Unit? = none,
   pub readonly has_slashes: Bool = false,
   answers: Size = 0,
   amounts: List<F64> = [],
   codes: Map<Text, Code> = Map(),
 }
   // The amounts are those of the labels, and each is larger than the ones before it.
-  claim @kind == :names or are_in_order(@amounts, @labels, @kind)
+  claim @kind == :names or are_in_order(@amounts, @labels, @kind, @unit)
   // Each name has the position of its label as its code.
   claim @kind != :names or are_numbered(@codes, @labels)
 
-spec fn are_in_order(amounts: [F64], labels: [Text], kind: Kind) -> Bool {
+spec fn are_in_order(amounts: [F64], labels: [Text], kind: Kind, unit: Unit?) -> Bool {
   amounts.size == labels.size and every later in 0..amounts.size {
-    amount(labels[later], kind) == amounts[later]
+    amount(labels[later], kind, unit) == amounts[later]
       and every earlier in 0..later { amounts[earlier] < amounts[later] }
   }
 }
@@ -49,36 +52,57 @@ pub fn Column.new(name: Str, cells: [Text]) -> Column {
   spec answers = cells.filter(cell => spelling(cell) is not none)
   claim if result.kind is :day_first_dates | :month_first_dates {
     (result.kind == :month_first_dates)
-      == (readable(answers, :month_first_dates) > readable(answers, :day_first_dates))
+      == (readable(answers, :month_first_dates, none) > readable(answers, :day_first_dates, none))
   }
 
+  claim result.kind == :names or result.unit == unit_of(answers)
+
   filled = cells.filter(cell => spelling(cell) is not none)
-  kind = kind_of(filled)
+  unit = unit_of(filled)
+  kind = kind_of(filled, unit)
   if kind == :names { return named(name, filled) }
 
-  measured(name, kind, filled)
+  measured(name, kind, unit, filled)
 }
 
-spec fn readable(cells: [Text], kind: Kind) -> Int {
-  cells.count(cell => amount(cell, kind) is not none)
+// It's settled before the decimal mark is, so that a number with another unit has no say in that.
+fn unit_of(cells: [Text]) -> Unit? {
+  if cells.all(cell => units.split(cell).1 is none) { return none }
+
+  var found = List<Unit?>()
+  for cell in cells {
+    unit = units.split(cell).1
+    if (amount(cell, :numbers, unit) else amount(cell, :comma_numbers, unit)) is not none {
+      found.push(unit)
+    }
+  }
+
+  units.prevailing(found)
 }
 
-fn measured(name: Str, kind: Kind, cells: [Text]) -> Column {
+spec fn readable(cells: [Text], kind: Kind, unit: Unit?) -> Int {
+  cells.count(cell => amount(cell, kind, unit) is not none)
+}
+
+fn measured(name: Str, kind: Kind, unit: Unit?, cells: [Text]) -> Column {
   proved require kind != :names
-  claim result.name == name and result.kind == kind
-  claim every cell in cells { amount(cell, kind) is none or result.has_label_for(cell) }
+  claim result.name == name and result.kind == kind and result.unit == unit
+  claim every cell in cells {
+    amount(cell, kind, unit) is none or result.has_label_for(cell)
+  }
+
   claim every label in result.labels { cells.has(label) }
 
-  var found = cells.filter_map(cell => (try amount(cell, kind), cell))
+  var found = cells.filter_map(cell => (try amount(cell, kind, unit), cell))
   found.sort_with((a, b) => a.0 < b.0)
-  prove every pair in found { cells.has(pair.1) and amount(pair.1, kind) == pair.0 }
+  prove every pair in found { cells.has(pair.1) and amount(pair.1, kind, unit) == pair.0 }
   prove every later in 0..found.size {
     every earlier in 0..later { found[earlier].0 <= found[later].0 }
   }
 
   var amounts = List<F64>(), labels = List<Text>()
   for done, (value, label) in found {
-    invariant are_in_order(amounts, labels, kind)
+    invariant are_in_order(amounts, labels, kind, unit)
     invariant every known in amounts {
       every pair in found[done..] { known <= pair.0 }
     }
@@ -92,8 +116,8 @@ fn measured(name: Str, kind: Kind, cells: [Text]) -> Column {
     labels.push(label)
   }
 
-  has_slashes = found.any(pair => pair.1.has('/'))
-  Column { name, kind, labels, has_slashes, amounts }
+  has_slashes = kind is :day_first_dates | :month_first_dates and found.any(pair => pair.1.has('/'))
+  Column { name, kind, labels, unit, has_slashes, amounts }
 }
 
 fn named(name: Str, cells: [Text]) -> Column {
@@ -117,23 +141,24 @@ fn named(name: Str, cells: [Text]) -> Column {
 }
 
 // A few stray words, such as "forgot", don't stop a column from being numbers.
-fn kind_of(cells: [Text]) -> Kind {
+fn kind_of(cells: [Text], unit: Unit?) -> Kind {
   claim result == :names or every other: Kind {
-    readable(cells, other) <= readable(cells, result)
-      and (Int(other) >= Int(result) or readable(cells, other) < readable(cells, result))
+    readable(cells, other, unit) <= readable(cells, result, unit)
+      and (Int(other) >= Int(result)
+        or readable(cells, other, unit) < readable(cells, result, unit))
   }
 
   var best = Kind.names, most = 0
   for at, kind in Kind.all {
-    invariant most == readable(cells, best) and (best == :names or Int(best) < at)
+    invariant most == readable(cells, best, unit) and (best == :names or Int(best) < at)
     invariant every other: Kind {
       if Int(other) < at {
-        readable(cells, other) <= most
-          and (best == :names or Int(other) >= Int(best) or readable(cells, other) < most)
+        readable(cells, other, unit) <= most
+          and (best == :names or Int(other) >= Int(best) or readable(cells, other, unit) < most)
       }
     }
 
-    count = cells.count(cell => amount(cell, kind) is not none)
+    count = cells.count(cell => amount(cell, kind, unit) is not none)
     if count > most { (best, most) = (kind, count) }
     if count == cells.size { break }
   }
@@ -195,20 +220,20 @@ pub proof fn codes_keep_the_order_of_amounts(column: Column, a: Str, b: Str) {
   }
 }
 
-pub fn Column.amount_of(self, cell: Str) -> F64? { amount(cell, @kind) }
+pub fn Column.amount_of(self, cell: Str) -> F64? { amount(cell, @kind, @unit) }
 
 // An outcome doesn't go by this, since a table that was saved may have + and − for its yes and no.
 fn spelling(cell: Str) -> Text? { sheet.spelling(with_plain_minus(cell)) }
 
 fn with_plain_minus(cell: Str) -> Text { cell.replace("−", "-") }
 
-fn amount(written: Str, kind: Kind) -> F64? {
+fn amount(written: Str, kind: Kind, unit: Unit?) -> F64? {
   claim if result is some(value) { not value.is_nan() }
 
   cell = with_plain_minus(written)
   match kind {
-    :numbers => number(cell, thousands: ",", point: ".")
-    :comma_numbers => number(cell, thousands: ".", point: ",")
+    :numbers => number(cell, unit, thousands: ",", point: ".")
+    :comma_numbers => number(cell, unit, thousands: ".", point: ",")
     :day_first_dates | :month_first_dates => {
       date =
         try (time.Date.parse(cell) else slashed_date(cell, is_day_first: kind == :day_first_dates))
@@ -243,8 +268,10 @@ fn seconds_since_midnight(cell: Str) -> F64? {
     + F64(try (seconds else "0").parse_digits(10))
 }
 
-fn number(cell: Str, thousands: Str, point: Str) -> F64? {
-  var bare = Text(cell)
+fn number(cell: Str, unit: Unit?, thousands: Str, point: Str) -> F64? {
+  (figure, own_unit) = units.split(cell)
+  if own_unit is not none and own_unit != unit { return none }
+  var bare = Text(figure)
   for sign in ["$", "£", "€", "%"] { bare = bare.replace(sign, "") }
   (whole, fraction) = bare.trim().cut_text(point)
   groups = whole.split_text(thousands).list()

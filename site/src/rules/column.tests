@@ -35,7 +35,7 @@ test "each label has its own position as its code" (cells: List<Text>) {
   for code, label in made.labels { expect made.code(label) == code }
 }
 
-type Style = plain | dollars | decimal_comma | date | time_of_day
+type Style = plain | dollars | with_unit | decimal_comma | date | time_of_day
 
 // The larger the number, the larger the amount.
 fn written(number: u16, style: Style) -> Text {
@@ -44,6 +44,7 @@ fn written(number: u16, style: Style) -> Text {
   match style {
     :plain => "{count - 300}"
     :dollars => "${(cents / 100).with_commas()}.{(cents % 100).zero_pad(2)}"
+    :with_unit => "{count / 10},{count % 10}" + [" hour", "Hours", ""][count % 3]
     :decimal_comma => "{(cents / 100).with_commas().replace(",", ".")},{(cents % 100).zero_pad(2)}"
     :date =>
       "{1990 + count / 336}-{(count / 28 % 12 + 1).zero_pad(2)}-{(count % 28 + 1).zero_pad(2)}"
@@ -61,6 +62,25 @@ test "however amounts are written, their codes keep their order" (
     smaller = Set.of(numbers.filter(other => other < number))
     expect made.code(written(number, style)) == smaller.size
   }
+}
+
+test "a number is read if it's bare or has its column's unit, and nothing is converted" {
+  made = column("1 m|2m|3 M|4|−5 m|6 m|7 m|8 m|9 m|10 cm")
+  expect made.labels == ["−5 m", "1 m", "2m", "3 M", "4", "6 m", "7 m", "8 m", "9 m"]
+  expect made.amount_of("1e2m") == 100.0 and made.amount_of("1,200 m") == 1200.0
+  for cell in ["10 cm", "1 ms", "m", "1 sq m", "1 m 2"] { expect made.code(cell) is none }
+  expect column("1 m|2 m|3 m|4 m|5 m|6 m|7 m|8 m|9 cm|10 cm").kind == :names
+}
+
+test "words have no say in whether nine numbers in ten are bare" {
+  expect column("1|2|3|4|5|6|7|8|9|10 m").code("10 m") is none
+  expect column("1|2|3|4|5|6|7|8|lots|10 m").code("10 m") == 8
+}
+
+test "a number with another unit has no say in the decimal mark, and the mark none in the unit" {
+  expect column("1.200|".repeat(9) + "1,5 m").amount_of("1.200") == 1.2
+  made = column("1|".repeat(26) + "1.5|2 m|2 m|2 m")
+  expect made.labels == ["1", "1.5"] and made.unit is none
 }
 
 test "zero is one amount, whatever its sign" { expect column("0|-0|1|-0.0").labels == ["0", "1"] }

@@ -4,6 +4,7 @@ import ./question { Row, Values }
 import ./setup { Setup, have_the_same_slab }
 import ./sheet { Sheet }
 import ./slate { Slate, Strike }
+import ./units { Unit }
 
 pub data Dig { columns: List<Column>, slab: Slate, held_back: List<Row> }
 
@@ -91,9 +92,9 @@ pub fn held_back_rows_never_matter(a: Sheet, b: Sheet, setup: Setup, strikes: [S
     and first.slab.after(strikes).pieces == second.slab.after(strikes).pieces
 }
 
-// A column's kind is all that decides what amount a cell stands for.
-fn reading(column: Column) -> (Kind, Bool, List<Text>) {
-  (column.kind, column.has_slashes, column.labels)
+// A column's kind and its unit are all that decide what amount a cell stands for.
+fn reading(column: Column) -> (Kind, Unit?, Bool, List<Text>) {
+  (column.kind, column.unit, column.has_slashes, column.labels)
 }
 
 // The rows that make the slab, and then the others.

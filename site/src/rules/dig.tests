@@ -26,6 +26,18 @@ test "words in the held-back rows don't turn a column of numbers into names" {
   expect Dig(table, usual).slab.columns[0] == :ordered(30)
 }
 
+test "the held-back rows can't give a column a unit, or change the one that it has" {
+  var table = depths()
+  for index, edit cells in table.rows {
+    if usual.holds_back(index) { cells[0] = "5 cm" }
+  }
+
+  expect Dig(table, usual).columns[0].unit is none
+  for index in [0, 1, 3, 4] { table.rows[index][0] = "5 m" }
+  dig = Dig(table, usual)
+  expect dig.columns[0].unit == "m" and dig.held_back.all(row => row.answer(0) is none)
+}
+
 test "dates in the held-back rows are read as the slab's are, even if they'd be real month first" {
   var table = depths()
   for index, edit cells in table.rows {

@@ -1,0 +1,65 @@
+// Numbers that are written with a unit.
+import test_tabs
+import ./driving {
+  column_notes, first_held_back, layers, log_of, log_of_tides, paste_table, poured_layers,
+  quiet_tab,
+}
+
+with test_tabs
+
+test "tides in meters crack at a limit, and Forecast takes them bare or in meters" {
+  set_time_limit(120s)
+  tab = quiet_tab()
+  paste_table(tab, log_of_tides([]))
+  expect poured_layers(tab) == [
+    "15 of 15", "Tide: up to 2.0 m", "Held back: 100%, 5 of 5",
+    "0 of 15", "Tide: over 2.0 m", "Held back: 0%, 0 of 5",
+  ]
+
+  tab.click("Forecast")
+  for (typed, count) in [("1.5", "15 of 15"), ("2.5M", "0 of 15"), ("1.5M", "15 of 15")] {
+    tab.type("Tide", typed)
+    expect tab.is_visible("{count} rows like it were successes.")
+    expect not tab.is_visible("That counts as blank. Write it like 0.1 m.")
+  }
+
+  tab.type("Tide", "150 cm")
+  expect tab.is_visible("That counts as blank. Write it like 0.1 m.")
+}
+
+test "a few tides in another unit are blank, and those that are held back change nothing" {
+  set_time_limit(120s)
+  tab = quiet_tab()
+  var others: List<(Int, Str)> = [(0, "10 cm"), (1, "20 cm"), (3, "40 cm"), (4, "0.5")]
+  is_sieve_in_cm = each(false, true)
+  if is_sieve_in_cm {
+    for index in first_held_back { others.push((index, "300 cm")) }
+  }
+
+  paste_table(tab, log_of_tides(others))
+  expect poured_layers(tab) == [
+    "15 of 15",
+    "Tide: up to 2.0 m (or blank)",
+    if is_sieve_in_cm { "Held back: 50%, 5 of 10" } else { "Held back: 100%, 5 of 5" },
+    "0 of 15",
+    "Tide: over 2.0 m",
+    if is_sieve_in_cm { "No held-back rows to check" } else { "Held back: 0%, 0 of 5" },
+  ]
+  expect column_notes(tab) == ["0.5 to 3.9 m"]
+}
+
+test "four tides of thirty in another unit make the column names" {
+  set_time_limit(120s)
+  tab = quiet_tab()
+  paste_table(tab, log_of_tides([(0, "10 cm"), (1, "20 cm"), (3, "40 cm"), (4, "50 cm")]))
+  expect tab.is_visible("This slab won't crack as it's set up. Tap it to see why.")
+  expect column_notes(tab) == ["30 names, one at a time"]
+}
+
+test "an hour and hours are one unit" {
+  set_time_limit(120s)
+  tab = quiet_tab()
+  paste_table(tab, log_of("Stay", 40, i => (i % 5 + 1).with_noun("hour", "hours"), i => i % 5 >= 3))
+  tab.click("Crack all mixed")
+  expect layers(tab) == ["10 of 10", "Stay: over 3 hours", "0 of 20", "Stay: up to 3 hours"]
+}
