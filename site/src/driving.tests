@@ -73,7 +73,7 @@ pub fn poured_layers(tab: BrowserTab) -> List<Text> {
 // What Setup says beside each column.
 pub fn column_notes(tab: BrowserTab) -> List<Text> {
   tab.click("Setup")
-  tab.texts(css(".column .muted"))
+  tab.texts(css(".column .muted, .unread"))
 }
 
 pub data Outing { rock: Text, tide: F64?, found: Bool, is_held_back: Bool }

@@ -45,7 +45,8 @@ test "a few tides in another unit are blank, and those that are held back change
     "Tide: over 2.0 m",
     if is_sieve_in_cm { "No held-back rows to check" } else { "Held back: 0%, 0 of 5" },
   ]
-  expect column_notes(tab) == ["0.5 to 3.9 m"]
+  expect column_notes(tab)
+    == ["0.5 to 3.9 m", "3 answers were taken as blank, starting with “10 cm”."]
 }
 
 test "four tides of thirty in another unit make the column names" {

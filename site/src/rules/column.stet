@@ -10,13 +10,14 @@ pub type Kind = numbers | comma_numbers | day_first_dates | month_first_dates | 
 
 // `labels` has each value as it was written, in the order of their codes. `answers` is how many
 // cells have a name, and `has_slashes` is whether some cell is a date with slashes. A number is
-// only read if it's bare or has the column's `unit`.
+// only read if it's bare or has the column's `unit`. `unread` has the answers that were taken as blank.
 pub type Column {
   pub readonly name: Text,
   pub readonly kind: Kind,
   pub readonly labels: List<Text>,
   pub readonly unit: Unit? = none,
   pub readonly has_slashes: Bool = false,
+  pub readonly unread: List<Text> = [],
   answers: Size = 0,
   amounts: List<F64> = [],
   codes: Map<Text, Code> = Map(),
@@ -56,6 +57,7 @@ pub fn Column.new(name: Str, cells: [Text]) -> Column {
   }
 
   claim result.kind == :names or result.unit == unit_of(answers)
+  claim result.unread == answers.filter(cell => result.is_blank(cell))
 
   filled = cells.filter(cell => spelling(cell) is not none)
   unit = unit_of(filled)
@@ -92,6 +94,7 @@ fn measured(name: Str, kind: Kind, unit: Unit?, cells: [Text]) -> Column {
   }
 
   claim every label in result.labels { cells.has(label) }
+  claim result.unread == cells.filter(cell => amount(cell, kind, unit) is none)
 
   var found = cells.filter_map(cell => (try amount(cell, kind, unit), cell))
   found.sort_with((a, b) => a.0 < b.0)
@@ -117,7 +120,9 @@ fn measured(name: Str, kind: Kind, unit: Unit?, cells: [Text]) -> Column {
   }
 
   has_slashes = kind is :day_first_dates | :month_first_dates and found.any(pair => pair.1.has('/'))
-  Column { name, kind, labels, unit, has_slashes, amounts }
+  var unread = List<Text>()
+  if found.size < cells.size { unread = cells.filter(cell => amount(cell, kind, unit) is none) }
+  Column { name, kind, labels, unit, has_slashes, unread, amounts }
 }
 
 fn named(name: Str, cells: [Text]) -> Column {

@@ -93,8 +93,8 @@ pub fn held_back_rows_never_matter(a: Sheet, b: Sheet, setup: Setup, strikes: [S
 }
 
 // A column's kind and its unit are all that decide what amount a cell stands for.
-fn reading(column: Column) -> (Kind, Unit?, Bool, List<Text>) {
-  (column.kind, column.unit, column.has_slashes, column.labels)
+fn reading(column: Column) -> (Kind, Unit?, Bool, List<Text>, List<Text>) {
+  (column.kind, column.unit, column.has_slashes, column.labels, column.unread)
 }
 
 // The rows that make the slab, and then the others.

@@ -133,5 +133,12 @@ pub fn description(column: Column) -> Text {
   }
 }
 
+// It's none if all of the slab's answers in the column were read.
+pub fn unread_note(column: Column) -> Text? {
+  first = try column.unread.first()
+  if column.unread.size == 1 { return "1 answer was taken as blank: “{first}”." }
+  "{column.unread.size.with_commas()} answers were taken as blank, starting with “{first}”."
+}
+
 // A heading that's a question already doesn't get a second mark.
 pub fn as_question(column: Column) -> Text { "{column.name.strip_suffix("?") else column.name}?" }

@@ -63,6 +63,15 @@ test "only a column that has a date with slashes says which comes first" {
     == "2026-05-31 to 2026-06-01, day first"
 }
 
+test "answers that can't be read are counted, but not those that say they're blank" {
+  dates = List.filled(18, Text("1/5/2026"))
+  expect unread_note(Column("Date", dates + ["?", ""])) is none
+  expect unread_note(Column("Date", dates + ["NA", "31/2/2026"]))
+    == "1 answer was taken as blank: “31/2/2026”."
+  expect unread_note(Column("Date", dates + ["soon", "later"]))
+    == "2 answers were taken as blank, starting with “soon”."
+}
+
 test "a heading is asked with one question mark" {
   expect as_question(Column(each("Storm", "Storm?"), [])) == "Storm?"
 }

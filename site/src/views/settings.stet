@@ -2,7 +2,7 @@
 import icons { Icon }
 import ../rules/search { Smallest }
 import ../rules/setup { Setup, Spacing }
-import ../rules/wording { description }
+import ../rules/wording { description, unread_note }
 import ../work
 
 pub view Settings() {
@@ -100,6 +100,7 @@ view Columns() {
           <span>{column.name}</span>
           <span class="muted">{description(column)}</span>
         </label>
+        if unread_note(column) is some(note) { <small class="unread">{note}</small> }
       }
     }
   </fieldset>
