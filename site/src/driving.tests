@@ -63,11 +63,20 @@ pub fn layers(tab: BrowserTab) -> List<Text> {
 
 // Cracks once and pours. It gives the words of each layer, from the richest down.
 pub fn poured_layers(tab: BrowserTab) -> List<Text> {
-  tab.click("Layers")
   tab.click("Crack all mixed")
+  layers_after_pouring(tab)
+}
+
+pub fn layers_after_pouring(tab: BrowserTab) -> List<Text> {
+  tab.click("Layers")
   tab.click("Pour the held-back rows")
   expect becomes_true(7s, () => tab.count(css(".verdict")) == 1)
   tab.texts(css(".layer :is(.share small, .condition, .held)"))
+}
+
+pub fn read_as(tab: BrowserTab, heading: Str, reading: Str) {
+  tab.click("Setup")
+  tab.type("Read {heading} as", reading)
 }
 
 // What Setup says beside each column.

@@ -1,4 +1,5 @@
 // Works out what a column holds, and turns its cells into codes.
+import json { Json }
 import time
 import unicode
 import ./question { Code, Test, Values }
@@ -8,9 +9,19 @@ import ./units { Unit }
 // A tie goes to the earlier kind. The two kinds of date only differ where a date has slashes.
 pub type Kind = numbers | comma_numbers | day_first_dates | month_first_dates | times | names
 
+// What the person has said to take a column for.
+pub table Reading | title: Str {
+  automatic       | "Automatic"
+  names           | "Names"
+  numbers         | "Numbers"
+}
+
+pub Reading is Json
+
 // `labels` has each value as it was written, in the order of their codes. `answers` is how many
 // cells have a name, and `has_slashes` is whether some cell is a date with slashes. A number is
-// only read if it's bare or has the column's `unit`. `unread` has the answers that were taken as blank.
+// only read if it's bare or has the column's `unit`. `unread` has the answers that were taken as
+// blank.
 pub type Column {
   pub readonly name: Text,
   pub readonly kind: Kind,
@@ -39,8 +50,10 @@ spec fn are_numbered(codes: Map<Text, Code>, labels: [Text]) -> Bool {
     and every word, code in codes { code < labels.size and spelling(labels[code]) == word }
 }
 
-pub fn Column.new(name: Str, cells: [Text]) -> Column {
+pub fn Column.new(name: Str, cells: [Text], reading: Reading = :automatic) -> Column {
   claim result.name == name
+  claim if reading == :names { result.kind == :names }
+  claim if reading == :numbers { result.kind is :numbers | :comma_numbers }
 
   // Each answer has a label, so that it can be asked about, and each label is one of the answers.
   claim every cell in cells { result.is_blank(cell) or result.has_label_for(cell) }
@@ -61,7 +74,12 @@ pub fn Column.new(name: Str, cells: [Text]) -> Column {
 
   filled = cells.filter(cell => spelling(cell) is not none)
   unit = unit_of(filled)
-  kind = kind_of(filled, unit)
+  kind = match reading {
+    :automatic => kind_of(filled, unit)
+    :names => :names
+    :numbers => kind_of_numbers(filled, unit)
+  }
+
   if kind == :names { return named(name, filled) }
 
   measured(name, kind, unit, filled)
@@ -121,7 +139,10 @@ fn measured(name: Str, kind: Kind, unit: Unit?, cells: [Text]) -> Column {
 
   has_slashes = kind is :day_first_dates | :month_first_dates and found.any(pair => pair.1.has('/'))
   var unread = List<Text>()
-  if found.size < cells.size { unread = cells.filter(cell => amount(cell, kind, unit) is none) }
+  if found.size < cells.size {
+    unread = cells.filter(cell => amount(cell, kind, unit) is none)
+  }
+
   Column { name, kind, labels, unit, has_slashes, unread, amounts }
 }
 
@@ -169,6 +190,13 @@ fn kind_of(cells: [Text], unit: Unit?) -> Kind {
   }
 
   if most * 10 >= cells.size * 9 { best } else { :names }
+}
+
+// The decimal mark that reads more of the cells, however few that is.
+fn kind_of_numbers(cells: [Text], unit: Unit?) -> Kind {
+  with_points = cells.count(cell => amount(cell, :numbers, unit) is not none)
+  with_commas = cells.count(cell => amount(cell, :comma_numbers, unit) is not none)
+  if with_commas > with_points { :comma_numbers } else { :numbers }
 }
 
 pub fn Column.values(self) -> Values {

@@ -28,6 +28,18 @@ test "names ignore capitals, and a new one is neither blank nor a known name" {
   expect rock.code("SHALE") == 1 and rock.code("basalt") == 2 and rock.code("") is none
 }
 
+test "read as names, every answer is one, whatever it looks like" (cells: List<Text>) {
+  made = Column("Test", cells + ["1", "1.0", "2026-05-31"], :names)
+  expect made.unread.is_empty() and made.code("1") != made.code("1.0")
+  for cell in cells { expect (made.code(cell) is none) == (spelling(cell) is none) }
+}
+
+test "read as numbers, a few are enough, and they settle the unit and the decimal mark" {
+  made = Column("Test", ["low", "1,5 m", "2026-05-31", "7:50", "2 cm", "?", "1,25 m"], :numbers)
+  expect made.labels == ["1,25 m", "1,5 m"] and made.unread == ["low", "2026-05-31", "7:50", "2 cm"]
+  expect Column("Test", ["low", "high"], :numbers).values() == :ordered(0)
+}
+
 test "a column of blanks has no values" { expect column("||").values() == :named(0, 0) }
 
 test "each label has its own position as its code" (cells: List<Text>) {

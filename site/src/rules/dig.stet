@@ -159,7 +159,10 @@ fn quarry(names: [Text], kept: [Entry], setup: Setup) -> (List<Column>, Slate) {
     }
   }
 
-  columns = List.filled_by(names.size, at => Column(names[at], kept.map(entry => entry.cells[at])))
+  columns = List.filled_by(names.size, at => {
+    Column(names[at], kept.map(entry => entry.cells[at]), setup.reading_of(at))
+  })
+
   slab = Slate(rows_of(kept, columns, setup), askable(columns, setup), setup.smallest)
   (columns, slab)
 }

@@ -1,13 +1,15 @@
 // The choices that turn a table into a slab.
 import json { Json }
 import random
+import ./column { Reading }
 import ./search { Smallest }
 import ./sheet { Sheet, Unusable, spelling }
 
 // One row in this many is held back.
 pub type Spacing = Int where 2 <= it <= 10
 
-// `outcome` is a column, and `success` is the value in it that counts as one.
+// `outcome` is a column, and `success` is the value in it that counts as one. `readings` has the
+// columns that aren't read automatically.
 pub data Setup {
   outcome: Size,
   success: Text,
@@ -15,9 +17,27 @@ pub data Setup {
   ignored: List<Int> = [],
   spacing: Spacing = 4,
   seed: u32 = 1,
+  readings: Map<Int, Reading> = Map(),
 }
 
 pub Setup is Json
+
+// A column that has become the outcome keeps its choice for later, but it has no effect.
+pub fn Setup.reading_of(self, column: Int) -> Reading {
+  if column == @outcome { :automatic } else { @readings.get(column) else :automatic }
+}
+
+pub fn Setup.reading_as(self, column: Int, reading: Reading) -> Setup {
+  claim result == Setup { ..self, readings: result.readings }
+  claim every other: Int {
+    result.reading_of(other)
+      == if other == column and column != @outcome { reading } else { @reading_of(other) }
+  }
+
+  var readings = @readings
+  if reading == :automatic { _ = readings.swap_remove(column) } else { readings[column] = reading }
+  Setup { ..self, readings }
+}
 
 // The part of a setup that says what to look for.
 pub data Goal { outcome: Size, success: Text }

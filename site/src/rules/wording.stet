@@ -120,6 +120,7 @@ pub fn out_of(tally: Tally) -> Text {
 // What a column holds, such as "5 names" or "0.2 to 4.2".
 pub fn contents(column: Column) -> Text {
   if column.kind == :names { return column.labels.size.with_noun("name", "names") }
+  if column.labels.is_empty() { return "no numbers" }
   "{column.labels[0]} to {column.labels[column.labels.size - 1]}"
 }
 

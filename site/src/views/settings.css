@@ -1,5 +1,8 @@
 .pair { display: grid; grid-template-columns: minmax(0, 3fr) minmax(0, 2.2fr); align-items: end; gap: 0.6rem }
 .pair + small { margin-top: -0.6rem }
-.column { display: flex; align-items: center; gap: 0.5rem; width: 100%; overflow-wrap: anywhere }
-.column .muted { flex: none; max-width: 55%; margin-inline-start: auto; font-size: 0.85rem; text-align: end }
-.unread { color: var(--rust); overflow-wrap: anywhere }
+.asking legend { display: flex; align-items: baseline; justify-content: space-between; width: 100% }
+.asking legend small { width: 7.5rem }
+.column { display: grid; grid-template-columns: minmax(0, 1fr) 7.5rem; align-items: start; gap: 0.3rem 0.6rem; width: 100%; overflow-wrap: anywhere }
+.column label { display: flex; gap: 0.5rem }
+.column .muted { display: block; font-size: 0.85rem }
+.column .unread { grid-column: 1 / -1; margin-inline-start: 1.6rem; color: var(--rust) }

@@ -1,5 +1,6 @@
 // The choices that make the slab. When one changes, the same pieces are cracked afresh.
 import icons { Icon }
+import ../rules/column { Reading }
 import ../rules/search { Smallest }
 import ../rules/setup { Setup, Spacing }
 import ../rules/wording { description, unread_note }
@@ -80,28 +81,40 @@ view HoldingBack() {
 }
 
 view Columns() {
-  fn set_asked(column: Int, is_asked: Bool) {
-    var ignored = work.setup.ignored.filter(other => other != column)
-    if not is_asked { ignored.push(column) }
-    work.adjust(Setup { ..work.setup, ignored })
-  }
-
-  <fieldset>
-    <legend>"Columns to ask about"</legend>
+  <fieldset class="asking">
+    <legend>"Columns to ask about" <small aria-hidden="true">"Read as"</small></legend>
     for at, column in work.dig.columns key at {
       if at != work.setup.outcome {
-        <label class="column">
-          <input
-            type="checkbox"
-            aria-label={column.name}
-            checked={not work.setup.ignored.has(at)}
-            on.change={set_asked(at, checked)}
-          />
-          <span>{column.name}</span>
-          <span class="muted">{description(column)}</span>
-        </label>
-        if unread_note(column) is some(note) { <small class="unread">{note}</small> }
+        <div class="column">
+          <Tick at={at} name={column.name} note={description(column)}/>
+          <select
+            aria-label="Read {column.name} as"
+            value={work.setup.reading_of(at)}
+            on.change={work.adjust(work.setup.reading_as(at, value))}
+          >
+            for reading in Reading.all { <option value={reading.name}>{reading.title}</option> }
+          </select>
+          if unread_note(column) is some(note) { <small class="unread">{note}</small> }
+        </div>
       }
     }
   </fieldset>
+}
+
+view Tick(at: Int, name: Str, note: Str) {
+  fn set_asked(is_asked: Bool) {
+    var ignored = work.setup.ignored.filter(other => other != at)
+    if not is_asked { ignored.push(at) }
+    work.adjust(Setup { ..work.setup, ignored })
+  }
+
+  <label>
+    <input
+      type="checkbox"
+      aria-label={name}
+      checked={not work.setup.ignored.has(at)}
+      on.change={set_asked(checked)}
+    />
+    <span>{name}<span class="muted">{note}</span></span>
+  </label>
 }
