@@ -1,3 +1,4 @@
+import ../rules/dateless { slab_of }
 import ../rules/question { Code, Row }
 import ../rules/slate { Strike }
 import ./shattered { shattered }
@@ -24,7 +25,7 @@ test "a crack shares out the stone's area by its rows" {
 test "a stone that has had sixty slivers peeled off still has room for its flecks" {
   rows =
     List.filled_by(200, index => Row { index, answers: [Code(index)], outcome: index % 2 == 0 })
-  slate = Slate(rows, [:ordered(200)], 1)
+  slate = slab_of(rows, [:ordered(200)], 1)
     .after(List.filled_by(60, depth => Strike { place: "R".repeat(depth) }))
   expect slate.fragment_count() == 61
   for stone in carve(slate) {

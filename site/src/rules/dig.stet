@@ -4,6 +4,7 @@ import ./question { Row, Values }
 import ./setup { Setup, have_the_same_slab }
 import ./sheet { Sheet }
 import ./slate { Slate, Strike }
+import ./topic { Topic }
 import ./units { Unit }
 
 pub data Dig { columns: List<Column>, slab: Slate, held_back: List<Row> }
@@ -163,7 +164,8 @@ fn quarry(names: [Text], kept: [Entry], setup: Setup) -> (List<Column>, Slate) {
     Column(names[at], kept.map(entry => entry.cells[at]), setup.reading_of(at))
   })
 
-  slab = Slate(rows_of(kept, columns, setup), askable(columns, setup), setup.smallest)
+  topics = List.filled_by(names.size, column => Topic { column })
+  slab = Slate(rows_of(kept, columns, setup), askable(columns, setup), topics, setup.smallest)
   (columns, slab)
 }
 

@@ -6,13 +6,24 @@ import ./search {
   split_by,
 }
 import ./tally { Tally }
+import ./topic { Part, Topic }
 
 // A piece's place spells the way to it from the slab, with L for left and R for right.
 pub type Place = Text
 
-// A blow to a piece. Without a column, the slate chooses the question.
-pub data Strike { place: Place, column: Int? = none }
+// A blow to a piece, by a part of one of the table's columns. Without a column, the slate chooses
+// the question.
+pub data Strike { place: Place, column: Int? = none, part: Part = :whole }
 pub Strike is Json
+
+pub fn Strike.new(place: Str, topic: Topic?) -> Strike {
+  claim result.place == place and result.topic() == topic
+
+  Topic { column, part } = topic else return Strike { place }
+  Strike { place, column, part }
+}
+
+pub fn Strike.topic(self) -> Topic? { Topic { column: try @column, part: @part } }
 
 // Rows that say yes go left. `left` is that piece's position, and the right one comes next.
 pub data Crack { question: Question, is_automatic: Bool, left: Size }
@@ -41,13 +52,17 @@ pub fn Piece.tally(self, rows: [Row]) -> Tally {
 
 fn rows_along(route: [Turn], rows: [Row]) -> List<Row> { rows.filter(row => follows(row, route)) }
 
-// A slate is only ever given the rows that may shape it.
+// A slate is only ever given the rows that may shape it. A question's column is a position in
+// `columns`, and `topics` says what each of those is in the table. Positions shift as months and
+// weekdays come and go, so a strike goes by its topic.
 pub type Slate {
   pub readonly rows: List<Row>,
   pub readonly columns: List<Values>,
+  pub readonly topics: List<Topic>,
   pub readonly smallest: Smallest,
   pub readonly pieces: List<Piece>,
 }
+  claim @topics.size == @columns.size and are_distinct(@topics)
   // Every row lies in exactly one fragment, even a row that the slate has never seen.
   claim every row: Row {
     @pieces.count(piece => piece.is_fragment() and piece.holds(row)) == 1
@@ -61,6 +76,12 @@ pub type Slate {
   claim every i, piece in @pieces {
     every j, other in @pieces { i == j or is_apart(other, piece) }
   }
+
+pub spec fn are_distinct(topics: [Topic]) -> Bool {
+  every later in 0..topics.size {
+    every earlier in 0..later { topics[earlier] != topics[later] }
+  }
+}
 
 spec fn is_well_cracked(piece: Piece, rows: [Row], columns: [Values], smallest: Smallest) -> Bool {
   crack = piece.crack else return true
@@ -82,11 +103,18 @@ spec fn is_apart(other: Piece, piece: Piece) -> Bool {
   other.place != piece.place and if piece.is_fragment() { not other.place.starts_with(piece.place) }
 }
 
-pub fn Slate.new(take rows: List<Row>, take columns: List<Values>, smallest: Smallest) -> Slate {
+pub fn Slate.new(
+  take rows: List<Row>,
+  take columns: List<Values>,
+  take topics: List<Topic>,
+  smallest: Smallest,
+) -> Slate {
+  proved require topics.size == columns.size and are_distinct(topics)
+  claim result.topics == old topics
   claim result.rows == old rows and result.columns == old columns and result.smallest == smallest
   claim result.pieces == [Piece { place: "", route: [] }]
 
-  Slate { rows, columns, smallest, pieces: [Piece { place: "", route: [] }] }
+  Slate { rows, columns, topics, smallest, pieces: [Piece { place: "", route: [] }] }
 }
 
 pub fn Slate.find(self, place: Str) -> Int? { @pieces.find_where(piece => piece.place == place) }
@@ -109,13 +137,14 @@ pub const most_fragments = 64
 
 pub type Refusal = no_such_piece | already_cracked | pure | too_small | crowded
 
-// Whether a piece is pure, or no question leaves both sides large enough. If a column has been
+// Whether a piece is pure, or no question leaves both sides large enough. If a topic has been
 // chosen, only the questions about that one count.
 spec fn resists(
   piece: Piece,
-  column: Int?,
+  topic: Topic?,
   rows: [Row],
   columns: [Values],
+  topics: [Topic],
   smallest: Smallest,
 ) -> Bool {
   opaque
@@ -123,7 +152,7 @@ spec fn resists(
   inside.all(row => row.outcome != true)
     or inside.all(row => row.outcome != false)
     or every question: Question {
-      if column is none or column == question.column {
+      if topic is none or topic == topics.get(question.column) {
         not is_fair(question, inside, columns, smallest)
       }
     }
@@ -131,11 +160,11 @@ spec fn resists(
 
 // Whether the piece has the crack that a strike asks for. One that names no column asks for an
 // automatic crack.
-spec fn is_cracked_by(piece: Piece, strike: Strike) -> Bool {
+spec fn is_cracked_by(piece: Piece, strike: Strike, topics: [Topic]) -> Bool {
   crack = piece.crack else return false
-  piece.place == strike.place and match strike.column {
+  piece.place == strike.place and match strike.topic() {
     none => crack.is_automatic
-    some(column) => not crack.is_automatic and crack.question.column == column
+    some(topic) => not crack.is_automatic and topics.get(crack.question.column) == topic
   }
 }
 
@@ -151,21 +180,21 @@ spec fn is_side_of(piece: Piece, place: Str) -> Bool {
 }
 
 // The cut that a strike on this piece would make.
-pub fn Slate.cut_for(self, piece: Piece, column: Int?) -> Cut {
+pub fn Slate.cut_for(self, piece: Piece, topic: Topic?) -> Cut {
   spec inside = rows_along(piece.route, @rows)
   claim if succeeds {
     is_best_in_its_column(result.question, inside, @columns, @smallest)
   }
 
-  claim if succeeds and column is some(chosen) { result.question.column == chosen }
-  claim if succeeds and column is none { is_best(result.question, inside, @columns, @smallest) }
-  claim fails == resists(piece, column, @rows, @columns, @smallest)
+  claim if succeeds and topic is some(chosen) { @topics.get(result.question.column) == chosen }
+  claim if succeeds and topic is none { is_best(result.question, inside, @columns, @smallest) }
+  claim fails == resists(piece, topic, @rows, @columns, @topics, @smallest)
 
   rows = @rows_in(piece)
   if Tally.of(rows).is_pure() { fail Refusal.pure }
-  cut = match column {
+  cut = match topic {
     none => best_cut(rows, @columns, @smallest)
-    some(chosen) if 0 <= chosen < @columns.size => best_cut_in(chosen, rows, @columns, @smallest)
+    some(chosen) if @topics.find(chosen) is some(at) => best_cut_in(at, rows, @columns, @smallest)
     else => none
   }
 
@@ -184,7 +213,7 @@ pub fn Slate.strike(edit self, strike: Strike) {
     every at, piece in old @pieces {
       outlasts(piece, @pieces[at])
         and if piece.place == strike.place {
-          piece.is_fragment() and is_cracked_by(@pieces[at], strike)
+          piece.is_fragment() and is_cracked_by(@pieces[at], strike, @topics)
         } else {
           @pieces[at] == piece
         }
@@ -198,7 +227,7 @@ pub fn Slate.strike(edit self, strike: Strike) {
   // A fragment is only left whole if it resists, or there's no room for another.
   claim every piece in @pieces {
     if fails and piece.place == strike.place and piece.is_fragment() {
-      resists(piece, strike.column, @rows, @columns, @smallest)
+      resists(piece, strike.topic(), @rows, @columns, @topics, @smallest)
         or @fragment_count() >= most_fragments
     }
   }
@@ -208,12 +237,13 @@ pub fn Slate.strike(edit self, strike: Strike) {
   }
 
   claim @rows == old @rows and @columns == old @columns and @smallest == old @smallest
+  claim @topics == old @topics
 
   at = @find(strike.place) else fail Refusal.no_such_piece
   piece = copy @pieces[at]
   if not piece.is_fragment() { fail Refusal.already_cracked }
   if @fragment_count() >= most_fragments { fail Refusal.crowded }
-  question = @cut_for(piece, strike.column).question
+  question = @cut_for(piece, strike.topic()).question
 
   left = piece.side(question, true)
   right = piece.side(question, false)
@@ -236,9 +266,10 @@ pub fn Piece.side(self, question: Question, says_yes: Bool) -> Piece {
 // A strike that's refused is skipped, as happens once the rows or the settings have changed.
 pub fn Slate.after(take self, strikes: [Strike]) -> Slate {
   claim result.rows == @rows and result.columns == @columns and result.smallest == @smallest
+  claim result.topics == @topics
 
   // It keeps the pieces and the cracks that it had, and each new crack is one that was struck.
-  claim grew_from(@pieces, result.pieces, strikes)
+  claim grew_from(@pieces, result.pieces, strikes, @topics)
 
   // Each piece that was struck has cracked, unless it resists, there's no room, or it only broke
   // off at a later strike.
@@ -254,13 +285,13 @@ pub fn Slate.after(take self, strikes: [Strike]) -> Slate {
   slate
 }
 
-spec fn grew_from(before: [Piece], after: [Piece], strikes: [Strike]) -> Bool {
+spec fn grew_from(before: [Piece], after: [Piece], strikes: [Strike], topics: [Topic]) -> Bool {
   before.size <= after.size
     and (every at, piece in before { outlasts(piece, after[at]) })
     and every piece in after {
       piece.is_fragment()
         or before.has(piece)
-        or any strike in strikes { is_cracked_by(piece, strike) }
+        or any strike in strikes { is_cracked_by(piece, strike, topics) }
     }
 }
 
@@ -268,7 +299,7 @@ spec fn grew_from(before: [Piece], after: [Piece], strikes: [Strike]) -> Bool {
 spec fn is_answered(i: Int, strikes: [Strike], piece: Piece, slate: Slate) -> Bool {
   strike = strikes.get(i) else return true
   if piece.place == strike.place and piece.is_fragment() {
-    resists(piece, strike.column, slate.rows, slate.columns, slate.smallest)
+    resists(piece, strike.topic(), slate.rows, slate.columns, slate.topics, slate.smallest)
       or slate.pieces.count(other => other.crack is none) >= 64
       or any later in i + 1..strikes.size { is_side_of(piece, strikes[later].place) }
   }
@@ -277,19 +308,16 @@ spec fn is_answered(i: Int, strikes: [Strike], piece: Piece, slate: Slate) -> Bo
 // The strikes that would make this slate again.
 pub fn Slate.strikes(self) -> List<Strike> {
   claim every strike in result {
-    any piece in @pieces { is_cracked_by(piece, strike) }
+    any piece in @pieces { is_cracked_by(piece, strike, @topics) }
   }
 
   claim every piece in @pieces {
-    piece.is_fragment() or any strike in result { is_cracked_by(piece, strike) }
+    piece.is_fragment() or any strike in result { is_cracked_by(piece, strike, @topics) }
   }
 
   @pieces.filter_map(piece => {
     crack = try piece.crack
-    Strike {
-      place: piece.place,
-      column: if crack.is_automatic { none } else { crack.question.column },
-    }
+    Strike(piece.place, if crack.is_automatic { none } else { @topics[crack.question.column] })
   })
 }
 
@@ -303,11 +331,13 @@ pub fn Slate.mixed_places(self) -> List<Place> {
   })
 }
 
-// The columns that some crack asks about, in the order that they were first asked.
+// The table's columns that some crack asks about, in the order that they were first asked.
 pub fn Slate.asked_columns(self) -> List<Int> {
   var asked = List<Int>()
   for piece in @pieces {
-    if piece.crack?.question.column is some(column) and not asked.has(column) { asked.push(column) }
+    crack = piece.crack else continue
+    column = @topics[crack.question.column].column
+    if not asked.has(column) { asked.push(column) }
   }
 
   asked

@@ -1,4 +1,5 @@
 import random
+import ./dateless { slab_of }
 import ./question { Code }
 
 // Column 0 is a depth from 0 to 3, and column 1 is one of two rocks. Only deep shale succeeds.
@@ -11,7 +12,7 @@ fn quarry(smallest: Smallest) -> Slate {
     }
   }
 
-  Slate(rows, [:ordered(4), :named(2, 12)], smallest)
+  slab_of(rows, [:ordered(4), :named(2, 12)], smallest)
 }
 
 fn tallies(slate: Slate) -> List<Text> {
@@ -30,6 +31,16 @@ test "a strike can name its column" {
   slate = quarry(1).after([Strike { place: "", column: 1 }])
   expect tallies(slate) == ["L 2/8", "R 0/4"]
   expect slate.pieces[0].crack?.is_automatic == false
+}
+
+test "a strike goes by its topic, wherever that is, and is skipped if it isn't there" {
+  (month, next) = (Topic { column: 0, part: :month }, Topic { column: 1 })
+  plain = quarry(1)
+  dated = Slate(plain.rows, plain.columns, [month, Topic { column: 3 }], 1)
+  expect tallies(dated.after([Strike("", month)])) == ["L 0/9", "R 2/3"]
+  expect tallies(dated.after([Strike { place: "", column: 3 }])) == ["L 2/8", "R 0/4"]
+  expect dated.after([Strike("", month)]).strikes() == [Strike("", month)]
+  expect dated.after([Strike("", next)]) == dated and plain.after([Strike("", month)]) == plain
 }
 
 test "a strike says why it's refused" {
@@ -62,7 +73,7 @@ test "a fragment isn't mixed once it's pure or too small to crack" {
 test "cracking stops at the most fragments that can be shown" {
   rows =
     List.filled_by(200, index => Row { index, answers: [Code(index)], outcome: index % 2 == 0 })
-  var slate = Slate(rows, [:ordered(200)], 1)
+  var slate = slab_of(rows, [:ordered(200)], 1)
   while slate.mixed_places().first() is some(place) { slate.strike(Strike { place }) }
   expect slate.fragment_count() == 64
   expect slate.strike(Strike { place: "R".repeat(63) }) fails Refusal.crowded
@@ -74,7 +85,7 @@ test "the first of the columns' cuts is the one that a tap makes" (
   cells: List<(Answer, Answer, Bool)>,
 ) {
   rows = cells.map(((a, b, outcome)) => Row { index: 0, answers: [Code(a), Code(b)], outcome })
-  slate = Slate(rows, [:ordered(3), :named(3, rows.size)], 1)
+  slate = slab_of(rows, [:ordered(3), :named(3, rows.size)], 1)
   expect slate.cuts_by_column(slate.pieces[0]).first()?.question
     == slate.after([Strike { place: "" }]).pieces[0].crack?.question
 }
@@ -88,7 +99,7 @@ test "the columns' cuts run from the cleanest down, and a tie goes to the earlie
     outcome: index < 4,
   })
 
-  slate = Slate(rows, [:ordered(2), :named(2, 8), :ignored, :ordered(2), :named(2, 8)], 1)
+  slate = slab_of(rows, [:ordered(2), :named(2, 8), :ignored, :ordered(2), :named(2, 8)], 1)
   expect slate.cuts_by_column(slate.pieces[0]).map(cut => cut.question.column) == [1, 3, 4, 0]
 }
 
@@ -111,7 +122,7 @@ test "any slate's strikes make the same cracks again" (seed: u32, blows: List<Bl
     outcome: rng.chance(0.5),
   })
 
-  slab = Slate(rows, [:ordered(4), :named(4, 40), :ordered(4)], 2)
+  slab = slab_of(rows, [:ordered(4), :named(4, 40), :ordered(4)], 2)
   strikes = blows.map(blow => Strike {
     place: blow.way.map(side => if side == :left { "L" } else { "R" }).join(""),
     column: blow.column.map(column => Int(column)),

@@ -1,3 +1,4 @@
+import ./dateless { slab_of }
 import ./question { Code }
 import ./slate { Strike }
 
@@ -13,7 +14,7 @@ fn rows(counts: [Size]) -> List<Row> {
 }
 
 fn cracked(counts: [Size]) -> Slate {
-  Slate(rows(counts), [:ordered(2)], 1).after([Strike { place: "" }])
+  slab_of(rows(counts), [:ordered(2)], 1).after([Strike { place: "" }])
 }
 
 test "held-back rows are counted where they land, unless they have no outcome" {

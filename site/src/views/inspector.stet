@@ -86,10 +86,8 @@ view Choice(piece: Piece, cut: Cut, is_best: Bool) {
 
   fn choose() {
     if @is_used { return }
-    hammer.strike(Strike {
-      place: piece.place,
-      column: if is_best { none } else { cut.question.column },
-    })
+    topic = work.slate.topics[cut.question.column]
+    hammer.strike(Strike(piece.place, if is_best { none } else { topic }))
   }
 
   <button
