@@ -49,6 +49,15 @@ pub fn log_of_tides(others: [(Int, Str)]) -> Text {
   log_of("Tide", 40, i => tides[i], i => i < 20)
 }
 
+// The 5th and the 20th of each month, from January 2023.
+pub fn fortnight_at(index: Int, is_day_first: Bool = true) -> Text {
+  (day, month) = (["05", "20"][index % 2], (index / 2 % 12 + 1).zero_pad(2))
+  (if is_day_first { "{day}/{month}" } else { "{month}/{day}" }) + "/{2023 + index / 24}"
+}
+
+// Whether that date is in November to February.
+pub fn is_winter(index: Int) -> Bool { index / 2 % 12 is 0 | 1 | 10 | 11 }
+
 // Hours from 7 am to 4 pm, over and over, with the finds from 1 pm on.
 pub fn log_of_starts() -> Text {
   hours = ["7 am", "8 am", "9 am", "10 am", "11 am", "12 pm", "1 pm", "2 pm", "3 pm", "4 pm"]

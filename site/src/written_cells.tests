@@ -74,7 +74,7 @@ test "dates with slashes crack at a limit, and Setup and Forecast go by their or
 
   paste_table(tab, log_of("Date", 40, i => date_at(i, is_day_first), i => i >= 20))
   expect poured_layers(tab) == halves("Date", limit)
-  expect column_notes(tab) == [note]
+  expect column_notes(tab) == [note, "2 months", "7 weekdays"]
   tab.click("Forecast")
   tab.type("Date", "1/7/2026")
   expect tab.is_visible("{forecast} rows like it were successes.")

@@ -4,10 +4,13 @@ import time
 import unicode
 import ./question { Code, Test, Values }
 import ./sheet
+import ./topic { Part, months, weekdays }
 import ./units { Unit }
 
 // A tie goes to the earlier kind. The two kinds of date only differ where a date has slashes.
 pub type Kind = numbers | comma_numbers | day_first_dates | month_first_dates | times | names
+
+pub fn Kind.is_dates(self) -> Bool { self is :day_first_dates | :month_first_dates }
 
 // What the person has said to take a column for.
 pub table Reading | title: Str {
@@ -80,7 +83,9 @@ pub fn Column.new(name: Str, cells: [Text], reading: Reading = :automatic) -> Co
     :numbers => kind_of_numbers(filled, unit)
   }
 
-  if kind == :names { return named(name, filled) }
+  if kind == :names {
+    return named(name, filled.sorted_by(cell => spelling(cell) else ""))
+  }
 
   measured(name, kind, unit, filled)
 }
@@ -137,7 +142,7 @@ fn measured(name: Str, kind: Kind, unit: Unit?, cells: [Text]) -> Column {
     labels.push(label)
   }
 
-  has_slashes = kind is :day_first_dates | :month_first_dates and found.any(pair => pair.1.has('/'))
+  has_slashes = kind.is_dates() and found.any(pair => pair.1.has('/'))
   var unread = List<Text>()
   if found.size < cells.size {
     unread = cells.filter(cell => amount(cell, kind, unit) is none)
@@ -146,12 +151,13 @@ fn measured(name: Str, kind: Kind, unit: Unit?, cells: [Text]) -> Column {
   Column { name, kind, labels, unit, has_slashes, unread, amounts }
 }
 
+// The names are numbered in the order that they come.
 fn named(name: Str, cells: [Text]) -> Column {
   claim result.name == name and result.kind == :names and result.answers == cells.size
   claim every cell in cells { spelling(cell) is none or result.has_label_for(cell) }
   claim every label in result.labels { cells.has(label) }
 
-  found = cells.filter_map(cell => (try spelling(cell), cell)).sorted_by(pair => pair.0[..])
+  found = cells.filter_map(cell => (try spelling(cell), cell))
   var codes = Map<Text, Code>(), labels = List<Text>()
   for done, (word, label) in found {
     // The labels so far are numbered, and they cover the cells so far.
@@ -255,6 +261,49 @@ pub proof fn codes_keep_the_order_of_amounts(column: Column, a: Str, b: Str) {
 
 pub fn Column.amount_of(self, cell: Str) -> F64? { amount(cell, @kind, @unit) }
 
+pub fn Column.date_of(self, cell: Str) -> time.Date? {
+  claim (result is none) == (not @kind.is_dates() or @is_blank(cell))
+
+  // It's the date that the column's own limits go by.
+  claim if result is some(date) { @amount_of(cell) == amount_on(date) }
+
+  if not @kind.is_dates() or spelling(cell) is none { return none }
+  date_in(with_plain_minus(cell), @kind)
+}
+
+// What one of this column's cells says about a part. It's empty if that needs a date, and has none.
+pub fn Column.answer(self, part: Part, cell: Str) -> Text {
+  match part {
+    :whole => cell
+    :month => months[(@date_of(cell) else return "").month - 1]
+    :weekday => weekdays[(@date_of(cell) else return "").weekday() - 1]
+  }
+}
+
+// The months or the weekdays of this column's cells, as names in the calendar's order.
+pub fn Column.by_calendar(self, part: Part, cells: [Text]) -> Column {
+  proved require part != :whole
+  claim result.kind == :names
+  claim every cell in cells {
+    result.is_blank(@answer(part, cell)) or result.has_label_for(@answer(part, cell))
+  }
+
+  claim every label in result.labels {
+    any cell in cells { @answer(part, cell) == label }
+  }
+
+  claim if result.values() is :named(_, count) {
+    count == cells.count(cell => not result.is_blank(@answer(part, cell)))
+  }
+
+  order = if part == :month { months } else { weekdays }
+  filled = cells.map(cell => @answer(part, cell)).filter(name => spelling(name) is not none)
+  named(
+    "{@name} ({part.name})",
+    filled.sorted_by(name => order.find(name) else panic("it's one of those")),
+  )
+}
+
 // An outcome doesn't go by this, since a table that was saved may have + and − for its yes and no.
 fn spelling(cell: Str) -> Text? { sheet.spelling(with_plain_minus(cell)) }
 
@@ -267,14 +316,16 @@ fn amount(written: Str, kind: Kind, unit: Unit?) -> F64? {
   match kind {
     :numbers => number(cell, unit, thousands: ",", point: ".")
     :comma_numbers => number(cell, unit, thousands: ".", point: ",")
-    :day_first_dates | :month_first_dates => {
-      date =
-        try (time.Date.parse(cell) else slashed_date(cell, is_day_first: kind == :day_first_dates))
-      F64(date.year * 10_000 + Int(date.month) * 100 + date.day)
-    }
+    :day_first_dates | :month_first_dates => amount_on(try date_in(cell, kind))
     :times => seconds_since_midnight(cell)
     :names => none
   }
+}
+
+fn amount_on(date: time.Date) -> F64 { F64(date.year * 10_000 + Int(date.month) * 100 + date.day) }
+
+fn date_in(cell: Str, kind: Kind) -> time.Date? {
+  time.Date.parse(cell) else slashed_date(cell, is_day_first: kind == :day_first_dates)
 }
 
 fn slashed_date(cell: Str, is_day_first: Bool) -> time.Date? {

@@ -1,13 +1,15 @@
 // Sets some rows aside, and makes a slab of the rest.
 import ./column { Column, Kind }
-import ./question { Row, Values }
+import ./question { Code, Row, Values }
 import ./setup { Setup, have_the_same_slab }
 import ./sheet { Sheet }
-import ./slate { Slate, Strike }
+import ./slate { Slate, Strike, are_distinct }
 import ./topic { Topic }
 import ./units { Unit }
 
-pub data Dig { columns: List<Column>, slab: Slate, held_back: List<Row> }
+// `sources` has a column for each of the table's headings. `columns` has one for each of the slab's
+// topics, so there a date is followed by its month and its weekday.
+pub data Dig { sources: List<Column>, columns: List<Column>, slab: Slate, held_back: List<Row> }
 
 data Entry { index: Int, cells: List<Text> }
 
@@ -25,9 +27,9 @@ pub fn Dig.new(sheet: Sheet, setup: Setup) -> Dig {
   }
 
   // Each row has the answers and the outcome that the table gives it.
-  claim result.columns.size == sheet.names.size
-  claim every row in result.slab.rows { is_true_to(row, sheet, result.columns, setup) }
-  claim every row in result.held_back { is_true_to(row, sheet, result.columns, setup) }
+  claim result.sources.size == sheet.names.size and result.columns.size == result.slab.topics.size
+  claim every row in result.slab.rows { is_true_to(row, sheet, result, setup) }
+  claim every row in result.held_back { is_true_to(row, sheet, result, setup) }
 
   // The slab starts whole, with the smallest piece that was chosen, and without any held-back row.
   claim result.slab.pieces.size == 1 and result.slab.smallest == setup.smallest
@@ -35,17 +37,28 @@ pub fn Dig.new(sheet: Sheet, setup: Setup) -> Dig {
     row.index >= 0 and not setup.holds_back(row.index) and row.outcome is not none
   }
 
-  // It can be asked about every column but the outcome and the unticked ones, and about every
+  // Each column is a topic, and so are the month and the weekday of any dates but the outcome's.
+  claim every topic: Topic {
+    result.slab.topics.has(topic) == is_offered(topic, result.sources, setup)
+  }
+
+  claim every at, topic in result.slab.topics {
+    if topic.part == :whole {
+      result.columns[at] == result.sources[topic.column]
+    } else {
+      result.columns[at].kind == :names
+    }
+  }
+
+  // It can be asked about every topic but the outcome and the unticked ones, and about every
   // answer that its rows give there.
-  claim result.slab.columns.size == sheet.names.size
-  claim every at, values in result.slab.columns {
-    values == if is_off_limits(at, setup) { Values.ignored } else { result.columns[at].values() }
+  claim every at, topic in result.slab.topics {
+    result.slab.columns[at]
+      == if is_off_limits(topic, setup) { Values.ignored } else { result.columns[at].values() }
   }
 
   claim every row in result.slab.rows {
-    every at, column in result.columns {
-      column.is_blank(sheet.rows[row.index][at]) or column.has_label_for(sheet.rows[row.index][at])
-    }
+    has_labels_for(sheet.rows[row.index], result.sources, result.slab.topics, result.columns)
   }
 
   // Whether names are grouped goes by the slab's own answers, without its blanks.
@@ -56,26 +69,70 @@ pub fn Dig.new(sheet: Sheet, setup: Setup) -> Dig {
   }
 
   (kept, aside) = set_aside(sheet, setup)
-  (columns, slab) = quarry(sheet.names, kept, setup)
-  Dig { columns, slab, held_back: rows_of(aside, columns, setup) }
+  (sources, columns, slab) = quarry(sheet.names, kept, setup)
+  Dig { sources, columns, slab, held_back: rows_of(aside, sources, slab.topics, columns, setup) }
 }
 
-spec fn is_true_to(row: Row, sheet: Sheet, columns: [Column], setup: Setup) -> Bool {
+// The answers of a row that isn't in the table, read as the table's own are.
+pub fn Dig.answers_to(self, cells: [Text]) -> List<Code?> {
+  claim are_answers_to(cells, result, @sources, @slab.topics, @columns)
+
+  coded(cells, @sources, @slab.topics, @columns)
+}
+
+spec fn is_true_to(row: Row, sheet: Sheet, dig: Dig, setup: Setup) -> Bool {
   cells = sheet.rows.get(row.index) else return false
   row.outcome == setup.outcome_of(cells)
-    and cells.size == columns.size
-    and every at, column in columns { row.answer(at) == column.code(cells[at]) }
+    and cells.size == dig.sources.size
+    and are_answers_to(cells, row.answers, dig.sources, dig.slab.topics, dig.columns)
 }
 
-spec fn is_off_limits(column: Int, setup: Setup) -> Bool {
-  column == setup.outcome or any unticked in setup.ignored { unticked == column }
+spec fn are_answers_to(
+  cells: [Text],
+  answers: [Code?],
+  sources: [Column],
+  topics: [Topic],
+  columns: [Column],
+) -> Bool {
+  answers.size == topics.size and columns.size == topics.size and every at, topic in topics {
+    said(cells, topic, sources) is some(answer) and answers[at] == columns[at].code(answer)
+  }
 }
 
-// Whatever is struck, no crack asks about the outcome or an unticked column, even if it's named.
+spec fn has_labels_for(
+  cells: [Text],
+  sources: [Column],
+  topics: [Topic],
+  columns: [Column],
+) -> Bool {
+  columns.size == topics.size and every at, topic in topics {
+    said(cells, topic, sources) is some(answer)
+      and (columns[at].is_blank(answer) or columns[at].has_label_for(answer))
+  }
+}
+
+// What a row's own cell says about a topic.
+spec fn said(cells: [Text], topic: Topic, sources: [Column]) -> Text? {
+  (try sources.get(topic.column)).answer(topic.part, try cells.get(topic.column))
+}
+
+spec fn is_offered(topic: Topic, sources: [Column], setup: Setup) -> Bool {
+  source = sources.get(topic.column) else return false
+  topic.part == :whole
+    or (source.kind is :day_first_dates | :month_first_dates and topic.column != setup.outcome)
+}
+
+spec fn is_off_limits(topic: Topic, setup: Setup) -> Bool {
+  topic.column == setup.outcome or not setup.is_ticked(topic)
+}
+
+// Whatever is struck, no crack asks about the outcome or an unticked topic, even if it's named.
 pub proof fn no_crack_is_off_limits(sheet: Sheet, setup: Setup, strikes: [Strike]) {
   claim if Dig(sheet, setup) returns dig and dig.slab.after(strikes) returns slate {
     every piece in slate.pieces {
-      if piece.crack is some(crack) { not is_off_limits(crack.question.column, setup) }
+      if piece.crack is some(crack) {
+        slate.topics.get(crack.question.column) is some(topic) and not is_off_limits(topic, setup)
+      }
     }
   }
 }
@@ -88,7 +145,9 @@ pub fn held_back_rows_never_matter(a: Sheet, b: Sheet, setup: Setup, strikes: [S
 
   proof same_entries(a.rows, b.rows, setup)
   (first, second) = (Dig(a, setup), Dig(b, setup))
-  first.columns.map(reading) == second.columns.map(reading)
+  first.sources.map(reading) == second.sources.map(reading)
+    and first.columns.map(reading) == second.columns.map(reading)
+    and first.slab.topics == second.slab.topics
     and first.slab.columns == second.slab.columns
     and first.slab.after(strikes).pieces == second.slab.after(strikes).pieces
 }
@@ -146,51 +205,96 @@ proof fn same_entries(a: [List<Text>], b: [List<Text>], setup: Setup) {
   }
 }
 
-fn quarry(names: [Text], kept: [Entry], setup: Setup) -> (List<Column>, Slate) {
-  claim result.0.size == names.size and are_coded(result.1.rows, kept, result.0, setup)
+// It gives a dig's sources, its columns and its slab.
+fn quarry(names: [Text], kept: [Entry], setup: Setup) -> (List<Column>, List<Column>, Slate) {
+  claim result.0.size == names.size and result.1.size == result.2.topics.size
+  claim are_coded(result.2.rows, kept, result.0, result.2.topics, result.1, setup)
   claim every entry in kept {
-    every at, column in result.0 {
-      entry.cells.get(at) is some(cell) and (column.is_blank(cell) or column.has_label_for(cell))
-    }
+    has_labels_for(entry.cells, result.0, result.2.topics, result.1)
   }
 
-  claim every at, column in result.0 {
+  claim every at, column in result.1 {
     if column.values() is :named(_, answers) {
-      answers == result.1.rows.count(row => row.answer(at) is not none)
+      answers == result.2.rows.count(row => row.answer(at) is not none)
     }
   }
 
-  columns = List.filled_by(names.size, at => {
-    Column(names[at], kept.map(entry => entry.cells[at]), setup.reading_of(at))
-  })
-
-  topics = List.filled_by(names.size, column => Topic { column })
-  slab = Slate(rows_of(kept, columns, setup), askable(columns, setup), topics, setup.smallest)
-  (columns, slab)
+  sources =
+    List.filled_by(names.size, at => Column(names[at], cells_at(at, kept), setup.reading_of(at)))
+  topics = offered(sources, setup)
+  columns = topics.map(topic => column_for(topic, sources[topic.column], kept))
+  rows = rows_of(kept, sources, topics, columns, setup)
+  slab = Slate(rows, askable(topics, columns, setup), topics, setup.smallest)
+  (sources, columns, slab)
 }
 
-fn askable(columns: [Column], setup: Setup) -> List<Values> {
-  List.filled_by(columns.size, at => {
-    if at == setup.outcome or setup.ignored.has(at) { Values.ignored } else { columns[at].values() }
+fn cells_at(column: Int, kept: [Entry]) -> List<Text> { kept.map(entry => entry.cells[column]) }
+
+// They're in the order that settles a tie.
+fn offered(sources: [Column], setup: Setup) -> List<Topic> {
+  claim every topic: Topic { result.has(topic) == is_offered(topic, sources, setup) }
+  claim are_distinct(result)
+
+  var topics = List<Topic>()
+  for column, source in sources {
+    topics.push(Topic { column })
+    if column == setup.outcome or not source.kind.is_dates() { continue }
+    topics.push(Topic { column, part: :month })
+    topics.push(Topic { column, part: :weekday })
+  }
+
+  topics
+}
+
+fn column_for(topic: Topic, source: Column, kept: [Entry]) -> Column {
+  if topic.part == :whole { return source }
+  source.by_calendar(topic.part, cells_at(topic.column, kept))
+}
+
+fn askable(topics: [Topic], columns: [Column], setup: Setup) -> List<Values> {
+  List.filled_by(topics.size, at => {
+    is_asked = topics[at].column != setup.outcome and setup.is_ticked(topics[at])
+    if is_asked { columns[at].values() } else { Values.ignored }
   })
 }
 
-fn rows_of(found: [Entry], columns: [Column], setup: Setup) -> List<Row> {
-  claim are_coded(result, found, columns, setup)
+fn rows_of(
+  found: [Entry],
+  sources: [Column],
+  topics: [Topic],
+  columns: [Column],
+  setup: Setup,
+) -> List<Row> {
+  claim are_coded(result, found, sources, topics, columns, setup)
 
   found.map(entry => Row {
     index: entry.index,
-    answers: List.filled_by(columns.size, at => columns[at].code(entry.cells[at])),
+    answers: coded(entry.cells, sources, topics, columns),
     outcome: setup.outcome_of(entry.cells),
   })
 }
 
-spec fn are_coded(rows: [Row], entries: [Entry], columns: [Column], setup: Setup) -> Bool {
+fn coded(cells: [Text], sources: [Column], topics: [Topic], columns: [Column]) -> List<Code?> {
+  require columns.size == topics.size
+  claim are_answers_to(cells, result, sources, topics, columns)
+
+  List.filled_by(topics.size, at => {
+    Topic { column, part } = topics[at]
+    columns[at].code(sources[column].answer(part, cells[column]))
+  })
+}
+
+spec fn are_coded(
+  rows: [Row],
+  entries: [Entry],
+  sources: [Column],
+  topics: [Topic],
+  columns: [Column],
+  setup: Setup,
+) -> Bool {
   rows.size == entries.size and every i, entry in entries {
     rows[i].index == entry.index
       and rows[i].outcome == setup.outcome_of(entry.cells)
-      and every at, column in columns {
-        entry.cells.get(at) is some(cell) and rows[i].answer(at) == column.code(cell)
-      }
+      and are_answers_to(entry.cells, rows[i].answers, sources, topics, columns)
   }
 }

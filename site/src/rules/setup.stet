@@ -4,23 +4,63 @@ import random
 import ./column { Reading }
 import ./search { Smallest }
 import ./sheet { Sheet, Unusable, spelling }
+import ./topic { Topic }
 
 // One row in this many is held back.
 pub type Spacing = Int where 2 <= it <= 10
 
 // `outcome` is a column, and `success` is the value in it that counts as one. `readings` has the
-// columns that aren't read automatically.
+// columns that aren't read automatically. Until a tick is changed, `ignored_months` is none, and
+// each month is ticked just if its date is. That's how work from before there were months opens.
 pub data Setup {
   outcome: Size,
   success: Text,
   smallest: Smallest,
   ignored: List<Int> = [],
+  ignored_months: List<Int>? = none,
+  asked_weekdays: List<Int> = [],
   spacing: Spacing = 4,
   seed: u32 = 1,
   readings: Map<Int, Reading> = Map(),
 }
 
 pub Setup is Json
+
+pub fn Setup.is_ticked(self, topic: Topic) -> Bool {
+  match topic.part {
+    :whole => not @ignored.has(topic.column)
+    :month => not (@ignored_months else @ignored).has(topic.column)
+    :weekday => @asked_weekdays.has(topic.column)
+  }
+}
+
+pub fn Setup.ticking(self, topic: Topic, is_ticked: Bool) -> Setup {
+  // Only that tick changes, so a date can go and leave its month.
+  claim every other: Topic {
+    result.is_ticked(other) == if other == topic { is_ticked } else { @is_ticked(other) }
+  }
+
+  claim result == Setup {
+    ..self,
+    ignored: result.ignored,
+    ignored_months: result.ignored_months,
+    asked_weekdays: result.asked_weekdays,
+  }
+
+  var ignored = @ignored, ignored_months = @ignored_months else @ignored, asked_weekdays = @asked_weekdays
+  match topic.part {
+    :whole => set_listed(edit ignored, topic.column, not is_ticked)
+    :month => set_listed(edit ignored_months, topic.column, not is_ticked)
+    :weekday => set_listed(edit asked_weekdays, topic.column, is_ticked)
+  }
+
+  Setup { ..self, ignored, ignored_months, asked_weekdays }
+}
+
+fn set_listed(edit columns: List<Int>, column: Int, is_listed: Bool) {
+  columns.retain(other => other != column)
+  if is_listed { columns.push(column) }
+}
 
 // A column that has become the outcome keeps its choice for later, but it has no effect.
 pub fn Setup.reading_of(self, column: Int) -> Reading {

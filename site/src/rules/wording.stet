@@ -4,6 +4,7 @@ import ./dig { Dig }
 import ./question { Code, Row }
 import ./slate { Piece, Turn }
 import ./tally { Tally }
+import ./topic { Part }
 
 // A list of names, or one phrase such as "over 1.4, up to 2.0".
 pub data Answer { choices: List<Text>, says_not: Bool = false }
@@ -125,7 +126,8 @@ pub fn contents(column: Column) -> Text {
 }
 
 // What a column holds, and anything that the page has decided about it.
-pub fn description(column: Column) -> Text {
+pub fn description(column: Column, part: Part = :whole) -> Text {
+  if part != :whole { return column.labels.size.with_noun(part.name, "{part.name}s") }
   contents(column) + match column.kind {
     :names if column.values().is_one_at_a_time() => ", one at a time"
     :day_first_dates if column.has_slashes => ", day first"

@@ -17,7 +17,7 @@ pub view Outlook() {
       "Describe a new row, and follow it down the cracks. Leave blank what you don't know."
     </p>
     <div class="fields">
-      for at in @asked { <Field at={at} column={work.dig.columns[at]}/> }
+      for at in @asked { <Field at={at} column={work.dig.sources[at]}/> }
     </div>
     <output>
       <b class.rich={@tally.share() > 0.5}>{percent(@tally)}</b>

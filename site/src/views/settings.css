@@ -6,3 +6,4 @@
 .column label { display: flex; gap: 0.5rem }
 .column .muted { display: block; font-size: 0.85rem }
 .column .unread { grid-column: 1 / -1; margin-inline-start: 1.6rem; color: var(--rust) }
+.column.part { display: block; padding-inline-start: 1.6rem }

@@ -1,8 +1,9 @@
 // The choices that make the slab. When one changes, the same pieces are cracked afresh.
 import icons { Icon }
-import ../rules/column { Reading }
+import ../rules/column { Column, Reading }
 import ../rules/search { Smallest }
 import ../rules/setup { Setup, Spacing }
+import ../rules/topic { Topic }
 import ../rules/wording { description, unread_note }
 import ../work
 
@@ -83,38 +84,34 @@ view HoldingBack() {
 view Columns() {
   <fieldset class="asking">
     <legend>"Columns to ask about" <small aria-hidden="true">"Read as"</small></legend>
-    for at, column in work.dig.columns key at {
-      if at != work.setup.outcome {
-        <div class="column">
-          <Tick at={at} name={column.name} note={description(column)}/>
-          <select
-            aria-label="Read {column.name} as"
-            value={work.setup.reading_of(at)}
-            on.change={work.adjust(work.setup.reading_as(at, value))}
-          >
-            for reading in Reading.all { <option value={reading.name}>{reading.title}</option> }
-          </select>
-          if unread_note(column) is some(note) { <small class="unread">{note}</small> }
-        </div>
+    for at, topic in work.dig.slab.topics key (topic.column, topic.part.name) {
+      if topic.column != work.setup.outcome {
+        <Choices topic={topic} column={work.dig.columns[at]}/>
       }
     }
   </fieldset>
 }
 
-view Tick(at: Int, name: Str, note: Str) {
-  fn set_asked(is_asked: Bool) {
-    var ignored = work.setup.ignored.filter(other => other != at)
-    if not is_asked { ignored.push(at) }
-    work.adjust(Setup { ..work.setup, ignored })
-  }
-
-  <label>
-    <input
-      type="checkbox"
-      aria-label={name}
-      checked={not work.setup.ignored.has(at)}
-      on.change={set_asked(checked)}
-    />
-    <span>{name}<span class="muted">{note}</span></span>
-  </label>
+view Choices(topic: Topic, column: Column) {
+  <div class="column" class.part={topic.part != :whole}>
+    <label>
+      <input
+        type="checkbox"
+        aria-label={column.name}
+        checked={work.setup.is_ticked(topic)}
+        on.change={work.adjust(work.setup.ticking(topic, checked))}
+      />
+      <span>{column.name}<span class="muted">{description(column, topic.part)}</span></span>
+    </label>
+    if topic.part == :whole {
+      <select
+        aria-label="Read {column.name} as"
+        value={work.setup.reading_of(topic.column)}
+        on.change={work.adjust(work.setup.reading_as(topic.column, value))}
+      >
+        for reading in Reading.all { <option value={reading.name}>{reading.title}</option> }
+      </select>
+    }
+    if unread_note(column) is some(note) { <small class="unread">{note}</small> }
+  </div>
 }

@@ -1,0 +1,93 @@
+// The months and the weekdays of a column of dates.
+import test_tabs { BrowserTab, css }
+import ./driving {
+  column_notes, fortnight_at, is_winter, layers, layers_after_pouring, log_of, paste_table,
+  poured_layers, quiet_tab, read_as,
+}
+
+with test_tabs
+
+fn toggle(tab: BrowserTab, name: Str) {
+  tab.click("Setup")
+  tab.click(name)
+}
+
+const winters: List<Text> = [
+  "24 of 24", "Date (month): Jan, Feb, Nov or Dec", "Held back: 100%, 8 of 8",
+  "0 of 48", "Date (month): not Jan, Feb, Nov or Dec", "Held back: 0%, 0 of 16",
+]
+
+test "one crack exposes four winters, until the month is unticked" {
+  set_time_limit(120s)
+  tab = quiet_tab()
+  is_day_first = each(true, false)
+  paste_table(tab, log_of("Date", 96, i => fortnight_at(i, is_day_first), is_winter))
+  expect poured_layers(tab) == winters
+
+  toggle(tab, "Date (month)")
+  limit = if is_day_first { "20/02/2023" } else { "02/20/2023" }
+  expect layers(tab) == ["3 of 3", "Date: up to {limit}", "21 of 69", "Date: after {limit}"]
+  tab.click("Undo")
+  expect layers_after_pouring(tab) == winters
+
+  toggle(tab, "Date")
+  tab.reload()
+  expect layers_after_pouring(tab) == winters
+}
+
+// Day by day from 2026-06-01, a Monday, with the finds at weekends.
+fn log_of_summer(third: Str = "2026-06-03", days: Size = 56) -> Text {
+  log_of(
+    "Date",
+    days,
+    i => match i {
+      2 => third
+      0..=29 => "2026-06-{(i + 1).zero_pad(2)}"
+      else => "2026-07-{(i - 29).zero_pad(2)}"
+    },
+    i => i % 7 >= 5,
+  )
+}
+
+test "the weekday is only asked about once it's ticked, and then even without its date" {
+  set_time_limit(120s)
+  tab = quiet_tab()
+  paste_table(tab, log_of_summer())
+  tab.click("Crack all mixed")
+  expect layers(tab) == ["2 of 2", "Date: after 2026-07-23", "8 of 40", "Date: up to 2026-07-23"]
+  toggle(tab, "Date (weekday)")
+  expect layers_after_pouring(tab) == [
+    "10 of 10", "Date (weekday): Sat or Sun", "Held back: 100%, 6 of 6",
+    "0 of 32", "Date (weekday): not Sat or Sun", "Held back: 0%, 0 of 8",
+  ]
+
+  toggle(tab, "Date")
+  tab.click("Draw again")
+  paste_table(tab, log_of_summer(days: 60))
+  tab.reload()
+  tab.click("Piece")
+  expect tab.texts(css(".question .name")) == ["Date (weekday)?best", "Date (month)?"]
+}
+
+test "a crack by month sends a new month down the side that says not, and waits while dates are names" {
+  set_time_limit(120s)
+  tab = quiet_tab()
+  paste_table(tab, log_of_summer(third: "2026-12-02"))
+  tab.click("Piece")
+  tab.click("Crack by Date (month)")
+
+  // Eight of June's rows are held back and six of July's, so row 3 has changed sides.
+  cracked = layers_after_pouring(tab)
+  expect cracked == [
+    "5 of 20", "Date (month): not Jun", "Held back: 43%, 3 of 7",
+    "5 of 22", "Date (month): Jun", "Held back: 43%, 3 of 7",
+  ]
+  tab.reload()
+  expect layers_after_pouring(tab) == cracked
+
+  read_as(tab, "Date", each("Names", "Numbers"))
+  expect tab.count(css(".column")) == 1 and layers(tab).is_empty()
+  read_as(tab, "Date", "Automatic")
+  expect column_notes(tab) == ["2026-06-01 to 2026-07-26", "2 months", "7 weekdays"]
+  expect layers_after_pouring(tab) == cracked
+}
