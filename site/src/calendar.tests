@@ -91,3 +91,64 @@ test "a crack by month sends a new month down the side that says not, and waits 
   expect column_notes(tab) == ["2026-06-01 to 2026-07-26", "2 months", "7 weekdays"]
   expect layers_after_pouring(tab) == cracked
 }
+
+fn forecast_for(tab: BrowserTab, date: Str) -> List<Text> {
+  tab.click("Forecast")
+  tab.type("Date", date)
+  tab.texts(css(".fields small, output :is(.record, .muted)"))
+}
+
+test "Forecast works out the month from the date, and has none for a date that isn't real" {
+  set_time_limit(120s)
+  tab = quiet_tab()
+  (is_day_first, christmas, unreal, example) = each(
+    (true, "25/12/2030", "31/02/2030", "05/01/2023"),
+    (false, "12/25/2030", "02/31/2030", "01/05/2023"),
+  )
+
+  paste_table(tab, log_of("Date", 96, i => fortnight_at(i, is_day_first), is_winter))
+  tab.click("Crack all mixed")
+  expect forecast_for(tab, christmas)
+    == ["24 of 24 rows like it were successes.", "Date (month): Jan, Feb, Nov or Dec"]
+  expect tab.count(css(".fields label")) == 1
+  expect forecast_for(tab, unreal) == [
+    "That counts as blank. Write it like {example}.",
+    "0 of 48 rows like it were successes.",
+    "Date (month): not Jan, Feb, Nov or Dec (or blank)",
+  ]
+}
+
+test "Forecast asks just once for a date that has been cracked three ways" {
+  set_time_limit(120s)
+  tab = quiet_tab()
+  paste_table(tab, log_of_summer())
+  toggle(tab, "Date (weekday)")
+  for name in ["Date (month)", "Date", "Date (weekday)"] {
+    if tab.is_enabled("Mend all") {
+      tab.click("Layers")
+      tab.click(css(".layers li:last-child button"))
+    }
+
+    tab.click("Piece")
+    tab.click("Crack by {name}")
+  }
+
+  // Of the four weekend days up to the 19th, the 6th and the 14th are held back.
+  expect forecast_for(tab, "2026-06-13") == [
+    "2 of 2 rows like it were successes.",
+    "Date (month): Jun · Date: up to 2026-06-19 · Date (weekday): Sat or Sun",
+  ]
+  expect tab.count(css(".fields label")) == 1
+}
+
+test "Forecast doesn't describe a month that the table lacks as another month" {
+  set_time_limit(120s)
+  tab = quiet_tab()
+  paste_table(tab, log_of_summer())
+  tab.click("Piece")
+  tab.click("Crack by Date (month)")
+  expect forecast_for(tab, "2027-07-01")
+    == ["5 of 20 rows like it were successes.", "Date (month): Jul"]
+  expect forecast_for(tab, "2026-12-25")
+    == ["5 of 20 rows like it were successes.", "Date (month): not Jun"]
+}

@@ -29,7 +29,7 @@ pub fn Answer.naming(self, shown: Size) -> Text {
 
 // The answers in one column that lead to a piece. It leaves out blanks, and is none if only they
 // lead there.
-fn answers(dig: Dig, piece: Piece, column: Int) -> Answer? {
+fn answers(dig: Dig, piece: Piece, column: Int, new_row: Row? = none) -> Answer? {
   turns = piece.route.filter(turn => turn.question.column == column)
   known = dig.columns[column]
 
@@ -42,6 +42,7 @@ fn answers(dig: Dig, piece: Piece, column: Int) -> Answer? {
   if known.kind != :names { return Answer { choices: [range_of(known, codes)] } }
 
   has_new_names = dig.held_back.any(row => row.answer(column) == known.labels.size)
+    or (new_row is some(row) and row.answer(column) == known.labels.size)
   names_of(known, codes, has_new_names)
 }
 
@@ -90,7 +91,7 @@ pub fn signpost(dig: Dig, piece: Piece) -> Signpost? {
 // only mentioned if the column has some.
 fn condition(dig: Dig, piece: Piece, column: Int, new_row: Row?) -> Text {
   name = dig.columns[column].name
-  said = answers(dig, piece, column) else return "{name}: blank"
+  said = answers(dig, piece, column, new_row) else return "{name}: blank"
   takes_blanks = piece.route.all(turn => turn.question.column != column or turn.takes_blanks())
   has_blanks = dig.slab.rows.any(row => row.answer(column) is none)
     or dig.held_back.any(row => row.answer(column) is none)
