@@ -1,4 +1,5 @@
 // The months and the weekdays of a column of dates.
+import json
 import test_tabs { BrowserTab, css }
 import ./driving {
   column_notes, fortnight_at, is_winter, layers, layers_after_pouring, log_of, paste_table,
@@ -151,4 +152,51 @@ test "Forecast doesn't describe a month that the table lacks as another month" {
     == ["5 of 20 rows like it were successes.", "Date (month): Jul"]
   expect forecast_for(tab, "2026-12-25")
     == ["5 of 20 rows like it were successes.", "Date (month): not Jun"]
+}
+
+// This is what the page saved before there were months. `setup` is empty, or ends in a comma.
+fn open_earlier_work(setup: Str) -> BrowserTab {
+  text = log_of("Date,Bed", 96, i => "{fortnight_at(i)},{i % 5 + 1}", is_winter)
+  tab = quiet_tab()
+  tab.store(
+    :local,
+    "slate",
+    `{"table":"own","own":{"name":"My table","text":`
+      + json.encode(text)
+      + `},"progress":{"own":{`
+      + setup
+      + `"goal":{"outcome":2,"success":"yes"},"strikes":[{"place":"","column":1}]}}}`,
+  )
+
+  tab.reload()
+  expect layers(tab) == ["8 of 17", "Bed: up to 1", "16 of 55", "Bed: over 1"]
+  tab
+}
+
+fn ticks(tab: BrowserTab) -> List<Bool> {
+  tab.click("Setup")
+  ["Date", "Date (month)", "Date (weekday)", "Bed"].map(name => tab.is_checked(name))
+}
+
+test "earlier work opens with its strikes on the same columns, and its month ticked" {
+  set_time_limit(120s)
+  tab = open_earlier_work("")
+  expect ticks(tab) == [true, true, false, true]
+
+  // Nor does a strike move when the month and the weekday go.
+  read_as(tab, "Date", "Names")
+  expect layers(tab) == ["8 of 17", "Bed: up to 1", "16 of 55", "Bed: over 1"]
+}
+
+test "a date that was unticked in earlier work has its month unticked, and then each goes its own way" {
+  set_time_limit(120s)
+  tab = open_earlier_work(
+    `"setup":{"outcome":2,"success":"yes","smallest":3,"ignored":[0],"spacing":4,"seed":1},`
+  )
+  expect ticks(tab) == [false, false, false, true]
+  (name, expected) =
+    each(("Date", [true, false, false, true]), ("Date (month)", [false, true, false, true]))
+  tab.click(name)
+  tab.reload()
+  expect ticks(tab) == expected
 }
