@@ -1,7 +1,10 @@
 // Made-up logs, and what a person would work out from their cells, without the page's own code.
 import random { Rng }
 
-pub const headings: List<Text> = ["Tide", "Rock", "Bay", "Rain", "Found"]
+// Only a log from `with_dates` has the last three, and its table leaves out the last two.
+pub const headings: List<Text> = [
+  "Tide", "Rock", "Bay", "Rain", "Found", "Date", "Date (month)", "Date (weekday)",
+]
 
 // Tide is a number, Rock has a few names and Bay has many. Any cell may be blank, and a rare rock
 // may only be in the held-back rows.
@@ -27,12 +30,48 @@ pub fn made_up_log(seed: Int, count: Size, bays: Int = 16) -> List<List<Text>> {
   })
 }
 
+// The log with its tides in meters, and with a date, a month and a weekday for most rows. The dates
+// are 11 days apart, and a find's is more often one of the first few, or one day of the week.
+pub fn with_dates(take log: List<List<Text>>, seed: Int) -> List<List<Text>> {
+  var rng = random.new(seed)
+  for edit cells in log {
+    if cells[0] != "" { cells[0].add(" m") }
+    step = if cells[4] == "yes" and rng.chance(0.6) {
+      rng.below(7) * [1, 7][seed.floor_mod(2)]
+    } else {
+      rng.below(49)
+    }
+
+    cells += if rng.chance(0.1) { List.filled(3, Text("")) } else { day_after(11 * step) }
+  }
+
+  log
+}
+
+// The date, the month and the weekday, counting from Thursday 1 January 2026. It's good for two
+// years.
+fn day_after(days: Int) -> List<Text> {
+  lengths = [31, 28, 31, 30, 31, 30, 31, 31, 30, 31, 30, 31]
+  var month = 0, day = days % 365
+  while day >= lengths[month] {
+    day -= lengths[month]
+    month += 1
+  }
+
+  [
+    "{2026 + days / 365}-{(month + 1).zero_pad(2)}-{(day + 1).zero_pad(2)}",
+    "Jan Feb Mar Apr May Jun Jul Aug Sep Oct Nov Dec".words().list()[month],
+    "Thu Fri Sat Sun Mon Tue Wed".words().list()[days % 7],
+  ]
+}
+
 fn forgetting(edit rng: Rng, cell: Str) -> Text {
   if rng.chance(0.1) { "" } else { cell }
 }
 
 pub fn text_of(log: [List<Text>]) -> Text {
-  headings.join(",") + "\n" + log.map(cells => cells.join(",")).join("\n")
+  width = min(log[0].size, 6)
+  headings[..width].join(",") + "\n" + log.map(cells => cells[..width].join(",")).join("\n")
 }
 
 // Whether a signpost, such as "over 1.5, up to 3" or "not ash or blank", is meant for this cell.
@@ -45,14 +84,23 @@ pub fn leads(signpost: Str, cell: Str) -> Bool {
   if answer is "anything" | "blank" { return answer == "anything" }
   if answer.strip_prefix("not ") is some(others) { return not leads(others, cell) }
   parts = answer.replace(" or ", ", ").split_text(", ").list().map(part => Text(part))
-  amount = cell.to_float() else return parts.has(cell)
+  if not ["over ", "after ", "up to "].any(word => answer.starts_with(word)) {
+    return parts.has(cell)
+  }
+
   parts.all(part => {
-    (word, limit) = part.cut_last(' ')
-    number = limit?.to_float() else panic("a limit is a number")
+    (word, limit) = (part.strip_suffix(" m") else part).cut_last(' ')
+    number = size_of(limit else panic("a limit follows its word"))
     match word {
-      "over" => amount > number
-      "up to" => amount <= number
-      else => panic("a limit is either over or up to")
+      "over" | "after" => size_of(cell) > number
+      "up to" => size_of(cell) <= number
+      else => panic("a limit is over, after or up to")
     }
   })
+}
+
+// A date's size is its digits.
+fn size_of(cell: Str) -> F64 {
+  digits = if cell.starts_with("202") { cell.replace("-", "") } else { cell.replace(" m", "") }
+  digits.to_float() else panic("it's a tide or a date")
 }

@@ -19,7 +19,9 @@ pub fn set_answer(column: Int, text: Str) { @answers[key_of(column)] = text }
 
 pub live row = Row {
   index: work.sheet.rows.size,
-  answers: work.dig.answers_to(List.filled_by(work.dig.sources.size, at => Text(answer(at).trim()))),
+  answers: work.dig.answers_to(
+    List.filled_by(work.dig.sources.size, at => Text(answer(at).trim()))
+  ),
   outcome: none,
 }
 

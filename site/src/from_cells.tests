@@ -1,17 +1,21 @@
 // The proofs are about codes. These go from a table's text to the words that a person reads, and
 // check those against its cells.
 import random
-import ./by_hand { headings, leads, made_up_log, text_of }
+import ./by_hand { headings, leads, made_up_log, text_of, with_dates }
 import ./rules/dig { Dig }
 import ./rules/setup { Setup, Spacing }
 import ./rules/sheet
 import ./rules/slate { Piece, Slate, Strike }
+import ./rules/topic { Topic }
 import ./rules/wording
 
 type Count = Int where 8 <= it <= 120
 type Bays = Int where 13 <= it <= 62
 type Few = Int where 1 <= it <= 5
 type Asked = Int where 0 <= it <= 3
+
+// The ticks of a date, its month and its weekday.
+data Ticks { date: Bool, month: Bool, weekday: Bool }
 
 data Trench {
   seed: u16,
@@ -20,18 +24,44 @@ data Trench {
   smallest: Few,
   unticked: Asked?,
   bays: Bays?,
+  dates: Ticks?,
+  are_tides_names: Bool,
 }
 
 // Seven more rows for each bay leave the slab with about five answers a name, give or take.
 fn Trench.log(self) -> List<List<Text>> {
-  bays = @bays else return made_up_log(@seed, @count)
-  made_up_log(@seed, @count + 7 * bays, bays: bays)
+  log = made_up_log(@seed, @count + 7 * (@bays else 0), bays: @bays else 16)
+  if @dates is none { log } else { with_dates(log, @seed) }
 }
 
 fn Trench.setup(self) -> Setup {
   var ignored = List<Int>()
   if @unticked is some(column) { ignored.push(column) }
-  Setup { outcome: 4, success: "yes", smallest: @smallest, ignored, spacing: @spacing, seed: @seed }
+  setup = Setup {
+    outcome: 4,
+    success: "yes",
+    smallest: @smallest,
+    ignored,
+    spacing: @spacing,
+    seed: @seed,
+  }.reading_as(0, if @are_tides_names { :names } else { :automatic })
+
+  ticks = @dates else return setup
+  setup
+    .ticking(Topic { column: 5 }, ticks.date)
+    .ticking(Topic { column: 5, part: :month }, ticks.month)
+    .ticking(Topic { column: 5, part: :weekday }, ticks.weekday)
+}
+
+// The positions among `headings` that may be asked about.
+fn Trench.ticked(self) -> List<Int> {
+  var columns = [0, 1, 2, 3].filter(column => column != @unticked)
+  ticks = @dates else return columns
+  for at, is_ticked in [ticks.date, ticks.month, ticks.weekday] {
+    if is_ticked { columns.push(5 + at) }
+  }
+
+  columns
 }
 
 // Every piece is struck, four times over.
@@ -70,14 +100,21 @@ fn side_of(rows: [List<Text>], column: Int, signpost: Str) -> (Int, Int) {
 }
 
 // The yes side of each question that README.md lists.
-fn sides_for(column: Int, rows: [List<Text>], slab: [List<Text>]) -> List<(Int, Int)> {
+fn sides_for(
+  column: Int,
+  rows: [List<Text>],
+  slab: [List<Text>],
+  trench: Trench,
+) -> List<(Int, Int)> {
   answers = slab.map(cells => cells[column]).filter(cell => cell != "")
   names = Set.of(answers).keys()
   var sides = Set<(Int, Int)>()
-  if headings[column] == "Tide" {
+  if headings[column] == "Tide" and not trench.are_tides_names {
     for step in 0..64 {
       sides.add(side_of(rows, column, "up to {F64(step) / 4.0 - 4.5}"))
     }
+  } else if headings[column] == "Date" {
+    for date in names { sides.add(side_of(rows, column, "up to {date}")) }
   } else if names.size > 60 or (names.size > 12 and answers.size < 5 * names.size) {
     for name in names { sides.add(side_of(rows, column, name)) }
   } else {
@@ -125,16 +162,16 @@ test "no question about the cells is cleaner than the one on a crack's signpost"
     rows = slab.filter(cells => is_described_by(conditions, cells))
     whole = (rows.count(cells => cells[4] == "yes"), rows.size)
     var least = F64.infinity()
-    for column in 0..4 {
-      if column == trench.unticked { continue }
-      for side in sides_for(column, rows, slab) {
+    for column in trench.ticked() {
+      for side in sides_for(column, rows, slab, trench) {
         least = min(least, impurity_left(whole, side, trench.smallest) else continue)
       }
     }
 
-    if piece.crack?.question.column is some(column) {
+    if piece.crack?.question.column is some(asked) {
+      column = headings.find(dig.columns[asked].name) else panic("a crack names a column")
       left = impurity_left(whole, side_of(rows, column, left_signpost(piece, dig)), trench.smallest)
-      expect column != trench.unticked and (left else -1.0).is_near(least, 1e-9)
+      expect trench.ticked().has(column) and (left else -1.0).is_near(least, 1e-9)
     } else {
       expect least == F64.infinity() or rows.all(cells => cells[4] == rows[0][4])
     }

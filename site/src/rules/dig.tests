@@ -1,3 +1,5 @@
+import ./sheet
+
 const usual = Setup { outcome: 1, success: "yes", smallest: 1 }
 
 // Depths run from 0 to 39, and those from 20 up succeed.
@@ -62,4 +64,55 @@ test "a typeset minus can still be the outcome's no" {
 
   expect Dig(table, Setup { ..usual, success: "−" }).slab.rows.count(row => row.outcome == true)
     == 15
+}
+
+fn names_in(dig: Dig) -> List<Text> { dig.columns.map(column => column.name) }
+
+test "a tie goes to the date, its month, its weekday and then the next column" {
+  // The first is a Monday, and the second a Sunday.
+  table = sheet.parse("Date,Bed,Found\n" + "2026-06-01,1,yes\n2026-07-05,2,no\n".repeat(8))
+  dig = Dig(table, Setup { ..usual, outcome: 2, asked_weekdays: [0] })
+  expect dig.slab.cuts_by_column(dig.slab.pieces[0])
+      .map(cut => dig.columns[cut.question.column].name)
+    == ["Date", "Date (month)", "Date (weekday)", "Bed"]
+}
+
+test "an outcome of dates offers no month or weekday, and neither can be the outcome" {
+  table = sheet.parse("Date,Found\n" + "2026-06-01,yes\n2026-07-05,no\n".repeat(8))
+  expect usual.choices(table).outcomes == [0, 1]
+  expect names_in(Dig(table, Setup { ..usual, outcome: 0, success: "2026-06-01" }))
+    == ["Date", "Found"]
+}
+
+test "months and weekdays are in the calendar's order, and are blank where the date is" {
+  var table = depths()
+  for index, edit cells in table.rows {
+    cells[0] = "{index % 28 + 1}/{[12, 2, 8, 4][index % 4]}/2026"
+  }
+
+  for index, cell in ["31/2/2026", "NA", "soon"] { table.rows[index][0] = cell }
+  dig = Dig(table, usual)
+  expect dig.columns[1].labels == ["Feb", "Apr", "Aug", "Dec"]
+  expect dig.columns[2].labels == ["Mon", "Tue", "Wed", "Thu", "Fri", "Sat", "Sun"]
+  for row in dig.slab.rows + dig.held_back {
+    for at in 0..3 { expect (row.answer(at) is none) == (row.index < 3) }
+  }
+
+  // That's a Tuesday, and the slab has no January.
+  expect dig.answers_to(["29/2/2028", ""])[1..3] == [some(0), some(1)]
+  expect dig.answers_to(["2028-01-01", ""])[1..3] == [some(4), some(5)]
+}
+
+test "dates in the held-back rows alone offer no month" {
+  var table = depths()
+  for index, edit cells in table.rows {
+    cells[0] = if usual.holds_back(index) { "2026-06-01" } else { "" }
+  }
+
+  expect names_in(Dig(table, usual)) == ["Depth", "Found"]
+}
+
+test "months and weekdays don't count toward the 60 columns" {
+  table = sheet.parse("Date,".repeat(59) + "Found" + "\n{"2026-06-01,".repeat(59)}yes".repeat(8))
+  expect Dig(table, Setup { ..usual, outcome: 59 }).columns.size == 3 * 59 + 1
 }

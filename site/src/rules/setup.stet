@@ -47,7 +47,9 @@ pub fn Setup.ticking(self, topic: Topic, is_ticked: Bool) -> Setup {
     asked_weekdays: result.asked_weekdays,
   }
 
-  var ignored = @ignored, ignored_months = @ignored_months else @ignored, asked_weekdays = @asked_weekdays
+  var ignored = @ignored
+  var ignored_months = @ignored_months else @ignored
+  var asked_weekdays = @asked_weekdays
   match topic.part {
     :whole => set_listed(edit ignored, topic.column, not is_ticked)
     :month => set_listed(edit ignored_months, topic.column, not is_ticked)

@@ -128,7 +128,10 @@ pub fn contents(column: Column) -> Text {
 
 // What a column holds, and anything that the page has decided about it.
 pub fn description(column: Column, part: Part = :whole) -> Text {
-  if part != :whole { return column.labels.size.with_noun(part.name, "{part.name}s") }
+  if part != :whole {
+    return column.labels.size.with_noun(part.name, "{part.name}s")
+  }
+
   contents(column) + match column.kind {
     :names if column.values().is_one_at_a_time() => ", one at a time"
     :day_first_dates if column.has_slashes => ", day first"
