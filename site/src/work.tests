@@ -3,16 +3,17 @@ import test_tabs { becomes_true, css, open_tab, wait }
 
 with test_tabs
 
-// Eight columns of fine amounts, one of twelve names, one of sixty, one of a thousand, and an
-// outcome.
+// Eight columns of fine amounts, one of twelve names, one of sixty, one of a thousand, one of
+// dates, one with a unit, and an outcome.
 fn largest_table() -> Text {
-  var rng = random.new(5), text = "a,b,c,d,e,f,g,h,month,place,owner,won\n"
+  var rng = random.new(5), text = "a,b,c,d,e,f,g,h,month,place,owner,date,tide,won\n"
   for _ in 0..10_000 {
     amounts = List.filled_by(8, _ => rng.below(100_000))
     month = rng.below(12)
     won = rng.chance(if (amounts[2] > 40_000) == (month < 9) { 0.8 } else { 0.2 })
+    date = "{amounts[0] % 28 + 1}/{amounts[1] % 12 + 1}/{2020 + amounts[3] % 7}"
     text.add(
-      "{amounts.map(amount => "{amount}").join(",")},m{month},p{rng.below(60)},o{rng.below(1000)},{won}\n"
+      "{amounts.map(amount => "{amount}").join(",")},m{month},p{rng.below(60)},o{rng.below(1000)},{date},{amounts[4] % 500} cm,{won}\n"
     )
   }
 

@@ -356,7 +356,10 @@ fn number(cell: Str, unit: Unit?, thousands: Str, point: Str) -> F64? {
   (figure, own_unit) = units.split(cell)
   if own_unit is not none and own_unit != unit { return none }
   var bare = Text(figure)
-  for sign in ["$", "£", "€", "%"] { bare = bare.replace(sign, "") }
+  for sign in ["$", "£", "€", "%"] {
+    if bare.contains(sign) { bare = bare.replace(sign, "") }
+  }
+
   (whole, fraction) = bare.trim().cut_text(point)
   groups = whole.split_text(thousands).list()
   if groups.size > 1 and not are_thousands(groups) { return none }

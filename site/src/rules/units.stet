@@ -7,7 +7,8 @@ pub type Unit = Text
 // What comes before a cell's unit, and that unit. If it has none, that's the whole cell.
 pub fn split(cell: Str) -> (Str, Unit?) {
   (before, written) = unicode.split_suffix_where(cell, c => c is '°' | '/' or unicode.is_letter(c))
-  if before.is_empty() or written.is_empty() or written.starts_with("/") { return (cell, none) }
+  if written.is_empty() or written.starts_with("/") { return (cell, none) }
+  if not before.bytes.any(byte => byte.is_digit()) { return (cell, none) }
   word = unicode.fold_simple(written)
   if word is "am" | "pm" { return (cell, none) }
   (unicode.trim(before), singular(word))

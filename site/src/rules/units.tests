@@ -8,7 +8,7 @@ test "a unit is one word of letters, degrees and slashes, with or without a spac
     }
   }
 
-  for cell in ["5", "1e2", "5/h", "5 /h", "5 m²", "5 m.", "m", "7 pm", "7AM"] {
+  for cell in ["5", "1e2", "5/h", "5 /h", "5 m²", "5 m.", "m", "Gull Cove", "7 pm", "7AM"] {
     expect split(cell).0 == cell and unit_of(cell) is none
   }
 }
