@@ -1,5 +1,5 @@
 import test_tabs { BrowserTab, css }
-import ../driving { outings, quiet_tab }
+import ../driving { column_notes, fortnight_at, is_winter, log_of, outings, paste_table, quiet_tab }
 
 with test_tabs
 
@@ -68,4 +68,25 @@ test "the other value can be the success, and another outcome starts the slab wh
 
   adjusting(tab, () => tab.type("Outcome", "Dog came"))
   expect tab.is_visible("Dog came: yes") and tab.is_disabled("Mend all")
+}
+
+test "Setup fits a phone, with a long heading, a date's parts and a long answer to quote" {
+  set_time_limit(120s)
+  tab = quiet_tab()
+  (heading, stray) = ("When".repeat(20), "x".repeat(200))
+  paste_table(
+    tab,
+    log_of(heading, 48, i => if i == 0 { stray } else { fortnight_at(i) }, is_winter),
+  )
+  tab.resize(320, 700)
+  expect column_notes(tab) == [
+    "20/01/2023 to 20/12/2024, day first",
+    "1 answer was taken as blank: “{stray}”.",
+    "12 months",
+    "7 weekdays",
+  ]
+
+  choice = tab.bounding_box(css(".column select"))
+  expect choice.width >= 100.0 and choice.x + choice.width <= 320.0
+  expect not tab.overflows_horizontally(css("html"))
 }
