@@ -69,11 +69,18 @@ pub fn Column.new(name: Str, cells: [Text], reading: Reading = :automatic) -> Co
   spec answers = cells.filter(cell => spelling(cell) is not none)
   claim if result.kind is :day_first_dates | :month_first_dates {
     (result.kind == :month_first_dates)
-      == (readable(answers, :month_first_dates, none) > readable(answers, :day_first_dates, none))
+      == (readable(answers, :month_first_dates, result.unit)
+        > readable(answers, :day_first_dates, result.unit))
   }
 
   claim result.kind == :names or result.unit == unit_of(answers)
-  claim result.unread == answers.filter(cell => result.is_blank(cell))
+
+  // The unread answers are those that count as blank, and a column of names has none.
+  claim if result.kind == :names {
+    result.unread.is_empty()
+  } else {
+    result.unread == answers.filter(cell => amount(cell, result.kind, result.unit) is none)
+  }
 
   filled = cells.filter(cell => spelling(cell) is not none)
   unit = unit_of(filled)
@@ -154,6 +161,7 @@ fn measured(name: Str, kind: Kind, unit: Unit?, cells: [Text]) -> Column {
 // The names are numbered in the order that they come.
 fn named(name: Str, cells: [Text]) -> Column {
   claim result.name == name and result.kind == :names and result.answers == cells.size
+  claim result.unread.is_empty()
   claim every cell in cells { spelling(cell) is none or result.has_label_for(cell) }
   claim every label in result.labels { cells.has(label) }
 
@@ -271,21 +279,21 @@ pub fn Column.date_of(self, cell: Str) -> time.Date? {
   date_in(with_plain_minus(cell), @kind)
 }
 
-// What one of this column's cells says about a part. It's empty if that needs a date, and has none.
-pub fn Column.answer(self, part: Part, cell: Str) -> Text {
+// What one of this column's cells says about a part. It's none if that needs a date, and has none.
+pub fn Column.answer(self, part: Part, cell: Str) -> Text? {
   match part {
     :whole => cell
-    :month => months[(@date_of(cell) else return "").month - 1]
-    :weekday => weekdays[(@date_of(cell) else return "").weekday() - 1]
+    :month => months[(try @date_of(cell)).month - 1]
+    :weekday => weekdays[(try @date_of(cell)).weekday() - 1]
   }
 }
 
 // The months or the weekdays of this column's cells, as names in the calendar's order.
 pub fn Column.by_calendar(self, part: Part, cells: [Text]) -> Column {
   proved require part != :whole
-  claim result.kind == :names
+  claim result.is_calendar(part)
   claim every cell in cells {
-    result.is_blank(@answer(part, cell)) or result.has_label_for(@answer(part, cell))
+    if @answer(part, cell) is some(name) { result.has_label_for(name) }
   }
 
   claim every label in result.labels {
@@ -293,15 +301,80 @@ pub fn Column.by_calendar(self, part: Part, cells: [Text]) -> Column {
   }
 
   claim if result.values() is :named(_, count) {
-    count == cells.count(cell => not result.is_blank(@answer(part, cell)))
+    count == cells.count(cell => @date_of(cell) is not none)
   }
 
-  order = if part == :month { months } else { weekdays }
-  filled = cells.map(cell => @answer(part, cell)).filter(name => spelling(name) is not none)
+  proof the_calendar_is_spelled_apart(part)
+  order = calendar(part)
+  names = cells.filter_map(cell => @answer(part, cell))
   named(
     "{@name} ({part.name})",
-    filled.sorted_by(name => order.find(name) else panic("it's one of those")),
+    names.sorted_by(name => order.find(name) else panic("it's one of those")),
   )
+}
+
+fn calendar(part: Part) -> List<Text> {
+  if part == :month { months } else { weekdays }
+}
+
+pub spec fn Column.is_calendar(self, part: Part) -> Bool {
+  @kind == :names and every label in @labels { calendar(part).has(label) }
+}
+
+// Whether a code is that of a date's month or weekday. It's blank just if there's no date, and it's
+// no other month's or weekday's, even if the column lacks its own.
+pub spec fn Column.stands_for(self, code: Code?, part: Part, date: time.Date?) -> Bool {
+  day = date else return code is none
+  code is not none and every at, label in @labels {
+    (code == at) == (label == if part == :month { month_of(day) } else { weekday_of(day) })
+  }
+}
+
+// These names are README.md's, and aren't taken from the code that they judge.
+spec fn month_of(date: time.Date) -> Text {
+  match date.month {
+    1 => "Jan"
+    2 => "Feb"
+    3 => "Mar"
+    4 => "Apr"
+    5 => "May"
+    6 => "Jun"
+    7 => "Jul"
+    8 => "Aug"
+    9 => "Sep"
+    10 => "Oct"
+    11 => "Nov"
+    else => "Dec"
+  }
+}
+
+spec fn weekday_of(date: time.Date) -> Text {
+  match date.weekday() {
+    1 => "Mon"
+    2 => "Tue"
+    3 => "Wed"
+    4 => "Thu"
+    5 => "Fri"
+    6 => "Sat"
+    else => "Sun"
+  }
+}
+
+// The code of what one of the source's cells says about a part, if this is that part's column.
+pub fn Column.code_from(self, source: Column, part: Part, cell: Str) -> Code? {
+  claim if part == :whole { result == @code(cell) }
+  claim if part != :whole and @is_calendar(part) { @stands_for(result, part, source.date_of(cell)) }
+
+  proof the_calendar_is_spelled_apart(part)
+  @code(try source.answer(part, cell))
+}
+
+// No month or weekday is taken for a blank, or for another.
+proof fn the_calendar_is_spelled_apart(part: Part) {
+  claim every name in calendar(part) {
+    spelling(name) is not none
+      and every other in calendar(part) { name == other or spelling(name) != spelling(other) }
+  }
 }
 
 // An outcome doesn't go by this, since a table that was saved may have + and − for its yes and no.

@@ -9,7 +9,19 @@ import ./units { Unit }
 
 // `sources` has a column for each of the table's headings. `columns` has one for each of the slab's
 // topics, so there a date is followed by its month and its weekday.
-pub data Dig { sources: List<Column>, columns: List<Column>, slab: Slate, held_back: List<Row> }
+pub type Dig {
+  pub readonly sources: List<Column>,
+  pub readonly columns: List<Column>,
+  pub readonly slab: Slate,
+  pub readonly held_back: List<Row>,
+}
+  claim are_calendars(@columns, @slab.topics)
+
+// Whether each topic has a column, and those of months and weekdays have no other names.
+spec fn are_calendars(columns: [Column], topics: [Topic]) -> Bool {
+  columns.size == topics.size
+    and every at, topic in topics { topic.part == :whole or columns[at].is_calendar(topic.part) }
+}
 
 data Entry { index: Int, cells: List<Text> }
 
@@ -27,7 +39,7 @@ pub fn Dig.new(sheet: Sheet, setup: Setup) -> Dig {
   }
 
   // Each row has the answers and the outcome that the table gives it.
-  claim result.sources.size == sheet.names.size and result.columns.size == result.slab.topics.size
+  claim result.sources.size == sheet.names.size
   claim every row in result.slab.rows { is_true_to(row, sheet, result, setup) }
   claim every row in result.held_back { is_true_to(row, sheet, result, setup) }
 
@@ -43,10 +55,15 @@ pub fn Dig.new(sheet: Sheet, setup: Setup) -> Dig {
   }
 
   claim every at, topic in result.slab.topics {
-    if topic.part == :whole {
-      result.columns[at] == result.sources[topic.column]
-    } else {
-      result.columns[at].kind == :names
+    if topic.part == :whole { identical(result.columns[at], result.sources[topic.column]) }
+  }
+
+  // A column is read as Setup says, unless it's the outcome.
+  claim every at, source in result.sources {
+    at == setup.outcome or match setup.readings.get(at) {
+      some(:names) => source.kind == :names
+      some(:numbers) => source.kind is :numbers | :comma_numbers
+      else => true
     }
   }
 
@@ -87,6 +104,8 @@ spec fn is_true_to(row: Row, sheet: Sheet, dig: Dig, setup: Setup) -> Bool {
     and are_answers_to(cells, row.answers, dig.sources, dig.slab.topics, dig.columns)
 }
 
+// A column's answer is the code of the row's own cell. A month or a weekday is that of the date in
+// that cell.
 spec fn are_answers_to(
   cells: [Text],
   answers: [Code?],
@@ -95,7 +114,13 @@ spec fn are_answers_to(
   columns: [Column],
 ) -> Bool {
   answers.size == topics.size and columns.size == topics.size and every at, topic in topics {
-    said(cells, topic, sources) is some(answer) and answers[at] == columns[at].code(answer)
+    cells.get(topic.column) is some(cell)
+      and sources.get(topic.column) is some(source)
+      and if topic.part == :whole {
+        answers[at] == columns[at].code(cell)
+      } else {
+        columns[at].stands_for(answers[at], topic.part, source.date_of(cell))
+      }
   }
 }
 
@@ -106,8 +131,9 @@ spec fn has_labels_for(
   columns: [Column],
 ) -> Bool {
   columns.size == topics.size and every at, topic in topics {
-    said(cells, topic, sources) is some(answer)
-      and (columns[at].is_blank(answer) or columns[at].has_label_for(answer))
+    if said(cells, topic, sources) is some(answer) {
+      columns[at].is_blank(answer) or columns[at].has_label_for(answer)
+    }
   }
 }
 
@@ -123,7 +149,16 @@ spec fn is_offered(topic: Topic, sources: [Column], setup: Setup) -> Bool {
 }
 
 spec fn is_off_limits(topic: Topic, setup: Setup) -> Bool {
-  topic.column == setup.outcome or not setup.is_ticked(topic)
+  column = topic.column
+  column == setup.outcome or match topic.part {
+    :whole => setup.ignored.has(column)
+    :month => if setup.ignored_months is some(months) {
+      months.has(column)
+    } else {
+      setup.ignored.has(column)
+    }
+    :weekday => not setup.asked_weekdays.has(column)
+  }
 }
 
 // Whatever is struck, no crack asks about the outcome or an unticked topic, even if it's named.
@@ -207,7 +242,7 @@ proof fn same_entries(a: [List<Text>], b: [List<Text>], setup: Setup) {
 
 // It gives a dig's sources, its columns and its slab.
 fn quarry(names: [Text], kept: [Entry], setup: Setup) -> (List<Column>, List<Column>, Slate) {
-  claim result.0.size == names.size and result.1.size == result.2.topics.size
+  claim result.0.size == names.size and are_calendars(result.1, result.2.topics)
   claim are_coded(result.2.rows, kept, result.0, result.2.topics, result.1, setup)
   claim every entry in kept {
     has_labels_for(entry.cells, result.0, result.2.topics, result.1)
@@ -224,6 +259,35 @@ fn quarry(names: [Text], kept: [Entry], setup: Setup) -> (List<Column>, List<Col
   topics = offered(sources, setup)
   columns = topics.map(topic => column_for(topic, sources[topic.column], kept))
   rows = rows_of(kept, sources, topics, columns, setup)
+  prove every at, column in columns {
+    if column.values() is :named(_, answers) {
+      answers == rows.count(row => row.answer(at) is not none)
+    }
+  } by {
+    spec topic = topics[at]
+    spec source = sources[topic.column]
+    if column.values() is :named(_, answers) {
+      if topic.part == :whole {
+        prove answers == kept.count(
+          entry => entry.cells.get(topic.column) is some(cell) and not source.is_blank(cell)
+        )
+        prove every i, entry in kept {
+          (rows[i].answer(at) is not none)
+            == (entry.cells.get(topic.column) is some(cell) and not source.is_blank(cell))
+        }
+
+        prove answers == rows.count(row => row.answer(at) is not none)
+      } else {
+        prove every i, entry in kept {
+          (rows[i].answer(at) is not none)
+            == (entry.cells.get(topic.column) is some(cell) and source.date_of(cell) is not none)
+        }
+
+        prove answers == rows.count(row => row.answer(at) is not none)
+      }
+    }
+  }
+
   slab = Slate(rows, askable(topics, columns, setup), topics, setup.smallest)
   (sources, columns, slab)
 }
@@ -247,6 +311,18 @@ fn offered(sources: [Column], setup: Setup) -> List<Topic> {
 }
 
 fn column_for(topic: Topic, source: Column, kept: [Entry]) -> Column {
+  claim if topic.part == :whole {
+    identical(result, source)
+  } else {
+    result.is_calendar(topic.part)
+  }
+
+  claim if topic.part != :whole and result.values() is :named(_, answers) {
+    answers == kept.count(
+      entry => entry.cells.get(topic.column) is some(cell) and source.date_of(cell) is not none
+    )
+  }
+
   if topic.part == :whole { return source }
   source.by_calendar(topic.part, cells_at(topic.column, kept))
 }
@@ -265,6 +341,7 @@ fn rows_of(
   columns: [Column],
   setup: Setup,
 ) -> List<Row> {
+  proved require are_calendars(columns, topics)
   claim are_coded(result, found, sources, topics, columns, setup)
 
   found.map(entry => Row {
@@ -275,12 +352,12 @@ fn rows_of(
 }
 
 fn coded(cells: [Text], sources: [Column], topics: [Topic], columns: [Column]) -> List<Code?> {
-  require columns.size == topics.size
+  proved require are_calendars(columns, topics)
   claim are_answers_to(cells, result, sources, topics, columns)
 
   List.filled_by(topics.size, at => {
     Topic { column, part } = topics[at]
-    columns[at].code(sources[column].answer(part, cells[column]))
+    columns[at].code_from(sources[column], part, cells[column])
   })
 }
 

@@ -39,10 +39,24 @@ pub fn prevailing(units: [Unit?]) -> Unit? {
 
   if units.count(unit => unit is none) * 10 >= units.size * 9 { return none }
   var counts = Map<Unit?, Int>()
-  for unit in units { counts.get_or_insert(unit, 0) += 1 }
+  for done, unit in units {
+    invariant every known: Unit? { (counts.get(known) else 0) == uses(units[..done], known) }
+
+    counts.get_or_insert(unit, 0) += 1
+  }
 
   var commonest: Unit? = none, most = 0
-  for unit in units {
+  for done, unit in units {
+    invariant if commonest is none { most == 0 } else { most == uses(units, commonest) }
+    invariant every other in units[..done] {
+      other is none or (commonest is not none and uses(units, other) <= most)
+    }
+
+    invariant commonest is none or any first in 0..done {
+      units[first] == commonest
+        and every other in units[..first] { other is none or uses(units, other) < most }
+    }
+
     if unit is not none and counts[unit] > most { (commonest, most) = (unit, counts[unit]) }
   }
 
