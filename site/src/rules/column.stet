@@ -307,6 +307,10 @@ pub fn Column.by_calendar(self, part: Part, cells: [Text]) -> Column {
   proof the_calendar_is_spelled_apart(part)
   order = calendar(part)
   names = cells.filter_map(cell => @answer(part, cell))
+  prove every cell in cells {
+    if @answer(part, cell) is some(name) { order.has(name) and names.has(name) }
+  }
+
   named(
     "{@name} ({part.name})",
     names.sorted_by(name => order.find(name) else panic("it's one of those")),

@@ -259,6 +259,8 @@ fn quarry(names: [Text], kept: [Entry], setup: Setup) -> (List<Column>, List<Col
   topics = offered(sources, setup)
   columns = topics.map(topic => column_for(topic, sources[topic.column], kept))
   rows = rows_of(kept, sources, topics, columns, setup)
+
+  // A row has an answer just if its cell has a name, or a date to take one from.
   prove every at, column in columns {
     if column.values() is :named(_, answers) {
       answers == rows.count(row => row.answer(at) is not none)

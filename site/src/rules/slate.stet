@@ -23,7 +23,15 @@ pub fn Strike.new(place: Str, topic: Topic?) -> Strike {
   Strike { place, column, part }
 }
 
-pub fn Strike.topic(self) -> Topic? { Topic { column: try @column, part: @part } }
+pub fn Strike.topic(self) -> Topic? {
+  claim if result is some(topic) {
+    topic.column == @column and topic.part == @part
+  } else {
+    @column is none
+  }
+
+  Topic { column: try @column, part: @part }
+}
 
 // Rows that say yes go left. `left` is that piece's position, and the right one comes next.
 pub data Crack { question: Question, is_automatic: Bool, left: Size }
@@ -196,6 +204,11 @@ pub fn Slate.cut_for(self, piece: Piece, topic: Topic?) -> Cut {
     none => best_cut(rows, @columns, @smallest)
     some(chosen) if @topics.find(chosen) is some(at) => best_cut_in(at, rows, @columns, @smallest)
     else => none
+  }
+
+  prove if cut is some(found) {
+    is_fair(found.question, inside, @columns, @smallest)
+      and (topic is none or topic == @topics.get(found.question.column))
   }
 
   cut else fail Refusal.too_small
