@@ -36,11 +36,13 @@ Your work is saved in the browser, and Undo takes back any change since the page
 
 Whether names are grouped is decided once for the whole slab, by its own rows, without their blanks. That's proved too. A name that the slab lacks takes the side that says "not", which is only tested, as are Setup's words and a signpost's count of the names that it leaves out.
 
-The questions are asked of codes that stand for the cells. It's proved that the outcome and the unticked columns are never asked about, and that every other column is open to the search, with every answer that the slab gives in it. It's also proved that codes keep the order of their amounts, that a new amount falls on the proper side of each limit, and that each name in the slab has a code to itself. It's proved that dates are read month first just if more of the slab's are real that way. The rest of reading the cells is only tested: which are blank, which are successes, which are real dates, what kind a column is, and what amount a cell stands for. So is which names a group has.
+The questions are asked of codes that stand for the cells. It's proved that the outcome and the unticked columns, months and weekdays are never asked about, and that every other one is open to the search, with every answer that the slab gives in it. It's proved that changing a tick changes no other, and that a column which Setup reads as names or as numbers is that. It's also proved that codes keep the order of their amounts, that a new amount falls on the proper side of each limit, and that each name in the slab has a code to itself. It's proved that dates are read month first just if more of the slab's are real that way. It's proved that a column's unit is chosen from those of its numbers by the rule below, but finding those is only tested. So is the rest of reading the cells: which are blank, which are successes, which are real dates, what kind an automatic column is, and what amount a cell stands for. So are which names a group has, and Setup's count of the answers that were taken as blank.
 
-**The slate has the cracks that you struck, and no others.** Your strikes are saved, and the slate is made again from them. It's proved that this keeps the slab's rows and smallest piece, and that each crack was struck, by the column that was named if there was one. It's also proved that a struck piece only stays whole if it's pure, no question leaves both sides large enough, there are 64 fragments, or it only broke off at a later strike. Which strikes a tap, a mend or **Crack all mixed** saves is only tested, and so is that they make the same cracks again.
+**A row's month and weekday are those of its own date.** It's proved for the slab, the sieve and any new row: each is blank just if the date is, and otherwise has the name that the calendar gives that date, or no name of the slab's if the slab lacks that one. It's also proved that they're offered for just the columns of dates that aren't the outcome. That Forecast passes on what you typed, and that they're listed in the calendar's order, is only tested.
 
-**Held-back rows never influence where the slate breaks.** It's proved that if two tables differ only in the sieve, by what its rows say or by more of them at the end, the same setup and the same taps give the same cracks, and the usual smallest piece is the same. That covers deciding how each column's cells are read, which values to ask about, and whether names are grouped. It's also proved that two tables of one size which differ only in the rows that are drawn are taken or refused alike, that they get the same outcome, success and setup, and that Setup has the same choices for both. It's only tested that a table with an outcome is taken, that the suggestion is sensible, and that the draw holds back the share that you chose.
+**The slate has the cracks that you struck, and no others.** Your strikes are saved, and the slate is made again from them. It's proved that this keeps the slab's rows and smallest piece, and that each crack was struck, by the column, month or weekday that was named if there was one. It's also proved that a struck piece only stays whole if it's pure, no question that the strike allows leaves both sides large enough, there are 64 fragments, or it only broke off at a later strike. Which strikes a tap, a mend or **Crack all mixed** saves is only tested, and so is that they make the same cracks again.
+
+**Held-back rows never influence where the slate breaks.** It's proved that if two tables differ only in the sieve, by what its rows say or by more of them at the end, the same setup and the same taps give the same cracks, and the usual smallest piece is the same. That covers deciding how each column's cells are read, its unit, whether it offers a month and a weekday, which values to ask about, and whether names are grouped. It's also proved that two tables of one size which differ only in the rows that are drawn are taken or refused alike, that they get the same outcome, success and setup, and that Setup has the same choices for both. It's only tested that a table with an outcome is taken, that the suggestion is sensible, and that the draw holds back the share that you chose.
 
 Those proofs start from tables that have been read. It's only tested that a held-back row can't change how the others are read, by its marks, its quotes or its empty cells. One with too many cells, or a quote that's never closed, gets the table refused. A new table's suggested outcome goes by every row that the first draw leaves, including any that turn out to have no outcome.
 
@@ -67,8 +69,8 @@ All the rest is only tested: reading tables, the wording, the verdict, the layou
 - A number may be followed by a unit, with or without a space. That's one word of letters, ° and /, which doesn't begin with / and isn't am or pm. Capitals don't matter, and nor does a final s straight after two letters, so hour and hours are one unit, but m and ms are two.
 - A column has no unit if nine in ten of the slab's numbers there are bare. Otherwise it has the commonest, and a tie goes to the one in the earliest row. Numbers with either decimal mark count toward that. A bare number is read in any column, one with another unit is like a word, and nothing is converted.
 - Setup can read any column but the outcome as **Names**, which takes every answer for a name, or as **Numbers**, however few it has. Its other answers then count as blank, and with no numbers at all it's never asked about. Under any reading, Setup counts the slab's answers that were taken as blank, and quotes the first.
-- A column that's read as dates also offers its month and its weekday, unless it's the outcome. They're asked like names, listed from Jan to Dec and from Mon to Sun, and blank wherever the date is. They don't count toward the 60 columns, and Forecast works them out from the date.
-- The date, its month and its weekday each have their own tick. The month starts ticked and the weekday unticked, but in work that an earlier version saved with the date unticked, the month starts unticked too.
+- A column that's read as dates also offers its month and its weekday, unless it's the outcome. They're asked like names, listed from Jan to Dec and from Mon to Sun, and blank wherever the date is. They don't count toward the 60 columns, and Forecast works them out from the date. If the table lacks that one, Forecast's words say "not", though the signpost may only list the table's own.
+- The date, its month and its weekday each have their own tick. The month starts ticked and the weekday unticked, but in work that an earlier version saved with the date unticked, the month starts unticked too. Such work keeps its strikes on the same columns, though an automatic crack may now be by month.
 - A crack that you chose by month or weekday is skipped while that's unticked or isn't on offer, and comes back with it unless you've cracked or mended since. Choosing the first question in Piece makes an automatic crack, as a tap does.
 - Held-back rows and Forecast are read as the slab's column is, and a limit is shown as it was written.
 - Ties go to the earlier column and the simpler question, though among the groups of over 12 names it may not be the very simplest. A date comes before its month, then its weekday, and then the next column. If a piece has no blanks, they're sent to its larger side. Every crack labels a side for them, even where an earlier crack has already taken them away.
@@ -77,7 +79,7 @@ All the rest is only tested: reading tables, the wording, the verdict, the layou
 - When the setup or the rows change, the same places in the tree are cracked afresh, so an automatic crack is always the best for the present rows.
 - A fragment is rich if it has more than the slab's share of successes. The pattern holds if held-back rows succeed more often in rich fragments than in poor ones, by over two standard errors. It's weaker if that gap falls short of the slab's by over a third, and by over two standard errors. With under five held-back rows on either side, there's no verdict.
 - You may pour as often as you like. Every verdict says that changing the cracks or the draw after seeing it makes the next one less trustworthy.
-- A table can have 8 to 10,000 rows and up to 60 columns, and a slate up to 64 fragments. With 10,000 rows of 11 columns, the first few rounds of cracks took about half a second each, and with 60 columns about three seconds, during which the page doesn't respond. One column of 60 names adds a few tenths of a second to a round, or nearly a second with 64 fragments, and a table of 59 such columns takes two to five seconds. A browser saves only about 5 MB, and the page says so if a table doesn't fit.
+- A table can have 8 to 10,000 rows and up to 60 columns, and a slate up to 64 fragments. With 10,000 rows of 11 columns, the first few rounds of cracks took about half a second each, and with 60 columns about three seconds, during which the page doesn't respond. One column of 60 names adds a few tenths of a second to a round, or nearly a second with 64 fragments, and a table of 59 such columns takes two to five seconds. With 59 columns of dates, a round takes about a second, and a change in Setup about three. A browser saves only about 5 MB, and the page says so if a table doesn't fit.
 
 ## The code
 
