@@ -70,9 +70,14 @@ test "however amounts are written, their codes keep their order" (
   numbers: List<u16>,
 ) {
   made = Column("Test", numbers.map(number => written(number, style)))
+
+  // If nine in ten are bare, the column has no unit, and the few that have one are blank.
+  bare = numbers.filter(number => style != :with_unit or number % 3 == 2)
+  known = if bare.size * 10 >= numbers.size * 9 { bare } else { numbers }
   for number in numbers {
-    smaller = Set.of(numbers.filter(other => other < number))
-    expect made.code(written(number, style)) == smaller.size
+    smaller = Set.of(known.filter(other => other < number))
+    expect made.code(written(number, style))
+      == if known.has(number) { some(smaller.size) } else { none }
   }
 }
 
