@@ -12,7 +12,7 @@ It's written in Stet, whose pages are experimental. It has only been tried in Ch
 
 - **Tap a fragment** to crack it, or press **Crack all mixed**. Point at a fleck to read its row. Pinch, or use the buttons under the canvas, to zoom. Then drag to look around, or tab to the canvas and use the arrows.
 - **Pour the held-back rows.** They fall through the cracks into a tray under each fragment, and the page gives a verdict.
-- **Layers** lists the fragments from richest to poorest. **Piece** shows each column's best question, and lets you crack by another, mend a crack or read the rows. Tap a crack or a caption to open it there. **Forecast** follows a new row down the cracks. **Setup** has the outcome, the smallest piece, the held-back share, the columns to ask about and how each is read.
+- **Layers** lists the fragments from richest to poorest. **Piece** shows each column's best question, and lets you crack by another, mend a crack or read the rows. Tap a crack or a caption to open it there. **Forecast** follows a new row down the cracks. **Setup** has the outcome, the smallest piece, the held-back share, whether repeated rows count once, the columns to ask about and how each is read.
 - **Your own table** takes a CSV file, or cells pasted from a spreadsheet. It stays in the browser, and keeps its cracks if you add rows. There's room for one, so the page asks before a file or an older draft takes away any of your rows. The three samples are made up, and one of them is pure chance.
 
 If your saved table can no longer be read, the fossil sample stands in. The page says so and gives the reason, and the text is still under **Your own table**.
@@ -54,8 +54,11 @@ All the rest is only tested: reading tables, the wording, the verdict, the layou
 
 ## What the brief left open
 
-- One row is drawn at random from each run of four, or of the number that you choose, so adding rows doesn't change which earlier ones are held back. A row with no outcome waits with them, even if all its cells are empty, and is poured but not scored.
+- One row is drawn at random from each run of four, or of the number that you choose, so adding rows doesn't change which earlier ones are drawn. A row with no outcome waits with them, even if all its cells are empty, and is poured but not scored.
 - The draw goes by position, so inserting or deleting a row draws the later ones afresh, and **Your own table** says to add rows at the end.
+- Rows are repeats if all their cells are written the same, apart from capitals and spaces at either end. That includes the outcome and the unticked columns. 2 and 2.0 differ, and so do two ways of writing a blank, but a cell's quotes don't count, and a cell that a short row lacks is an empty one. Setup counts the extra copies in the whole table, so three rows alike make two.
+- **Count repeated rows once** starts unticked. With it on, a row and its repeats are one row in everything but the table's text, its row numbers, the draw and the limits of 8 and 10,000, which all go by the rows as written. It's a change in Setup like any other, so the smallest piece stays the number that it was.
+- With that tick on, a row is only held back if all its copies are. Otherwise it's in the slab, with the number and the capitals of its first copy there, since a held-back copy that took it away could move a crack. So a table with many repeats holds back less than the share that you chose, and adding a copy of a held-back row can move that row to the slab. A row in the sieve goes by its first copy.
 - A column can become the outcome if the rows that aren't held back give it two to six different answers, and a new table with no such column is refused. The suggestion goes by the first draw, and Setup's choices by the present one. Once a column is the outcome it can have any number of answers, and Setup offers each as the success. Any other answer that isn't blank is a failure. If no row of the slab is a success, it stays whole.
 - Earlier versions didn't save a suggested outcome, so a table that they saved gets today's suggestion. If only its held-back rows offer an outcome, it still opens, with that one and a whole slab.
 - The smallest piece is a 24th of the slab's rows, and at least 2. It follows the slab's size until you change something in Setup, and then stays as it is, even in a new draw.
