@@ -149,3 +149,11 @@ pub fn unread_note(column: Column) -> Text? {
 
 // A heading that's a question already doesn't get a second mark.
 pub fn as_question(column: Column) -> Text { "{column.name.strip_suffix("?") else column.name}?" }
+
+pub fn repeats_note(extra_copies: Int) -> Text {
+  match extra_copies {
+    0 => "No row repeats another."
+    1 => "1 row repeats another."
+    else => "{extra_copies.with_commas()} rows repeat another."
+  }
+}

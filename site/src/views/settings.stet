@@ -1,10 +1,11 @@
 // The choices that make the slab. When one changes, the same pieces are cracked afresh.
 import icons { Icon }
 import ../rules/column { Column, Reading }
+import ../rules/repeats { extra_copies }
 import ../rules/search { Smallest }
 import ../rules/setup { Setup, Spacing }
 import ../rules/topic { Topic }
-import ../rules/wording { description, unread_note }
+import ../rules/wording { description, repeats_note, unread_note }
 import ../work
 
 pub view Settings() {
@@ -22,6 +23,7 @@ pub view Settings() {
       <small>"No crack leaves fewer rows than this on either side."</small>
     </label>
     <HoldingBack/>
+    <Repeats/>
     <Columns/>
   </div>
 }
@@ -79,6 +81,12 @@ view HoldingBack() {
       " The sieve also has {@undecided.with_noun("row", "rows")} with no outcome, to be poured but not scored."
     }
   </small>
+}
+
+view Repeats() {
+  live count = extra_copies(work.sheet.rows)
+
+  <small class="repeats muted">{repeats_note(@count)}</small>
 }
 
 view Columns() {
