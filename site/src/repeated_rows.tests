@@ -1,8 +1,12 @@
 // Tables that have some rows more than once.
 import test_tabs { BrowserTab, css }
-import ./driving { paste_table, quiet_tab }
+import ./driving {
+  column_notes, layers, layers_after_pouring, paste_field, paste_table, poured_layers, quiet_tab,
+}
 
 with test_tabs
+
+const tick = "Count repeated rows once"
 
 // The tide is the row's number, and the finds are at those over 20.
 fn outing(tide: Int) -> Text { "Cove,{tide},{if tide > 20 { "yes" } else { "no" }}" }
@@ -17,7 +21,7 @@ fn text_of(lines: [Text]) -> Text { "Place,Tide,Found\n" + lines.join("\n") }
 
 fn count_in_setup(tab: BrowserTab) -> List<Text> {
   tab.click("Setup")
-  tab.texts(css(".repeats"))
+  tab.texts(css(".repeats .muted"))
 }
 
 test "Setup's count of the extra copies follows the table" {
@@ -32,4 +36,118 @@ test "Setup's count of the extra copies follows the table" {
     paste_table(tab, text_of(with_copies(the_log(), copies)))
     expect count_in_setup(tab) == [words]
   }
+}
+
+fn tab_with(lines: [Text]) -> BrowserTab {
+  tab = quiet_tab()
+  paste_table(tab, text_of(lines))
+  tab
+}
+
+fn toggle(tab: BrowserTab, name: Str) {
+  tab.click("Setup")
+  tab.click(name)
+}
+
+fn is_ticked(tab: BrowserTab) -> Bool {
+  tab.click("Setup")
+  tab.is_checked(tick)
+}
+
+fn overlapping_log() -> List<Text> { with_copies(the_log(), [3, 2, 21, 22]) }
+
+const plain_layers: List<Text> = [
+  "15 of 15", "Tide: over 20", "Held back: 100%, 5 of 5",
+  "0 of 15", "Tide: up to 20", "Held back: 0%, 0 of 5",
+]
+
+test "with the tick on, copies count once in Layers, the verdict and Forecast, but stay in the text" {
+  set_time_limit(120s)
+  tab = tab_with(overlapping_log())
+  expect count_in_setup(tab) == ["4 rows repeat another."] and not is_ticked(tab)
+  expect poured_layers(tab) == [
+    "17 of 17", "Tide: over 20", "Held back: 100%, 5 of 5",
+    "0 of 16", "Tide: up to 20", "Held back: 0%, 0 of 6",
+  ]
+
+  toggle(tab, tick)
+  expect layers_after_pouring(tab) == plain_layers
+  expect tab.is_visible("5 of 5 held back") and tab.is_visible("0 of 5 held back")
+  expect count_in_setup(tab) == ["4 rows repeat another."]
+  tab.click("Forecast")
+  tab.type("Tide", "30")
+  expect tab.is_visible("15 of 15 rows like it were successes.")
+  tab.click("Your own table")
+  expect tab.value(paste_field) == text_of(overlapping_log())
+}
+
+test "copies that moved a crack no longer do, and Undo takes the tick back" {
+  set_time_limit(120s)
+  var lines = the_log()
+  lines[16] = "Cove,17,yes"
+  tab = tab_with(with_copies(lines, [3, 17, 17, 17]))
+  expect count_in_setup(tab) == ["4 rows repeat another."]
+  tab.click("Crack all mixed")
+  at_16: List<Text> = ["19 of 21", "Tide: over 16", "0 of 12", "Tide: up to 16"]
+  expect layers(tab) == at_16
+  toggle(tab, tick)
+  expect layers(tab) == ["15 of 15", "Tide: over 20", "1 of 15", "Tide: up to 20"]
+  tab.click("Undo")
+  expect layers(tab) == at_16 and not is_ticked(tab)
+}
+
+test "only a row that's written the same is a repeat, whichever columns are ticked" {
+  set_time_limit(120s)
+  others: List<Text> = ["Cove,41,yes", "COVE,1,No", "Cove,2.0,no", "Cove,4,yes", "Bay,5,no"]
+  tab = tab_with(the_log() + others)
+  tab.click("Crack all mixed")
+  expect count_in_setup(tab) == ["1 row repeats another."]
+  expect layers(tab)[2..] == ["1 of 19", "Tide: up to 20"]
+  for name in [tick, "Place"] {
+    toggle(tab, name)
+    expect count_in_setup(tab) == ["1 row repeats another."]
+    expect layers(tab)[2..] == ["1 of 18", "Tide: up to 20"]
+  }
+}
+
+test "a word that's repeated counts once in how its column is read" {
+  set_time_limit(120s)
+  var lines = the_log() + [outing(41)]
+  lines[0] = "Cove,forgot,no"
+  tab = tab_with(with_copies(lines, [1, 1, 1, 1]))
+  tab.click("Crack all mixed")
+  expect column_notes(tab) == ["1 name", "30 names, one at a time"]
+  expect layers(tab) == ["15 of 29", "Tide: not forgot", "0 of 5", "Tide: forgot"]
+  toggle(tab, tick)
+  expect column_notes(tab) == ["1 name", "2 to 39", "1 answer was taken as blank: “forgot”."]
+  expect layers_after_pouring(tab) == [
+    "15 of 15", "Tide: over 20", "Held back: 100%, 6 of 6",
+    "0 of 15", "Tide: up to 20 (or blank)", "Held back: 0%, 0 of 5",
+  ]
+}
+
+test "the tick outlasts added rows, a reload and a new draw" {
+  set_time_limit(120s)
+  tab = tab_with(overlapping_log())
+  tab.click("Crack all mixed")
+  toggle(tab, tick)
+  paste_table(tab, text_of(with_copies(overlapping_log(), [21, 21])))
+  tab.reload()
+  expect is_ticked(tab) and count_in_setup(tab) == ["6 rows repeat another."]
+  expect layers(tab) == ["15 of 15", "Tide: over 20", "0 of 15", "Tide: up to 20"]
+  toggle(tab, tick)
+  expect layers(tab) == ["19 of 19", "Tide: over 20", "0 of 16", "Tide: up to 20"]
+  toggle(tab, tick)
+  tab.click("Draw again")
+  expect is_ticked(tab) and count_in_setup(tab) == ["6 rows repeat another."]
+}
+
+test "with no repeats, the tick changes no figure" {
+  set_time_limit(120s)
+  tab = tab_with(the_log())
+  expect count_in_setup(tab) == ["No row repeats another."]
+  expect poured_layers(tab) == plain_layers
+  toggle(tab, tick)
+  tab.reload()
+  expect is_ticked(tab) and layers_after_pouring(tab) == plain_layers
 }

@@ -1,6 +1,7 @@
 // Sets some rows aside, and makes a slab of the rest.
 import ./column { Column, Kind }
 import ./question { Code, Row, Values }
+import ./repeats { likeness }
 import ./setup { Setup, have_the_same_slab }
 import ./sheet { Sheet }
 import ./slate { Slate, Strike, are_distinct }
@@ -28,14 +29,16 @@ data Entry { index: Int, cells: List<Text> }
 // Everything that shapes the slab is worked out after the rows have been set aside. That includes
 // which columns are numbers, and which values there are to ask about.
 pub fn Dig.new(sheet: Sheet, setup: Setup) -> Dig {
-  // No row is lost, and none is counted twice.
-  claim result.slab.rows.size + result.held_back.size == sheet.rows.size
-  claim every index in 0..sheet.rows.size {
-    if setup.holds_back(index) or setup.outcome_of(sheet.rows[index]) is none {
-      any row in result.held_back { row.index == index }
-    } else {
-      any row in result.slab.rows { row.index == index }
-    }
+  // Unless repeats count once, no row is left out, and none is counted twice.
+  claim if not setup.counts_repeats_once {
+    result.slab.rows.size + result.held_back.size == sheet.rows.size
+      and every index in 0..sheet.rows.size {
+        if setup.holds_back(index) or setup.outcome_of(sheet.rows[index]) is none {
+          any row in result.held_back { row.index == index }
+        } else {
+          any row in result.slab.rows { row.index == index }
+        }
+      }
   }
 
   // Each row has the answers and the outcome that the table gives it.
@@ -85,7 +88,8 @@ pub fn Dig.new(sheet: Sheet, setup: Setup) -> Dig {
     }
   }
 
-  (kept, aside) = set_aside(sheet, setup)
+  var (kept, aside) = set_aside(sheet, setup)
+  if setup.counts_repeats_once { (kept, aside) = without_repeats(kept, aside) }
   (sources, columns, slab) = quarry(sheet.names, kept, setup)
   Dig { sources, columns, slab, held_back: rows_of(aside, sources, slab.topics, columns, setup) }
 }
@@ -238,6 +242,24 @@ proof fn same_entries(a: [List<Text>], b: [List<Text>], setup: Setup) {
   if last >= 0 {
     same_entries(a[..min(a.size, last)], b[..min(b.size, last)], setup)
   }
+}
+
+// The slab's rows go first, so a row with copies on both sides stays in the slab. If a held-back
+// copy could take it away, what that copy said would move the cracks.
+fn without_repeats(take kept: List<Entry>, take aside: List<Entry>) -> (List<Entry>, List<Entry>) {
+  var seen = Set<List<Text>>()
+  in_slab = first_copies(kept, edit seen)
+  (in_slab, first_copies(aside, edit seen))
+}
+
+// The entries that are like none before them, and like none that was seen already.
+fn first_copies(take entries: List<Entry>, edit seen: Set<List<Text>>) -> List<Entry> {
+  var firsts = List<Entry>()
+  for entry in take entries {
+    if seen.put(likeness(entry.cells)) { firsts.push(entry) }
+  }
+
+  firsts
 }
 
 // It gives a dig's sources, its columns and its slab.

@@ -116,3 +116,30 @@ test "months and weekdays don't count toward the 60 columns" {
   table = sheet.parse("Date,".repeat(59) + "Found" + "\n{"2026-06-01,".repeat(59)}yes".repeat(8))
   expect Dig(table, Setup { ..usual, outcome: 59 }).columns.size == 3 * 59 + 1
 }
+
+const once = Setup { ..usual, counts_repeats_once: true }
+
+fn numbers_of(rows: [Row]) -> List<Int> { rows.map(row => row.index + 1) }
+
+test "a row with copies on both sides of the draw is its first copy in the slab" {
+  // Rows 3 and 6 are held back.
+  table = sheet.parse("Bay,Found\na,no\nb,no\nC,yes\nc,yes\nC,YES\nA,no\nd,no\nb,no")
+  dig = Dig(table, once)
+  expect numbers_of(dig.slab.rows) == [1, 2, 4, 7] and dig.held_back.is_empty()
+  expect dig.columns[0].labels == ["a", "b", "c", "d"]
+}
+
+test "a row that's only in the sieve is its first copy there, even with no outcome" {
+  table = sheet.parse("Bay,Found\na,no\nb,\nc,yes\nB,\nd,yes\nC,yes\nb,?\ne,no")
+  dig = Dig(table, once)
+  expect numbers_of(dig.slab.rows) == [1, 5, 8] and numbers_of(dig.held_back) == [2, 3, 7]
+}
+
+test "a held-back row can't take a row out of the slab by repeating it" {
+  var table = depths()
+  for index in 0..40 {
+    if usual.holds_back(index) { table.rows[index] = depths().rows[(index + 2) % 40] }
+  }
+
+  expect Dig(table, once).slab == Dig(depths(), usual).slab
+}

@@ -22,6 +22,7 @@ pub data Setup {
   spacing: Spacing = 4,
   seed: u32 = 1,
   readings: Map<Int, Reading> = Map(),
+  counts_repeats_once: Bool = false,
 }
 
 pub Setup is Json

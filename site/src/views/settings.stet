@@ -86,7 +86,19 @@ view HoldingBack() {
 view Repeats() {
   live count = extra_copies(work.sheet.rows)
 
-  <small class="repeats muted">{repeats_note(@count)}</small>
+  <label class="repeats">
+    <input
+      type="checkbox"
+      aria-label="Count repeated rows once"
+      aria-describedby="repeats-note"
+      checked={work.setup.counts_repeats_once}
+      on.change={work.adjust(Setup { ..work.setup, counts_repeats_once: checked })}
+    />
+    <span>
+      "Count repeated rows once"
+      <span id="repeats-note" class="muted">{repeats_note(@count)}</span>
+    </span>
+  </label>
 }
 
 view Columns() {
