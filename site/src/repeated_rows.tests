@@ -1,5 +1,6 @@
 // Tables that have some rows more than once.
-import test_tabs { BrowserTab, css }
+import json
+import test_tabs { BrowserTab, css, role }
 import ./driving {
   column_notes, layers, layers_after_pouring, paste_field, paste_table, poured_layers, quiet_tab,
 }
@@ -150,4 +151,85 @@ test "with no repeats, the tick changes no figure" {
   toggle(tab, tick)
   tab.reload()
   expect is_ticked(tab) and layers_after_pouring(tab) == plain_layers
+}
+
+test "work that was saved before there was a tick opens with it off" {
+  set_time_limit(120s)
+  setup = each(
+    "",
+    `"setup":{"outcome":2,"success":"yes","smallest":2,"ignored":[0],"ignored_months":[],"asked_weekdays":[],"spacing":4,"seed":1,"readings":[]},`,
+  )
+
+  tab = quiet_tab()
+  tab.store(
+    :local,
+    "slate",
+    `{"table":"own","own":{"name":"My table","text":`
+      + json.encode(text_of(overlapping_log()))
+      + `},"progress":{"own":{`
+      + setup
+      + `"goal":{"outcome":2,"success":"yes"},"strikes":[{"place":"","part":"whole"}]}}}`,
+  )
+
+  tab.reload()
+  expect layers(tab) == ["17 of 17", "Tide: over 20", "0 of 16", "Tide: up to 20"]
+  expect not is_ticked(tab)
+}
+
+test "each sample and each new table starts unticked, and another outcome keeps the tick" {
+  set_time_limit(120s)
+  tab = quiet_tab()
+  for title in ["Lucky socks", "Sourdough loaves", "Fossil outings"] {
+    tab.type("Table", title)
+    expect not is_ticked(tab)
+    tab.click(tick)
+  }
+
+  tab.type("Outcome", "Dog came")
+  expect is_ticked(tab)
+  paste_table(tab, text_of(the_log()))
+  expect not is_ticked(tab)
+}
+
+fn numbers_shown(tab: BrowserTab) -> List<Text> {
+  tab.click("Piece")
+  tab.click("Show the rows")
+  tab.texts(css("tbody td:first-child"))
+}
+
+test "a row has one line, under its own number, and is only held back if all its copies are" {
+  set_time_limit(120s)
+
+  // Rows 3, 6 and 10 are drawn. Row 4 repeats row 3, and row 10 repeats row 6.
+  tab = tab_with([1, 1, 2, 2, 3, 21, 22, 23, 3, 21, 24, 24].map(outing))
+  toggle(tab, tick)
+  _ = poured_layers(tab)
+  expect numbers_shown(tab) == ["1", "4", "5", "6 held back", "7", "8", "11"]
+}
+
+test "the limits go by the rows as written, even if that leaves two in the slab and none to pour" {
+  set_time_limit(120s)
+  tab = tab_with([1, 1, 1, 1, 21, 21, 21, 21].map(outing))
+  toggle(tab, tick)
+  tab.type("Smallest piece", "1")
+  tab.press("enter")
+  expect poured_layers(tab) == [
+    "1 of 1", "Tide: over 1", "No held-back rows to check",
+    "0 of 1", "Tide: up to 1", "No held-back rows to check",
+  ]
+  expect tab.is_visible("Too few rows to tell")
+
+  paste_table(tab, text_of(List.filled(10_001, outing(1))))
+  expect tab.texts(role(:alert))
+    == ["A table needs 8 to 10,000 rows under its headings, and this has 10,001."]
+}
+
+test "the tick and its count fit a phone" {
+  set_time_limit(120s)
+  tab = tab_with(with_copies(the_log(), List.filled(1000, 7)))
+  tab.resize(320, 700)
+  toggle(tab, tick)
+  box = tab.bounding_box(css(".repeats"))
+  expect box.x >= 0.0 and box.x + box.width <= 320.0
+  expect not tab.overflows_horizontally(css("html"))
 }
