@@ -65,6 +65,30 @@ fn day_after(days: Int) -> List<Text> {
   ]
 }
 
+// The log with more copies of some rows, each put anywhere.
+pub fn with_repeats(take log: List<List<Text>>, count: Int, seed: Int) -> List<List<Text>> {
+  var rng = random.new(seed)
+  for _ in 0..count {
+    cells = copy log[rng.below(log.size)]
+    log.insert(rng.below(log.size + 1), cells)
+  }
+
+  log
+}
+
+// The positions of the rows in the slab, and of those in the sieve. These logs have no capitals
+// that vary, so repeats are equal.
+pub fn dealt(log: [List<Text>], counts_once: Bool, is_drawn: fn(Size) -> Bool) -> (List<Int>, List<Int>) {
+  all = List.filled_by(log.size, i => Int(i))
+  waits = all.map(i => is_drawn(i) or log[i][4] == "")
+  counted = all.filter(i => {
+    copies = all.filter(other => log[other] == log[i])
+    not counts_once or i == (copies.first_where(other => not waits[other]) else copies[0])
+  })
+
+  (counted.filter(i => not waits[i]), counted.filter(i => waits[i]))
+}
+
 fn forgetting(edit rng: Rng, cell: Str) -> Text {
   if rng.chance(0.1) { "" } else { cell }
 }

@@ -1,8 +1,9 @@
 // The proofs are about codes. These go from a table's text to the words that a person reads, and
 // check those against its cells.
 import random
-import ./by_hand { headings, leads, made_up_log, text_of, with_dates }
+import ./by_hand { dealt, headings, leads, made_up_log, text_of, with_dates, with_repeats }
 import ./rules/dig { Dig }
+import ./rules/repeats { extra_copies }
 import ./rules/setup { Setup, Spacing }
 import ./rules/sheet
 import ./rules/slate { Piece, Slate, Strike }
@@ -12,6 +13,7 @@ import ./rules/wording
 type Count = Int where 8 <= it <= 120
 type Bays = Int where 13 <= it <= 62
 type Few = Int where 1 <= it <= 5
+type Copies = Int where 0 <= it <= 40
 type Asked = Int where 0 <= it <= 3
 
 // The ticks of a date, its month and its weekday.
@@ -26,12 +28,19 @@ data Trench {
   bays: Bays?,
   dates: Ticks?,
   are_tides_names: Bool,
+  copies: Copies,
+  counts_repeats_once: Bool,
 }
 
 // Seven more rows for each bay leave the slab with about five answers a name, give or take.
 fn Trench.log(self) -> List<List<Text>> {
   log = made_up_log(@seed, @count + 7 * (@bays else 0), bays: @bays else 16)
-  if @dates is none { log } else { with_dates(log, @seed) }
+  with_repeats(if @dates is none { log } else { with_dates(log, @seed) }, @copies, @seed)
+}
+
+fn Trench.dealt(self) -> (List<Int>, List<Int>) {
+  setup = @setup()
+  dealt(@log(), @counts_repeats_once, index => setup.holds_back(index))
 }
 
 fn Trench.setup(self) -> Setup {
@@ -44,6 +53,7 @@ fn Trench.setup(self) -> Setup {
     ignored,
     spacing: @spacing,
     seed: @seed,
+    counts_repeats_once: @counts_repeats_once,
   }.reading_as(0, if @are_tides_names { :names } else { :automatic })
 
   ticks = @dates else return setup
@@ -91,6 +101,17 @@ test "each row fits the words for its own fragment, and for no other" (trench: T
       expect is_described_by(conditions, log[row.index]) == piece.holds(row)
     }
   }
+}
+
+test "the slab, the sieve and the extra copies are those that a person would count" (
+  trench: Trench,
+) {
+  log = trench.log()
+  table = sheet.parse(text_of(log))
+  dig = Dig(table, trench.setup())
+  expect (dig.slab.rows.map(row => row.index), dig.held_back.map(row => row.index))
+    == trench.dealt()
+  expect extra_copies(table.rows) == log.size - Set.of(log).size
 }
 
 // The finds and the rows on one side of a question.
@@ -151,10 +172,8 @@ fn left_signpost(piece: Piece, dig: Dig) -> Text {
 
 test "no question about the cells is cleaner than the one on a crack's signpost" (trench: Trench) {
   set_time_limit(240s)
-  (log, setup, (dig, slate)) = (trench.log(), trench.setup(), trench.worked())
-  in_slab =
-    List.filled_by(log.size, i => i).filter(i => not setup.holds_back(i) and log[i][4] != "")
-  slab = in_slab.map(i => log[i])
+  (log, (dig, slate)) = (trench.log(), trench.worked())
+  slab = trench.dealt().0.map(i => log[i])
 
   // The deepest pieces haven't been struck.
   for piece in slate.pieces.filter(it => it.route.size < 4) {
@@ -193,4 +212,16 @@ test "whichever cells of the held-back rows are cleared, the slab is the same" (
   whole = Dig(sheet.parse(text_of(trench.log()) + last), trench.setup())
   cleared = Dig(sheet.parse(text_of(log) + last), trench.setup())
   expect cleared.columns == whole.columns and cleared.slab == whole.slab
+}
+
+test "whichever rows the held-back ones repeat, the slab is the same" (trench: Trench) {
+  (table, setup) = (sheet.parse(text_of(trench.log())), trench.setup())
+  var rng = random.new(trench.seed), other = copy table
+  for index in 0..table.rows.size {
+    if not setup.holds_back(index) { continue }
+    other.rows[index] = table.rows[rng.below(table.rows.size)].map(cell => cell.upper_ascii())
+  }
+
+  (before, after) = (Dig(table, setup), Dig(other, setup))
+  expect after.columns == before.columns and after.slab == before.slab
 }

@@ -35,7 +35,32 @@ test "the largest table can be cracked and poured" {
   tab.click("Pour the held-back rows")
   wait(7s)
   expect tab.is_visible("The pattern holds")
-  expect tab.texts(css(".share small"))
-      .sum(text => (text.cut_last(' ').1 else "").replace(",", "").to_int() else 0)
-    == 7500
+  expect tab.texts(css(".share small")).sum(total_in) == 7500
+}
+
+test "the largest table can have its repeats counted once" {
+  set_time_limit(180s)
+  tab = open_tab("/")
+  tab.set_frame_rate(2)
+
+  // The last 1,000 rows repeat the first.
+  headings = List.filled_by(59, i => "c{i}").join(",")
+  lines = List.filled_by(10_000, i => "{"a,".repeat(58)}{i % 9000},{i % 9000 < 3000}")
+  tab.add_file("large.csv", "text/csv", "{headings},won\n{lines.join("\n")}".bytes)
+  tab.drop_files(css("main"), ["large.csv"])
+  expect becomes_true(5s, () => tab.is_visible("won: yes"))
+  tab.click("Setup")
+  tab.click("Count repeated rows once")
+  expect tab.is_visible("1,000 rows repeat another.")
+
+  tab.click("Crack all mixed")
+  tab.click("Pour the held-back rows")
+  wait(7s)
+  tab.click("Layers")
+  expect tab.texts(css(".share small, .held")).sum(total_in) == 9000
+}
+
+// The last number in words such as "12 of 1,500".
+fn total_in(text: Text) -> Int {
+  (text.cut_last(' ').1 else "").replace(",", "").to_int() else 0
 }

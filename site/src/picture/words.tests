@@ -1,7 +1,7 @@
 // Reads the words that the page paints on its canvas.
 import json
 import test_tabs { BrowserTab, becomes_true, css, open_tab, wait }
-import ../by_hand { headings, leads, made_up_log, text_of }
+import ../by_hand { dealt, headings, leads, made_up_log, text_of, with_repeats }
 import ../driving { Display, crack, display, display_of, log_of, paste_table, place_at, quiet_tab }
 import ../plan { Makings, Plan, opened }
 import ../rules/dig { Dig }
@@ -145,9 +145,16 @@ fn read_own_canvas(tab: BrowserTab) -> Map<Text, Reading> {
 
 test "following the painted words puts each row of a table where the painted figures count it" {
   set_time_limit(240s)
-  log = made_up_log(each(0..4), 90)
+  seed = each(0..6)
+  counts_once = seed >= 4
+  log = with_repeats(made_up_log(seed, 90), if counts_once { 60 } else { 0 }, seed)
   tab = quiet_tab()
   paste_table(tab, text_of(log))
+  if counts_once {
+    tab.click("Setup")
+    tab.click("Count repeated rows once")
+  }
+
   for _ in 0..4 {
     if tab.is_enabled("Crack all mixed") { tab.click("Crack all mixed") }
   }
@@ -155,15 +162,8 @@ test "following the painted words puts each row of a table where the painted fig
   pour(tab)
 
   (makings, readings) = (saved_makings(tab), read_own_canvas(tab))
-  var slab = List<List<Text>>(), held = List<List<Text>>()
-  for index, cells in log {
-    if makings.setup.holds_back(index) or cells[4] == "" {
-      held.push(cells)
-    } else {
-      slab.push(cells)
-    }
-  }
-
+  (in_slab, in_sieve) = dealt(log, counts_once, index => makings.setup.holds_back(index))
+  (slab, held) = (in_slab.map(i => log[i]), in_sieve.map(i => log[i]))
   expect readings.size > 6 and sieve_label() == "{held.size} rows held back"
   for place, reading in readings {
     if reading.question != "" {
