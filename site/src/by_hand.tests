@@ -78,7 +78,11 @@ pub fn with_repeats(take log: List<List<Text>>, count: Int, seed: Int) -> List<L
 
 // The positions of the rows in the slab, and of those in the sieve. These logs have no capitals
 // that vary, so repeats are equal.
-pub fn dealt(log: [List<Text>], counts_once: Bool, is_drawn: fn(Size) -> Bool) -> (List<Int>, List<Int>) {
+pub fn dealt(
+  log: [List<Text>],
+  counts_once: Bool,
+  is_drawn: fn(Size) -> Bool,
+) -> (List<Int>, List<Int>) {
   all = List.filled_by(log.size, i => Int(i))
   waits = all.map(i => is_drawn(i) or log[i][4] == "")
   counted = all.filter(i => {

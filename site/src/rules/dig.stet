@@ -1,7 +1,7 @@
 // Sets some rows aside, and makes a slab of the rest.
 import ./column { Column, Kind }
 import ./question { Code, Row, Values }
-import ./repeats { likeness }
+import ./repeats { Seen, are_alike, has_repeats }
 import ./setup { Setup, have_the_same_slab }
 import ./sheet { Sheet }
 import ./slate { Slate, Strike, are_distinct }
@@ -29,8 +29,8 @@ data Entry { index: Int, cells: List<Text> }
 // Everything that shapes the slab is worked out after the rows have been set aside. That includes
 // which columns are numbers, and which values there are to ask about.
 pub fn Dig.new(sheet: Sheet, setup: Setup) -> Dig {
-  // Unless repeats count once, no row is left out, and none is counted twice.
-  claim if not setup.counts_repeats_once {
+  // Unless there are repeats to count once, no row is left out, and none is counted twice.
+  claim if not setup.counts_repeats_once or not has_repeats(sheet.rows) {
     result.slab.rows.size + result.held_back.size == sheet.rows.size
       and every index in 0..sheet.rows.size {
         if setup.holds_back(index) or setup.outcome_of(sheet.rows[index]) is none {
@@ -39,6 +39,28 @@ pub fn Dig.new(sheet: Sheet, setup: Setup) -> Dig {
           any row in result.slab.rows { row.index == index }
         }
       }
+  }
+
+  // If repeats count once, each different row is counted exactly once.
+  claim if setup.counts_repeats_once {
+    every cells in sheet.rows {
+      copies_among(result.slab.rows, cells, sheet) + copies_among(result.held_back, cells, sheet)
+        == 1
+    }
+  }
+
+  // It's then only held back if none of its copies belongs in the slab, and it's the first copy on
+  // its side.
+  claim if setup.counts_repeats_once {
+    every index, cells in sheet.rows {
+      belongs = setup.puts_in_slab(index, cells)
+      (every row in result.slab.rows {
+        if belongs and is_copy_of(row, cells, sheet) { row.index <= index }
+      })
+        and every row in result.held_back {
+          if is_copy_of(row, cells, sheet) { not belongs and row.index <= index }
+        }
+    }
   }
 
   // Each row has the answers and the outcome that the table gives it.
@@ -88,8 +110,7 @@ pub fn Dig.new(sheet: Sheet, setup: Setup) -> Dig {
     }
   }
 
-  var (kept, aside) = set_aside(sheet, setup)
-  if setup.counts_repeats_once { (kept, aside) = without_repeats(kept, aside) }
+  (kept, aside) = counted(sheet, setup)
   (sources, columns, slab) = quarry(sheet.names, kept, setup)
   Dig { sources, columns, slab, held_back: rows_of(aside, sources, slab.topics, columns, setup) }
 }
@@ -99,6 +120,14 @@ pub fn Dig.answers_to(self, cells: [Text]) -> List<Code?> {
   claim are_answers_to(cells, result, @sources, @slab.topics, @columns)
 
   coded(cells, @sources, @slab.topics, @columns)
+}
+
+spec fn is_copy_of(row: Row, cells: [Text], sheet: Sheet) -> Bool {
+  sheet.rows.get(row.index) is some(own) and are_alike(own, cells)
+}
+
+spec fn copies_among(rows: [Row], cells: [Text], sheet: Sheet) -> Int {
+  rows.count(row => is_copy_of(row, cells, sheet))
 }
 
 spec fn is_true_to(row: Row, sheet: Sheet, dig: Dig, setup: Setup) -> Bool {
@@ -191,6 +220,15 @@ pub fn held_back_rows_never_matter(a: Sheet, b: Sheet, setup: Setup, strikes: [S
     and first.slab.after(strikes).pieces == second.slab.after(strikes).pieces
 }
 
+// If no row repeats another, counting repeats once changes nothing.
+pub proof fn the_tick_only_matters_to_repeats(sheet: Sheet, setup: Setup) {
+  require not has_repeats(sheet.rows)
+  claim if Dig(sheet, Setup { ..setup, counts_repeats_once: true }) returns on
+      and Dig(sheet, Setup { ..setup, counts_repeats_once: false }) returns off {
+    identical(on, off)
+  }
+}
+
 // A column's kind and its unit are all that decide what amount a cell stands for.
 fn reading(column: Column) -> (Kind, Unit?, Bool, List<Text>, List<Text>) {
   (column.kind, column.unit, column.has_slashes, column.labels, column.unread)
@@ -202,6 +240,7 @@ fn set_aside(sheet: Sheet, setup: Setup) -> (List<Entry>, List<Entry>) {
   claim result.0.size + result.1.size == sheet.rows.size
   claim are_dealt(result.0, true, sheet.rows, setup)
     and are_dealt(result.1, false, sheet.rows, setup)
+  claim are_in_order(result.0) and are_in_order(result.1)
 
   var kept = List<Entry>(), aside = List<Entry>()
   for index, cells in sheet.rows {
@@ -214,16 +253,19 @@ fn set_aside(sheet: Sheet, setup: Setup) -> (List<Entry>, List<Entry>) {
 
 // Whether the entries are just those rows that belong in the slab, or just those that don't.
 spec fn are_dealt(entries: [Entry], to_slab: Bool, rows: [List<Text>], setup: Setup) -> Bool {
-  (every entry in entries {
+  are_from(entries, to_slab, rows, setup) and every index, cells in rows {
+    if setup.puts_in_slab(index, cells) == to_slab {
+      any entry in entries { entry.index == index }
+    }
+  }
+}
+
+spec fn are_from(entries: [Entry], to_slab: Bool, rows: [List<Text>], setup: Setup) -> Bool {
+  every entry in entries {
     0 <= entry.index < rows.size
       and rows[entry.index] == entry.cells
       and setup.puts_in_slab(entry.index, entry.cells) == to_slab
-  })
-    and every index, cells in rows {
-      if setup.puts_in_slab(index, cells) == to_slab {
-        any entry in entries { entry.index == index }
-      }
-    }
+  }
 }
 
 spec fn slab_entries(rows: [List<Text>], setup: Setup) -> [Entry] {
@@ -244,22 +286,157 @@ proof fn same_entries(a: [List<Text>], b: [List<Text>], setup: Setup) {
   }
 }
 
-// The slab's rows go first, so a row with copies on both sides stays in the slab. If a held-back
-// copy could take it away, what that copy said would move the cracks.
-fn without_repeats(take kept: List<Entry>, take aside: List<Entry>) -> (List<Entry>, List<Entry>) {
-  var seen = Set<List<Text>>()
+// The rows that count, in the slab and then in the sieve.
+fn counted(sheet: Sheet, setup: Setup) -> (List<Entry>, List<Entry>) {
+  claim are_from(result.0, true, sheet.rows, setup) and are_from(result.1, false, sheet.rows, setup)
+  claim if not setup.counts_repeats_once or not has_repeats(sheet.rows) {
+    result == set_aside(sheet, setup)
+  }
+
+  claim if setup.counts_repeats_once {
+    every cells in sheet.rows { copies_in(result.0, cells) + copies_in(result.1, cells) == 1 }
+  }
+
+  claim if setup.counts_repeats_once {
+    every index, cells in sheet.rows {
+      belongs = setup.puts_in_slab(index, cells)
+      (every entry in result.0 {
+        if belongs and are_alike(entry.cells, cells) { entry.index <= index }
+      })
+        and every entry in result.1 {
+          if are_alike(entry.cells, cells) { not belongs and entry.index <= index }
+        }
+    }
+  }
+
+  // The sieve has no say in which rows the slab keeps.
+  claim result.0
+    == if setup.counts_repeats_once {
+      without_copies(slab_entries(sheet.rows, setup))
+    } else {
+      slab_entries(sheet.rows, setup)
+    }
+
+  (kept, aside) = set_aside(sheet, setup)
+  if not setup.counts_repeats_once { return (kept, aside) }
+
+  // The slab's rows go first, so a row with copies on both sides stays in the slab. If a held-back
+  // copy could take it away, what that copy said would move the cracks.
+  var seen = Seen()
   in_slab = first_copies(kept, edit seen)
-  (in_slab, first_copies(aside, edit seen))
+  spec slab_seen = seen
+  in_sieve = first_copies(aside, edit seen)
+
+  prove every index, cells in sheet.rows {
+    if setup.puts_in_slab(index, cells) {
+      kept.has(Entry { index, cells }) and has_copy(kept, cells)
+    } else {
+      aside.has(Entry { index, cells }) and has_copy(aside, cells)
+    }
+  }
+
+  prove every entry in in_slab {
+    every other in kept {
+      if are_alike(entry.cells, other.cells) { entry.index <= other.index }
+    }
+  }
+
+  prove every entry in in_sieve {
+    every other in aside {
+      if are_alike(entry.cells, other.cells) { entry.index <= other.index }
+    }
+  }
+
+  prove every entry in in_sieve {
+    every other in kept { not are_alike(entry.cells, other.cells) }
+  }
+
+  prove every cells: List<Text> { slab_seen.has(cells) == has_copy(kept, cells) }
+  prove if not has_repeats(sheet.rows) {
+    every a, first in sheet.rows {
+      every b, second in sheet.rows { a == b or not are_alike(first, second) }
+    }
+  }
+
+  prove if not has_repeats(sheet.rows) { in_slab == kept }
+  prove if not has_repeats(sheet.rows) {
+    every entry in aside { not has_copy(kept, entry.cells) }
+  }
+
+  prove if not has_repeats(sheet.rows) {
+    every entry in aside { is_first(entry, aside, slab_seen) }
+  }
+
+  prove if not has_repeats(sheet.rows) { in_sieve == aside }
+  (in_slab, in_sieve)
 }
 
 // The entries that are like none before them, and like none that was seen already.
-fn first_copies(take entries: List<Entry>, edit seen: Set<List<Text>>) -> List<Entry> {
+fn first_copies(entries: [Entry], edit seen: Seen) -> List<Entry> {
+  proved require are_in_order(entries)
+  claim every cells: List<Text> {
+    seen.has(cells) == ((old seen).has(cells) or has_copy(entries, cells))
+  }
+
+  claim every cells: List<Text> {
+    copies_in(result, cells) == Int(has_copy(entries, cells) and not (old seen).has(cells))
+  }
+
+  claim every first in result { is_first(first, entries, old seen) }
+  claim if every entry in entries { is_first(entry, entries, old seen) } { result == entries }
+  claim if every cells: List<Text> { not (old seen).has(cells) } {
+    result == without_copies(entries)
+  }
+
   var firsts = List<Entry>()
-  for entry in take entries {
-    if seen.put(likeness(entry.cells)) { firsts.push(entry) }
+  for done, entry in entries {
+    invariant if every cells: List<Text> { not (old seen).has(cells) } {
+      firsts == without_copies(entries[..done])
+    }
+
+    invariant every cells: List<Text> {
+      seen.has(cells) == ((old seen).has(cells) or has_copy(entries[..done], cells))
+    }
+
+    invariant every cells: List<Text> {
+      copies_in(firsts, cells) == Int(seen.has(cells) and not (old seen).has(cells))
+    }
+
+    invariant every first in firsts { is_first(first, entries, old seen) }
+    invariant if every other in entries { is_first(other, entries, old seen) } {
+      firsts == entries[..done]
+    }
+
+    if seen.add(entry.cells) { firsts.push(entry) }
   }
 
   firsts
+}
+
+spec fn without_copies(entries: [Entry]) -> [Entry] {
+  last = entries.last() else return []
+  earlier = entries[..entries.size - 1]
+  without_copies(earlier) + if has_copy(earlier, last.cells) { [] } else { [last] }
+}
+
+spec fn is_first(entry: Entry, entries: [Entry], seen: Seen) -> Bool {
+  entries.has(entry) and not seen.has(entry.cells) and every other in entries {
+    if are_alike(other.cells, entry.cells) { entry.index <= other.index }
+  }
+}
+
+spec fn are_in_order(entries: [Entry]) -> Bool {
+  every later in 0..entries.size {
+    every earlier in 0..later { entries[earlier].index < entries[later].index }
+  }
+}
+
+spec fn has_copy(entries: [Entry], cells: [Text]) -> Bool {
+  any entry in entries { are_alike(entry.cells, cells) }
+}
+
+spec fn copies_in(entries: [Entry], cells: [Text]) -> Int {
+  entries.count(entry => are_alike(entry.cells, cells))
 }
 
 // It gives a dig's sources, its columns and its slab.

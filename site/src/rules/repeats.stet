@@ -1,14 +1,63 @@
 // Finds the rows that repeat another.
 import unicode
 
-// What a row is compared by. The spaces around its cells went when the table was read.
-pub fn likeness(cells: [Text]) -> List<Text> { cells.map(cell => unicode.lower(cell)) }
+// The spaces around a cell went when the table was read.
+pub spec fn are_alike(a: [Text], b: [Text]) -> Bool {
+  a.size == b.size and every at in 0..a.size { unicode.lowered(a[at]) == unicode.lowered(b[at]) }
+}
+
+spec fn is_extra_copy(rows: [List<Text>], index: Int) -> Bool {
+  0 <= index < rows.size and any earlier in 0..index { are_alike(rows[earlier], rows[index]) }
+}
+
+pub spec fn has_repeats(rows: [List<Text>]) -> Bool {
+  any a, first in rows {
+    any b, second in rows { a != b and are_alike(first, second) }
+  }
+}
+
+// The different rows so far, in small letters.
+pub type Seen { rows: Set<List<Text>> }
+  claim every row in @rows {
+    every cell in row { unicode.lowered(cell) == cell }
+  }
+
+pub fn Seen.new() -> Seen { Seen { rows: Set() } }
+
+pub spec fn Seen.has(self, cells: [Text]) -> Bool {
+  any row in @rows { are_alike(row, cells) }
+}
+
+// Returns false if the row repeats one that was seen.
+pub fn Seen.add(edit self, cells: [Text]) -> Bool {
+  claim result == not (old self).has(cells)
+  claim every other: List<Text> {
+    @has(other) == ((old self).has(other) or are_alike(cells, other))
+  }
+
+  small = cells.map(cell => unicode.lower(cell))
+  prove are_alike(small, cells)
+  prove every row in @rows {
+    if are_alike(row, cells) { row == small }
+  }
+
+  @rows.put(small)
+}
 
 // Three rows alike make two.
 pub fn extra_copies(rows: [List<Text>]) -> Int {
-  var seen = Set<List<Text>>(), count = 0
-  for cells in rows {
-    if not seen.put(likeness(cells)) { count += 1 }
+  claim result == range_list(0, rows.size).count(index => is_extra_copy(rows, index))
+  claim (result > 0) == has_repeats(rows)
+
+  var seen = Seen(), count = 0
+  for done, cells in rows {
+    invariant every other: List<Text> {
+      seen.has(other) == any at in 0..done { are_alike(rows[at], other) }
+    }
+
+    invariant count == range_list(0, done).count(index => is_extra_copy(rows, index))
+
+    if not seen.add(cells) { count += 1 }
   }
 
   count
