@@ -112,7 +112,16 @@ pub fn Dig.new(sheet: Sheet, setup: Setup) -> Dig {
 
   (kept, aside) = counted(sheet, setup)
   (sources, columns, slab) = quarry(sheet.names, kept, setup)
-  Dig { sources, columns, slab, held_back: rows_of(aside, sources, slab.topics, columns, setup) }
+  held_back = rows_of(aside, sources, slab.topics, columns, setup)
+  prove every cells in sheet.rows {
+    copies_among(slab.rows, cells, sheet) == copies_in(kept, cells)
+  }
+
+  prove every cells in sheet.rows {
+    copies_among(held_back, cells, sheet) == copies_in(aside, cells)
+  }
+
+  Dig { sources, columns, slab, held_back }
 }
 
 // The answers of a row that isn't in the table, read as the table's own are.
@@ -225,6 +234,12 @@ pub proof fn the_tick_only_matters_to_repeats(sheet: Sheet, setup: Setup) {
   require not has_repeats(sheet.rows)
   claim if Dig(sheet, Setup { ..setup, counts_repeats_once: true }) returns on
       and Dig(sheet, Setup { ..setup, counts_repeats_once: false }) returns off {
+    identical(on, off)
+  }
+
+  (ticked, unticked) =
+    (Setup { ..setup, counts_repeats_once: true }, Setup { ..setup, counts_repeats_once: false })
+  prove if counted(sheet, ticked) returns on and counted(sheet, unticked) returns off {
     identical(on, off)
   }
 }
