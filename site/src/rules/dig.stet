@@ -342,6 +342,7 @@ fn counted(sheet: Sheet, setup: Setup) -> (List<Entry>, List<Entry>) {
   spec slab_seen = seen
   in_sieve = first_copies(aside, edit seen)
 
+  // Each row of the table is an entry on its own side.
   prove every index, cells in sheet.rows {
     if setup.puts_in_slab(index, cells) {
       kept.has(Entry { index, cells }) and has_copy(kept, cells)
@@ -350,6 +351,7 @@ fn counted(sheet: Sheet, setup: Setup) -> (List<Entry>, List<Entry>) {
     }
   }
 
+  // Each entry that's left is the first copy on its side, and the sieve's have none in the slab.
   prove every entry in in_slab {
     every other in kept {
       if are_alike(entry.cells, other.cells) { entry.index <= other.index }
@@ -366,23 +368,17 @@ fn counted(sheet: Sheet, setup: Setup) -> (List<Entry>, List<Entry>) {
     every other in kept { not are_alike(entry.cells, other.cells) }
   }
 
-  prove every cells: List<Text> { slab_seen.has(cells) == has_copy(kept, cells) }
-  prove if not has_repeats(sheet.rows) {
-    every a, first in sheet.rows {
+  // With no repeats, every entry is a first copy.
+  prove if not has_repeats(sheet.rows) { in_slab == kept and in_sieve == aside } by {
+    prove every a, first in sheet.rows {
       every b, second in sheet.rows { a == b or not are_alike(first, second) }
     }
+
+    prove in_slab == kept
+    prove every entry in aside { not has_copy(kept, entry.cells) }
+    prove every entry in aside { is_first(entry, aside, slab_seen) }
   }
 
-  prove if not has_repeats(sheet.rows) { in_slab == kept }
-  prove if not has_repeats(sheet.rows) {
-    every entry in aside { not has_copy(kept, entry.cells) }
-  }
-
-  prove if not has_repeats(sheet.rows) {
-    every entry in aside { is_first(entry, aside, slab_seen) }
-  }
-
-  prove if not has_repeats(sheet.rows) { in_sieve == aside }
   (in_slab, in_sieve)
 }
 
@@ -405,21 +401,12 @@ fn first_copies(entries: [Entry], edit seen: Seen) -> List<Entry> {
 
   var firsts = List<Entry>()
   for done, entry in entries {
-    invariant if every cells: List<Text> { not (old seen).has(cells) } {
-      firsts == without_copies(entries[..done])
-    }
-
     invariant every cells: List<Text> {
       seen.has(cells) == ((old seen).has(cells) or has_copy(entries[..done], cells))
     }
 
     invariant every cells: List<Text> {
       copies_in(firsts, cells) == Int(seen.has(cells) and not (old seen).has(cells))
-    }
-
-    invariant every first in firsts { is_first(first, entries, old seen) }
-    invariant if every other in entries { is_first(other, entries, old seen) } {
-      firsts == entries[..done]
     }
 
     if seen.add(entry.cells) { firsts.push(entry) }

@@ -35,13 +35,7 @@ pub fn Seen.add(edit self, cells: [Text]) -> Bool {
     @has(other) == ((old self).has(other) or are_alike(cells, other))
   }
 
-  small = cells.map(cell => unicode.lower(cell))
-  prove are_alike(small, cells)
-  prove every row in @rows {
-    if are_alike(row, cells) { row == small }
-  }
-
-  @rows.put(small)
+  @rows.put(cells.map(cell => unicode.lower(cell)))
 }
 
 // Three rows alike make two.
@@ -54,8 +48,6 @@ pub fn extra_copies(rows: [List<Text>]) -> Int {
     invariant every other: List<Text> {
       seen.has(other) == any at in 0..done { are_alike(rows[at], other) }
     }
-
-    invariant count == range_list(0, done).count(index => is_extra_copy(rows, index))
 
     if not seen.add(cells) { count += 1 }
   }
