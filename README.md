@@ -21,7 +21,9 @@ Your work is saved in the browser, and Undo takes back any change since the page
 
 ## The rules that it keeps
 
-**Every row lies in exactly one fragment, and missing answers follow a labeled side.** It's proved that each row of a table goes once to the slab or the sieve, with its own answers and outcome. It's also proved that any row at all, seen before or not, belongs to exactly one fragment and one layer, and that a blank takes the side that its crack names. That the page draws each row in its own fragment, and puts "or blank" on that side, is only tested. Those tests read the words on the canvas, follow each row by them, and check each caption and tray against their own count.
+**Every row lies in exactly one fragment, and missing answers follow a labeled side.** It's proved that each row of a table goes once to the slab or the sieve, with its own answers and outcome, unless it's an extra copy and repeats count once. It's also proved that any row at all, seen before or not, belongs to exactly one fragment and one layer, and that a blank takes the side that its crack names. That the page draws each row in its own fragment, and puts "or blank" on that side, is only tested. Those tests read the words on the canvas, follow each row by them, and check each caption and tray against their own count.
+
+**With Count repeated rows once ticked, each different row is counted exactly once.** It's proved that exactly one copy of each row is in the slab or the sieve, that it's in the slab if any copy belongs there, and that it's the first copy on that side. It's proved that with the tick off no row is left out, and that in a table with no repeats the tick changes nothing about the slab, the sieve or the columns. The number of extra copies is proved too. Those proofs compare cells that have been read, apart from their capitals, so dropping the spaces around a cell is only tested. So are Setup's words, that the page's figures and lists go by the rows that count, and that the tick is saved.
 
 **Each automatic split is the best single-column question that leaves both pieces large enough.** It's proved that every crack leaves at least the smallest piece on both sides, and that none of the questions below is cleaner than an automatic crack's. The same goes for the first question in Piece. The others there, and any crack made by one, are proved to be the best for their column, and unless the piece is pure, a column is only left out if it has no question to offer. "Cleaner" means less Gini impurity, compared exactly. That the formula agrees with the textbook's is only tested, and so are the order of the rest of that list and the breaking of ties.
 
@@ -42,7 +44,7 @@ The questions are asked of codes that stand for the cells. It's proved that the 
 
 **The slate has the cracks that you struck, and no others.** Your strikes are saved, and the slate is made again from them. It's proved that this keeps the slab's rows and smallest piece, and that each crack was struck, by the column, month or weekday that was named if there was one. It's also proved that a struck piece only stays whole if it's pure, no question that the strike allows leaves both sides large enough, there are 64 fragments, or it only broke off at a later strike. Which strikes a tap, a mend or **Crack all mixed** saves is only tested, and so is that they make the same cracks again.
 
-**Held-back rows never influence where the slate breaks.** It's proved that if two tables differ only in the sieve, by what its rows say or by more of them at the end, the same setup and the same taps give the same cracks, and the usual smallest piece is the same. That covers deciding how each column's cells are read, its unit, whether it offers a month and a weekday, which values to ask about, and whether names are grouped. It's also proved that two tables of one size which differ only in the rows that are drawn are taken or refused alike, that they get the same outcome, success and setup, and that Setup has the same choices for both. It's only tested that a table with an outcome is taken, that the suggestion is sensible, and that the draw holds back the share that you chose.
+**Held-back rows never influence where the slate breaks.** It's proved that if two tables differ only in the sieve, by what its rows say or by more of them at the end, the same setup and the same taps give the same cracks, and the usual smallest piece is the same. That covers deciding how each column's cells are read, its unit, whether it offers a month and a weekday, which values to ask about, whether names are grouped, and which copy of a repeated row the slab keeps. It's also proved that two tables of one size which differ only in the rows that are drawn are taken or refused alike, that they get the same outcome, success and setup, and that Setup has the same choices for both. It's only tested that a table with an outcome is taken, that the suggestion is sensible, and that the draw holds back the share that you chose.
 
 Those proofs start from tables that have been read. It's only tested that a held-back row can't change how the others are read, by its marks, its quotes or its empty cells. One with too many cells, or a quote that's never closed, gets the table refused. A new table's suggested outcome goes by every row that the first draw leaves, including any that turn out to have no outcome.
 
@@ -82,7 +84,7 @@ All the rest is only tested: reading tables, the wording, the verdict, the layou
 - When the setup or the rows change, the same places in the tree are cracked afresh, so an automatic crack is always the best for the present rows.
 - A fragment is rich if it has more than the slab's share of successes. The pattern holds if held-back rows succeed more often in rich fragments than in poor ones, by over two standard errors. It's weaker if that gap falls short of the slab's by over a third, and by over two standard errors. With under five held-back rows on either side, there's no verdict.
 - You may pour as often as you like. Every verdict says that changing the cracks or the draw after seeing it makes the next one less trustworthy.
-- A table can have 8 to 10,000 rows and up to 60 columns, and a slate up to 64 fragments. With 10,000 rows of 11 columns, the first few rounds of cracks took about half a second each, and with 60 columns about three seconds, during which the page doesn't respond. One column of 60 names adds a few tenths of a second to a round, or nearly a second with 64 fragments, and a table of 59 such columns takes two to five seconds. With 59 columns of dates, a round takes about a second, and a change in Setup about three. A browser saves only about 5 MB, and the page says so if a table doesn't fit.
+- A table can have 8 to 10,000 rows and up to 60 columns, and a slate up to 64 fragments. With 10,000 rows of 11 columns, the first few rounds of cracks took about half a second each, and with 60 columns about three seconds, during which the page doesn't respond. One column of 60 names adds a few tenths of a second to a round, or nearly a second with 64 fragments, and a table of 59 such columns takes two to five seconds. With 59 columns of dates, a round takes about a second, and a change in Setup about three. With 60 columns, looking for repeats adds up to about a tenth of a second to opening Setup or changing it, and as much again to a change with the tick on. A browser saves only about 5 MB, and the page says so if a table doesn't fit.
 
 ## The code
 
