@@ -21,11 +21,25 @@ Your work is saved in the browser, and Undo takes back any change since the page
 
 ## The rules that it keeps
 
-**Every row lies in exactly one fragment, and missing answers follow a labeled side.** It's proved that each row of a table goes once to the slab or the sieve, with its own answers and outcome, unless it's an extra copy and repeats count once. It's also proved that any row at all, seen before or not, belongs to exactly one fragment and one layer, and that a blank takes the side that its crack names. That the page draws each row in its own fragment, and puts "or blank" on that side, is only tested. Those tests read the words on the canvas, follow each row by them, and check each caption and tray against their own count.
+The *slab* has the rows that decide the cracks. The *sieve* has the held-back rows, and any with no outcome. A *strike* is your request to crack a piece.
 
-**With Count repeated rows once ticked, each different row is counted exactly once.** It's proved that exactly one copy of each row is in the slab or the sieve, that it's in the slab if any copy belongs there, and that it's the first copy on that side. It's proved that with the tick off no row is left out, and that in a table with no repeats the tick changes nothing about the slab, the sieve or the columns. The number of extra copies is proved too. Those proofs compare cells that have been read, apart from their capitals, so dropping the spaces around a cell is only tested. So are Setup's words, that the page's figures and lists go by the rows that count, and that the tick is saved.
+The proofs have three limits, which apply to every rule below:
 
-**Each automatic split is the best single-column question that leaves both pieces large enough.** It's proved that every crack leaves at least the smallest piece on both sides, and that none of the questions below is cleaner than an automatic crack's. The same goes for the first question in Piece. The others there, and any crack made by one, are proved to be the best for their column, and unless the piece is pure, a column is only left out if it has no question to offer. "Cleaner" means less Gini impurity, compared exactly. That the formula agrees with the textbook's is only tested, and so are the order of the rest of that list and the breaking of ties.
+- **They start once your text has been split into rows and cells.** That step is only tested, and it has a known bug: stray quotes, such as ditto marks in two columns, can swallow the rows between them without a warning. Those rows are then in no fragment, and the cracks can move even if the quotes were in held-back rows. See REVIEWS.md.
+- **What a cell means is only tested.** That's whether it's blank, a success or a real date, what amount and unit it has, and whether an automatic column is numbers, dates, times or names. If a column is misread, its cracks are the best for that misreading.
+- **They stop short of the screen.** The drawing, the wording, the figures, the verdict, the controls and saving are only tested, and no proof rules out a crash or a freeze.
+
+**Every row lies in exactly one fragment, and missing answers follow a labeled side.**
+
+- Proved: each row goes once to the slab or the sieve, with its own answers and outcome, unless it's a repeat that you chose to count once. Any row, even a new one, belongs to exactly one fragment and one layer. A blank takes the side that its crack has for blanks.
+- Only tested: that the row is drawn in that fragment, and that "or blank" is written on that side.
+
+**With Count repeated rows once ticked, each different row is counted exactly once.**
+
+- Proved: exactly one copy of each row is kept. It's the first copy that belongs in the slab, or if none does, the first in the sieve. With the tick off, no row is left out. With no repeats, the tick changes nothing about the slab, the sieve or the columns. The count of extra copies is right.
+- Only tested: that the spaces around a cell are ignored.
+
+**Each automatic split is the best single-column question that leaves both pieces large enough.** "Best" means the least Gini impurity, compared exactly, among these questions:
 
 | A column of | can be asked |
 |-|-|
@@ -36,23 +50,44 @@ Your work is saved in the browser, and Undo takes back any change since the page
 | any other names, such as ids | whether it's one particular name. Setup says "one at a time" |
 | any of those | whether it's blank. Every other question is tried with the blanks on each side |
 
-Whether names are grouped is decided once for the whole slab, by its own rows, without their blanks. That's proved too. A name that the slab lacks takes the side that says "not", which is only tested, as are Setup's words and a signpost's count of the names that it leaves out.
+- Proved: every crack leaves at least the smallest piece on both sides. No such question beats an automatic crack, or the first question in Piece. Each other question in Piece is the best for its column, and so is a crack made by it. Unless the piece is pure, a column is only missing there if none of its questions leaves both sides large enough.
+- Only tested: that the formula is the textbook's Gini, how ties are broken, and the order of the other questions in Piece.
 
-The questions are asked of codes that stand for the cells. It's proved that the outcome and the unticked columns, months and weekdays are never asked about, and that every other one is open to the search, with every answer that the slab gives in it. It's proved that changing a tick changes no other, and that a column which Setup reads as names or as numbers is that. It's also proved that codes keep the order of their amounts, that a new amount falls on the proper side of each limit, and that each name in the slab has a code to itself. It's proved that dates are read month first just if more of the slab's are real that way. It's proved that a column's unit is chosen from those of its numbers by the rule below, but finding those is only tested. So is the rest of reading the cells: which are blank, which are successes, which are real dates, what kind an automatic column is, and what amount a cell stands for. So are which names a group has, and Setup's count of the answers that were taken as blank.
+**The questions go by your columns as Setup has them.**
 
-**A row's month and weekday are those of its own date.** It's proved for the slab, the sieve and any new row: each is blank just if the date is, and otherwise has the name that the calendar gives that date, or no name of the slab's if the slab lacks that one. It's also proved that they're offered for just the columns of dates that aren't the outcome. That Forecast passes on what you typed, and that they're listed in the calendar's order, is only tested.
+- Proved: the outcome is never asked about, and nor is an unticked column, month or weekday. Every other one can be, with every answer that the slab has in it. Changing one tick changes no other, and a column that you set to Names or Numbers is read that way.
+- Proved: a limit divides amounts by their size, even ones that the slab lacks, and different names in the slab are told apart. Whether a column's names can be grouped is decided once, from the whole slab's answers, without its blanks. Dates are read month first exactly when more of the slab's are real dates that way. Of the units that were found in a column, one is chosen by the rule in the next section.
+- Only tested: which names a group has, that a name which the slab lacks takes the side that says "not", and the count of answers that were taken as blank.
 
-**The slate has the cracks that you struck, and no others.** Your strikes are saved, and the slate is made again from them. It's proved that this keeps the slab's rows and smallest piece, and that each crack was struck, by the column, month or weekday that was named if there was one. It's also proved that a struck piece only stays whole if it's pure, no question that the strike allows leaves both sides large enough, there are 64 fragments, or it only broke off at a later strike. Which strikes a tap, a mend or **Crack all mixed** saves is only tested, and so is that they make the same cracks again.
+**A row's month and weekday are those of its own date.**
 
-**Held-back rows never influence where the slate breaks.** It's proved that if two tables differ only in the sieve, by what its rows say or by more of them at the end, the same setup and the same taps give the same cracks, and the usual smallest piece is the same. That covers deciding how each column's cells are read, its unit, whether it offers a month and a weekday, which values to ask about, whether names are grouped, and which copy of a repeated row the slab keeps. It's also proved that two tables of one size which differ only in the rows that are drawn are taken or refused alike, that they get the same outcome, success and setup, and that Setup has the same choices for both. It's only tested that a table with an outcome is taken, that the suggestion is sensible, and that the draw holds back the share that you chose.
+- Proved: this holds in the slab, in the sieve and for any new row. They're blank exactly when the date is, and one that the slab lacks is never taken for another. Every column of dates offers them, except the outcome, and no other column does.
+- Only tested: that Forecast passes on what you typed, and that they're listed in the calendar's order.
 
-Those proofs start from tables that have been read. It's only tested that a held-back row can't change how the others are read, by its marks, its quotes or its empty cells. One with too many cells, or a quote that's never closed, gets the table refused. A new table's suggested outcome goes by every row that the first draw leaves, including any that turn out to have no outcome.
+**The slate has the cracks that you struck, and no others.** Your strikes are saved, and the slate is made again from them.
 
-**While your table keeps its headings, only you change its outcome and its success.** It's proved that a table with the same headings as the last is never refused for want of an outcome, and keeps the outcome and the success that it had, whether they were suggested or chosen. It keeps its strikes and the rest of its setup too, except that the smallest piece follows its slab's size until Setup is touched. A table with other headings starts whole, a refusal changes nothing, and neither touches your work on the samples. It's also proved that the outcome and the success are among Setup's choices. That Setup shows them, and that they outlast a new draw and a reload, is only tested.
+- Proved: each crack comes from a strike, and asks about the column, month or weekday that you chose, if you chose one. Striking never changes the slab's rows or the smallest piece. A struck piece only stays whole if it's pure, no question that the strike allows leaves both sides large enough, there are already 64 fragments, or the piece didn't exist until a later strike.
+- Only tested: which strikes a tap, a mend or **Crack all mixed** saves, and that they make the same cracks again.
 
-The steps by which the page opens your saved work are proved to give the table, the setup and the strikes that those proofs are about, and to give a reason whenever a sample stands in for your table. The reason's words are only tested. That the page takes those steps, in a few lines of work.stet, is only tested.
+**Held-back rows never influence where the slate breaks.**
 
-All the rest is only tested: reading tables, the wording, the verdict, the layout, the controls, and that no button lies over the canvas. Page tests read back the notebook's figures, the canvas's words and some of its pixels. They don't read words that are on the move, zoomed in on, or cut short to fit. The proofs are about calls that return.
+- Proved: change the rows in the sieve, or add more to it at the end of the table, and the same setup and strikes give the same cracks. Each column is read the same way and offers the same questions, the slab keeps the same copy of a repeated row, and the smallest piece starts at the same number.
+- Proved: what the held-back rows say has no effect on whether a table is found to have an outcome, on its suggested outcome, success and setup, or on Setup's choices.
+- Only tested: that a table with an outcome is accepted, that the suggestion is sensible, and that the draw holds back the share that you chose.
+- Not covered: a held-back row with too many cells, or with a quote that's never closed, gets the whole table refused. Rows with no outcome do have a say in which outcome is suggested for a new table, unless the first draw holds them back.
+
+**While your table keeps its headings, only you change its outcome and its success.** The headings have to be exactly the same, even in their capitals and their order.
+
+- Proved: such a table is never refused for lacking an outcome. It keeps its outcome, its success, its strikes and the rest of its setup, except that the smallest piece follows the slab's size until you change something in Setup. The outcome and the success are always among Setup's choices.
+- Proved: a table with other headings starts with no cracks and the suggested setup. A refused table changes nothing, and your own table never touches your work on the samples.
+- Only tested: that the outcome and the success outlast a new draw and a reload.
+
+**Saved work opens with its own table, setup and strikes.**
+
+- Proved: the steps that open it give those, and if your table's text can't be used and a sample stands in, they give a reason.
+- Only tested: that the page takes those steps, which is a few lines of work.stet.
+
+Anything that isn't called proved here is at most tested. The page tests read back the notebook's figures, the canvas's words and some of its pixels, and check that no button lies over the canvas. They follow each row by those words, and check each caption and tray against their own count. They don't read words that are moving, zoomed in on, or cut short to fit.
 
 ## What the brief left open
 
