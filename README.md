@@ -74,7 +74,7 @@ The proofs have three limits, which apply to every rule below:
 - Proved: change the rows in the sieve, or add more to it at the end of the table, and the same setup and strikes give the same cracks. Each column is read the same way and offers the same questions, the slab keeps the same copy of a repeated row, and the smallest piece starts at the same number.
 - Proved: what the held-back rows say has no effect on whether a table is found to have an outcome, on its suggested outcome, success and setup, or on Setup's choices.
 - Only tested: that a table with an outcome is accepted, that the suggestion is sensible, and that the draw holds back the share that you chose.
-- Not covered: a held-back row with too many cells, or with a quote that's never closed, gets the whole table refused. Rows with no outcome do have a say in which outcome is suggested for a new table, unless the first draw holds them back.
+- Not covered: a held-back row with too many cells, or with a quote that's never closed, gets the whole table refused. A new table's outcome is suggested from every row that the first draw doesn't hold back, even one that has no outcome or that a later draw holds back.
 
 **While your table keeps its headings, only you change its outcome and its success.** The headings have to be exactly the same, even in their capitals and their order.
 
