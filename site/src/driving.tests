@@ -42,6 +42,22 @@ pub fn log_of_places(places: Int, count: Size) -> Text {
 // The positions of the rows that the first draw holds back, out of the first 40.
 pub const first_held_back: List<Int> = [2, 5, 9, 13, 17, 23, 27, 28, 34, 39]
 
+// The tide is the row's number, and the finds are at those over 20.
+pub fn cove_row(number: Int) -> Text { "Cove,sun,{number},{if number > 20 { "yes" } else { "no" }}" }
+
+// `others` has the rows that say something else, by their numbers.
+pub fn cove_log(others: [(Int, Str)] = [], count: Size = 40) -> Text {
+  var lines = List.filled_by(count, i => cove_row(i + 1))
+  for (number, line) in others { lines[number - 1] = line }
+  "Place,Weather,Tide,Found\n{lines.join("\n")}\n"
+}
+
+// Its 40 rows, cracked once and poured.
+pub const cove_layers: List<Text> = [
+  "15 of 15", "Tide: over 20", "Held back: 100%, 5 of 5",
+  "0 of 15", "Tide: up to 20", "Held back: 0%, 0 of 5",
+]
+
 // Tenths from 0.1 m to 4.0 m, with the finds in the first 20. Some rows have other cells.
 pub fn log_of_tides(others: [(Int, Str)]) -> Text {
   var tides = List.filled_by(40, i => "{(i + 1) / 10}.{(i + 1) % 10} m")
