@@ -9,7 +9,11 @@ pub const fewest_rows = 8
 pub const most_rows = 10_000
 pub const most_columns = 60
 
-pub data Sheet { names: List<Text>, rows: List<List<Text>> }
+// Where quotes may have been misread. Each list has a row's number for each such cell, with 0 for
+// the headings.
+pub data Quotes { dittos: List<Int> = [], multiline: List<Int> = [] }
+
+pub data Sheet { names: List<Text>, rows: List<List<Text>>, quotes: Quotes = Quotes {} }
   where rows.all(cells => cells.size == names.size)
 
 pub data Unusable { reason: Text }

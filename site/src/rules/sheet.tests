@@ -157,3 +157,82 @@ test "whatever quotes its notes have, a table that's taken has each of its rows 
   sheet = parse(text) catch _ { return }
   expect sheet.rows.map(cells => cells[3]) == List.filled_by(24, row => "{row}")
 }
+
+// A comma here stands for the table's separator.
+table Cell       | written: Str                 | meant: Str {
+  word           | "a"                          | "a"
+  empty          | ""                           | ""
+  ditto          | `"`                          | `"`
+  spaced_ditto   | " \"\u{a0}"                  | `"`
+  exported_ditto | `""""`                       | `"`
+  inches         | `5"`                         | `5"`
+  empty_quotes   | `""`                         | ""
+  listed         | `"a,b"`                      | "a,b"
+  quoting        | `"a,"",b"`                   | `a,",b`
+  note           | "\"wet, cold\nthen, sun\""   | "wet, cold\nthen, sun"
+  open_ended     | "\"wet\n\""                  | "wet"
+  rows_within    | "\"a\nb,c,d,e\nf,g,h,i\nj\"" | ""
+}
+
+// Rows 1 to 8 begin with these cells, or with words once those run out, and end with their number.
+fn table_with(cells: [Cell], shown: fn(Cell) -> Text) -> List<List<Text>> {
+  List.filled_by(8, row => {
+    List.filled_by(3, at => shown(cells.get(row * 3 + at) else :word)) + ["{row + 1}"]
+  })
+}
+
+fn rows_with(cells: [Cell], is_sought: fn(Cell) -> Bool) -> List<Int> {
+  var numbers = List<Int>()
+  for at, cell in cells {
+    if is_sought(cell) { numbers.push(at / 3 + 1) }
+  }
+
+  numbers
+}
+
+test "wherever its quotes are, each cell is read as it was meant, and each doubt is noted" (
+  separator: Mark,
+  ending: Ending,
+  drawn: List<Cell>,
+) {
+  (cells, mark) = (drawn.first_items(24), text_of(separator))
+  lines = table_with(cells, cell => cell.written).map(line => line.join(","))
+  text = "A,B,C,Row\n{lines.join("\n")}".replace(",", mark).replace("\n", ending.text)
+  if rows_with(cells, cell => cell == :rows_within).first() is some(number) {
+    expect complaint(text).starts_with("Row {number} has quotes around several lines")
+    return
+  }
+
+  sheet = parse(text)
+  expect sheet.rows.map(row => row.map(cell => cell.replace(ending.text, "\n")))
+    == table_with(cells, cell => cell.meant.replace(",", mark))
+  expect sheet.quotes.dittos == rows_with(cells, cell => cell.meant == `"`)
+  expect sheet.quotes.multiline == rows_with(cells, cell => cell.written.has('\n'))
+}
+
+table Scrap | text: Str {
+  word      | "a"
+  quote     | `"`
+  space     | " "
+  comma     | ","
+  opening   | `,"a`
+  closing   | `a",`
+  new_line  | "\n"
+}
+
+test "whatever a table's text, each line is one row, up to the first cell that's said to have more" (
+  scraps: List<Scrap>,
+) {
+  messy = scraps.first_items(12)
+    .map(scrap => Text(scrap.text))
+    .join("")
+    .split('\n')
+    .list()
+    .map(line => Text(line))
+  lines = List.filled_by(24, row => "{row + 1},{messy.get(row) else ""}")
+  sheet = parse("Row{",A".repeat(13)}\n{lines.join("\n")}") catch _ { return }
+  sure = sheet.quotes.multiline.first() else 24
+  expect sheet.rows.first_items(sure).map(cells => cells[0])
+    == List.filled_by(sure, row => "{row + 1}")
+  expect (sheet.rows.size == 24) == sheet.quotes.multiline.is_empty()
+}
