@@ -25,7 +25,7 @@ The *slab* has the rows that decide the cracks. The *sieve* has the held-back ro
 
 The proofs have three limits, which apply to every rule below:
 
-- **They start once your text has been split into rows and cells.** That step is only tested, and it has a known bug: stray quotes, such as ditto marks in two columns, can swallow the rows between them without a warning. Those rows are then in no fragment, and the cracks can move even if the quotes were in held-back rows. See REVIEWS.md.
+- **They start once your text has been split into rows and cells.** That step is only tested. So is the rule that quotes never join or split rows without the page saying so. The text can't always settle what a quote means, and the next section gives that rule's limits.
 - **What a cell means is only tested.** That's whether it's blank, a success or a real date, what amount and unit it has, and whether an automatic column is numbers, dates, times or names. If a column is misread, its cracks are the best for that misreading.
 - **They stop short of the screen.** The drawing, the wording, the figures, the verdict, the controls and saving are only tested, and no proof rules out a crash or a freeze.
 
@@ -74,7 +74,7 @@ The proofs have three limits, which apply to every rule below:
 - Proved: change the rows in the sieve, or add more to it at the end of the table, and the same setup and strikes give the same cracks. Each column is read the same way and offers the same questions, the slab keeps the same copy of a repeated row, and the smallest piece starts at the same number.
 - Proved: what the held-back rows say has no effect on whether a table is found to have an outcome, on its suggested outcome, success and setup, or on Setup's choices.
 - Only tested: that a table with an outcome is accepted, that the suggestion is sensible, and that the draw holds back the share that you chose.
-- Not covered: a held-back row with too many cells, or with a quote that's never closed, gets the whole table refused. A new table's outcome is suggested from every row that the first draw doesn't hold back, even one that has no outcome or that a later draw holds back.
+- Not covered: a held-back row with too many cells, or with quotes that can't be read or look like strays, gets the whole table refused. A stray quote in one can still make a cell of the lines after it, which the page tells you of. A new table's outcome is suggested from every row that the first draw doesn't hold back, even one that has no outcome or that a later draw holds back.
 
 **While your table keeps its headings, only you change its outcome and its success.** The headings have to be exactly the same, even in their capitals and their order.
 
@@ -100,8 +100,13 @@ Anything that isn't called proved here is at most tested. The page tests read ba
 - Earlier versions didn't save a suggested outcome, so a table that they saved gets today's suggestion. If only its held-back rows offer an outcome, it still opens, with that one and a whole slab.
 - The smallest piece is a 24th of the slab's rows, and at least 2. It follows the slab's size until you change something in Setup, and then stays as it is, even in a new draw.
 - Cells are separated by tabs if the headings are, and otherwise by whichever of `;`, `,` and `|` the headings have most of, with a tie going to the first. Marks in quotes don't count, and those in brackets or before a space only count in a tie. If that guesses wrong, put the heading in quotes.
-- A cell in quotes can have several lines. But if two of its row's lines each have a cell for every heading, with no space after a separator, its quotes are taken for strays, such as ditto marks. They're dropped, and each line is a row.
-- A cell is blank if it's empty, or says ?, -, NA, N/A, NaN, null or unknown. A column is numbers if nine in ten of its answers are, and a word among them counts as blank. Capitals don't matter.
+- A quote that's alone in its cell, apart from spaces, is a ditto mark, and so is `""""`, which is how a spreadsheet saves one. It counts as blank, not as the cell above, and never opens a quoted cell.
+- Any other cell in quotes can have several lines. But if two of its row's lines each have a cell for every heading and nothing more, with no space after a separator, its quotes may be strays. The table is then refused, and the reason names the row. That goes for a table that an earlier version saved, too.
+- Above the canvas, the page says how many ditto marks and cells of several lines your table has, if any, and the first row with each. Check those rows, since the rule has limits:
+  - A real quoted cell that starts with a separator or a line break, even after spaces, is read as a ditto mark. The rest of it moves to the next cell or the next row, or gets the table refused.
+  - Stray quotes still make one cell of the rows between them if those are short or long, or have a space after a separator. A ditto mark can close such a cell. Those rows are then in no fragment, and the cracks can move even if the quotes were in held-back rows.
+  - A real note whose lines look like whole rows is refused, until you put it on one line.
+- A cell is blank if it's empty or a ditto mark, or says ?, -, NA, N/A, NaN, null or unknown. A column is numbers if nine in ten of its answers are, and a word among them counts as blank. Capitals don't matter.
 - A date may have slashes, with a day and a month of one or two digits, and then a year of four. The day comes first throughout a column, unless more of the slab's answers there are real dates with the month first. These dates may be mixed with ones like 2026-05-31, and if the slab has any of them, Setup says "day first" or "month first".
 - A time may have seconds, which count. With an hour from 1 to 12 it may end in am or pm, with or without a space, and then needs no minutes. 12:10 am is just after midnight.
 - A typeset minus (−) is a minus, so on its own it's blank too. Only the outcome keeps it as it's written, so that a table with + and − for its yes and no still works.

@@ -63,6 +63,8 @@ main {
   p { margin: 0 }
   &:has(.alert) { flex-wrap: wrap }
   .alert { width: 100%; margin-bottom: 0.4rem; overflow-wrap: anywhere }
+  .quotes { display: contents }
+  .quotes .alert { padding-block: 0.4rem }
   [role=status] { font: italic 1.15rem / 1.3 var(--font-heading) }
 }
 

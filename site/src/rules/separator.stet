@@ -1,6 +1,7 @@
 // Works out what separates a table's cells. Any row may be held back, so only the headings have a
 // say.
 import csv
+import unicode
 
 // A tie goes to the earlier one.
 const marks: List<csv.Separator> = ['\t', ';', ',', '|']
@@ -21,8 +22,11 @@ pub fn separator_in(text: Str) -> csv.Separator {
 // line break.
 fn unquoted_headings(text: Str) -> List<u8> {
   var line = List<u8>(), is_quoted = false, has_quotes = false
-  for byte in (text.strip_prefix("\u{feff}") else text).bytes {
-    if byte == '"' and (is_quoted or line.is_empty() or is_mark(line[line.size - 1])) {
+  body = text.strip_prefix("\u{feff}") else text
+  for at, byte in body.bytes {
+    has_just_closed = at > 0 and body[at - 1] == '"' and line.last() != '"'
+    if byte == '"'
+        and (is_quoted or has_just_closed or opens_heading(line.last(), body[at + 1..])) {
       is_quoted = not is_quoted
       has_quotes = true
     } else if is_quoted {
@@ -37,6 +41,19 @@ fn unquoted_headings(text: Str) -> List<u8> {
   }
 
   line
+}
+
+// Whether a quote opens a heading, given the byte before it and the text after it. One with a mark
+// after it is a ditto mark, unless it's closed on that line and some other mark sets the heading
+// off, as in `"|x|",Found`.
+fn opens_heading(before: u8?, after: Str) -> Bool {
+  if before is some(byte) and not is_mark(byte) { return false }
+  (inside, outside) = after[..after.bytes.find_in_or_end(ascii_set("\r\n"))].cut('"')
+  end = inside.bytes.find_where(is_mark) else inside.size
+  if not unicode.trim(inside[..end]).is_empty() { return true }
+  rest = outside else return false
+  inner = inside.bytes.get(end) else return true
+  (before else rest.bytes.first()) is some(outer) and is_mark(outer) and outer != inner
 }
 
 // How often a mark seems to part two headings. It doesn't in "Tide, m" or "Size (l,w)", or where it

@@ -11,4 +11,9 @@ test separator_in {
   `"Place";"Rock";Tide,m`      => ';'
   "\r\n \r\nTide|Found\n1,2,3" => '|'
   "\"Tide\"\t\"Found\"\n1,5"   => '\t'
+  "\";Tide;Found\n5\",a,b,c,d" => ';'
+  "Tide;\"\n5\",a,b,c,d"       => ';'
+  `";Found;"`                  => ';'
+  `"|x|",Found`                => ','
+  `Found,"|x|"`                => ','
 }

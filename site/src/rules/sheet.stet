@@ -1,6 +1,7 @@
 // A table of text, as it's read from a file or pasted from a spreadsheet.
 import csv
 import unicode
+import ./quoting { ditto, is_multiline }
 import ./separator as separators { separator_in }
 
 pub const fewest_rows = 8
@@ -19,11 +20,21 @@ pub data Sheet { names: List<Text>, rows: List<List<Text>>, quotes: Quotes = Quo
 pub data Unusable { reason: Text }
 
 pub fn parse(text: Str) -> Sheet {
-  lines = read_lines(text)
+  separator = separator_in(text)
+  lines = read_lines(text, separator)
   header = lines.first() else fail Unusable { reason: "There's nothing in that table." }
   if not 2 <= header.size <= most_columns {
     fail Unusable {
       reason: "A table needs 2 to {most_columns} columns, and this has {header.size}.",
+    }
+  }
+
+  if lines.find_where(cells => quoting.may_join_rows(cells, header.size, separator))
+      is some(number) {
+    row = if number == 0 { "The row of headings" } else { "Row {number}" }
+    fail Unusable {
+      reason: "{row} has quotes around several lines that could be rows of their own. "
+        + "Take out the quotes, or put that cell on one line.",
     }
   }
 
@@ -36,36 +47,36 @@ pub fn parse(text: Str) -> Sheet {
   }
 
   Sheet {
-    names: List.filled_by(header.size, i => if header[i].is_empty() {
-      "Column {i + 1}"
-    } else {
-      header[i]
+    names: List.filled_by(header.size, i => {
+      name = unicode.trim(header[i])
+      if name.is_empty() or name == ditto { "Column {i + 1}" } else { name }
     }),
     rows: List.filled_by(count, i => fitted(lines[i + 1], header.size, i + 1)),
+    quotes: quotes_in(lines),
   }
 }
 
-fn read_lines(text: Str) -> List<List<Text>> {
-  separator = separator_in(text)
-  repaired = csv.repair(text, separator, csv.Leniency { quotes: :allow_bare })
+// The cells still have their spaces, and any line break at either end.
+fn read_lines(text: Str, separator: csv.Separator) -> List<List<Text>> {
+  marked = quoting.with_dittos_quoted(text, separator)
+  repaired = csv.repair(marked, separator, csv.Leniency { quotes: :allow_bare })
   lines = csv.rows(repaired, separator) catch problem {
     fail Unusable { reason: "That isn't a table that I can read ({problem})." }
   }
 
-  rows = lines.flat_map(line => pulled_apart(line, separator))
-  without_margins(rows.map(cells => cells.map(cell => Text(unicode.trim(cell)))))
+  without_margins(lines)
 }
 
-// A stray quote, such as a ditto mark, runs on to the next one, and makes one cell of the rows
-// between. A real cell of several lines leaves at most one of them with a cell for each heading.
-fn pulled_apart(cells: [Text], separator: csv.Separator) -> List<List<Text>> {
-  if not cells.any(cell => cell.has('\n') or cell.has('\r')) { return [cells] }
-  written = cells.join("{Char(separator)}").replace("\r", "\n")
-  rows = written.lines().map(line => line.split(separator).list().map(cell => Text(cell)))
+fn quotes_in(lines: [List<Text>]) -> Quotes {
+  var quotes = Quotes {}
+  for number, cells in lines {
+    for cell in cells {
+      if unicode.trim(cell) == ditto { quotes.dittos.push(number) }
+      if is_multiline(cell) { quotes.multiline.push(number) }
+    }
+  }
 
-  // A comma in a sentence has a space after it.
-  whole = rows.count(row => row.size == cells.size and not row.any(cell => cell.starts_with(" ")))
-  if whole > 1 { rows } else { [cells] }
+  quotes
 }
 
 // A row of empty cells keeps its place among the others, since the draw goes by position. A blank
@@ -76,7 +87,7 @@ fn without_margins(lines: [List<Text>]) -> List<List<Text>> {
   lines[first..=last].filter(line => line.size > 1 or has_something(line))
 }
 
-fn has_something(cells: [Text]) -> Bool { cells.any(cell => not cell.is_empty()) }
+fn has_something(cells: [Text]) -> Bool { cells.any(cell => not unicode.trim(cell).is_empty()) }
 
 // A short row is filled with blanks. A long one probably has its cells under the wrong headings.
 fn fitted(cells: [Text], width: Size, number: Int) -> List<Text> {
@@ -84,11 +95,15 @@ fn fitted(cells: [Text], width: Size, number: Int) -> List<Text> {
     fail Unusable { reason: "Row {number} has more cells than there are headings." }
   }
 
-  List.filled_by(width, i => cells.get(i) else "")
+  List.filled_by(width, i => Text(unicode.trim(cells.get(i) else "")))
 }
 
 // What a cell is compared by, or none if it's blank.
 pub fn spelling(cell: Str) -> Text? {
   lower = unicode.lower(cell)
-  if lower is "" | "?" | "-" | "na" | "n/a" | "nan" | "null" | "unknown" { none } else { lower }
+  if lower == ditto or lower is "" | "?" | "-" | "na" | "n/a" | "nan" | "null" | "unknown" {
+    none
+  } else {
+    lower
+  }
 }

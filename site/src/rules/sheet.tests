@@ -37,7 +37,7 @@ test "no text makes the reader panic" (text: Text) { _ = complaint(text) }
 
 test "capitals don't matter, and the usual marks for a gap are blank" {
   expect spelling("Shale") == spelling("SHALE") and spelling("None") == "none"
-  expect spelling(each("", "?", "-", "NA", "n/a", "NULL")) is none
+  expect spelling(each("", "?", "-", "NA", "n/a", "NULL", `"`)) is none
 }
 
 test "a held-back row that leaves off its outcome doesn't change what separates the cells" {
@@ -235,4 +235,26 @@ test "whatever a table's text, each line is one row, up to the first cell that's
   expect sheet.rows.first_items(sure).map(cells => cells[0])
     == List.filled_by(sure, row => "{row + 1}")
   expect (sheet.rows.size == 24) == sheet.quotes.multiline.is_empty()
+}
+
+test "a ditto mark is a missing heading, or a row of its own, and blank lines don't count as rows" {
+  sheet = parse("\u{feff}\";Found\n\n" + "a;yes\n".repeat(8) + "\"")
+  expect sheet.names == ["Column 1", "Found"] and sheet.rows.size == 9
+  expect sheet.quotes.dittos == [0, 9]
+}
+
+test "stray quotes are the reason given, even if they leave too few rows or too many cells" {
+  end = each("\n", ",\n")
+  text = "A,B,C\na,b,c\na,\"b,c\n" + "a,b,c\n".repeat(8) + "5\",b,c\n"
+  expect complaint(text.replace("c\n", "c{end}")).starts_with("Row 2 has quotes")
+}
+
+test "a separator in another quoted cell doesn't make a line of a note look like a row" {
+  sheet = parse("A,B,C\n\"a,b\",\"wet\nshell,tooth\",no\n" + "a,b,c\n".repeat(8))
+  expect sheet.rows[0] == ["a,b", "wet\nshell,tooth", "no"]
+}
+
+test "a quoted cell that starts with a line break is misread, but not without a word" {
+  sheet = parse("A,B\n1,\"\nwet\"\n" + "a,b\n".repeat(8))
+  expect sheet.rows.size == 10 and sheet.quotes.dittos == [1]
 }

@@ -2,6 +2,7 @@
 import ./column { Column }
 import ./dig { Dig }
 import ./question { Code, Row }
+import ./sheet { Quotes }
 import ./slate { Piece, Turn }
 import ./tally { Tally }
 import ./topic { Part }
@@ -156,4 +157,16 @@ pub fn repeats_note(extra_copies: Int) -> Text {
     1 => "1 row repeats another."
     else => "{extra_copies.with_commas()} rows repeat another."
   }
+}
+
+// A sentence for each way that a table's quotes may have been misread.
+pub fn quote_notes(quotes: Quotes) -> List<Text> {
+  [
+    (quotes.dittos, "ditto mark was taken as blank", "ditto marks were taken as blank"),
+    (quotes.multiline, "cell of several lines was read", "cells of several lines were read"),
+  ].filter_map(((numbers, one, several)) => {
+    first = try numbers.first()
+    row = if first == 0 { "the headings" } else { "row {first}" }
+    "{numbers.size.with_noun(one, several)}, {if numbers.size == 1 { "in" } else { "starting in" }} {row}."
+  })
 }

@@ -75,3 +75,11 @@ test "answers that can't be read are counted, but not those that say they're bla
 test "a heading is asked with one question mark" {
   expect as_question(Column(each("Storm", "Storm?"), [])) == "Storm?"
 }
+
+test "the notes on quotes count the cells, and give the first row of each kind" {
+  expect quote_notes(Quotes {}).is_empty()
+  expect quote_notes(Quotes { dittos: List.filled(1200, 7), multiline: [0, 5] }) == [
+    "1,200 ditto marks were taken as blank, starting in row 7.",
+    "2 cells of several lines were read, starting in the headings.",
+  ]
+}

@@ -2,6 +2,7 @@
 import icons { Icon }
 import ../plan
 import ../pouring
+import ../rules/wording { quote_notes }
 import ../samples { Sample }
 import ../work
 import ./importer
@@ -67,6 +68,9 @@ pub view Guide() {
         "Its text is still under Your own table."
       </p>
     }
+    <div class="quotes" aria-live="polite">
+      for note in quote_notes(work.sheet.quotes) { <p class="alert">{note}</p> }
+    </div>
     <p role="status">{@advice}</p>
     <p class="legend">
       <span>
