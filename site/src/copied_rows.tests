@@ -1,6 +1,10 @@
 // What the page says when rows that were drawn have copies in the slab.
-import test_tabs { BrowserTab, css }
+import json
+import random
+import test_tabs { BrowserTab, css, wait }
 import ./driving { cove_log, cove_row, layers_after_pouring, paste_table, poured_layers, quiet_tab }
+import ./plan { OwnTable, Plan, Progress, own_id }
+import ./rules/setup { Setup }
 
 with test_tabs
 
@@ -85,4 +89,57 @@ test "the introduction makes sense for a sieve of no rows, one or more" {
   tab = tab_with(tides)
   tick(tab)
   expect tab.texts(css(".steps li:last-child")) == ["Pour. {words}"]
+}
+
+test "whatever the table, the draw and the tick, the verdict owns up to just the copies there are" {
+  set_time_limit(240s)
+  tab = quiet_tab()
+  var rng = random.new(29), headlines = Set<Text>(), without_copies = 0
+  for seed in 0..24 {
+    variety = [8, 60, 100_000][seed % 3]
+    lines = List.filled_by(60, _ => {
+      tide = rng.below(variety)
+      is_find = rng.chance(if seed % 4 < 2 { 0.5 } else if tide * 2 < variety { 0.0 } else { 1.0 })
+      found = if rng.chance(0.1) { "" } else if is_find { "yes" } else { "no" }
+      "{["Cove", "COVE"][rng.below(2)]},{tide},{found}"
+    })
+
+    setup = Setup {
+      outcome: 2,
+      success: "yes",
+      smallest: 1,
+      spacing: 2 + rng.below(4),
+      seed: u32(seed),
+      counts_repeats_once: seed % 2 == 0,
+    }
+
+    own = OwnTable { name: "Log", text: "Place,Tide,Found\n" + lines.join("\n") }
+    var plan = Plan { table: own_id, own }
+    plan.progress[own_id] = Progress { setup }
+    tab.store(:local, "slate", json.encode(plan))
+    wait(100ms)
+    _ = poured_layers(tab)
+
+    var drawn = List<Text>(), slab = List<Text>()
+    for index, line in lines {
+      edit side = if setup.holds_back(index) { drawn } else { slab }
+      if not line.ends_with(",") { side.push(line.lower_ascii()) }
+    }
+
+    copied = drawn.count(line => slab.has(line))
+    said = verdict(tab).join(" ")
+    if copied == 0 {
+      expect not said.contains("a copy")
+      without_copies += 1
+      continue
+    }
+
+    expect said.contains(" {copied} of the {drawn.size} rows drawn ha")
+    expect not said.contains("never saw")
+    expect said.contains(too_kind) != setup.counts_repeats_once
+    expect said.contains(remedy) == setup.counts_repeats_once
+    headlines.add(verdict(tab)[0])
+  }
+
+  expect without_copies > 0 and headlines.size >= 3
 }
