@@ -36,7 +36,7 @@ The proofs have three limits, which apply to every rule below:
 
 **With Count repeated rows once ticked, each different row is counted exactly once.**
 
-- Proved: exactly one copy of each row is kept. It's the first copy that belongs in the slab, or if none does, the first in the sieve. With the tick off, no row is left out. With no repeats, the tick changes nothing about the slab, the sieve or the columns. The count of extra copies is right.
+- Proved: exactly one copy of each row is kept. It's the first copy that belongs in the slab, or if none does, the first in the sieve. With the tick off, no row is left out. With no repeats, the tick changes nothing about the slab, the sieve or the columns. The count of extra copies is right, and so are the verdict's counts of the rows drawn and of those with a copy in the slab.
 - Only tested: that the spaces around a cell are ignored.
 
 **Each automatic split is the best single-column question that leaves both pieces large enough.** "Best" means the least Gini impurity, compared exactly, among these questions:
@@ -123,6 +123,7 @@ Anything that isn't called proved here is at most tested. The page tests read ba
 - A piece is nearly pure when its rarer outcome is at most a tenth of it, and at most a third of what the slab's rarer outcome is of the slab. **Crack all mixed** leaves such a piece alone, but a tap still cracks it.
 - When the setup or the rows change, the same places in the tree are cracked afresh, so an automatic crack is always the best for the present rows.
 - A fragment is rich if it has more than the slab's share of successes. The pattern holds if held-back rows succeed more often in rich fragments than in poor ones, by over two standard errors. It's weaker if that gap falls short of the slab's by over a third, and by over two standard errors. With under five held-back rows on either side, there's no verdict.
+- Of the rows with an outcome that the draw picks, as they're written, the verdict says how many have a copy in the slab, if any do. With Count repeated rows once off, it warns that it may be too kind, and points to that tick. With it on, it says that those rows weren't held back, and suggests holding back more or deleting the copies. Neither changes its headline or its figures.
 - You may pour as often as you like. Every verdict says that changing the cracks or the draw after seeing it makes the next one less trustworthy.
 - A table can have 8 to 10,000 rows and up to 60 columns, and a slate up to 64 fragments. With 10,000 rows of 11 columns, the first few rounds of cracks took about half a second each, and with 60 columns about three seconds, during which the page doesn't respond. One column of 60 names adds a few tenths of a second to a round, or nearly a second with 64 fragments, and a table of 59 such columns takes two to five seconds. With 59 columns of dates, a round takes about a second, and a change in Setup about three. With 60 columns, looking for repeats adds up to about a tenth of a second to opening Setup or changing it, and as much again to a change with the tick on. A browser saves only about 5 MB, and the page says so if a table doesn't fit.
 

@@ -43,7 +43,9 @@ pub fn log_of_places(places: Int, count: Size) -> Text {
 pub const first_held_back: List<Int> = [2, 5, 9, 13, 17, 23, 27, 28, 34, 39]
 
 // The tide is the row's number, and the finds are at those over 20.
-pub fn cove_row(number: Int) -> Text { "Cove,sun,{number},{if number > 20 { "yes" } else { "no" }}" }
+pub fn cove_row(number: Int) -> Text {
+  "Cove,sun,{number},{if number > 20 { "yes" } else { "no" }}"
+}
 
 // `others` has the rows that say something else, by their numbers.
 pub fn cove_log(others: [(Int, Str)] = [], count: Size = 40) -> Text {

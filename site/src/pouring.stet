@@ -1,4 +1,5 @@
 // The test of the slate with its held-back rows.
+import ./rules/draw as draws { Draw }
 import ./rules/trial { Trial }
 import ./work
 
@@ -14,6 +15,8 @@ pub live result: Trial? = if @phase == :landed {
 } else {
   none
 }
+
+pub live draw = Draw(work.sheet.rows, work.setup)
 
 pub fn pour() {
   @phase = :falling

@@ -51,6 +51,8 @@ pub fn may_join_rows(cells: [Text], width: Size, separator: csv.Separator) -> Bo
     parts = line.split(separator).list()
 
     // A comma in a sentence has a space after it.
-    parts.size >= width and parts[width..].all(part => part.is_blank()) and not line.contains("{mark} ")
+    parts.size >= width
+      and parts[width..].all(part => part.is_blank())
+      and not line.contains("{mark} ")
   }) > 1
 }

@@ -28,6 +28,12 @@ pub spec fn Seen.has(self, cells: [Text]) -> Bool {
   any row in @rows { are_alike(row, cells) }
 }
 
+pub fn Seen.contains(self, cells: [Text]) -> Bool {
+  claim result == @has(cells)
+
+  @rows.has(cells.map(cell => unicode.lower(cell)))
+}
+
 // Returns false if the row repeats one that was seen.
 pub fn Seen.add(edit self, cells: [Text]) -> Bool {
   claim result == not (old self).has(cells)

@@ -66,8 +66,16 @@ view Introduction() {
     </li>
     <li>
       <b>"Pour."</b>
-      " The {work.dig.held_back.size.with_commas()} rows in the sieve have no say in where it breaks, so "
-      "they show whether the pattern is real."
+      " {purpose_of_sieve(work.dig.held_back.size)}"
     </li>
   </ol>
+}
+
+fn purpose_of_sieve(rows: Int) -> Text {
+  match rows {
+    0 => "No rows are held back to test the pattern."
+    1 => "The one row in the sieve has no say in where it breaks, but it takes more to test the pattern."
+    else => "The {rows.with_commas()} rows in the sieve have no say in where it breaks, so "
+      + "they show whether the pattern is real."
+  }
 }

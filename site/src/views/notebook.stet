@@ -17,7 +17,13 @@ pub view Notebook() {
         "This browser can't save your work, so a reload will lose it."
       </p>
     }
-    if pouring.result is some(trial) { <VerdictCard trial={trial}/> }
+    if pouring.result is some(trial) {
+      <VerdictCard
+        trial={trial}
+        draw={pouring.draw}
+        counts_repeats_once={work.setup.counts_repeats_once}
+      />
+    }
     <tabs.Tabs
       id="notebook"
       aria-label="Notebook"

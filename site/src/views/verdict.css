@@ -15,3 +15,4 @@ dt { font-size: 0.85rem; font-weight: 600; color: inherit }
 dd { margin: 0; font-size: 0.85rem }
 .figure { font: 600 1.7rem / 1.15 var(--font-heading); color: var(--held) }
 .score, .caution { font-size: 0.85rem; color: var(--muted-foreground) }
+.copies { margin-top: 0.5rem; padding-left: 0.6rem; border-left: 3px solid var(--rust) }

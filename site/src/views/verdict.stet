@@ -1,4 +1,5 @@
 // What the held-back rows showed.
+import ../rules/draw { Draw }
 import ../rules/trial { Bed, Trial, Verdict }
 import ../rules/wording { out_of, percent }
 
@@ -10,20 +11,41 @@ pub table headline(verdict: Verdict) -> Str {
   :no_pattern => "There's no pattern to test"
 }
 
-table explanation(verdict: Verdict) -> Str {
-  :holds      => "Rows that the slate never saw sorted themselves much as the slab's did."
-  :fades      => "The gap is real, but the slab made it look larger. Small pieces often do."
-  :chance     => "The held-back rows in rich fragments didn't clearly do better than the others."
-  :too_few    => "At least five held-back rows have to land in rich fragments, and five in poor ones."
-  :no_pattern => "No fragment is richer than the whole slab."
+table explanation(verdict: Verdict, has_seen_some: Bool) -> Str {
+  :holds      | true  => "The held-back rows sorted themselves much as the slab's did."
+  :holds      | false => "Rows that the slate never saw sorted themselves much as the slab's did."
+  :fades      | _     => "The gap is real, but the slab made it look larger. Small pieces often do."
+  :chance     | _     => "The held-back rows in rich fragments didn't clearly do better than the others."
+  :too_few    | _     => "At least five held-back rows have to land in rich fragments, and five in poor ones."
+  :no_pattern | _     => "No fragment is richer than the whole slab."
 }
 
-pub view VerdictCard(trial: Trial) {
+fn copies_note(draw: Draw, counts_repeats_once: Bool) -> Text {
+  (have, those) = if draw.copied == 1 {
+    ("has", "That row wasn't")
+  } else {
+    ("have", "Those rows weren't")
+  }
+
+  advice = if counts_repeats_once {
+    "{those} held back. Hold back more rows in Setup, or delete the copies from your table."
+  } else {
+    "So this verdict may be too kind. Try ticking Count repeated rows once in Setup."
+  }
+
+  drawn = draw.size.with_noun("row", "rows")
+  "{draw.copied.with_commas()} of the {drawn} drawn {have} a copy in the slab. {advice}"
+}
+
+pub view VerdictCard(trial: Trial, draw: Draw, counts_repeats_once: Bool) {
   live verdict = trial.verdict()
 
   <section class="verdict" data-verdict={@verdict.name} aria-label="Verdict">
     <h2>{headline(@verdict)}</h2>
-    <p>{explanation(@verdict)}</p>
+    <p>{explanation(@verdict, draw.copied > 0 and not counts_repeats_once)}</p>
+    if draw.copied > 0 {
+      <p class="copies">{copies_note(draw, counts_repeats_once)}</p>
+    }
     if @verdict != :no_pattern {
       <dl>
         <Comparison title="Rich fragments" bed={trial.rich}/>
