@@ -1,7 +1,8 @@
 // One tab mustn't take away the rows that another has saved.
 import json
+import random
 import test_tabs { BrowserTab, becomes_true, css, wait }
-import ./driving { cove_log, layers, paste_table, quiet_tab }
+import ./driving { cove_log, layers, paste_field, paste_table, quiet_tab }
 import ./plan { Plan }
 
 with test_tabs
@@ -37,4 +38,73 @@ test "undoing a table that's too large to save leaves the rows that another tab 
     tab.reload()
     expect layers(tab)[0] == "22 of 22" and saved_text(tab) == cove_log(count: 50)
   }
+}
+
+type Step = undo | redo | crack | mend | draw_again | sample | type_rows | drop_file
+
+fn take_step(tab: BrowserTab, step: Step) {
+  match step {
+    :undo => click_if_enabled(tab, "Undo")
+    :redo => click_if_enabled(tab, "Redo")
+    :crack => click_if_enabled(tab, "Crack all mixed")
+    :mend => click_if_enabled(tab, "Mend all")
+    :draw_again => for button in ["Setup", "Draw again"] { tab.click(button) }
+    :sample => tab.type("Table", "Lucky socks")
+    :type_rows => paste_table(tab, cove_log() + "Bay,fog,7,no\n")
+    :drop_file => drop_table(tab, cove_log() + "Bay,fog,7,no\nBay,fog,8,no\n")
+  }
+}
+
+fn click_if_enabled(tab: BrowserTab, button: Str) {
+  if tab.is_enabled(button) { tab.click(button) }
+}
+
+// A tab with the log, whose next step couldn't be saved. There's room again now.
+fn tab_that_failed_at(step: Step) -> BrowserTab {
+  tab = quiet_tab()
+  paste_table(tab, cove_log())
+  tab.set_storage_full(true)
+  take_step(tab, step)
+  tab.set_storage_full(false)
+  expect tab.is_visible(cannot_save)
+  tab
+}
+
+test "after a failed save, no run of steps takes away what another tab has saved since" {
+  set_time_limit(240s)
+  (failed, start) = (each(Step.crack, Step.type_rows), each(Step.all))
+  first = tab_that_failed_at(failed)
+  second = quiet_tab()
+  paste_table(second, cove_log(count: 50))
+  wait(100ms)
+
+  var others = Step.all.list(), rng = random.new(Int(start))
+  rng.shuffle(edit others)
+  for step in [start].list() + others {
+    // Once a tab shows the new rows, typing over them is the person's own doing.
+    first.click("Your own table")
+    shows_them = first.value(paste_field) == cove_log(count: 50)
+    first.click("Close")
+    if shows_them and step == :type_rows { continue }
+
+    take_step(first, step)
+    if first.is_visible("Keep mine") { first.click("Keep mine") }
+    wait(100ms)
+    expect saved_text(second) == cove_log(count: 50)
+  }
+}
+
+test "a yes doesn't cover the rows that another tab saved while the question was open" {
+  set_time_limit(120s)
+  (first, second) = (quiet_tab(), quiet_tab())
+  paste_table(first, cove_log())
+  drop_table(first, cove_log(count: 39))
+  expect first.is_visible("You would lose 1 line that the new one doesn't have.")
+  paste_table(second, cove_log(count: 50))
+  wait(100ms)
+  first.click("Replace")
+  expect saved_text(second) == cove_log(count: 50)
+  expect first.is_visible("You would lose 11 lines that the new one doesn't have.")
+  first.click("Replace")
+  expect saved_text(second) == cove_log(count: 39)
 }
