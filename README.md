@@ -19,6 +19,8 @@ If your saved table can no longer be read, the fossil sample stands in. The page
 
 Your work is saved in the browser, and Undo takes back any change since the page was opened. Rows that you've typed are only saved once you make the slab, and until then the browser asks before you leave, though a phone may not.
 
+Tabs share your work, and none takes away rows that another has saved unless you agree. A tab whose save has failed stops following the others. If one of them then changes your table, that tab saves nothing while it has a different table of its own, and says so at your next step. If it has no rows of its own to lose, or once you've undone them, that step gives it the other tab's work.
+
 ## The rules that it keeps
 
 The *slab* has the rows that decide the cracks. The *sieve* has the held-back rows, and any with no outcome. A *strike* is your request to crack a piece.

@@ -2,7 +2,7 @@
 import json
 import random
 import test_tabs { BrowserTab, becomes_true, css, wait }
-import ./driving { cove_log, layers, paste_field, paste_table, quiet_tab }
+import ./driving { cove_log, layers, paste_field, paste_table, poured_layers, quiet_tab }
 import ./plan { Plan }
 
 with test_tabs
@@ -107,4 +107,34 @@ test "a yes doesn't cover the rows that another tab saved while the question was
   expect first.is_visible("You would lose 11 lines that the new one doesn't have.")
   first.click("Replace")
   expect saved_text(second) == cove_log(count: 39)
+}
+
+test "a tab keeps its unsaved rows and says why, until Undo lets it follow the other again" {
+  set_time_limit(120s)
+  first = tab_that_failed_at(:type_rows)
+  paste_table(quiet_tab(), cove_log(count: 50))
+
+  // The unsaved row is held back.
+  expect poured_layers(first)[3..] == ["0 of 15", "Tide: up to 20", "Held back: 0%, 0 of 6"]
+  expect first.texts(css(".unsaved")) == [
+    "Another tab has changed your table, so the work in this one isn't being saved. "
+      + "A reload will lose it, and show that tab's.",
+  ]
+
+  for _ in 0..2 { first.click("Undo") }
+  expect first.is_visible(
+    "Another tab has changed your table, so this one now has that tab's work."
+  )
+  expect first.count(css(".unsaved")) == 0 and first.is_disabled("Undo")
+  paste_table(first, cove_log(count: 51))
+  expect saved_text(first) == cove_log(count: 51)
+}
+
+test "a tab saves again once there's room, if no other has changed the table" {
+  set_time_limit(120s)
+  first = tab_that_failed_at(:type_rows)
+  if each(false, true) { take_step(quiet_tab(), :sample) }
+  first.click("Crack all mixed")
+  expect not first.is_visible(cannot_save)
+  expect saved_text(first) == cove_log() + "Bay,fog,7,no\n"
 }

@@ -34,15 +34,20 @@ pub fn open() {
   @problem = ""
 }
 
+type Source = file | typing
+
 // The page may have the only copy of some rows, so it asks before it loses any that the person
 // didn't delete.
-action adopt(table: OwnTable, lines_lost: Int) {
+action adopt(table: OwnTable, source: Source) {
   restart if running
 
-  if lines_lost > 0 {
+  // Another tab may save more rows while the question is open, and then it's asked again.
+  var agreed_for: Text? = none
+  while agreed_for != @saved_text {
+    agreed_for = @saved_text
     is_agreed = await dialog.confirm(
       "Replace your table?",
-      detail: "You would lose {lines_lost.with_noun("line", "lines")} that the new one doesn't have.",
+      detail: loss_from(table, source) else break,
       accept: "Replace",
       decline: "Keep mine",
       is_destructive: true,
@@ -53,6 +58,17 @@ action adopt(table: OwnTable, lines_lost: Int) {
   work.adopt(table) catch Unusable(unusable) { return complain(unusable.reason) }
   @is_open = false
   @draft = none
+}
+
+// It's none if there's nothing to ask about.
+fn loss_from(table: OwnTable, source: Source) -> Text? {
+  lines_lost = match source {
+    :file => lines_missing([@saved_text, @text], [table.text])
+    :typing => lines_missing([@saved_text], [@draft?.base else @saved_text, table.text])
+  }
+
+  if lines_lost == 0 { return none }
+  "You would lose {lines_lost.with_noun("line", "lines")} that the new one doesn't have."
 }
 
 // Each list has versions of one table. A line that's repeated counts each time.
@@ -84,8 +100,7 @@ fn adopt_text() {
     "My table"
   }
 
-  unseen = lines_missing([@saved_text], [@draft?.base else @saved_text, @text])
-  adopt(OwnTable { name, text: @text }, unseen)
+  adopt(OwnTable { name, text: @text }, :typing)
 }
 
 fn complain(reason: Str) {
@@ -105,8 +120,7 @@ pub action read_file(file: File) {
     return complain("That isn't plain text. Save it as CSV, and try again.")
   }
 
-  table = OwnTable { name: Files.name(file), text: decoded(bytes) }
-  adopt(table, lines_missing([@saved_text, @text], [table.text]))
+  adopt(OwnTable { name: Files.name(file), text: decoded(bytes) }, :file)
 }
 
 // Spreadsheets still save Windows-1252, which is Latin-1 with a few more signs.

@@ -14,7 +14,12 @@ pub view Notebook() {
     // The usual notice would cover the buttons under the canvas, after every crack.
     if work.is_unsaved {
       <p class="alert warning unsaved" role="alert">
-        "This browser can't save your work, so a reload will lose it."
+        if work.is_withheld {
+          "Another tab has changed your table, so the work in this one isn't being saved. "
+          "A reload will lose it, and show that tab's."
+        } else {
+          "This browser can't save your work, so a reload will lose it."
+        }
       </p>
     }
     if pouring.result is some(trial) {
