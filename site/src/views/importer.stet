@@ -5,6 +5,7 @@ import router
 import uploads
 import widgets/dialog
 import ../plan { OwnTable }
+import ../rules/encoding { decoded }
 import ../rules/sheet { Unusable }
 import ../work
 
@@ -121,12 +122,6 @@ pub action read_file(file: File) {
   }
 
   adopt(OwnTable { name: Files.name(file), text: decoded(bytes) }, :file)
-}
-
-// Spreadsheets still save Windows-1252, which is Latin-1 with a few more signs.
-fn decoded(bytes: [u8]) -> Text {
-  if bytes.utf8() is some(text) { return text }
-  TextDecoder("windows-1252").decode(bytes)
 }
 
 pub view Importer() {
