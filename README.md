@@ -75,7 +75,7 @@ The proofs have three limits, which apply to every rule below:
 
 - Proved: change the rows in the sieve, or add more to it at the end of the table, and the same setup and strikes give the same cracks. Each column is read the same way and offers the same questions, the slab keeps the same copy of a repeated row, and the smallest piece starts at the same number.
 - Proved: what the held-back rows say has no effect on whether a table is found to have an outcome, on its suggested outcome, success and setup, or on Setup's choices.
-- Only tested: that a table with an outcome is accepted, that the suggestion is sensible, and that the draw holds back the share that you chose.
+- Only tested: that a held-back row's bytes don't change another row's characters, that a table with an outcome is accepted, that the suggestion is sensible, and that the draw holds back the share that you chose.
 - Not covered: a held-back row with too many cells, or with quotes that can't be read or look like strays, gets the whole table refused. A stray quote in one can still make a cell of the lines after it, which the page tells you of. A new table's outcome is suggested from every row that the first draw doesn't hold back, even one that has no outcome or that a later draw holds back.
 
 **While your table keeps its headings, only you change its outcome and its success.** The headings have to be exactly the same, even in their capitals and their order.
@@ -101,6 +101,7 @@ Anything that isn't called proved here is at most tested. The page tests read ba
 - A column can become the outcome if the rows that aren't held back give it two to six different answers, and a new table with no such column is refused. The suggestion goes by the first draw, and Setup's choices by the present one. Once a column is the outcome it can have any number of answers, and Setup offers each as the success. Any other answer that isn't blank is a failure. If no row of the slab is a success, it stays whole.
 - Earlier versions didn't save a suggested outcome, so a table that they saved gets today's suggestion. If only its held-back rows offer an outcome, it still opens, with that one and a whole slab.
 - The smallest piece is a 24th of the slab's rows, and at least 2. It follows the slab's size until you change something in Setup, and then stays as it is, even in a new draw.
+- In a file, whatever is valid UTF-8 is read as that, and any other byte as Windows-1252, so one row's encoding never changes another's. Windows-1252 that happens to be valid UTF-8, such as É’, is misread.
 - Cells are separated by tabs if the headings are, and otherwise by whichever of `;`, `,` and `|` the headings have most of, with a tie going to the first. Marks in quotes don't count, and those in brackets or before a space only count in a tie. If that guesses wrong, put the heading in quotes.
 - A quote that's alone in its cell, apart from spaces, is a ditto mark, and so is `""""`, which is how a spreadsheet saves one. It counts as blank, not as the cell above, and never opens a quoted cell.
 - Any other cell in quotes can have several lines. But if two of its row's lines each have a cell for every heading and nothing more, with no space after a separator, its quotes may be strays. The table is then refused, and the reason names the row. That goes for a table that an earlier version saved, too.

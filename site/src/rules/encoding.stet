@@ -8,9 +8,16 @@ fn windows_char(byte: u8) -> Char {
   if byte is 0x80..=0x9f { windows_signs[byte - 0x80] } else { Char(byte) }
 }
 
+// Whatever is valid UTF-8 is read as that, and any other byte as Windows-1252. Nothing is decided
+// for the file as a whole, since any row may be held back.
 pub fn decoded(bytes: [u8]) -> Text {
   if bytes.utf8() is some(text) { return text }
-  var text = ""
-  for byte in bytes { text.push_char(windows_char(byte)) }
+  var text = "", at = 0
+  while at < bytes.size {
+    (char, size) = bytes.decode_char(at) else (windows_char(bytes[at]), 1)
+    text.push_char(char)
+    at += size
+  }
+
   text
 }
