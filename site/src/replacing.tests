@@ -1,6 +1,10 @@
 // A table with other headings takes the place of one's own, and of its cracks and its setup.
-import test_tabs { css }
+import json
+import test_tabs { css, wait }
 import ./driving { cove_log, layers, paste_field, paste_table, quiet_tab }
+import ./plan { OwnTable, Plan, Progress, own_id }
+import ./rules/setup { Setup }
+import ./rules/slate { Strike }
 
 with test_tabs
 
@@ -36,4 +40,45 @@ test "a pasted table with other headings only replaces one's own if the person a
   expect tab.texts(css(".legend span"))[0] == "Won: yes"
   tab.click("Undo")
   expect layers(tab) == cracked_log
+}
+
+type Response = asks | takes | refuses
+
+fn plan_with(text: Str) -> Plan {
+  setup = Setup { outcome: 3, success: "no", smallest: 3 }
+  var plan = Plan { table: own_id, own: OwnTable { name: "My table", text } }
+  plan.progress[own_id] = Progress { setup, goal: setup.goal(), strikes: [Strike { place: "" }] }
+  plan
+}
+
+test "whatever is typed, the page asks just if the cracks and the setup would go" {
+  set_time_limit(240s)
+  log = cove_log()
+  before = Plan { ..plan_with(log), table: each(own_id, "loaves") }
+  tab = quiet_tab()
+  for (text, response) in [
+    (log.replace("Place", "place"), Response.asks),
+    (log.replace("Place,Weather", "Weather,Place"), Response.asks),
+    (log.replace("Found", "Found,Notes"), Response.asks),
+    (log.replace("Place,", "").replace("Cove,", ""), Response.asks),
+    (log.replace("Place,Weather,Tide,Found\n", ""), Response.asks),
+    ("A,B,C,D\n{log}", :asks),
+    (cove_log(count: 41), Response.takes),
+    (cove_log(count: 39), Response.takes),
+    (log.replace("sun,7", "fog,7"), Response.takes),
+    (log.replace(",", "\t"), Response.takes),
+    (log.replace("Place", "\n\"Place \""), Response.takes),
+    (Text("Bay,Won\na,yes"), Response.refuses),
+    (bays.replace("b,no", "a,yes"), Response.refuses),
+  ] {
+    tab.store(:local, "slate", json.encode(before))
+    wait(100ms)
+    paste_table(tab, text)
+    after = json.decode<Plan>(tab.stored(:local, "slate") else panic("the work is saved"))
+    expect after.progress == before.progress
+    expect after.own?.text == if response == :takes { text } else { log }
+    expect tab.is_visible(question) == (response == :asks)
+    if response == :asks { tab.click("Keep mine") }
+    if response != :takes { tab.click("Close") }
+  }
 }
