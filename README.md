@@ -13,11 +13,11 @@ It's written in Stet, whose pages are experimental. It has only been tried in Ch
 - **Tap a fragment** to crack it, or press **Crack all mixed**. Point at a fleck to read its row. Pinch, or use the buttons under the canvas, to zoom. Then drag to look around, or tab to the canvas and use the arrows.
 - **Pour the held-back rows.** They fall through the cracks into a tray under each fragment, and the page gives a verdict.
 - **Layers** lists the fragments from richest to poorest. **Piece** shows each column's best question, and lets you crack by another, mend a crack or read the rows. Tap a crack or a caption to open it there. **Forecast** follows a new row down the cracks. **Setup** has the outcome, the smallest piece, the held-back share, whether repeated rows count once, the columns to ask about and how each is read.
-- **Your own table** takes a CSV file, or cells pasted from a spreadsheet. It stays in the browser, and keeps its cracks if you add rows. There's room for one, so the page asks before a file or an older draft takes away any of your rows. The three samples are made up, and one of them is pure chance.
+- **Your own table** takes a CSV file, or cells pasted from a spreadsheet. It stays in the browser, and keeps its cracks if you add rows. There's room for one, so the page asks before a file or an older draft takes away any of your rows. It also asks before a table with other headings replaces yours, since your cracks and setup go too. Typing or pasting under the same headings is an edit, and asks nothing. The three samples are made up, and one of them is pure chance.
 
 If your saved table can no longer be read, the fossil sample stands in. The page says so and gives the reason, and the text is still under **Your own table**.
 
-Your work is saved in the browser, and Undo takes back any change since the page was opened. Rows that you've typed are only saved once you make the slab, and until then the browser asks before you leave, though a phone may not.
+Your work is saved in the browser. Undo takes back your last 200 changes, but a reload empties it, and so does a change in another tab. Rows that you've typed are only saved once you make the slab, and until then the browser asks before you leave, though a phone may not.
 
 Tabs share your work, and none takes away rows that another has saved unless you agree. A tab whose save has failed stops following the others. If one of them then changes your table, that tab saves nothing while it has a different table of its own, and says so at your next step. If it has no rows of its own to lose, or once you've undone them, that step gives it the other tab's work.
 

@@ -143,6 +143,7 @@ test "the page says why a saved table can't be read, until it's mended" {
   expect tab.value(paste_field) == text
   tab.click("Close")
   paste_table(tab, text.replace("Wind;gusts", `"Wind;gusts"`))
+  tab.click("Replace")
   expect tab.is_visible("Found: yes") and tab.count(role(:alert)) == 0
 }
 

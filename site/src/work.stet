@@ -99,6 +99,8 @@ pub fn redo_change() {
 
 pub fn switch_to(table: Str) { keep(Plan { ..@current, table }) }
 
+pub fn is_displaced_by(own: OwnTable) -> Bool { @current.is_displaced_by(own) }
+
 // Fails with the reason if the table can't be used.
 pub fn adopt(own: OwnTable) {
   var plan = copy @current

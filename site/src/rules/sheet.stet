@@ -47,20 +47,40 @@ pub fn parse(text: Str) -> Sheet {
   }
 
   Sheet {
-    names: List.filled_by(header.size, i => {
-      name = unicode.trim(header[i])
-      if name.is_empty() or name == ditto { "Column {i + 1}" } else { name }
-    }),
+    names: names_in(header),
     rows: List.filled_by(count, i => fitted(lines[i + 1], header.size, i + 1)),
     quotes: quotes_in(lines),
   }
 }
 
+// A table's headings, even if its rows can't be used.
+pub fn headings_in(text: Str) -> List<Text>? {
+  separator = separator_in(text)
+  strict = repaired(text, separator)
+  var reader = csv.reader(strict, separator)
+  while not has_something(reader.row) {
+    has_row = reader.next() catch _ { return none }
+    if not has_row { return none }
+  }
+
+  names_in(reader.row)
+}
+
+fn names_in(header: [Text]) -> List<Text> {
+  List.filled_by(header.size, i => {
+    name = unicode.trim(header[i])
+    if name.is_empty() or name == ditto { "Column {i + 1}" } else { name }
+  })
+}
+
+fn repaired(text: Str, separator: csv.Separator) -> Text {
+  marked = quoting.with_dittos_quoted(text, separator)
+  csv.repair(marked, separator, csv.Leniency { quotes: :allow_bare })
+}
+
 // The cells still have their spaces, and any line break at either end.
 fn read_lines(text: Str, separator: csv.Separator) -> List<List<Text>> {
-  marked = quoting.with_dittos_quoted(text, separator)
-  repaired = csv.repair(marked, separator, csv.Leniency { quotes: :allow_bare })
-  lines = csv.rows(repaired, separator) catch problem {
+  lines = csv.rows(repaired(text, separator), separator) catch problem {
     fail Unusable { reason: "That isn't a table that I can read ({problem})." }
   }
 

@@ -122,6 +122,7 @@ test "a table is read as it was written, whatever marks are in its headings and 
   }
 
   expect parse(text) == Sheet { names, rows }
+  expect headings_in(text + ending.text + `"never closed`) == names
 }
 
 test "ditto marks in two held-back rows don't swallow the rows between them" {

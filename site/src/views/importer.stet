@@ -16,7 +16,7 @@ var problem = ""
 
 // `base` is the table as it was when the typing began. Undo or another tab may have changed it
 // since.
-data Draft { text: Text, base: Text }
+data Draft { text: Text, base: Text, was_declined: Bool = false }
 
 // What has been typed but not used. It outlasts the dialog, so that a stray click can't lose it.
 var draft: Draft? = none
@@ -53,7 +53,10 @@ action adopt(table: OwnTable, source: Source) {
       decline: "Keep mine",
       is_destructive: true,
     )
-    if not is_agreed { return }
+    if not is_agreed {
+      if source == :typing and edit @draft is some(draft) { draft.was_declined = true }
+      return
+    }
   }
 
   work.adopt(table) catch Unusable(unusable) { return complain(unusable.reason) }
@@ -63,13 +66,24 @@ action adopt(table: OwnTable, source: Source) {
 
 // It's none if there's nothing to ask about.
 fn loss_from(table: OwnTable, source: Source) -> Text? {
+  starts_over = work.is_displaced_by(table)
   lines_lost = match source {
     :file => lines_missing([@saved_text, @text], [table.text])
+    :typing if starts_over => lines_missing([@saved_text], [table.text])
     :typing => lines_missing([@saved_text], [@draft?.base else @saved_text, table.text])
   }
 
-  if lines_lost == 0 { return none }
-  "You would lose {lines_lost.with_noun("line", "lines")} that the new one doesn't have."
+  var losses = List<Text>()
+  if lines_lost > 0 {
+    lines = lines_lost.with_noun("line", "lines")
+    losses.push("You would lose {lines} that the new one doesn't have.")
+  }
+
+  if starts_over {
+    losses.push("The headings differ, so your table's cracks and setup would go too.")
+  }
+
+  if losses.is_empty() { none } else { losses.join(" ") }
 }
 
 // Each list has versions of one table. A line that's repeated counts each time.
@@ -157,7 +171,7 @@ pub view Importer() {
         </label>
         if not @problem.is_empty() { <p class="alert danger" role="alert">{@problem}</p> }
         <footer>
-          if @draft is some(draft) and draft.base != @saved_text {
+          if @draft is some(draft) and (draft.was_declined or draft.base != @saved_text) {
             <button type="button" on.click={@draft = none}>
               "Discard this, and show the saved table"
             </button>

@@ -28,6 +28,7 @@ test "rows that are added keep the cracks, but new headings start over" {
   paste_table(tab, trains + "7:40\tyes\n".repeat(4))
   expect tab.texts(css(".share small")) == ["9 of 9", "0 of 9"]
   paste_table(tab, trains.replace("Left", "Woke"))
+  tab.click("Replace")
   expect tab.is_disabled("Mend all")
   tab.click("Undo")
   expect tab.texts(css(".share small")) == ["9 of 9", "0 of 9"]
@@ -66,6 +67,7 @@ test "a dropped file is read, even in Latin-1, and one that isn't text is refuse
   expect becomes_true(2s, () => tab.is_visible("Café: yes"))
   expect tab.texts(css("option[value=own]")) == ["cafes.csv"]
   paste_table(tab, trains)
+  tab.click("Replace")
   expect tab.texts(css("option[value=own]")) == ["My table"]
   tab.drop_files(css("main"), ["book.xlsx"])
   expect becomes_true(
