@@ -81,8 +81,9 @@ The proofs have three limits, which apply to every rule below:
 **While your table keeps its headings, only you change its outcome and its success.** The headings have to be exactly the same, even in their capitals and their order.
 
 - Proved: such a table is never refused for lacking an outcome. It keeps its outcome, its success, its strikes and the rest of its setup, except that the smallest piece follows the slab's size until you change something in Setup. The outcome and the success are always among Setup's choices.
+- Proved: a saved table that can no longer be read gets its strikes and its setup back when you mend its rows, so long as its outcome was saved with it.
 - Proved: a table with other headings starts with no cracks and the suggested setup. A refused table changes nothing, and your own table never touches your work on the samples.
-- Only tested: that the outcome and the success outlast a new draw and a reload.
+- Only tested: that the outcome and the success outlast a new draw and a reload, and that the page asks before it takes other headings.
 
 **Saved work opens with its own table, setup and strikes.**
 
@@ -104,7 +105,7 @@ Anything that isn't called proved here is at most tested. The page tests read ba
 - In a file, whatever is valid UTF-8 is read as that, and any other byte as Windows-1252, so one row's encoding never changes another's. Windows-1252 that happens to be valid UTF-8, such as É’, is misread.
 - Cells are separated by tabs if the headings are, and otherwise by whichever of `;`, `,` and `|` the headings have most of, with a tie going to the first. Marks in quotes don't count, and those in brackets or before a space only count in a tie. If that guesses wrong, put the heading in quotes.
 - A quote that's alone in its cell, apart from spaces, is a ditto mark, and so is `""""`, which is how a spreadsheet saves one. It counts as blank, not as the cell above, and never opens a quoted cell.
-- Any other cell in quotes can have several lines. But if two of its row's lines each have a cell for every heading and nothing more, with no space after a separator, its quotes may be strays. The table is then refused, and the reason names the row. That goes for a table that an earlier version saved, too.
+- Any other cell in quotes can have several lines. But if two of its row's lines each have a cell for every heading and nothing more, with no space after a separator, its quotes may be strays. The table is then refused, and the reason names the row. That goes for a table that an earlier version saved, too, until you mend the row.
 - Above the canvas, the page says how many ditto marks and cells of several lines your table has, if any, and the first row with each. Check those rows, since the rule has limits:
   - A real quoted cell that starts with a separator or a line break, even after spaces, is read as a ditto mark. The rest of it moves to the next cell or the next row, or gets the table refused.
   - Stray quotes still make one cell of the rows between them if those are short or long, or have a space after a separator. A ditto mark can close such a cell. Those rows are then in no fragment, and the cracks can move even if the quotes were in held-back rows.

@@ -66,9 +66,19 @@ pub fn Plan.adopt(edit self, take own: OwnTable) {
     }
   }
 
+  // A table that could no longer be read gets its strikes and its setup back once its rows are
+  // mended.
+  claim if sheets.parse(own.text) returns sheet and is_mended_by(old self, sheet) {
+    succeeds
+      and opened(self) is some(after)
+      and after.sheet == sheet
+      and after.strikes == (old self).progress_of(own_id).strikes
+      and after.setup == (old self).progress_of(own_id).setup_for(sheet)
+  }
+
   // Any other table starts whole, with the suggested setup.
   claim if succeeds and sheets.parse(own.text) returns sheet {
-    if opened(old self)?.sheet.names != sheet.names {
+    if opened(old self)?.sheet.names != sheet.names and not is_mended_by(old self, sheet) {
       opened(self) is some(after)
         and after.sheet == sheet
         and after.strikes.is_empty()
@@ -76,6 +86,9 @@ pub fn Plan.adopt(edit self, take own: OwnTable) {
         and after.setup == setup
     }
   }
+
+  // A table with an outcome to suggest is never refused.
+  claim if sheets.parse(own.text) returns sheet and setups.suggest(sheet) returns _ { succeeds }
 
   // The page turns to a table that's taken, and a refusal changes nothing. Neither touches the
   // samples.
@@ -95,9 +108,14 @@ pub fn Plan.adopt(edit self, take own: OwnTable) {
 
 // What the page looks for in the person's table, if that has these headings.
 fn Plan.goal_under(self, names: [Text]) -> Goal? {
-  sheet = try readable_sheet((try @own).text)
+  (text, progress) = ((try @own).text, @progress_of(own_id))
+  sheet = readable_sheet(text) else {
+    goal = try progress.goal
+    return if sheets.headings_in(text) == names and goal.outcome < names.size { goal } else { none }
+  }
+
   if sheet.names != names { return none }
-  (try @progress_of(own_id).setup_for(sheet)).goal()
+  (try progress.setup_for(sheet)).goal()
 }
 
 // Whether a table would be taken in place of one of the person's that has other headings.
@@ -141,6 +159,13 @@ pub proof fn held_back_rows_never_sway_a_table(plan: Plan, a: OwnTable, b: OwnTa
     setups.held_back_rows_never_sway_a_suggestion(first, second)
     if taken(plan, a) is some(makings) {
       setups.held_back_rows_never_sway_the_usual_setup(first, second, makings.setup.goal())
+      if first.names == second.names {
+        prove is_mended_by(plan, first) == is_mended_by(plan, second)
+      }
+
+      if is_mended_by(plan, first) and plan.progress.get(own_id)?.goal is some(goal) {
+        setups.held_back_rows_never_sway_the_usual_setup(first, second, goal)
+      }
     }
   }
 }
@@ -158,6 +183,15 @@ pub fn opened(plan: Plan) -> Makings? {
 // Whether the person has changed something in Setup for their own table.
 spec fn is_adjusted(plan: Plan, sheet: Sheet) -> Bool {
   plan.progress.get(own_id)?.setup is some(setup) and setup.outcome < sheet.names.size
+}
+
+// Whether the person's table can't be read, but has this sheet's headings and a goal among them.
+spec fn is_mended_by(plan: Plan, sheet: Sheet) -> Bool {
+  plan.own is some(own)
+    and readable_sheet(own.text) is none
+    and sheets.headings_in(own.text) == sheet.names
+    and plan.progress.get(own_id)?.goal is some(goal)
+    and goal.outcome < sheet.names.size
 }
 
 // It's none if the table is refused.

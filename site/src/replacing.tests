@@ -82,3 +82,21 @@ test "whatever is typed, the page asks just if the cracks and the setup would go
     if response != :takes { tab.click("Close") }
   }
 }
+
+test "a saved table whose stray quotes are now refused keeps its work when its row is mended" {
+  set_time_limit(120s)
+  tab = quiet_tab()
+  strays = cove_log(others: [(3, `"Big cove,sun,3,no`), (24, `Cove 2",sun,24,yes`)])
+  tab.store(:local, "slate", json.encode(plan_with(strays)))
+  tab.reload()
+  expect tab.has_text(css(".guide [role=alert]"), "Row 3 has quotes")
+
+  paste_table(tab, bays)
+  tab.click("Keep mine")
+  tab.click("Close")
+  paste_table(tab, cove_log())
+  expect not tab.is_visible(question)
+
+  // Its success is "no".
+  expect layers(tab) == ["15 of 15", "Tide: up to 20", "0 of 15", "Tide: over 20"]
+}
