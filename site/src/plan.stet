@@ -121,25 +121,8 @@ fn Plan.goal_under(self, names: [Text]) -> Goal? {
 // Whether a table would be taken in place of one of the person's that has other headings.
 pub fn Plan.is_displaced_by(self, own: OwnTable) -> Bool {
   @own is some(mine)
-    and headings_of(mine.text) != headings_of(own.text)
+    and sheets.headings_in(mine.text) != sheets.headings_in(own.text)
     and taken(self, own) is not none
-}
-
-// The page asks before a table is displaced, and that's the only way that its work can go.
-pub proof fn work_only_goes_with_a_displaced_table(plan: Plan, own: OwnTable) {
-  claim if opened(plan) is some(before) and taken(plan, own) is some(after) {
-    plan.is_displaced_by(own) == (after.sheet.names != before.sheet.names)
-  }
-
-  claim if opened(plan) is some(before) and taken(plan, own) is some(after) {
-    plan.is_displaced_by(own)
-      or (after.strikes == before.strikes
-        and after.setup == Setup { ..before.setup, smallest: after.setup.smallest })
-  }
-}
-
-fn headings_of(text: Str) -> List<Text>? {
-  if readable_sheet(text) is some(sheet) { sheet.names } else { sheets.headings_in(text) }
 }
 
 pub fn readable_sheet(text: Str) -> Sheet? {

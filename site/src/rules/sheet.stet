@@ -56,6 +56,12 @@ pub fn parse(text: Str) -> Sheet {
 // A table's headings, even if its rows can't be used.
 pub fn headings_in(text: Str) -> List<Text>? {
   separator = separator_in(text)
+
+  // They're nearly always the first line, which is much quicker to read alone.
+  first_row(text.cut('\n').0, separator) else first_row(text, separator)
+}
+
+fn first_row(text: Str, separator: csv.Separator) -> List<Text>? {
   strict = repaired(text, separator)
   var reader = csv.reader(strict, separator)
   while not has_something(reader.row) {

@@ -239,7 +239,9 @@ test "whatever a table's text, each line is one row, up to the first cell that's
 }
 
 test "a ditto mark is a missing heading, or a row of its own, and blank lines don't count as rows" {
-  sheet = parse("\u{feff}\";Found\n\n" + "a;yes\n".repeat(8) + "\"")
+  text = "\u{feff}{each("", ";\n \n")}\";Found\n\n" + "a;yes\n".repeat(8) + "\""
+  sheet = parse(text)
+  expect headings_in(text) == sheet.names
   expect sheet.names == ["Column 1", "Found"] and sheet.rows.size == 9
   expect sheet.quotes.dittos == [0, 9]
 }
