@@ -129,7 +129,7 @@ Anything that isn't called proved here is at most tested. The page tests read ba
 - A fragment is rich if it has more than the slab's share of successes. The pattern holds if held-back rows succeed more often in rich fragments than in poor ones, by over two standard errors. It's weaker if that gap falls short of the slab's by over a third, and by over two standard errors. With under five held-back rows on either side, there's no verdict.
 - Of the rows with an outcome that the draw picks, as they're written, the verdict says how many have a copy in the slab, if any do. With Count repeated rows once off, it warns that it may be too kind, and points to that tick. With it on, it says that those rows weren't held back, and suggests holding back more or deleting the copies. Neither changes its headline or its figures.
 - You may pour as often as you like. Every verdict says that changing the cracks or the draw after seeing it makes the next one less trustworthy.
-- A table can have 8 to 10,000 rows and up to 60 columns, and a slate up to 64 fragments. With 10,000 rows of 11 columns, the first few rounds of cracks took about half a second each, and with 60 columns about three seconds, during which the page doesn't respond. One column of 60 names adds a few tenths of a second to a round, or nearly a second with 64 fragments, and a table of 59 such columns takes two to five seconds. With 59 columns of dates, a round takes about a second, and a change in Setup about three. With 60 columns, looking for repeats adds up to about a tenth of a second to opening Setup or changing it, and as much again to a change with the tick on. A browser saves only about 5 MB, and the page says so if a table doesn't fit.
+- A table can have 8 to 10,000 rows and up to 60 columns, and a slate up to 64 fragments. With 10,000 rows of 11 columns, the first few rounds of cracks took about half a second each, and with 60 columns about three seconds, during which the page doesn't respond. One column of 60 names adds a few tenths of a second to a round, or nearly a second with 64 fragments, and a table of 59 such columns takes two to five seconds. With 59 columns of dates, a round takes about a second, and a change in Setup about three. With 60 columns, looking for repeats adds up to about a tenth of a second to opening Setup or changing it, as much again to a change with the tick on, and up to half a second to the verdict. A browser saves only about 5 MB, and the page says so if a table doesn't fit.
 
 ## The code
 

@@ -1,5 +1,7 @@
 # Reviews
 
+The four bugs below have since been dealt with. So have the first review's items 1, 5 and 6 and the pasting in its item 4, and the second's item 1. README.md says what holds today.
+
 ## 2027-01-09, at 954caa6
 
 I drove the built page in Chromium. On 138 random tables, with blanks, units, dates, times and repeats, a separate model followed each row by the words in Layers, and searched every question for each of 605 cracks. It agreed on every count and found no cleaner crack, and a reload changed no layer. I also tried odd cells and quotes, files in several encodings, the limits, 64 fragments, a table too large to save, two tabs, Forecast, and 2,500 random taps and clicks. Nothing panicked.
