@@ -142,12 +142,11 @@ pub proof fn held_back_rows_never_sway_a_table(plan: Plan, a: OwnTable, b: OwnTa
     setups.held_back_rows_never_sway_a_suggestion(first, second)
     if taken(plan, a) is some(makings) {
       setups.held_back_rows_never_sway_the_usual_setup(first, second, makings.setup.goal())
-      if first.names == second.names {
+      if setups.differ_only_in_held_back_rows(first, second, makings.setup) {
         prove is_mended_by(plan, first) == is_mended_by(plan, second)
-      }
-
-      if is_mended_by(plan, first) and plan.progress.get(own_id)?.goal is some(goal) {
-        setups.held_back_rows_never_sway_the_usual_setup(first, second, goal)
+        prove taken(plan, b) is not none
+        prove taken(plan, b)?.strikes == makings.strikes
+        prove taken(plan, b)?.setup == makings.setup by { cases is_mended_by(plan, first) }
       }
     }
   }
