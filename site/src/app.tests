@@ -1,6 +1,7 @@
 import test_tabs { BrowserTab, css, open_tab, wait }
-import ./driving { crack, display, is_gold, quiet_tab, tap_at }
 import ./samples { Sample }
+import ./tests/helpers/canvas { crack, display, is_gold, tap_at }
+import ./tests/helpers/steps { quiet_tab }
 
 with test_tabs
 

@@ -1,10 +1,8 @@
 // The months and the weekdays of a column of dates.
 import json
 import test_tabs { BrowserTab, css }
-import ./driving {
-  column_notes, fortnight_at, is_winter, layers, layers_after_pouring, log_of, paste_table,
-  poured_layers, quiet_tab, read_as,
-}
+import ./tests/helpers/logs { fortnight_at, is_winter, log_of }
+import ./tests/helpers/steps { column_notes, layers, layers_after_pouring, paste_table, poured_layers, quiet_tab, read_as }
 
 with test_tabs
 

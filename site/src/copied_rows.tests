@@ -2,9 +2,10 @@
 import json
 import random
 import test_tabs { BrowserTab, css, wait }
-import ./driving { cove_log, cove_row, layers_after_pouring, paste_table, poured_layers, quiet_tab }
 import ./plan { OwnTable, Plan, Progress, own_id }
 import ./rules/setup { Setup }
+import ./tests/helpers/logs { cove_log, cove_row }
+import ./tests/helpers/steps { layers_after_pouring, paste_table, poured_layers, quiet_tab }
 
 with test_tabs
 

@@ -1,6 +1,7 @@
 // Files that aren't all UTF-8.
 import test_tabs { becomes_true, css }
-import ./driving { cove_layers, cove_log, poured_layers, quiet_tab }
+import ./tests/helpers/logs { cove_layers, cove_log }
+import ./tests/helpers/steps { poured_layers, quiet_tab }
 
 with test_tabs
 

@@ -1,8 +1,7 @@
 // Logs with more than 12 places.
 import test_tabs { css }
-import ./driving {
-  column_notes, log_of, log_of_places, paste_table, place_at, poured_layers, quiet_tab,
-}
+import ./tests/helpers/logs { log_of, log_of_places, place_at }
+import ./tests/helpers/steps { column_notes, paste_table, poured_layers, quiet_tab }
 
 with test_tabs
 

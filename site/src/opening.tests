@@ -1,11 +1,11 @@
 import json
 import test_tabs { BrowserTab, css, role, wait }
-import ./driving { paste_field, paste_table, quiet_tab }
 import ./plan { Progress }
 import ./rules/dig { Dig }
 import ./rules/setup { Goal }
 import ./rules/sheet
 import ./rules/wording
+import ./tests/helpers/steps { paste_field, paste_table, quiet_tab }
 
 with test_tabs
 

@@ -1,7 +1,7 @@
 // Which outcome and success the page looks for in a table of one's own.
 import json
 import test_tabs { BrowserTab, css, role, wait }
-import ./driving { paste_table, quiet_tab }
+import ./tests/helpers/steps { paste_table, quiet_tab }
 
 with test_tabs
 

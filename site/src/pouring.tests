@@ -1,8 +1,9 @@
 import test_tabs { css, open_tab, wait }
-import ./driving {
-  display, is_gold, is_soft, log_of, outings, paste_table, percent_found, poured_layers, quiet_tab,
-}
 import ./picture/trickle
+import ./tests/helpers/canvas { display, is_gold }
+import ./tests/helpers/fossils { is_soft, outings, percent_found }
+import ./tests/helpers/logs { log_of }
+import ./tests/helpers/steps { paste_table, poured_layers, quiet_tab }
 
 with test_tabs
 

@@ -1,6 +1,7 @@
 // Tables with ditto marks, stray quotes and cells of several lines.
 import test_tabs { BrowserTab, css, role }
-import ./driving { cove_layers, cove_log, paste_table, poured_layers, quiet_tab }
+import ./tests/helpers/logs { cove_layers, cove_log }
+import ./tests/helpers/steps { paste_table, poured_layers, quiet_tab }
 
 with test_tabs
 

@@ -1,9 +1,7 @@
 // Columns that the person has said how to read.
 import test_tabs { css }
-import ./driving {
-  column_notes, layers, log_of, log_of_starts, log_of_tides, paste_table, poured_layers, quiet_tab,
-  read_as,
-}
+import ./tests/helpers/logs { log_of, log_of_starts, log_of_tides }
+import ./tests/helpers/steps { column_notes, layers, paste_table, poured_layers, quiet_tab, read_as }
 
 with test_tabs
 

@@ -1,9 +1,7 @@
 // Tables that have some rows more than once.
 import json
 import test_tabs { BrowserTab, css, role }
-import ./driving {
-  column_notes, layers, layers_after_pouring, paste_field, paste_table, poured_layers, quiet_tab,
-}
+import ./tests/helpers/steps { column_notes, layers, layers_after_pouring, paste_field, paste_table, poured_layers, quiet_tab }
 
 with test_tabs
 

@@ -1,10 +1,11 @@
 // A table with other headings takes the place of one's own, and of its cracks and its setup.
 import json
 import test_tabs { css, wait }
-import ./driving { cove_log, layers, paste_field, paste_table, quiet_tab }
 import ./plan { OwnTable, Plan, Progress, own_id }
 import ./rules/setup { Setup }
 import ./rules/slate { Strike }
+import ./tests/helpers/logs { cove_log }
+import ./tests/helpers/steps { layers, paste_field, paste_table, quiet_tab }
 
 with test_tabs
 

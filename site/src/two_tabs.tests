@@ -2,8 +2,9 @@
 import json
 import random
 import test_tabs { BrowserTab, becomes_true, css, wait }
-import ./driving { cove_log, layers, paste_field, paste_table, poured_layers, quiet_tab }
 import ./plan { Plan }
+import ./tests/helpers/logs { cove_log }
+import ./tests/helpers/steps { layers, paste_field, paste_table, poured_layers, quiet_tab }
 
 with test_tabs
 

@@ -1,9 +1,7 @@
 // Numbers that are written with a unit.
 import test_tabs
-import ./driving {
-  column_notes, first_held_back, layers, log_of, log_of_tides, paste_table, poured_layers,
-  quiet_tab,
-}
+import ./tests/helpers/logs { first_held_back, log_of, log_of_tides }
+import ./tests/helpers/steps { column_notes, layers, paste_table, poured_layers, quiet_tab }
 
 with test_tabs
 

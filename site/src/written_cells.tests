@@ -1,8 +1,7 @@
 // Amounts, times and dates, in the ways that people write them.
 import test_tabs
-import ./driving {
-  column_notes, layers, log_of, log_of_starts, paste_table, poured_layers, quiet_tab,
-}
+import ./tests/helpers/logs { log_of, log_of_starts }
+import ./tests/helpers/steps { column_notes, layers, paste_table, poured_layers, quiet_tab }
 
 with test_tabs
 

@@ -1,10 +1,12 @@
 // Reads the words that the page paints on its canvas.
 import json
 import test_tabs { BrowserTab, becomes_true, css, open_tab, wait }
-import ../by_hand { dealt, headings, leads, made_up_log, text_of, with_repeats }
-import ../driving { Display, crack, display, display_of, log_of, paste_table, place_at, quiet_tab }
 import ../plan { Makings, Plan, opened }
 import ../rules/dig { Dig }
+import ../tests/helpers/by_hand { dealt, headings, leads, made_up_log, text_of, with_repeats }
+import ../tests/helpers/canvas { Display, crack, display, display_of }
+import ../tests/helpers/logs { log_of, place_at }
+import ../tests/helpers/steps { paste_table, quiet_tab }
 import ./geometry { Point }
 import ./onlooker { Onlooker, Words }
 

@@ -1,6 +1,6 @@
 import test_tabs { becomes_true, css, role, wait }
-import ../driving { paste_field, paste_table, quiet_tab }
 import ../rules/setup { Setup }
+import ../tests/helpers/steps { paste_field, paste_table, quiet_tab }
 
 with test_tabs
 

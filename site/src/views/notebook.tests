@@ -1,5 +1,6 @@
 import test_tabs { BrowserTab, becomes_true, css }
-import ../driving { Outing, is_soft, outings, percent_found, quiet_tab }
+import ../tests/helpers/fossils { Outing, is_soft, outings, percent_found }
+import ../tests/helpers/steps { quiet_tab }
 
 with test_tabs
 

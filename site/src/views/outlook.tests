@@ -1,5 +1,6 @@
 import test_tabs { BrowserTab, css }
-import ../driving { outings, quiet_tab }
+import ../tests/helpers/fossils { outings }
+import ../tests/helpers/steps { quiet_tab }
 
 with test_tabs
 

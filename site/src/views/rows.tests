@@ -1,5 +1,6 @@
 import test_tabs { becomes_true, css }
-import ../driving { is_soft, outings, quiet_tab }
+import ../tests/helpers/fossils { is_soft, outings }
+import ../tests/helpers/steps { quiet_tab }
 
 with test_tabs
 

@@ -1,5 +1,7 @@
 import test_tabs { BrowserTab, css }
-import ../driving { column_notes, fortnight_at, is_winter, log_of, outings, paste_table, quiet_tab }
+import ../tests/helpers/fossils { outings }
+import ../tests/helpers/logs { fortnight_at, is_winter, log_of }
+import ../tests/helpers/steps { column_notes, paste_table, quiet_tab }
 
 with test_tabs
 

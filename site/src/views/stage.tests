@@ -1,8 +1,9 @@
 import test_tabs { BoundingBox, BrowserTab, css, wait }
-import ../driving { display, is_gold, quiet_tab, tap_at }
 import ../picture/geometry { Point }
 import ../picture/trickle
 import ../samples { Sample }
+import ../tests/helpers/canvas { display, is_gold, tap_at }
+import ../tests/helpers/steps { quiet_tab }
 
 with test_tabs
 
