@@ -2,14 +2,12 @@
 import json
 import test_tabs { BrowserTab, css }
 import ./tests/helpers/logs { fortnight_at, is_winter, log_of }
-import ./tests/helpers/steps { column_notes, layers, layers_after_pouring, paste_table, poured_layers, quiet_tab, read_as }
+import ./tests/helpers/steps {
+  column_notes, crack_and_pour, is_ticked, layers, layers_after_pouring, paste_table, quiet_tab,
+  read_as, tab_with, toggle,
+}
 
 with test_tabs
-
-fn toggle(tab: BrowserTab, name: Str) {
-  tab.click("Setup")
-  tab.click(name)
-}
 
 const winters: List<Text> = [
   "24 of 24", "Date (month): Jan, Feb, Nov or Dec", "Held back: 100%, 8 of 8",
@@ -21,7 +19,7 @@ test "one crack exposes four winters, until the month is unticked" {
   tab = quiet_tab()
   is_day_first = each(true, false)
   paste_table(tab, log_of("Date", 96, i => fortnight_at(i, is_day_first), is_winter))
-  expect poured_layers(tab) == winters
+  expect crack_and_pour(tab) == winters
 
   toggle(tab, "Date (month)")
   limit = if is_day_first { "20/02/2023" } else { "02/20/2023" }
@@ -50,8 +48,7 @@ fn log_of_summer(third: Str = "2026-06-03", days: Size = 56) -> Text {
 
 test "the weekday is only asked about once it's ticked, and then even without its date" {
   set_time_limit(120s)
-  tab = quiet_tab()
-  paste_table(tab, log_of_summer())
+  tab = tab_with(log_of_summer())
   tab.click("Crack all mixed")
   expect layers(tab) == ["2 of 2", "Date: after 2026-07-23", "8 of 40", "Date: up to 2026-07-23"]
   toggle(tab, "Date (weekday)")
@@ -70,8 +67,7 @@ test "the weekday is only asked about once it's ticked, and then even without it
 
 test "a crack by month sends a new month down the side that says not, and waits while dates are names" {
   set_time_limit(120s)
-  tab = quiet_tab()
-  paste_table(tab, log_of_summer(third: "2026-12-02"))
+  tab = tab_with(log_of_summer(third: "2026-12-02"))
   tab.click("Piece")
   tab.click("Crack by Date (month)")
 
@@ -119,8 +115,7 @@ test "Forecast works out the month from the date, and has none for a date that i
 
 test "Forecast asks just once for a date that has been cracked three ways" {
   set_time_limit(120s)
-  tab = quiet_tab()
-  paste_table(tab, log_of_summer())
+  tab = tab_with(log_of_summer())
   toggle(tab, "Date (weekday)")
   for name in ["Date (month)", "Date", "Date (weekday)"] {
     if tab.is_enabled("Mend all") {
@@ -142,8 +137,7 @@ test "Forecast asks just once for a date that has been cracked three ways" {
 
 test "Forecast doesn't describe a month that the table lacks as another month" {
   set_time_limit(120s)
-  tab = quiet_tab()
-  paste_table(tab, log_of_summer())
+  tab = tab_with(log_of_summer())
   tab.click("Piece")
   tab.click("Crack by Date (month)")
   expect forecast_for(tab, "2027-07-01")
@@ -172,8 +166,7 @@ fn open_earlier_work(setup: Str) -> BrowserTab {
 }
 
 fn ticks(tab: BrowserTab) -> List<Bool> {
-  tab.click("Setup")
-  ["Date", "Date (month)", "Date (weekday)", "Bed"].map(name => tab.is_checked(name))
+  ["Date", "Date (month)", "Date (weekday)", "Bed"].map(name => is_ticked(tab, name))
 }
 
 test "earlier work opens with its strikes on the same columns, and its month ticked" {

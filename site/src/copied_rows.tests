@@ -5,23 +5,15 @@ import test_tabs { BrowserTab, css, wait }
 import ./plan { OwnTable, Plan, Progress, own_id }
 import ./rules/setup { Setup }
 import ./tests/helpers/logs { cove_log, cove_row }
-import ./tests/helpers/steps { layers_after_pouring, paste_table, poured_layers, quiet_tab }
+import ./tests/helpers/steps {
+  count_once, crack_and_pour, layers_after_pouring, quiet_tab, tab_with, toggle,
+}
 
 with test_tabs
 
-fn tab_with(tides: [Int]) -> BrowserTab {
-  tab = quiet_tab()
-  paste_table(tab, cove_log(count: 0) + tides.map(cove_row).join("\n"))
-  tab
-}
+fn log_with(tides: [Int]) -> Text { cove_log(count: 0) + tides.map(cove_row).join("\n") }
 
 fn up_to(last: Size) -> List<Int> { List.filled_by(last, i => i + 1) }
-
-fn tick(tab: BrowserTab) {
-  tab.click("Setup")
-  tab.click("Count repeated rows once")
-  tab.click("Layers")
-}
 
 fn verdict(tab: BrowserTab) -> List<Text> { tab.texts(css(".verdict :is(h2, p):not(.caution)")) }
 
@@ -30,8 +22,8 @@ const remedy = "Hold back more rows in Setup, or delete the copies from your tab
 
 test "a log that's pasted twice is told of its copies, with the tick off and on" {
   set_time_limit(120s)
-  tab = tab_with(up_to(40) + up_to(40))
-  _ = poured_layers(tab)
+  tab = tab_with(log_with(up_to(40) + up_to(40)))
+  _ = crack_and_pour(tab)
   expect verdict(tab) == [
     "The pattern holds",
     "The held-back rows sorted themselves much as the slab's did.",
@@ -39,7 +31,7 @@ test "a log that's pasted twice is told of its copies, with the tick off and on"
     "Going by the majority in each fragment gets 20 of 20 right. The uncracked slab gets 10.",
   ]
 
-  tick(tab)
+  toggle(tab, count_once)
   _ = layers_after_pouring(tab)
   expect tab.texts(css(".share small")) == ["18 of 18", "0 of 19"]
   expect verdict(tab)[..3] == [
@@ -51,11 +43,11 @@ test "a log that's pasted twice is told of its copies, with the tick off and on"
 
 test "one copy is told of too" {
   set_time_limit(120s)
-  tab = tab_with(up_to(41) + [3])
+  tab = tab_with(log_with(up_to(41) + [3]))
   one = "1 of the 11 rows drawn has a copy in the slab."
-  _ = poured_layers(tab)
+  _ = crack_and_pour(tab)
   expect tab.texts(css(".copies")) == ["{one} {too_kind}"]
-  tick(tab)
+  toggle(tab, count_once)
   _ = layers_after_pouring(tab)
   expect tab.texts(css(".copies")) == ["{one} That row wasn't held back. {remedy}"]
 }
@@ -63,8 +55,8 @@ test "one copy is told of too" {
 test "the verdict says nothing of copies if the slab has none of a row that was drawn" {
   set_time_limit(120s)
   (tides, right, right_uncracked) = each((up_to(40), 10, 5), (up_to(40) + [3], 11, 6))
-  tab = tab_with(tides)
-  _ = poured_layers(tab)
+  tab = tab_with(log_with(tides))
+  _ = crack_and_pour(tab)
   expect verdict(tab) == [
     "The pattern holds",
     "Rows that the slate never saw sorted themselves much as the slab's did.",
@@ -87,8 +79,9 @@ test "the introduction makes sense for a sieve of no rows, one or more" {
     ),
   )
 
-  tab = tab_with(tides)
-  tick(tab)
+  tab = tab_with(log_with(tides))
+  toggle(tab, count_once)
+  tab.click("Layers")
   expect tab.texts(css(".steps li:last-child")) == ["Pour. {words}"]
 }
 
@@ -119,7 +112,7 @@ test "whatever the table, the draw and the tick, the verdict owns up to just the
     plan.progress[own_id] = Progress { setup }
     tab.store(:local, "slate", json.encode(plan))
     wait(100ms)
-    _ = poured_layers(tab)
+    _ = crack_and_pour(tab)
 
     var drawn = List<Text>(), slab = List<Text>()
     for index, line in lines {

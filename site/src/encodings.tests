@@ -1,7 +1,7 @@
 // Files that aren't all UTF-8.
-import test_tabs { becomes_true, css }
+import test_tabs { becomes_true }
 import ./tests/helpers/logs { cove_layers, cove_log }
-import ./tests/helpers/steps { poured_layers, quiet_tab }
+import ./tests/helpers/steps { crack_and_pour, drop_file, quiet_tab }
 
 with test_tabs
 
@@ -10,10 +10,9 @@ const fee_layers = cove_layers.map(words => words.replace("Tide", "Fee").replace
 
 fn layers_of(file: [u8]) -> List<Text> {
   tab = quiet_tab()
-  tab.add_file("fees.csv", "text/csv", file)
-  tab.drop_files(css("main"), ["fees.csv"])
+  drop_file(tab, "fees.csv", file)
   expect becomes_true(2s, () => tab.is_visible("Found: yes"))
-  poured_layers(tab)
+  crack_and_pour(tab)
 }
 
 fn from_windows(text: Str) -> List<u8> { text.bytes.replace("£", [0xa3]) }

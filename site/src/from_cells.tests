@@ -8,7 +8,9 @@ import ./rules/sheet
 import ./rules/slate { Piece, Slate, Strike }
 import ./rules/topic { Topic }
 import ./rules/wording
-import ./tests/helpers/by_hand { dealt, headings, leads, made_up_log, text_of, with_dates, with_repeats }
+import ./tests/helpers/by_hand {
+  dealt, headings, leads, made_up_log, text_of, with_dates, with_repeats,
+}
 
 type Count = Int where 8 <= it <= 120
 type Bays = Int where 13 <= it <= 62

@@ -5,7 +5,7 @@ import ./rules/dig { Dig }
 import ./rules/setup { Goal }
 import ./rules/sheet
 import ./rules/wording
-import ./tests/helpers/steps { paste_field, paste_table, quiet_tab }
+import ./tests/helpers/steps { layers, legend, paste_field, paste_table, quiet_tab }
 
 with test_tabs
 
@@ -47,12 +47,10 @@ fn expect_layers_of(makings: Makings, tab: BrowserTab) {
   dig = Dig(makings.sheet, makings.setup)
   slate = dig.slab.after(makings.strikes)
   expect slate.fragment_count() > 2
-  expect tab.texts(css(".legend span"))[0]
-    == "{makings.sheet.names[makings.setup.outcome]}: {makings.setup.success}"
-  expect tab.texts(css(".layer :is(.share small, .condition)"))
-    == slate.richest_first().flat_map(piece => {
-      [wording.out_of(piece.tally(slate.rows))].list() + wording.conditions(dig, piece)
-    })
+  expect legend(tab) == "{makings.sheet.names[makings.setup.outcome]}: {makings.setup.success}"
+  expect layers(tab) == slate.richest_first().flat_map(piece => {
+    [wording.out_of(piece.tally(slate.rows))].list() + wording.conditions(dig, piece)
+  })
 }
 
 test "the page shows the slate of one's own table that the claims are about" {
@@ -122,7 +120,7 @@ test "any part of the notebook can be in use when another tab brings a smaller t
 
   small = OwnTable { name: "Small", text: "Bay,Won\n" + "a,yes\nb,no\n".repeat(4) }
   show(tab, plan_of(own_id, small, Progress {}))
-  expect tab.texts(css(".legend span"))[0] == "Won: yes"
+  expect legend(tab) == "Won: yes"
   expect tab.count(css("tbody tr")) == if part == "Show the rows" { 6 } else { 0 }
 }
 

@@ -1,7 +1,10 @@
 // Which outcome and success the page looks for in a table of one's own.
 import json
-import test_tabs { BrowserTab, css, role, wait }
-import ./tests/helpers/steps { paste_table, quiet_tab }
+import test_tabs { BrowserTab, css, role }
+import ./tests/helpers/logs { cove_layers }
+import ./tests/helpers/steps {
+  layers, layers_after_pouring, legend, paste_table, quiet_tab, tab_with,
+}
 
 with test_tabs
 
@@ -43,8 +46,7 @@ fn log_with_words_held_back() -> Text {
 }
 
 fn cracked(log: Str) -> BrowserTab {
-  tab = quiet_tab()
-  paste_table(tab, log)
+  tab = tab_with(log)
   tab.click("Crack all mixed")
   tab
 }
@@ -58,24 +60,6 @@ fn saved_earlier(log: Str, setup: Str = "null") -> BrowserTab {
   tab.reload()
   tab
 }
-
-fn legend(tab: BrowserTab) -> Text { tab.texts(css(".legend span"))[0] }
-
-fn poured_layers(tab: BrowserTab) -> List<Text> {
-  tab.click("Layers")
-  tab.click("Pour the held-back rows")
-  wait(1s)
-  tab.texts(css(".layer :is(.share small, .condition, .held)"))
-}
-
-const cracked_at_twenty: List<Text> = [
-  "15 of 15",
-  "Tide: over 20",
-  "Held back: 100%, 5 of 5",
-  "0 of 15",
-  "Tide: up to 20",
-  "Held back: 0%, 0 of 5",
-]
 
 // The outcome and the success that Setup shows.
 fn choice(tab: BrowserTab) -> (Text, Text) {
@@ -93,7 +77,7 @@ test "words in the held-back rows don't change which outcome is suggested" {
   set_time_limit(120s)
   tab = cracked(each(log_with_maybe_held_back(), log_with_words_held_back()))
   expect legend(tab) == "Found: yes"
-  expect poured_layers(tab) == cracked_at_twenty
+  expect layers_after_pouring(tab) == cove_layers
   expect offers(tab) == ["Rain", "Found", "yes", "no"]
 }
 
@@ -113,13 +97,11 @@ test "nor do they change the success of an outcome that's chosen" {
 }
 
 test "a new table is refused if only its held-back rows offer an outcome" {
-  tab = quiet_tab()
-  paste_table(
-    tab,
+  tab = tab_with(
     each(
       log_with_find_held_back(),
       "Tide,Found\n" + List.filled_by(40, i => "{i + 1},{yes_if(i + 1 == 3)}\n").join(""),
-    ),
+    )
   )
   expect tab.texts(role(:alert)) == ["The rows which aren't held back have no yes-or-no column."]
   tab.press("escape")
@@ -140,20 +122,19 @@ test "work that was saved earlier opens with the outcome that was chosen, or els
   setup = each(`{"outcome":2,"success":"yes","smallest":2}`, "null")
   tab = saved_earlier(log_with_words_held_back(), setup: setup)
   expect legend(tab) == "Found: yes"
-  expect poured_layers(tab) == cracked_at_twenty
+  expect layers_after_pouring(tab) == cove_layers
 }
 
 test "a chosen outcome is kept whatever the held-back rows say" {
   set_time_limit(120s)
-  tab = quiet_tab()
-  paste_table(tab, plain_log())
+  tab = tab_with(plain_log())
   tab.click("Setup")
   tab.type("Outcome", "Rain")
   tab.type("Outcome", "Found")
   tab.click("Crack all mixed")
   paste_table(tab, log_with_words_held_back())
   expect legend(tab) == "Found: yes"
-  expect poured_layers(tab) == cracked_at_twenty
+  expect layers_after_pouring(tab) == cove_layers
   expect choice(tab) == ("2", "yes")
 }
 
@@ -163,7 +144,7 @@ test "a suggested outcome outlasts added rows and a reload, even in work that wa
   paste_table(tab, log_with_maybes_added())
   tab.reload()
   expect legend(tab) == "Found: yes"
-  expect poured_layers(tab) == [
+  expect layers_after_pouring(tab) == [
     "15 of 18",
     "Tide: over 20",
     "Held back: 83%, 5 of 6",
@@ -183,7 +164,7 @@ test "a slab with no success left stays whole, and Setup still shows its outcome
   expect choice(tab) == ("2", "yes")
   expect offers(tab) == ["Rain", "Found", "yes", "no"]
   tab.click("Undo")
-  expect poured_layers(tab) == cracked_at_twenty
+  expect layers_after_pouring(tab) == cove_layers
 }
 
 test "an outcome that gains many answers outlasts a new draw, and any can be the success" {
@@ -222,12 +203,12 @@ test "a new version of a table keeps its draw, its unticked columns and a crack 
   tab.click("Draw again")
   tab.click("Piece")
   tab.click("Crack by Rain")
-  before = poured_layers(tab)
+  before = layers_after_pouring(tab)
   expect before.has("Rain: yes")
 
   // Only the unticked column differs, so the same draw gives the same figures.
   paste_table(tab, log.replace("\n1", "\n71"))
-  expect poured_layers(tab) == before
+  expect layers_after_pouring(tab) == before
   tab.click("Setup")
   expect not tab.is_checked("Hour") and tab.is_checked("Tide") and tab.value("Hold back") == "2"
 }
@@ -237,20 +218,19 @@ test "clearing a held-back row's cells doesn't change which other rows are held 
   log = log_of(40, tide => yes_if(tide > 19))
   (third_row, blanks) = each(("3,yes,no", ""), (",,", " (or blank)"))
   tab = cracked(log.replace("\n3,yes,no\n", "\n{third_row}\n"))
-  expect tab.texts(css(".layer :is(.share small, .condition)"))
-    == ["16 of 16", "Tide: over 19{blanks}", "0 of 14", "Tide: up to 19"]
+  expect layers(tab) == ["16 of 16", "Tide: over 19{blanks}", "0 of 14", "Tide: up to 19"]
 }
 
 test "rows that are added to the sieve don't move a crack" {
   set_time_limit(120s)
   log = log_of(127, tide => yes_if(tide > 4))
   tab = cracked(log)
-  figures = tab.texts(css(".layer :is(.share small, .condition)"))
+  figures = layers(tab)
 
   // The slab has 96 rows, so its smallest piece is 4.
   expect figures == ["92 of 92", "Tide: over 5", "1 of 4", "Tide: up to 5"]
 
   // Row 128 is held back, and so is any row with no outcome.
   paste_table(tab, log + each(Text("128,no,yes\n"), "128,no,\n".repeat(200)))
-  expect tab.texts(css(".layer :is(.share small, .condition)")) == figures
+  expect layers(tab) == figures
 }

@@ -3,7 +3,7 @@ import ./picture/trickle
 import ./tests/helpers/canvas { display, is_gold }
 import ./tests/helpers/fossils { is_soft, outings, percent_found }
 import ./tests/helpers/logs { log_of }
-import ./tests/helpers/steps { paste_table, poured_layers, quiet_tab }
+import ./tests/helpers/steps { crack_and_pour, paste_table, quiet_tab }
 
 with test_tabs
 
@@ -81,7 +81,7 @@ test "a verdict warns against a second look, whether it's good, bad or missing" 
     else => {}
   }
 
-  _ = poured_layers(tab)
+  _ = crack_and_pour(tab)
   expect tab.texts(css(".verdict :is(h2, .caution)")) == [
     headline,
     "Changing the cracks or the draw after seeing this verdict makes the next one less trustworthy.",

@@ -1,7 +1,7 @@
 // Tables with ditto marks, stray quotes and cells of several lines.
 import test_tabs { BrowserTab, css, role }
 import ./tests/helpers/logs { cove_layers, cove_log }
-import ./tests/helpers/steps { paste_table, poured_layers, quiet_tab }
+import ./tests/helpers/steps { crack_and_pour, tab_with }
 
 with test_tabs
 
@@ -23,9 +23,8 @@ test "ditto marks leave every row where it was, and the page tells of them" {
     (cove_log(others: [(4, `",",4,no`)]), "2 ditto marks were taken as blank, starting in row 4."),
   )
 
-  tab = quiet_tab()
-  paste_table(tab, text)
-  expect poured_layers(tab) == cove_layers
+  tab = tab_with(text)
+  expect crack_and_pour(tab) == cove_layers
   expect told(tab) == [note]
 }
 
@@ -39,9 +38,8 @@ fn log_with_note(note: Str) -> Text {
 
 test "the page tells of a cell of several lines for as long as it shows that table" {
   set_time_limit(120s)
-  tab = quiet_tab()
-  paste_table(tab, log_with_note("\"wet, cold\nthen sun\""))
-  expect poured_layers(tab) == cove_layers
+  tab = tab_with(log_with_note("\"wet, cold\nthen sun\""))
+  expect crack_and_pour(tab) == cove_layers
   expect told(tab) == ["1 cell of several lines was read, in row 3."]
   tab.reload()
   expect told(tab) == ["1 cell of several lines was read, in row 3."]
@@ -51,13 +49,11 @@ test "the page tells of a cell of several lines for as long as it shows that tab
 
 test "quotes that may have joined whole rows get the table refused, by the row's number" {
   set_time_limit(120s)
-  tab = quiet_tab()
-  paste_table(
-    tab,
+  tab = tab_with(
     each(
       log_with_note("\"ammonite,belemnite\nshell,tooth\""),
       cove_log(others: [(3, `"Big cove,sun,3,no`), (24, `Cove,hail 2",24,yes`)]),
-    ),
+    )
   )
   expect tab.texts(role(:alert)) == [
     "Row 3 has quotes around several lines that could be rows of their own. "
@@ -69,7 +65,6 @@ test "quotes that may have joined whole rows get the table refused, by the row's
 
 test "a table with neither gets no word about quotes" {
   set_time_limit(120s)
-  tab = quiet_tab()
-  paste_table(tab, each(cove_log(), cove_log(others: [(3, `"Cove, north",hail 2",3,no`)])))
-  expect poured_layers(tab) == cove_layers and told(tab).is_empty()
+  tab = tab_with(each(cove_log(), cove_log(others: [(3, `"Cove, north",hail 2",3,no`)])))
+  expect crack_and_pour(tab) == cove_layers and told(tab).is_empty()
 }

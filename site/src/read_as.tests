@@ -1,16 +1,17 @@
 // Columns that the person has said how to read.
 import test_tabs { css }
 import ./tests/helpers/logs { log_of, log_of_starts, log_of_tides }
-import ./tests/helpers/steps { column_notes, layers, paste_table, poured_layers, quiet_tab, read_as }
+import ./tests/helpers/steps {
+  column_notes, crack_and_pour, layers, paste_table, quiet_tab, read_as, tab_with,
+}
 
 with test_tabs
 
 test "tides with too many in another unit can be read as numbers" {
   set_time_limit(120s)
-  tab = quiet_tab()
-  paste_table(tab, log_of_tides([(0, "10 cm"), (1, "20 cm"), (3, "40 cm"), (4, "50 cm")]))
+  tab = tab_with(log_of_tides([(0, "10 cm"), (1, "20 cm"), (3, "40 cm"), (4, "50 cm")]))
   read_as(tab, "Tide", "Numbers")
-  expect poured_layers(tab) == [
+  expect crack_and_pour(tab) == [
     "15 of 15", "Tide: up to 2.0 m (or blank)", "Held back: 100%, 5 of 5",
     "0 of 15", "Tide: over 2.0 m", "Held back: 0%, 0 of 5",
   ]
@@ -20,8 +21,7 @@ test "tides with too many in another unit can be read as numbers" {
 
 test "a column with no numbers is never asked about, and Undo takes that reading back" {
   set_time_limit(120s)
-  tab = quiet_tab()
-  paste_table(tab, log_of_starts())
+  tab = tab_with(log_of_starts())
   tab.click("Crack all mixed")
   read_as(tab, "Start", "Numbers")
   expect column_notes(tab)
@@ -40,8 +40,7 @@ fn log_of_beds(count: Size) -> Text {
 
 test "numbered beds can be read as names, which outlasts added rows, a reload and a new draw" {
   set_time_limit(120s)
-  tab = quiet_tab()
-  paste_table(tab, log_of_beds(80))
+  tab = tab_with(log_of_beds(80))
   tab.click("Crack all mixed")
   expect layers(tab) == ["18 of 30", "Bed: over 4", "7 of 30", "Bed: up to 4"]
   read_as(tab, "Bed", "Names")

@@ -1,11 +1,13 @@
 // Tables that have some rows more than once.
 import json
 import test_tabs { BrowserTab, css, role }
-import ./tests/helpers/steps { column_notes, layers, layers_after_pouring, paste_field, paste_table, poured_layers, quiet_tab }
+import ./tests/helpers/logs { cove_layers }
+import ./tests/helpers/steps {
+  column_notes, count_once, crack_and_pour, is_ticked, layers, layers_after_pouring, paste_field,
+  paste_table, quiet_tab, tab_with, toggle,
+}
 
 with test_tabs
-
-const tick = "Count repeated rows once"
 
 // The tide is the row's number, and the finds are at those over 20.
 fn outing(tide: Int) -> Text { "Cove,{tide},{if tide > 20 { "yes" } else { "no" }}" }
@@ -37,40 +39,19 @@ test "Setup's count of the extra copies follows the table" {
   }
 }
 
-fn tab_with(lines: [Text]) -> BrowserTab {
-  tab = quiet_tab()
-  paste_table(tab, text_of(lines))
-  tab
-}
-
-fn toggle(tab: BrowserTab, name: Str) {
-  tab.click("Setup")
-  tab.click(name)
-}
-
-fn is_ticked(tab: BrowserTab) -> Bool {
-  tab.click("Setup")
-  tab.is_checked(tick)
-}
-
 fn overlapping_log() -> List<Text> { with_copies(the_log(), [3, 2, 21, 22]) }
-
-const plain_layers: List<Text> = [
-  "15 of 15", "Tide: over 20", "Held back: 100%, 5 of 5",
-  "0 of 15", "Tide: up to 20", "Held back: 0%, 0 of 5",
-]
 
 test "with the tick on, copies count once in Layers, the verdict and Forecast, but stay in the text" {
   set_time_limit(120s)
-  tab = tab_with(overlapping_log())
-  expect count_in_setup(tab) == ["4 rows repeat another."] and not is_ticked(tab)
-  expect poured_layers(tab) == [
+  tab = tab_with(text_of(overlapping_log()))
+  expect count_in_setup(tab) == ["4 rows repeat another."] and not is_ticked(tab, count_once)
+  expect crack_and_pour(tab) == [
     "17 of 17", "Tide: over 20", "Held back: 100%, 5 of 5",
     "0 of 16", "Tide: up to 20", "Held back: 0%, 0 of 6",
   ]
 
-  toggle(tab, tick)
-  expect layers_after_pouring(tab) == plain_layers
+  toggle(tab, count_once)
+  expect layers_after_pouring(tab) == cove_layers
   expect tab.is_visible("5 of 5 held back") and tab.is_visible("0 of 5 held back")
   expect count_in_setup(tab) == ["4 rows repeat another."]
   tab.click("Forecast")
@@ -84,25 +65,25 @@ test "copies that moved a crack no longer do, and Undo takes the tick back" {
   set_time_limit(120s)
   var lines = the_log()
   lines[16] = "Cove,17,yes"
-  tab = tab_with(with_copies(lines, [3, 17, 17, 17]))
+  tab = tab_with(text_of(with_copies(lines, [3, 17, 17, 17])))
   expect count_in_setup(tab) == ["4 rows repeat another."]
   tab.click("Crack all mixed")
   at_16: List<Text> = ["19 of 21", "Tide: over 16", "0 of 12", "Tide: up to 16"]
   expect layers(tab) == at_16
-  toggle(tab, tick)
+  toggle(tab, count_once)
   expect layers(tab) == ["15 of 15", "Tide: over 20", "1 of 15", "Tide: up to 20"]
   tab.click("Undo")
-  expect layers(tab) == at_16 and not is_ticked(tab)
+  expect layers(tab) == at_16 and not is_ticked(tab, count_once)
 }
 
 test "only a row that's written the same is a repeat, whichever columns are ticked" {
   set_time_limit(120s)
   others: List<Text> = ["Cove,41,yes", "COVE,1,No", "Cove,2.0,no", "Cove,4,yes", "Bay,5,no"]
-  tab = tab_with(the_log() + others)
+  tab = tab_with(text_of(the_log() + others))
   tab.click("Crack all mixed")
   expect count_in_setup(tab) == ["1 row repeats another."]
   expect layers(tab)[2..] == ["1 of 19", "Tide: up to 20"]
-  for name in [tick, "Place"] {
+  for name in [count_once, "Place"] {
     toggle(tab, name)
     expect count_in_setup(tab) == ["1 row repeats another."]
     expect layers(tab)[2..] == ["1 of 18", "Tide: up to 20"]
@@ -113,11 +94,11 @@ test "a word that's repeated counts once in how its column is read" {
   set_time_limit(120s)
   var lines = the_log() + [outing(41)]
   lines[0] = "Cove,forgot,no"
-  tab = tab_with(with_copies(lines, [1, 1, 1, 1]))
+  tab = tab_with(text_of(with_copies(lines, [1, 1, 1, 1])))
   tab.click("Crack all mixed")
   expect column_notes(tab) == ["1 name", "30 names, one at a time"]
   expect layers(tab) == ["15 of 29", "Tide: not forgot", "0 of 5", "Tide: forgot"]
-  toggle(tab, tick)
+  toggle(tab, count_once)
   expect column_notes(tab) == ["1 name", "2 to 39", "1 answer was taken as blank: “forgot”."]
   expect layers_after_pouring(tab) == [
     "15 of 15", "Tide: over 20", "Held back: 100%, 6 of 6",
@@ -127,28 +108,28 @@ test "a word that's repeated counts once in how its column is read" {
 
 test "the tick outlasts added rows, a reload and a new draw" {
   set_time_limit(120s)
-  tab = tab_with(overlapping_log())
+  tab = tab_with(text_of(overlapping_log()))
   tab.click("Crack all mixed")
-  toggle(tab, tick)
+  toggle(tab, count_once)
   paste_table(tab, text_of(with_copies(overlapping_log(), [21, 21])))
   tab.reload()
-  expect is_ticked(tab) and count_in_setup(tab) == ["6 rows repeat another."]
+  expect is_ticked(tab, count_once) and count_in_setup(tab) == ["6 rows repeat another."]
   expect layers(tab) == ["15 of 15", "Tide: over 20", "0 of 15", "Tide: up to 20"]
-  toggle(tab, tick)
+  toggle(tab, count_once)
   expect layers(tab) == ["19 of 19", "Tide: over 20", "0 of 16", "Tide: up to 20"]
-  toggle(tab, tick)
+  toggle(tab, count_once)
   tab.click("Draw again")
-  expect is_ticked(tab) and count_in_setup(tab) == ["6 rows repeat another."]
+  expect is_ticked(tab, count_once) and count_in_setup(tab) == ["6 rows repeat another."]
 }
 
 test "with no repeats, the tick changes no figure" {
   set_time_limit(120s)
-  tab = tab_with(the_log())
+  tab = tab_with(text_of(the_log()))
   expect count_in_setup(tab) == ["No row repeats another."]
-  expect poured_layers(tab) == plain_layers
-  toggle(tab, tick)
+  expect crack_and_pour(tab) == cove_layers
+  toggle(tab, count_once)
   tab.reload()
-  expect is_ticked(tab) and layers_after_pouring(tab) == plain_layers
+  expect is_ticked(tab, count_once) and layers_after_pouring(tab) == cove_layers
 }
 
 test "work that was saved before there was a tick opens with it off" {
@@ -171,7 +152,7 @@ test "work that was saved before there was a tick opens with it off" {
 
   tab.reload()
   expect layers(tab) == ["17 of 17", "Tide: over 20", "0 of 16", "Tide: up to 20"]
-  expect not is_ticked(tab)
+  expect not is_ticked(tab, count_once)
 }
 
 test "each sample and each new table starts unticked, and another outcome keeps the tick" {
@@ -179,14 +160,14 @@ test "each sample and each new table starts unticked, and another outcome keeps 
   tab = quiet_tab()
   for title in ["Lucky socks", "Sourdough loaves", "Fossil outings"] {
     tab.type("Table", title)
-    expect not is_ticked(tab)
-    tab.click(tick)
+    expect not is_ticked(tab, count_once)
+    tab.click(count_once)
   }
 
   tab.type("Outcome", "Dog came")
-  expect is_ticked(tab)
+  expect is_ticked(tab, count_once)
   paste_table(tab, text_of(the_log()))
-  expect not is_ticked(tab)
+  expect not is_ticked(tab, count_once)
 }
 
 fn numbers_shown(tab: BrowserTab) -> List<Text> {
@@ -199,19 +180,19 @@ test "a row has one line, under its own number, and is only held back if all its
   set_time_limit(120s)
 
   // Rows 3, 6 and 10 are drawn. Row 4 repeats row 3, and row 10 repeats row 6.
-  tab = tab_with([1, 1, 2, 2, 3, 21, 22, 23, 3, 21, 24, 24].map(outing))
-  toggle(tab, tick)
-  _ = poured_layers(tab)
+  tab = tab_with(text_of([1, 1, 2, 2, 3, 21, 22, 23, 3, 21, 24, 24].map(outing)))
+  toggle(tab, count_once)
+  _ = crack_and_pour(tab)
   expect numbers_shown(tab) == ["1", "4", "5", "6 held back", "7", "8", "11"]
 }
 
 test "the limits go by the rows as written, even if that leaves two in the slab and none to pour" {
   set_time_limit(120s)
-  tab = tab_with([1, 1, 1, 1, 21, 21, 21, 21].map(outing))
-  toggle(tab, tick)
+  tab = tab_with(text_of([1, 1, 1, 1, 21, 21, 21, 21].map(outing)))
+  toggle(tab, count_once)
   tab.type("Smallest piece", "1")
   tab.press("enter")
-  expect poured_layers(tab) == [
+  expect crack_and_pour(tab) == [
     "1 of 1", "Tide: over 1", "No held-back rows to check",
     "0 of 1", "Tide: up to 1", "No held-back rows to check",
   ]
@@ -224,9 +205,9 @@ test "the limits go by the rows as written, even if that leaves two in the slab 
 
 test "the tick and its count fit a phone" {
   set_time_limit(120s)
-  tab = tab_with(with_copies(the_log(), List.filled(1000, 7)))
+  tab = tab_with(text_of(with_copies(the_log(), List.filled(1000, 7))))
   tab.resize(320, 700)
-  toggle(tab, tick)
+  toggle(tab, count_once)
   box = tab.bounding_box(css(".repeats"))
   expect box.x >= 0.0 and box.x + box.width <= 320.0
   expect not tab.overflows_horizontally(css("html"))

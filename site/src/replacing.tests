@@ -5,24 +5,24 @@ import ./plan { OwnTable, Plan, Progress, own_id }
 import ./rules/setup { Setup }
 import ./rules/slate { Strike }
 import ./tests/helpers/logs { cove_log }
-import ./tests/helpers/steps { layers, paste_field, paste_table, quiet_tab }
+import ./tests/helpers/steps {
+  layers, legend, paste_field, paste_table, quiet_tab, replace_question, tab_with,
+}
 
 with test_tabs
 
-const question = "Replace your table?"
 const bays = "Bay,Won\n" + "a,yes\nb,no\n".repeat(6)
 const cracked_log: List<Text> = ["15 of 15", "Tide: over 20", "0 of 15", "Tide: up to 20"]
 
 test "a pasted table with other headings only replaces one's own if the person agrees" {
   set_time_limit(120s)
-  tab = quiet_tab()
-  paste_table(tab, cove_log())
-  expect not tab.is_visible(question)
+  tab = tab_with(cove_log())
+  expect not tab.is_visible(replace_question)
   tab.click("Crack all mixed")
   tab.reload()
 
   paste_table(tab, bays)
-  expect tab.is_visible(question)
+  expect tab.is_visible(replace_question)
   expect tab.is_visible(
     "You would lose 41 lines that the new one doesn't have. "
       + "The headings differ, so your table's cracks and setup would go too."
@@ -38,7 +38,7 @@ test "a pasted table with other headings only replaces one's own if the person a
 
   paste_table(tab, bays)
   tab.click("Replace")
-  expect tab.texts(css(".legend span"))[0] == "Won: yes"
+  expect legend(tab) == "Won: yes"
   tab.click("Undo")
   expect layers(tab) == cracked_log
 }
@@ -78,7 +78,7 @@ test "whatever is typed, the page asks just if the cracks and the setup would go
     after = json.decode<Plan>(tab.stored(:local, "slate") else panic("the work is saved"))
     expect after.progress == before.progress
     expect after.own?.text == if response == :takes { text } else { log }
-    expect tab.is_visible(question) == (response == :asks)
+    expect tab.is_visible(replace_question) == (response == :asks)
     if response == :asks { tab.click("Keep mine") }
     if response != :takes { tab.click("Close") }
   }
@@ -96,7 +96,7 @@ test "a saved table whose stray quotes are now refused keeps its work when its r
   tab.click("Keep mine")
   tab.click("Close")
   paste_table(tab, cove_log())
-  expect not tab.is_visible(question)
+  expect not tab.is_visible(replace_question)
 
   // Its success is "no".
   expect layers(tab) == ["15 of 15", "Tide: up to 20", "0 of 15", "Tide: over 20"]

@@ -4,7 +4,9 @@ import random
 import test_tabs { BrowserTab, becomes_true, css, wait }
 import ./plan { Plan }
 import ./tests/helpers/logs { cove_log }
-import ./tests/helpers/steps { layers, paste_field, paste_table, poured_layers, quiet_tab }
+import ./tests/helpers/steps {
+  crack_and_pour, drop_file, layers, paste_field, paste_table, quiet_tab, tab_with,
+}
 
 with test_tabs
 
@@ -14,19 +16,13 @@ fn saved_text(tab: BrowserTab) -> Text? {
   json.decode<Plan>(try tab.stored(:local, "slate")).own?.text
 }
 
-fn drop_table(tab: BrowserTab, text: Str) {
-  tab.add_file("log.csv", "text/csv", text.bytes)
-  tab.drop_files(css("main"), ["log.csv"])
-  wait(100ms)
-}
-
 test "undoing a table that's too large to save leaves the rows that another tab has added" {
   set_time_limit(180s)
   first = quiet_tab()
   paste_table(first, cove_log())
   first.click("Crack all mixed")
   long_rows = List.filled_by(8959, i => "Cove,{"x".repeat(700)},{i + 41},yes\n")
-  drop_table(first, cove_log() + long_rows.join(""))
+  drop_file(first, "log.csv", cove_log() + long_rows.join(""))
   expect becomes_true(5s, () => first.is_visible(cannot_save))
 
   second = quiet_tab()
@@ -52,7 +48,7 @@ fn take_step(tab: BrowserTab, step: Step) {
     :draw_again => for button in ["Setup", "Draw again"] { tab.click(button) }
     :sample => tab.type("Table", "Lucky socks")
     :type_rows => paste_table(tab, cove_log() + "Bay,fog,7,no\n")
-    :drop_file => drop_table(tab, cove_log() + "Bay,fog,7,no\nBay,fog,8,no\n")
+    :drop_file => drop_file(tab, "log.csv", cove_log() + "Bay,fog,7,no\nBay,fog,8,no\n")
   }
 }
 
@@ -62,8 +58,7 @@ fn click_if_enabled(tab: BrowserTab, button: Str) {
 
 // A tab with the log, whose next step couldn't be saved. There's room again now.
 fn tab_that_failed_at(step: Step) -> BrowserTab {
-  tab = quiet_tab()
-  paste_table(tab, cove_log())
+  tab = tab_with(cove_log())
   tab.set_storage_full(true)
   take_step(tab, step)
   tab.set_storage_full(false)
@@ -99,7 +94,7 @@ test "a yes doesn't cover the rows that another tab saved while the question was
   set_time_limit(120s)
   (first, second) = (quiet_tab(), quiet_tab())
   paste_table(first, cove_log())
-  drop_table(first, cove_log(count: 39))
+  drop_file(first, "log.csv", cove_log(count: 39))
   expect first.is_visible("You would lose 1 line that the new one doesn't have.")
   paste_table(second, cove_log(count: 50))
   wait(100ms)
@@ -116,7 +111,7 @@ test "a tab keeps its unsaved rows and says why, until Undo lets it follow the o
   paste_table(quiet_tab(), cove_log(count: 50))
 
   // The unsaved row is held back.
-  expect poured_layers(first)[3..] == ["0 of 15", "Tide: up to 20", "Held back: 0%, 0 of 6"]
+  expect crack_and_pour(first)[3..] == ["0 of 15", "Tide: up to 20", "Held back: 0%, 0 of 6"]
   expect first.texts(css(".unsaved")) == [
     "Another tab has changed your table, so the work in this one isn't being saved. "
       + "A reload will lose it, and show that tab's.",

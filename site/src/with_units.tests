@@ -1,15 +1,16 @@
 // Numbers that are written with a unit.
 import test_tabs
 import ./tests/helpers/logs { first_held_back, log_of, log_of_tides }
-import ./tests/helpers/steps { column_notes, layers, paste_table, poured_layers, quiet_tab }
+import ./tests/helpers/steps {
+  column_notes, crack_and_pour, layers, paste_table, quiet_tab, tab_with,
+}
 
 with test_tabs
 
 test "tides in meters crack at a limit, and Forecast takes them bare or in meters" {
   set_time_limit(120s)
-  tab = quiet_tab()
-  paste_table(tab, log_of_tides([]))
-  expect poured_layers(tab) == [
+  tab = tab_with(log_of_tides([]))
+  expect crack_and_pour(tab) == [
     "15 of 15", "Tide: up to 2.0 m", "Held back: 100%, 5 of 5",
     "0 of 15", "Tide: over 2.0 m", "Held back: 0%, 0 of 5",
   ]
@@ -35,7 +36,7 @@ test "a few tides in another unit are blank, and those that are held back change
   }
 
   paste_table(tab, log_of_tides(others))
-  expect poured_layers(tab) == [
+  expect crack_and_pour(tab) == [
     "15 of 15",
     "Tide: up to 2.0 m (or blank)",
     if is_sieve_in_cm { "Held back: 50%, 5 of 10" } else { "Held back: 100%, 5 of 5" },
@@ -49,16 +50,14 @@ test "a few tides in another unit are blank, and those that are held back change
 
 test "four tides of thirty in another unit make the column names" {
   set_time_limit(120s)
-  tab = quiet_tab()
-  paste_table(tab, log_of_tides([(0, "10 cm"), (1, "20 cm"), (3, "40 cm"), (4, "50 cm")]))
+  tab = tab_with(log_of_tides([(0, "10 cm"), (1, "20 cm"), (3, "40 cm"), (4, "50 cm")]))
   expect tab.is_visible("This slab won't crack as it's set up. Tap it to see why.")
   expect column_notes(tab) == ["30 names, one at a time"]
 }
 
 test "an hour and hours are one unit" {
   set_time_limit(120s)
-  tab = quiet_tab()
-  paste_table(tab, log_of("Stay", 40, i => (i % 5 + 1).with_noun("hour", "hours"), i => i % 5 >= 3))
+  tab = tab_with(log_of("Stay", 40, i => (i % 5 + 1).with_noun("hour", "hours"), i => i % 5 >= 3))
   tab.click("Crack all mixed")
   expect layers(tab) == ["10 of 10", "Stay: over 3 hours", "0 of 20", "Stay: up to 3 hours"]
 }

@@ -1,5 +1,6 @@
 import random
 import test_tabs { becomes_true, css, open_tab, wait }
+import ./tests/helpers/steps { count_once, drop_file, toggle, total_in }
 
 with test_tabs
 
@@ -24,8 +25,7 @@ test "the largest table can be cracked and poured" {
   set_time_limit(180s)
   tab = open_tab("/")
   tab.set_frame_rate(2)
-  tab.add_file("large.csv", "text/csv", largest_table().bytes)
-  tab.drop_files(css("main"), ["large.csv"])
+  drop_file(tab, "large.csv", largest_table())
   expect becomes_true(5s, () => tab.is_visible("won: yes"))
   for _ in 0..4 {
     tab.click("Crack all mixed")
@@ -46,11 +46,9 @@ test "the largest table can have its repeats counted once" {
   // The last 1,000 rows repeat the first.
   headings = List.filled_by(59, i => "c{i}").join(",")
   lines = List.filled_by(10_000, i => "{"a,".repeat(58)}{i % 9000},{i % 9000 < 3000}")
-  tab.add_file("large.csv", "text/csv", "{headings},won\n{lines.join("\n")}".bytes)
-  tab.drop_files(css("main"), ["large.csv"])
+  drop_file(tab, "large.csv", "{headings},won\n{lines.join("\n")}")
   expect becomes_true(5s, () => tab.is_visible("won: yes"))
-  tab.click("Setup")
-  tab.click("Count repeated rows once")
+  toggle(tab, count_once)
   expect tab.is_visible("1,000 rows repeat another.")
 
   tab.click("Crack all mixed")
@@ -58,9 +56,4 @@ test "the largest table can have its repeats counted once" {
   wait(7s)
   tab.click("Layers")
   expect tab.texts(css(".share small, .held")).sum(total_in) == 9000
-}
-
-// The last number in words such as "12 of 1,500".
-fn total_in(text: Text) -> Int {
-  (text.cut_last(' ').1 else "").replace(",", "").to_int() else 0
 }

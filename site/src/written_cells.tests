@@ -1,7 +1,9 @@
 // Amounts, times and dates, in the ways that people write them.
 import test_tabs
 import ./tests/helpers/logs { log_of, log_of_starts }
-import ./tests/helpers/steps { column_notes, layers, paste_table, poured_layers, quiet_tab }
+import ./tests/helpers/steps {
+  column_notes, crack_and_pour, layers, paste_table, quiet_tab, tab_with,
+}
 
 with test_tabs
 
@@ -10,7 +12,7 @@ test "a tide with a typeset minus is below zero" {
   tab = quiet_tab()
   tides = List.filled_by(40, i => (F64(i - 4) / 10.0).to_fixed(1).replace("-", "−"))
   paste_table(tab, log_of("Tide", 40, i => tides[i], i => i < 4))
-  expect poured_layers(tab) == [
+  expect crack_and_pour(tab) == [
     "3 of 3", "Tide: up to −0.1", "Held back: 100%, 1 of 1",
     "0 of 27", "Tide: over −0.1", "Held back: 0%, 0 of 9",
   ]
@@ -36,7 +38,7 @@ test "times crack at a limit, with seconds or with am and pm" {
   tab = quiet_tab()
   has_seconds = each(false, true)
   paste_table(tab, log_of("Start", 40, i => start_at(i, has_seconds), i => i >= 20))
-  expect poured_layers(tab) == halves("Start", if has_seconds { "12:30:00" } else { "12:30 pm" })
+  expect crack_and_pour(tab) == halves("Start", if has_seconds { "12:30:00" } else { "12:30 pm" })
 
   tab.click("Forecast")
   for (typed, count) in [
@@ -49,8 +51,7 @@ test "times crack at a limit, with seconds or with am and pm" {
 
 test "whole hours with am and pm are times" {
   set_time_limit(120s)
-  tab = quiet_tab()
-  paste_table(tab, log_of_starts())
+  tab = tab_with(log_of_starts())
   tab.click("Crack all mixed")
   expect layers(tab) == ["11 of 11", "Start: after 12 pm", "0 of 19", "Start: up to 12 pm"]
 }
@@ -72,7 +73,7 @@ test "dates with slashes crack at a limit, and Setup and Forecast go by their or
   )
 
   paste_table(tab, log_of("Date", 40, i => date_at(i, is_day_first), i => i >= 20))
-  expect poured_layers(tab) == halves("Date", limit)
+  expect crack_and_pour(tab) == halves("Date", limit)
   expect column_notes(tab) == [note, "2 months", "7 weekdays"]
   tab.click("Forecast")
   tab.type("Date", "1/7/2026")

@@ -1,12 +1,12 @@
 // Reads the words that the page paints on its canvas.
 import json
-import test_tabs { BrowserTab, becomes_true, css, open_tab, wait }
+import test_tabs { BrowserTab, css, open_tab, wait }
 import ../plan { Makings, Plan, opened }
 import ../rules/dig { Dig }
 import ../tests/helpers/by_hand { dealt, headings, leads, made_up_log, text_of, with_repeats }
 import ../tests/helpers/canvas { Display, crack, display, display_of }
 import ../tests/helpers/logs { log_of, place_at }
-import ../tests/helpers/steps { paste_table, quiet_tab }
+import ../tests/helpers/steps { count_once, pour, quiet_tab, tab_with, toggle }
 import ./geometry { Point }
 import ./onlooker { Onlooker, Words }
 
@@ -67,9 +67,9 @@ fn sieve_label() -> Text {
   Onlooker.seen.min_by(words => words.at.y.ordered_bits())?.text else panic("nothing is written")
 }
 
-fn pour(tab: BrowserTab) {
-  tab.click("Pour the held-back rows")
-  expect becomes_true(7s, () => tab.count(css(".verdict")) == 1)
+// The last rows' figures are painted just after the verdict shows.
+fn pour_and_settle(tab: BrowserTab) {
+  pour(tab)
   wait(500ms)
 }
 
@@ -81,7 +81,7 @@ test "each of the fossils' words is by its own stone, once the cracks have run" 
   shown = display(tab, ["", "L", "R"])
   expect read_canvas(shown).values().all(reading => reading.tray == "")
 
-  pour(tab)
+  pour_and_settle(tab)
   expect sieve_label() == "100 rows held back"
   expect read_canvas(shown).values() == [
     Reading { question: "Rock?" },
@@ -106,7 +106,7 @@ test "the words that are read are really in ink, and nothing is painted over the
   set_time_limit(120s)
   tab = quiet_tab()
   tab.click("Crack all mixed")
-  pour(tab)
+  pour_and_settle(tab)
   expect Onlooker.seen.size == 11
   for words in Onlooker.seen {
     colors =
@@ -150,18 +150,13 @@ test "following the painted words puts each row of a table where the painted fig
   seed = each(0..6)
   counts_once = seed >= 4
   log = with_repeats(made_up_log(seed, 90), if counts_once { 60 } else { 0 }, seed)
-  tab = quiet_tab()
-  paste_table(tab, text_of(log))
-  if counts_once {
-    tab.click("Setup")
-    tab.click("Count repeated rows once")
-  }
-
+  tab = tab_with(text_of(log))
+  if counts_once { toggle(tab, count_once) }
   for _ in 0..4 {
     if tab.is_enabled("Crack all mixed") { tab.click("Crack all mixed") }
   }
 
-  pour(tab)
+  pour_and_settle(tab)
 
   (makings, readings) = (saved_makings(tab), read_own_canvas(tab))
   (in_slab, in_sieve) = dealt(log, counts_once, index => makings.setup.holds_back(index))
@@ -183,10 +178,9 @@ test "following the painted words puts each row of a table where the painted fig
 
 // Cracks 41 places, of which the even ones have the finds. Each place's name ends in `suffix`.
 fn signposts_of_places(suffix: Str) -> (Text, Text) {
-  tab = quiet_tab()
-  paste_table(tab, log_of("Place", 410, i => place_at(i, 41) + suffix, i => i % 41 % 2 == 1))
+  tab = tab_with(log_of("Place", 410, i => place_at(i, 41) + suffix, i => i % 41 % 2 == 1))
   tab.click("Crack all mixed")
-  pour(tab)
+  pour_and_settle(tab)
   readings = read_own_canvas(tab)
   (readings["L"].signpost, readings["R"].signpost)
 }

@@ -1,6 +1,8 @@
 import test_tabs { becomes_true, css, role, wait }
 import ../rules/setup { Setup }
-import ../tests/helpers/steps { paste_field, paste_table, quiet_tab }
+import ../tests/helpers/steps {
+  drop_file, paste_field, paste_table, quiet_tab, replace_question, tab_with,
+}
 
 with test_tabs
 
@@ -10,8 +12,7 @@ const trains =
 
 test "a pasted table cracks, and is still there after a sample and a reload" {
   set_time_limit(120s)
-  tab = quiet_tab()
-  paste_table(tab, trains)
+  tab = tab_with(trains)
   tab.click("Crack all mixed")
   tab.type("Table", "Lucky socks")
   tab.reload()
@@ -22,8 +23,7 @@ test "a pasted table cracks, and is still there after a sample and a reload" {
 
 test "rows that are added keep the cracks, but new headings start over" {
   set_time_limit(120s)
-  tab = quiet_tab()
-  paste_table(tab, trains)
+  tab = tab_with(trains)
   tab.click("Crack all mixed")
   paste_table(tab, trains + "7:40\tyes\n".repeat(4))
   expect tab.texts(css(".share small")) == ["9 of 9", "0 of 9"]
@@ -44,8 +44,7 @@ test "the form says where to add rows, and why" {
 }
 
 test "a table that won't do is explained, and what was typed isn't lost" {
-  tab = quiet_tab()
-  paste_table(tab, "a,b\n1,yes\n")
+  tab = tab_with("a,b\n1,yes\n")
   expect tab.has_text(role(:alert), "this has 1.")
   tab.press("escape")
   expect tab.is_visible("Found a fossil: yes") and tab.is_disabled("Undo")
@@ -56,20 +55,13 @@ test "a table that won't do is explained, and what was typed isn't lost" {
 test "a dropped file is read, even in Latin-1, and one that isn't text is refused" {
   set_time_limit(120s)
   tab = quiet_tab()
-  tab.add_file("cafes.csv", "text/csv", concat([
-    "Town;Caf",
-    [0xe9],
-    "\n",
-    "a;yes\nb;no\n".repeat(5),
-  ]))
-  tab.add_file("book.xlsx", "application/zip", [80, 75, 3, 4, 0, 0])
-  tab.drop_files(css("main"), ["cafes.csv"])
+  drop_file(tab, "cafes.csv", concat(["Town;Caf", [0xe9], "\n", "a;yes\nb;no\n".repeat(5)]))
   expect becomes_true(2s, () => tab.is_visible("Café: yes"))
   expect tab.texts(css("option[value=own]")) == ["cafes.csv"]
   paste_table(tab, trains)
   tab.click("Replace")
   expect tab.texts(css("option[value=own]")) == ["My table"]
-  tab.drop_files(css("main"), ["book.xlsx"])
+  drop_file(tab, "book.xlsx", [80, 75, 3, 4, 0, 0], type_name: "application/zip")
   expect becomes_true(
     2s,
     () => tab.is_visible("That isn't plain text. Save it as CSV, and try again."),
@@ -104,32 +96,26 @@ test "euros and curly quotes are read from a file that Excel saved on Windows" {
   tab = quiet_tab()
   var bytes = concat(["Price,It", [0x92], "s sold\n"])
   for price in 1..=40 { bytes.append(concat([[0x80], "{price},{price <= 20}\n"])) }
-  tab.add_file("sales.csv", "text/csv", bytes)
-  tab.drop_files(css("main"), ["sales.csv"])
+  drop_file(tab, "sales.csv", bytes)
   expect becomes_true(2s, () => tab.is_visible("It’s sold: yes"))
   tab.click("Crack all mixed")
   expect tab.texts(css(".condition")) == ["Price: up to €20", "Price: over €20"]
 }
 
-const replace_question = "Replace your table?"
-
 test "a dropped file only replaces a typed table if the person agrees" {
   set_time_limit(120s)
-  tab = quiet_tab()
-  paste_table(tab, trains)
-  tab.add_file("bays.csv", "text/csv", ("Bay,Found\n" + "a,yes\nb,no\n".repeat(5)).bytes)
-  for (answer, legend) in [("Keep mine", "Caught: yes"), ("Replace", "Found: yes")] {
-    tab.drop_files(css("main"), ["bays.csv"])
+  tab = tab_with(trains)
+  for (answer, sought) in [("Keep mine", "Caught: yes"), ("Replace", "Found: yes")] {
+    drop_file(tab, "bays.csv", "Bay,Found\n" + "a,yes\nb,no\n".repeat(5))
     expect becomes_true(2s, () => tab.is_visible(replace_question))
     tab.click(answer)
-    expect tab.is_visible(legend)
+    expect tab.is_visible(sought)
   }
 }
 
 test "the browser asks before a reload loses typed rows, and only then" {
   set_time_limit(120s)
-  tab = quiet_tab()
-  paste_table(tab, trains)
+  tab = tab_with(trains)
   tab.reload()
   expect tab.browser_messages().is_empty()
   paste_table(tab, "a,b\n1,yes\n")
@@ -143,8 +129,7 @@ type Intruder = other_file | older_file | fuller_file | older_draft
 test "however a table arrives, it asks first just if a typed row would be lost" {
   set_time_limit(240s)
   (intruder, is_used) = (each(Intruder.all), each(true, false))
-  tab = quiet_tab()
-  paste_table(tab, trains)
+  tab = tab_with(trains)
   asker = if intruder == :older_draft { quiet_tab() } else { tab }
   if intruder == :older_draft {
     asker.click("Your own table")
@@ -166,8 +151,7 @@ test "however a table arrives, it asks first just if a typed row would be lost" 
       else => trains
     }
 
-    tab.add_file("new.csv", "text/csv", written.bytes)
-    tab.drop_files(css("main"), ["new.csv"])
+    drop_file(tab, "new.csv", written)
   }
 
   // Each tab has its own draft, which the other can't harm.

@@ -1,6 +1,6 @@
 import test_tabs { BrowserTab, becomes_true, css }
 import ../tests/helpers/fossils { Outing, is_soft, outings, percent_found }
-import ../tests/helpers/steps { quiet_tab }
+import ../tests/helpers/steps { quiet_tab, total_in }
 
 with test_tabs
 
@@ -32,8 +32,7 @@ test "the layers run from richest to poorest, and hold every row of the slab onc
   for _ in 0..3 { tab.click("Crack all mixed") }
   shares = tab.texts(css(".share b")).map(text => text.replace("%", "").to_int() else -1)
   expect shares.size == 6 and shares.reversed().is_sorted() and shares[5] >= 0
-  expect tab.texts(css(".share small")).sum(text => (text.cut_last(' ').1 else "").to_int() else 0)
-    == 300
+  expect tab.texts(css(".share small")).sum(total_in) == 300
 }
 
 fn asked(tab: BrowserTab) -> List<Text> { tab.texts(css(".question[aria-pressed=true] .answer")) }

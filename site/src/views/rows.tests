@@ -1,6 +1,6 @@
 import test_tabs { becomes_true, css }
 import ../tests/helpers/fossils { is_soft, outings }
-import ../tests/helpers/steps { quiet_tab }
+import ../tests/helpers/steps { paste_field, quiet_tab }
 
 with test_tabs
 
@@ -27,10 +27,7 @@ test "a fragment lists its own rows, and its held-back ones once they're poured"
 test "amounts are sorted by size, and shown as they were written" {
   tab = quiet_tab()
   tab.click("Your own table")
-  tab.type(
-    "Or paste from a spreadsheet",
-    "Price,Sold\n" + "$10.50,no\n".repeat(4) + "$9,yes\n".repeat(4),
-  )
+  tab.type(paste_field, "Price,Sold\n" + "$10.50,no\n".repeat(4) + "$9,yes\n".repeat(4))
   tab.click("Make the slab")
   tab.click("Piece")
   tab.click("Show the rows")

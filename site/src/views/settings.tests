@@ -1,7 +1,7 @@
 import test_tabs { BrowserTab, css }
 import ../tests/helpers/fossils { outings }
 import ../tests/helpers/logs { fortnight_at, is_winter, log_of }
-import ../tests/helpers/steps { column_notes, paste_table, quiet_tab }
+import ../tests/helpers/steps { column_notes, paste_table, quiet_tab, total_in }
 
 with test_tabs
 
@@ -12,9 +12,7 @@ fn adjusting(tab: BrowserTab, change: fn()) {
   tab.click("Layers")
 }
 
-fn sizes(tab: BrowserTab) -> List<Int> {
-  tab.texts(css(".share small")).map(text => (text.cut_last(' ').1 else "").to_int() else 0)
-}
+fn sizes(tab: BrowserTab) -> List<Int> { tab.texts(css(".share small")).map(total_in) }
 
 fn enter_smallest(tab: BrowserTab, text: Str) {
   adjusting(tab, () => {
