@@ -1,7 +1,7 @@
 // The months and the weekdays of a column of dates.
-import json
 import test_tabs { BrowserTab, css }
 import ./tests/helpers/logs { fortnight_at, is_winter, log_of }
+import ./tests/helpers/saved_work { earlier_work, tab_opened_on }
 import ./tests/helpers/steps {
   column_notes, crack_and_pour, is_ticked, layers, layers_after_pouring, paste_table, quiet_tab,
   read_as, tab_with, toggle,
@@ -149,18 +149,8 @@ test "Forecast doesn't describe a month that the table lacks as another month" {
 // This is what the page saved before there were months. `setup` is empty, or ends in a comma.
 fn open_earlier_work(setup: Str) -> BrowserTab {
   text = log_of("Date,Bed", 96, i => "{fortnight_at(i)},{i % 5 + 1}", is_winter)
-  tab = quiet_tab()
-  tab.store(
-    :local,
-    "slate",
-    `{"table":"own","own":{"name":"My table","text":`
-      + json.encode(text)
-      + `},"progress":{"own":{`
-      + setup
-      + `"goal":{"outcome":2,"success":"yes"},"strikes":[{"place":"","column":1}]}}}`,
-  )
-
-  tab.reload()
+  fields = setup + `"goal":{"outcome":2,"success":"yes"},"strikes":[{"place":"","column":1}]`
+  tab = tab_opened_on(earlier_work(text, fields))
   expect layers(tab) == ["8 of 17", "Bed: up to 1", "16 of 55", "Bed: over 1"]
   tab
 }

@@ -1,10 +1,10 @@
 // What the page says when rows that were drawn have copies in the slab.
-import json
 import random
-import test_tabs { BrowserTab, css, wait }
-import ./plan { OwnTable, Plan, Progress, own_id }
+import test_tabs { BrowserTab, css }
+import ./plan { Progress }
 import ./rules/setup { Setup }
 import ./tests/helpers/logs { cove_log, cove_row }
+import ./tests/helpers/saved_work { plan_with, plant }
 import ./tests/helpers/steps {
   count_once, crack_and_pour, layers_after_pouring, quiet_tab, tab_with, toggle,
 }
@@ -107,11 +107,7 @@ test "whatever the table, the draw and the tick, the verdict owns up to just the
       counts_repeats_once: seed % 2 == 0,
     }
 
-    own = OwnTable { name: "Log", text: "Place,Tide,Found\n" + lines.join("\n") }
-    var plan = Plan { table: own_id, own }
-    plan.progress[own_id] = Progress { setup }
-    tab.store(:local, "slate", json.encode(plan))
-    wait(100ms)
+    plant(tab, plan_with("Place,Tide,Found\n" + lines.join("\n"), Progress { setup }))
     _ = crack_and_pour(tab)
 
     var drawn = List<Text>(), slab = List<Text>()

@@ -1,10 +1,10 @@
-import json
-import test_tabs { BrowserTab, css, role, wait }
+import test_tabs { BrowserTab, css, role }
 import ./plan { Progress }
 import ./rules/dig { Dig }
 import ./rules/setup { Goal }
 import ./rules/sheet
 import ./rules/wording
+import ./tests/helpers/saved_work { plant, saved_plan }
 import ./tests/helpers/steps { layers, legend, paste_field, paste_table, quiet_tab }
 
 with test_tabs
@@ -33,16 +33,6 @@ fn plan_of(table: Str, own: OwnTable?, progress: Progress) -> Plan {
   plan
 }
 
-// The page hears this as another tab's write, so each of its steps has to notice what has changed.
-fn show(tab: BrowserTab, plan: Plan) {
-  tab.store(:local, "slate", json.encode(plan))
-  wait(100ms)
-}
-
-fn saved(tab: BrowserTab) -> Plan {
-  json.decode<Plan>(tab.stored(:local, "slate") else panic("the work is saved"))
-}
-
 fn expect_layers_of(makings: Makings, tab: BrowserTab) {
   dig = Dig(makings.sheet, makings.setup)
   slate = dig.slab.after(makings.strikes)
@@ -66,7 +56,7 @@ test "the page shows the slate of one's own table that the claims are about" {
       Progress { setup: Setup { ..chosen, outcome: 6 }, goal: lid, strikes: blows },
     ] {
       plan = plan_of(own_id, own, progress)
-      show(tab, plan)
+      plant(tab, plan)
       expect_layers_of(opened(plan) else panic("the table opens"), tab)
     }
   }
@@ -80,13 +70,13 @@ test "a sample has its own setup and strikes, even as a stand-in, and a tap chan
   broken = OwnTable { name: "Broken", text: "a" }
   for (table, own) in [("fossils", loaves), ("gone", loaves), ("own", broken)] {
     var plan = plan_of(table, own, Progress { setup: chosen, strikes: blows })
-    show(tab, plan)
+    plant(tab, plan)
     expect_layers_of(Makings { sheet: fossils, setup, strikes: fossil_work.strikes }, tab)
 
     tab.click("Mend all")
     tab.click("Crack all mixed")
     plan.progress["fossils"] = Progress { setup, strikes: [Strike { place: "" }] }
-    expect saved(tab) == plan
+    expect saved_plan(tab) == plan
   }
 }
 
@@ -94,12 +84,12 @@ test "cracking and mending one's own table changes nothing but its strikes" {
   set_time_limit(120s)
   tab = quiet_tab()
   progress = Progress { setup: each(none, some(chosen)), goal: lid, strikes: blows }
-  show(tab, plan_of(own_id, loaves, progress))
+  plant(tab, plan_of(own_id, loaves, progress))
   tab.click("Mend all")
   tab.click("Piece")
   tab.click("Crack by Flour")
   by_flour = Progress { ..progress, strikes: [Strike { place: "", column: 0 }] }
-  expect saved(tab) == plan_of(own_id, loaves, by_flour)
+  expect saved_plan(tab) == plan_of(own_id, loaves, by_flour)
 }
 
 // Whatever was chosen in one table may not be there in the next.
@@ -119,7 +109,7 @@ test "any part of the notebook can be in use when another tab brings a smaller t
   }
 
   small = OwnTable { name: "Small", text: "Bay,Won\n" + "a,yes\nb,no\n".repeat(4) }
-  show(tab, plan_of(own_id, small, Progress {}))
+  plant(tab, plan_of(own_id, small, Progress {}))
   expect legend(tab) == "Won: yes"
   expect tab.count(css("tbody tr")) == if part == "Show the rows" { 6 } else { 0 }
 }
@@ -132,7 +122,7 @@ test "the page says why a saved table can't be read, until it's mended" {
   set_time_limit(120s)
   tab = quiet_tab()
   text = "Wind;gusts,Found\n" + "1;6;10,no\n2;9;14,yes\n".repeat(20)
-  show(tab, Plan { table: own_id, own: OwnTable { name: "Winds", text } })
+  plant(tab, Plan { table: own_id, own: OwnTable { name: "Winds", text } })
   tab.reload()
   expect tab.is_visible("Found a fossil: yes")
   expect tab.texts(role(:alert)) == [notice("Row 1 has more cells than there are headings.")]
@@ -154,7 +144,7 @@ test "each way that a saved table can fail has its reason, which shows while tha
     (Text("a,b\n1,yes"), "A table needs 8 to 10,000 rows under its headings, and this has 1."),
     ("a,b\n" + "1,yes\n".repeat(8), "It has no yes-or-no column."),
   ] {
-    show(tab, plan_of("loaves", OwnTable { name: "Broken", text }, Progress {}))
+    plant(tab, plan_of("loaves", OwnTable { name: "Broken", text }, Progress {}))
     expect tab.count(role(:alert)) == 0
     tab.type("Table", "Broken")
     expect tab.texts(role(:alert)) == [notice(reason)]

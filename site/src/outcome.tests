@@ -1,7 +1,7 @@
 // Which outcome and success the page looks for in a table of one's own.
-import json
 import test_tabs { BrowserTab, css, role }
 import ./tests/helpers/logs { cove_layers }
+import ./tests/helpers/saved_work { earlier_work, tab_opened_on }
 import ./tests/helpers/steps {
   layers, layers_after_pouring, legend, paste_table, quiet_tab, tab_with,
 }
@@ -53,12 +53,8 @@ fn cracked(log: Str) -> BrowserTab {
 
 // Opens what the page saved for a cracked table before it kept the suggested outcome.
 fn saved_earlier(log: Str, setup: Str = "null") -> BrowserTab {
-  tab = quiet_tab()
-  own = `{"name":"My table","text":` + json.encode(Text(log)) + "}"
-  progress = `{"own":{"setup":` + setup + `,"strikes":[{"place":"","column":null}]}}`
-  tab.store(:local, "slate", `{"table":"own","own":` + own + `,"progress":` + progress + "}")
-  tab.reload()
-  tab
+  fields = `"setup":` + setup + `,"strikes":[{"place":"","column":null}]`
+  tab_opened_on(earlier_work(log, fields))
 }
 
 // The outcome and the success that Setup shows.

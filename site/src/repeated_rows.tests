@@ -1,7 +1,7 @@
 // Tables that have some rows more than once.
-import json
 import test_tabs { BrowserTab, css, role }
 import ./tests/helpers/logs { cove_layers }
+import ./tests/helpers/saved_work { earlier_work, tab_opened_on }
 import ./tests/helpers/steps {
   column_notes, count_once, crack_and_pour, is_ticked, layers, layers_after_pouring, paste_field,
   paste_table, quiet_tab, tab_with, toggle,
@@ -139,18 +139,8 @@ test "work that was saved before there was a tick opens with it off" {
     `"setup":{"outcome":2,"success":"yes","smallest":2,"ignored":[0],"ignored_months":[],"asked_weekdays":[],"spacing":4,"seed":1,"readings":[]},`,
   )
 
-  tab = quiet_tab()
-  tab.store(
-    :local,
-    "slate",
-    `{"table":"own","own":{"name":"My table","text":`
-      + json.encode(text_of(overlapping_log()))
-      + `},"progress":{"own":{`
-      + setup
-      + `"goal":{"outcome":2,"success":"yes"},"strikes":[{"place":"","part":"whole"}]}}}`,
-  )
-
-  tab.reload()
+  fields = setup + `"goal":{"outcome":2,"success":"yes"},"strikes":[{"place":"","part":"whole"}]`
+  tab = tab_opened_on(earlier_work(text_of(overlapping_log()), fields))
   expect layers(tab) == ["17 of 17", "Tide: over 20", "0 of 16", "Tide: up to 20"]
   expect not is_ticked(tab, count_once)
 }

@@ -1,10 +1,10 @@
 // A table with other headings takes the place of one's own, and of its cracks and its setup.
-import json
-import test_tabs { css, wait }
-import ./plan { OwnTable, Plan, Progress, own_id }
+import test_tabs { css }
+import ./plan { Plan, Progress, own_id }
 import ./rules/setup { Setup }
 import ./rules/slate { Strike }
 import ./tests/helpers/logs { cove_log }
+import ./tests/helpers/saved_work { plan_with, plant, saved_plan }
 import ./tests/helpers/steps {
   layers, legend, paste_field, paste_table, quiet_tab, replace_question, tab_with,
 }
@@ -45,17 +45,16 @@ test "a pasted table with other headings only replaces one's own if the person a
 
 type Response = asks | takes | refuses
 
-fn plan_with(text: Str) -> Plan {
+// Cracked work on a table with the cove log's headings, whose success is "no".
+fn worked_on(text: Str) -> Plan {
   setup = Setup { outcome: 3, success: "no", smallest: 3 }
-  var plan = Plan { table: own_id, own: OwnTable { name: "My table", text } }
-  plan.progress[own_id] = Progress { setup, goal: setup.goal(), strikes: [Strike { place: "" }] }
-  plan
+  plan_with(text, Progress { setup, goal: setup.goal(), strikes: [Strike { place: "" }] })
 }
 
 test "whatever is typed, the page asks just if the cracks and the setup would go" {
   set_time_limit(240s)
   log = cove_log()
-  before = Plan { ..plan_with(log), table: each(own_id, "loaves") }
+  before = Plan { ..worked_on(log), table: each(own_id, "loaves") }
   tab = quiet_tab()
   for (text, response) in [
     (log.replace("Place", "place"), Response.asks),
@@ -72,10 +71,9 @@ test "whatever is typed, the page asks just if the cracks and the setup would go
     (Text("Bay,Won\na,yes"), Response.refuses),
     (bays.replace("b,no", "a,yes"), Response.refuses),
   ] {
-    tab.store(:local, "slate", json.encode(before))
-    wait(100ms)
+    plant(tab, before)
     paste_table(tab, text)
-    after = json.decode<Plan>(tab.stored(:local, "slate") else panic("the work is saved"))
+    after = saved_plan(tab)
     expect after.progress == before.progress
     expect after.own?.text == if response == :takes { text } else { log }
     expect tab.is_visible(replace_question) == (response == :asks)
@@ -88,7 +86,7 @@ test "a saved table whose stray quotes are now refused keeps its work when its r
   set_time_limit(120s)
   tab = quiet_tab()
   strays = cove_log(others: [(3, `"Big cove,sun,3,no`), (24, `Cove 2",sun,24,yes`)])
-  tab.store(:local, "slate", json.encode(plan_with(strays)))
+  plant(tab, worked_on(strays))
   tab.reload()
   expect tab.has_text(css(".guide [role=alert]"), "Row 3 has quotes")
 
@@ -97,7 +95,5 @@ test "a saved table whose stray quotes are now refused keeps its work when its r
   tab.click("Close")
   paste_table(tab, cove_log())
   expect not tab.is_visible(replace_question)
-
-  // Its success is "no".
   expect layers(tab) == ["15 of 15", "Tide: up to 20", "0 of 15", "Tide: over 20"]
 }

@@ -1,9 +1,8 @@
 // One tab mustn't take away the rows that another has saved.
-import json
 import random
 import test_tabs { BrowserTab, becomes_true, css, wait }
-import ./plan { Plan }
 import ./tests/helpers/logs { cove_log }
+import ./tests/helpers/saved_work { saved_plan }
 import ./tests/helpers/steps {
   crack_and_pour, drop_file, layers, paste_field, paste_table, quiet_tab, tab_with,
 }
@@ -12,9 +11,7 @@ with test_tabs
 
 const cannot_save = "This browser can't save your work, so a reload will lose it."
 
-fn saved_text(tab: BrowserTab) -> Text? {
-  json.decode<Plan>(try tab.stored(:local, "slate")).own?.text
-}
+fn saved_text(tab: BrowserTab) -> Text? { saved_plan(tab).own?.text }
 
 test "undoing a table that's too large to save leaves the rows that another tab has added" {
   set_time_limit(180s)

@@ -1,11 +1,11 @@
 // Reads the words that the page paints on its canvas.
-import json
 import test_tabs { BrowserTab, css, open_tab, wait }
-import ../plan { Makings, Plan, opened }
+import ../plan { Makings, opened }
 import ../rules/dig { Dig }
 import ../tests/helpers/by_hand { dealt, headings, leads, made_up_log, text_of, with_repeats }
 import ../tests/helpers/canvas { Display, crack, display, display_of }
 import ../tests/helpers/logs { log_of, place_at }
+import ../tests/helpers/saved_work { saved_plan }
 import ../tests/helpers/steps { count_once, pour, quiet_tab, tab_with, toggle }
 import ./geometry { Point }
 import ./onlooker { Onlooker, Words }
@@ -136,8 +136,7 @@ fn figures(rows: [List<Text>]) -> (Text, Text) {
 }
 
 fn saved_makings(tab: BrowserTab) -> Makings {
-  saved = json.decode<Plan>(tab.stored(:local, "slate") else panic("the work is saved"))
-  opened(saved) else panic("the table opens")
+  opened(saved_plan(tab)) else panic("the table opens")
 }
 
 fn read_own_canvas(tab: BrowserTab) -> Map<Text, Reading> {

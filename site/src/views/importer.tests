@@ -1,5 +1,6 @@
 import test_tabs { becomes_true, css, role, wait }
 import ../rules/setup { Setup }
+import ../tests/helpers/saved_work { tab_opened_on }
 import ../tests/helpers/steps {
   drop_file, paste_field, paste_table, quiet_tab, replace_question, tab_with,
 }
@@ -69,9 +70,7 @@ test "a dropped file is read, even in Latin-1, and one that isn't text is refuse
 }
 
 test "a saved table that can't be read gives way to a sample" {
-  tab = quiet_tab()
-  tab.store(:local, "slate", `{"table":"own","own":{"name":"Broken","text":"a"}}`)
-  tab.reload()
+  tab = tab_opened_on(`{"table":"own","own":{"name":"Broken","text":"a"}}`)
   expect tab.is_visible("Found a fossil: yes")
 }
 
