@@ -1,6 +1,6 @@
 // The months and the weekdays of a column of dates.
 import test_tabs { BrowserTab, css }
-import ./tests/helpers/logs { fortnight_at, is_winter, log_of }
+import ./tests/helpers/logs { cycled, fortnight_at, is_winter, log_of }
 import ./tests/helpers/saved_work { earlier_work, tab_opened_on }
 import ./tests/helpers/steps {
   column_notes, crack_and_pour, is_ticked, layers, layers_after_pouring, paste_table, quiet_tab,
@@ -18,7 +18,7 @@ test "one crack exposes four winters, until the month is unticked" {
   set_time_limit(120s)
   tab = quiet_tab()
   is_day_first = each(true, false)
-  paste_table(tab, log_of("Date", 96, i => fortnight_at(i, is_day_first), is_winter))
+  paste_table(tab, log_of("Date", 96, n => fortnight_at(n, is_day_first), is_winter))
   expect crack_and_pour(tab) == winters
 
   toggle(tab, "Date (month)")
@@ -37,12 +37,12 @@ fn log_of_summer(third: Str = "2026-06-03", days: Size = 56) -> Text {
   log_of(
     "Date",
     days,
-    i => match i {
-      2 => third
-      0..=29 => "2026-06-{(i + 1).zero_pad(2)}"
-      else => "2026-07-{(i - 29).zero_pad(2)}"
+    n => match n {
+      3 => third
+      1..=30 => "2026-06-{n.zero_pad(2)}"
+      else => "2026-07-{(n - 30).zero_pad(2)}"
     },
-    i => i % 7 >= 5,
+    n => cycled(n, 7) > 5,
   )
 }
 
@@ -101,7 +101,7 @@ test "Forecast works out the month from the date, and has none for a date that i
     (false, "12/25/2030", "02/31/2030", "01/05/2023"),
   )
 
-  paste_table(tab, log_of("Date", 96, i => fortnight_at(i, is_day_first), is_winter))
+  paste_table(tab, log_of("Date", 96, n => fortnight_at(n, is_day_first), is_winter))
   tab.click("Crack all mixed")
   expect forecast_for(tab, christmas)
     == ["24 of 24 rows like it were successes.", "Date (month): Jan, Feb, Nov or Dec"]
@@ -148,7 +148,7 @@ test "Forecast doesn't describe a month that the table lacks as another month" {
 
 // This is what the page saved before there were months. `setup` is empty, or ends in a comma.
 fn open_earlier_work(setup: Str) -> BrowserTab {
-  text = log_of("Date,Bed", 96, i => "{fortnight_at(i)},{i % 5 + 1}", is_winter)
+  text = log_of("Date,Bed", 96, n => "{fortnight_at(n)},{cycled(n, 5)}", is_winter)
   fields = setup + `"goal":{"outcome":2,"success":"yes"},"strikes":[{"place":"","column":1}]`
   tab = tab_opened_on(earlier_work(text, fields))
   expect layers(tab) == ["8 of 17", "Bed: up to 1", "16 of 55", "Bed: over 1"]

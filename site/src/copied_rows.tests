@@ -3,17 +3,13 @@ import random
 import test_tabs { BrowserTab, css }
 import ./plan { Progress }
 import ./rules/setup { Setup }
-import ./tests/helpers/logs { cove_log, cove_row }
+import ./tests/helpers/logs { cove_log, cove_log_of }
 import ./tests/helpers/saved_work { plan_with, plant }
 import ./tests/helpers/steps {
   count_once, crack_and_pour, layers_after_pouring, quiet_tab, tab_with, toggle,
 }
 
 with test_tabs
-
-fn log_with(tides: [Int]) -> Text { cove_log(count: 0) + tides.map(cove_row).join("\n") }
-
-fn up_to(last: Size) -> List<Int> { List.filled_by(last, i => i + 1) }
 
 fn verdict(tab: BrowserTab) -> List<Text> { tab.texts(css(".verdict :is(h2, p):not(.caution)")) }
 
@@ -22,7 +18,7 @@ const remedy = "Hold back more rows in Setup, or delete the copies from your tab
 
 test "a log that's pasted twice is told of its copies, with the tick off and on" {
   set_time_limit(120s)
-  tab = tab_with(log_with(up_to(40) + up_to(40)))
+  tab = tab_with(cove_log(copies: List.filled_by(40, i => i + 1)))
   _ = crack_and_pour(tab)
   expect verdict(tab) == [
     "The pattern holds",
@@ -43,7 +39,7 @@ test "a log that's pasted twice is told of its copies, with the tick off and on"
 
 test "one copy is told of too" {
   set_time_limit(120s)
-  tab = tab_with(log_with(up_to(41) + [3]))
+  tab = tab_with(cove_log(count: 41, copies: [3]))
   one = "1 of the 11 rows drawn has a copy in the slab."
   _ = crack_and_pour(tab)
   expect tab.texts(css(".copies")) == ["{one} {too_kind}"]
@@ -54,8 +50,8 @@ test "one copy is told of too" {
 
 test "the verdict says nothing of copies if the slab has none of a row that was drawn" {
   set_time_limit(120s)
-  (tides, right, right_uncracked) = each((up_to(40), 10, 5), (up_to(40) + [3], 11, 6))
-  tab = tab_with(log_with(tides))
+  (log, right, right_uncracked) = each((cove_log(), 10, 5), (cove_log(copies: [3]), 11, 6))
+  tab = tab_with(log)
   _ = crack_and_pour(tab)
   expect verdict(tab) == [
     "The pattern holds",
@@ -79,7 +75,7 @@ test "the introduction makes sense for a sieve of no rows, one or more" {
     ),
   )
 
-  tab = tab_with(log_with(tides))
+  tab = tab_with(cove_log_of(tides))
   toggle(tab, count_once)
   tab.click("Layers")
   expect tab.texts(css(".steps li:last-child")) == ["Pour. {words}"]

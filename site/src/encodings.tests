@@ -1,12 +1,14 @@
 // Files that aren't all UTF-8.
 import test_tabs { becomes_true }
-import ./tests/helpers/logs { cove_layers, cove_log }
+import ./tests/helpers/logs { cove_log, poured_cove_layers }
 import ./tests/helpers/steps { crack_and_pour, drop_file, quiet_tab }
 
 with test_tabs
 
 const fees = cove_log().replace("Tide", "Fee").replace("sun,", "sun,£")
-const fee_layers = cove_layers.map(words => words.replace("Tide", "Fee").replace("20", "£20"))
+
+const fee_layers =
+  poured_cove_layers.map(words => words.replace("Tide", "Fee").replace("20", "£20"))
 
 fn layers_of(file: [u8]) -> List<Text> {
   tab = quiet_tab()

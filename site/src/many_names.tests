@@ -1,6 +1,6 @@
 // Logs with more than 12 places.
 import test_tabs
-import ./tests/helpers/logs { log_of, log_of_places, place_at }
+import ./tests/helpers/logs { cycled, log_of, log_of_places, place_at }
 import ./tests/helpers/steps {
   column_notes, crack_and_pour, layers, paste_table, quiet_tab, tab_with,
 }
@@ -9,7 +9,7 @@ with test_tabs
 
 // Such as "P02, P04 or P06".
 fn even_places(count: Size) -> Text {
-  names = List.filled_by(count, i => place_at(2 * i + 1, 99))
+  names = List.filled_by(count, i => place_at(2 * (i + 1), 99))
   "{names[..count - 1].join(", ")} or {names[count - 1]}"
 }
 
@@ -46,7 +46,12 @@ test "13 places with 65 answers are grouped, and a new place takes the side that
   third = each("P03", "P99")
   paste_table(
     tab,
-    log_of("Place", 87, i => if i == 2 { third } else { place_at(i, 13) }, i => i % 13 % 2 == 1),
+    log_of(
+      "Place",
+      87,
+      n => if n == 3 { third } else { place_at(n, 13) },
+      n => cycled(n, 13) % 2 == 0,
+    ),
   )
   expect crack_and_pour(tab) == [
     "31 of 31", "Place: {even_places(6)}", "Held back: 100%, 9 of 9",
@@ -65,7 +70,7 @@ test "13 places with 64 answers are asked about one at a time" {
 
 test "the best group that's large enough needn't be the richest places" {
   set_time_limit(120s)
-  tab = tab_with(log_of("Place", 130, i => place_at(i, 13), i => i % 13 == 3 or i == 7))
+  tab = tab_with(log_of("Place", 130, n => place_at(n, 13), n => cycled(n, 13) == 4 or n == 8))
   tab.click("Setup")
   tab.type("Smallest piece", "14")
   tab.press("enter")

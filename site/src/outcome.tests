@@ -1,6 +1,6 @@
 // Which outcome and success the page looks for in a table of one's own.
 import test_tabs { BrowserTab, css, role }
-import ./tests/helpers/logs { cove_layers }
+import ./tests/helpers/logs { log_of, poured_cove_layers, rain_log, yes_if }
 import ./tests/helpers/saved_work { earlier_work, tab_opened_on }
 import ./tests/helpers/steps {
   layers, layers_after_pouring, legend, paste_table, quiet_tab, tab_with,
@@ -9,24 +9,14 @@ import ./tests/helpers/steps {
 with test_tabs
 
 // Rows 3, 6, 10, 14, 18, 24, 28, 29, 35, 40 and 41 are held back.
-fn log_of(count: Int, found: fn(Int) -> Text) -> Text {
-  var text = "Tide,Rain,Found\n"
-  for tide in 1..=count { text.add("{tide},{yes_if(tide % 3 == 0)},{found(tide)}\n") }
-  text
-}
-
-fn yes_if(is_so: Bool) -> Text {
-  if is_so { "yes" } else { "no" }
-}
-
-fn plain_log() -> Text { log_of(40, tide => yes_if(tide > 20)) }
+fn plain_log() -> Text { rain_log(40, tide => yes_if(tide > 20)) }
 
 fn log_with_maybes_added() -> Text {
-  log_of(44, tide => if tide > 40 { "maybe" } else { yes_if(tide > 20) })
+  rain_log(44, tide => if tide > 40 { "maybe" } else { yes_if(tide > 20) })
 }
 
 fn log_with_maybe_held_back() -> Text {
-  log_of(40, tide => if tide == 3 { "maybe" } else { yes_if(tide > 20) })
+  rain_log(40, tide => if tide == 3 { "maybe" } else { yes_if(tide > 20) })
 }
 
 // Its one find is held back, and it has no other column that could be an outcome.
@@ -35,7 +25,7 @@ fn log_with_find_held_back() -> Text {
 }
 
 fn log_with_words_held_back() -> Text {
-  log_of(40, tide => match tide {
+  rain_log(40, tide => match tide {
     3 => "maybe"
     6 => "scraps"
     10 => "shell"
@@ -73,13 +63,13 @@ test "words in the held-back rows don't change which outcome is suggested" {
   set_time_limit(120s)
   tab = cracked(each(log_with_maybe_held_back(), log_with_words_held_back()))
   expect legend(tab) == "Found: yes"
-  expect layers_after_pouring(tab) == cove_layers
+  expect layers_after_pouring(tab) == poured_cove_layers
   expect offers(tab) == ["Rain", "Found", "yes", "no"]
 }
 
 test "nor do they change the success of an outcome that's chosen" {
   set_time_limit(120s)
-  tab = cracked(log_of(40, tide => if tide == 3 {
+  tab = cracked(rain_log(40, tide => if tide == 3 {
     "bone"
   } else if tide > 20 {
     "fern"
@@ -93,12 +83,7 @@ test "nor do they change the success of an outcome that's chosen" {
 }
 
 test "a new table is refused if only its held-back rows offer an outcome" {
-  tab = tab_with(
-    each(
-      log_with_find_held_back(),
-      "Tide,Found\n" + List.filled_by(40, i => "{i + 1},{yes_if(i + 1 == 3)}\n").join(""),
-    )
-  )
+  tab = tab_with(each(log_with_find_held_back(), log_of("Tide", 40, n => "{n}", n => n == 3)))
   expect tab.texts(role(:alert)) == ["The rows which aren't held back have no yes-or-no column."]
   tab.press("escape")
   expect legend(tab) == "Found a fossil: yes" and tab.is_disabled("Undo")
@@ -118,7 +103,7 @@ test "work that was saved earlier opens with the outcome that was chosen, or els
   setup = each(`{"outcome":2,"success":"yes","smallest":2}`, "null")
   tab = saved_earlier(log_with_words_held_back(), setup: setup)
   expect legend(tab) == "Found: yes"
-  expect layers_after_pouring(tab) == cove_layers
+  expect layers_after_pouring(tab) == poured_cove_layers
 }
 
 test "a chosen outcome is kept whatever the held-back rows say" {
@@ -130,7 +115,7 @@ test "a chosen outcome is kept whatever the held-back rows say" {
   tab.click("Crack all mixed")
   paste_table(tab, log_with_words_held_back())
   expect legend(tab) == "Found: yes"
-  expect layers_after_pouring(tab) == cove_layers
+  expect layers_after_pouring(tab) == poured_cove_layers
   expect choice(tab) == ("2", "yes")
 }
 
@@ -153,21 +138,21 @@ test "a suggested outcome outlasts added rows and a reload, even in work that wa
 test "a slab with no success left stays whole, and Setup still shows its outcome" {
   set_time_limit(120s)
   tab = cracked(plain_log())
-  paste_table(tab, log_of(40, _ => "no"))
+  paste_table(tab, rain_log(40, _ => "no"))
   expect legend(tab) == "Found: yes" and tab.is_disabled("Mend all")
   tab.click("Piece")
   expect tab.has_text(css("#piece hgroup"), " 0 of 30")
   expect choice(tab) == ("2", "yes")
   expect offers(tab) == ["Rain", "Found", "yes", "no"]
   tab.click("Undo")
-  expect layers_after_pouring(tab) == cove_layers
+  expect layers_after_pouring(tab) == poured_cove_layers
 }
 
 test "an outcome that gains many answers outlasts a new draw, and any can be the success" {
   set_time_limit(120s)
   tab = cracked(plain_log())
   tab.click("Setup")
-  paste_table(tab, log_of(40, tide => "find {tide % 8}"))
+  paste_table(tab, rain_log(40, tide => "find {tide % 8}"))
   tab.click("Draw again")
   expect legend(tab) == "Found: yes" and choice(tab) == ("2", "yes")
   expect offers(tab)[2..] == ["yes"].map(it => Text(it)) + List.filled_by(8, i => "find {i}")
@@ -180,10 +165,10 @@ test "the smallest piece follows the slab's size until something is changed in S
   tab = cracked(plain_log())
   tab.click("Setup")
   expect tab.value("Smallest piece") == "2"
-  paste_table(tab, log_of(128, tide => yes_if(tide > 20)))
+  paste_table(tab, rain_log(128, tide => yes_if(tide > 20)))
   expect tab.value("Smallest piece") == "4"
   tab.click("Draw again")
-  paste_table(tab, log_of(256, tide => yes_if(tide > 20)))
+  paste_table(tab, rain_log(256, tide => yes_if(tide > 20)))
   expect tab.value("Smallest piece") == "4"
 }
 
@@ -211,7 +196,7 @@ test "a new version of a table keeps its draw, its unticked columns and a crack 
 
 test "clearing a held-back row's cells doesn't change which other rows are held back" {
   set_time_limit(120s)
-  log = log_of(40, tide => yes_if(tide > 19))
+  log = rain_log(40, tide => yes_if(tide > 19))
   (third_row, blanks) = each(("3,yes,no", ""), (",,", " (or blank)"))
   tab = cracked(log.replace("\n3,yes,no\n", "\n{third_row}\n"))
   expect layers(tab) == ["16 of 16", "Tide: over 19{blanks}", "0 of 14", "Tide: up to 19"]
@@ -219,7 +204,7 @@ test "clearing a held-back row's cells doesn't change which other rows are held 
 
 test "rows that are added to the sieve don't move a crack" {
   set_time_limit(120s)
-  log = log_of(127, tide => yes_if(tide > 4))
+  log = rain_log(127, tide => yes_if(tide > 4))
   tab = cracked(log)
   figures = layers(tab)
 

@@ -77,7 +77,7 @@ test "a verdict warns against a second look, whether it's good, bad or missing" 
   headline = each("The pattern holds", "This could be chance", "Too few rows to tell")
   match headline {
     "This could be chance" => tab.type("Table", "Lucky socks")
-    "Too few rows to tell" => paste_table(tab, log_of("Hours", 12, i => "{i}", i => i > 5))
+    "Too few rows to tell" => paste_table(tab, log_of("Hours", 12, n => "{n}", n => n > 6))
     else => {}
   }
 

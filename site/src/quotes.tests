@@ -1,6 +1,6 @@
 // Tables with ditto marks, stray quotes and cells of several lines.
 import test_tabs { BrowserTab, css, role }
-import ./tests/helpers/logs { cove_layers, cove_log }
+import ./tests/helpers/logs { cove_log, log_of, poured_cove_layers }
 import ./tests/helpers/steps { crack_and_pour, tab_with }
 
 with test_tabs
@@ -24,22 +24,18 @@ test "ditto marks leave every row where it was, and the page tells of them" {
   )
 
   tab = tab_with(text)
-  expect crack_and_pour(tab) == cove_layers
+  expect crack_and_pour(tab) == poured_cove_layers
   expect told(tab) == [note]
 }
 
 fn log_with_note(note: Str) -> Text {
-  lines = List.filled_by(
-    40,
-    i => "{i + 1},{if i == 2 { note } else { "" }},{if i < 20 { "no" } else { "yes" }}",
-  )
-  "Tide,Notes,Found\n" + lines.join("\n")
+  log_of("Tide,Notes", 40, n => "{n},{if n == 3 { note } else { "" }}", n => n > 20)
 }
 
 test "the page tells of a cell of several lines for as long as it shows that table" {
   set_time_limit(120s)
   tab = tab_with(log_with_note("\"wet, cold\nthen sun\""))
-  expect crack_and_pour(tab) == cove_layers
+  expect crack_and_pour(tab) == poured_cove_layers
   expect told(tab) == ["1 cell of several lines was read, in row 3."]
   tab.reload()
   expect told(tab) == ["1 cell of several lines was read, in row 3."]
@@ -66,5 +62,5 @@ test "quotes that may have joined whole rows get the table refused, by the row's
 test "a table with neither gets no word about quotes" {
   set_time_limit(120s)
   tab = tab_with(each(cove_log(), cove_log(others: [(3, `"Cove, north",hail 2",3,no`)])))
-  expect crack_and_pour(tab) == cove_layers and told(tab).is_empty()
+  expect crack_and_pour(tab) == poured_cove_layers and told(tab).is_empty()
 }

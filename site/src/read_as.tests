@@ -1,6 +1,6 @@
 // Columns that the person has said how to read.
 import test_tabs { css }
-import ./tests/helpers/logs { log_of, log_of_starts, log_of_tides }
+import ./tests/helpers/logs { cycled, log_of, log_of_starts, log_of_tides }
 import ./tests/helpers/steps {
   column_notes, crack_and_pour, layers, paste_table, quiet_tab, read_as, tab_with,
 }
@@ -9,7 +9,7 @@ with test_tabs
 
 test "tides with too many in another unit can be read as numbers" {
   set_time_limit(120s)
-  tab = tab_with(log_of_tides([(0, "10 cm"), (1, "20 cm"), (3, "40 cm"), (4, "50 cm")]))
+  tab = tab_with(log_of_tides([(1, "10 cm"), (2, "20 cm"), (4, "40 cm"), (5, "50 cm")]))
   read_as(tab, "Tide", "Numbers")
   expect crack_and_pour(tab) == [
     "15 of 15", "Tide: up to 2.0 m (or blank)", "Held back: 100%, 5 of 5",
@@ -35,7 +35,7 @@ test "a column with no numbers is never asked about, and Undo takes that reading
 }
 
 fn log_of_beds(count: Size) -> Text {
-  log_of("Bed", count, i => "{i % 8 + 1}", i => i % 8 + 1 is 2 | 5 | 7)
+  log_of("Bed", count, n => "{cycled(n, 8)}", n => cycled(n, 8) is 2 | 5 | 7)
 }
 
 test "numbered beds can be read as names, which outlasts added rows, a reload and a new draw" {

@@ -1,6 +1,6 @@
 // Tables that have some rows more than once.
 import test_tabs { BrowserTab, css, role }
-import ./tests/helpers/logs { cove_layers }
+import ./tests/helpers/logs { cove_layers, cove_log, cove_log_of, poured_cove_layers }
 import ./tests/helpers/saved_work { earlier_work, tab_opened_on }
 import ./tests/helpers/steps {
   column_notes, count_once, crack_and_pour, is_ticked, layers, layers_after_pouring, paste_field,
@@ -8,17 +8,6 @@ import ./tests/helpers/steps {
 }
 
 with test_tabs
-
-// The tide is the row's number, and the finds are at those over 20.
-fn outing(tide: Int) -> Text { "Cove,{tide},{if tide > 20 { "yes" } else { "no" }}" }
-
-fn the_log() -> List<Text> { List.filled_by(40, i => outing(i + 1)) }
-
-fn with_copies(lines: [Text], numbers: [Int]) -> List<Text> {
-  lines.list() + numbers.map(number => lines[number - 1])
-}
-
-fn text_of(lines: [Text]) -> Text { "Place,Tide,Found\n" + lines.join("\n") }
 
 fn count_in_setup(tab: BrowserTab) -> List<Text> {
   tab.click("Setup")
@@ -34,16 +23,16 @@ test "Setup's count of the extra copies follows the table" {
     ([7, 7].list(), "2 rows repeat another."),
     (List.filled(1000, 7), "1,000 rows repeat another."),
   ] {
-    paste_table(tab, text_of(with_copies(the_log(), copies)))
+    paste_table(tab, cove_log(copies: copies))
     expect count_in_setup(tab) == [words]
   }
 }
 
-fn overlapping_log() -> List<Text> { with_copies(the_log(), [3, 2, 21, 22]) }
+fn overlapping_log() -> Text { cove_log(copies: [3, 2, 21, 22]) }
 
 test "with the tick on, copies count once in Layers, the verdict and Forecast, but stay in the text" {
   set_time_limit(120s)
-  tab = tab_with(text_of(overlapping_log()))
+  tab = tab_with(overlapping_log())
   expect count_in_setup(tab) == ["4 rows repeat another."] and not is_ticked(tab, count_once)
   expect crack_and_pour(tab) == [
     "17 of 17", "Tide: over 20", "Held back: 100%, 5 of 5",
@@ -51,21 +40,19 @@ test "with the tick on, copies count once in Layers, the verdict and Forecast, b
   ]
 
   toggle(tab, count_once)
-  expect layers_after_pouring(tab) == cove_layers
+  expect layers_after_pouring(tab) == poured_cove_layers
   expect tab.is_visible("5 of 5 held back") and tab.is_visible("0 of 5 held back")
   expect count_in_setup(tab) == ["4 rows repeat another."]
   tab.click("Forecast")
   tab.type("Tide", "30")
   expect tab.is_visible("15 of 15 rows like it were successes.")
   tab.click("Your own table")
-  expect tab.value(paste_field) == text_of(overlapping_log())
+  expect tab.value(paste_field) == overlapping_log()
 }
 
 test "copies that moved a crack no longer do, and Undo takes the tick back" {
   set_time_limit(120s)
-  var lines = the_log()
-  lines[16] = "Cove,17,yes"
-  tab = tab_with(text_of(with_copies(lines, [3, 17, 17, 17])))
+  tab = tab_with(cove_log(others: [(17, "Cove,sun,17,yes")], copies: [3, 17, 17, 17]))
   expect count_in_setup(tab) == ["4 rows repeat another."]
   tab.click("Crack all mixed")
   at_16: List<Text> = ["19 of 21", "Tide: over 16", "0 of 12", "Tide: up to 16"]
@@ -78,8 +65,8 @@ test "copies that moved a crack no longer do, and Undo takes the tick back" {
 
 test "only a row that's written the same is a repeat, whichever columns are ticked" {
   set_time_limit(120s)
-  others: List<Text> = ["Cove,41,yes", "COVE,1,No", "Cove,2.0,no", "Cove,4,yes", "Bay,5,no"]
-  tab = tab_with(text_of(the_log() + others))
+  others = ["COVE,sun,1,No", "Cove,sun,2.0,no", "Cove,sun,4,yes", "Bay,sun,5,no"]
+  tab = tab_with(cove_log(count: 41) + others.join("\n"))
   tab.click("Crack all mixed")
   expect count_in_setup(tab) == ["1 row repeats another."]
   expect layers(tab)[2..] == ["1 of 19", "Tide: up to 20"]
@@ -92,14 +79,13 @@ test "only a row that's written the same is a repeat, whichever columns are tick
 
 test "a word that's repeated counts once in how its column is read" {
   set_time_limit(120s)
-  var lines = the_log() + [outing(41)]
-  lines[0] = "Cove,forgot,no"
-  tab = tab_with(text_of(with_copies(lines, [1, 1, 1, 1])))
+  tab = tab_with(cove_log(others: [(1, "Cove,sun,forgot,no")], count: 41, copies: [1, 1, 1, 1]))
   tab.click("Crack all mixed")
-  expect column_notes(tab) == ["1 name", "30 names, one at a time"]
+  expect column_notes(tab) == ["1 name", "1 name", "30 names, one at a time"]
   expect layers(tab) == ["15 of 29", "Tide: not forgot", "0 of 5", "Tide: forgot"]
   toggle(tab, count_once)
-  expect column_notes(tab) == ["1 name", "2 to 39", "1 answer was taken as blank: “forgot”."]
+  expect column_notes(tab)
+    == ["1 name", "1 name", "2 to 39", "1 answer was taken as blank: “forgot”."]
   expect layers_after_pouring(tab) == [
     "15 of 15", "Tide: over 20", "Held back: 100%, 6 of 6",
     "0 of 15", "Tide: up to 20 (or blank)", "Held back: 0%, 0 of 5",
@@ -108,13 +94,13 @@ test "a word that's repeated counts once in how its column is read" {
 
 test "the tick outlasts added rows, a reload and a new draw" {
   set_time_limit(120s)
-  tab = tab_with(text_of(overlapping_log()))
+  tab = tab_with(overlapping_log())
   tab.click("Crack all mixed")
   toggle(tab, count_once)
-  paste_table(tab, text_of(with_copies(overlapping_log(), [21, 21])))
+  paste_table(tab, cove_log(copies: [3, 2, 21, 22, 21, 21]))
   tab.reload()
   expect is_ticked(tab, count_once) and count_in_setup(tab) == ["6 rows repeat another."]
-  expect layers(tab) == ["15 of 15", "Tide: over 20", "0 of 15", "Tide: up to 20"]
+  expect layers(tab) == cove_layers
   toggle(tab, count_once)
   expect layers(tab) == ["19 of 19", "Tide: over 20", "0 of 16", "Tide: up to 20"]
   toggle(tab, count_once)
@@ -124,23 +110,23 @@ test "the tick outlasts added rows, a reload and a new draw" {
 
 test "with no repeats, the tick changes no figure" {
   set_time_limit(120s)
-  tab = tab_with(text_of(the_log()))
+  tab = tab_with(cove_log())
   expect count_in_setup(tab) == ["No row repeats another."]
-  expect crack_and_pour(tab) == cove_layers
+  expect crack_and_pour(tab) == poured_cove_layers
   toggle(tab, count_once)
   tab.reload()
-  expect is_ticked(tab, count_once) and layers_after_pouring(tab) == cove_layers
+  expect is_ticked(tab, count_once) and layers_after_pouring(tab) == poured_cove_layers
 }
 
 test "work that was saved before there was a tick opens with it off" {
   set_time_limit(120s)
   setup = each(
     "",
-    `"setup":{"outcome":2,"success":"yes","smallest":2,"ignored":[0],"ignored_months":[],"asked_weekdays":[],"spacing":4,"seed":1,"readings":[]},`,
+    `"setup":{"outcome":3,"success":"yes","smallest":2,"ignored":[0],"ignored_months":[],"asked_weekdays":[],"spacing":4,"seed":1,"readings":[]},`,
   )
 
-  fields = setup + `"goal":{"outcome":2,"success":"yes"},"strikes":[{"place":"","part":"whole"}]`
-  tab = tab_opened_on(earlier_work(text_of(overlapping_log()), fields))
+  fields = setup + `"goal":{"outcome":3,"success":"yes"},"strikes":[{"place":"","part":"whole"}]`
+  tab = tab_opened_on(earlier_work(overlapping_log(), fields))
   expect layers(tab) == ["17 of 17", "Tide: over 20", "0 of 16", "Tide: up to 20"]
   expect not is_ticked(tab, count_once)
 }
@@ -156,7 +142,7 @@ test "each sample and each new table starts unticked, and another outcome keeps 
 
   tab.type("Outcome", "Dog came")
   expect is_ticked(tab, count_once)
-  paste_table(tab, text_of(the_log()))
+  paste_table(tab, cove_log())
   expect not is_ticked(tab, count_once)
 }
 
@@ -170,7 +156,7 @@ test "a row has one line, under its own number, and is only held back if all its
   set_time_limit(120s)
 
   // Rows 3, 6 and 10 are drawn. Row 4 repeats row 3, and row 10 repeats row 6.
-  tab = tab_with(text_of([1, 1, 2, 2, 3, 21, 22, 23, 3, 21, 24, 24].map(outing)))
+  tab = tab_with(cove_log_of([1, 1, 2, 2, 3, 21, 22, 23, 3, 21, 24, 24]))
   toggle(tab, count_once)
   _ = crack_and_pour(tab)
   expect numbers_shown(tab) == ["1", "4", "5", "6 held back", "7", "8", "11"]
@@ -178,7 +164,7 @@ test "a row has one line, under its own number, and is only held back if all its
 
 test "the limits go by the rows as written, even if that leaves two in the slab and none to pour" {
   set_time_limit(120s)
-  tab = tab_with(text_of([1, 1, 1, 1, 21, 21, 21, 21].map(outing)))
+  tab = tab_with(cove_log_of([1, 1, 1, 1, 21, 21, 21, 21]))
   toggle(tab, count_once)
   tab.type("Smallest piece", "1")
   tab.press("enter")
@@ -188,14 +174,14 @@ test "the limits go by the rows as written, even if that leaves two in the slab 
   ]
   expect tab.is_visible("Too few rows to tell")
 
-  paste_table(tab, text_of(List.filled(10_001, outing(1))))
+  paste_table(tab, cove_log_of(List.filled(10_001, 1)))
   expect tab.texts(role(:alert))
     == ["A table needs 8 to 10,000 rows under its headings, and this has 10,001."]
 }
 
 test "the tick and its count fit a phone" {
   set_time_limit(120s)
-  tab = tab_with(text_of(with_copies(the_log(), List.filled(1000, 7))))
+  tab = tab_with(cove_log(copies: List.filled(1000, 7)))
   tab.resize(320, 700)
   toggle(tab, count_once)
   box = tab.bounding_box(css(".repeats"))

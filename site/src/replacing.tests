@@ -3,7 +3,7 @@ import test_tabs { css }
 import ./plan { Plan, Progress, own_id }
 import ./rules/setup { Setup }
 import ./rules/slate { Strike }
-import ./tests/helpers/logs { cove_log }
+import ./tests/helpers/logs { cove_layers, cove_log }
 import ./tests/helpers/saved_work { plan_with, plant, saved_plan }
 import ./tests/helpers/steps {
   layers, legend, paste_field, paste_table, quiet_tab, replace_question, tab_with,
@@ -12,7 +12,6 @@ import ./tests/helpers/steps {
 with test_tabs
 
 const bays = "Bay,Won\n" + "a,yes\nb,no\n".repeat(6)
-const cracked_log: List<Text> = ["15 of 15", "Tide: over 20", "0 of 15", "Tide: up to 20"]
 
 test "a pasted table with other headings only replaces one's own if the person agrees" {
   set_time_limit(120s)
@@ -32,15 +31,15 @@ test "a pasted table with other headings only replaces one's own if the person a
   tab.click("Discard this, and show the saved table")
   expect tab.value(paste_field) == cove_log()
   tab.click("Close")
-  expect layers(tab) == cracked_log
+  expect layers(tab) == cove_layers
   tab.reload()
-  expect layers(tab) == cracked_log
+  expect layers(tab) == cove_layers
 
   paste_table(tab, bays)
   tab.click("Replace")
   expect legend(tab) == "Won: yes"
   tab.click("Undo")
-  expect layers(tab) == cracked_log
+  expect layers(tab) == cove_layers
 }
 
 type Response = asks | takes | refuses

@@ -1,6 +1,6 @@
 // Numbers that are written with a unit.
 import test_tabs
-import ./tests/helpers/logs { first_held_back, log_of, log_of_tides }
+import ./tests/helpers/logs { cycled, first_held_back, log_of, log_of_tides }
 import ./tests/helpers/steps {
   column_notes, crack_and_pour, layers, paste_table, quiet_tab, tab_with,
 }
@@ -29,10 +29,10 @@ test "tides in meters crack at a limit, and Forecast takes them bare or in meter
 test "a few tides in another unit are blank, and those that are held back change nothing" {
   set_time_limit(120s)
   tab = quiet_tab()
-  var others: List<(Int, Str)> = [(0, "10 cm"), (1, "20 cm"), (3, "40 cm"), (4, "0.5")]
+  var others: List<(Int, Str)> = [(1, "10 cm"), (2, "20 cm"), (4, "40 cm"), (5, "0.5")]
   is_sieve_in_cm = each(false, true)
   if is_sieve_in_cm {
-    for index in first_held_back { others.push((index, "300 cm")) }
+    for number in first_held_back { others.push((number, "300 cm")) }
   }
 
   paste_table(tab, log_of_tides(others))
@@ -50,14 +50,16 @@ test "a few tides in another unit are blank, and those that are held back change
 
 test "four tides of thirty in another unit make the column names" {
   set_time_limit(120s)
-  tab = tab_with(log_of_tides([(0, "10 cm"), (1, "20 cm"), (3, "40 cm"), (4, "50 cm")]))
+  tab = tab_with(log_of_tides([(1, "10 cm"), (2, "20 cm"), (4, "40 cm"), (5, "50 cm")]))
   expect tab.is_visible("This slab won't crack as it's set up. Tap it to see why.")
   expect column_notes(tab) == ["30 names, one at a time"]
 }
 
 test "an hour and hours are one unit" {
   set_time_limit(120s)
-  tab = tab_with(log_of("Stay", 40, i => (i % 5 + 1).with_noun("hour", "hours"), i => i % 5 >= 3))
+  tab = tab_with(
+    log_of("Stay", 40, n => cycled(n, 5).with_noun("hour", "hours"), n => cycled(n, 5) > 3)
+  )
   tab.click("Crack all mixed")
   expect layers(tab) == ["10 of 10", "Stay: over 3 hours", "0 of 20", "Stay: up to 3 hours"]
 }

@@ -9,9 +9,9 @@ with test_tabs
 
 test "a tide with a typeset minus is below zero" {
   set_time_limit(120s)
-  tab = quiet_tab()
-  tides = List.filled_by(40, i => (F64(i - 4) / 10.0).to_fixed(1).replace("-", "−"))
-  paste_table(tab, log_of("Tide", 40, i => tides[i], i => i < 4))
+  tab = tab_with(
+    log_of("Tide", 40, n => (F64(n - 5) / 10.0).to_fixed(1).replace("-", "−"), n => n < 5)
+  )
   expect crack_and_pour(tab) == [
     "3 of 3", "Tide: up to −0.1", "Held back: 100%, 1 of 1",
     "0 of 27", "Tide: over −0.1", "Held back: 0%, 0 of 9",
@@ -27,8 +27,8 @@ fn halves(heading: Str, limit: Str) -> List<Text> {
 }
 
 // Quarter hours from 7:45.
-fn start_at(index: Int, has_seconds: Bool) -> Text {
-  (hour, minutes) = ((index + 31) / 4, ((index + 31) % 4 * 15).zero_pad(2))
+fn start_at(number: Int, has_seconds: Bool) -> Text {
+  (hour, minutes) = ((number + 30) / 4, ((number + 30) % 4 * 15).zero_pad(2))
   if has_seconds { return "{hour}:{minutes}:00" }
   "{(hour - 1) % 12 + 1}:{minutes} {if hour < 12 { "am" } else { "pm" }}"
 }
@@ -37,7 +37,7 @@ test "times crack at a limit, with seconds or with am and pm" {
   set_time_limit(120s)
   tab = quiet_tab()
   has_seconds = each(false, true)
-  paste_table(tab, log_of("Start", 40, i => start_at(i, has_seconds), i => i >= 20))
+  paste_table(tab, log_of("Start", 40, n => start_at(n, has_seconds), n => n > 20))
   expect crack_and_pour(tab) == halves("Start", if has_seconds { "12:30:00" } else { "12:30 pm" })
 
   tab.click("Forecast")
@@ -57,8 +57,8 @@ test "whole hours with am and pm are times" {
 }
 
 // Day by day from the 12th of May.
-fn date_at(index: Int, is_day_first: Bool) -> Text {
-  (day, month) = if index < 20 { (index + 12, 5) } else { (index - 19, 6) }
+fn date_at(number: Int, is_day_first: Bool) -> Text {
+  (day, month) = if number <= 20 { (number + 11, 5) } else { (number - 20, 6) }
   if is_day_first { "{day.zero_pad(2)}/0{month}/2026" } else { "{month}/{day}/2026" }
 }
 
@@ -72,7 +72,7 @@ test "dates with slashes crack at a limit, and Setup and Forecast go by their or
     (false, "5/31/2026", "5/12/2026 to 6/19/2026, month first", "0 of 15"),
   )
 
-  paste_table(tab, log_of("Date", 40, i => date_at(i, is_day_first), i => i >= 20))
+  paste_table(tab, log_of("Date", 40, n => date_at(n, is_day_first), n => n > 20))
   expect crack_and_pour(tab) == halves("Date", limit)
   expect column_notes(tab) == [note, "2 months", "7 weekdays"]
   tab.click("Forecast")

@@ -4,7 +4,7 @@ import ../plan { Makings, opened }
 import ../rules/dig { Dig }
 import ../tests/helpers/by_hand { dealt, headings, leads, made_up_log, text_of, with_repeats }
 import ../tests/helpers/canvas { Display, crack, display, display_of }
-import ../tests/helpers/logs { log_of, place_at }
+import ../tests/helpers/logs { log_of_places, place_at }
 import ../tests/helpers/saved_work { saved_plan }
 import ../tests/helpers/steps { count_once, pour, quiet_tab, tab_with, toggle }
 import ./geometry { Point }
@@ -177,7 +177,7 @@ test "following the painted words puts each row of a table where the painted fig
 
 // Cracks 41 places, of which the even ones have the finds. Each place's name ends in `suffix`.
 fn signposts_of_places(suffix: Str) -> (Text, Text) {
-  tab = tab_with(log_of("Place", 410, i => place_at(i, 41) + suffix, i => i % 41 % 2 == 1))
+  tab = tab_with(log_of_places(41, 410, suffix: suffix))
   tab.click("Crack all mixed")
   pour_and_settle(tab)
   readings = read_own_canvas(tab)
@@ -188,7 +188,7 @@ test "a signpost counts the places that don't fit, and keeps its not and its or 
   set_time_limit(120s)
   suffix = each("", " Cove")
   (left, right) = signposts_of_places(suffix)
-  evens = List.filled_by(20, i => place_at(2 * i + 1, 41) + suffix)
+  evens = List.filled_by(20, i => place_at(2 * (i + 1), 41) + suffix)
 
   // How many fit depends on the font.
   lists = List.filled_by(19, i => "{evens[..i + 1].join(", ")} or {19 - i} more")

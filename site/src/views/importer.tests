@@ -1,15 +1,12 @@
 import test_tabs { becomes_true, css, role, wait }
 import ../rules/setup { Setup }
+import ../tests/helpers/logs { trains }
 import ../tests/helpers/saved_work { tab_opened_on }
 import ../tests/helpers/steps {
   drop_file, paste_field, paste_table, quiet_tab, replace_question, tab_with,
 }
 
 with test_tabs
-
-// One row of each four is held back, which leaves 6 that caught the train and 9 that didn't.
-const trains =
-  "Left\tCaught\n" + "7:50\tyes\n".repeat(8) + "8:05\tno\n".repeat(8) + "\tno\n".repeat(4)
 
 test "a pasted table cracks, and is still there after a sample and a reload" {
   set_time_limit(120s)

@@ -76,7 +76,7 @@ test "Setup fits a phone, with a long heading, a date's parts and a long answer 
   (heading, stray) = ("When".repeat(20), "x".repeat(200))
   paste_table(
     tab,
-    log_of(heading, 48, i => if i == 0 { stray } else { fortnight_at(i) }, is_winter),
+    log_of(heading, 48, n => if n == 1 { stray } else { fortnight_at(n) }, is_winter),
   )
   tab.resize(320, 700)
   expect column_notes(tab) == [
