@@ -4,7 +4,7 @@ import ./rules/dig { Dig }
 import ./rules/setup { Goal }
 import ./rules/sheet
 import ./rules/wording
-import ./tests/helpers/saved_work { plant, saved_plan }
+import ./tests/helpers/saved_work { plant, saved_plan, tab_opened_on }
 import ./tests/helpers/steps { layers, legend, paste_field, paste_table, quiet_tab }
 
 with test_tabs
@@ -112,6 +112,11 @@ test "any part of the notebook can be in use when another tab brings a smaller t
   plant(tab, plan_of(own_id, small, Progress {}))
   expect legend(tab) == "Won: yes"
   expect tab.count(css("tbody tr")) == if part == "Show the rows" { 6 } else { 0 }
+}
+
+test "a saved table that can't be read gives way to a sample" {
+  tab = tab_opened_on(`{"table":"own","own":{"name":"Broken","text":"a"}}`)
+  expect tab.is_visible("Found a fossil: yes")
 }
 
 fn notice(reason: Str) -> Text {

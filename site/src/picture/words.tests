@@ -6,7 +6,7 @@ import ../tests/helpers/by_hand { dealt, headings, leads, made_up_log, text_of, 
 import ../tests/helpers/canvas { Display, crack, display, display_of }
 import ../tests/helpers/logs { log_of_places, place_at }
 import ../tests/helpers/saved_work { saved_plan }
-import ../tests/helpers/steps { count_once, pour, quiet_tab, tab_with, toggle }
+import ../tests/helpers/steps { count_once, cracked_tab, pour, quiet_tab, tab_with, toggle }
 import ./geometry { Point }
 import ./onlooker { Onlooker, Words }
 
@@ -177,8 +177,7 @@ test "following the painted words puts each row of a table where the painted fig
 
 // Cracks 41 places, of which the even ones have the finds. Each place's name ends in `suffix`.
 fn signposts_of_places(suffix: Str) -> (Text, Text) {
-  tab = tab_with(log_of_places(41, 410, suffix: suffix))
-  tab.click("Crack all mixed")
+  tab = cracked_tab(log_of_places(41, 410, suffix: suffix))
   pour_and_settle(tab)
   readings = read_own_canvas(tab)
   (readings["L"].signpost, readings["R"].signpost)

@@ -19,6 +19,12 @@ pub fn tab_with(text: Str) -> BrowserTab {
   tab
 }
 
+pub fn cracked_tab(text: Str) -> BrowserTab {
+  tab = tab_with(text)
+  tab.click("Crack all mixed")
+  tab
+}
+
 pub fn paste_table(tab: BrowserTab, text: Str) {
   tab.click("Your own table")
   tab.type(paste_field, "")
@@ -53,6 +59,9 @@ pub fn column_notes(tab: BrowserTab) -> List<Text> {
   tab.click("Setup")
   tab.texts(css(".column .muted, .unread"))
 }
+
+// The line above the canvas that says what to do next.
+pub fn advice(tab: BrowserTab) -> Text { tab.texts(css(".guide [role=status]")).join("") }
 
 // The outcome and its success, such as "Found: yes".
 pub fn legend(tab: BrowserTab) -> Text { tab.texts(css(".legend span"))[0] }

@@ -1,9 +1,7 @@
-// Numbers that are written with a unit.
+// Columns of numbers, with their signs and their units.
 import test_tabs
-import ./tests/helpers/logs { cycled, first_held_back, log_of, log_of_tides }
-import ./tests/helpers/steps {
-  column_notes, crack_and_pour, layers, paste_table, quiet_tab, tab_with,
-}
+import ./helpers/logs { cycled, first_held_back, log_of, log_of_tides }
+import ./helpers/steps { column_notes, crack_and_pour, layers, paste_table, quiet_tab, tab_with }
 
 with test_tabs
 
@@ -62,4 +60,15 @@ test "an hour and hours are one unit" {
   )
   tab.click("Crack all mixed")
   expect layers(tab) == ["10 of 10", "Stay: over 3 hours", "0 of 20", "Stay: up to 3 hours"]
+}
+
+test "a tide with a typeset minus is below zero" {
+  set_time_limit(120s)
+  tab = tab_with(
+    log_of("Tide", 40, n => (F64(n - 5) / 10.0).to_fixed(1).replace("-", "−"), n => n < 5)
+  )
+  expect crack_and_pour(tab) == [
+    "3 of 3", "Tide: up to −0.1", "Held back: 100%, 1 of 1",
+    "0 of 27", "Tide: over −0.1", "Held back: 0%, 0 of 9",
+  ]
 }

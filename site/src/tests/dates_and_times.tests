@@ -1,13 +1,74 @@
-// The months and the weekdays of a column of dates.
+// Columns of times and of dates, and a date's month and weekday.
 import test_tabs { BrowserTab, css }
-import ./tests/helpers/logs { cycled, fortnight_at, is_winter, log_of }
-import ./tests/helpers/saved_work { earlier_work, tab_opened_on }
-import ./tests/helpers/steps {
-  column_notes, crack_and_pour, is_ticked, layers, layers_after_pouring, paste_table, quiet_tab,
-  read_as, tab_with, toggle,
+import ./helpers/logs { cycled, fortnight_at, is_winter, log_of, log_of_starts }
+import ./helpers/saved_work { earlier_work, tab_opened_on }
+import ./helpers/steps {
+  column_notes, crack_and_pour, cracked_tab, is_ticked, layers, layers_after_pouring, paste_table,
+  quiet_tab, read_as, tab_with, toggle,
 }
 
 with test_tabs
+
+// The layers of 40 rows in order, of which the last 20 are finds.
+fn halves(heading: Str, limit: Str) -> List<Text> {
+  [
+    "15 of 15", "{heading}: after {limit}", "Held back: 100%, 5 of 5",
+    "0 of 15", "{heading}: up to {limit}", "Held back: 0%, 0 of 5",
+  ]
+}
+
+// Quarter hours from 7:45.
+fn start_at(number: Int, has_seconds: Bool) -> Text {
+  (hour, minutes) = ((number + 30) / 4, ((number + 30) % 4 * 15).zero_pad(2))
+  if has_seconds { return "{hour}:{minutes}:00" }
+  "{(hour - 1) % 12 + 1}:{minutes} {if hour < 12 { "am" } else { "pm" }}"
+}
+
+test "times crack at a limit, with seconds or with am and pm" {
+  set_time_limit(120s)
+  tab = quiet_tab()
+  has_seconds = each(false, true)
+  paste_table(tab, log_of("Start", 40, n => start_at(n, has_seconds), n => n > 20))
+  expect crack_and_pour(tab) == halves("Start", if has_seconds { "12:30:00" } else { "12:30 pm" })
+
+  tab.click("Forecast")
+  for (typed, count) in [
+    ("12:30:01", "15 of 15"), ("12:30PM", "0 of 15"), ("12:40 am", "0 of 15"),
+  ] {
+    tab.type("Start", typed)
+    expect tab.is_visible("{count} rows like it were successes.")
+  }
+}
+
+test "whole hours with am and pm are times" {
+  set_time_limit(120s)
+  tab = cracked_tab(log_of_starts())
+  expect layers(tab) == ["11 of 11", "Start: after 12 pm", "0 of 19", "Start: up to 12 pm"]
+}
+
+// Day by day from the 12th of May.
+fn date_at(number: Int, is_day_first: Bool) -> Text {
+  (day, month) = if number <= 20 { (number + 11, 5) } else { (number - 20, 6) }
+  if is_day_first { "{day.zero_pad(2)}/0{month}/2026" } else { "{month}/{day}/2026" }
+}
+
+test "dates with slashes crack at a limit, and Setup and Forecast go by their order" {
+  set_time_limit(120s)
+  tab = quiet_tab()
+
+  // The last day is held back, so Setup's range stops short of it.
+  (is_day_first, limit, note, forecast) = each(
+    (true, "31/05/2026", "12/05/2026 to 19/06/2026, day first", "15 of 15"),
+    (false, "5/31/2026", "5/12/2026 to 6/19/2026, month first", "0 of 15"),
+  )
+
+  paste_table(tab, log_of("Date", 40, n => date_at(n, is_day_first), n => n > 20))
+  expect crack_and_pour(tab) == halves("Date", limit)
+  expect column_notes(tab) == [note, "2 months", "7 weekdays"]
+  tab.click("Forecast")
+  tab.type("Date", "1/7/2026")
+  expect tab.is_visible("{forecast} rows like it were successes.")
+}
 
 const winters: List<Text> = [
   "24 of 24", "Date (month): Jan, Feb, Nov or Dec", "Held back: 100%, 8 of 8",
@@ -48,8 +109,7 @@ fn log_of_summer(third: Str = "2026-06-03", days: Size = 56) -> Text {
 
 test "the weekday is only asked about once it's ticked, and then even without its date" {
   set_time_limit(120s)
-  tab = tab_with(log_of_summer())
-  tab.click("Crack all mixed")
+  tab = cracked_tab(log_of_summer())
   expect layers(tab) == ["2 of 2", "Date: after 2026-07-23", "8 of 40", "Date: up to 2026-07-23"]
   toggle(tab, "Date (weekday)")
   expect layers_after_pouring(tab) == [

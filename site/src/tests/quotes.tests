@@ -1,7 +1,7 @@
 // Tables with ditto marks, stray quotes and cells of several lines.
 import test_tabs { BrowserTab, css, role }
-import ./tests/helpers/logs { cove_log, log_of, poured_cove_layers }
-import ./tests/helpers/steps { crack_and_pour, tab_with }
+import ./helpers/logs { cove_log, log_of, poured_cove_layers }
+import ./helpers/steps { crack_and_pour, tab_with }
 
 with test_tabs
 

@@ -1,6 +1,7 @@
+// Tables of 10,000 rows.
 import random
 import test_tabs { becomes_true, css, open_tab, wait }
-import ./tests/helpers/steps { count_once, drop_file, toggle, total_in }
+import ./helpers/steps { count_once, drop_file, toggle, total_in }
 
 with test_tabs
 

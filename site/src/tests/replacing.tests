@@ -1,12 +1,12 @@
-// A table with other headings takes the place of one's own, and of its cracks and its setup.
-import test_tabs { css }
-import ./plan { Plan, Progress, own_id }
-import ./rules/setup { Setup }
-import ./rules/slate { Strike }
-import ./tests/helpers/logs { cove_layers, cove_log }
-import ./tests/helpers/saved_work { plan_with, plant, saved_plan }
-import ./tests/helpers/steps {
-  layers, legend, paste_field, paste_table, quiet_tab, replace_question, tab_with,
+// When the page asks before a table takes the place of one's own.
+import test_tabs { becomes_true, css, wait }
+import ../plan { Plan, Progress, own_id }
+import ../rules/setup { Setup }
+import ../rules/slate { Strike }
+import ./helpers/logs { cove_layers, cove_log, trains }
+import ./helpers/saved_work { plan_with, plant, saved_plan }
+import ./helpers/steps {
+  drop_file, layers, legend, paste_field, paste_table, quiet_tab, replace_question, tab_with,
 }
 
 with test_tabs
@@ -95,4 +95,55 @@ test "a saved table whose stray quotes are now refused keeps its work when its r
   paste_table(tab, cove_log())
   expect not tab.is_visible(replace_question)
   expect layers(tab) == ["15 of 15", "Tide: up to 20", "0 of 15", "Tide: over 20"]
+}
+
+test "a dropped file only replaces a typed table if the person agrees" {
+  set_time_limit(120s)
+  tab = tab_with(trains)
+  for (answer, sought) in [("Keep mine", "Caught: yes"), ("Replace", "Found: yes")] {
+    drop_file(tab, "bays.csv", "Bay,Found\n" + "a,yes\nb,no\n".repeat(5))
+    expect becomes_true(2s, () => tab.is_visible(replace_question))
+    tab.click(answer)
+    expect tab.is_visible(sought)
+  }
+}
+
+type Intruder = other_file | older_file | fuller_file | older_draft
+
+test "however a table arrives, it asks first just if a typed row would be lost" {
+  set_time_limit(240s)
+  (intruder, is_used) = (each(Intruder.all), each(true, false))
+  tab = tab_with(trains)
+  asker = if intruder == :older_draft { quiet_tab() } else { tab }
+  if intruder == :older_draft {
+    asker.click("Your own table")
+    asker.type(paste_field, trains + "8:30\tno\n")
+  }
+
+  // It says the same as some earlier rows, but is a row of its own.
+  typed = trains + "7:50\tyes\n"
+  tab.click("Your own table")
+  tab.type(paste_field, typed)
+  tab.click(if is_used { "Make the slab" } else { "Close" })
+
+  if intruder == :older_draft {
+    asker.click("Make the slab")
+  } else {
+    written = match intruder {
+      :other_file => "Bay,Found\n" + "a,yes\nb,no\n".repeat(5)
+      :fuller_file => (typed + "7:42\tyes\n").replace("\n", "\r\n")
+      else => trains
+    }
+
+    drop_file(tab, "new.csv", written)
+  }
+
+  // Each tab has its own draft, which the other can't harm.
+  wait(100ms)
+  is_at_risk = intruder != :fuller_file and (is_used or intruder != :older_draft)
+  expect asker.is_visible(replace_question) == is_at_risk
+  if is_at_risk { asker.click("Keep mine") }
+  wait(100ms)
+  tab.click("Your own table")
+  expect tab.value(paste_field).starts_with(typed)
 }

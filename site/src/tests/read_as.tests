@@ -1,8 +1,8 @@
 // Columns that the person has said how to read.
 import test_tabs { css }
-import ./tests/helpers/logs { cycled, log_of, log_of_starts, log_of_tides }
-import ./tests/helpers/steps {
-  column_notes, crack_and_pour, layers, paste_table, quiet_tab, read_as, tab_with,
+import ./helpers/logs { cycled, log_of, log_of_starts, log_of_tides }
+import ./helpers/steps {
+  column_notes, crack_and_pour, cracked_tab, layers, paste_table, quiet_tab, read_as, tab_with,
 }
 
 with test_tabs
@@ -21,8 +21,7 @@ test "tides with too many in another unit can be read as numbers" {
 
 test "a column with no numbers is never asked about, and Undo takes that reading back" {
   set_time_limit(120s)
-  tab = tab_with(log_of_starts())
-  tab.click("Crack all mixed")
+  tab = cracked_tab(log_of_starts())
   read_as(tab, "Start", "Numbers")
   expect column_notes(tab)
     == ["no numbers", "30 answers were taken as blank, starting with “7 am”."]
@@ -40,8 +39,7 @@ fn log_of_beds(count: Size) -> Text {
 
 test "numbered beds can be read as names, which outlasts added rows, a reload and a new draw" {
   set_time_limit(120s)
-  tab = tab_with(log_of_beds(80))
-  tab.click("Crack all mixed")
+  tab = cracked_tab(log_of_beds(80))
   expect layers(tab) == ["18 of 30", "Bed: over 4", "7 of 30", "Bed: up to 4"]
   read_as(tab, "Bed", "Names")
   expect layers(tab) == ["25 of 25", "Bed: 2, 5 or 7", "0 of 35", "Bed: not 2, 5 or 7"]

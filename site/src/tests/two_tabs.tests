@@ -1,10 +1,10 @@
-// One tab mustn't take away the rows that another has saved.
+// Tabs share their work, and one mustn't take away the rows that another has saved.
 import random
-import test_tabs { BrowserTab, becomes_true, css, wait }
-import ./tests/helpers/logs { cove_log }
-import ./tests/helpers/saved_work { saved_plan }
-import ./tests/helpers/steps {
-  crack_and_pour, drop_file, layers, paste_field, paste_table, quiet_tab, tab_with,
+import test_tabs { BrowserTab, becomes_true, css, open_tab, wait }
+import ./helpers/logs { cove_log }
+import ./helpers/saved_work { saved_plan }
+import ./helpers/steps {
+  advice, crack_and_pour, drop_file, layers, paste_field, paste_table, quiet_tab, tab_with,
 }
 
 with test_tabs
@@ -12,6 +12,16 @@ with test_tabs
 const cannot_save = "This browser can't save your work, so a reload will lose it."
 
 fn saved_text(tab: BrowserTab) -> Text? { saved_plan(tab).own?.text }
+
+test "two tabs share one slate, and neither can undo the other's work" {
+  first = open_tab("/")
+  second = open_tab("/")
+  first.click("Crack all mixed")
+  wait(100ms)
+  second.click("Crack all mixed")
+  wait(100ms)
+  expect advice(first).starts_with("4 fragments") and first.is_disabled("Undo")
+}
 
 test "undoing a table that's too large to save leaves the rows that another tab has added" {
   set_time_limit(180s)

@@ -1,16 +1,14 @@
 // The proofs are about codes. These go from a table's text to the words that a person reads, and
 // check those against its cells.
 import random
-import ./rules/dig { Dig }
-import ./rules/repeats { extra_copies }
-import ./rules/setup { Setup, Spacing }
-import ./rules/sheet
-import ./rules/slate { Piece, Slate, Strike }
-import ./rules/topic { Topic }
-import ./rules/wording
-import ./tests/helpers/by_hand {
-  dealt, headings, leads, made_up_log, text_of, with_dates, with_repeats,
-}
+import ../rules/dig { Dig }
+import ../rules/repeats { extra_copies }
+import ../rules/setup { Setup, Spacing }
+import ../rules/sheet
+import ../rules/slate { Piece, Slate, Strike }
+import ../rules/topic { Topic }
+import ../rules/wording
+import ./helpers/by_hand { dealt, headings, leads, made_up_log, text_of, with_dates, with_repeats }
 
 type Count = Int where 8 <= it <= 120
 type Bays = Int where 13 <= it <= 62

@@ -1,10 +1,8 @@
 // Which outcome and success the page looks for in a table of one's own.
 import test_tabs { BrowserTab, css, role }
-import ./tests/helpers/logs { log_of, poured_cove_layers, rain_log, yes_if }
-import ./tests/helpers/saved_work { earlier_work, tab_opened_on }
-import ./tests/helpers/steps {
-  layers, layers_after_pouring, legend, paste_table, quiet_tab, tab_with,
-}
+import ./helpers/logs { log_of, poured_cove_layers, rain_log, yes_if }
+import ./helpers/saved_work { earlier_work, tab_opened_on }
+import ./helpers/steps { cracked_tab, layers_after_pouring, legend, paste_table, tab_with }
 
 with test_tabs
 
@@ -35,12 +33,6 @@ fn log_with_words_held_back() -> Text {
   })
 }
 
-fn cracked(log: Str) -> BrowserTab {
-  tab = tab_with(log)
-  tab.click("Crack all mixed")
-  tab
-}
-
 // Opens what the page saved for a cracked table before it kept the suggested outcome.
 fn saved_earlier(log: Str, setup: Str = "null") -> BrowserTab {
   fields = `"setup":` + setup + `,"strikes":[{"place":"","column":null}]`
@@ -61,7 +53,7 @@ fn offers(tab: BrowserTab) -> List<Text> {
 
 test "words in the held-back rows don't change which outcome is suggested" {
   set_time_limit(120s)
-  tab = cracked(each(log_with_maybe_held_back(), log_with_words_held_back()))
+  tab = cracked_tab(each(log_with_maybe_held_back(), log_with_words_held_back()))
   expect legend(tab) == "Found: yes"
   expect layers_after_pouring(tab) == poured_cove_layers
   expect offers(tab) == ["Rain", "Found", "yes", "no"]
@@ -69,7 +61,7 @@ test "words in the held-back rows don't change which outcome is suggested" {
 
 test "nor do they change the success of an outcome that's chosen" {
   set_time_limit(120s)
-  tab = cracked(rain_log(40, tide => if tide == 3 {
+  tab = cracked_tab(rain_log(40, tide => if tide == 3 {
     "bone"
   } else if tide > 20 {
     "fern"
@@ -121,7 +113,7 @@ test "a chosen outcome is kept whatever the held-back rows say" {
 
 test "a suggested outcome outlasts added rows and a reload, even in work that was saved earlier" {
   set_time_limit(120s)
-  tab = if each(false, true) { saved_earlier(plain_log()) } else { cracked(plain_log()) }
+  tab = if each(false, true) { saved_earlier(plain_log()) } else { cracked_tab(plain_log()) }
   paste_table(tab, log_with_maybes_added())
   tab.reload()
   expect legend(tab) == "Found: yes"
@@ -137,7 +129,7 @@ test "a suggested outcome outlasts added rows and a reload, even in work that wa
 
 test "a slab with no success left stays whole, and Setup still shows its outcome" {
   set_time_limit(120s)
-  tab = cracked(plain_log())
+  tab = cracked_tab(plain_log())
   paste_table(tab, rain_log(40, _ => "no"))
   expect legend(tab) == "Found: yes" and tab.is_disabled("Mend all")
   tab.click("Piece")
@@ -150,7 +142,7 @@ test "a slab with no success left stays whole, and Setup still shows its outcome
 
 test "an outcome that gains many answers outlasts a new draw, and any can be the success" {
   set_time_limit(120s)
-  tab = cracked(plain_log())
+  tab = cracked_tab(plain_log())
   tab.click("Setup")
   paste_table(tab, rain_log(40, tide => "find {tide % 8}"))
   tab.click("Draw again")
@@ -158,60 +150,4 @@ test "an outcome that gains many answers outlasts a new draw, and any can be the
   expect offers(tab)[2..] == ["yes"].map(it => Text(it)) + List.filled_by(8, i => "find {i}")
   tab.type("Success is", "find 7")
   expect legend(tab) == "Found: find 7" and choice(tab) == ("2", "find 7")
-}
-
-test "the smallest piece follows the slab's size until something is changed in Setup" {
-  set_time_limit(120s)
-  tab = cracked(plain_log())
-  tab.click("Setup")
-  expect tab.value("Smallest piece") == "2"
-  paste_table(tab, rain_log(128, tide => yes_if(tide > 20)))
-  expect tab.value("Smallest piece") == "4"
-  tab.click("Draw again")
-  paste_table(tab, rain_log(256, tide => yes_if(tide > 20)))
-  expect tab.value("Smallest piece") == "4"
-}
-
-test "a new version of a table keeps its draw, its unticked columns and a crack that was chosen" {
-  set_time_limit(120s)
-  tab = quiet_tab()
-  log = "Hour,Tide,Rain,Found\n"
-    + List.filled_by(40, i => "{i},{i},{yes_if(i % 3 == 0)},{yes_if(i >= 20)}\n").join("")
-  paste_table(tab, log)
-  tab.click("Setup")
-  tab.click("Hour")
-  tab.type("Hold back", "1 row in 2")
-  tab.click("Draw again")
-  tab.click("Piece")
-  tab.click("Crack by Rain")
-  before = layers_after_pouring(tab)
-  expect before.has("Rain: yes")
-
-  // Only the unticked column differs, so the same draw gives the same figures.
-  paste_table(tab, log.replace("\n1", "\n71"))
-  expect layers_after_pouring(tab) == before
-  tab.click("Setup")
-  expect not tab.is_checked("Hour") and tab.is_checked("Tide") and tab.value("Hold back") == "2"
-}
-
-test "clearing a held-back row's cells doesn't change which other rows are held back" {
-  set_time_limit(120s)
-  log = rain_log(40, tide => yes_if(tide > 19))
-  (third_row, blanks) = each(("3,yes,no", ""), (",,", " (or blank)"))
-  tab = cracked(log.replace("\n3,yes,no\n", "\n{third_row}\n"))
-  expect layers(tab) == ["16 of 16", "Tide: over 19{blanks}", "0 of 14", "Tide: up to 19"]
-}
-
-test "rows that are added to the sieve don't move a crack" {
-  set_time_limit(120s)
-  log = rain_log(127, tide => yes_if(tide > 4))
-  tab = cracked(log)
-  figures = layers(tab)
-
-  // The slab has 96 rows, so its smallest piece is 4.
-  expect figures == ["92 of 92", "Tide: over 5", "1 of 4", "Tide: up to 5"]
-
-  // Row 128 is held back, and so is any row with no outcome.
-  paste_table(tab, log + each(Text("128,no,yes\n"), "128,no,\n".repeat(200)))
-  expect layers(tab) == figures
 }

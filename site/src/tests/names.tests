@@ -1,9 +1,7 @@
-// Logs with more than 12 places.
+// Columns with more than 12 names.
 import test_tabs
-import ./tests/helpers/logs { cycled, log_of, log_of_places, place_at }
-import ./tests/helpers/steps {
-  column_notes, crack_and_pour, layers, paste_table, quiet_tab, tab_with,
-}
+import ./helpers/logs { cycled, log_of, log_of_places, place_at }
+import ./helpers/steps { column_notes, crack_and_pour, layers, paste_table, quiet_tab, tab_with }
 
 with test_tabs
 
