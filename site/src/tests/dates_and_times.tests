@@ -206,6 +206,32 @@ test "Forecast doesn't describe a month that the table lacks as another month" {
     == ["5 of 20 rows like it were successes.", "Date (month): not Jun"]
 }
 
+// Day by day, from the first of January and from the 12th of May.
+fn booked_and_went(number: Int) -> Text {
+  (booked, went) = (
+    if number <= 31 { (1, number) } else { (2, number - 31) },
+    if number <= 20 { (5, number + 11) } else { (6, number - 20) },
+  )
+  [booked, went].map(((month, day)) => "2026-0{month}-{day.zero_pad(2)}").join(",")
+}
+
+test "a crack by the second date's month stays there when the first date's parts go" {
+  set_time_limit(120s)
+  tab = tab_with(log_of("Booked,Went", 40, booked_and_went, n => n > 20))
+  tab.click("Piece")
+  tab.click("Crack by Went (month)")
+  by_month: List<Text> = ["15 of 15", "Went (month): Jun", "0 of 15", "Went (month): May"]
+  expect layers(tab) == by_month
+  read_as(tab, "Booked", "Names")
+  tab.reload()
+  expect layers(tab) == by_month
+
+  tab.click("Forecast")
+  tab.type("Went", "2031-06-30")
+  expect tab.count(css(".fields label")) == 1
+  expect tab.is_visible("15 of 15 rows like it were successes.")
+}
+
 // This is what the page saved before there were months. `setup` is empty, or ends in a comma.
 fn open_earlier_work(setup: Str) -> BrowserTab {
   text = log_of("Date,Bed", 96, n => "{fortnight_at(n)},{cycled(n, 5)}", is_winter)

@@ -1,8 +1,11 @@
 // What a table keeps when its rows are changed under the same headings.
 import test_tabs { css }
 import ../rules/setup { Setup }
-import ./helpers/logs { rain_log, trains, yes_if }
-import ./helpers/steps { cracked_tab, layers_after_pouring, paste_table, quiet_tab }
+import ./helpers/logs { cove_layers, cove_log, rain_log, trains, yes_if }
+import ./helpers/steps {
+  cracked_tab, drop_file, layers, layers_after_pouring, own_names, paste_table, quiet_tab,
+  replace_question,
+}
 
 with test_tabs
 
@@ -67,4 +70,20 @@ test "a table whose slab ends up with no rows, or with one outcome, still shows"
   expect tab.is_visible("That piece is pure, so there's nothing left to separate.")
   for section in ["Piece", "Forecast", "Setup"] { tab.click(section) }
   expect tab.is_disabled("Crack all mixed")
+}
+
+test "an edit keeps a file's name only while its first line is written the same" {
+  set_time_limit(120s)
+  tab = quiet_tab()
+  drop_file(tab, "log.csv", cove_log())
+  tab.click("Crack all mixed")
+  longer = cove_log(count: 41)
+  for (text, name) in [(longer, "log.csv"), (longer.replace(",", "\t"), "My table")] {
+    paste_table(tab, text)
+    expect not tab.is_visible(replace_question)
+    expect own_names(tab) == [name] and layers(tab) == cove_layers
+  }
+
+  tab.click("Undo")
+  expect own_names(tab) == ["log.csv"]
 }

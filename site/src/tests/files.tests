@@ -1,7 +1,10 @@
 // Files that are dropped on the page, in any encoding.
 import test_tabs { becomes_true, css }
-import ./helpers/logs { cove_log, poured_cove_layers, trains }
-import ./helpers/steps { crack_and_pour, drop_file, paste_table, quiet_tab }
+import ./helpers/logs { cove_layers, cove_log, poured_cove_layers, trains }
+import ./helpers/steps {
+  crack_and_pour, cracked_tab, drop_file, layers, own_names, paste_field, paste_table, quiet_tab,
+  replace_question,
+}
 
 with test_tabs
 
@@ -10,10 +13,10 @@ test "a dropped file is read, even in Latin-1, and one that isn't text is refuse
   tab = quiet_tab()
   drop_file(tab, "cafes.csv", concat(["Town;Caf", [0xe9], "\n", "a;yes\nb;no\n".repeat(5)]))
   expect becomes_true(2s, () => tab.is_visible("Café: yes"))
-  expect tab.texts(css("option[value=own]")) == ["cafes.csv"]
+  expect own_names(tab) == ["cafes.csv"]
   paste_table(tab, trains)
   tab.click("Replace")
-  expect tab.texts(css("option[value=own]")) == ["My table"]
+  expect own_names(tab) == ["My table"]
   drop_file(tab, "book.xlsx", [80, 75, 3, 4, 0, 0], type_name: "application/zip")
   expect becomes_true(
     2s,
@@ -61,4 +64,14 @@ test "a file that's cut short inside a character only loses the end of that row"
   last_pound = fees.bytes.find_bytes("£40") else panic("there's a row 40")
   expect layers_of(fees.bytes[..last_pound + 1])[..3]
     == ["15 of 15", "Fee: over £20 (or blank)", "Held back: 100%, 4 of 4"]
+}
+
+test "a file of over 10 MB is refused without a question, and one's own table stays" {
+  set_time_limit(120s)
+  tab = cracked_tab(cove_log())
+  drop_file(tab, "large.csv", "x".repeat(10_000_001))
+  expect becomes_true(2s, () => tab.is_visible("That file is over 10 MB."))
+  expect not tab.is_visible(replace_question) and tab.value(paste_field) == cove_log()
+  tab.click("Close")
+  expect layers(tab) == cove_layers
 }

@@ -1,7 +1,9 @@
 // Columns of numbers, with their signs and their units.
 import test_tabs
 import ./helpers/logs { cycled, first_held_back, log_of, log_of_tides }
-import ./helpers/steps { column_notes, crack_and_pour, layers, paste_table, quiet_tab, tab_with }
+import ./helpers/steps {
+  column_notes, crack_and_pour, cracked_tab, layers, paste_table, quiet_tab, tab_with,
+}
 
 with test_tabs
 
@@ -71,4 +73,12 @@ test "a tide with a typeset minus is below zero" {
     "3 of 3", "Tide: up to −0.1", "Held back: 100%, 1 of 1",
     "0 of 27", "Tide: over −0.1", "Held back: 0%, 0 of 9",
   ]
+}
+
+test "a percent sign or a euro sign may follow a number" {
+  set_time_limit(120s)
+  sign = each(" %", "€")
+  tab = cracked_tab(log_of("Cloud", 40, n => "{n}{sign}", n => n > 20))
+  expect layers(tab) == ["15 of 15", "Cloud: over 20{sign}", "0 of 15", "Cloud: up to 20{sign}"]
+  expect column_notes(tab) == ["1{sign} to 39{sign}"]
 }

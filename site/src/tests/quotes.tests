@@ -64,3 +64,39 @@ test "a table with neither gets no word about quotes" {
   tab = tab_with(each(cove_log(), cove_log(others: [(3, `"Cove, north",hail 2",3,no`)])))
   expect crack_and_pour(tab) == poured_cove_layers and told(tab).is_empty()
 }
+
+test "a ditto mark for an outcome leaves its row with none" {
+  set_time_limit(120s)
+  tab = tab_with(cove_log(others: [(4, `Cove,sun,4,"`)]))
+  expect crack_and_pour(tab) == [
+    "15 of 15", "Tide: over 20", "Held back: 100%, 5 of 5",
+    "0 of 14", "Tide: up to 20", "Held back: 0%, 0 of 5",
+  ]
+  expect tab.texts(css(".legend span")) == ["Found: yes", "the rest", "blank"]
+  tab.click("Setup")
+  expect tab.has_text(
+    css(".notebook"),
+    "The sieve also has 1 row with no outcome, to be poured but not scored.",
+  )
+}
+
+test "the two ways to write a ditto mark repeat each other, but not an empty cell" {
+  set_time_limit(120s)
+  tab = tab_with(cove_log() + [`",sun,41,yes`, `"""",sun,41,yes`, ",sun,41,yes"].join("\n"))
+  expect told(tab) == ["2 ditto marks were taken as blank, starting in row 41."]
+  tab.click("Setup")
+  expect tab.is_visible("1 row repeats another.")
+}
+
+test "stray quotes still join rows that have a space after each comma, and the page tells of it" {
+  set_time_limit(120s)
+  strays = cove_log(others: [(3, `"Big cove,sun,3,no`), (6, `Cove 2",sun,6,no`)])
+  tab = tab_with(strays.replace(",", ", "))
+  expect told(tab) == ["1 cell of several lines was read, in row 3."]
+
+  // That leaves 37 rows.
+  expect crack_and_pour(tab) == [
+    "15 of 15", "Tide: over 20", "Held back: 100%, 5 of 5",
+    "0 of 13", "Tide: up to 20", "Held back: 0%, 0 of 4",
+  ]
+}

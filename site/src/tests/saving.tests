@@ -1,7 +1,7 @@
 // Saving, Undo and Redo, in one tab.
 import test_tabs { css, open_tab }
-import ./helpers/logs { trains }
-import ./helpers/steps { advice, cracked_tab }
+import ./helpers/logs { cove_log, trains }
+import ./helpers/steps { advice, cracked_tab, legend, own_names, tab_with }
 
 with test_tabs
 
@@ -51,4 +51,18 @@ test "a pasted table cracks, and is still there after a sample and a reload" {
   tab.type("Table", "My table")
   expect tab.texts(css(".condition")) == ["Left: up to 7:50", "Left: after 7:50 (or blank)"]
   expect tab.texts(css(".share small")) == ["6 of 6", "0 of 9"]
+}
+
+test "Undo takes back the last 200 changes, and no more" {
+  set_time_limit(240s)
+  (draws, sought, names) = each((200, "Found: yes", 1), (199, "Found a fossil: yes", 0))
+  tab = tab_with(cove_log())
+  tab.click("Setup")
+  for _ in 0..draws { tab.click("Draw again") }
+  for _ in 0..200 {
+    expect tab.is_enabled("Undo")
+    tab.click("Undo")
+  }
+
+  expect tab.is_disabled("Undo") and legend(tab) == sought and own_names(tab).size == names
 }

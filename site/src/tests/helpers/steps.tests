@@ -63,6 +63,9 @@ pub fn column_notes(tab: BrowserTab) -> List<Text> {
 // The line above the canvas that says what to do next.
 pub fn advice(tab: BrowserTab) -> Text { tab.texts(css(".guide [role=status]")).join("") }
 
+// What the list of tables calls one's own. It's empty if there isn't one.
+pub fn own_names(tab: BrowserTab) -> List<Text> { tab.texts(css("option[value=own]")) }
+
 // The outcome and its success, such as "Found: yes".
 pub fn legend(tab: BrowserTab) -> Text { tab.texts(css(".legend span"))[0] }
 

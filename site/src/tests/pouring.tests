@@ -1,9 +1,10 @@
+// Pouring the held-back rows, and the verdict on them.
 import test_tabs { css, open_tab, wait }
-import ./picture/trickle
-import ./tests/helpers/canvas { display, is_gold }
-import ./tests/helpers/fossils { is_soft, outings, percent_found }
-import ./tests/helpers/logs { log_of }
-import ./tests/helpers/steps { crack_and_pour, paste_table, quiet_tab }
+import ../picture/trickle
+import ./helpers/canvas { display, is_gold }
+import ./helpers/fossils { is_soft, outings, percent_found }
+import ./helpers/logs { log_of }
+import ./helpers/steps { crack_and_pour, cracked_tab, paste_table, pour, quiet_tab }
 
 with test_tabs
 
@@ -86,4 +87,26 @@ test "a verdict warns against a second look, whether it's good, bad or missing" 
     headline,
     "Changing the cracks or the draw after seeing this verdict makes the next one less trustworthy.",
   ]
+}
+
+test "a pattern that some held-back rows go against holds, but is weaker" {
+  set_time_limit(120s)
+  against = [24, 28, 40, 64, 104, 128, 148, 156]
+  tab = cracked_tab(log_of("Tide", 160, n => "{n}", n => (n > 80) != against.has(n)))
+  pour(tab)
+  expect tab.texts(css(".verdict :is(h2, dd:not(.figure, .muted), .score)")) == [
+    "The pattern holds, but it's weaker",
+    "16 of 20 held back",
+    "4 of 20 held back",
+    "Going by the majority in each fragment gets 32 of 40 right. The uncracked slab gets 20.",
+  ]
+}
+
+test "fragments that are all as rich as the slab get no figures and no score" {
+  set_time_limit(120s)
+  finds = [1, 5, 9, 13, 17, 21, 25, 30, 33, 37]
+  tab = cracked_tab(log_of("Bay", 40, n => if n <= 20 { "a" } else { "b" }, n => finds.has(n)))
+  pour(tab)
+  expect tab.texts(css(".share small")) == ["5 of 15", "5 of 15"]
+  expect tab.texts(css(".verdict :is(h2, dd, .score)")) == ["There's no pattern to test"]
 }
