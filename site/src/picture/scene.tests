@@ -6,7 +6,7 @@ test "each crack names its column, and labels the side that its blanks really go
   var blanks_seen = 0
   for at, part in scene.parts {
     crack = part.piece.crack else continue
-    expect part.question == "{dig.columns[crack.question.column].name}?"
+    expect part.question == "{dig.columns[crack.question.topic_index].name}?"
 
     sides = [scene.parts[crack.left], scene.parts[crack.left + 1]]
     labeled = sides.filter(
@@ -14,7 +14,10 @@ test "each crack names its column, and labels the side that its blanks really go
     )
     expect labeled.size == 1 and sides.all(side => side.parent == at)
     for row in slate.rows + dig.held_back {
-      if not part.piece.holds(row) or row.answer(crack.question.column) is not none { continue }
+      if not part.piece.holds(row) or row.answer(crack.question.topic_index) is not none {
+        continue
+      }
+
       expect labeled[0].piece.holds(row)
       blanks_seen += 1
     }

@@ -5,6 +5,6 @@ import ./slate { Slate }
 import ./topic { Topic }
 
 // Each of its columns is the table's column at that position.
-pub fn slab_of(rows: [Row], columns: [Values], smallest: Smallest) -> Slate {
-  Slate(rows, columns, List.filled_by(columns.size, column => Topic { column }), smallest)
+pub fn slab_of(rows: [Row], values: [Values], smallest: Smallest) -> Slate {
+  Slate(rows, values, List.filled_by(values.size, column => Topic { column }), smallest)
 }

@@ -95,7 +95,7 @@ pub fn Dig.new(sheet: Sheet, setup: Setup) -> Dig {
   // It can be asked about every topic but the outcome and the unticked ones, and about every
   // answer that its rows give there.
   claim every at, topic in result.slab.topics {
-    result.slab.columns[at]
+    result.slab.values[at]
       == if is_off_limits(topic, setup) { Values.ignored } else { result.columns[at].values() }
   }
 
@@ -104,7 +104,7 @@ pub fn Dig.new(sheet: Sheet, setup: Setup) -> Dig {
   }
 
   // Whether names are grouped goes by the slab's own answers, without its blanks.
-  claim every at, values in result.slab.columns {
+  claim every at, values in result.slab.values {
     if values is :named(_, answers) {
       answers == result.slab.rows.count(row => row.answer(at) is not none)
     }
@@ -208,7 +208,8 @@ pub proof fn no_crack_is_off_limits(sheet: Sheet, setup: Setup, strikes: [Strike
   claim if Dig(sheet, setup) returns dig and dig.slab.after(strikes) returns slate {
     every piece in slate.pieces {
       if piece.crack is some(crack) {
-        slate.topics.get(crack.question.column) is some(topic) and not is_off_limits(topic, setup)
+        slate.topics.get(crack.question.topic_index) is some(topic)
+          and not is_off_limits(topic, setup)
       }
     }
   }
@@ -225,7 +226,7 @@ pub fn held_back_rows_never_matter(a: Sheet, b: Sheet, setup: Setup, strikes: [S
   first.sources.map(reading) == second.sources.map(reading)
     and first.columns.map(reading) == second.columns.map(reading)
     and first.slab.topics == second.slab.topics
-    and first.slab.columns == second.slab.columns
+    and first.slab.values == second.slab.values
     and first.slab.after(strikes).pieces == second.slab.after(strikes).pieces
 }
 

@@ -25,7 +25,7 @@ test "words in the held-back rows don't turn a column of numbers into names" {
     if usual.holds_back(index) { cells = ["deep", "yes"] }
   }
 
-  expect Dig(table, usual).slab.columns[0] == :ordered(30)
+  expect Dig(table, usual).slab.values[0] == :ordered(30)
 }
 
 test "the held-back rows can't give a column a unit, or change the one that it has" {
@@ -52,7 +52,7 @@ test "dates in the held-back rows are read as the slab's are, even if they'd be 
 
 test "the outcome and the ignored columns are never asked about" {
   dig = Dig(depths(), Setup { ..usual, ignored: [0] })
-  expect dig.slab.columns == [:ignored, :ignored]
+  expect dig.slab.values == [:ignored, :ignored]
   expect dig.slab.after([Strike { place: "" }]).pieces.size == 1
 }
 
@@ -72,8 +72,8 @@ test "a tie goes to the date, its month, its weekday and then the next column" {
   // The first is a Monday, and the second a Sunday.
   table = sheet.parse("Date,Bed,Found\n" + "2026-06-01,1,yes\n2026-07-05,2,no\n".repeat(8))
   dig = Dig(table, Setup { ..usual, outcome: 2, asked_weekdays: [0] })
-  expect dig.slab.cuts_by_column(dig.slab.pieces[0])
-      .map(cut => dig.columns[cut.question.column].name)
+  expect dig.slab.cuts_by_topic(dig.slab.pieces[0])
+      .map(cut => dig.columns[cut.question.topic_index].name)
     == ["Date", "Date (month)", "Date (weekday)", "Bed"]
 }
 

@@ -8,23 +8,25 @@ import ./tally { Tally }
 data Group { names: u64, tally: Tally }
 
 // The groups that could be the cleanest, from the fewest names up.
-pub fn extreme_groups(rows: [Row], column: Int, count: Size) -> List<Passing> {
+pub fn extreme_groups(rows: [Row], topic_index: Int, count: Size) -> List<Passing> {
   proved require count <= most_grouped
-  claim every found in result { is_counted(found, rows, column, count) }
+  claim every found in result { is_counted(found, rows, topic_index, count) }
   claim every names: u64 {
-    if names < 1 << count { surround(result, tally_passing(rows, column, :among(names))) }
+    if names < 1 << count {
+      surround(result, tally_passing(rows, topic_index, :among(names)))
+    }
   }
 
-  var groups = fullest_groups(rows, true, column, count)
-  groups.append(fullest_groups(rows, false, column, count))
+  var groups = fullest_groups(rows, true, topic_index, count)
+  groups.append(fullest_groups(rows, false, topic_index, count))
   groups.sort_by(group => group.test.name_count())
   groups
 }
 
-spec fn is_counted(found: Passing, rows: [Row], column: Int, count: Size) -> Bool {
+spec fn is_counted(found: Passing, rows: [Row], topic_index: Int, count: Size) -> Bool {
   found.test is :among(names)
     and names < 1 << count
-    and found.tally == tally_passing(rows, column, found.test)
+    and found.tally == tally_passing(rows, topic_index, found.test)
 }
 
 // Whether two of the tests pass this many rows, one with as many successes or more, and one with as
@@ -35,37 +37,37 @@ pub spec fn surround(tests: [Passing], tally: Tally) -> Bool {
 }
 
 // For each number of rows that a group can have, one with the most of this outcome.
-fn fullest_groups(rows: [Row], outcome: Bool, column: Int, count: Size) -> List<Passing> {
+fn fullest_groups(rows: [Row], outcome: Bool, topic_index: Int, count: Size) -> List<Passing> {
   proved require count <= most_grouped
-  claim every found in result { is_counted(found, rows, column, count) }
+  claim every found in result { is_counted(found, rows, topic_index, count) }
   claim every names: u64 {
     if names < 1 << count {
       any found in result {
-        found.tally.outdoes(tally_passing(rows, column, :among(names)), outcome)
+        found.tally.outdoes(tally_passing(rows, topic_index, :among(names)), outcome)
       }
     }
   }
 
-  successes = count_each(rows, true, column, count)
-  failures = count_each(rows, false, column, count)
+  successes = count_each(rows, true, topic_index, count)
+  failures = count_each(rows, false, topic_index, count)
 
   // A group's position is its number of rows.
   var groups: List<Group?> = [Group { names: 0, tally: Tally {} }]
   for code in 0..count {
-    invariant are_true(groups, rows, column, code)
+    invariant are_true(groups, rows, topic_index, code)
     invariant every names: u64 {
-      has_rival(groups, tally_below(rows, column, :among(names), code), outcome)
+      has_rival(groups, tally_below(rows, topic_index, :among(names), code), outcome)
     }
 
     tally = Tally { successes: successes[code], failures: failures[code] }
     grown = with_name(groups, code, tally, outcome)
-    proof stay_true(groups, grown, rows, column, code, tally, outcome)
+    proof stay_true(groups, grown, rows, topic_index, code, tally, outcome)
     prove every names: u64 {
-      has_rival(grown, tally_below(rows, column, :among(names), code + 1), outcome)
+      has_rival(grown, tally_below(rows, topic_index, :among(names), code + 1), outcome)
     } by {
-      raising_the_limit(rows, true, column, :among(names), code)
-      raising_the_limit(rows, false, column, :among(names), code)
-      spec before = tally_below(rows, column, :among(names), code)
+      raising_the_limit(rows, true, topic_index, :among(names), code)
+      raising_the_limit(rows, false, topic_index, :among(names), code)
+      spec before = tally_below(rows, topic_index, :among(names), code)
       prove has_rival(groups, before, outcome)
       stay_ahead(
         groups,
@@ -74,7 +76,7 @@ fn fullest_groups(rows: [Row], outcome: Bool, column: Int, count: Size) -> List<
         tally,
         outcome,
         before,
-        tally_below(rows, column, :among(names), code + 1),
+        tally_below(rows, topic_index, :among(names), code + 1),
       )
     }
 
@@ -83,7 +85,8 @@ fn fullest_groups(rows: [Row], outcome: Bool, column: Int, count: Size) -> List<
 
   prove every names: u64 {
     if names < 1 << count {
-      tally_below(rows, column, :among(names), count) == tally_passing(rows, column, :among(names))
+      tally_below(rows, topic_index, :among(names), count)
+        == tally_passing(rows, topic_index, :among(names))
     }
   }
 
@@ -91,12 +94,12 @@ fn fullest_groups(rows: [Row], outcome: Bool, column: Int, count: Size) -> List<
 }
 
 // Whether each group has only names below the limit, and the tally of the rows with those names.
-spec fn are_true(groups: [Group?], rows: [Row], column: Int, limit: Size) -> Bool {
+spec fn are_true(groups: [Group?], rows: [Row], topic_index: Int, limit: Size) -> Bool {
   every size, slot in groups {
     if slot is some(Group { names, tally }) {
       names < 1 << limit
         and tally.total() == size
-        and tally == tally_passing(rows, column, :among(names))
+        and tally == tally_passing(rows, topic_index, :among(names))
     }
   }
 }
@@ -169,37 +172,37 @@ proof fn stay_true(
   groups: [Group?],
   grown: [Group?],
   rows: [Row],
-  column: Int,
+  topic_index: Int,
   code: Size,
   tally: Tally,
   outcome: Bool,
 ) {
   require rows.size <= Size.max_items(), code < most_grouped
-  require is_grown(groups, grown, code, tally, outcome), are_true(groups, rows, column, code)
-  require tally == tally_passing(rows, column, :exactly(code))
-  claim are_true(grown, rows, column, code + 1)
+  require is_grown(groups, grown, code, tally, outcome), are_true(groups, rows, topic_index, code)
+  require tally == tally_passing(rows, topic_index, :exactly(code))
+  claim are_true(grown, rows, topic_index, code + 1)
 
   prove every size, slot in grown {
     if slot is some(Group { names, tally: own }) {
       names < 1 << (code + 1)
         and own.total() == size
-        and own == tally_passing(rows, column, :among(names))
+        and own == tally_passing(rows, topic_index, :among(names))
     }
   } by {
     if groups.get(size - tally.total()) is some(some(rest)) {
-      adding_a_name(rows, column, rest.names, code)
+      adding_a_name(rows, topic_index, rest.names, code)
     }
   }
 }
 
-proof fn adding_a_name(rows: [Row], column: Int, names: u64, code: Size) {
+proof fn adding_a_name(rows: [Row], topic_index: Int, names: u64, code: Size) {
   require rows.size <= Size.max_items(), code < most_grouped, names < 1 << code
 
   spec more = names | (u64(1) << code)
   claim more < 1 << (code + 1)
-  claim tally_passing(rows, column, :among(more)).is_sum_of(
-    tally_passing(rows, column, :among(names)),
-    tally_passing(rows, column, :exactly(code)),
+  claim tally_passing(rows, topic_index, :among(more)).is_sum_of(
+    tally_passing(rows, topic_index, :among(names)),
+    tally_passing(rows, topic_index, :exactly(code)),
   )
 
   prove not Test.among(names).passes(code)

@@ -1,14 +1,15 @@
 // Rows, and the yes-or-no questions that can be asked about them.
 
-// An answer is kept as its position among the values of its column.
+// An answer is kept as its position among the values of its topic.
 pub type Code = Size
 
-// `index` is the row's position in the table. A blank answer or outcome is none.
+// `index` is the row's position in the table. It has an answer on each of the slab's topics, in
+// their order. A blank answer or outcome is none.
 pub data Row { index: Int, answers: List<Code?>, outcome: Bool? }
 
-pub fn Row.answer(self, column: Int) -> Code? { try @answers.get(column) }
+pub fn Row.answer(self, topic_index: Int) -> Code? { try @answers.get(topic_index) }
 
-// A column with up to this many names can be asked about any group of them.
+// A topic with up to this many names can be asked about any group of them.
 const few_names = 12
 
 // So can one with up to this many, if it has enough answers. Without those, as in a column of ids,
@@ -42,7 +43,7 @@ pub spec fn Test.fits(self, width: Size) -> Bool {
   }
 }
 
-// What a column holds, and how many different values it has. `answers` is how many of the slab's
+// What a topic holds, and how many different values it has. `answers` is how many of the slab's
 // rows aren't blank there. That decides what it can be asked.
 pub type Values = ignored | ordered(count: Size) | named(count: Size, answers: Size)
 
@@ -121,19 +122,20 @@ fn Values.test_numbered(self, number: Size) -> Test {
   }
 }
 
-pub data Question { column: Int, test: Test, blanks_say_yes: Bool }
+// `topic_index` is a position among the slab's topics, which needn't be a column's in the table.
+pub data Question { topic_index: Int, test: Test, blanks_say_yes: Bool }
 
 pub fn Question.says_yes(self, row: Row) -> Bool {
-  claim if row.answer(@column) is none { result == @blanks_say_yes }
-  claim if row.answer(@column) is some(code) { result == @test.passes(code) }
+  claim if row.answer(@topic_index) is none { result == @blanks_say_yes }
+  claim if row.answer(@topic_index) is some(code) { result == @test.passes(code) }
 
-  code = row.answer(@column) else return @blanks_say_yes
+  code = row.answer(@topic_index) else return @blanks_say_yes
   @test.passes(code)
 }
 
 test "a blank follows its side, whatever the test is" (test: Test, blanks_say_yes: Bool) {
   row = Row { index: 0, answers: [3, none], outcome: true }
-  expect Question { column: 1, test, blanks_say_yes }.says_yes(row) == blanks_say_yes
+  expect Question { topic_index: 1, test, blanks_say_yes }.says_yes(row) == blanks_say_yes
 }
 
 test "each test passes the codes that it names" {

@@ -27,82 +27,73 @@ pub spec fn split_by(rows: [Row], question: Question) -> Split {
 // The fewest rows that a piece may have.
 pub type Smallest = Int where it >= 1
 
-pub spec fn can_ask(question: Question, columns: [Values]) -> Bool {
-  0 <= question.column < columns.size and columns[question.column].allows(question.test)
+pub spec fn can_ask(question: Question, values: [Values]) -> Bool {
+  0 <= question.topic_index < values.size and values[question.topic_index].allows(question.test)
 }
 
 // Whether the question can be asked, and leaves both pieces large enough.
-pub spec fn is_fair(
-  question: Question,
-  rows: [Row],
-  columns: [Values],
-  smallest: Smallest,
-) -> Bool {
-  can_ask(question, columns) and split_by(rows, question).leaves_at_least(smallest)
+pub spec fn is_fair(question: Question, rows: [Row], values: [Values], smallest: Smallest) -> Bool {
+  can_ask(question, values) and split_by(rows, question).leaves_at_least(smallest)
 }
 
 // Whether the question is fair, and no fair question separates the rows better.
-pub spec fn is_best(
-  question: Question,
-  rows: [Row],
-  columns: [Values],
-  smallest: Smallest,
-) -> Bool {
-  is_fair(question, rows, columns, smallest) and every other: Question {
-    if is_fair(other, rows, columns, smallest) {
+pub spec fn is_best(question: Question, rows: [Row], values: [Values], smallest: Smallest) -> Bool {
+  is_fair(question, rows, values, smallest) and every other: Question {
+    if is_fair(other, rows, values, smallest) {
       not is_cleaner(split_by(rows, other), split_by(rows, question))
     }
   }
 }
 
-// Whether the question is fair, and no fair question about its column separates the rows better.
-pub spec fn is_best_in_its_column(
+// Whether the question is fair, and no fair question on its topic separates the rows better.
+pub spec fn is_best_on_its_topic(
   question: Question,
   rows: [Row],
-  columns: [Values],
+  values: [Values],
   smallest: Smallest,
 ) -> Bool {
-  is_fair(question, rows, columns, smallest) and every other: Question {
-    if other.column == question.column and is_fair(other, rows, columns, smallest) {
+  is_fair(question, rows, values, smallest) and every other: Question {
+    if other.topic_index == question.topic_index and is_fair(other, rows, values, smallest) {
       not is_cleaner(split_by(rows, other), split_by(rows, question))
     }
   }
 }
 
-// A tie goes to the earlier column.
-pub fn best_cut(rows: [Row], columns: [Values], smallest: Smallest) -> Cut? {
-  claim if result is some(cut) { is_best(cut.question, rows, columns, smallest) }
+// A tie goes to the earlier topic.
+pub fn best_cut(rows: [Row], values: [Values], smallest: Smallest) -> Cut? {
+  claim if result is some(cut) { is_best(cut.question, rows, values, smallest) }
   claim if result is some(cut) { cut.split == split_by(rows, cut.question) }
   claim if result is none {
-    every other: Question { not is_fair(other, rows, columns, smallest) }
+    every other: Question { not is_fair(other, rows, values, smallest) }
   }
 
-  ranked_cuts(rows, columns, smallest).first()
+  ranked_cuts(rows, values, smallest).first()
 }
 
-// The best that one column can do.
-pub fn best_cut_in(column: Int, rows: [Row], columns: [Values], smallest: Smallest) -> Cut? {
-  require 0 <= column < columns.size
+// The best that one topic can do.
+pub fn best_cut_in(topic_index: Int, rows: [Row], values: [Values], smallest: Smallest) -> Cut? {
+  require 0 <= topic_index < values.size
   claim if result is some(cut) {
-    cut.question.column == column and is_best_in_its_column(cut.question, rows, columns, smallest)
+    cut.question.topic_index == topic_index
+      and is_best_on_its_topic(cut.question, rows, values, smallest)
   }
 
   claim if result is some(cut) { cut.split == split_by(rows, cut.question) }
   claim if result is none {
     every other: Question {
-      other.column != column or not is_fair(other, rows, columns, smallest)
+      other.topic_index != topic_index or not is_fair(other, rows, values, smallest)
     }
   }
 
-  tests = contenders(rows, column, columns[column])
-  cuts = all_cuts(rows, column, tests)
+  tests = contenders(rows, topic_index, values[topic_index])
+  cuts = all_cuts(rows, topic_index, tests)
   best = cleanest(cuts, smallest)
   prove every other: Question {
-    if other.column == column and is_fair(other, rows, columns, smallest) {
+    if other.topic_index == topic_index and is_fair(other, rows, values, smallest) {
       best is some(cut) and not is_cleaner(split_by(rows, other), cut.split)
     }
   } by {
-    spec passing = tally_passing(rows, column, other.test)
+    spec passing = tally_passing(rows, topic_index, other.test)
     if tests.first_where(it => it.tally.outdoes(passing, true)) is some(richer)
         and tests.first_where(it => it.tally.outdoes(passing, false)) is some(poorer) {
       spec first = Question { ..other, test: richer.test }
@@ -131,8 +122,8 @@ pub fn best_cut_in(column: Int, rows: [Row], columns: [Values], smallest: Smalle
 // A test that outdoes another still does once the blanks have joined the same side of each.
 proof fn blanks_change_nothing(rows: [Row], question: Question, rival: Question, outcome: Bool) {
   require rows.size <= Size.max_items(), rival == Question { ..question, test: rival.test }
-  require tally_passing(rows, question.column, rival.test)
-    .outdoes(tally_passing(rows, question.column, question.test), outcome)
+  require tally_passing(rows, question.topic_index, rival.test)
+    .outdoes(tally_passing(rows, question.topic_index, question.test), outcome)
   claim are_alike(split_by(rows, question), split_by(rows, rival))
   claim split_by(rows, rival).yes.outdoes(split_by(rows, question).yes, outcome)
 
@@ -144,55 +135,60 @@ proof fn sides_add_up(rows: [Row], question: Question) {
   require rows.size <= Size.max_items()
 
   spec split = split_by(rows, question)
-  spec passing = tally_passing(rows, question.column, question.test)
-  spec blanks = if question.blanks_say_yes { blank_tally(rows, question.column) } else { Tally {} }
+  spec passing = tally_passing(rows, question.topic_index, question.test)
+  spec blanks = if question.blanks_say_yes {
+    blank_tally(rows, question.topic_index)
+  } else {
+    Tally {}
+  }
+
   claim split.yes.is_sum_of(passing, blanks) and Tally.of(rows).is_sum_of(split.yes, split.no)
 
   adding_up(rows, question, true)
   adding_up(rows, question, false)
 }
 
-// The best that each column can do, from the cleanest down. A tie goes to the earlier column.
-pub fn ranked_cuts(rows: [Row], columns: [Values], smallest: Smallest) -> List<Cut> {
+// The best that each topic can do, from the cleanest down. A tie goes to the earlier topic.
+pub fn ranked_cuts(rows: [Row], values: [Values], smallest: Smallest) -> List<Cut> {
   claim every cut in result {
-    is_best_in_its_column(cut.question, rows, columns, smallest)
+    is_best_on_its_topic(cut.question, rows, values, smallest)
       and cut.split == split_by(rows, cut.question)
   }
 
-  claim if result.first() is some(cut) { is_best(cut.question, rows, columns, smallest) }
+  claim if result.first() is some(cut) { is_best(cut.question, rows, values, smallest) }
 
-  // A column is only left out if it has no fair question.
+  // A topic is only left out if it has no fair question.
   claim every question: Question {
-    if is_fair(question, rows, columns, smallest) {
-      any cut in result { cut.question.column == question.column }
+    if is_fair(question, rows, values, smallest) {
+      any cut in result { cut.question.topic_index == question.topic_index }
     }
   }
 
   var cuts = List<Cut>()
-  for column in 0..columns.size {
+  for topic_index in 0..values.size {
     invariant every cut in cuts {
-      is_best_in_its_column(cut.question, rows, columns, smallest)
+      is_best_on_its_topic(cut.question, rows, values, smallest)
         and cut.split == split_by(rows, cut.question)
     }
 
     invariant every question: Question {
-      if question.column < column and is_fair(question, rows, columns, smallest) {
-        any cut in cuts { cut.question.column == question.column }
+      if question.topic_index < topic_index and is_fair(question, rows, values, smallest) {
+        any cut in cuts { cut.question.topic_index == question.topic_index }
       }
     }
 
     invariant every cut in cuts { not is_cleaner(cut.split, cuts[0].split) }
 
-    cut = best_cut_in(column, rows, columns, smallest) else continue
+    cut = best_cut_in(topic_index, rows, values, smallest) else continue
     rank(edit cuts, cut)
   }
 
   prove every question: Question {
-    if is_fair(question, rows, columns, smallest) {
+    if is_fair(question, rows, values, smallest) {
       not is_cleaner(split_by(rows, question), cuts[0].split)
     }
   } by {
-    if cuts.first_where(cut => cut.question.column == question.column) is some(cut) {
+    if cuts.first_where(cut => cut.question.topic_index == question.topic_index) is some(cut) {
       stays_behind(split_by(rows, question), cut.split, cuts[0].split)
     }
   }
@@ -258,24 +254,26 @@ spec fn exact_cut(rows: [Row], question: Question) -> Cut {
   Cut { question, split: split_by(rows, question) }
 }
 
-// The tests that are worth trying on a column, with the simplest first.
-fn contenders(rows: [Row], column: Int, values: Values) -> List<Passing> {
+// The tests that are worth trying on a topic, with the simplest first.
+fn contenders(rows: [Row], topic_index: Int, values: Values) -> List<Passing> {
   claim every found in result {
-    values.allows(found.test) and found.tally == tally_passing(rows, column, found.test)
+    values.allows(found.test) and found.tally == tally_passing(rows, topic_index, found.test)
   }
 
   claim every test: Test {
-    if values.allows(test) { surround(result, tally_passing(rows, column, test)) }
+    if values.allows(test) { surround(result, tally_passing(rows, topic_index, test)) }
   }
 
-  listed = tally_each(rows, column, values.tests(), values.count())
+  listed = tally_each(rows, topic_index, values.tests(), values.count())
   if not values.has_many_groups() { return listed }
-  groups = extreme_groups(rows, column, values.count())
+  groups = extreme_groups(rows, topic_index, values.count())
   prove every test: Test {
-    if values.allows(test) { surround(listed + groups, tally_passing(rows, column, test)) }
+    if values.allows(test) {
+      surround(listed + groups, tally_passing(rows, topic_index, test))
+    }
   } by {
     if test is :among(names) {
-      prove surround(groups, tally_passing(rows, column, :among(names)))
+      prove surround(groups, tally_passing(rows, topic_index, :among(names)))
     }
   }
 
@@ -283,38 +281,46 @@ fn contenders(rows: [Row], column: Int, values: Values) -> List<Passing> {
 }
 
 // Each test with the blanks on each side, and how it then divides the rows.
-fn all_cuts(rows: [Row], column: Int, tests: [Passing]) -> List<Cut> {
-  proved require every found in tests { found.tally == tally_passing(rows, column, found.test) }
+fn all_cuts(rows: [Row], topic_index: Int, tests: [Passing]) -> List<Cut> {
+  proved require every found in tests {
+    found.tally == tally_passing(rows, topic_index, found.test)
+  }
+
   claim every cut in result {
-    cut.question.column == column
+    cut.question.topic_index == topic_index
       and (any found in tests { found.test == cut.question.test })
       and cut.split == split_by(rows, cut.question)
   }
 
   claim every found in tests {
     every blanks_say_yes: Bool {
-      result.has(exact_cut(rows, Question { column, test: found.test, blanks_say_yes }))
+      result.has(exact_cut(rows, Question { topic_index, test: found.test, blanks_say_yes }))
     }
   }
 
-  blanks = blank_tally(rows, column)
+  blanks = blank_tally(rows, topic_index)
   whole = Tally.of(rows)
 
   var cuts = List<Cut>()
   for at, Passing { test, tally: passing } in tests {
     invariant every cut in cuts {
-      cut.question.column == column
+      cut.question.topic_index == topic_index
         and (any found in tests { found.test == cut.question.test })
         and cut.split == split_by(rows, cut.question)
     }
 
     invariant every earlier in tests[..at] {
-      cuts.has(exact_cut(rows, Question { column, test: earlier.test, blanks_say_yes: false }))
-        and cuts.has(exact_cut(rows, Question { column, test: earlier.test, blanks_say_yes: true }))
+      cuts.has(exact_cut(rows, Question { topic_index, test: earlier.test, blanks_say_yes: false }))
+        and cuts.has(exact_cut(rows, Question {
+          topic_index,
+          test: earlier.test,
+          blanks_say_yes: true,
+        }))
     }
 
-    apart = cut_of(Question { column, test, blanks_say_yes: false }, passing, whole)
-    joined = cut_of(Question { column, test, blanks_say_yes: true }, passing.plus(blanks), whole)
+    apart = cut_of(Question { topic_index, test, blanks_say_yes: false }, passing, whole)
+    joined =
+      cut_of(Question { topic_index, test, blanks_say_yes: true }, passing.plus(blanks), whole)
     prove apart == exact_cut(rows, apart.question) by {
       adding_up(rows, apart.question, true)
       adding_up(rows, apart.question, false)
@@ -338,10 +344,10 @@ fn cut_of(question: Question, yes: Tally, whole: Tally) -> Cut {
   Cut { question, split: Split { yes, no: whole.minus(yes) } }
 }
 
-fn blank_tally(rows: [Row], column: Int) -> Tally {
+fn blank_tally(rows: [Row], topic_index: Int) -> Tally {
   Tally {
-    successes: rows.count(row => row.outcome == true and row.answer(column) is none),
-    failures: rows.count(row => row.outcome == false and row.answer(column) is none),
+    successes: rows.count(row => row.outcome == true and row.answer(topic_index) is none),
+    failures: rows.count(row => row.outcome == false and row.answer(topic_index) is none),
   }
 }
 
@@ -349,8 +355,9 @@ fn blank_tally(rows: [Row], column: Int) -> Tally {
 proof fn adding_up(rows: [Row], question: Question, outcome: Bool) {
   spec yes = rows.count(row => row.outcome == outcome and question.says_yes(row))
   spec no = rows.count(row => row.outcome == outcome and not question.says_yes(row))
-  spec blanks = rows.count(row => row.outcome == outcome and row.answer(question.column) is none)
-  spec passing = rows.count(row => passes(row, outcome, question.column, question.test))
+  spec blanks =
+    rows.count(row => row.outcome == outcome and row.answer(question.topic_index) is none)
+  spec passing = rows.count(row => passes(row, outcome, question.topic_index, question.test))
   claim yes == passing + if question.blanks_say_yes { blanks } else { 0 }
   claim yes + no == rows.count(row => row.outcome == outcome)
 }

@@ -11,14 +11,14 @@ fn rows_of(pairs: [(Code?, Bool)]) -> List<Row> {
 test "an ordered column is cut where the outcome changes" {
   rows = rows_of([(3, true), (0, false), (2, true), (1, false), (4, true)])
   cut = best_cut(rows, [:ordered(5)], 1) else panic("there is a cut")
-  expect cut.question == Question { column: 0, test: :at_most(1), blanks_say_yes: false }
+  expect cut.question == Question { topic_index: 0, test: :at_most(1), blanks_say_yes: false }
   expect cut.split == Split { yes: Tally { failures: 2 }, no: Tally { successes: 3 } }
 }
 
 test "names are grouped, and blanks join the side that they resemble" {
   rows = rows_of([(0, true), (1, false), (2, true), (3, false), (4, false), (none, true)])
   expect best_cut(rows, [:named(5, 5)], 1)?.question
-    == Question { column: 0, test: :among(0b101), blanks_say_yes: true }
+    == Question { topic_index: 0, test: :among(0b101), blanks_say_yes: true }
 }
 
 test "being blank can be the best question" {

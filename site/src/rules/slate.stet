@@ -2,7 +2,7 @@
 import json { Json }
 import ./question { Question, Row, Values }
 import ./search {
-  Cut, Smallest, best_cut, best_cut_in, is_best, is_best_in_its_column, is_fair, ranked_cuts,
+  Cut, Smallest, best_cut, best_cut_in, is_best, is_best_on_its_topic, is_fair, ranked_cuts,
   split_by,
 }
 import ./tally { Tally }
@@ -60,24 +60,24 @@ pub fn Piece.tally(self, rows: [Row]) -> Tally {
 
 fn rows_along(route: [Turn], rows: [Row]) -> List<Row> { rows.filter(row => follows(row, route)) }
 
-// A slate is only ever given the rows that may shape it. A question's column is a position in
-// `columns`, and `topics` says what each of those is in the table. Positions shift as months and
-// weekdays come and go, so a strike goes by its topic.
+// A slate is only ever given the rows that may shape it. `values` says what each of the `topics`
+// holds. A question has its topic's index, but those shift as months and weekdays come and go, so a
+// strike has the topic itself.
 pub type Slate {
   pub readonly rows: List<Row>,
-  pub readonly columns: List<Values>,
+  pub readonly values: List<Values>,
   pub readonly topics: List<Topic>,
   pub readonly smallest: Smallest,
   pub readonly pieces: List<Piece>,
 }
-  claim @topics.size == @columns.size and are_distinct(@topics)
+  claim @topics.size == @values.size and are_distinct(@topics)
   // Every row lies in exactly one fragment, even a row that the slate has never seen.
   claim every row: Row {
     @pieces.count(piece => piece.is_fragment() and piece.holds(row)) == 1
   }
   // Every crack leaves both pieces large enough, and an automatic one asks the best such question.
-  // Any other asks the best one about the column that was chosen.
-  claim every piece in @pieces { is_well_cracked(piece, @rows, @columns, @smallest) }
+  // Any other asks the best one on the topic that was chosen.
+  claim every piece in @pieces { is_well_cracked(piece, @rows, @values, @smallest) }
   // A crack leads to the two pieces that answer its question, with yes on the left.
   claim every piece in @pieces { leads_on(piece, @pieces) }
   // No two pieces share a place, and there's none below a fragment.
@@ -91,11 +91,11 @@ pub spec fn are_distinct(topics: [Topic]) -> Bool {
   }
 }
 
-spec fn is_well_cracked(piece: Piece, rows: [Row], columns: [Values], smallest: Smallest) -> Bool {
+spec fn is_well_cracked(piece: Piece, rows: [Row], values: [Values], smallest: Smallest) -> Bool {
   crack = piece.crack else return true
   inside = rows_along(piece.route, rows)
-  is_best_in_its_column(crack.question, inside, columns, smallest)
-    and if crack.is_automatic { is_best(crack.question, inside, columns, smallest) }
+  is_best_on_its_topic(crack.question, inside, values, smallest)
+    and if crack.is_automatic { is_best(crack.question, inside, values, smallest) }
 }
 
 spec fn leads_on(piece: Piece, pieces: [Piece]) -> Bool {
@@ -113,16 +113,16 @@ spec fn is_apart(other: Piece, piece: Piece) -> Bool {
 
 pub fn Slate.new(
   take rows: List<Row>,
-  take columns: List<Values>,
+  take values: List<Values>,
   take topics: List<Topic>,
   smallest: Smallest,
 ) -> Slate {
-  proved require topics.size == columns.size and are_distinct(topics)
+  proved require topics.size == values.size and are_distinct(topics)
   claim result.topics == old topics
-  claim result.rows == old rows and result.columns == old columns and result.smallest == smallest
+  claim result.rows == old rows and result.values == old values and result.smallest == smallest
   claim result.pieces == [Piece { place: "", route: [] }]
 
-  Slate { rows, columns, topics, smallest, pieces: [Piece { place: "", route: [] }] }
+  Slate { rows, values, topics, smallest, pieces: [Piece { place: "", route: [] }] }
 }
 
 pub fn Slate.find(self, place: Str) -> Int? { @pieces.find_where(piece => piece.place == place) }
@@ -151,7 +151,7 @@ spec fn resists(
   piece: Piece,
   topic: Topic?,
   rows: [Row],
-  columns: [Values],
+  values: [Values],
   topics: [Topic],
   smallest: Smallest,
 ) -> Bool {
@@ -160,8 +160,8 @@ spec fn resists(
   inside.all(row => row.outcome != true)
     or inside.all(row => row.outcome != false)
     or every question: Question {
-      if topic is none or topic == topics.get(question.column) {
-        not is_fair(question, inside, columns, smallest)
+      if topic is none or topic == topics.get(question.topic_index) {
+        not is_fair(question, inside, values, smallest)
       }
     }
 }
@@ -172,7 +172,7 @@ spec fn is_cracked_by(piece: Piece, strike: Strike, topics: [Topic]) -> Bool {
   crack = piece.crack else return false
   piece.place == strike.place and match strike.topic() {
     none => crack.is_automatic
-    some(topic) => not crack.is_automatic and topics.get(crack.question.column) == topic
+    some(topic) => not crack.is_automatic and topics.get(crack.question.topic_index) == topic
   }
 }
 
@@ -191,24 +191,24 @@ spec fn is_side_of(piece: Piece, place: Str) -> Bool {
 pub fn Slate.cut_for(self, piece: Piece, topic: Topic?) -> Cut {
   spec inside = rows_along(piece.route, @rows)
   claim if succeeds {
-    is_best_in_its_column(result.question, inside, @columns, @smallest)
+    is_best_on_its_topic(result.question, inside, @values, @smallest)
   }
 
-  claim if succeeds and topic is some(chosen) { @topics.get(result.question.column) == chosen }
-  claim if succeeds and topic is none { is_best(result.question, inside, @columns, @smallest) }
-  claim fails == resists(piece, topic, @rows, @columns, @topics, @smallest)
+  claim if succeeds and topic is some(chosen) { @topics.get(result.question.topic_index) == chosen }
+  claim if succeeds and topic is none { is_best(result.question, inside, @values, @smallest) }
+  claim fails == resists(piece, topic, @rows, @values, @topics, @smallest)
 
   rows = @rows_in(piece)
   if Tally.of(rows).is_pure() { fail Refusal.pure }
   cut = match topic {
-    none => best_cut(rows, @columns, @smallest)
-    some(chosen) if @topics.find(chosen) is some(at) => best_cut_in(at, rows, @columns, @smallest)
+    none => best_cut(rows, @values, @smallest)
+    some(chosen) if @topics.find(chosen) is some(at) => best_cut_in(at, rows, @values, @smallest)
     else => none
   }
 
   prove if cut is some(found) {
-    is_fair(found.question, inside, @columns, @smallest)
-      and (topic is none or topic == @topics.get(found.question.column))
+    is_fair(found.question, inside, @values, @smallest)
+      and (topic is none or topic == @topics.get(found.question.topic_index))
   }
 
   cut else fail Refusal.too_small
@@ -240,7 +240,7 @@ pub fn Slate.strike(edit self, strike: Strike) {
   // A fragment is only left whole if it resists, or there's no room for another.
   claim every piece in @pieces {
     if fails and piece.place == strike.place and piece.is_fragment() {
-      resists(piece, strike.topic(), @rows, @columns, @topics, @smallest)
+      resists(piece, strike.topic(), @rows, @values, @topics, @smallest)
         or @fragment_count() >= most_fragments
     }
   }
@@ -249,7 +249,7 @@ pub fn Slate.strike(edit self, strike: Strike) {
     @fragment_count() == old @fragment_count() + 1 and @fragment_count() <= most_fragments
   }
 
-  claim @rows == old @rows and @columns == old @columns and @smallest == old @smallest
+  claim @rows == old @rows and @values == old @values and @smallest == old @smallest
   claim @topics == old @topics
 
   at = @find(strike.place) else fail Refusal.no_such_piece
@@ -278,7 +278,7 @@ pub fn Piece.side(self, question: Question, says_yes: Bool) -> Piece {
 
 // A strike that's refused is skipped, as happens once the rows or the settings have changed.
 pub fn Slate.after(take self, strikes: [Strike]) -> Slate {
-  claim result.rows == @rows and result.columns == @columns and result.smallest == @smallest
+  claim result.rows == @rows and result.values == @values and result.smallest == @smallest
   claim result.topics == @topics
 
   // It keeps the pieces and the cracks that it had, and each new crack is one that was struck.
@@ -312,7 +312,7 @@ spec fn grew_from(before: [Piece], after: [Piece], strikes: [Strike], topics: [T
 spec fn is_answered(i: Int, strikes: [Strike], piece: Piece, slate: Slate) -> Bool {
   strike = strikes.get(i) else return true
   if piece.place == strike.place and piece.is_fragment() {
-    resists(piece, strike.topic(), slate.rows, slate.columns, slate.topics, slate.smallest)
+    resists(piece, strike.topic(), slate.rows, slate.values, slate.topics, slate.smallest)
       or slate.pieces.count(other => other.crack is none) >= 64
       or any later in i + 1..strikes.size { is_side_of(piece, strikes[later].place) }
   }
@@ -330,7 +330,7 @@ pub fn Slate.strikes(self) -> List<Strike> {
 
   @pieces.filter_map(piece => {
     crack = try piece.crack
-    Strike(piece.place, if crack.is_automatic { none } else { @topics[crack.question.column] })
+    Strike(piece.place, if crack.is_automatic { none } else { @topics[crack.question.topic_index] })
   })
 }
 
@@ -349,7 +349,7 @@ pub fn Slate.asked_columns(self) -> List<Int> {
   var asked = List<Int>()
   for piece in @pieces {
     crack = piece.crack else continue
-    column = @topics[crack.question.column].column
+    column = @topics[crack.question.topic_index].column
     if not asked.has(column) { asked.push(column) }
   }
 
@@ -367,26 +367,26 @@ pub fn Slate.richest_first(self) -> List<Piece> {
   fragments.map(fragment => fragment.1)
 }
 
-// Each column's best cut of a piece. The first is the one that a tap makes.
-pub fn Slate.cuts_by_column(self, piece: Piece) -> List<Cut> {
+// Each topic's best cut of a piece. The first is the one that a tap makes.
+pub fn Slate.cuts_by_topic(self, piece: Piece) -> List<Cut> {
   spec inside = rows_along(piece.route, @rows)
   claim every cut in result {
-    is_best_in_its_column(cut.question, inside, @columns, @smallest)
+    is_best_on_its_topic(cut.question, inside, @values, @smallest)
       and cut.split == split_by(inside, cut.question)
   }
 
-  // Unless the piece is pure, a column is only left out if it has no fair question.
+  // Unless the piece is pure, a topic is only left out if it has no fair question.
   claim every question: Question {
-    if is_fair(question, inside, @columns, @smallest) and not Tally.of(inside).is_pure() {
-      any cut in result { cut.question.column == question.column }
+    if is_fair(question, inside, @values, @smallest) and not Tally.of(inside).is_pure() {
+      any cut in result { cut.question.topic_index == question.topic_index }
     }
   }
 
-  claim if result.first() is some(cut) { is_best(cut.question, inside, @columns, @smallest) }
+  claim if result.first() is some(cut) { is_best(cut.question, inside, @values, @smallest) }
 
   rows = @rows_in(piece)
   if Tally.of(rows).is_pure() { return [] }
-  ranked_cuts(rows, @columns, @smallest)
+  ranked_cuts(rows, @values, @smallest)
 }
 
 // However it was cracked, neither side of a crack has fewer rows than the smallest piece. This

@@ -36,7 +36,7 @@ test "a strike can name its column" {
 test "a strike goes by its topic, wherever that is, and is skipped if it isn't there" {
   (month, next) = (Topic { column: 0, part: :month }, Topic { column: 1 })
   plain = quarry(1)
-  dated = Slate(plain.rows, plain.columns, [month, Topic { column: 3 }], 1)
+  dated = Slate(plain.rows, plain.values, [month, Topic { column: 3 }], 1)
   expect tallies(dated.after([Strike("", month)])) == ["L 0/9", "R 2/3"]
   expect tallies(dated.after([Strike { place: "", column: 3 }])) == ["L 2/8", "R 0/4"]
   expect dated.after([Strike("", month)]).strikes() == [Strike("", month)]
@@ -86,7 +86,7 @@ test "the first of the columns' cuts is the one that a tap makes" (
 ) {
   rows = cells.map(((a, b, outcome)) => Row { index: 0, answers: [Code(a), Code(b)], outcome })
   slate = slab_of(rows, [:ordered(3), :named(3, rows.size)], 1)
-  expect slate.cuts_by_column(slate.pieces[0]).first()?.question
+  expect slate.cuts_by_topic(slate.pieces[0]).first()?.question
     == slate.after([Strike { place: "" }]).pieces[0].crack?.question
 }
 
@@ -100,7 +100,7 @@ test "the columns' cuts run from the cleanest down, and a tie goes to the earlie
   })
 
   slate = slab_of(rows, [:ordered(2), :named(2, 8), :ignored, :ordered(2), :named(2, 8)], 1)
-  expect slate.cuts_by_column(slate.pieces[0]).map(cut => cut.question.column) == [1, 3, 4, 0]
+  expect slate.cuts_by_topic(slate.pieces[0]).map(cut => cut.question.topic_index) == [1, 3, 4, 0]
 }
 
 type Side = left | right

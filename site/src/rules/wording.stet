@@ -28,11 +28,11 @@ pub fn Answer.naming(self, shown: Size) -> Text {
   if @says_not { "not {words}" } else { words }
 }
 
-// The answers in one column that lead to a piece. It leaves out blanks, and is none if only they
+// The answers on one topic that lead to a piece. It leaves out blanks, and is none if only they
 // lead there.
-fn answers(dig: Dig, piece: Piece, column: Int, new_row: Row? = none) -> Answer? {
-  turns = piece.route.filter(turn => turn.question.column == column)
-  known = dig.columns[column]
+fn answers(dig: Dig, piece: Piece, topic_index: Int, new_row: Row? = none) -> Answer? {
+  turns = piece.route.filter(turn => turn.question.topic_index == topic_index)
+  known = dig.columns[topic_index]
 
   // The last code stands for the values that the slab doesn't have.
   codes = List
@@ -42,8 +42,8 @@ fn answers(dig: Dig, piece: Piece, column: Int, new_row: Row? = none) -> Answer?
   if codes.size > known.labels.size { return Answer { choices: ["anything"] } }
   if known.kind != :names { return Answer { choices: [range_of(known, codes)] } }
 
-  has_new_names = dig.held_back.any(row => row.answer(column) == known.labels.size)
-    or (new_row is some(row) and row.answer(column) == known.labels.size)
+  has_new_names = dig.held_back.any(row => row.answer(topic_index) == known.labels.size)
+    or (new_row is some(row) and row.answer(topic_index) == known.labels.size)
   names_of(known, codes, has_new_names)
 }
 
@@ -83,28 +83,29 @@ pub data Signpost { answer: Answer, takes_blanks: Bool }
 
 pub fn signpost(dig: Dig, piece: Piece) -> Signpost? {
   turn = try piece.route.last()
-  answer = answers(dig, piece, turn.question.column)
+  answer = answers(dig, piece, turn.question.topic_index)
     else return Signpost { answer: Answer { choices: ["blank"] }, takes_blanks: false }
   Signpost { answer, takes_blanks: turn.takes_blanks() }
 }
 
-// What a piece's rows have in common in one column, such as "Rock: shale (or blank)". Blanks are
-// only mentioned if the column has some.
-fn condition(dig: Dig, piece: Piece, column: Int, new_row: Row?) -> Text {
-  name = dig.columns[column].name
-  said = answers(dig, piece, column, new_row) else return "{name}: blank"
-  takes_blanks = piece.route.all(turn => turn.question.column != column or turn.takes_blanks())
-  has_blanks = dig.slab.rows.any(row => row.answer(column) is none)
-    or dig.held_back.any(row => row.answer(column) is none)
-    or (new_row is some(row) and row.answer(column) is none)
+// What a piece's rows have in common on one topic, such as "Rock: shale (or blank)". Blanks are
+// only mentioned if the topic has some.
+fn condition(dig: Dig, piece: Piece, topic_index: Int, new_row: Row?) -> Text {
+  name = dig.columns[topic_index].name
+  said = answers(dig, piece, topic_index, new_row) else return "{name}: blank"
+  takes_blanks =
+    piece.route.all(turn => turn.question.topic_index != topic_index or turn.takes_blanks())
+  has_blanks = dig.slab.rows.any(row => row.answer(topic_index) is none)
+    or dig.held_back.any(row => row.answer(topic_index) is none)
+    or (new_row is some(row) and row.answer(topic_index) is none)
   "{name}: {said.in_full()}" + if takes_blanks and has_blanks { " (or blank)" } else { "" }
 }
 
-// There's one condition for each column that was asked about on the way to the piece.
+// There's one condition for each topic that was asked about on the way to the piece.
 pub fn conditions(dig: Dig, piece: Piece, new_row: Row? = none) -> List<Text> {
   var said = List<Text>()
-  for column in Set.of(piece.route.map(turn => turn.question.column)) {
-    said.push(condition(dig, piece, column, new_row))
+  for topic_index in Set.of(piece.route.map(turn => turn.question.topic_index)) {
+    said.push(condition(dig, piece, topic_index, new_row))
   }
 
   said

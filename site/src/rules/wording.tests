@@ -13,8 +13,8 @@ fn beach() -> Sheet {
 
 // Blanks say yes to all of these questions.
 fn said(table: Sheet, turns: [(Int, Test, Bool)]) -> List<Text> {
-  route = turns.map(((column, test, says_yes)) => Turn {
-    question: Question { column, test, blanks_say_yes: true },
+  route = turns.map(((topic_index, test, says_yes)) => Turn {
+    question: Question { topic_index, test, blanks_say_yes: true },
     says_yes,
   })
 

@@ -187,7 +187,7 @@ test "no question about the cells is cleaner than the one on a crack's signpost"
       }
     }
 
-    if piece.crack?.question.column is some(asked) {
+    if piece.crack?.question.topic_index is some(asked) {
       column = headings.find(dig.columns[asked].name) else panic("a crack names a column")
       left = impurity_left(whole, side_of(rows, column, left_signpost(piece, dig)), trench.smallest)
       expect trench.ticked().has(column) and (left else -1.0).is_near(least, 1e-9)

@@ -1,7 +1,9 @@
 // Columns that the person has said how to read.
 import test_tabs { css }
 import ./helpers/logs { cycled, log_of, log_of_starts, log_of_tides }
-import ./helpers/steps { column_notes, crack_and_pour, cracked_tab, layers, paste_table, quiet_tab, read_as, tab_with }
+import ./helpers/steps {
+  column_notes, crack_and_pour, cracked_tab, layers, paste_table, quiet_tab, read_as, tab_with,
+}
 
 with test_tabs
 

@@ -6,7 +6,10 @@ import ../plan { Progress }
 import ../rules/setup { Setup }
 import ./helpers/logs { cove_layers, cove_log, cove_log_of, poured_cove_layers }
 import ./helpers/saved_work { earlier_work, plan_with, plant, tab_opened_on }
-import ./helpers/steps { column_notes, count_once, crack_and_pour, cracked_tab, is_ticked, layers, layers_after_pouring, paste_field, paste_table, quiet_tab, tab_with, toggle }
+import ./helpers/steps {
+  column_notes, count_once, crack_and_pour, cracked_tab, is_ticked, layers, layers_after_pouring,
+  paste_field, paste_table, quiet_tab, tab_with, toggle,
+}
 
 with test_tabs
 

@@ -5,7 +5,9 @@ import ../rules/setup { Setup }
 import ../rules/slate { Strike }
 import ./helpers/logs { cove_layers, cove_log, trains }
 import ./helpers/saved_work { plan_with, plant, saved_plan }
-import ./helpers/steps { drop_file, layers, legend, paste_field, paste_table, quiet_tab, replace_question, tab_with }
+import ./helpers/steps {
+  drop_file, layers, legend, paste_field, paste_table, quiet_tab, replace_question, tab_with,
+}
 
 with test_tabs
 

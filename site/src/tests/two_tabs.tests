@@ -3,7 +3,9 @@ import random
 import test_tabs { BrowserTab, becomes_true, css, open_tab, wait }
 import ./helpers/logs { cove_log }
 import ./helpers/saved_work { saved_plan }
-import ./helpers/steps { advice, crack_and_pour, drop_file, layers, paste_field, paste_table, quiet_tab, tab_with }
+import ./helpers/steps {
+  advice, crack_and_pour, drop_file, layers, paste_field, paste_table, quiet_tab, tab_with,
+}
 
 with test_tabs
 

@@ -61,7 +61,7 @@ view Actions(piece: Piece) {
 }
 
 view Questions(piece: Piece, tally: Tally) {
-  live cuts = work.slate.cuts_by_column(piece)
+  live cuts = work.slate.cuts_by_topic(piece)
 
   if @cuts.is_empty() {
     <p class="muted">
@@ -72,7 +72,7 @@ view Questions(piece: Piece, tally: Tally) {
       "Each column's best question, and how much of the mixing it clears. Choose one to crack along it."
     </p>
     <ol class="questions">
-      for rank, cut in @cuts key cut.question.column {
+      for rank, cut in @cuts key cut.question.topic_index {
         <li><Choice piece={piece} cut={cut} is_best={rank == 0}/></li>
       }
     </ol>
@@ -80,13 +80,13 @@ view Questions(piece: Piece, tally: Tally) {
 }
 
 view Choice(piece: Piece, cut: Cut, is_best: Bool) {
-  live column = work.dig.columns[cut.question.column]
+  live column = work.dig.columns[cut.question.topic_index]
   live is_used = piece.crack?.question == cut.question
   live gain = cut.split.gain() * 100.0
 
   fn choose() {
     if @is_used { return }
-    topic = work.slate.topics[cut.question.column]
+    topic = work.slate.topics[cut.question.topic_index]
     hammer.strike(Strike(piece.place, if is_best { none } else { topic }))
   }
 
