@@ -1,7 +1,8 @@
 // Sets some rows aside, and makes a slab of the rest.
 import ./column { Column, Kind }
+import ./deal { Deal, Entry, copies_in, same_entries }
 import ./question { Code, Row, Values }
-import ./repeats { Seen, are_alike, has_repeats }
+import ./repeats { are_alike, has_repeats }
 import ./setup { Setup, have_the_same_slab }
 import ./sheet { Sheet }
 import ./slate { Slate, Strike, are_distinct }
@@ -23,8 +24,6 @@ spec fn are_calendars(columns: [Column], topics: [Topic]) -> Bool {
   columns.size == topics.size
     and every at, topic in topics { topic.part == :whole or columns[at].is_calendar(topic.part) }
 }
-
-data Entry { index: Int, cells: List<Text> }
 
 // Everything that shapes the slab is worked out after the rows have been set aside. That includes
 // which columns are numbers, and which values there are to ask about.
@@ -110,15 +109,15 @@ pub fn Dig.new(sheet: Sheet, setup: Setup) -> Dig {
     }
   }
 
-  (kept, aside) = counted(sheet, setup)
-  (sources, columns, slab) = quarry(sheet.names, kept, setup)
-  held_back = rows_of(aside, sources, slab.topics, columns, setup)
+  deal = Deal(sheet, setup)
+  (sources, columns, slab) = quarry(sheet.names, deal.slab, setup)
+  held_back = rows_of(deal.sieve, sources, slab.topics, columns, setup)
   prove every cells in sheet.rows {
-    copies_among(slab.rows, cells, sheet) == copies_in(kept, cells)
+    copies_among(slab.rows, cells, sheet) == copies_in(deal.slab, cells)
   }
 
   prove every cells in sheet.rows {
-    copies_among(held_back, cells, sheet) == copies_in(aside, cells)
+    copies_among(held_back, cells, sheet) == copies_in(deal.sieve, cells)
   }
 
   Dig { sources, columns, slab, held_back }
@@ -240,7 +239,7 @@ pub proof fn the_tick_only_matters_to_repeats(sheet: Sheet, setup: Setup) {
 
   (ticked, unticked) =
     (Setup { ..setup, counts_repeats_once: true }, Setup { ..setup, counts_repeats_once: false })
-  prove if counted(sheet, ticked) returns on and counted(sheet, unticked) returns off {
+  prove if Deal(sheet, ticked) returns on and Deal(sheet, unticked) returns off {
     identical(on, off)
   }
 }
@@ -248,198 +247,6 @@ pub proof fn the_tick_only_matters_to_repeats(sheet: Sheet, setup: Setup) {
 // A column's kind and its unit are all that decide what amount a cell stands for.
 fn reading(column: Column) -> (Kind, Unit?, Bool, List<Text>, List<Text>) {
   (column.kind, column.unit, column.has_slashes, column.labels, column.unread)
-}
-
-// The rows that make the slab, and then the others.
-fn set_aside(sheet: Sheet, setup: Setup) -> (List<Entry>, List<Entry>) {
-  claim result.0 == slab_entries(sheet.rows, setup)
-  claim result.0.size + result.1.size == sheet.rows.size
-  claim are_dealt(result.0, true, sheet.rows, setup)
-    and are_dealt(result.1, false, sheet.rows, setup)
-  claim are_in_order(result.0) and are_in_order(result.1)
-
-  var kept = List<Entry>(), aside = List<Entry>()
-  for index, cells in sheet.rows {
-    entry = Entry { index, cells }
-    if setup.puts_in_slab(index, cells) { kept.push(entry) } else { aside.push(entry) }
-  }
-
-  (kept, aside)
-}
-
-// Whether the entries are just those rows that belong in the slab, or just those that don't.
-spec fn are_dealt(entries: [Entry], to_slab: Bool, rows: [List<Text>], setup: Setup) -> Bool {
-  are_from(entries, to_slab, rows, setup) and every index, cells in rows {
-    if setup.puts_in_slab(index, cells) == to_slab {
-      any entry in entries { entry.index == index }
-    }
-  }
-}
-
-spec fn are_from(entries: [Entry], to_slab: Bool, rows: [List<Text>], setup: Setup) -> Bool {
-  every entry in entries {
-    0 <= entry.index < rows.size
-      and rows[entry.index] == entry.cells
-      and setup.puts_in_slab(entry.index, entry.cells) == to_slab
-  }
-}
-
-spec fn slab_entries(rows: [List<Text>], setup: Setup) -> [Entry] {
-  cells = rows.last() else return []
-  index = rows.size - 1
-  slab_entries(rows[..index], setup)
-    + if setup.puts_in_slab(index, cells) { [Entry { index, cells }] } else { [] }
-}
-
-proof fn same_entries(a: [List<Text>], b: [List<Text>], setup: Setup) {
-  require have_the_same_slab(a, b, setup)
-  claim slab_entries(a, setup) == slab_entries(b, setup)
-  decreases a.size + b.size
-
-  last = max(a.size, b.size) - 1
-  if last >= 0 {
-    same_entries(a[..min(a.size, last)], b[..min(b.size, last)], setup)
-  }
-}
-
-// The rows that count, in the slab and then in the sieve.
-fn counted(sheet: Sheet, setup: Setup) -> (List<Entry>, List<Entry>) {
-  claim are_from(result.0, true, sheet.rows, setup) and are_from(result.1, false, sheet.rows, setup)
-  claim if not setup.counts_repeats_once or not has_repeats(sheet.rows) {
-    result == set_aside(sheet, setup)
-  }
-
-  claim if setup.counts_repeats_once {
-    every cells in sheet.rows { copies_in(result.0, cells) + copies_in(result.1, cells) == 1 }
-  }
-
-  claim if setup.counts_repeats_once {
-    every index, cells in sheet.rows {
-      belongs = setup.puts_in_slab(index, cells)
-      (every entry in result.0 {
-        if belongs and are_alike(entry.cells, cells) { entry.index <= index }
-      })
-        and every entry in result.1 {
-          if are_alike(entry.cells, cells) { not belongs and entry.index <= index }
-        }
-    }
-  }
-
-  // The sieve has no say in which rows the slab keeps.
-  claim result.0
-    == if setup.counts_repeats_once {
-      without_copies(slab_entries(sheet.rows, setup))
-    } else {
-      slab_entries(sheet.rows, setup)
-    }
-
-  (kept, aside) = set_aside(sheet, setup)
-  if not setup.counts_repeats_once { return (kept, aside) }
-
-  // The slab's rows go first, so a row with copies on both sides stays in the slab. If a held-back
-  // copy could take it away, what that copy said would move the cracks.
-  var seen = Seen()
-  in_slab = first_copies(kept, edit seen)
-  spec slab_seen = seen
-  in_sieve = first_copies(aside, edit seen)
-
-  // Each row of the table is an entry on its own side.
-  prove every index, cells in sheet.rows {
-    if setup.puts_in_slab(index, cells) {
-      kept.has(Entry { index, cells }) and has_copy(kept, cells)
-    } else {
-      aside.has(Entry { index, cells }) and has_copy(aside, cells)
-    }
-  }
-
-  // Each entry that's left is the first copy on its side, and the sieve's have none in the slab.
-  prove every entry in in_slab {
-    every other in kept {
-      if are_alike(entry.cells, other.cells) { entry.index <= other.index }
-    }
-  }
-
-  prove every entry in in_sieve {
-    every other in aside {
-      if are_alike(entry.cells, other.cells) { entry.index <= other.index }
-    }
-  }
-
-  prove every entry in in_sieve {
-    every other in kept { not are_alike(entry.cells, other.cells) }
-  }
-
-  // With no repeats, every entry is a first copy.
-  prove if not has_repeats(sheet.rows) { in_slab == kept and in_sieve == aside } by {
-    prove every a, first in sheet.rows {
-      every b, second in sheet.rows { a == b or not are_alike(first, second) }
-    }
-
-    prove in_slab == kept
-    prove every entry in aside { not has_copy(kept, entry.cells) }
-    prove every entry in aside { is_first(entry, aside, slab_seen) }
-  }
-
-  (in_slab, in_sieve)
-}
-
-// The entries that are like none before them, and like none that was seen already.
-fn first_copies(entries: [Entry], edit seen: Seen) -> List<Entry> {
-  proved require are_in_order(entries)
-  claim every cells: List<Text> {
-    seen.has(cells) == ((old seen).has(cells) or has_copy(entries, cells))
-  }
-
-  claim every cells: List<Text> {
-    copies_in(result, cells) == Int(has_copy(entries, cells) and not (old seen).has(cells))
-  }
-
-  claim every first in result { is_first(first, entries, old seen) }
-  claim if every entry in entries { is_first(entry, entries, old seen) } { result == entries }
-  claim if every cells: List<Text> { not (old seen).has(cells) } {
-    result == without_copies(entries)
-  }
-
-  var firsts = List<Entry>()
-  for done, entry in entries {
-    invariant every cells: List<Text> {
-      seen.has(cells) == ((old seen).has(cells) or has_copy(entries[..done], cells))
-    }
-
-    invariant every cells: List<Text> {
-      copies_in(firsts, cells) == Int(seen.has(cells) and not (old seen).has(cells))
-    }
-
-    if seen.add(entry.cells) { firsts.push(entry) }
-  }
-
-  firsts
-}
-
-spec fn without_copies(entries: [Entry]) -> [Entry] {
-  last = entries.last() else return []
-  earlier = entries[..entries.size - 1]
-  without_copies(earlier) + if has_copy(earlier, last.cells) { [] } else { [last] }
-}
-
-spec fn is_first(entry: Entry, entries: [Entry], seen: Seen) -> Bool {
-  entries.has(entry) and not seen.has(entry.cells) and every other in entries {
-    if are_alike(other.cells, entry.cells) { entry.index <= other.index }
-  }
-}
-
-spec fn are_in_order(entries: [Entry]) -> Bool {
-  every later in 0..entries.size {
-    every earlier in 0..later { entries[earlier].index < entries[later].index }
-  }
-}
-
-spec fn has_copy(entries: [Entry], cells: [Text]) -> Bool {
-  any entry in entries { are_alike(entry.cells, cells) }
-}
-
-spec fn copies_in(entries: [Entry], cells: [Text]) -> Int {
-  entries.count(entry => are_alike(entry.cells, cells))
 }
 
 // It gives a dig's sources, its columns and its slab.
