@@ -10,7 +10,7 @@ fn key_of(column: Int) -> (Text, Int, Text) { (work.table_id, column, work.sheet
 // A name that the slab no longer has can't be shown in its list, so it counts as blank.
 pub fn answer(column: Int) -> Text {
   given = @answers.get(key_of(column)) else return ""
-  known = work.dig.sources[column]
+  known = work.dig.codebook.by_heading[column]
   if known.kind != :names { return given }
   known.labels.get(known.code(given) else -1) else ""
 }
@@ -19,8 +19,8 @@ pub fn set_answer(column: Int, text: Str) { @answers[key_of(column)] = text }
 
 pub live row = Row {
   index: work.sheet.rows.size,
-  answers: work.dig.answers_to(
-    List.filled_by(work.dig.sources.size, at => Text(answer(at).trim()))
+  answers: work.dig.codebook.answers_to(
+    List.filled_by(work.dig.codebook.by_heading.size, at => Text(answer(at).trim()))
   ),
   outcome: none,
 }

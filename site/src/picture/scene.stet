@@ -34,7 +34,7 @@ pub fn Scene.new(dig: Dig, slate: Slate) -> Scene {
       ),
       signpost: wording.signpost(dig, piece),
       question: if piece.crack is some(crack) {
-        wording.as_question(dig.columns[crack.question.topic_index])
+        wording.as_question(dig.codebook.by_topic[crack.question.topic_index])
       } else {
         ""
       },

@@ -6,7 +6,7 @@ test "each crack names its column, and labels the side that its blanks really go
   var blanks_seen = 0
   for at, part in scene.parts {
     crack = part.piece.crack else continue
-    expect part.question == "{dig.columns[crack.question.topic_index].name}?"
+    expect part.question == "{dig.codebook.by_topic[crack.question.topic_index].name}?"
 
     sides = [scene.parts[crack.left], scene.parts[crack.left + 1]]
     labeled = sides.filter(

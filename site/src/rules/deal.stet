@@ -10,13 +10,16 @@ pub data Entry { index: Int, cells: List<Text> }
 pub data Deal { slab: List<Entry>, sieve: List<Entry> }
 
 pub fn Deal.new(sheet: Sheet, setup: Setup) -> Deal {
-  claim are_from(result.slab, true, sheet.rows, setup) and are_from(result.sieve, false, sheet.rows, setup)
+  claim are_from(result.slab, true, sheet.rows, setup)
+    and are_from(result.sieve, false, sheet.rows, setup)
   claim if not setup.counts_repeats_once or not has_repeats(sheet.rows) {
     result == set_aside(sheet, setup)
   }
 
   claim if setup.counts_repeats_once {
-    every cells in sheet.rows { copies_in(result.slab, cells) + copies_in(result.sieve, cells) == 1 }
+    every cells in sheet.rows {
+      copies_in(result.slab, cells) + copies_in(result.sieve, cells) == 1
+    }
   }
 
   claim if setup.counts_repeats_once {

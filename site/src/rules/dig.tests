@@ -34,10 +34,10 @@ test "the held-back rows can't give a column a unit, or change the one that it h
     if usual.holds_back(index) { cells[0] = "5 cm" }
   }
 
-  expect Dig(table, usual).columns[0].unit is none
+  expect Dig(table, usual).codebook.by_topic[0].unit is none
   for index in [0, 1, 3, 4] { table.rows[index][0] = "5 m" }
   dig = Dig(table, usual)
-  expect dig.columns[0].unit == "m" and dig.held_back.all(row => row.answer(0) is none)
+  expect dig.codebook.by_topic[0].unit == "m" and dig.held_back.all(row => row.answer(0) is none)
 }
 
 test "dates in the held-back rows are read as the slab's are, even if they'd be real month first" {
@@ -47,7 +47,8 @@ test "dates in the held-back rows are read as the slab's are, even if they'd be 
   }
 
   dig = Dig(table, usual)
-  expect dig.columns[0].kind == :day_first_dates and dig.held_back.all(row => row.answer(0) is none)
+  expect dig.codebook.by_topic[0].kind == :day_first_dates
+    and dig.held_back.all(row => row.answer(0) is none)
 }
 
 test "the outcome and the ignored columns are never asked about" {
@@ -66,14 +67,14 @@ test "a typeset minus can still be the outcome's no" {
     == 15
 }
 
-fn names_in(dig: Dig) -> List<Text> { dig.columns.map(column => column.name) }
+fn names_in(dig: Dig) -> List<Text> { dig.codebook.by_topic.map(column => column.name) }
 
 test "a tie goes to the date, its month, its weekday and then the next column" {
   // The first is a Monday, and the second a Sunday.
   table = sheet.parse("Date,Bed,Found\n" + "2026-06-01,1,yes\n2026-07-05,2,no\n".repeat(8))
   dig = Dig(table, Setup { ..usual, outcome: 2, asked_weekdays: [0] })
   expect dig.slab.cuts_by_topic(dig.slab.pieces[0])
-      .map(cut => dig.columns[cut.question.topic_index].name)
+      .map(cut => dig.codebook.by_topic[cut.question.topic_index].name)
     == ["Date", "Date (month)", "Date (weekday)", "Bed"]
 }
 
@@ -92,15 +93,15 @@ test "months and weekdays are in the calendar's order, and are blank where the d
 
   for index, cell in ["31/2/2026", "NA", "soon"] { table.rows[index][0] = cell }
   dig = Dig(table, usual)
-  expect dig.columns[1].labels == ["Feb", "Apr", "Aug", "Dec"]
-  expect dig.columns[2].labels == ["Mon", "Tue", "Wed", "Thu", "Fri", "Sat", "Sun"]
+  expect dig.codebook.by_topic[1].labels == ["Feb", "Apr", "Aug", "Dec"]
+  expect dig.codebook.by_topic[2].labels == ["Mon", "Tue", "Wed", "Thu", "Fri", "Sat", "Sun"]
   for row in dig.slab.rows + dig.held_back {
     for at in 0..3 { expect (row.answer(at) is none) == (row.index < 3) }
   }
 
   // That's a Tuesday, and the slab has no January.
-  expect dig.answers_to(["29/2/2028", ""])[1..3] == [some(0), some(1)]
-  expect dig.answers_to(["2028-01-01", ""])[1..3] == [some(4), some(5)]
+  expect dig.codebook.answers_to(["29/2/2028", ""])[1..3] == [some(0), some(1)]
+  expect dig.codebook.answers_to(["2028-01-01", ""])[1..3] == [some(4), some(5)]
 }
 
 test "dates in the held-back rows alone offer no month" {
@@ -114,7 +115,7 @@ test "dates in the held-back rows alone offer no month" {
 
 test "months and weekdays don't count toward the 60 columns" {
   table = sheet.parse("Date,".repeat(59) + "Found" + "\n{"2026-06-01,".repeat(59)}yes".repeat(8))
-  expect Dig(table, Setup { ..usual, outcome: 59 }).columns.size == 3 * 59 + 1
+  expect Dig(table, Setup { ..usual, outcome: 59 }).codebook.by_topic.size == 3 * 59 + 1
 }
 
 const once = Setup { ..usual, counts_repeats_once: true }
@@ -126,7 +127,7 @@ test "a row with copies on both sides of the draw is its first copy in the slab"
   table = sheet.parse("Bay,Found\na,no\nb,no\nC,yes\nc,yes\nC,YES\nA,no\nd,no\nb,no")
   dig = Dig(table, once)
   expect numbers_of(dig.slab.rows) == [1, 2, 4, 7] and dig.held_back.is_empty()
-  expect dig.columns[0].labels == ["a", "b", "c", "d"]
+  expect dig.codebook.by_topic[0].labels == ["a", "b", "c", "d"]
 }
 
 test "a row that's only in the sieve is its first copy there, even with no outcome" {

@@ -32,7 +32,7 @@ pub fn Answer.naming(self, shown: Size) -> Text {
 // lead there.
 fn answers(dig: Dig, piece: Piece, topic_index: Int, new_row: Row? = none) -> Answer? {
   turns = piece.route.filter(turn => turn.question.topic_index == topic_index)
-  known = dig.columns[topic_index]
+  known = dig.codebook.by_topic[topic_index]
 
   // The last code stands for the values that the slab doesn't have.
   codes = List
@@ -91,7 +91,7 @@ pub fn signpost(dig: Dig, piece: Piece) -> Signpost? {
 // What a piece's rows have in common on one topic, such as "Rock: shale (or blank)". Blanks are
 // only mentioned if the topic has some.
 fn condition(dig: Dig, piece: Piece, topic_index: Int, new_row: Row?) -> Text {
-  name = dig.columns[topic_index].name
+  name = dig.codebook.by_topic[topic_index].name
   said = answers(dig, piece, topic_index, new_row) else return "{name}: blank"
   takes_blanks =
     piece.route.all(turn => turn.question.topic_index != topic_index or turn.takes_blanks())

@@ -188,7 +188,7 @@ test "no question about the cells is cleaner than the one on a crack's signpost"
     }
 
     if piece.crack?.question.topic_index is some(asked) {
-      column = headings.find(dig.columns[asked].name) else panic("a crack names a column")
+      column = headings.find(dig.codebook.by_topic[asked].name) else panic("a crack names a column")
       left = impurity_left(whole, side_of(rows, column, left_signpost(piece, dig)), trench.smallest)
       expect trench.ticked().has(column) and (left else -1.0).is_near(least, 1e-9)
     } else {
@@ -211,7 +211,7 @@ test "whichever cells of the held-back rows are cleared, the slab is the same" (
   last = "\n1,ash,b1,wet,yes"
   whole = Dig(sheet.parse(text_of(trench.log()) + last), trench.setup())
   cleared = Dig(sheet.parse(text_of(log) + last), trench.setup())
-  expect cleared.columns == whole.columns and cleared.slab == whole.slab
+  expect cleared.codebook.by_topic == whole.codebook.by_topic and cleared.slab == whole.slab
 }
 
 test "whichever rows the held-back ones repeat, the slab is the same" (trench: Trench) {
@@ -223,5 +223,5 @@ test "whichever rows the held-back ones repeat, the slab is the same" (trench: T
   }
 
   (before, after) = (Dig(table, setup), Dig(other, setup))
-  expect after.columns == before.columns and after.slab == before.slab
+  expect after.codebook.by_topic == before.codebook.by_topic and after.slab == before.slab
 }

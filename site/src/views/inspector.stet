@@ -80,7 +80,7 @@ view Questions(piece: Piece, tally: Tally) {
 }
 
 view Choice(piece: Piece, cut: Cut, is_best: Bool) {
-  live column = work.dig.columns[cut.question.topic_index]
+  live column = work.dig.codebook.by_topic[cut.question.topic_index]
   live is_used = piece.crack?.question == cut.question
   live gain = cut.split.gain() * 100.0
 

@@ -17,7 +17,9 @@ pub view Outlook() {
       "Describe a new row, and follow it down the cracks. Leave blank what you don't know."
     </p>
     <div class="fields">
-      for at in @asked { <Field at={at} column={work.dig.sources[at]}/> }
+      for at in @asked {
+        <Field at={at} column={work.dig.codebook.by_heading[at]}/>
+      }
     </div>
     <output>
       <b class.rich={@tally.share() > 0.5}>{percent(@tally)}</b>

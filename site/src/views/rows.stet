@@ -25,7 +25,7 @@ fn lines_in(piece: Piece) -> List<Line> {
 // A column of the table goes by its position.
 fn headings() -> List<data_table.Column> {
   var columns: List<data_table.Column> = [data_table.column("row", "Row")]
-  for at, column in work.dig.sources {
+  for at, column in work.dig.codebook.by_heading {
     columns.push(data_table.column("{at}", column.name, numeric: column.kind != :names))
   }
 
@@ -49,8 +49,8 @@ fn answer(query: Query, lines: [Line]) -> data_table.ServerPage<Line> {
 
 fn sort_key(line: Line, at: Int) -> Text {
   cell = work.sheet.rows[line.index][at]
-  if work.dig.sources[at].kind == :names { return unicode.lower(cell) }
-  work.dig.sources[at].amount_of(cell).map(amount => amount.sort_key()) else ""
+  if work.dig.codebook.by_heading[at].kind == :names { return unicode.lower(cell) }
+  work.dig.codebook.by_heading[at].amount_of(cell).map(amount => amount.sort_key()) else ""
 }
 
 pub view RowsDialog(piece: Piece, on.close) {

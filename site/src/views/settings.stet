@@ -104,9 +104,9 @@ view Repeats() {
 view Columns() {
   <fieldset class="asking">
     <legend>"Columns to ask about" <small aria-hidden="true">"Read as"</small></legend>
-    for at, topic in work.dig.slab.topics key (topic.column, topic.part.name) {
+    for at, topic in work.dig.codebook.topics key (topic.column, topic.part.name) {
       if topic.column != work.setup.outcome {
-        <Choices topic={topic} column={work.dig.columns[at]}/>
+        <Choices topic={topic} column={work.dig.codebook.by_topic[at]}/>
       }
     }
   </fieldset>
