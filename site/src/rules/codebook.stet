@@ -1,4 +1,5 @@
 // Makes columns from the slab's rows, and by those turns any row's cells into codes.
+import ./calendar
 import ./column { Column }
 import ./deal { Entry }
 import ./question { Code, Row, Values }
@@ -21,7 +22,7 @@ pub type Codebook {
       and if topic.part == :whole {
         identical(@by_topic[at], @by_heading[topic.column])
       } else {
-        @by_topic[at].is_calendar(topic.part)
+        calendar.is_column_of(@by_topic[at], topic.part)
       }
   }
 
@@ -73,7 +74,7 @@ fn column_for(topic: Topic, source: Column, entries: [Entry]) -> Column {
   claim if topic.part == :whole {
     identical(result, source)
   } else {
-    result.is_calendar(topic.part)
+    calendar.is_column_of(result, topic.part)
   }
 
   claim if topic.part != :whole and result.values() is :named(_, answers) {
@@ -83,7 +84,7 @@ fn column_for(topic: Topic, source: Column, entries: [Entry]) -> Column {
   }
 
   if topic.part == :whole { return source }
-  source.by_calendar(topic.part, cells_at(topic.column, entries))
+  calendar.column_of(source, topic.part, cells_at(topic.column, entries))
 }
 
 // What each topic holds, or that it's not to be asked about.
@@ -100,7 +101,7 @@ pub fn Codebook.answers_to(self, cells: [Text]) -> List<Code?> {
 
   List.filled_by(@topics.size, at => {
     Topic { column, part } = @topics[at]
-    @by_topic[at].code_from(@by_heading[column], part, cells[column])
+    calendar.code_in(@by_topic[at], @by_heading[column], part, cells[column])
   })
 }
 
@@ -132,7 +133,7 @@ pub spec fn Codebook.are_answers_to(self, cells: [Text], answers: [Code?]) -> Bo
       and if topic.part == :whole {
         answers[at] == @by_topic[at].code(cell)
       } else {
-        @by_topic[at].stands_for(answers[at], topic.part, source.date_of(cell))
+        calendar.stands_for(answers[at], @by_topic[at], topic.part, source.date_of(cell))
       }
   }
 }
@@ -158,5 +159,5 @@ pub spec fn Codebook.has_labels_for(self, cells: [Text]) -> Bool {
 
 // What a row's own cell says about a topic.
 spec fn Codebook.said(self, cells: [Text], topic: Topic) -> Text? {
-  (try @by_heading.get(topic.column)).answer(topic.part, try cells.get(topic.column))
+  calendar.answer(try @by_heading.get(topic.column), topic.part, try cells.get(topic.column))
 }

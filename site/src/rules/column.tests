@@ -31,7 +31,9 @@ test "names ignore capitals, and a new one is neither blank nor a known name" {
 test "read as names, every answer is one, whatever it looks like" (cells: List<Text>) {
   made = Column("Test", cells + ["1", "1.0", "2026-05-31"], :names)
   expect made.unread.is_empty() and made.code("1") != made.code("1.0")
-  for cell in cells { expect (made.code(cell) is none) == (spelling(cell) is none) }
+  for cell in cells {
+    expect (made.code(cell) is none) == (answer_spelling(cell) is none)
+  }
 }
 
 test "read as numbers, a few are enough, and they settle the unit and the decimal mark" {

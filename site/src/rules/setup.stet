@@ -1,9 +1,10 @@
 // The choices that turn a table into a slab.
 import json { Json }
 import random
-import ./column { Reading }
+import ./cell { outcome_spelling }
+import ./kind { Reading }
 import ./search { Smallest }
-import ./sheet { Sheet, Unusable, spelling }
+import ./sheet { Sheet, Unusable }
 import ./topic { Topic }
 
 // One row in this many is held back.
@@ -137,7 +138,7 @@ pub fn Setup.puts_in_slab(self, index: Size, cells: [Text]) -> Bool {
 
 // The usual ways to write yes count as one value, and so do those for no.
 fn meaning(cell: Str) -> Text? {
-  word = try spelling(cell)
+  word = try outcome_spelling(cell)
   match word {
     "y" | "true" => "yes"
     "n" | "false" => "no"

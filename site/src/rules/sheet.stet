@@ -123,13 +123,3 @@ fn fitted(cells: [Text], width: Size, number: Int) -> List<Text> {
 
   List.filled_by(width, i => Text(unicode.trim(cells.get(i) else "")))
 }
-
-// What a cell is compared by, or none if it's blank.
-pub fn spelling(cell: Str) -> Text? {
-  lower = unicode.lower(cell)
-  if lower == ditto or lower is "" | "?" | "-" | "na" | "n/a" | "nan" | "null" | "unknown" {
-    none
-  } else {
-    lower
-  }
-}

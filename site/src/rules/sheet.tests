@@ -35,11 +35,6 @@ test "a table that can't be used is refused with the reason" {
 
 test "no text makes the reader panic" (text: Text) { _ = complaint(text) }
 
-test "capitals don't matter, and the usual marks for a gap are blank" {
-  expect spelling("Shale") == spelling("SHALE") and spelling("None") == "none"
-  expect spelling(each("", "?", "-", "NA", "n/a", "NULL", `"`)) is none
-}
-
 test "a held-back row that leaves off its outcome doesn't change what separates the cells" {
   sheet = parse("Tide;Found\n1,5;yes\n2,5;no\n3,5\n" + "4,5;no\n".repeat(30))
   expect sheet.names == ["Tide", "Found"] and sheet.rows[2] == ["3,5", ""]

@@ -6,9 +6,3 @@ pub type Part = whole | month | weekday
 pub Part is Json
 
 pub data Topic { column: Int, part: Part = :whole }
-
-pub const months: List<Text> = [
-  "Jan", "Feb", "Mar", "Apr", "May", "Jun", "Jul", "Aug", "Sep", "Oct", "Nov", "Dec",
-]
-
-pub const weekdays: List<Text> = ["Mon", "Tue", "Wed", "Thu", "Fri", "Sat", "Sun"]

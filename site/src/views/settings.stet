@@ -1,6 +1,7 @@
 // The choices that make the slab. When one changes, the same pieces are cracked afresh.
 import icons { Icon }
-import ../rules/column { Column, Reading }
+import ../rules/column { Column }
+import ../rules/kind { Reading }
 import ../rules/repeats { extra_copies }
 import ../rules/search { Smallest }
 import ../rules/setup { Setup, Spacing }
