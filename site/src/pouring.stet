@@ -1,5 +1,5 @@
 // The test of the slate with its held-back rows.
-import ./rules/draw as draws { Draw }
+import ./rules/drawn_copies { DrawnCopies }
 import ./rules/trial { Trial }
 import ./work
 
@@ -16,7 +16,7 @@ pub live result: Trial? = if @phase == :landed {
   none
 }
 
-pub live draw = Draw(work.sheet.rows, work.setup)
+pub live copies = DrawnCopies(work.sheet.rows, work.setup)
 
 pub fn pour() {
   @phase = :falling

@@ -1,5 +1,5 @@
 // Deals a table's rows to the slab and the sieve, and leaves out any repeats that count once.
-import ./repeats { Seen, are_alike, has_repeats }
+import ./repeats { Seen, are_copies, has_repeats }
 import ./setup { Setup, have_the_same_slab }
 import ./sheet { Sheet }
 
@@ -26,10 +26,10 @@ pub fn Deal.new(sheet: Sheet, setup: Setup) -> Deal {
     every index, cells in sheet.rows {
       belongs = setup.puts_in_slab(index, cells)
       (every entry in result.slab {
-        if belongs and are_alike(entry.cells, cells) { entry.index <= index }
+        if belongs and are_copies(entry.cells, cells) { entry.index <= index }
       })
         and every entry in result.sieve {
-          if are_alike(entry.cells, cells) { not belongs and entry.index <= index }
+          if are_copies(entry.cells, cells) { not belongs and entry.index <= index }
         }
     }
   }
@@ -64,24 +64,24 @@ pub fn Deal.new(sheet: Sheet, setup: Setup) -> Deal {
   // Each entry that's left is the first copy on its side, and the sieve's have none in the slab.
   prove every entry in in_slab {
     every other in all.slab {
-      if are_alike(entry.cells, other.cells) { entry.index <= other.index }
+      if are_copies(entry.cells, other.cells) { entry.index <= other.index }
     }
   }
 
   prove every entry in in_sieve {
     every other in all.sieve {
-      if are_alike(entry.cells, other.cells) { entry.index <= other.index }
+      if are_copies(entry.cells, other.cells) { entry.index <= other.index }
     }
   }
 
   prove every entry in in_sieve {
-    every other in all.slab { not are_alike(entry.cells, other.cells) }
+    every other in all.slab { not are_copies(entry.cells, other.cells) }
   }
 
   // With no repeats, every entry is a first copy.
   prove if not has_repeats(sheet.rows) { in_slab == all.slab and in_sieve == all.sieve } by {
     prove every a, first in sheet.rows {
-      every b, second in sheet.rows { a == b or not are_alike(first, second) }
+      every b, second in sheet.rows { a == b or not are_copies(first, second) }
     }
 
     prove in_slab == all.slab
@@ -186,7 +186,7 @@ spec fn without_copies(entries: [Entry]) -> [Entry] {
 
 spec fn is_first(entry: Entry, entries: [Entry], seen: Seen) -> Bool {
   entries.has(entry) and not seen.has(entry.cells) and every other in entries {
-    if are_alike(other.cells, entry.cells) { entry.index <= other.index }
+    if are_copies(other.cells, entry.cells) { entry.index <= other.index }
   }
 }
 
@@ -197,9 +197,9 @@ spec fn are_in_order(entries: [Entry]) -> Bool {
 }
 
 spec fn has_copy(entries: [Entry], cells: [Text]) -> Bool {
-  any entry in entries { are_alike(entry.cells, cells) }
+  any entry in entries { are_copies(entry.cells, cells) }
 }
 
 pub spec fn copies_in(entries: [Entry], cells: [Text]) -> Int {
-  entries.count(entry => are_alike(entry.cells, cells))
+  entries.count(entry => are_copies(entry.cells, cells))
 }

@@ -2,7 +2,7 @@
 import ./codebook { Codebook, is_offered }
 import ./deal { Deal, copies_in, same_entries }
 import ./question { Row, Values }
-import ./repeats { are_alike, has_repeats }
+import ./repeats { are_copies, has_repeats }
 import ./setup { Setup, have_the_same_slab }
 import ./sheet { Sheet }
 import ./slate { Slate, Strike }
@@ -124,7 +124,7 @@ pub fn Dig.new(sheet: Sheet, setup: Setup) -> Dig {
 }
 
 spec fn is_copy_of(row: Row, cells: [Text], sheet: Sheet) -> Bool {
-  sheet.rows.get(row.index) is some(own) and are_alike(own, cells)
+  sheet.rows.get(row.index) is some(own) and are_copies(own, cells)
 }
 
 spec fn copies_among(rows: [Row], cells: [Text], sheet: Sheet) -> Int {

@@ -2,17 +2,17 @@
 import unicode
 
 // The spaces around a cell went when the table was read.
-pub spec fn are_alike(a: [Text], b: [Text]) -> Bool {
+pub spec fn are_copies(a: [Text], b: [Text]) -> Bool {
   a.size == b.size and every at in 0..a.size { unicode.lowered(a[at]) == unicode.lowered(b[at]) }
 }
 
 spec fn is_extra_copy(rows: [List<Text>], index: Int) -> Bool {
-  0 <= index < rows.size and any earlier in 0..index { are_alike(rows[earlier], rows[index]) }
+  0 <= index < rows.size and any earlier in 0..index { are_copies(rows[earlier], rows[index]) }
 }
 
 pub spec fn has_repeats(rows: [List<Text>]) -> Bool {
   any a, first in rows {
-    any b, second in rows { a != b and are_alike(first, second) }
+    any b, second in rows { a != b and are_copies(first, second) }
   }
 }
 
@@ -25,7 +25,7 @@ pub type Seen { rows: Set<List<Text>> }
 pub fn Seen.new() -> Seen { Seen { rows: Set() } }
 
 pub spec fn Seen.has(self, cells: [Text]) -> Bool {
-  any row in @rows { are_alike(row, cells) }
+  any row in @rows { are_copies(row, cells) }
 }
 
 pub fn Seen.contains(self, cells: [Text]) -> Bool {
@@ -38,7 +38,7 @@ pub fn Seen.contains(self, cells: [Text]) -> Bool {
 pub fn Seen.add(edit self, cells: [Text]) -> Bool {
   claim result == not (old self).has(cells)
   claim every other: List<Text> {
-    @has(other) == ((old self).has(other) or are_alike(cells, other))
+    @has(other) == ((old self).has(other) or are_copies(cells, other))
   }
 
   @rows.put(cells.map(cell => unicode.lower(cell)))
@@ -52,7 +52,7 @@ pub fn extra_copies(rows: [List<Text>]) -> Int {
   var seen = Seen(), count = 0
   for done, cells in rows {
     invariant every other: List<Text> {
-      seen.has(other) == any at in 0..done { are_alike(rows[at], other) }
+      seen.has(other) == any at in 0..done { are_copies(rows[at], other) }
     }
 
     if not seen.add(cells) { count += 1 }

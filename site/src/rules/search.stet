@@ -3,7 +3,8 @@ import ./counting { Passing, passes, tally_each, tally_passing }
 import ./groups { extreme_groups, surround }
 import ./question { Question, Row, Test, Values }
 import ./tally {
-  Split, Tally, an_extreme_is_cleanest, are_alike, is_cleaner, stays_beaten, stays_behind,
+  Split, Tally, an_extreme_is_cleanest, have_the_same_totals, is_cleaner, stays_beaten,
+  stays_behind,
 }
 
 // A question, and how it divides the rows.
@@ -124,7 +125,7 @@ proof fn blanks_change_nothing(rows: [Row], question: Question, rival: Question,
   require rows.size <= Size.max_items(), rival == Question { ..question, test: rival.test }
   require tally_passing(rows, question.topic_index, rival.test)
     .outdoes(tally_passing(rows, question.topic_index, question.test), outcome)
-  claim are_alike(split_by(rows, question), split_by(rows, rival))
+  claim have_the_same_totals(split_by(rows, question), split_by(rows, rival))
   claim split_by(rows, rival).yes.outdoes(split_by(rows, question).yes, outcome)
 
   sides_add_up(rows, question)

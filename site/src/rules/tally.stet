@@ -110,8 +110,8 @@ pub proof fn stays_behind(last: Split, middle: Split, first: Split) {
 
 // Of three splits of the same rows into the same sizes, the one in the middle isn't the cleanest.
 pub proof fn an_extreme_is_cleanest(middle: Split, richer: Split, poorer: Split) {
-  require are_alike(middle, richer), richer.yes.outdoes(middle.yes, true)
-  require are_alike(middle, poorer), poorer.yes.outdoes(middle.yes, false)
+  require have_the_same_totals(middle, richer), richer.yes.outdoes(middle.yes, true)
+  require have_the_same_totals(middle, poorer), poorer.yes.outdoes(middle.yes, false)
   claim not is_cleaner(middle, richer) or not is_cleaner(middle, poorer)
 
   spec successes = middle.yes.successes + middle.no.successes
@@ -150,7 +150,7 @@ proof fn is_lowest_at_an_end(low: Int, middle: Int, high: Int, successes: Int, y
 }
 
 // Whether two splits have the same successes and failures in all.
-pub spec fn are_alike(a: Split, b: Split) -> Bool {
+pub spec fn have_the_same_totals(a: Split, b: Split) -> Bool {
   a.yes.successes + a.no.successes == b.yes.successes + b.no.successes
     and a.yes.failures + a.no.failures == b.yes.failures + b.no.failures
 }

@@ -1,11 +1,9 @@
-// Says in words which rows a piece holds.
+// Says in words what a crack asks, which rows a piece holds, and how many of them are successes.
 import ./column { Column }
 import ./dig { Dig }
 import ./question { Code, Row }
-import ./sheet { Quotes }
 import ./slate { Piece, Turn }
 import ./tally { Tally }
-import ./topic { Part }
 
 // A list of names, or one phrase such as "over 1.4, up to 2.0".
 pub data Answer { choices: List<Text>, says_not: Bool = false }
@@ -121,53 +119,5 @@ pub fn out_of(tally: Tally) -> Text {
   "{tally.successes.with_commas()} of {tally.total().with_commas()}"
 }
 
-// What a column holds, such as "5 names" or "0.2 to 4.2".
-pub fn contents(column: Column) -> Text {
-  if column.kind == :names { return column.labels.size.with_noun("name", "names") }
-  if column.labels.is_empty() { return "no numbers" }
-  "{column.labels[0]} to {column.labels[column.labels.size - 1]}"
-}
-
-// What a column holds, and anything that the page has decided about it.
-pub fn description(column: Column, part: Part = :whole) -> Text {
-  if part != :whole {
-    return column.labels.size.with_noun(part.name, "{part.name}s")
-  }
-
-  contents(column) + match column.kind {
-    :names if column.values().is_one_at_a_time() => ", one at a time"
-    :day_first_dates if column.has_slashes => ", day first"
-    :month_first_dates => ", month first"
-    else => ""
-  }
-}
-
-// It's none if all of the slab's answers in the column were read.
-pub fn unread_note(column: Column) -> Text? {
-  first = try column.unread.first()
-  if column.unread.size == 1 { return "1 answer was taken as blank: “{first}”." }
-  "{column.unread.size.with_commas()} answers were taken as blank, starting with “{first}”."
-}
-
 // A heading that's a question already doesn't get a second mark.
 pub fn as_question(column: Column) -> Text { "{column.name.strip_suffix("?") else column.name}?" }
-
-pub fn repeats_note(extra_copies: Int) -> Text {
-  match extra_copies {
-    0 => "No row repeats another."
-    1 => "1 row repeats another."
-    else => "{extra_copies.with_commas()} rows repeat another."
-  }
-}
-
-// A sentence for each way that a table's quotes may have been misread.
-pub fn quote_notes(quotes: Quotes) -> List<Text> {
-  [
-    (quotes.dittos, "ditto mark was taken as blank", "ditto marks were taken as blank"),
-    (quotes.multiline, "cell of several lines was read", "cells of several lines were read"),
-  ].filter_map(((numbers, one, several)) => {
-    first = try numbers.first()
-    row = if first == 0 { "the headings" } else { "row {first}" }
-    "{numbers.size.with_noun(one, several)}, {if numbers.size == 1 { "in" } else { "starting in" }} {row}."
-  })
-}

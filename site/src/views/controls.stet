@@ -2,7 +2,7 @@
 import icons { Icon }
 import ../plan
 import ../pouring
-import ../rules/wording { quote_notes }
+import ../rules/notes { quote_notes }
 import ../samples { Sample }
 import ../work
 import ./importer

@@ -25,7 +25,7 @@ pub view Notebook() {
     if pouring.result is some(trial) {
       <VerdictCard
         trial={trial}
-        draw={pouring.draw}
+        copies={pouring.copies}
         counts_repeats_once={work.setup.counts_repeats_once}
       />
     }

@@ -1,6 +1,7 @@
 // Asks about a new row, and says how the rows like it turned out.
 import ../forecast
 import ../rules/column { Column }
+import ../rules/notes
 import ../rules/wording { conditions, out_of, percent }
 import ../work
 
@@ -44,7 +45,7 @@ view Field(at: Int, column: Column) {
     } else {
       <input
         aria-label={column.name}
-        placeholder={wording.contents(column)}
+        placeholder={notes.contents(column)}
         value={@text}
         on.input={forecast.set_answer(at, value)}
       />

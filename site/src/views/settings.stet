@@ -2,11 +2,11 @@
 import icons { Icon }
 import ../rules/column { Column }
 import ../rules/kind { Reading }
+import ../rules/notes { description, repeats_note, unread_note }
 import ../rules/repeats { extra_copies }
 import ../rules/search { Smallest }
 import ../rules/setup { Setup, Spacing }
 import ../rules/topic { Topic }
-import ../rules/wording { description, repeats_note, unread_note }
 import ../work
 
 pub view Settings() {

@@ -1,5 +1,6 @@
 // What the held-back rows showed.
-import ../rules/draw { Draw }
+import ../rules/drawn_copies { DrawnCopies }
+import ../rules/notes { copies_note }
 import ../rules/trial { Bed, Trial, Verdict }
 import ../rules/wording { out_of, percent }
 
@@ -20,31 +21,14 @@ table explanation(verdict: Verdict, has_seen_some: Bool) -> Str {
   :no_pattern | _     => "No fragment is richer than the whole slab."
 }
 
-fn copies_note(draw: Draw, counts_repeats_once: Bool) -> Text {
-  (have, those) = if draw.copied == 1 {
-    ("has", "That row wasn't")
-  } else {
-    ("have", "Those rows weren't")
-  }
-
-  advice = if counts_repeats_once {
-    "{those} held back. Hold back more rows in Setup, or delete the copies from your table."
-  } else {
-    "So this verdict may be too kind. Try ticking Count repeated rows once in Setup."
-  }
-
-  drawn = draw.size.with_noun("row", "rows")
-  "{draw.copied.with_commas()} of the {drawn} drawn {have} a copy in the slab. {advice}"
-}
-
-pub view VerdictCard(trial: Trial, draw: Draw, counts_repeats_once: Bool) {
+pub view VerdictCard(trial: Trial, copies: DrawnCopies, counts_repeats_once: Bool) {
   live verdict = trial.verdict()
 
   <section class="verdict" data-verdict={@verdict.name} aria-label="Verdict">
     <h2>{headline(@verdict)}</h2>
-    <p>{explanation(@verdict, draw.copied > 0 and not counts_repeats_once)}</p>
-    if draw.copied > 0 {
-      <p class="copies">{copies_note(draw, counts_repeats_once)}</p>
+    <p>{explanation(@verdict, copies.copied > 0 and not counts_repeats_once)}</p>
+    if copies.copied > 0 {
+      <p class="copies">{copies_note(copies, counts_repeats_once)}</p>
     }
     if @verdict != :no_pattern {
       <dl>
