@@ -1,8 +1,10 @@
 // The choices that are saved. The slate is worked out from these, so it always fits them.
 import json { Json }
-import ./rules/setup as setups { Goal, Setup }
+import ./rules/draw { differ_only_in_held_back_rows }
+import ./rules/setup { Goal, Setup }
 import ./rules/sheet as sheets { Sheet }
 import ./rules/slate { Strike }
+import ./rules/suggestion
 
 // How far the work on one table has got. It has no setup until the person changes something, and
 // until then it has the usual one for its goal. A sample has no goal, and nor has a table that an
@@ -17,8 +19,11 @@ pub fn Progress.setup_for(self, sheet: Sheet) -> Setup? {
   claim if @setup is some(chosen) and chosen.outcome < sheet.names.size { result == chosen }
 
   if @setup is some(setup) and setup.outcome < sheet.names.size { return setup }
-  if @goal is some(goal) and goal.outcome < sheet.names.size { return Setup.usual(sheet, goal) }
-  setups.recall(sheet)
+  if @goal is some(goal) and goal.outcome < sheet.names.size {
+    return suggestion.usual_setup(sheet, goal)
+  }
+
+  suggestion.recall(sheet)
 }
 
 pub data OwnTable { name: Text, text: Text }
@@ -54,7 +59,7 @@ pub fn Plan.adopt(edit self, take own: OwnTable) {
           == if is_adjusted(old self, sheet) {
             before.setup.smallest
           } else {
-            max(setups.first_slab_size(sheet.rows, before.setup.goal()) / 24, 2)
+            max(suggestion.first_slab_size(sheet.rows, before.setup.goal()) / 24, 2)
           }
     }
   }
@@ -82,13 +87,13 @@ pub fn Plan.adopt(edit self, take own: OwnTable) {
       opened(self) is some(after)
         and after.sheet == sheet
         and after.strikes.is_empty()
-        and setups.suggest(sheet) returns setup
+        and suggestion.suggest(sheet) returns setup
         and after.setup == setup
     }
   }
 
   // A table with an outcome to suggest is never refused.
-  claim if sheets.parse(own.text) returns sheet and setups.suggest(sheet) returns _ { succeeds }
+  claim if sheets.parse(own.text) returns sheet and suggestion.suggest(sheet) returns _ { succeeds }
 
   // The page turns to a table that's taken, and a refusal changes nothing. Neither touches the
   // samples.
@@ -99,7 +104,7 @@ pub fn Plan.adopt(edit self, take own: OwnTable) {
   @progress[own_id] = if @goal_under(sheet.names) is some(goal) {
     Progress { ..@progress_of(own_id), goal }
   } else {
-    Progress { goal: setups.suggest(sheet).goal() }
+    Progress { goal: suggestion.suggest(sheet).goal() }
   }
 
   @own = own
@@ -133,16 +138,24 @@ pub fn readable_sheet(text: Str) -> Sheet? {
 // the same strikes.
 pub proof fn held_back_rows_never_sway_a_table(plan: Plan, a: OwnTable, b: OwnTable) {
   claim if taken(plan, a) is some(first) and readable_sheet(b.text) is some(other) {
-    if setups.differ_only_in_held_back_rows(first.sheet, other, first.setup) {
+    if differ_only_in_held_back_rows(first.sheet, other, first.setup.draw()) {
       taken(plan, b) == Makings { ..first, sheet: other }
     }
   }
 
   if readable_sheet(a.text) is some(first) and readable_sheet(b.text) is some(second) {
-    setups.held_back_rows_never_sway_a_suggestion(first, second)
+    suggestion.held_back_rows_never_sway_a_suggestion(first, second)
     if taken(plan, a) is some(makings) {
-      setups.held_back_rows_never_sway_the_usual_setup(first, second, makings.setup.goal())
-      if setups.differ_only_in_held_back_rows(first, second, makings.setup) {
+      if differ_only_in_held_back_rows(first, second, makings.setup.draw()) {
+        spec goal = makings.setup.goal()
+        if differ_only_in_held_back_rows(
+          first,
+          second,
+          suggestion.usual_setup(first, goal).draw(),
+        ) {
+          suggestion.the_sieve_never_sways_the_usual_setup(first, second, goal)
+        }
+
         prove is_mended_by(plan, first) == is_mended_by(plan, second)
         prove taken(plan, b) is not none
         prove taken(plan, b)?.strikes == makings.strikes

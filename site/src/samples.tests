@@ -1,12 +1,12 @@
 import ./rules/dig { Dig }
-import ./rules/setup
 import ./rules/sheet
 import ./rules/slate { Strike }
+import ./rules/suggestion { suggest }
 import ./rules/trial { Trial, Verdict }
 
 fn verdict_on(sample: Sample) -> Verdict {
   table = sheet.parse(sample.text())
-  dig = Dig(table, setup.suggest(table))
+  dig = Dig(table, suggest(table))
   places = ["", "L", "R", "LL", "LR", "RL", "RR"]
   Trial(dig.slab.after(places.map(place => Strike { place })), dig.held_back).verdict()
 }

@@ -6,6 +6,7 @@ import widgets/toasts
 import ./opening as openings { Opening }
 import ./plan { OwnTable, Plan, Progress }
 import ./rules/dig { Dig }
+import ./rules/outcome { looking_for }
 import ./rules/setup { Setup }
 import ./rules/slate { Refusal, Strike }
 
@@ -113,7 +114,7 @@ pub fn adjust(setup: Setup) { advance(Progress { ..@progress, setup }) }
 
 // The cracks that were made for one outcome say nothing about another.
 pub fn look_for(outcome: Size) {
-  if @setup.looking_for(@sheet, outcome) is some(changed) { advance(Progress { setup: changed }) }
+  if looking_for(outcome, @sheet, @setup) is some(changed) { advance(Progress { setup: changed }) }
 }
 
 // Cracks a piece, in place of any crack that it has, or says why it can't be cracked.

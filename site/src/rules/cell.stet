@@ -22,6 +22,16 @@ pub fn answer_spelling(cell: Str) -> Text? { outcome_spelling(with_plain_minus(c
 
 fn with_plain_minus(cell: Str) -> Text { cell.replace("−", "-") }
 
+// As an outcome, the usual ways to write yes count as one value, and so do those for no.
+pub fn meaning(cell: Str) -> Text? {
+  word = try outcome_spelling(cell)
+  match word {
+    "y" | "true" => "yes"
+    "n" | "false" => "no"
+    else => word
+  }
+}
+
 // Dates and times have amounts too, which only serve to put them in order.
 pub fn amount(written: Str, kind: Kind, unit: Unit?) -> F64? {
   claim if result is some(value) { not value.is_nan() }

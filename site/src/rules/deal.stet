@@ -1,6 +1,6 @@
 // Deals a table's rows to the slab and the sieve, and leaves out any repeats that count once.
 import ./repeats { Seen, are_copies, has_repeats }
-import ./setup { Setup, have_the_same_slab }
+import ./setup { Setup }
 import ./sheet { Sheet }
 
 // `index` is the row's position in the table.
@@ -131,6 +131,19 @@ spec fn slab_entries(rows: [List<Text>], setup: Setup) -> [Entry] {
   index = rows.size - 1
   slab_entries(rows[..index], setup)
     + if setup.puts_in_slab(index, cells) { [Entry { index, cells }] } else { [] }
+}
+
+// The tables may differ in size, and in every row that's held back or has no outcome.
+pub spec fn have_the_same_slab(a: [List<Text>], b: [List<Text>], setup: Setup) -> Bool {
+  is_slab_within(a, b, setup) and is_slab_within(b, a, setup)
+}
+
+spec fn is_slab_within(rows: [List<Text>], others: [List<Text>], setup: Setup) -> Bool {
+  every index: Size {
+    if index < rows.size and (index >= others.size or others[index] != rows[index]) {
+      not setup.puts_in_slab(index, rows[index])
+    }
+  }
 }
 
 // The sieve has no say in the slab's entries.

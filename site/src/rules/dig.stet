@@ -1,9 +1,9 @@
 // Makes a slab and a sieve of a table. deal.stet parts the rows, and codebook.stet reads them.
 import ./codebook { Codebook, is_offered }
-import ./deal { Deal, copies_in, same_entries }
+import ./deal { Deal, copies_in, have_the_same_slab, same_entries }
 import ./question { Row, Values }
 import ./repeats { are_copies, has_repeats }
-import ./setup { Setup, have_the_same_slab }
+import ./setup { Setup }
 import ./sheet { Sheet }
 import ./slate { Slate, Strike }
 import ./topic { Topic }

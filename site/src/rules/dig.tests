@@ -1,3 +1,4 @@
+import ./outcome { Choices }
 import ./sheet
 
 const usual = Setup { outcome: 1, success: "yes", smallest: 1 }
@@ -80,7 +81,7 @@ test "a tie goes to the date, its month, its weekday and then the next column" {
 
 test "an outcome of dates offers no month or weekday, and neither can be the outcome" {
   table = sheet.parse("Date,Found\n" + "2026-06-01,yes\n2026-07-05,no\n".repeat(8))
-  expect usual.choices(table).outcomes == [0, 1]
+  expect Choices(table, usual).outcomes == [0, 1]
   expect names_in(Dig(table, Setup { ..usual, outcome: 0, success: "2026-06-01" }))
     == ["Date", "Found"]
 }

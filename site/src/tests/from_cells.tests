@@ -2,8 +2,9 @@
 // check those against its cells.
 import random
 import ../rules/dig { Dig }
+import ../rules/draw { Spacing }
 import ../rules/repeats { extra_copies }
-import ../rules/setup { Setup, Spacing }
+import ../rules/setup { Setup }
 import ../rules/sheet
 import ../rules/slate { Piece, Slate, Strike }
 import ../rules/topic { Topic }

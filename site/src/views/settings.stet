@@ -1,11 +1,13 @@
 // The choices that make the slab. When one changes, the same pieces are cracked afresh.
 import icons { Icon }
 import ../rules/column { Column }
+import ../rules/draw { Spacing }
 import ../rules/kind { Reading }
 import ../rules/notes { description, repeats_note, unread_note }
+import ../rules/outcome { Choices }
 import ../rules/repeats { extra_copies }
 import ../rules/search { Smallest }
-import ../rules/setup { Setup, Spacing }
+import ../rules/setup { Setup }
 import ../rules/topic { Topic }
 import ../work
 
@@ -32,7 +34,7 @@ pub view Settings() {
 fn set_smallest(smallest: Smallest) { work.adjust(Setup { ..work.setup, smallest }) }
 
 view Outcome() {
-  live choices = work.setup.choices(work.sheet)
+  live choices = Choices(work.sheet, work.setup)
 
   <div class="pair">
     <label>
@@ -107,13 +109,13 @@ view Columns() {
     <legend>"Columns to ask about" <small aria-hidden="true">"Read as"</small></legend>
     for at, topic in work.dig.codebook.topics key (topic.column, topic.part.name) {
       if topic.column != work.setup.outcome {
-        <Choices topic={topic} column={work.dig.codebook.by_topic[at]}/>
+        <ColumnChoices topic={topic} column={work.dig.codebook.by_topic[at]}/>
       }
     }
   </fieldset>
 }
 
-view Choices(topic: Topic, column: Column) {
+view ColumnChoices(topic: Topic, column: Column) {
   <div class="column" class.part={topic.part != :whole}>
     <label>
       <input

@@ -4,9 +4,9 @@ import ../../picture/geometry { Point }
 import ../../picture/layout { arrange }
 import ../../picture/scene { Frame, Scene }
 import ../../rules/dig { Dig }
-import ../../rules/setup
 import ../../rules/sheet
 import ../../rules/slate { Strike }
+import ../../rules/suggestion { suggest }
 import ../../samples { Sample }
 
 // How the fossil slab should be displayed once these places have been struck.
@@ -14,7 +14,7 @@ pub data Display { scene: Scene, frame: Frame }
 
 pub fn display(tab: BrowserTab, struck: [Str]) -> Display {
   table = sheet.parse(Sample.fossils.text())
-  display_of(tab, Dig(table, setup.suggest(table)), struck.map(place => Strike { place }))
+  display_of(tab, Dig(table, suggest(table)), struck.map(place => Strike { place }))
 }
 
 pub fn display_of(tab: BrowserTab, dig: Dig, strikes: [Strike]) -> Display {

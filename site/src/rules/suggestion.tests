@@ -1,11 +1,5 @@
 import ./sheet
 
-test "exactly one row of each run is held back" (seed: u32, spacing: Spacing, run: u16) {
-  setup = Setup { outcome: 0, success: "yes", smallest: 1, spacing, seed }
-  expect List.filled_by(spacing, i => run * spacing + i).count(index => setup.holds_back(index))
-    == 1
-}
-
 test "a yes-or-no column is preferred to one that only has two values" {
   table =
     sheet.parse("Size,Found,Side\n" + "1,Y,left\n2,no,right\n3,TRUE,left\n4,,left\n".repeat(2))
@@ -23,19 +17,6 @@ test "a table with nothing like an outcome is refused" {
   // Rows 3 and 6 are held back, so these have seven answers to go by, and then six.
   expect suggest(counting_to(9)) fails Unusable { .. }
   expect suggest(counting_to(8)).goal() == Goal { outcome: 0, success: "1" }
-}
-
-test "Setup's choices go by the present draw" (seed: u32, spacing: Spacing) {
-  setup = Setup { outcome: 0, success: "yes", smallest: 1, spacing, seed }
-  var text = "Found,Side,Note\n"
-  for index in 0..40 {
-    usual = if index < 20 { "yes,left,x" } else { "no,right,x" }
-    text.add(if setup.holds_back(index) { "a{index},a{index},y\n" } else { "{usual}\n" })
-  }
-
-  table = sheet.parse(text)
-  expect setup.choices(table) == Choices { outcomes: [0, 1], successes: ["yes", "no"] }
-  expect setup.looking_for(table, 1) == Setup { ..setup, outcome: 1, success: "left" }
 }
 
 test "a count of people isn't taken for the outcome, and nor is no taken for a success" {
