@@ -1,9 +1,13 @@
 // Reads one cell: whether it's blank, how it's spelled, and its number, its date or its time.
 import time
 import unicode
-import ./kind { Kind }
 import ./quoting { ditto }
 import ./units { Unit }
+
+// A tie goes to the earlier kind. The two kinds of date only differ where a date has slashes.
+pub type Kind = numbers | comma_numbers | day_first_dates | month_first_dates | times | names
+
+pub fn Kind.is_dates(self) -> Bool { self is :day_first_dates | :month_first_dates }
 
 // What an outcome is compared by, or none if it's blank. A typeset minus stays as it's written,
 // since a table that was saved may have + and − for its yes and no.

@@ -1,9 +1,9 @@
 // Gives a code to each of a column's values: to amounts by their size, and to names by their
 // spelling.
 import time
-import ./cell { amount, amount_on, answer_spelling, date_of }
-import ./kind { Kind, Reading, kind_of, kind_of_numbers, readable, unit_of }
+import ./cell { Kind, amount, amount_on, answer_spelling, date_of }
 import ./question { Code, Test, Values }
+import ./reading { Reading, kind_of, kind_of_numbers, readable, unit_of }
 import ./units { Unit }
 
 // `labels` has each value as it was written, in the order of their codes. `answers` is how many

@@ -2,7 +2,7 @@
 import json { Json }
 import ./cell { meaning }
 import ./draw { Draw, Spacing }
-import ./kind { Reading }
+import ./reading { Reading }
 import ./search { Smallest }
 import ./topic { Topic }
 

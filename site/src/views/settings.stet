@@ -2,9 +2,9 @@
 import icons { Icon }
 import ../rules/column { Column }
 import ../rules/draw { Spacing }
-import ../rules/kind { Reading }
 import ../rules/notes { description, repeats_note, unread_note }
 import ../rules/outcome { Choices }
+import ../rules/reading { Reading }
 import ../rules/repeats { extra_copies }
 import ../rules/search { Smallest }
 import ../rules/setup { Setup }

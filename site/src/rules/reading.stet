@@ -1,12 +1,7 @@
-// Chooses what kind of thing a column holds, and the unit of its numbers.
+// Chooses how a column is read: the kind of its cells, and the unit of its numbers.
 import json { Json }
-import ./cell { amount }
+import ./cell { Kind, amount }
 import ./units { Unit }
-
-// A tie goes to the earlier kind. The two kinds of date only differ where a date has slashes.
-pub type Kind = numbers | comma_numbers | day_first_dates | month_first_dates | times | names
-
-pub fn Kind.is_dates(self) -> Bool { self is :day_first_dates | :month_first_dates }
 
 // What the person has said to take a column for.
 pub table Reading | title: Str {
