@@ -1,7 +1,7 @@
 // Reads one cell: whether it's blank, how it's spelled, and its number, its date or its time.
 import time
 import unicode
-import ./quoting { ditto }
+import ./quoting { is_ditto }
 import ./units { Unit }
 
 // A tie goes to the earlier kind. The two kinds of date only differ where a date has slashes.
@@ -13,7 +13,7 @@ pub fn Kind.is_dates(self) -> Bool { self is :day_first_dates | :month_first_dat
 // since a table that was saved may have + and − for its yes and no.
 pub fn outcome_spelling(cell: Str) -> Text? {
   lower = unicode.lower(cell)
-  if lower == ditto or lower is "" | "?" | "-" | "na" | "n/a" | "nan" | "null" | "unknown" {
+  if is_ditto(lower) or lower is "" | "?" | "-" | "na" | "n/a" | "nan" | "null" | "unknown" {
     none
   } else {
     lower

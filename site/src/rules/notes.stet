@@ -1,7 +1,7 @@
 // What the page says about a table itself: its columns, its repeats and its quotes.
 import ./column { Column }
 import ./drawn_copies { DrawnCopies }
-import ./sheet { Quotes }
+import ./quoting { Quotes }
 import ./topic { Part }
 
 // What a column holds, such as "5 names" or "0.2 to 4.2".

@@ -1,18 +1,14 @@
 // A table of text, as it's read from a file or pasted from a spreadsheet.
 import csv
 import unicode
-import ./quoting { ditto, is_multiline }
-import ./separator as separators { separator_in }
+import ./quoting { Quotes, is_ditto, may_join_rows, quotes_in, repaired }
+import ./separator { separator_in }
 
 pub const fewest_rows = 8
 
 // The comparison of two splits multiplies five counts, which fits an Int up to here.
 pub const most_rows = 10_000
 pub const most_columns = 60
-
-// Where quotes may have been misread. Each list has a row's number for each such cell, with 0 for
-// the headings.
-pub data Quotes { dittos: List<Int> = [], multiline: List<Int> = [] }
 
 pub data Sheet { names: List<Text>, rows: List<List<Text>>, quotes: Quotes = Quotes {} }
   where rows.all(cells => cells.size == names.size)
@@ -29,8 +25,7 @@ pub fn parse(text: Str) -> Sheet {
     }
   }
 
-  if lines.find_where(cells => quoting.may_join_rows(cells, header.size, separator))
-      is some(number) {
+  if lines.find_where(cells => may_join_rows(cells, header.size, separator)) is some(number) {
     row = if number == 0 { "The row of headings" } else { "Row {number}" }
     fail Unusable {
       reason: "{row} has quotes around several lines that could be rows of their own. "
@@ -75,13 +70,8 @@ fn first_row(text: Str, separator: csv.Separator) -> List<Text>? {
 fn names_in(header: [Text]) -> List<Text> {
   List.filled_by(header.size, i => {
     name = unicode.trim(header[i])
-    if name.is_empty() or name == ditto { "Column {i + 1}" } else { name }
+    if name.is_empty() or is_ditto(name) { "Column {i + 1}" } else { name }
   })
-}
-
-fn repaired(text: Str, separator: csv.Separator) -> Text {
-  marked = quoting.with_dittos_quoted(text, separator)
-  csv.repair(marked, separator, csv.Leniency { quotes: :allow_bare })
 }
 
 // The cells still have their spaces, and any line break at either end.
@@ -91,18 +81,6 @@ fn read_lines(text: Str, separator: csv.Separator) -> List<List<Text>> {
   }
 
   without_margins(lines)
-}
-
-fn quotes_in(lines: [List<Text>]) -> Quotes {
-  var quotes = Quotes {}
-  for number, cells in lines {
-    for cell in cells {
-      if unicode.trim(cell) == ditto { quotes.dittos.push(number) }
-      if is_multiline(cell) { quotes.multiline.push(number) }
-    }
-  }
-
-  quotes
 }
 
 // A row of empty cells keeps its place among the others, since the draw goes by position. A blank
