@@ -3,7 +3,7 @@
 import csv
 import unicode
 
-const line_ends = ascii_set("\r\n")
+pub const line_ends = ascii_set("\r\n")
 
 // A ditto mark is a quote that's alone in its cell, apart from spaces.
 pub fn is_ditto(cell: Str) -> Bool { cell.has('"') and unicode.trim(cell) == `"` }

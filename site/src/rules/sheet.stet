@@ -1,7 +1,7 @@
 // A table of text, as it's read from a file or pasted from a spreadsheet.
 import csv
 import unicode
-import ./quoting { Quotes, is_ditto, may_join_rows, quotes_in, repaired }
+import ./quoting { Quotes, is_ditto, line_ends, may_join_rows, quotes_in, repaired }
 import ./separator { separator_in }
 
 pub const fewest_rows = 8
@@ -16,16 +16,22 @@ pub data Sheet { names: List<Text>, rows: List<List<Text>>, quotes: Quotes = Quo
 pub data Unusable { reason: Text }
 
 pub fn parse(text: Str) -> Sheet {
+  // So a table has the same headings whether or not its rows are read.
+  claim if succeeds { result.names == headings_in(text) }
+
   separator = separator_in(text)
-  lines = read_lines(text, separator)
-  header = lines.first() else fail Unusable { reason: "There's nothing in that table." }
-  if not 2 <= header.size <= most_columns {
+  lines = read_lines(text, separator) catch problem {
+    fail Unusable { reason: "That isn't a table that I can read ({problem})." }
+  }
+
+  names = headings_in(text) else fail Unusable { reason: "There's nothing in that table." }
+  if not 2 <= names.size <= most_columns {
     fail Unusable {
-      reason: "A table needs 2 to {most_columns} columns, and this has {header.size}.",
+      reason: "A table needs 2 to {most_columns} columns, and this has {names.size}.",
     }
   }
 
-  if lines.find_where(cells => may_join_rows(cells, header.size, separator)) is some(number) {
+  if lines.find_where(cells => may_join_rows(cells, names.size, separator)) is some(number) {
     row = if number == 0 { "The row of headings" } else { "Row {number}" }
     fail Unusable {
       reason: "{row} has quotes around several lines that could be rows of their own. "
@@ -41,30 +47,25 @@ pub fn parse(text: Str) -> Sheet {
     }
   }
 
-  Sheet {
-    names: names_in(header),
-    rows: List.filled_by(count, i => fitted(lines[i + 1], header.size, i + 1)),
-    quotes: quotes_in(lines),
-  }
+  rows = List.filled_by(count, i => fitted(lines[i + 1], names.size, i + 1))
+  Sheet { names, rows, quotes: quotes_in(lines) }
 }
 
 // A table's headings, even if its rows can't be used.
 pub fn headings_in(text: Str) -> List<Text>? {
   separator = separator_in(text)
 
-  // They're nearly always the first line, which is much quicker to read alone.
-  first_row(text.cut('\n').0, separator) else first_row(text, separator)
-}
-
-fn first_row(text: Str, separator: csv.Separator) -> List<Text>? {
-  strict = repaired(text, separator)
-  var reader = csv.reader(strict, separator)
-  while not has_something(reader.row) {
-    has_row = reader.next() catch _ { return none }
-    if not has_row { return none }
+  // The top of a table is much quicker to read alone, so this starts with one line, and takes twice
+  // as much until it has them.
+  var end = 0
+  while end < text.size {
+    end = min(2 * end + 1, text.size)
+    end += text.bytes[end..].find_in_or_end(line_ends)
+    top = read_lines(text[..end], separator, most: 1) catch _ { continue }
+    if top.first() is some(header) { return names_in(header) }
   }
 
-  names_in(reader.row)
+  none
 }
 
 fn names_in(header: [Text]) -> List<Text> {
@@ -74,21 +75,22 @@ fn names_in(header: [Text]) -> List<Text> {
   })
 }
 
-// The cells still have their spaces, and any line break at either end.
-fn read_lines(text: Str, separator: csv.Separator) -> List<List<Text>> {
-  lines = csv.rows(repaired(text, separator), separator) catch problem {
-    fail Unusable { reason: "That isn't a table that I can read ({problem})." }
+// The headings, which are the first row with something in it, and then the rows under them. The
+// cells still have their spaces, and any line break at either end.
+fn read_lines(text: Str, separator: csv.Separator, most: Int? = none) -> List<List<Text>> {
+  strict = repaired(text, separator)
+  var reader = csv.reader(strict, separator), lines = List<List<Text>>()
+  while lines.size != most and reader.next() {
+    // A row of empty cells keeps its place among the others, since the draw goes by position. A
+    // blank line isn't a row.
+    if has_something(reader.row) or (reader.row.size > 1 and not lines.is_empty()) {
+      lines.push(reader.row)
+    }
   }
 
-  without_margins(lines)
-}
-
-// A row of empty cells keeps its place among the others, since the draw goes by position. A blank
-// line isn't a row.
-fn without_margins(lines: [List<Text>]) -> List<List<Text>> {
-  first = lines.find_where(has_something) else return []
-  last = lines.find_last_where(has_something) else panic("there's a first")
-  lines[first..=last].filter(line => line.size > 1 or has_something(line))
+  last = lines.find_last_where(has_something) else return []
+  lines.truncate(last + 1)
+  lines
 }
 
 fn has_something(cells: [Text]) -> Bool { cells.any(cell => not unicode.trim(cell).is_empty()) }
