@@ -111,23 +111,43 @@ pub fn Plan.adopt(edit self, take own: OwnTable) {
   @table = own_id
 }
 
+// Whether `adopt` would take this table.
+pub fn Plan.accepts(self, own: OwnTable) -> Bool {
+  claim result == (taken(self, own) is not none)
+
+  var next = self
+  next.adopt(own) catch _ { return false }
+  true
+}
+
+// Whether the person's table has these headings, as they're read, even if its rows can't be used.
+// This decides both whether a new table keeps their work, and whether they're asked first.
+pub fn Plan.has_headings(self, names: [Text]) -> Bool {
+  @own is some(own) and sheets.headings_in(own.text) == names
+}
+
 // What the page looks for in the person's table, if that has these headings.
 fn Plan.goal_under(self, names: [Text]) -> Goal? {
-  (text, progress) = ((try @own).text, @progress_of(own_id))
-  sheet = readable_sheet(text) else {
+  if not @has_headings(names) { return none }
+  progress = @progress_of(own_id)
+  sheet = readable_sheet((try @own).text) else {
     goal = try progress.goal
-    return if sheets.headings_in(text) == names and goal.outcome < names.size { goal } else { none }
+    return if goal.outcome < names.size { goal } else { none }
   }
 
-  if sheet.names != names { return none }
   (try progress.setup_for(sheet)).goal()
 }
 
-// Whether a table would be taken in place of one of the person's that has other headings.
-pub fn Plan.is_displaced_by(self, own: OwnTable) -> Bool {
-  @own is some(mine)
-    and sheets.headings_in(mine.text) != sheets.headings_in(own.text)
-    and taken(self, own) is not none
+// What a table that's typed or pasted is called. This is stricter than `has_headings`, since a name
+// says which file the text came from, and no work hangs on it. An edit of that file has the very
+// same first line. The same headings with other separators or quotes keep the cracks, but aren't
+// that file any more.
+pub fn Plan.name_for(self, text: Str) -> Text {
+  if @own is some(own) and own.text.lines().first() == text.lines().first() {
+    own.name
+  } else {
+    "My table"
+  }
 }
 
 pub fn readable_sheet(text: Str) -> Sheet? {

@@ -24,7 +24,7 @@ var shared_table: OwnTable? = none
 // This tab's work, if saving it would overwrite a table that another tab has saved.
 var withheld: Plan? = none
 
-live current = @withheld else @saved.value
+pub live current = @withheld else @saved.value
 
 // Each step has a live value of its own, so it's only taken again if what it reads has changed. A
 // lemma in opening.stet is about these calls, so change them together.
@@ -99,8 +99,6 @@ pub fn redo_change() {
 }
 
 pub fn switch_to(table: Str) { keep(Plan { ..@current, table }) }
-
-pub fn is_displaced_by(own: OwnTable) -> Bool { @current.is_displaced_by(own) }
 
 // Fails with the reason if the table can't be used.
 pub fn adopt(own: OwnTable) {

@@ -4,6 +4,7 @@ import icons { Icon }
 import router
 import uploads
 import widgets/dialog
+import ../losses { Draft, Source, loss_from }
 import ../plan { OwnTable }
 import ../rules/encoding { decoded }
 import ../rules/sheet { Unusable }
@@ -14,11 +15,7 @@ const most_megabytes = 10
 var is_open = false
 var problem = ""
 
-// `base` is the table as it was when the typing began. Undo or another tab may have changed it
-// since.
-data Draft { text: Text, base: Text, was_declined: Bool = false }
-
-// What has been typed but not used. It outlasts the dialog, so that a stray click can't lose it.
+// It outlasts the dialog, so that a stray click can't lose it.
 var draft: Draft? = none
 
 live saved_text = work.own?.text else ""
@@ -35,10 +32,7 @@ pub fn open() {
   @problem = ""
 }
 
-type Source = file | typing
-
-// The page may have the only copy of some rows, so it asks before it loses any that the person
-// didn't delete.
+// Takes a table, once the person has agreed to anything that it would lose.
 action adopt(table: OwnTable, source: Source) {
   restart if running
 
@@ -46,9 +40,10 @@ action adopt(table: OwnTable, source: Source) {
   var agreed_for: Text? = none
   while agreed_for != @saved_text {
     agreed_for = @saved_text
+    loss = loss_from(table, source, work.current, @draft) else break
     is_agreed = await dialog.confirm(
       "Replace your table?",
-      detail: loss_from(table, source) else break,
+      detail: loss.in_words(),
       accept: "Replace",
       decline: "Keep mine",
       is_destructive: true,
@@ -64,58 +59,8 @@ action adopt(table: OwnTable, source: Source) {
   @draft = none
 }
 
-// It's none if there's nothing to ask about.
-fn loss_from(table: OwnTable, source: Source) -> Text? {
-  starts_over = work.is_displaced_by(table)
-  lines_lost = match source {
-    :file => lines_missing([@saved_text, @text], [table.text])
-    :typing if starts_over => lines_missing([@saved_text], [table.text])
-    :typing => lines_missing([@saved_text], [@draft?.base else @saved_text, table.text])
-  }
-
-  var losses = List<Text>()
-  if lines_lost > 0 {
-    lines = lines_lost.with_noun("line", "lines")
-    losses.push("You would lose {lines} that the new one doesn't have.")
-  }
-
-  if starts_over {
-    losses.push("The headings differ, so your table's cracks and setup would go too.")
-  }
-
-  if losses.is_empty() { none } else { losses.join(" ") }
-}
-
-// Each list has versions of one table. A line that's repeated counts each time.
-fn lines_missing(before: [Str], after: [Str]) -> Int {
-  kept = line_counts(after)
-  line_counts(before).map((line, count) => max(count - (kept.get(line) else 0), 0)).sum()
-}
-
-// The most times that any of the versions has each line.
-fn line_counts(versions: [Str]) -> Map<Text, Int> {
-  var most = Map<Text, Int>()
-  for version in versions {
-    var counts = Map<Text, Int>()
-    for line in version.replace("\r", "\n").lines() {
-      if not line.is_blank() { counts.get_or_insert(line, 0) += 1 }
-    }
-
-    for line, count in counts { most[line] = max(most.get(line) else 0, count) }
-  }
-
-  most
-}
-
-// An edit keeps the table's name, but a table with other headings isn't that file any more.
 fn adopt_text() {
-  name = if work.own is some(own) and own.text.lines().first() == @text.lines().first() {
-    own.name
-  } else {
-    "My table"
-  }
-
-  adopt(OwnTable { name, text: @text }, :typing)
+  adopt(OwnTable { name: work.current.name_for(@text), text: @text }, :typing)
 }
 
 fn complain(reason: Str) {
