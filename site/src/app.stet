@@ -3,11 +3,11 @@ import widgets/shortcuts
 import widgets/toasts
 import widgets/tooltips
 import ./picture/onlooker { Nobody, Onlooker }
+import ./saving
 import ./views/controls { Guide, Tools, TopBar }
 import ./views/importer { Importer }
 import ./views/notebook { Notebook }
 import ./views/stage { Stage }
-import ./work
 
 with Onlooker = Nobody {}
 
@@ -24,8 +24,8 @@ view Page() {
   <div
     class="page light"
     on.keydown={match @listener.press(event, commands) {
-      some(:undo) => work.undo_change()
-      some(:redo) => work.redo_change()
+      some(:undo) => saving.undo_change()
+      some(:redo) => saving.redo_change()
       none => return
     }}
   >

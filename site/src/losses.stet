@@ -72,3 +72,17 @@ fn line_counts(versions: [Str]) -> Map<Text, Int> {
 
   most
 }
+
+// What a tab does with a step once a save of its own has failed. It no longer hears other tabs
+// then, so it mustn't save over a table that one of them has changed.
+pub type Course = save | withhold | follow(theirs: Plan)
+
+// `shared_table` is the one that was saved until the failure, and `stored` is what's saved now,
+// if that can be read.
+pub fn course_for(plan: Plan, shared_table: OwnTable?, take stored: Plan?) -> Course {
+  theirs = stored else return :save
+  if theirs.own is none or theirs.own == shared_table { return :save }
+
+  // With no rows of its own to lose, this tab can follow the other again.
+  if plan.own == shared_table { :follow(theirs) } else { :withhold }
+}

@@ -20,3 +20,14 @@ test "other headings start a table over, unless it's the first or would be refus
   expect loss_from(renamed, :typing, Plan {}, none) is none
   expect loss_from(table_of("Bay,Won\na,yes"), :typing, logged, none) is none
 }
+
+test "after a failed save, a tab only saves if no other has changed the table" {
+  (longer, theirs) =
+    (Plan { own: table_of(cove_log(count: 41)) }, Plan { own: table_of(cove_log(count: 50)) })
+  for stored in [none, some(Plan {}), some(Plan { ..logged, table: "loaves" })] {
+    expect course_for(longer, logged.own, stored) == :save
+  }
+
+  expect course_for(longer, logged.own, theirs) == :withhold
+  expect course_for(logged, logged.own, theirs) == :follow(theirs)
+}

@@ -4,6 +4,7 @@ import ../plan
 import ../pouring
 import ../rules/notes { quote_notes }
 import ../samples { Sample }
+import ../saving
 import ../work
 import ./importer
 import ./stage { ZoomButtons }
@@ -27,8 +28,8 @@ pub view TopBar() {
         class="ghost icon"
         aria-label="Undo"
         data-tip="Undo"
-        disabled={not work.can_undo}
-        on.click={work.undo_change()}
+        disabled={not saving.can_undo}
+        on.click={saving.undo_change()}
       >
         <Icon name={icons.undo_2}/>
       </button>
@@ -36,8 +37,8 @@ pub view TopBar() {
         class="ghost icon"
         aria-label="Redo"
         data-tip="Redo"
-        disabled={not work.can_redo}
-        on.click={work.redo_change()}
+        disabled={not saving.can_redo}
+        on.click={saving.redo_change()}
       >
         <Icon name={icons.redo_2}/>
       </button>

@@ -8,6 +8,7 @@ import ../losses { Draft, Source, loss_from }
 import ../plan { OwnTable }
 import ../rules/encoding { decoded }
 import ../rules/sheet { Unusable }
+import ../saving
 import ../work
 
 const most_megabytes = 10
@@ -40,7 +41,7 @@ action adopt(table: OwnTable, source: Source) {
   var agreed_for: Text? = none
   while agreed_for != @saved_text {
     agreed_for = @saved_text
-    loss = loss_from(table, source, work.current, @draft) else break
+    loss = loss_from(table, source, saving.current, @draft) else break
     is_agreed = await dialog.confirm(
       "Replace your table?",
       detail: loss.in_words(),
@@ -60,7 +61,7 @@ action adopt(table: OwnTable, source: Source) {
 }
 
 fn adopt_text() {
-  adopt(OwnTable { name: work.current.name_for(@text), text: @text }, :typing)
+  adopt(OwnTable { name: saving.current.name_for(@text), text: @text }, :typing)
 }
 
 fn complain(reason: Str) {

@@ -1,6 +1,7 @@
 // The panel beside the canvas.
 import widgets/tabs
 import ../pouring
+import ../saving
 import ../selection { Section }
 import ../work
 import ./inspector { Inspector }
@@ -12,9 +13,9 @@ import ./verdict { VerdictCard }
 pub view Notebook() {
   <aside class="notebook" aria-label="Notebook">
     // The usual notice would cover the buttons under the canvas, after every crack.
-    if work.is_unsaved {
+    if saving.is_unsaved {
       <p class="alert warning unsaved" role="alert">
-        if work.is_withheld {
+        if saving.is_withheld {
           "Another tab has changed your table, so the work in this one isn't being saved. "
           "A reload will lose it, and show that tab's."
         } else {
