@@ -167,13 +167,9 @@ pub proof fn held_back_rows_never_sway_a_table(plan: Plan, a: OwnTable, b: OwnTa
     suggestion.held_back_rows_never_sway_a_suggestion(first, second)
     if taken(plan, a) is some(makings) {
       if differ_only_in_held_back_rows(first, second, makings.setup.draw()) {
-        spec goal = makings.setup.goal()
-        if differ_only_in_held_back_rows(
-          first,
-          second,
-          suggestion.usual_setup(first, goal).draw(),
-        ) {
-          suggestion.the_sieve_never_sways_the_usual_setup(first, second, goal)
+        if suggestion.usual_setup(first, makings.setup.goal()) returns usual
+            and differ_only_in_held_back_rows(first, second, usual.draw()) {
+          suggestion.the_sieve_never_sways_the_usual_setup(first, second, makings.setup.goal())
         }
 
         prove is_mended_by(plan, first) == is_mended_by(plan, second)

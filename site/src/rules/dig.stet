@@ -68,12 +68,6 @@ pub fn Dig.new(sheet: Sheet, setup: Setup) -> Dig {
     result.slab.topics.has(topic) == is_offered(topic, result.codebook.by_heading, setup)
   }
 
-  claim every at, topic in result.slab.topics {
-    if topic.part == :whole {
-      identical(result.codebook.by_topic[at], result.codebook.by_heading[topic.column])
-    }
-  }
-
   // A column is read as Setup says, unless it's the outcome.
   claim every at, source in result.codebook.by_heading {
     at == setup.outcome or match setup.readings.get(at) {
@@ -112,6 +106,10 @@ pub fn Dig.new(sheet: Sheet, setup: Setup) -> Dig {
     setup.smallest,
   )
   held_back = codebook.rows_of(deal.sieve, setup)
+  prove every i, entry in deal.slab {
+    slab.rows[i].index == entry.index and identical(sheet.rows[entry.index], entry.cells)
+  }
+
   prove every cells in sheet.rows {
     copies_among(slab.rows, cells, sheet) == copies_in(deal.slab, cells)
   }

@@ -5,8 +5,8 @@ import unicode
 
 pub const line_ends = ascii_set("\r\n")
 
-// A ditto mark is a quote that's alone in its cell, apart from spaces.
-pub fn is_ditto(cell: Str) -> Bool { cell.has('"') and unicode.trim(cell) == `"` }
+// A ditto mark is a quote that's alone in its cell, once the spaces around it have gone.
+pub fn is_ditto(trimmed: Str) -> Bool { trimmed == `"` }
 
 // The size of the quoted part that the text starts with, which is all of it if that's never closed.
 fn quoted_size(text: Str) -> Size {
@@ -33,7 +33,7 @@ fn with_dittos_quoted(text: Str, separator: csv.Separator) -> Text {
   var quoted = "", rest = without_byte_order_mark(text)
   while not rest.is_empty() {
     var end = rest.bytes.find_in_or_end(ends)
-    if is_ditto(rest[..end]) {
+    if is_ditto(unicode.trim(rest[..end])) {
       quoted.add(`"` + rest[..end].replace(`"`, `""`) + `"`)
     } else {
       if rest[0] == '"' {
@@ -85,9 +85,11 @@ fn opens_heading(text: Str, before: u8?, marks: AsciiSet) -> Bool {
   if before is some(byte) and not marks.has(byte) { return false }
   line = text[..text.bytes.find_in_or_end(line_ends)]
   end = line.bytes.find_in_or_end(marks)
-  if not is_ditto(line[..end]) { return true }
-  after = line[1..].cut('"').1 else return false
-  (before else after.bytes.first()) is some(outer) and marks.has(outer) and outer != line[end]
+  if not is_ditto(unicode.trim(line[..end])) { return true }
+  after = line[end..].cut('"').1 else return false
+  (before else after.bytes.first()) is some(outer)
+    and marks.has(outer)
+    and outer != line.bytes.get(end)
 }
 
 // Where quotes may have been misread. Each list has a row's number for each such cell, with 0 for
@@ -98,7 +100,7 @@ pub fn quotes_in(lines: [List<Text>]) -> Quotes {
   var quotes = Quotes {}
   for number, cells in lines {
     for cell in cells {
-      if is_ditto(cell) { quotes.dittos.push(number) }
+      if is_ditto(unicode.trim(cell)) { quotes.dittos.push(number) }
       if is_multiline(cell) { quotes.multiline.push(number) }
     }
   }
