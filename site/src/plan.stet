@@ -172,6 +172,7 @@ pub proof fn held_back_rows_never_sway_a_table(plan: Plan, a: OwnTable, b: OwnTa
           suggestion.the_sieve_never_sways_the_usual_setup(first, second, makings.setup.goal())
         }
 
+        // The two have the same headings, so both keep the saved work or neither does.
         prove is_mended_by(plan, first) == is_mended_by(plan, second)
         prove taken(plan, b) is not none
         prove taken(plan, b)?.strikes == makings.strikes
